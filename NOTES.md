@@ -1,0 +1,33 @@
+# Notes
+
+## Open questions
+The brief leaves these open. Each says what the app does today.
+
+1. **What is "the amount saved"?** It's the top budget less the real cost, since that's the money that the bistro kept. A dollar is a point, and cents count, so $17.50 saved is 17.50 points. It could also mean the budget less the bid, or the bid less the cost.
+2. **Are "the sous chef" and "the chef" one person?** Any chef, sous or head, may do all of a chef's jobs, so that a meal doesn't wait for someone who is off that day. Chefs don't bid.
+3. **Who are "the diners"?** Everyone who has been let in, apart from the meal's cook. That includes chefs and outbid rivals. The app doesn't know who ate, so the head count doesn't limit the votes. Instead, everyone can see who has voted.
+
+## Rules that must always hold
+### Who may see and do what
+| Person | May |
+|-|-|
+| A visitor | Sign in, or create an account |
+| A newcomer, who has just joined | See and change their own account, and nothing else until a chef lets them in |
+| A diner | See every meal, every bid and the standings, and vote |
+| A cook | Do what a diner does, and bid |
+| A sous chef | Do what a diner does. Post a meal and run it: change it, strike a bid, close the bidding, enter the cost, close the vote or call it off. Let people in, invite them or disable them, as diners and cooks |
+| A head chef | Do what a sous chef does, and give any role |
+
+### The contest
+1. Only a chef posts a meal.
+2. Only a cook bids, in their own name, and only while the bidding is open.
+3. A bid is lower than the best one at the moment that it's saved, and is never over the top budget.
+4. Nobody changes a meal's day, head count, budget or wording under a bid.
+5. The lowest bidder cooks. A bid only goes away if a chef strikes it while the bidding is open, and then it stays on show.
+6. Only a chef runs a meal, and never one that they have a bid on. So the cook can't enter the cost, even after a promotion.
+7. A meal goes from bidding to cooking to voting to its verdict, and never back. A meal that's over never changes.
+8. The cook can't vote. Everyone else has one vote, which only they can cast or change, and only while the vote is open.
+9. The verdict counts every vote, once.
+10. A meal succeeds only if it costs no more than the bid and more than half the votes approve.
+11. Success earns the cook the amount saved. Failure gives one point to each outbid rival, however often they bid. Nobody else gets anything, and nobody loses points.
+12. Nobody is shown how someone else voted, not even a chef. The totals stay sealed until the vote closes.
