@@ -1,0 +1,32 @@
+// The first screen, which has a ticket for each meal that's in play.
+import locale
+import ../../share/money { dollars }
+import ../../src/board { Ticket }
+import ./layout { Layout }
+import ./terms_forms { PostDialog }
+
+view BoardScreen() at "/" in Layout {
+  live board = await Server.board.get()
+  var is_posting = false
+
+  <header>
+    <h1>"The board"</h1>
+    if @board.may_post {
+      <button class="primary" on.click={@is_posting = true}>"Post a meal"</button>
+    }
+    <button on.click={Server.sign_out("/")}>"Sign out"</button>
+  </header>
+  if @is_posting {
+    <PostDialog today={@board.today} on.close={@is_posting = false}/>
+  }
+  <ul class="tickets">
+    for ticket in @board.in_play { <TicketCard ticket={ticket}/> }
+  </ul>
+}
+
+view TicketCard(ticket: Ticket) {
+  <li class="ticket">
+    <h3>{ticket.terms.title}</h3>
+    <p>"{locale.date(ticket.terms.day)}, up to {dollars(ticket.terms.budget)}"</p>
+  </li>
+}

@@ -1,0 +1,15 @@
+// A staff meal, as it's saved. A form shows the message that follows each `where`.
+import time
+import ../share/money { Money }
+
+pub type Title = Text
+  where not it.is_blank() and it.char_count() <= 80, "Name the meal, in up to 80 characters."
+
+pub type Brief = Text where it.char_count() <= 500, "Keep the notes to 500 characters."
+pub type HeadCount = Int where 1 <= it <= 500, "Enter a head count from 1 to 500."
+pub type Price = Money where 0 < it <= 100_000, "Enter an amount from $0.01 to $100,000."
+
+// What the chef asks for, and so what the cooks bid on.
+pub data Terms { title: Title, day: time.Date, head_count: HeadCount, budget: Price, brief: Brief }
+
+pub data Meal { terms: Terms, posted_by: Text }
