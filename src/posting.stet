@@ -9,7 +9,7 @@ import ./state { State }
 
 // Returns the new meal's id.
 export mutation post(edit db: State, edit tx: Tx, zone: ServerZone, terms: Terms) -> Text {
-  access.check_may_post(tx)
+  access.actor(tx).check_may_post()
   check_day(terms.day, calendar.today(tx.now, zone))
   id = tx.new_id()
   db.meals.insert(id, Meal { terms, posted_by: tx.user_id })

@@ -1,9 +1,10 @@
 import test_tabs { css }
 import server/scenarios { kill, start, wait }
-import ./account { joined, signed_in }
+import ./account { signed_in }
 import ./kitchen { lunch, march }
 import ./main { play }
 import ./board
+import ./people { invited }
 
 with scenarios
 
@@ -24,7 +25,7 @@ test "a chef posts meals, and the board lists them by day" with test_tabs {
 
 test "only a chef can post" with test_tabs {
   play(() => {
-    ann = joined("ann")
+    (ann, _) = invited("ann", each(:diner, :cook))
     expect not ann.open_tab("/").is_visible("Post a meal")
     expect ann.send(Server.posting.post(lunch())) fails e
       and e.message == "Only a chef can post a meal."

@@ -4,6 +4,7 @@ import server/members
 import server/saved_state
 import server/store
 import ./meal { Meal }
+import ./roles
 import ./roles { Role }
 
 // A form shows the message that follows each `where`.
@@ -25,16 +26,15 @@ pub const store_options: saved_state.Options = saved_state.Options {
   members: members.Options {
     token_transport: :cookie,
     names: :confirmed_emails,
-    // So that an admin who leaves can be removed by another. Any admin can then demote or disable
-    // the rest, so say that in your README.
-    top_role: Role.admin.rank(),
+    // So that a head chef who leaves can be removed by another.
+    top_role: Role.head_chef.rank(),
   },
 }
 
 pub State is saved_state.Stored {
   keeps_members = true
   keeps_jobs = true
-  staff_role = Role.staff.rank()  // The lowest rank for an export that takes `Staff`.
+  staff_role = Role.sous_chef.rank()  // The lowest rank for an export that takes `Staff`.
 
   // This runs after every change, whichever mutation, job or sign-up made it. If a rule is broken,
   // nothing is saved.
@@ -43,14 +43,14 @@ pub State is saved_state.Stored {
 
     only_own_name = names.all_changes(before.names, (member_id, _, _) => member_id == tx.user_id)
     tx.guard_rule(
-      "only staff can set someone else's name",
-      only_own_name or tx.role >= Role.staff.rank(),
+      "only a chef can set someone else's name",
+      only_own_name or roles.is_chef(tx.role),
     )
 
     chefs_post = meals.all_new_values(
       before.meals,
       meal => meal.posted_by,
-      id => id == tx.user_id and tx.role >= Role.staff.rank(),
+      id => id == tx.user_id and roles.is_chef(tx.role),
     )
     kept_chefs_post = tx.keeps_rule("only a chef posts a meal", chefs_post)
     proved require kept_chefs_post

@@ -11,15 +11,15 @@ fn is_allowed(user_id: Str, role: Int = 0, make_edit: fn(edit State)) -> Bool {
   tx.broken_rule is none  // It's an Error, whose text() is the rule's message, or else its name.
 }
 
-test "only staff can set someone else's name" {
+test "only a chef can set someone else's name" {
   expect is_allowed("ann", current => current.names.put("ann", "Ann"))
   expect not is_allowed("bo", current => current.names.put("ann", "Ann"))
-  expect is_allowed("bo", Role.staff.rank(), current => current.names.put("ann", "Ann"))
+  expect is_allowed("bo", Role.sous_chef.rank(), current => current.names.put("ann", "Ann"))
 }
 
 test "only a chef posts a meal" {
   sams = Meal { terms: lunch(), posted_by: "sam" }
-  expect is_allowed("sam", Role.staff.rank(), current => current.meals.put("1", sams))
+  expect is_allowed("sam", Role.sous_chef.rank(), current => current.meals.put("1", sams))
   expect not is_allowed("sam", current => current.meals.put("1", sams))
-  expect not is_allowed("bo", Role.staff.rank(), current => current.meals.put("1", sams))
+  expect not is_allowed("bo", Role.sous_chef.rank(), current => current.meals.put("1", sams))
 }

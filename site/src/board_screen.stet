@@ -2,26 +2,27 @@
 import locale
 import ../../share/money { dollars }
 import ../../src/board { Ticket }
-import ./layout { Layout }
+import ./layout { Shell }
 import ./terms_forms { PostDialog }
 
-view BoardScreen() at "/" in Layout {
+view BoardScreen() at "/" in Shell {
   live board = await Server.board.get()
   var is_posting = false
 
-  <header>
-    <h1>"The board"</h1>
-    if @board.may_post {
-      <button class="primary" on.click={@is_posting = true}>"Post a meal"</button>
-    }
-    <button on.click={Server.sign_out("/")}>"Sign out"</button>
-  </header>
+  <main class="flow">
+    <header>
+      <hgroup><h1>"The board"</h1><p>{locale.date(@board.today, :full)}</p></hgroup>
+      if @board.may_post {
+        <button class="primary" on.click={@is_posting = true}>"Post a meal"</button>
+      }
+    </header>
+    <ul class="tickets">
+      for ticket in @board.in_play { <TicketCard ticket={ticket}/> }
+    </ul>
+  </main>
   if @is_posting {
     <PostDialog today={@board.today} on.close={@is_posting = false}/>
   }
-  <ul class="tickets">
-    for ticket in @board.in_play { <TicketCard ticket={ticket}/> }
-  </ul>
 }
 
 view TicketCard(ticket: Ticket) {

@@ -1,4 +1,11 @@
 // What the screens share.
+import avatar { Avatar }
+import icons { Icon }
+import router
+import widgets/dialog
+import widgets/menus
+import widgets/toasts
+import ../../src/account
 import ./sign_in { SignInAgain }
 
 // Goes around every screen.
@@ -6,13 +13,65 @@ pub view Layout(children: view()) {
   <title>"Staff Meal Underbid"</title>
   if Server.session_ended { <SignInAgain/> }
 
-  // Put any header in here too. An invisible screen keeps its typing and its scroll position.
-  <div class.signed-out={Server.session_ended}>
-    <main class="flow narrow">children()</main>
-  </div>
+  // An invisible screen keeps its typing and its scroll position.
+  <div class.signed-out={Server.session_ended}>children()</div>
+  <dialog.ConfirmDialog/>
+  <toasts.ToastList/>
 
   // The last title wins, and the screen's may be private.
   if Server.session_ended { <title>"Sign in again"</title> }
+}
+
+// Goes around the screens that need an account.
+pub view Shell(children: view()) in Layout {
+  live me = await Server.account.me()
+
+  // Bids and votes show up as they're made.
+  task live { await Server.follow_changes() }
+
+  <div class="shell">
+    <header>
+      <a class="brand" href="/"><Icon name={icons.chef_hat}/>"Staff Meal Underbid"</a>
+      <nav>
+        <a href="/" aria-current={current_if("")}><Icon name={icons.receipt_text}/>"Board"</a>
+        if @me.is_chef {
+          <a href="/people" aria-current={current_if("people")}>
+            <Icon name={icons.users}/>"People"
+          </a>
+        }
+      </nav>
+      <div class="row">
+        <menus.Menu class="ghost" aria-label="Your menu">
+          view label() {
+            <Avatar name={@me.name}/>
+            <span class="wide-only own-name">{@me.name}</span>
+          }
+          <menus.MenuLink href="/account">"Your account"</menus.MenuLink>
+          <menus.MenuItem on.click={Server.sign_out("/")}>"Sign out"</menus.MenuItem>
+        </menus.Menu>
+      </div>
+    </header>
+    children()
+  </div>
+}
+
+fn current_if(segment: Str) -> Literal? {
+  if (router.segments().first() else "") == segment { "page" } else { none }
+}
+
+// Goes around the screens that a visitor can see, and errors.
+pub view Doorway(children: view()) in Layout {
+  <div class="awning"></div>
+  <main class="doorway">
+    <div class="pitch">
+      <Icon name={icons.chef_hat}/>
+      <p class="wordmark">"Staff Meal Underbid"</p>
+      <p>
+        "The lowest bidder cooks. Stay within your bid and win over the table, and what you save is yours in points."
+      </p>
+    </div>
+    <div class="stack">children()</div>
+  </main>
 }
 
 // An input and its label. If what's typed is refused, Stet puts the reason after the label, inside
