@@ -1,9 +1,12 @@
 // Who may see and do what. Queries and mutations ask these functions, and don't test the user
 // themselves.
 import calls
+import time
 import server/backend { Staff, Tx, User }
+import ./meal { Meal }
 import ./roles
 import ./roles { Role }
+import ./state { State }
 
 // Someone whom a chef has let in. Only this module can make one, so nothing that needs one can skip
 // the check.
@@ -22,11 +25,43 @@ fn admit(id: Str, rank: Int) -> Viewer {
   Viewer { id, rank }
 }
 
+// ## Meals
+
 pub fn Viewer.may_post(self) -> Bool { roles.is_chef(@rank) }
 
 pub fn Viewer.check_may_post(self) {
   if not @may_post() { fail calls.forbidden("Only a chef can post a meal.") }
 }
+
+// Everyone who has been let in may read every meal.
+pub fn meal(db: State, _viewer: Viewer, id: Str) -> Meal {
+  db.meals.get(id) else fail calls.not_found("There's no such meal.")
+}
+
+pub type Act = | bid
+
+// Returns the meal if the viewer may do this to it now. Otherwise the page shows why they may not.
+pub fn meal_to(act: Act, db: State, viewer: Viewer, id: Str, today: time.Date) -> Meal {
+  saved = meal(db, viewer, id)
+  if refusal(viewer, saved, act, today) is some(reason) { fail calls.forbidden(reason) }
+  saved
+}
+
+// The page draws its buttons from this, so it offers only what the server would allow.
+pub fn allowed_acts(viewer: Viewer, saved: Meal, today: time.Date) -> List<Act> {
+  Act.all.filter(act => refusal(viewer, saved, act, today) is none)
+}
+
+fn refusal(viewer: Viewer, saved: Meal, act: Act, today: time.Date) -> Str? {
+  if act is :bid and not roles.is_cook(viewer.rank) { return "Only cooks can bid." }
+  if saved.terms.day < today {
+    return "This meal's day has passed, so it takes no more bids."
+  }
+
+  none
+}
+
+// ## People
 
 pub fn roles_to_give(chef: Staff) -> List<Role> {
   if chef.role >= Role.head_chef.rank() {

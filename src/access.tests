@@ -2,8 +2,10 @@ import server/access_test { Customer }
 import server/scenarios { anonymous }
 import server/two_worlds
 import ./account { joined, signed_in }
+import ./kitchen { bid, lunch }
 import ./main { play }
 import ./people { invited }
+import ./posting
 
 // This fails if a user can see or change what's another's, or use what's only for staff. It finds
 // each export by itself, so keep it when you replace the example. If the app is meant to share
@@ -13,7 +15,9 @@ test "each route keeps users apart" with scenarios {
   access_test.run(play, set_up_users, [
     :shared("/_calls/account/join"),
     :shared("/_calls/reset/*"),
+    :shared("/_calls/bidding/*"),
     :shared("/_calls/board/*"),
+    :shared("/_calls/meal_detail/*"),
   ])
 }
 
@@ -46,6 +50,8 @@ fn set_up_users(name: Str) -> Customer {
   expect signed_out.post("/_calls/sign_out", "").status() == 204
   ((sous, _), (leaver, leaver_id)) =
     (invited("sous-{name}", :sous_chef), invited("left-{name}", :sous_chef))
+  meal_id = admin.send(Server.posting.post(lunch()))
+  bid(user, meal_id, 50)
   Customer {
     people: [user],
     staff: [copy admin, copy sous],  // They may see every user's data.

@@ -3,6 +3,7 @@
 import server/members
 import server/saved_state
 import server/store
+import ./contest_rules
 import ./meal { Meal }
 import ./roles
 import ./roles { Role }
@@ -47,12 +48,16 @@ pub State is saved_state.Stored {
       only_own_name or roles.is_chef(tx.role),
     )
 
-    chefs_post = meals.all_new_values(
+    chefs_post = meals.all_changes(
       before.meals,
-      meal => meal.posted_by,
-      id => id == tx.user_id and roles.is_chef(tx.role),
+      (_, was, now) => contest_rules.is_posted_by_chef(was, now, tx),
     )
     kept_chefs_post = tx.keeps_rule("only a chef posts a meal", chefs_post)
     proved require kept_chefs_post
+
+    fair_bids =
+      meals.all_changes(before.meals, (_, was, now) => contest_rules.has_fair_bids(was, now, tx))
+    kept_fair_bids = tx.keeps_rule("a bid is a cook's own, and beats every other", fair_bids)
+    proved require kept_fair_bids
   }
 }

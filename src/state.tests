@@ -1,25 +1,59 @@
 // These tests break each rule in `State.rules` on purpose. The mutations never do, so nothing else
 // would notice if a rule were weakened or removed.
+import ../share/money { Money }
 import ./kitchen { lunch }
+import ./meal { Bid }
 
-// Returns whether the rules let `user_id` make this edit to an empty State.
-fn is_allowed(user_id: Str, role: Int = 0, make_edit: fn(edit State)) -> Bool {
-  before = State {}
-  var after = copy before, tx = saved_state.fake_tx(user_id, Moment.epoch(), role)
+fn bid_of(cook_id: Str, amount: Money) -> Bid {
+  Bid { cook_id, amount, dish: "Soup", at: Moment.epoch() }
+}
+
+// Sam has posted a lunch for up to $60, and Ann has outbid Bo.
+fn contested() -> Meal {
+  Meal { terms: lunch(), posted_by: "sam", bids: [bid_of("bo", 55), bid_of("ann", 50)] }
+}
+
+fn state_with(saved: Meal) -> State {
+  var sample = State {}
+  sample.meals.insert("lunch", saved)
+  sample
+}
+
+// Returns whether the rules let this person make this edit.
+fn allows(before: State, user_id: Str, role: Role, make_edit: fn(edit State)) -> Bool {
+  var after = copy before, tx = saved_state.fake_tx(user_id, Moment.epoch(), role.rank())
   make_edit(edit after)
   saved_state.run_rules(before, after, edit tx)
-  tx.broken_rule is none  // It's an Error, whose text() is the rule's message, or else its name.
+  tx.broken_rule is none
+}
+
+fn allows_on(saved: Meal, user_id: Str, role: Role, make_edit: fn(edit Meal)) -> Bool {
+  allows(state_with(saved), user_id, role, db => { _ = db.meals.update("lunch", make_edit) })
 }
 
 test "only a chef can set someone else's name" {
-  expect is_allowed("ann", current => current.names.put("ann", "Ann"))
-  expect not is_allowed("bo", current => current.names.put("ann", "Ann"))
-  expect is_allowed("bo", Role.sous_chef.rank(), current => current.names.put("ann", "Ann"))
+  expect allows(State {}, "ann", :cook, db => db.names.put("ann", "Ann"))
+  expect not allows(State {}, "bo", :cook, db => db.names.put("ann", "Ann"))
+  expect allows(State {}, "sam", :sous_chef, db => db.names.put("ann", "Ann"))
 }
 
 test "only a chef posts a meal" {
   sams = Meal { terms: lunch(), posted_by: "sam" }
-  expect is_allowed("sam", Role.sous_chef.rank(), current => current.meals.put("1", sams))
-  expect not is_allowed("sam", current => current.meals.put("1", sams))
-  expect not is_allowed("bo", Role.sous_chef.rank(), current => current.meals.put("1", sams))
+  expect allows(State {}, "sam", :sous_chef, db => db.meals.put("1", sams))
+  expect not allows(State {}, "sam", :cook, db => db.meals.put("1", sams))
+  expect not allows(State {}, "bo", :sous_chef, db => db.meals.put("1", sams))
+  expect not allows(State {}, "sam", :sous_chef, db => db.meals.put("1", contested()))
+}
+
+test "a bid is a cook's own, and beats every other" {
+  expect allows_on(contested(), "cy", :cook, it => it.bids.push(bid_of("cy", 49.99)))
+  expect not allows_on(contested(), "cy", :cook, it => it.bids.push(bid_of("cy", 50)))
+  expect not allows_on(contested(), "cy", :cook, it => it.bids.push(bid_of("bo", 40)))
+  expect not allows_on(contested(), "cy", :cook, it => it.bids[1] = bid_of("cy", 40))
+  role: Role = each(:diner, :sous_chef)
+  expect not allows_on(contested(), "cy", role, it => it.bids.push(bid_of("cy", 40)))
+
+  unbid = Meal { ..contested(), bids: [] }
+  expect allows_on(unbid, "cy", :cook, it => it.bids.push(bid_of("cy", 60)))
+  expect not allows_on(unbid, "cy", :cook, it => it.bids.push(bid_of("cy", 60.01)))
 }

@@ -1,0 +1,47 @@
+// Cooks underbid each other.
+import calls { Seen }
+import server/backend { ServerZone, Tx }
+import ../share/money { dollars }
+import ./access
+import ./calendar
+import ./meal { Bid, Dish, Meal, Price, Terms }
+import ./state { State }
+
+pub data Offer { amount: Price, dish: Dish }
+
+// `terms` is what the cook saw, so that a price for eight can't become a bid to feed thirty.
+export mutation place(
+  edit db: State,
+  edit tx: Tx,
+  zone: ServerZone,
+  id: Text,
+  terms: Seen<Terms>,
+  offer: Offer,
+) {
+  cook = access.actor(tx)
+  var saved = access.meal_to(:bid, db, cook, id, calendar.today(tx.now, zone))
+  terms.check_unchanged(saved.terms, "The chef has changed this meal. Look it over, and bid again.")
+  check_amount(saved, offer.amount)
+  saved.bids.push(Bid { cook_id: cook.id, amount: offer.amount, dish: offer.dish, at: tx.now })
+  db.meals.put(id, saved)
+}
+
+fn check_amount(saved: Meal, amount: Price) {
+  // The rules would all hold if every bid were refused, so this says exactly which ones pass.
+  claim succeeds
+    == (amount <= saved.terms.budget and every bid in saved.bids { amount < bid.amount })
+
+  if saved.best_bid() is some(best) and amount >= best.amount {
+    fail calls.invalid(
+      "The best bid is now {dollars(best.amount)}. Yours has to be lower.",
+      field: "amount",
+    )
+  }
+
+  if amount > saved.terms.budget {
+    fail calls.invalid(
+      "That's over the top budget of {dollars(saved.terms.budget)}.",
+      field: "amount",
+    )
+  }
+}

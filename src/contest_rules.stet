@@ -1,0 +1,28 @@
+// The contest's rules, each about one row as it `was` before a change and is `now`. A row is none
+// before it's added, and after it's removed. `State.rules` holds every change to these.
+//
+// They share no code with access.stet or the mutations, so that a slip there can't also loosen the
+// rule that would catch it.
+import server/saved_state { Tx }
+import ./meal { Meal }
+import ./roles
+
+pub fn is_posted_by_chef(was: Meal?, now: Meal?, tx: Tx) -> Bool {
+  posted = now else return true
+  if was is some(before) { return posted.posted_by == before.posted_by }
+  roles.is_chef(tx.role) and posted.posted_by == tx.user_id and posted.bids.is_empty()
+}
+
+pub fn has_fair_bids(was: Meal?, now: Meal?, tx: Tx) -> Bool {
+  (some(before), some(after)) = (was, now) else return true
+  after.bids == before.bids or is_one_new_bid(before, after, tx)
+}
+
+fn is_one_new_bid(before: Meal, after: Meal, tx: Tx) -> Bool {
+  bid = after.bids.last() else return false
+  after.bids[..after.bids.size - 1] == before.bids[..]
+    and roles.is_cook(tx.role)
+    and bid.cook_id == tx.user_id
+    and bid.amount <= after.terms.budget
+    and before.bids.all(earlier => bid.amount < earlier.amount)
+}

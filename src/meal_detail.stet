@@ -1,0 +1,38 @@
+// All that one meal's screen shows.
+import server/backend { Now, ServerZone, User }
+import ../share/money { Money }
+import ./access
+import ./access { Act }
+import ./account { name_of }
+import ./calendar
+import ./meal { Bid, Terms }
+import ./state { State }
+
+pub data ShownBid { cook_id: Text, cook: Text, amount: Money, dish: Text, at: Moment }
+
+pub data MealDetail {
+  id: Text,
+  viewer_id: Text,
+  allowed: List<Act>,
+  terms: Terms,
+  posted_by: Text,
+  bids: List<ShownBid>,  // from the lowest up
+}
+
+export query get(user: User, db: State, now: Now, zone: ServerZone, id: Text) -> MealDetail {
+  viewer = access.viewer(user)
+  saved = access.meal(db, viewer, id)
+  MealDetail {
+    id,
+    viewer_id: viewer.id,
+    allowed: access.allowed_acts(viewer, saved, calendar.today(now, zone)),
+    terms: saved.terms,
+    posted_by: name_of(db, saved.posted_by),
+    bids: saved.bids.reversed().map(bid => show_bid(db, bid)),
+  }
+}
+
+pub fn show_bid(db: State, bid: Bid) -> ShownBid {
+  Bid { cook_id, amount, dish, at } = bid
+  ShownBid { cook_id, cook: name_of(db, cook_id), amount, dish, at }
+}
