@@ -5,3 +5,9 @@ pub type Money = Decimal(2)
 pub fn dollars(amount: Money) -> Text { "${amount.text().with_commas()}" }
 
 expect dollars(1234.5) == "$1,234.50"
+
+pub fn per_head(amount: Money, head_count: Int) -> Text {
+  "{dollars(amount.div(head_count, :half_up))} a head"
+}
+
+expect per_head(50, 3) == "$16.67 a head"

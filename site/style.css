@@ -51,3 +51,18 @@ h1, h2, h3, p, li, dd { overflow-wrap: anywhere }
 .sign-in-again > .row { order: -1 }
 .sign-in-again::backdrop { background: var(--background) }
 fieldset[name=code] { display: contents }
+
+/* The slate, on which the figure that matters most is chalked up */
+.slate {
+  display: grid;
+  gap: 0.35rem;
+  padding: 2rem 1.5rem;
+  border: 7px solid #8a6440;
+  border-radius: 10px;
+  background: radial-gradient(ellipse at 30% 10%, #ffffff14, transparent 60%), var(--slate);
+  color: var(--chalk);
+  text-align: center;
+}
+.slate .figure { font: 700 clamp(2.2rem, 9vw, 3.6rem)/1.1 var(--font-heading); color: var(--chalk-yellow) }
+.slate .dish { font: italic 1.45rem/1.25 var(--font-heading) }
+.eyebrow { font-size: 0.78rem; font-weight: 600; letter-spacing: 0.12em; text-transform: uppercase }

@@ -1,5 +1,6 @@
 import tasks
-import server/scenarios { wait }
+import test_tabs { BrowserTab, css }
+import server/scenarios { becomes_true, wait }
 import ./kitchen { bid, bid_call, bids_on, detail, lunch, open_kitchen }
 import ./main { play }
 
@@ -71,5 +72,75 @@ test "a bid is saved once, even if the server crashes or its disk fails" {
     _ = simulate(() => same_call.post_call(bid_call(k.id, lunch(), 45)))
     same_call.send(bid_call(k.id, lunch(), 45))
     expect bids_on(k.di, k.id) == ["Ann 45.00"]
+  })
+}
+
+// ## Through the page
+
+fn bid_by_form(tab: BrowserTab, dish: Str, amount: Str) {
+  tab.type("What you'd cook", dish)
+  tab.type("Your price for the table", amount)
+  tab.click("Place bid")
+}
+
+test "a cook bids, sees that they've been outbid, and undercuts again" with test_tabs {
+  play(() => {
+    k = open_kitchen()
+    tab = k.ann.open_tab("/meals/{k.id}")
+    expect tab.texts(css(".terms dd")) == ["8", "$60.00"]
+    expect tab.texts(css(".slate p"))
+      == ["No bids yet", "$60.00", "is the most that anyone can bid"]
+    bid_by_form(tab, "Dal", "54")
+    expect tab.is_visible("You're the lowest bidder. If it stays that way, you cook.")
+
+    bid(k.bo, k.id, 46, "Tacos")
+    expect becomes_true(5s, () => tab.is_visible("Bo has outbid you."))
+    tab.click("Undercut by $1.00")
+    expect tab.value("What you'd cook") == "Dal" and tab.texts(css("output")) == ["$5.63 a head"]
+    tab.click("Place bid")
+    expect tab.texts(css(".slate p")) == ["Lowest bid", "$45.00", "Dal", "by Ann · $5.63 a head"]
+    expect tab.texts(css(".ladder .amount")) == ["$45.00", "$46.00", "$54.00"]
+    expect tab.texts(css(".ladder .offer")) == ["Dal", "Tacos", "Dal"]
+    expect tab.attribute(css(".best .bar"), "style") is some(style) and style.contains("75%")
+    expect not k.di.open_tab("/meals/{k.id}").is_visible("Place bid")
+  })
+}
+
+test "a bid that's overtaken on its way is refused, and what was typed stays" with test_tabs {
+  play(() => {
+    k = open_kitchen()
+    tab = k.ann.open_tab("/meals/{k.id}")
+    tab.set_network(:late_request(2s))
+    bid_by_form(tab, "Dal", "50")
+    bid(k.bo, k.id, 48)
+    expect becomes_true(
+      9s,
+      () => tab.is_visible("The best bid is now $48.00. Yours has to be lower."),
+    )
+    expect tab.value("What you'd cook") == "Dal" and bids_on(k.di, k.id) == ["Bo 48.00"]
+  })
+}
+
+test "a bid is placed once, whatever the network does" with test_tabs {
+  play(() => {
+    k = open_kitchen()
+    tab = k.ann.open_tab("/meals/{k.id}")
+    tab.set_network(each(:lost_request(1), :lost_reply(1), :repeat(5s)))
+    bid_by_form(tab, "Dal", "50")
+    wait(45s)
+    expect bids_on(k.di, k.id) == ["Ann 50.00"] and tab.value("Your price for the table") == ""
+  })
+}
+
+test "a bid that looks mistyped is only placed once the cook confirms it" with test_tabs {
+  play(() => {
+    k = open_kitchen()
+    tab = k.ann.open_tab("/meals/{k.id}")
+    bid_by_form(tab, "Dal", "4.50")
+    tab.click("Cancel")
+    expect bids_on(k.di, k.id).is_empty() and tab.value("Your price for the table") == "4.50"
+    tab.click("Place bid")
+    tab.click("Bid $4.50")
+    expect bids_on(k.di, k.id) == ["Ann 4.50"]
   })
 }

@@ -27,7 +27,7 @@ view BoardScreen() at "/" in Shell {
 
 view TicketCard(ticket: Ticket) {
   <li class="ticket">
-    <h3>{ticket.terms.title}</h3>
+    <h3><a href="/meals/{ticket.id}">{ticket.terms.title}</a></h3>
     <p>"{locale.date(ticket.terms.day)}, up to {dollars(ticket.terms.budget)}"</p>
   </li>
 }

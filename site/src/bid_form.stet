@@ -1,0 +1,84 @@
+// Where a cook bids.
+import calls
+import editing { Draft }
+import widgets/dialog
+import ../../share/money { Money, dollars, per_head }
+import ../../src/bidding { Offer }
+import ../../src/meal { Price }
+import ../../src/meal_detail { MealDetail }
+import ./layout { Field }
+
+const undercuts: List<Money> = [0.25, 1, 5]
+
+pub view BidForm(meal: MealDetail) {
+  live to_beat: Money = meal.bids.first()?.amount else meal.terms.budget
+  live last_dish = meal.bids.first_where(bid => bid.cook_id == meal.viewer_id)?.dish
+  live decision = calls.deciding_on(meal.terms)
+  var draft = Draft<Offer>.blank()
+    .preset((edit offer) => if @last_dish is some(dish) { offer.dish.set(dish) })
+
+  // A cook can't take a bid back, so ask about one that looks like a slip of the decimal point.
+  fn place(offer: Offer) -> Bool {
+    if offer.amount * 3 < @to_beat and not await confirm_steep_bid(offer.amount, @to_beat) {
+      return false
+    }
+
+    await Server.bidding.place(meal.id, @decision.seen, offer)
+    true
+  }
+
+  <form
+    class="card"
+    edits={edit @draft}
+    key={meal.id}
+    on.submit={if await place(form) { form.reset() }}
+  >
+    <h2>"Your bid"</h2>
+    <Standing meal={meal}/>
+    <Field label="What you'd cook" value={edit @draft.dish} required autocomplete="off"/>
+    <Field
+      label="Your price for the table"
+      value={edit @draft.amount}
+      inputmode="decimal"
+      required
+      autocomplete="off"
+    />
+    <div class="row">
+      <span class="muted">"Undercut by"</span>
+      for step in undercuts key step.units {
+        if Price.of(@to_beat - step) is some(price) {
+          <button
+            type="button"
+            class="small"
+            aria-label="Undercut by {dollars(step)}"
+            on.click={@draft.amount.set(price)}
+          >
+            {dollars(step)}
+          </button>
+        }
+      }
+      if @draft.amount.value() is some(amount) {
+        <output class="end muted">{per_head(amount, meal.terms.head_count)}</output>
+      }
+    </div>
+    <button class="primary">"Place bid"</button>
+  </form>
+}
+
+fn confirm_steep_bid(amount: Money, to_beat: Money) -> Bool {
+  await dialog.confirm(
+    "Bid just {dollars(amount)}?",
+    detail: "That's a long way under {dollars(to_beat)}, and you can't take a bid back.",
+    accept: "Bid {dollars(amount)}",
+  )
+}
+
+view Standing(meal: MealDetail) {
+  best = meal.bids.first() else return
+
+  if best.cook_id == meal.viewer_id {
+    <p class="alert success">"You're the lowest bidder. If it stays that way, you cook."</p>
+  } else if meal.bids.any(bid => bid.cook_id == meal.viewer_id) {
+    <p class="alert warning">"{best.cook} has outbid you."</p>
+  }
+}

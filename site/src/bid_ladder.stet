@@ -1,0 +1,32 @@
+// A meal's bids from the lowest up, each with a bar for its share of the budget.
+import avatar { Avatar }
+import widgets/relative_time { RelativeTime }
+import ../../share/money { Money, dollars }
+import ../../src/meal_detail { MealDetail, ShownBid }
+
+pub view BidLadder(meal: MealDetail) {
+  <h2>"The bids"</h2>
+  if meal.bids.is_empty() {
+    <p class="empty">"Nobody has bid."</p>
+  } else {
+    <ol class="ladder">
+      for i, bid in meal.bids key bid.amount.units {
+        <Rung bid={bid} budget={meal.terms.budget} class.best={i == 0}/>
+      }
+    </ol>
+  }
+}
+
+view Rung(bid: ShownBid, budget: Money, ...li) {
+  <li ...>
+    <Avatar name={bid.cook}/>
+    <div>
+      <p class="offer">{bid.dish}</p>
+      <small class="muted">"{bid.cook} · " <RelativeTime at={bid.at} is_past={true}/></small>
+    </div>
+    <b class="amount number">{dollars(bid.amount)}</b>
+    <div class="track" aria-hidden="true">
+      <div class="bar" style.width="{min(100, bid.amount.units * 100 / budget.units)}%"></div>
+    </div>
+  </li>
+}

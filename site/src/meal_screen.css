@@ -1,0 +1,12 @@
+.meal-columns {
+  display: grid;
+  grid-template-columns: repeat(auto-fit, minmax(min(22rem, 100%), 1fr));
+  gap: 1.5rem 2.5rem;
+  align-items: start;
+}
+.terms { display: grid; grid-template-columns: 1fr 1fr; margin: 0 }
+.terms dt { color: var(--muted-foreground) }
+.terms dd { margin: 0; font: 700 1.5rem var(--font-heading) }
+.brief { display: flex; gap: 0.6rem; padding-top: 1rem; border-top: 1px dashed var(--border) }
+.brief span { white-space: pre-line }
+.brief :global(svg) { flex: none; margin-top: 0.2rem; color: var(--muted-foreground) }

@@ -1,0 +1,60 @@
+// One meal: what the chef asked for, where the contest stands, and what the viewer can do about it.
+import icons { Icon }
+import locale
+import ../../share/money { dollars, per_head }
+import ../../src/meal { Terms }
+import ../../src/meal_detail { MealDetail }
+import ./bid_form { BidForm }
+import ./bid_ladder { BidLadder }
+import ./layout { Shell }
+
+view MealScreen(id: Text) at "/meals/{id}" in Shell {
+  live meal = await Server.meal_detail.get(id)
+
+  <title>{@meal.terms.title}</title>
+  <main class="flow">
+    <header>
+      <hgroup>
+        <h1>{@meal.terms.title}</h1>
+        <p>"{locale.date(@meal.terms.day, :full)} · posted by {@meal.posted_by}"</p>
+      </hgroup>
+    </header>
+    <div class="meal-columns">
+      <div class="stack">
+        <Slate meal={@meal}/>
+        if @meal.allowed.has(:bid) { <BidForm meal={@meal}/> }
+      </div>
+      <div class="stack">
+        <TermsCard terms={@meal.terms}/>
+        <BidLadder meal={@meal}/>
+      </div>
+    </div>
+  </main>
+}
+
+view Slate(meal: MealDetail) {
+  <div class="slate" role="status">
+    if meal.bids.first() is some(best) {
+      <p class="eyebrow">"Lowest bid"</p>
+      <p class="figure">{dollars(best.amount)}</p>
+      <p class="dish">{best.dish}</p>
+      <p>"by {best.cook} · {per_head(best.amount, meal.terms.head_count)}"</p>
+    } else {
+      <p class="eyebrow">"No bids yet"</p>
+      <p class="figure">{dollars(meal.terms.budget)}</p>
+      <p>"is the most that anyone can bid"</p>
+    }
+  </div>
+}
+
+view TermsCard(terms: Terms) {
+  <div class="card stack">
+    <dl class="terms">
+      <div><dt>"Head count"</dt><dd>"{terms.head_count}"</dd></div>
+      <div><dt>"Top budget"</dt><dd>{dollars(terms.budget)}</dd></div>
+    </dl>
+    if not terms.brief.is_blank() {
+      <p class="brief"><Icon name={icons.notebook_pen}/><span>{terms.brief}</span></p>
+    }
+  </div>
+}
