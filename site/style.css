@@ -14,13 +14,15 @@
   --chalk-yellow: #f3d27a;
 }
 
-body { background: var(--paper) }
+html, body { background: var(--paper) }
+p { margin-block: 0 }
 h1 { font-size: 2rem }
-h2 { font-size: 1.3rem }
+h2 { font-family: var(--font-heading); font-size: 1.35rem }
 h1, h2, h3, p, li, dd { overflow-wrap: anywhere }
 .brand { font-family: var(--font-heading); font-size: 1.15rem }
 .own-name { max-width: 10rem; overflow: hidden; text-overflow: ellipsis }
 .field-pair { display: grid; grid-template-columns: 1fr 1fr; gap: 1rem }
+.crew > li { align-items: center; gap: 0.75rem }
 .newcomer { flex-wrap: wrap }
 .newcomer > div { min-width: 11rem }
 
@@ -56,7 +58,7 @@ fieldset[name=code] { display: contents }
 .slate {
   display: grid;
   gap: 0.35rem;
-  padding: 2rem 1.5rem;
+  padding: 1.5rem;
   border: 7px solid #8a6440;
   border-radius: 10px;
   background: radial-gradient(ellipse at 30% 10%, #ffffff14, transparent 60%), var(--slate);

@@ -60,7 +60,7 @@ fn current_if(segment: Str) -> Literal? {
 }
 
 // Goes around the screens that a visitor can see, and errors.
-pub view Doorway(children: view()) in Layout {
+pub view Doorway(children: view()) {
   <div class="awning"></div>
   <main class="doorway">
     <div class="pitch">

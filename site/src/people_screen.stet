@@ -17,7 +17,11 @@ view PeopleScreen() at "/people" in Shell {
 
   <title>"People"</title>
   <main class="flow">
-    <hgroup><h1>"People"</h1><p>"Chefs run the contest, cooks bid, and everyone votes."</p></hgroup>
+    <header>
+      <hgroup>
+        <h1>"People"</h1><p>"Chefs run the contest, cooks bid, and everyone votes."</p>
+      </hgroup>
+    </header>
     <div class="columns">
       <div class="wide stack">
         if not @waiting.is_empty() {
