@@ -3,7 +3,7 @@
 import calls
 import time
 import server/backend { Staff, Tx, User }
-import ./meal { Meal }
+import ./meal { Meal, Stage }
 import ./roles
 import ./roles { Role }
 import ./state { State }
@@ -38,7 +38,7 @@ pub fn meal(db: State, _viewer: Viewer, id: Str) -> Meal {
   db.meals.get(id) else fail calls.not_found("There's no such meal.")
 }
 
-pub type Act = | bid
+pub type Act = bid | strike_bid | close_bidding
 
 // Returns the meal if the viewer may do this to it now. Otherwise the page shows why they may not.
 pub fn meal_to(act: Act, db: State, viewer: Viewer, id: Str, today: time.Date) -> Meal {
@@ -53,12 +53,34 @@ pub fn allowed_acts(viewer: Viewer, saved: Meal, today: time.Date) -> List<Act> 
 }
 
 fn refusal(viewer: Viewer, saved: Meal, act: Act, today: time.Date) -> Str? {
-  if act is :bid and not roles.is_cook(viewer.rank) { return "Only cooks can bid." }
-  if saved.terms.day < today {
-    return "This meal's day has passed, so it takes no more bids."
+  if wrong_person(viewer, saved, act) is some(reason) { return reason }
+  if wrong_stage(act, saved.stage) is some(reason) { return reason }
+  match act {
+    :bid if saved.terms.day < today => "This meal's day has passed, so it takes no more bids."
+    :strike_bid | :close_bidding if saved.bids.is_empty() => "Nobody has bid yet."
+    else => none
+  }
+}
+
+fn wrong_person(viewer: Viewer, saved: Meal, act: Act) -> Str? {
+  if act is :bid {
+    return if roles.is_cook(viewer.rank) { none } else { "Only cooks can bid." }
+  }
+
+  if not roles.is_chef(viewer.rank) { return "Only a chef can do that." }
+
+  // Chefs don't bid, but a cook may have been promoted since.
+  if saved.has_bid_by(viewer.id) {
+    return "You bid on this meal, so another chef has to run it."
   }
 
   none
+}
+
+// The first row that matches wins.
+table wrong_stage(act: Act, stage: Stage) -> Str? {
+  :bid or :strike_bid or :close_bidding | :bidding => none
+  _                                     | _        => "The bidding has closed."
 }
 
 // ## People

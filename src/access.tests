@@ -2,10 +2,11 @@ import server/access_test { Customer }
 import server/scenarios { anonymous }
 import server/two_worlds
 import ./account { joined, signed_in }
-import ./kitchen { bid, lunch }
+import ./kitchen { bid, close_bidding, lowest_seen, lunch }
 import ./main { play }
 import ./people { invited }
 import ./posting
+import ./closing
 
 // This fails if a user can see or change what's another's, or use what's only for staff. It finds
 // each export by itself, so keep it when you replace the example. If the app is meant to share
@@ -52,10 +53,14 @@ fn set_up_users(name: Str) -> Customer {
     (invited("sous-{name}", :sous_chef), invited("left-{name}", :sous_chef))
   meal_id = admin.send(Server.posting.post(lunch()))
   bid(user, meal_id, 50)
+  close_bidding(admin, meal_id)
+  open_id = admin.send(Server.posting.post(lunch()))
+  bid(user, open_id, 5)
+  admin.send(Server.closing.strike_bid(open_id, lowest_seen(admin, open_id)))
   Customer {
     people: [user],
     staff: [copy admin, copy sous],  // They may see every user's data.
-    staff_only: ["/_calls/people/*", "/_calls/posting/*"],
+    staff_only: ["/_calls/people/*", "/_calls/posting/*", "/_calls/closing/*"],
     refused: [(signed_out, "/_calls/account/me"), (newcomer, not_for_newcomers)],
     leavers: [(leaver, admin.new_call(Server.people.set_disabled(leaver_id, true)))],
   }

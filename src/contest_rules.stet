@@ -10,19 +10,50 @@ import ./roles
 pub fn is_posted_by_chef(was: Meal?, now: Meal?, tx: Tx) -> Bool {
   posted = now else return true
   if was is some(before) { return posted.posted_by == before.posted_by }
-  roles.is_chef(tx.role) and posted.posted_by == tx.user_id and posted.bids.is_empty()
+  roles.is_chef(tx.role)
+    and posted.posted_by == tx.user_id
+    and posted.stage is :bidding
+    and posted.bids.is_empty()
 }
 
 pub fn has_fair_bids(was: Meal?, now: Meal?, tx: Tx) -> Bool {
   (some(before), some(after)) = (was, now) else return true
-  after.bids == before.bids or is_one_new_bid(before, after, tx)
+  if after.bids == before.bids { return after.struck == before.struck }
+  before.stage is :bidding
+    and (is_one_new_bid(before, after, tx) or is_one_strike(before, after, tx))
 }
 
 fn is_one_new_bid(before: Meal, after: Meal, tx: Tx) -> Bool {
   bid = after.bids.last() else return false
   after.bids[..after.bids.size - 1] == before.bids[..]
+    and after.struck == before.struck
     and roles.is_cook(tx.role)
     and bid.cook_id == tx.user_id
     and bid.amount <= after.terms.budget
     and before.bids.all(earlier => bid.amount < earlier.amount)
+}
+
+fn is_one_strike(before: Meal, after: Meal, tx: Tx) -> Bool {
+  bid = before.bids.last() else return false
+  before.bids[..before.bids.size - 1] == after.bids[..]
+    and after.struck == before.struck + [bid]
+    and is_impartial_chef(before, tx)
+}
+
+pub fn is_run_by_impartial_chef(was: Meal?, now: Meal?, tx: Tx) -> Bool {
+  (some(before), some(after)) = (was, now) else return true
+  (after.stage == before.stage and after.terms == before.terms) or is_impartial_chef(before, tx)
+}
+
+fn is_impartial_chef(saved: Meal, tx: Tx) -> Bool {
+  roles.is_chef(tx.role) and saved.bids.all(bid => bid.cook_id != tx.user_id)
+}
+
+pub fn moves_forward(was: Meal?, now: Meal?) -> Bool {
+  before = was else return true
+  after = now else return false
+  match (before.stage, after.stage) {
+    (:bidding, :cooking) => not after.bids.is_empty()
+    (from, to) => from == to
+  }
 }

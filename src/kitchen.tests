@@ -6,9 +6,10 @@ import ../share/money { Money }
 import ./account { signed_in }
 import ./bidding { Offer }
 import ./meal { Terms }
-import ./meal_detail { MealDetail }
+import ./meal_detail { MealDetail, ShownBid }
 import ./people { invited }
 import ./posting
+import ./closing
 
 // Every scene starts on Monday, March 1, 2027.
 pub fn march(day: Int) -> time.Date { time.Date.of(2027, 3, day) else panic("not in March") }
@@ -47,4 +48,16 @@ pub fn bid(cook: TestClient, id: Str, amount: Money, dish: Str = "Soup") {
 // The standing bids from the lowest up, each as "Ann 45.00".
 pub fn bids_on(viewer: TestClient, id: Str) -> List<Text> {
   detail(viewer, id).bids.map(shown => "{shown.cook} {shown.amount}")
+}
+
+pub fn lowest_seen(viewer: TestClient, id: Str) -> Seen<ShownBid> {
+  Seen.of(detail(viewer, id).bids[0])
+}
+
+pub fn close_bidding(chef: TestClient, id: Str) {
+  chef.send(Server.closing.close_bidding(id, lowest_seen(chef, id)))
+}
+
+pub fn promote(head_chef: TestClient, cook: TestClient) {
+  head_chef.send(Server.people.set_role(cook.send(Server.account.me()).id, :sous_chef))
 }

@@ -17,8 +17,15 @@ pub data Terms { title: Title, day: time.Date, head_count: HeadCount, budget: Pr
 
 pub data Bid { cook_id: Text, amount: Price, dish: Dish, at: Moment }
 
-// The bids are in the order that they were made, so each is lower than the one before it.
-pub data Meal { terms: Terms, posted_by: Text, bids: List<Bid> = [] }
+pub type Stage = bidding | cooking
+
+pub data Meal {
+  terms: Terms,
+  posted_by: Text,
+  stage: Stage = :bidding,
+  bids: List<Bid> = [],    // in the order that they were made, so each is lower than the one before
+  struck: List<Bid> = [],  // These are only kept to be shown.
+}
 
 pub fn Meal.best_bid(self) -> read Bid? {
   claim (result is none) == @bids.is_empty()

@@ -5,7 +5,7 @@ import ./access
 import ./access { Act }
 import ./account { name_of }
 import ./calendar
-import ./meal { Bid, Terms }
+import ./meal { Bid, Stage, Terms }
 import ./state { State }
 
 pub data ShownBid { cook_id: Text, cook: Text, amount: Money, dish: Text, at: Moment }
@@ -16,7 +16,9 @@ pub data MealDetail {
   allowed: List<Act>,
   terms: Terms,
   posted_by: Text,
+  stage: Stage,
   bids: List<ShownBid>,  // from the lowest up
+  struck: List<ShownBid>,
 }
 
 export query get(user: User, db: State, now: Now, zone: ServerZone, id: Text) -> MealDetail {
@@ -28,7 +30,9 @@ export query get(user: User, db: State, now: Now, zone: ServerZone, id: Text) ->
     allowed: access.allowed_acts(viewer, saved, calendar.today(now, zone)),
     terms: saved.terms,
     posted_by: name_of(db, saved.posted_by),
+    stage: saved.stage,
     bids: saved.bids.reversed().map(bid => show_bid(db, bid)),
+    struck: saved.struck.map(bid => show_bid(db, bid)),
   }
 }
 

@@ -5,6 +5,7 @@ import ./account
 import ./account_mail
 import ./bidding
 import ./board
+import ./closing
 import ./meal_detail
 import ./people
 import ./posting
@@ -23,6 +24,7 @@ pub fn add(edit router: backend.Router) {
   account.add_routes(edit router)
   bidding.add_routes(edit router)
   board.add_routes(edit router)
+  closing.add_routes(edit router)
   meal_detail.add_routes(edit router)
   people.add_routes(edit router)
   posting.add_routes(edit router)

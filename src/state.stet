@@ -59,5 +59,17 @@ pub State is saved_state.Stored {
       meals.all_changes(before.meals, (_, was, now) => contest_rules.has_fair_bids(was, now, tx))
     kept_fair_bids = tx.keeps_rule("a bid is a cook's own, and beats every other", fair_bids)
     proved require kept_fair_bids
+
+    impartial = meals.all_changes(
+      before.meals,
+      (_, was, now) => contest_rules.is_run_by_impartial_chef(was, now, tx),
+    )
+    kept_impartial = tx.keeps_rule("a meal is run by a chef who has no bid on it", impartial)
+    proved require kept_impartial
+
+    in_order =
+      meals.all_changes(before.meals, (_, was, now) => contest_rules.moves_forward(was, now))
+    kept_in_order = tx.keeps_rule("a meal goes through its stages in order", in_order)
+    proved require kept_in_order
   }
 }

@@ -57,3 +57,36 @@ test "a bid is a cook's own, and beats every other" {
   expect allows_on(unbid, "cy", :cook, it => it.bids.push(bid_of("cy", 60)))
   expect not allows_on(unbid, "cy", :cook, it => it.bids.push(bid_of("cy", 60.01)))
 }
+
+fn strike(edit saved: Meal) {
+  saved.struck.push(saved.bids.pop() else panic("it has bids"))
+}
+
+test "a bid only goes if an impartial chef strikes it, and none comes or goes after the closing" {
+  expect allows_on(contested(), "sam", :sous_chef, strike)
+  expect not allows_on(contested(), "cy", :cook, strike)
+  expect not allows_on(contested(), "bo", :sous_chef, strike)
+  expect not allows_on(contested(), "sam", :sous_chef, it => it.bids.truncate(1))
+
+  closed = Meal { ..contested(), stage: :cooking }
+  expect not allows_on(closed, "sam", :sous_chef, strike)
+  expect not allows_on(closed, "cy", :cook, it => it.bids.push(bid_of("cy", 40)))
+}
+
+test "a meal is run by a chef who has no bid on it" {
+  expect allows_on(contested(), "sam", :sous_chef, it => it.stage = :cooking)
+  expect not allows_on(contested(), "cy", :cook, it => it.stage = :cooking)
+  expect not allows_on(contested(), each("ann", "bo"), :head_chef, it => it.stage = :cooking)
+}
+
+test "a meal goes through its stages in order" {
+  closed = Meal { ..contested(), stage: :cooking }
+  expect not allows_on(closed, "sam", :sous_chef, it => it.stage = :bidding)
+  expect not allows_on(
+    Meal { ..contested(), bids: [] },
+    "sam",
+    :sous_chef,
+    it => it.stage = :cooking,
+  )
+  expect not allows(state_with(closed), "sam", :head_chef, db => db.meals.remove("lunch"))
+}

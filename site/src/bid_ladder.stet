@@ -15,6 +15,13 @@ pub view BidLadder(meal: MealDetail) {
       }
     </ol>
   }
+  if not meal.struck.is_empty() {
+    <ul class="struck muted">
+      for i, bid in meal.struck key i {
+        <li>"Struck by a chef: " <del>"{bid.cook}'s bid of {dollars(bid.amount)}"</del></li>
+      }
+    </ul>
+  }
 }
 
 view Rung(bid: ShownBid, budget: Money, ...li) {

@@ -6,6 +6,7 @@ import ../../src/meal { Terms }
 import ../../src/meal_detail { MealDetail }
 import ./bid_form { BidForm }
 import ./bid_ladder { BidLadder }
+import ./chef_controls { CloseBiddingCard }
 import ./layout { Shell }
 
 view MealScreen(id: Text) at "/meals/{id}" in Shell {
@@ -23,6 +24,7 @@ view MealScreen(id: Text) at "/meals/{id}" in Shell {
       <div class="stack">
         <Slate meal={@meal}/>
         if @meal.allowed.has(:bid) { <BidForm meal={@meal}/> }
+        if @meal.allowed.has(:close_bidding) { <CloseBiddingCard meal={@meal}/> }
       </div>
       <div class="stack">
         <TermsCard terms={@meal.terms}/>
@@ -35,7 +37,9 @@ view MealScreen(id: Text) at "/meals/{id}" in Shell {
 view Slate(meal: MealDetail) {
   <div class="slate" role="status">
     if meal.bids.first() is some(best) {
-      <p class="eyebrow">"Lowest bid"</p>
+      <p class="eyebrow">
+        if meal.stage is :bidding { "Lowest bid" } else { "Winning bid" }
+      </p>
       <p class="figure">{dollars(best.amount)}</p>
       <p class="dish">{best.dish}</p>
       <p>"by {best.cook} · {per_head(best.amount, meal.terms.head_count)}"</p>

@@ -1,0 +1,42 @@
+// What a chef does while the bidding is open.
+import calls { Seen }
+import widgets/dialog
+import ../../share/money { dollars }
+import ../../src/closing
+import ../../src/meal_detail { MealDetail, ShownBid }
+
+pub view CloseBiddingCard(meal: MealDetail) {
+  lowest = meal.bids.first() else return
+
+  <div class="card stack">
+    <h2>"Ready to fire?"</h2>
+    <p class="muted">"The cooks can go on bidding until you close it."</p>
+    <div class="row">
+      <button class="primary" on.click={await close_bidding(meal.id, lowest)}>
+        "Close the bidding"
+      </button>
+      if meal.allowed.has(:strike_bid) {
+        <button class="ghost" on.click={await strike_bid(meal.id, lowest)}>
+          "Strike the lowest bid"
+        </button>
+      }
+    </div>
+  </div>
+}
+
+fn close_bidding(id: Text, lowest: ShownBid) {
+  detail = "{lowest.cook} will cook “{lowest.dish}” for at most {dollars(lowest.amount)}."
+  if await dialog.confirm("Close the bidding?", detail: detail, accept: "Close it") {
+    // allow(unchecked-edit): This is the bid that the question named, whatever has come in since.
+    await Server.closing.close_bidding(id, Seen.of(lowest))
+  }
+}
+
+fn strike_bid(id: Text, lowest: ShownBid) {
+  question = "Strike {lowest.cook}'s bid of {dollars(lowest.amount)}?"
+  detail = "This is for a bid that was a mistake. Everyone will see that it was struck."
+  if await dialog.confirm(question, detail: detail, accept: "Strike it", is_destructive: true) {
+    // allow(unchecked-edit): This is the bid that the question named, whatever has come in since.
+    await Server.closing.strike_bid(id, Seen.of(lowest))
+  }
+}

@@ -1,0 +1,97 @@
+import tasks
+import test_tabs { css }
+import server/scenarios { becomes_true }
+import ./kitchen {
+  bid, bid_call, bids_on, close_bidding, detail, lowest_seen, lunch, open_kitchen, promote,
+}
+import ./main { play }
+
+with scenarios
+
+test "a chef closes the bidding, and the lowest bidder cooks" with test_tabs {
+  play(() => {
+    k = open_kitchen()
+    bid(k.ann, k.id, 55, "Dal")
+    bid(k.bo, k.id, 48, "Tacos")
+    (office, line) = (k.chef.open_tab("/meals/{k.id}"), k.ann.open_tab("/meals/{k.id}"))
+    expect line.is_visible("Place bid") and not line.is_visible("Close the bidding")
+    office.click("Close the bidding")
+    expect office.is_visible("Bo will cook “Tacos” for at most $48.00.")
+    office.click("Close it")
+    expect becomes_true(5s, () => not line.is_visible("Place bid"))
+    expect line.texts(css(".slate p")) == ["Winning bid", "$48.00", "Tacos", "by Bo · $6.00 a head"]
+    expect bid(k.ann, k.id, 40) fails e and e.message == "The bidding has closed."
+  })
+}
+
+test "a bid that comes in while the chef is being asked stops the closing" with test_tabs {
+  play(() => {
+    k = open_kitchen()
+    bid(k.ann, k.id, 55)
+    office = k.chef.open_tab("/meals/{k.id}")
+    office.click("Close the bidding")
+    bid(k.bo, k.id, 48)
+    expect becomes_true(5s, () => office.has_text(css(".slate"), "$48.00"))
+    office.click("Close it")
+    expect office.has_text(css("body"), "The lowest bid has just changed.")
+    expect detail(k.di, k.id).stage is :bidding
+  })
+}
+
+test "of a bid and a closing that are sent at once, exactly one is saved" {
+  play(() => {
+    k = open_kitchen()
+    bid(k.ann, k.id, 55)
+    sent = [
+      k.chef.new_call(Server.closing.close_bidding(k.id, lowest_seen(k.chef, k.id))),
+      k.bo.new_call(bid_call(k.id, lunch(), 48)),
+    ]
+
+    simulate(only: [], () => {
+      replies = tasks.map_index(2, i => sent[i].send())
+      expect replies.count(reply => reply.status() == 200) == 1
+      after = detail(k.di, k.id)
+      expect after.bids[0].cook == if after.stage is :bidding { "Bo" } else { "Ann" }
+    })
+  })
+}
+
+test "a struck bid stays on show, and the one before it is the best again" with test_tabs {
+  play(() => {
+    k = open_kitchen()
+    bid(k.ann, k.id, 55)
+    bid(k.bo, k.id, 4.8)
+    office = k.chef.open_tab("/meals/{k.id}")
+    office.click("Strike the lowest bid")
+    office.click("Strike it")
+    expect office.texts(css(".struck li")) == ["Struck by a chef: Bo's bid of $4.80"]
+    bid(k.bo, k.id, 48)
+    expect bids_on(k.di, k.id) == ["Bo 48.00", "Ann 55.00"]
+    close_bidding(k.chef, k.id)
+    expect k.chef.send(Server.closing.strike_bid(k.id, lowest_seen(k.chef, k.id))) fails e
+      and e.message == "The bidding has closed."
+  })
+}
+
+test "the bidding can't close with no bids" {
+  play(() => {
+    k = open_kitchen()
+    bid(k.ann, k.id, 55)
+    lowest = lowest_seen(k.chef, k.id)
+    k.chef.send(Server.closing.strike_bid(k.id, lowest))
+    expect k.chef.send(Server.closing.close_bidding(k.id, lowest)) fails e
+      and e.message == "Nobody has bid yet."
+  })
+}
+
+test "a cook can't close the bidding or strike a bid, even after a promotion" {
+  play(() => {
+    k = open_kitchen()
+    bid(k.ann, k.id, 55)
+    lowest = lowest_seen(k.ann, k.id)
+    call = each(Server.closing.close_bidding(k.id, lowest), Server.closing.strike_bid(k.id, lowest))
+    expect k.ann.send(call) fails e and e.message == "Only a chef can do that."
+    promote(k.chef, k.ann)
+    expect k.ann.send(call) fails e and e.message.contains("another chef has to run it")
+  })
+}
