@@ -38,7 +38,7 @@ pub fn meal(db: State, _viewer: Viewer, id: Str) -> Meal {
   db.meals.get(id) else fail calls.not_found("There's no such meal.")
 }
 
-pub type Act = bid | strike_bid | close_bidding
+pub type Act = change_terms | bid | strike_bid | close_bidding | call_off
 
 // Returns the meal if the viewer may do this to it now. Otherwise the page shows why they may not.
 pub fn meal_to(act: Act, db: State, viewer: Viewer, id: Str, today: time.Date) -> Meal {
@@ -56,6 +56,8 @@ fn refusal(viewer: Viewer, saved: Meal, act: Act, today: time.Date) -> Str? {
   if wrong_person(viewer, saved, act) is some(reason) { return reason }
   if wrong_stage(act, saved.stage) is some(reason) { return reason }
   match act {
+    :change_terms if not saved.bids.is_empty() =>
+      "Someone has bid on this meal, so it can't be changed."
     :bid if saved.terms.day < today => "This meal's day has passed, so it takes no more bids."
     :strike_bid | :close_bidding if saved.bids.is_empty() => "Nobody has bid yet."
     else => none
@@ -79,8 +81,10 @@ fn wrong_person(viewer: Viewer, saved: Meal, act: Act) -> Str? {
 
 // The first row that matches wins.
 table wrong_stage(act: Act, stage: Stage) -> Str? {
-  :bid or :strike_bid or :close_bidding | :bidding => none
-  _                                     | _        => "The bidding has closed."
+  _         | :called_off(_)       => "This meal has been called off."
+  :call_off | :bidding or :cooking => none
+  _         | :bidding             => none
+  _         | _                    => "The bidding has closed."
 }
 
 // ## People

@@ -1,3 +1,4 @@
+import calls { Edit }
 import server/access_test { Customer }
 import server/scenarios { anonymous }
 import server/two_worlds
@@ -55,6 +56,7 @@ fn set_up_users(name: Str) -> Customer {
   bid(user, meal_id, 50)
   close_bidding(admin, meal_id)
   open_id = admin.send(Server.posting.post(lunch()))
+  _ = admin.send(Server.posting.change(open_id, Edit.of(lunch(), lunch(2))))
   bid(user, open_id, 5)
   admin.send(Server.closing.strike_bid(open_id, lowest_seen(admin, open_id)))
   Customer {

@@ -16,6 +16,11 @@ pub fn is_posted_by_chef(was: Meal?, now: Meal?, tx: Tx) -> Bool {
     and posted.bids.is_empty()
 }
 
+pub fn keeps_terms_under_bids(was: Meal?, now: Meal?) -> Bool {
+  (some(before), some(after)) = (was, now) else return true
+  after.terms == before.terms or (before.bids.is_empty() and after.bids.is_empty())
+}
+
 pub fn has_fair_bids(was: Meal?, now: Meal?, tx: Tx) -> Bool {
   (some(before), some(after)) = (was, now) else return true
   if after.bids == before.bids { return after.struck == before.struck }
@@ -54,6 +59,8 @@ pub fn moves_forward(was: Meal?, now: Meal?) -> Bool {
   after = now else return false
   match (before.stage, after.stage) {
     (:bidding, :cooking) => not after.bids.is_empty()
+    (:bidding | :cooking, :called_off(_)) => true
+    (:called_off(_), _) => after == before
     (from, to) => from == to
   }
 }

@@ -8,6 +8,9 @@ pub type Title = Text
 pub type Dish = Text
   where not it.is_blank() and it.char_count() <= 80, "Say what you'd cook, in up to 80 characters."
 
+pub type Reason = Text
+  where not it.is_blank() and it.char_count() <= 200, "Say why, in up to 200 characters."
+
 pub type Brief = Text where it.char_count() <= 500, "Keep the notes to 500 characters."
 pub type HeadCount = Int where 1 <= it <= 500, "Enter a head count from 1 to 500."
 pub type Price = Money where 0 < it <= 100_000, "Enter an amount from $0.01 to $100,000."
@@ -17,7 +20,7 @@ pub data Terms { title: Title, day: time.Date, head_count: HeadCount, budget: Pr
 
 pub data Bid { cook_id: Text, amount: Price, dish: Dish, at: Moment }
 
-pub type Stage = bidding | cooking
+pub type Stage = bidding | cooking | called_off(reason: Reason)
 
 pub data Meal {
   terms: Terms,

@@ -1,10 +1,10 @@
-// A chef posts a meal.
-import calls
+// A chef posts a meal, changes it before anyone has bid, or calls it off.
+import calls { Edit }
 import time
 import server/backend { ServerZone, Tx }
 import ./access
 import ./calendar
-import ./meal { Meal, Terms }
+import ./meal { Meal, Reason, Terms }
 import ./state { State }
 
 // Returns the new meal's id.
@@ -14,6 +14,27 @@ export mutation post(edit db: State, edit tx: Tx, zone: ServerZone, terms: Terms
   id = tx.new_id()
   db.meals.insert(id, Meal { terms, posted_by: tx.user_id })
   id
+}
+
+export mutation change(
+  edit db: State,
+  edit tx: Tx,
+  zone: ServerZone,
+  id: Text,
+  terms: Edit<Terms>,
+) -> Terms {
+  today = calendar.today(tx.now, zone)
+  var saved = access.meal_to(:change_terms, db, access.actor(tx), id, today)
+  saved.terms = terms.over(saved.terms)
+  check_day(saved.terms.day, today)
+  db.meals.put(id, saved)
+  saved.terms
+}
+
+export mutation call_off(edit db: State, edit tx: Tx, zone: ServerZone, id: Text, reason: Reason) {
+  var saved = access.meal_to(:call_off, db, access.actor(tx), id, calendar.today(tx.now, zone))
+  saved.stage = :called_off(reason)
+  db.meals.put(id, saved)
 }
 
 fn check_day(day: time.Date, today: time.Date) {

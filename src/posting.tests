@@ -1,7 +1,7 @@
 import test_tabs { css }
 import server/scenarios { kill, start, wait }
 import ./account { signed_in }
-import ./kitchen { lunch, march }
+import ./kitchen { bid, bid_call, close_bidding, detail, lunch, march, open_kitchen }
 import ./main { play }
 import ./board
 import ./people { invited }
@@ -19,6 +19,8 @@ test "a chef posts meals, and the board lists them by day" with test_tabs {
     tab.type("Head count", "12")
     tab.type("Top budget", "75.50")
     tab.click("Open the bidding")
+    expect tab.texts(css(".terms dd")) == ["12", "$75.50"]
+    tab.click("Board")
     expect tab.texts(css(".ticket h3")) == ["Supper", "Lunch"]
   })
 }
@@ -54,5 +56,48 @@ test "a meal is posted once, even if it's sent again after the server is killed"
     start([])
     expect same_call.send(Server.posting.post(lunch())) == id
     expect chef.send(Server.board.get()).in_play.size == 1
+  })
+}
+
+test "a chef changes a meal, and a bid on what it was is refused" with test_tabs {
+  play(() => {
+    k = open_kitchen()
+    tab = k.chef.open_tab("/meals/{k.id}")
+    tab.click("Change")
+    tab.type("Head count", "30")
+    tab.click("Save")
+    expect tab.texts(css(".terms dd")) == ["30", "$60.00"]
+    expect k.ann.send(bid_call(k.id, lunch(), 40)) fails e
+      and e.message.starts_with("The chef has changed this meal.")
+  })
+}
+
+test "a meal can't be changed under a bid, by a cook, or to a day that has passed" {
+  play(() => {
+    k = open_kitchen()
+    bigger = Server.posting.change(k.id, Edit.of(lunch(), Terms { ..lunch(), head_count: 30 }))
+    expect k.ann.send(bigger) fails e and e.message == "Only a chef can do that."
+    earlier = Terms { ..lunch(), day: time.Date { ..march(1), month: 2 } }
+    expect k.chef.send(Server.posting.change(k.id, Edit.of(lunch(), earlier))) fails e
+      and e.message == "That day has already passed."
+    bid(k.ann, k.id, 40)
+    expect k.chef.send(bigger) fails e and e.message.starts_with("Someone has bid")
+    expect detail(k.di, k.id).terms == lunch()
+  })
+}
+
+test "a chef calls a meal off, and nothing more can be done to it" with test_tabs {
+  play(() => {
+    k = open_kitchen()
+    bid(k.ann, k.id, 40)
+    if each(false, true) { close_bidding(k.chef, k.id) }
+    expect k.ann.send(Server.posting.call_off(k.id, "Too low")) fails e and e.kind is :forbidden
+    tab = k.chef.open_tab("/meals/{k.id}")
+    tab.click("Call off")
+    tab.type("Why", "The oven is out")
+    tab.click("Call it off")
+    expect tab.texts(css(".slate p")) == ["Called off", "The oven is out"]
+    expect detail(k.chef, k.id).allowed.is_empty()
+    expect bid(k.bo, k.id, 30) fails e and e.message == "This meal has been called off."
   })
 }

@@ -55,6 +55,13 @@ pub State is saved_state.Stored {
     kept_chefs_post = tx.keeps_rule("only a chef posts a meal", chefs_post)
     proved require kept_chefs_post
 
+    fixed_terms = meals.all_changes(
+      before.meals,
+      (_, was, now) => contest_rules.keeps_terms_under_bids(was, now),
+    )
+    kept_fixed_terms = tx.keeps_rule("a meal's terms don't change under a bid", fixed_terms)
+    proved require kept_fixed_terms
+
     fair_bids =
       meals.all_changes(before.meals, (_, was, now) => contest_rules.has_fair_bids(was, now, tx))
     kept_fair_bids = tx.keeps_rule("a bid is a cook's own, and beats every other", fair_bids)

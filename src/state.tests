@@ -90,3 +90,10 @@ test "a meal goes through its stages in order" {
   )
   expect not allows(state_with(closed), "sam", :head_chef, db => db.meals.remove("lunch"))
 }
+
+test "a meal's terms don't change under a bid" {
+  unbid = Meal { ..contested(), bids: [] }
+  expect allows_on(unbid, "sam", :sous_chef, it => it.terms.head_count = 30)
+  expect not allows_on(unbid, "ann", :cook, it => it.terms.budget = 900)
+  expect not allows_on(contested(), "sam", :sous_chef, it => it.terms.head_count = 30)
+}

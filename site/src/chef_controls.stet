@@ -1,9 +1,28 @@
-// What a chef does while the bidding is open.
+// What a chef can do to a meal before it's cooked.
 import calls { Seen }
 import widgets/dialog
 import ../../share/money { dollars }
 import ../../src/closing
 import ../../src/meal_detail { MealDetail, ShownBid }
+import ./terms_forms { CallOffDialog, ChangeDialog }
+
+pub view TermsButtons(meal: MealDetail) {
+  var is_changing = false
+  var is_calling_off = false
+
+  if meal.allowed.has(:change_terms) {
+    <button on.click={@is_changing = true}>"Change"</button>
+  }
+  if meal.allowed.has(:call_off) {
+    <button class="ghost" on.click={@is_calling_off = true}>"Call off"</button>
+  }
+  if @is_changing {
+    <ChangeDialog id={meal.id} terms={meal.terms} on.close={@is_changing = false}/>
+  }
+  if @is_calling_off {
+    <CallOffDialog id={meal.id} on.close={@is_calling_off = false}/>
+  }
+}
 
 pub view CloseBiddingCard(meal: MealDetail) {
   lowest = meal.bids.first() else return

@@ -6,7 +6,7 @@ import ../../src/meal { Terms }
 import ../../src/meal_detail { MealDetail }
 import ./bid_form { BidForm }
 import ./bid_ladder { BidLadder }
-import ./chef_controls { CloseBiddingCard }
+import ./chef_controls { CloseBiddingCard, TermsButtons }
 import ./layout { Shell }
 
 view MealScreen(id: Text) at "/meals/{id}" in Shell {
@@ -19,6 +19,7 @@ view MealScreen(id: Text) at "/meals/{id}" in Shell {
         <h1>{@meal.terms.title}</h1>
         <p>"{locale.date(@meal.terms.day, :full)} · posted by {@meal.posted_by}"</p>
       </hgroup>
+      <TermsButtons meal={@meal}/>
     </header>
     <div class="meal-columns">
       <div class="stack">
@@ -36,7 +37,10 @@ view MealScreen(id: Text) at "/meals/{id}" in Shell {
 
 view Slate(meal: MealDetail) {
   <div class="slate" role="status">
-    if meal.bids.first() is some(best) {
+    if meal.stage is :called_off(reason) {
+      <p class="eyebrow">"Called off"</p>
+      <p class="dish">{reason}</p>
+    } else if meal.bids.first() is some(best) {
       <p class="eyebrow">
         if meal.stage is :bidding { "Lowest bid" } else { "Winning bid" }
       </p>

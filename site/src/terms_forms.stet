@@ -1,5 +1,6 @@
-// The dialog in which a chef posts a meal.
+// The dialogs in which a chef posts a meal, changes it or calls it off.
 import editing { Draft }
+import router
 import time
 import widgets/dialog
 import ../../src/meal { Terms }
@@ -15,14 +16,56 @@ pub view PostDialog(today: time.Date, on.close) {
       edits={edit @draft}
       key={1}
       on.submit={
-        _ = await Server.posting.post(form)
-        await on.close()
+        id = await Server.posting.post(form)
+        form.reset()
+        router.push("/meals/{id}")
       }
     >
       <TermsFields terms={edit @draft}/>
       <footer>
         <button type="button" on.click={on.close()}>"Cancel"</button>
         <button class="primary">"Open the bidding"</button>
+      </footer>
+    </form>
+  </dialog.Dialog>
+}
+
+pub view ChangeDialog(id: Text, terms: Terms, on.close) {
+  var draft = Draft.of(terms)
+
+  <dialog.Dialog aria-label="Change this meal" on.close={on.close()}>
+    <h2>"Change this meal"</h2>
+    <form
+      edits={edit @draft}
+      key={id}
+      on.submit={
+        await Server.posting.change(id, form)
+        await on.close()
+      }
+    >
+      <TermsFields terms={edit @draft}/>
+      <footer>
+        <button type="button" on.click={on.close()}>"Cancel"</button>
+        <button class="primary">"Save"</button>
+      </footer>
+    </form>
+  </dialog.Dialog>
+}
+
+pub view CallOffDialog(id: Text, on.close) {
+  <dialog.Dialog aria-label="Call off this meal?" on.close={on.close()}>
+    <h2>"Call off this meal?"</h2>
+    <form
+      on.submit={
+        await Server.posting.call_off(id, form)
+        await on.close()
+      }
+    >
+      <p class="muted">"Nobody will get any points for it, and it can't be reopened."</p>
+      <Field label="Why" name="reason" required autofocus autocomplete="off"/>
+      <footer>
+        <button type="button" on.click={on.close()}>"Keep it"</button>
+        <button class="danger">"Call it off"</button>
       </footer>
     </form>
   </dialog.Dialog>
