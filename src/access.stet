@@ -38,7 +38,14 @@ pub fn meal(db: State, _viewer: Viewer, id: Str) -> Meal {
   db.meals.get(id) else fail calls.not_found("There's no such meal.")
 }
 
-pub type Act = change_terms | bid | strike_bid | close_bidding | call_off
+pub type Act =
+  | change_terms
+  | bid
+  | strike_bid
+  | close_bidding
+  | enter_cost
+  | correct_cost
+  | call_off
 
 // Returns the meal if the viewer may do this to it now. Otherwise the page shows why they may not.
 pub fn meal_to(act: Act, db: State, viewer: Viewer, id: Str, today: time.Date) -> Meal {
@@ -60,6 +67,7 @@ fn refusal(viewer: Viewer, saved: Meal, act: Act, today: time.Date) -> Str? {
       "Someone has bid on this meal, so it can't be changed."
     :bid if saved.terms.day < today => "This meal's day has passed, so it takes no more bids."
     :strike_bid | :close_bidding if saved.bids.is_empty() => "Nobody has bid yet."
+    :enter_cost if today < saved.terms.day => "This meal's day hasn't come yet."
     else => none
   }
 }
@@ -81,10 +89,16 @@ fn wrong_person(viewer: Viewer, saved: Meal, act: Act) -> Str? {
 
 // The first row that matches wins.
 table wrong_stage(act: Act, stage: Stage) -> Str? {
-  _         | :called_off(_)       => "This meal has been called off."
-  :call_off | :bidding or :cooking => none
-  _         | :bidding             => none
-  _         | _                    => "The bidding has closed."
+  _           | :called_off(_)       => "This meal has been called off."
+  :call_off   | :bidding or :cooking => none
+  :call_off   | _                    => "This meal has been served, so it goes to a verdict."
+  :change_terms or :bid or :strike_bid or :close_bidding | :bidding => none
+  :change_terms or :bid or :strike_bid or :close_bidding | _ => "The bidding has closed."
+  _           | :bidding             => "The bidding is still open."
+  :enter_cost | :cooking             => none
+  :enter_cost | _                    => "The cost has already been entered."
+  _           | :cooking             => "The cost hasn't been entered yet."
+  _           | :voting(_)           => none
 }
 
 // ## People

@@ -8,6 +8,7 @@ import ./main { play }
 import ./people { invited }
 import ./posting
 import ./closing
+import ./costing
 
 // This fails if a user can see or change what's another's, or use what's only for staff. It finds
 // each export by itself, so keep it when you replace the example. If the app is meant to share
@@ -55,6 +56,8 @@ fn set_up_users(name: Str) -> Customer {
   meal_id = admin.send(Server.posting.post(lunch()))
   bid(user, meal_id, 50)
   close_bidding(admin, meal_id)
+  admin.send(Server.costing.enter(meal_id, 40))
+  _ = admin.send(Server.costing.correct(meal_id, Edit.of(40, 45)))
   open_id = admin.send(Server.posting.post(lunch()))
   _ = admin.send(Server.posting.change(open_id, Edit.of(lunch(), lunch(2))))
   bid(user, open_id, 5)
@@ -62,7 +65,7 @@ fn set_up_users(name: Str) -> Customer {
   Customer {
     people: [user],
     staff: [copy admin, copy sous],  // They may see every user's data.
-    staff_only: ["/_calls/people/*", "/_calls/posting/*", "/_calls/closing/*"],
+    staff_only: ["/_calls/people/*", "/_calls/posting/*", "/_calls/closing/*", "/_calls/costing/*"],
     refused: [(signed_out, "/_calls/account/me"), (newcomer, not_for_newcomers)],
     leavers: [(leaver, admin.new_call(Server.people.set_disabled(leaver_id, true)))],
   }

@@ -59,6 +59,7 @@ pub fn moves_forward(was: Meal?, now: Meal?) -> Bool {
   after = now else return false
   match (before.stage, after.stage) {
     (:bidding, :cooking) => not after.bids.is_empty()
+    (:cooking | :voting(_), :voting(_)) => true
     (:bidding | :cooking, :called_off(_)) => true
     (:called_off(_), _) => after == before
     (from, to) => from == to

@@ -15,12 +15,15 @@ pub type Brief = Text where it.char_count() <= 500, "Keep the notes to 500 chara
 pub type HeadCount = Int where 1 <= it <= 500, "Enter a head count from 1 to 500."
 pub type Price = Money where 0 < it <= 100_000, "Enter an amount from $0.01 to $100,000."
 
+// A meal that's made from leftovers may cost nothing.
+pub type Cost = Money where 0 <= it <= 100_000, "Enter a cost from $0 to $100,000."
+
 // What the chef asks for, and so what the cooks bid on.
 pub data Terms { title: Title, day: time.Date, head_count: HeadCount, budget: Price, brief: Brief }
 
 pub data Bid { cook_id: Text, amount: Price, dish: Dish, at: Moment }
 
-pub type Stage = bidding | cooking | called_off(reason: Reason)
+pub type Stage = bidding | cooking | voting(cost: Cost) | called_off(reason: Reason)
 
 pub data Meal {
   terms: Terms,

@@ -6,6 +6,7 @@ import ./account_mail
 import ./bidding
 import ./board
 import ./closing
+import ./costing
 import ./meal_detail
 import ./people
 import ./posting
@@ -25,6 +26,7 @@ pub fn add(edit router: backend.Router) {
   bidding.add_routes(edit router)
   board.add_routes(edit router)
   closing.add_routes(edit router)
+  costing.add_routes(edit router)
   meal_detail.add_routes(edit router)
   people.add_routes(edit router)
   posting.add_routes(edit router)

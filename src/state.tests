@@ -2,7 +2,7 @@
 // would notice if a rule were weakened or removed.
 import ../share/money { Money }
 import ./kitchen { lunch }
-import ./meal { Bid }
+import ./meal { Bid, Stage }
 
 fn bid_of(cook_id: Str, amount: Money) -> Bid {
   Bid { cook_id, amount, dish: "Soup", at: Moment.epoch() }
@@ -79,9 +79,16 @@ test "a meal is run by a chef who has no bid on it" {
   expect not allows_on(contested(), each("ann", "bo"), :head_chef, it => it.stage = :cooking)
 }
 
+test "the cook can't enter or correct the cost" {
+  saved = Meal { ..contested(), stage: each(Stage.cooking, Stage.voting(55)) }
+  expect allows_on(saved, "sam", :sous_chef, it => it.stage = :voting(45))
+  expect not allows_on(saved, "ann", :sous_chef, it => it.stage = :voting(45))
+}
+
 test "a meal goes through its stages in order" {
   closed = Meal { ..contested(), stage: :cooking }
   expect not allows_on(closed, "sam", :sous_chef, it => it.stage = :bidding)
+  expect not allows_on(contested(), "sam", :sous_chef, it => it.stage = :voting(45))
   expect not allows_on(
     Meal { ..contested(), bids: [] },
     "sam",

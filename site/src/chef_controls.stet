@@ -1,20 +1,28 @@
-// What a chef can do to a meal before it's cooked.
+// The buttons with which a chef runs a meal.
 import calls { Seen }
 import widgets/dialog
 import ../../share/money { dollars }
 import ../../src/closing
 import ../../src/meal_detail { MealDetail, ShownBid }
+import ./cost_forms { CorrectCostDialog }
 import ./terms_forms { CallOffDialog, ChangeDialog }
 
-pub view TermsButtons(meal: MealDetail) {
+pub view ChefButtons(meal: MealDetail) {
   var is_changing = false
   var is_calling_off = false
+  var is_correcting = false
 
   if meal.allowed.has(:change_terms) {
     <button on.click={@is_changing = true}>"Change"</button>
   }
   if meal.allowed.has(:call_off) {
     <button class="ghost" on.click={@is_calling_off = true}>"Call off"</button>
+  }
+  if meal.allowed.has(:correct_cost) and meal.stage is :voting(cost) {
+    <button on.click={@is_correcting = true}>"Correct the cost"</button>
+    if @is_correcting {
+      <CorrectCostDialog id={meal.id} cost={cost} on.close={@is_correcting = false}/>
+    }
   }
   if @is_changing {
     <ChangeDialog id={meal.id} terms={meal.terms} on.close={@is_changing = false}/>

@@ -2,11 +2,12 @@
 import icons { Icon }
 import locale
 import ../../share/money { dollars, per_head }
-import ../../src/meal { Terms }
+import ../../src/meal { Stage }
 import ../../src/meal_detail { MealDetail }
 import ./bid_form { BidForm }
 import ./bid_ladder { BidLadder }
-import ./chef_controls { CloseBiddingCard, TermsButtons }
+import ./chef_controls { CloseBiddingCard, ChefButtons }
+import ./cost_forms { CostForm }
 import ./layout { Shell }
 
 view MealScreen(id: Text) at "/meals/{id}" in Shell {
@@ -19,20 +20,41 @@ view MealScreen(id: Text) at "/meals/{id}" in Shell {
         <h1>{@meal.terms.title}</h1>
         <p>"{locale.date(@meal.terms.day, :full)} · posted by {@meal.posted_by}"</p>
       </hgroup>
-      <TermsButtons meal={@meal}/>
+      <ChefButtons meal={@meal}/>
     </header>
+    <Steps stage={@meal.stage}/>
     <div class="meal-columns">
       <div class="stack">
         <Slate meal={@meal}/>
         if @meal.allowed.has(:bid) { <BidForm meal={@meal}/> }
         if @meal.allowed.has(:close_bidding) { <CloseBiddingCard meal={@meal}/> }
+        if @meal.allowed.has(:enter_cost) { <CostForm id={id}/> }
       </div>
       <div class="stack">
-        <TermsCard terms={@meal.terms}/>
+        <TermsCard meal={@meal}/>
         <BidLadder meal={@meal}/>
       </div>
     </div>
   </main>
+}
+
+table step_of(stage: Stage) -> Int? {
+  :bidding       => 0
+  :cooking       => 1
+  :voting(_)     => 2
+  :called_off(_) => none
+}
+
+view Steps(stage: Stage) {
+  current = step_of(stage) else return
+
+  <ol class="steps" aria-label="Progress">
+    for step, label in ["Bidding", "Cooking", "Voting", "Verdict"] key step {
+      <li class.reached={step <= current} aria-current={if step == current { "step" }}>
+        {label}
+      </li>
+    }
+  </ol>
 }
 
 view Slate(meal: MealDetail) {
@@ -55,11 +77,14 @@ view Slate(meal: MealDetail) {
   </div>
 }
 
-view TermsCard(terms: Terms) {
+view TermsCard(meal: MealDetail) {
+  terms = meal.terms
+
   <div class="card stack">
     <dl class="terms">
       <div><dt>"Head count"</dt><dd>"{terms.head_count}"</dd></div>
       <div><dt>"Top budget"</dt><dd>{dollars(terms.budget)}</dd></div>
+      if meal.stage is :voting(cost) { <div><dt>"Real cost"</dt><dd>{dollars(cost)}</dd></div> }
     </dl>
     if not terms.brief.is_blank() {
       <p class="brief"><Icon name={icons.notebook_pen}/><span>{terms.brief}</span></p>
