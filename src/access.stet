@@ -3,6 +3,7 @@
 import calls
 import time
 import server/backend { Staff, Tx, User }
+import server/private_rows
 import ./meal { Meal, Stage }
 import ./roles
 import ./roles { Role }
@@ -45,6 +46,7 @@ pub type Act =
   | close_bidding
   | enter_cost
   | correct_cost
+  | vote
   | call_off
 
 // Returns the meal if the viewer may do this to it now. Otherwise the page shows why they may not.
@@ -73,18 +75,16 @@ fn refusal(viewer: Viewer, saved: Meal, act: Act, today: time.Date) -> Str? {
 }
 
 fn wrong_person(viewer: Viewer, saved: Meal, act: Act) -> Str? {
-  if act is :bid {
-    return if roles.is_cook(viewer.rank) { none } else { "Only cooks can bid." }
+  match act {
+    :bid if not roles.is_cook(viewer.rank) => "Only cooks can bid."
+    :vote if saved.best_bid()?.cook_id == viewer.id => "You can't vote on your own meal."
+    :bid | :vote => none
+    _ if not roles.is_chef(viewer.rank) => "Only a chef can do that."
+
+    // Chefs don't bid, but a cook may have been promoted since.
+    _ if saved.has_bid_by(viewer.id) => "You bid on this meal, so another chef has to run it."
+    else => none
   }
-
-  if not roles.is_chef(viewer.rank) { return "Only a chef can do that." }
-
-  // Chefs don't bid, but a cook may have been promoted since.
-  if saved.has_bid_by(viewer.id) {
-    return "You bid on this meal, so another chef has to run it."
-  }
-
-  none
 }
 
 // The first row that matches wins.
@@ -99,6 +99,20 @@ table wrong_stage(act: Act, stage: Stage) -> Str? {
   :enter_cost | _                    => "The cost has already been entered."
   _           | :cooking             => "The cost hasn't been entered yet."
   _           | :voting(_)           => none
+}
+
+// ## Votes
+
+pub fn own_vote(db: State, viewer: Viewer, meal_id: Str) -> Bool? {
+  claim if result is not none { db.ballots.row((meal_id, viewer.id))?.owner == viewer.id }
+
+  sealed = try db.ballots.get((meal_id, viewer.id))
+  sealed.read(private_rows.read_as(viewer.id))?.approves
+}
+
+// Who has voted is no secret.
+pub fn voter_ids(db: State, _viewer: Viewer, meal_id: Str) -> List<Text> {
+  db.ballots.all().under(meal_id).keys().map(key => copy key.1)
 }
 
 // ## People

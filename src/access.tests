@@ -9,6 +9,7 @@ import ./people { invited }
 import ./posting
 import ./closing
 import ./costing
+import ./voting
 
 // This fails if a user can see or change what's another's, or use what's only for staff. It finds
 // each export by itself, so keep it when you replace the example. If the app is meant to share
@@ -21,6 +22,7 @@ test "each route keeps users apart" with scenarios {
     :shared("/_calls/bidding/*"),
     :shared("/_calls/board/*"),
     :shared("/_calls/meal_detail/*"),
+    :shared("/_calls/voting/*"),
   ])
 }
 
@@ -58,6 +60,7 @@ fn set_up_users(name: Str) -> Customer {
   close_bidding(admin, meal_id)
   admin.send(Server.costing.enter(meal_id, 40))
   _ = admin.send(Server.costing.correct(meal_id, Edit.of(40, 45)))
+  sous.send(Server.voting.vote(meal_id, true))
   open_id = admin.send(Server.posting.post(lunch()))
   _ = admin.send(Server.posting.change(open_id, Edit.of(lunch(), lunch(2))))
   bid(user, open_id, 5)

@@ -3,8 +3,9 @@
 //
 // They share no code with access.stet or the mutations, so that a slip there can't also loosen the
 // rule that would catch it.
+import server/private_rows { Private }
 import server/saved_state { Tx }
-import ./meal { Meal }
+import ./meal { Ballot, Meal }
 import ./roles
 
 pub fn is_posted_by_chef(was: Meal?, now: Meal?, tx: Tx) -> Bool {
@@ -64,4 +65,13 @@ pub fn moves_forward(was: Meal?, now: Meal?) -> Bool {
     (:called_off(_), _) => after == before
     (from, to) => from == to
   }
+}
+
+pub fn is_fair_vote(voted_on: Meal?, voter_id: Str, now: Private<Ballot>?, tx: Tx) -> Bool {
+  (some(served), some(ballot)) = (voted_on, now) else return false
+  served.stage is :voting(_)
+    and roles.is_let_in(tx.role)
+    and voter_id == tx.user_id
+    and ballot.owner == tx.user_id
+    and served.best_bid()?.cook_id != tx.user_id
 }

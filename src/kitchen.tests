@@ -10,6 +10,7 @@ import ./meal_detail { MealDetail, ShownBid }
 import ./people { invited }
 import ./posting
 import ./closing
+import ./costing
 
 // Every scene starts on Monday, March 1, 2027.
 pub fn march(day: Int) -> time.Date { time.Date.of(2027, 3, day) else panic("not in March") }
@@ -60,4 +61,11 @@ pub fn close_bidding(chef: TestClient, id: Str) {
 
 pub fn promote(head_chef: TestClient, cook: TestClient) {
   head_chef.send(Server.people.set_role(cook.send(Server.account.me()).id, :sous_chef))
+}
+
+// Has the cook win the meal with this bid, and opens its vote.
+pub fn serve(chef: TestClient, cook: TestClient, id: Str, amount: Money, cost: Money) {
+  bid(cook, id, amount)
+  close_bidding(chef, id)
+  chef.send(Server.costing.enter(id, cost))
 }

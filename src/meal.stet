@@ -23,6 +23,8 @@ pub data Terms { title: Title, day: time.Date, head_count: HeadCount, budget: Pr
 
 pub data Bid { cook_id: Text, amount: Price, dish: Dish, at: Moment }
 
+pub data Ballot { approves: Bool }
+
 pub type Stage = bidding | cooking | voting(cost: Cost) | called_off(reason: Reason)
 
 pub data Meal {

@@ -19,6 +19,8 @@ pub data MealDetail {
   stage: Stage,
   bids: List<ShownBid>,  // from the lowest up
   struck: List<ShownBid>,
+  voters: List<Text>,
+  own_vote: Bool?,
 }
 
 export query get(user: User, db: State, now: Now, zone: ServerZone, id: Text) -> MealDetail {
@@ -33,6 +35,8 @@ export query get(user: User, db: State, now: Now, zone: ServerZone, id: Text) ->
     stage: saved.stage,
     bids: saved.bids.reversed().map(bid => show_bid(db, bid)),
     struck: saved.struck.map(bid => show_bid(db, bid)),
+    voters: access.voter_ids(db, viewer, id).map(voter_id => name_of(db, voter_id)).sorted(),
+    own_vote: access.own_vote(db, viewer, id),
   }
 }
 

@@ -1,10 +1,11 @@
 // What the server saves, and the rules that it follows. Rows are held in memory, and each change is
 // synced to a log on disk before the reply is sent.
 import server/members
+import server/private_rows { Private }
 import server/saved_state
 import server/store
 import ./contest_rules
-import ./meal { Meal }
+import ./meal { Ballot, Meal }
 import ./roles
 import ./roles { Role }
 
@@ -16,6 +17,9 @@ pub type State {
   // By user id. Show these to others, and not email addresses.
   pub names: store.Table<Text, UserName> = store.Table(),
   pub meals: store.Table<Text, Meal> = store.Table(),  // by id
+
+  // The key is the meal and the voter, so nobody has two votes.
+  pub ballots: store.Table<(Text, Text), Private<Ballot>> = store.Table(),
 }
 
 pub State is store.Tables
@@ -40,7 +44,7 @@ pub State is saved_state.Stored {
   // This runs after every change, whichever mutation, job or sign-up made it. If a rule is broken,
   // nothing is saved.
   fn rules(before: State, after: State, edit tx: saved_state.Tx) {
-    State { names, meals } = after
+    State { names, meals, ballots } = after
 
     only_own_name = names.all_changes(before.names, (member_id, _, _) => member_id == tx.user_id)
     tx.guard_rule(
@@ -78,5 +82,12 @@ pub State is saved_state.Stored {
       meals.all_changes(before.meals, (_, was, now) => contest_rules.moves_forward(was, now))
     kept_in_order = tx.keeps_rule("a meal goes through its stages in order", in_order)
     proved require kept_in_order
+
+    fair_votes = ballots.all_changes(
+      before.ballots,
+      (key, _, now) => contest_rules.is_fair_vote(meals.get(key.0), key.1, now, tx),
+    )
+    kept_fair_votes = tx.keeps_rule("anyone but the cook casts their own vote, in time", fair_votes)
+    proved require kept_fair_votes
   }
 }

@@ -104,3 +104,20 @@ test "a meal's terms don't change under a bid" {
   expect not allows_on(unbid, "ann", :cook, it => it.terms.budget = 900)
   expect not allows_on(contested(), "sam", :sous_chef, it => it.terms.head_count = 30)
 }
+
+fn cast(edit db: State, voter_id: Str, approves: Bool = true) {
+  db.ballots.put(("lunch", voter_id), Private(voter_id, Ballot { approves }))
+}
+
+test "anyone but the cook casts their own vote, in time" {
+  var voting = state_with(Meal { ..contested(), stage: :voting(45) })
+  cast(edit voting, "di")
+  expect allows(voting, "bo", :cook, db => cast(edit db, "bo"))
+  expect allows(voting, "di", :diner, db => cast(edit db, "di", false))
+  expect not allows(voting, "ann", :cook, db => cast(edit db, "ann"))
+  expect not allows(voting, "mal", :newcomer, db => cast(edit db, "mal"))
+  expect not allows(voting, "sam", :head_chef, db => cast(edit db, "di", false))
+  expect not allows(voting, "sam", :head_chef, db => db.ballots.remove(("lunch", "di")))
+  expect not allows(state_with(contested()), "di", :diner, db => cast(edit db, "di"))
+  expect not allows(State {}, "di", :diner, db => cast(edit db, "di"))
+}

@@ -9,6 +9,7 @@ import ./bid_ladder { BidLadder }
 import ./chef_controls { CloseBiddingCard, ChefButtons }
 import ./cost_forms { CostForm }
 import ./layout { Shell }
+import ./vote_card { VoteCard }
 
 view MealScreen(id: Text) at "/meals/{id}" in Shell {
   live meal = await Server.meal_detail.get(id)
@@ -29,6 +30,7 @@ view MealScreen(id: Text) at "/meals/{id}" in Shell {
         if @meal.allowed.has(:bid) { <BidForm meal={@meal}/> }
         if @meal.allowed.has(:close_bidding) { <CloseBiddingCard meal={@meal}/> }
         if @meal.allowed.has(:enter_cost) { <CostForm id={id}/> }
+        if @meal.stage is :voting(_) { <VoteCard meal={@meal}/> }
       </div>
       <div class="stack">
         <TermsCard meal={@meal}/>

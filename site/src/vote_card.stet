@@ -1,0 +1,43 @@
+// The vote, while it's open.
+import icons { Icon }
+import locale
+import ../../src/meal_detail { MealDetail }
+import ../../src/voting
+
+pub view VoteCard(meal: MealDetail) {
+  <div class="card stack">
+    if meal.allowed.has(:vote) {
+      <h2>"Was it good?"</h2>
+      <div class="ballot">
+        <button
+          aria-pressed={meal.own_vote == true}
+          on.click={await Server.voting.vote(meal.id, true)}
+        >
+          <Icon name={icons.thumbs_up}/>"Yes, it was"
+        </button>
+        <button
+          aria-pressed={meal.own_vote == false}
+          on.click={await Server.voting.vote(meal.id, false)}
+        >
+          <Icon name={icons.thumbs_down}/>"Not really"
+        </button>
+      </div>
+      <p class="muted" role="status">
+        if meal.own_vote is none {
+          "Vote if you ate it. Others will see that you voted, but not how."
+        } else {
+          "Your vote is in. You can change it until a chef closes the vote."
+        }
+      </p>
+    } else {
+      <h2>"The table is voting"</h2>
+      <p class="muted">
+        "You can't vote on your own meal. The totals stay sealed until a chef closes the vote."
+      </p>
+    }
+    <p class="turnout">
+      <b>"{meal.voters.size.with_noun("vote", "votes")} in"</b>
+      if not meal.voters.is_empty() { ", from {locale.list(meal.voters)}" }
+    </p>
+  </div>
+}
