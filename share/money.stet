@@ -1,4 +1,4 @@
-// Amounts of money, and how they're written.
+// Amounts of money and of points, and how they're written.
 
 pub type Money = Decimal(2)
 
@@ -11,3 +11,6 @@ pub fn per_head(amount: Money, head_count: Int) -> Text {
 }
 
 expect per_head(50, 3) == "$16.67 a head"
+
+// A dollar saved is a point, so points have cents too.
+pub type Points = Decimal(2)

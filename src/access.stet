@@ -47,6 +47,7 @@ pub type Act =
   | enter_cost
   | correct_cost
   | vote
+  | close_vote
   | call_off
 
 // Returns the meal if the viewer may do this to it now. Otherwise the page shows why they may not.
@@ -99,6 +100,7 @@ table wrong_stage(act: Act, stage: Stage) -> Str? {
   :enter_cost | _                    => "The cost has already been entered."
   _           | :cooking             => "The cost hasn't been entered yet."
   _           | :voting(_)           => none
+  _           | :settled(_)          => "The vote has closed."
 }
 
 // ## Votes

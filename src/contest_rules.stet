@@ -62,7 +62,8 @@ pub fn moves_forward(was: Meal?, now: Meal?) -> Bool {
     (:bidding, :cooking) => not after.bids.is_empty()
     (:cooking | :voting(_), :voting(_)) => true
     (:bidding | :cooking, :called_off(_)) => true
-    (:called_off(_), _) => after == before
+    (:voting(cost), :settled(verdict)) => verdict.cost == cost
+    (:settled(_) | :called_off(_), _) => after == before
     (from, to) => from == to
   }
 }

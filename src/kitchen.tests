@@ -11,6 +11,7 @@ import ./people { invited }
 import ./posting
 import ./closing
 import ./costing
+import ./voting
 
 // Every scene starts on Monday, March 1, 2027.
 pub fn march(day: Int) -> time.Date { time.Date.of(2027, 3, day) else panic("not in March") }
@@ -68,4 +69,9 @@ pub fn serve(chef: TestClient, cook: TestClient, id: Str, amount: Money, cost: M
   bid(cook, id, amount)
   close_bidding(chef, id)
   chef.send(Server.costing.enter(id, cost))
+}
+
+pub fn close_vote(chef: TestClient, id: Str) {
+  :voting(cost) = detail(chef, id).stage else panic("the vote isn't open")
+  chef.send(Server.voting.close(id, Seen.of(cost)))
 }

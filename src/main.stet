@@ -13,12 +13,15 @@ import server/http
 import server/private_rows
 import server/saved_state
 import ./access
+import ./ballot_box
 import ./people
 import ./routes
 import ./state { database }
+import ./voting
 
-// A ballot is only ever opened for the person who cast it.
-claim never uses private_rows.read_as except [access.own_vote]
+// A ballot is only opened for the person who cast it, or to be counted as the vote closes.
+claim never uses private_rows.read_as except [access.own_vote, ballot_box.count]
+claim never uses ballot_box.count except [voting.close, state.State.rules]
 
 fn main() {
   system.private_file_modes()  // so that this machine's other users can't read what it saves

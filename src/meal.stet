@@ -25,7 +25,15 @@ pub data Bid { cook_id: Text, amount: Price, dish: Dish, at: Moment }
 
 pub data Ballot { approves: Bool }
 
-pub type Stage = bidding | cooking | voting(cost: Cost) | called_off(reason: Reason)
+pub data Tally { yes: Size, no: Size }
+pub data Verdict { cost: Cost, tally: Tally }
+
+pub type Stage =
+  | bidding
+  | cooking
+  | voting(cost: Cost)
+  | settled(verdict: Verdict)
+  | called_off(reason: Reason)
 
 pub data Meal {
   terms: Terms,

@@ -4,6 +4,7 @@ import server/members
 import server/private_rows { Private }
 import server/saved_state
 import server/store
+import ./ballot_box
 import ./contest_rules
 import ./meal { Ballot, Meal }
 import ./roles
@@ -89,5 +90,13 @@ pub State is saved_state.Stored {
     )
     kept_fair_votes = tx.keeps_rule("anyone but the cook casts their own vote, in time", fair_votes)
     proved require kept_fair_votes
+
+    true_counts = meals.all_changes(before.meals, (id, was, now) => {
+      :settled(verdict) = (now else return true).stage else return true
+      was == now or verdict.tally == ballot_box.count(ballots, id)
+    })
+
+    kept_true_counts = tx.keeps_rule("a verdict counts every vote, once", true_counts)
+    proved require kept_true_counts
   }
 }

@@ -2,7 +2,7 @@
 // would notice if a rule were weakened or removed.
 import ../share/money { Money }
 import ./kitchen { lunch }
-import ./meal { Bid, Stage }
+import ./meal { Bid, Stage, Tally, Verdict }
 
 fn bid_of(cook_id: Str, amount: Money) -> Bid {
   Bid { cook_id, amount, dish: "Soup", at: Moment.epoch() }
@@ -120,4 +120,24 @@ test "anyone but the cook casts their own vote, in time" {
   expect not allows(voting, "sam", :head_chef, db => db.ballots.remove(("lunch", "di")))
   expect not allows(state_with(contested()), "di", :diner, db => cast(edit db, "di"))
   expect not allows(State {}, "di", :diner, db => cast(edit db, "di"))
+}
+
+fn settled(cost: Money, yes: Int, no: Int) -> Stage {
+  :settled(Verdict { cost, tally: Tally { yes, no } })
+}
+
+test "a verdict counts every vote, once, and is on the cost that was entered" {
+  var voting = state_with(Meal { ..contested(), stage: :voting(45) })
+  for voter_id in ["bo", "cy", "di"] { cast(edit voting, voter_id, voter_id != "bo") }
+  stage = each(settled(45, 2, 1), settled(45, 1, 2), settled(45, 2, 0), settled(44, 2, 1))
+  expect (stage == settled(45, 2, 1)) == allows(voting, "sam", :sous_chef, db => {
+    _ = db.meals.update("lunch", it => it.stage = stage)
+  })
+}
+
+test "a meal that's over never changes" {
+  over = Meal { ..contested(), stage: each(settled(45, 0, 0), Stage.called_off("No gas")) }
+  stage = each(Stage.voting(45), settled(40, 0, 0), Stage.called_off("Oops"))
+  expect not allows_on(over, "sam", :head_chef, it => it.stage = stage)
+  expect not allows(state_with(over), "di", :diner, db => cast(edit db, "di"))
 }

@@ -1,9 +1,14 @@
+import calls { Edit }
+import tasks
 import test_tabs { css }
-import server/scenarios { anonymous }
+import server/scenarios { Reply, TestClient, anonymous }
 import server/two_worlds
 import ./account { joined }
-import ./kitchen { bid, close_bidding, detail, open_kitchen, serve }
+import ./kitchen { bid, close_bidding, close_vote, detail, lunch, open_kitchen, promote, serve }
 import ./main { play }
+import ./meal { Tally }
+import ./posting
+import ./costing
 
 with scenarios
 
@@ -48,14 +53,87 @@ test "nobody votes before the cost is in" {
 
 test "while the vote is open, nobody else can tell how Di voted, not even the head chef" {
   set_time_limit(5m)
+  two_worlds.run(
+    play,
+    worlds => {
+      k = open_kitchen()
+      serve(k.chef, k.ann, k.id, 50, 45)
+      _ = worlds.secretly_either(
+        owner: k.di,
+        outsiders: [k.chef, k.ann, k.bo],
+        () => k.di.post_call(Server.voting.vote(k.id, true)),
+        () => k.di.post_call(Server.voting.vote(k.id, false)),
+      )
+    },
+    except: ["POST /_calls/voting/close"],
+  )  // Closing the vote is meant to tell the totals.
+}
+
+test "after the verdict, nobody else can tell which of two people voted no" {
+  set_time_limit(5m)
   two_worlds.run(play, worlds => {
     k = open_kitchen()
     serve(k.chef, k.ann, k.id, 50, 45)
     _ = worlds.secretly_either(
       owner: k.di,
-      outsiders: [k.chef, k.ann, k.bo],
-      () => k.di.post_call(Server.voting.vote(k.id, true)),
-      () => k.di.post_call(Server.voting.vote(k.id, false)),
+      outsiders: [k.chef, k.ann],
+      () => split_vote(k.di, k.bo, k.id),
+      () => split_vote(k.bo, k.di, k.id),
     )
+    close_vote(k.chef, k.id)
+  })
+}
+
+fn split_vote(fan: TestClient, critic: TestClient, id: Str) -> Reply {
+  fan.send(Server.voting.vote(id, true))
+  critic.post_call(Server.voting.vote(id, false))
+}
+
+fn tally_of(viewer: TestClient, id: Str) -> Tally {
+  :settled(verdict) = detail(viewer, id).stage else panic("it has no verdict")
+  verdict.tally
+}
+
+test "the verdict counts this meal's last ballots, and later ones are refused" {
+  play(() => {
+    k = open_kitchen()
+    other_id = k.chef.send(Server.posting.post(lunch()))
+    for id in [k.id, other_id] { serve(k.chef, k.ann, id, 50, 45) }
+    k.bo.send(Server.voting.vote(other_id, false))
+    for voter in [copy k.bo, copy k.cy, copy k.di] { voter.send(Server.voting.vote(k.id, true)) }
+    k.cy.send(Server.voting.vote(k.id, false))
+    close_vote(k.chef, k.id)
+    expect k.chef.send(Server.voting.vote(k.id, true)) fails e
+      and e.message == "The vote has closed."
+    expect k.chef.send(Server.costing.correct(k.id, Edit.of(45, 55))) fails e
+      and e.message == "The vote has closed."
+    expect tally_of(k.di, k.id) == Tally { yes: 2, no: 1 }
+  })
+}
+
+test "of the votes that race the closing, just those that were accepted are counted" {
+  play(() => {
+    k = open_kitchen()
+    serve(k.chef, k.ann, k.id, 50, 45)
+    var sent =
+      [copy k.bo, copy k.cy, copy k.di].map(voter => voter.new_call(Server.voting.vote(k.id, true)))
+    sent.insert(1, k.chef.new_call(Server.voting.close(k.id, Seen.of(45))))
+    simulate(only: [], () => {
+      replies = tasks.map_index(sent.size, i => sent[i].send())
+      accepted = replies.count(reply => reply.status() == 200) - 1
+      expect tally_of(k.di, k.id) == Tally { yes: accepted, no: 0 }
+    })
+  })
+}
+
+test "the vote isn't closed by the cook, or on a cost that has since been corrected" {
+  play(() => {
+    k = open_kitchen()
+    serve(k.chef, k.ann, k.id, 50, 45)
+    closing = Server.voting.close(k.id, Seen.of(45))
+    if each(false, true) { promote(k.chef, k.ann) }
+    expect k.ann.send(closing) fails e and e.kind is :forbidden
+    _ = k.chef.send(Server.costing.correct(k.id, Edit.of(45, 55)))
+    expect k.chef.send(closing) fails e and e.message.starts_with("Another chef has corrected")
   })
 }

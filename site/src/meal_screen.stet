@@ -44,6 +44,7 @@ table step_of(stage: Stage) -> Int? {
   :bidding       => 0
   :cooking       => 1
   :voting(_)     => 2
+  :settled(_)    => 3
   :called_off(_) => none
 }
 
