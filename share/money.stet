@@ -14,3 +14,13 @@ expect per_head(50, 3) == "$16.67 a head"
 
 // A dollar saved is a point, so points have cents too.
 pub type Points = Decimal(2)
+
+pub fn in_points(points: Points) -> Text {
+  if points == 1 { return "1 point" }
+  figure = points.text().with_commas()
+  "{figure.strip_suffix(".00") else figure} points"
+}
+
+expect in_points(1) == "1 point"
+  and in_points(20) == "20 points"
+  and in_points(7.5) == "7.50 points"

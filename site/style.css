@@ -7,7 +7,9 @@
   --font-heading: "Iowan Old Style", "Palatino Linotype", Palatino, Georgia, "Liberation Serif", serif;
   --radius: 8px;
   --font-size: 15px;
-  --paper: light-dark(#faf6ec, #171614);
+  --paper: light-dark(#f6f0e2, #171614);
+  --ticket: light-dark(#fff, #262522);
+  --torn-edge: conic-gradient(from -45deg at bottom, #0000, #000 1deg 89deg, #0000 90deg) 50% / 14px 100%;
   --awning: light-dark(#b23a2b, #8f3326);
   --slate: #202b27;
   --chalk: #f5f1e4;

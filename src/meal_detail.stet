@@ -1,18 +1,24 @@
 // All that one meal's screen shows.
+import time
 import server/backend { Now, ServerZone, User }
-import ../share/money { Money }
+import ../share/money { Money, Points }
 import ./access
 import ./access { Act }
 import ./account { name_of }
 import ./calendar
-import ./meal { Bid, Stage, Terms }
+import ./meal { Bid, Meal, Stage, Terms }
+import ./scoring
 import ./state { State }
 
 pub data ShownBid { cook_id: Text, cook: Text, amount: Money, dish: Text, at: Moment }
 
+pub data Award { key cook_id: Text, cook: Text, points: Points }
+pub data Outcome { is_success: Bool, is_within_bid: Bool, has_majority: Bool, awards: List<Award> }
+
 pub data MealDetail {
   id: Text,
   viewer_id: Text,
+  today: time.Date,
   allowed: List<Act>,
   terms: Terms,
   posted_by: Text,
@@ -21,15 +27,18 @@ pub data MealDetail {
   struck: List<ShownBid>,
   voters: List<Text>,
   own_vote: Bool?,
+  outcome: Outcome?,
 }
 
 export query get(user: User, db: State, now: Now, zone: ServerZone, id: Text) -> MealDetail {
   viewer = access.viewer(user)
   saved = access.meal(db, viewer, id)
+  today = calendar.today(now, zone)
   MealDetail {
     id,
     viewer_id: viewer.id,
-    allowed: access.allowed_acts(viewer, saved, calendar.today(now, zone)),
+    today,
+    allowed: access.allowed_acts(viewer, saved, today),
     terms: saved.terms,
     posted_by: name_of(db, saved.posted_by),
     stage: saved.stage,
@@ -37,10 +46,28 @@ export query get(user: User, db: State, now: Now, zone: ServerZone, id: Text) ->
     struck: saved.struck.map(bid => show_bid(db, bid)),
     voters: access.voter_ids(db, viewer, id).map(voter_id => name_of(db, voter_id)).sorted(),
     own_vote: access.own_vote(db, viewer, id),
+    outcome: outcome_of(db, saved),
   }
 }
 
 pub fn show_bid(db: State, bid: Bid) -> ShownBid {
   Bid { cook_id, amount, dish, at } = bid
   ShownBid { cook_id, cook: name_of(db, cook_id), amount, dish, at }
+}
+
+fn outcome_of(db: State, saved: Meal) -> Outcome? {
+  :settled(verdict) = saved.stage else return none
+  best = try saved.best_bid()
+  awards = scoring.bidders(saved).map(cook_id => Award {
+    cook_id,
+    cook: name_of(db, cook_id),
+    points: scoring.points_for(saved, cook_id),
+  })
+
+  Outcome {
+    is_success: scoring.is_success(saved),
+    is_within_bid: scoring.is_within_bid(verdict.cost, best.amount),
+    has_majority: scoring.has_majority(verdict.tally),
+    awards: awards.filter(award => award.points > 0),
+  }
 }

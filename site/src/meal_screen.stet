@@ -9,6 +9,7 @@ import ./bid_ladder { BidLadder }
 import ./chef_controls { CloseBiddingCard, ChefButtons }
 import ./cost_forms { CostForm }
 import ./layout { Shell }
+import ./receipt { Receipt }
 import ./vote_card { VoteCard }
 
 view MealScreen(id: Text) at "/meals/{id}" in Shell {
@@ -26,11 +27,12 @@ view MealScreen(id: Text) at "/meals/{id}" in Shell {
     <Steps stage={@meal.stage}/>
     <div class="meal-columns">
       <div class="stack">
-        <Slate meal={@meal}/>
-        if @meal.allowed.has(:bid) { <BidForm meal={@meal}/> }
-        if @meal.allowed.has(:close_bidding) { <CloseBiddingCard meal={@meal}/> }
-        if @meal.allowed.has(:enter_cost) { <CostForm id={id}/> }
-        if @meal.stage is :voting(_) { <VoteCard meal={@meal}/> }
+        if @meal.stage is :settled(verdict) and @meal.outcome is some(outcome) {
+          <Receipt meal={@meal} verdict={verdict} outcome={outcome}/>
+        } else {
+          <Slate meal={@meal}/>
+          <NextMove meal={@meal}/>
+        }
       </div>
       <div class="stack">
         <TermsCard meal={@meal}/>
@@ -38,6 +40,31 @@ view MealScreen(id: Text) at "/meals/{id}" in Shell {
       </div>
     </div>
   </main>
+}
+
+view NextMove(meal: MealDetail) {
+  match meal.stage {
+    :bidding if meal.allowed.has(:bid) => <BidForm meal={meal}/>
+    :bidding if meal.allowed.has(:close_bidding) => <CloseBiddingCard meal={meal}/>
+    :cooking if meal.allowed.has(:enter_cost) => <CostForm id={meal.id}/>
+    :bidding | :cooking => <p class="alert next">{what_comes_next(meal)}</p>
+    :voting(cost) => <VoteCard meal={meal} cost={cost}/>
+    :settled(_) | :called_off(_) => {}
+  }
+}
+
+fn what_comes_next(meal: MealDetail) -> Text {
+  if meal.stage is :cooking and meal.bids.first() is some(best) {
+    if best.cook_id == meal.viewer_id {
+      "You're cooking. Feed {meal.terms.head_count} for at most {dollars(best.amount)}, and give a chef your receipts."
+    } else {
+      "{best.cook} is cooking. The vote opens when a chef enters the real cost, on the day."
+    }
+  } else if meal.terms.day < meal.today {
+    "This meal's day has passed, so it takes no more bids. It's waiting for a chef."
+  } else {
+    "The cooks can underbid each other until a chef closes the bidding."
+  }
 }
 
 table step_of(stage: Stage) -> Int? {

@@ -1,10 +1,14 @@
 // The vote, while it's open.
+import calls
 import icons { Icon }
 import locale
+import widgets/dialog
+import ../../share/money { dollars }
+import ../../src/meal { Cost }
 import ../../src/meal_detail { MealDetail }
 import ../../src/voting
 
-pub view VoteCard(meal: MealDetail) {
+pub view VoteCard(meal: MealDetail, cost: Cost) {
   <div class="card stack">
     if meal.allowed.has(:vote) {
       <h2>"Was it good?"</h2>
@@ -39,5 +43,27 @@ pub view VoteCard(meal: MealDetail) {
       <b>"{meal.voters.size.with_noun("vote", "votes")} in"</b>
       if not meal.voters.is_empty() { ", from {locale.list(meal.voters)}" }
     </p>
+    if meal.allowed.has(:close_vote) { <CloseVoteButton meal={meal} cost={cost}/> }
   </div>
+}
+
+view CloseVoteButton(meal: MealDetail, cost: Cost) {
+  live decision = calls.deciding_on(cost)
+  live warning = if meal.voters.is_empty() {
+    "Nobody has voted, so the meal will fail."
+  } else {
+    "It will be judged on {meal.voters.size.with_noun("vote", "votes")} and a cost of {dollars(cost)}."
+  }
+
+  <button
+    class="primary"
+    on.click={
+      detail = "{@warning} A verdict is final."
+      if await dialog.confirm("Close the vote?", detail: detail, accept: "Give the verdict") {
+        await Server.voting.close(meal.id, @decision.seen)
+      }
+    }
+  >
+    "Close the vote"
+  </button>
 }
