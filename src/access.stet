@@ -4,6 +4,7 @@ import calls
 import time
 import server/backend { Staff, Tx, User }
 import server/private_rows
+import server/store
 import ./meal { Meal, Stage }
 import ./roles
 import ./roles { Role }
@@ -37,6 +38,15 @@ pub fn Viewer.check_may_post(self) {
 // Everyone who has been let in may read every meal.
 pub fn meal(db: State, _viewer: Viewer, id: Str) -> Meal {
   db.meals.get(id) else fail calls.not_found("There's no such meal.")
+}
+
+pub type MealsByDay = store.Iter<Text, Meal, store.InMemory, store.ByIndex<time.Date>>
+
+pub fn past_meals(db: State, _viewer: Viewer) -> MealsByDay {
+  from db
+  claim not result.has_started
+
+  db.meals.all_by(it => it.over)
 }
 
 pub type Act =

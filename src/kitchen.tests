@@ -1,7 +1,7 @@
 // Helpers that the scenes share.
 import calls { ExportCall, Seen }
 import time
-import server/scenarios { TestClient }
+import server/scenarios { TestClient, wait }
 import ../share/money { Money }
 import ./account { signed_in }
 import ./bidding { Offer }
@@ -74,4 +74,43 @@ pub fn serve(chef: TestClient, cook: TestClient, id: Str, amount: Money, cost: M
 pub fn close_vote(chef: TestClient, id: Str) {
   :voting(cost) = detail(chef, id).stage else panic("the vote isn't open")
   chef.send(Server.voting.close(id, Seen.of(cost)))
+}
+
+// Plays five more meals, each with a budget of $60, and ends on April 1.
+// - March 2: Ann outbids Bo and succeeds, which earns 17.50.
+// - March 3: Bo outbids Cy and Ann, and the vote is tied, so they get 1 each.
+// - March 31: Ann outbids Bo and overspends, so Bo gets 1. Another meal is called off.
+// - April 1: Cy is the only bidder and succeeds, which earns 10.75.
+pub fn play_a_month(k: Kitchen) {
+  april_1 = march(31).plus_days(1) else panic("that's a date")
+  ids = [lunch(2), lunch(3), lunch(31), lunch(31), Terms { ..lunch(), day: april_1 }].map(
+    terms => k.chef.send(Server.posting.post(terms))
+  )
+  bid(k.bo, ids[0], 50)
+  bid(k.ann, ids[0], 45, "Dal")
+  bid(k.cy, ids[1], 58)
+  bid(k.ann, ids[1], 56)
+  bid(k.cy, ids[1], 54)
+  bid(k.bo, ids[1], 50, "Tacos")
+  bid(k.bo, ids[2], 44)
+  bid(k.ann, ids[2], 40, "Stew")
+  bid(k.cy, ids[3], 44)
+  bid(k.bo, ids[3], 40)
+  k.chef.send(Server.posting.call_off(ids[3], "Closed for the day"))
+  bid(k.cy, ids[4], 50, "Pie")
+
+  // A session lasts for 30 days, so the voters have to sign in again.
+  wait(24h * 31)
+  (chef, bo, di) = (signed_in("admin"), signed_in("bo"), signed_in("di"))
+  judge(chef, ids[0], 42.5, [(copy chef, true), (copy di, true), (bo, false)])
+  judge(chef, ids[1], 41, [(copy chef, true), (copy di, false)])
+  judge(chef, ids[2], 64, [(copy di, true)])
+  judge(chef, ids[4], 49.25, [(di, true)])
+}
+
+pub fn judge(chef: TestClient, id: Str, cost: Money, votes: [(TestClient, Bool)]) {
+  close_bidding(chef, id)
+  chef.send(Server.costing.enter(id, cost))
+  for (voter, approves) in votes { voter.send(Server.voting.vote(id, approves)) }
+  close_vote(chef, id)
 }

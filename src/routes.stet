@@ -7,6 +7,7 @@ import ./bidding
 import ./board
 import ./closing
 import ./costing
+import ./history
 import ./meal_detail
 import ./people
 import ./posting
@@ -28,6 +29,7 @@ pub fn add(edit router: backend.Router) {
   board.add_routes(edit router)
   closing.add_routes(edit router)
   costing.add_routes(edit router)
+  history.add_routes(edit router)
   meal_detail.add_routes(edit router)
   people.add_routes(edit router)
   posting.add_routes(edit router)

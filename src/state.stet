@@ -1,5 +1,6 @@
 // What the server saves, and the rules that it follows. Rows are held in memory, and each change is
 // synced to a log on disk before the reply is sent.
+import time
 import server/members
 import server/private_rows { Private }
 import server/saved_state
@@ -14,10 +15,22 @@ import ./roles { Role }
 pub type UserName = Text
   where not it.is_blank() and it.char_count() <= 100, "Enter a name of up to 100 characters."
 
+pub data MealIndexes { in_play: store.Index<time.Date>, over: store.Index<time.Date> }
+
+pub MealIndexes is store.Indexes<Text, Meal> {
+  fn add_keys(edit self, _id: Text, saved: Meal) {
+    if saved.stage is :settled(_) | :called_off(_) {
+      @over.add(saved.terms.day)
+    } else {
+      @in_play.add(saved.terms.day)
+    }
+  }
+}
+
 pub type State {
   // By user id. Show these to others, and not email addresses.
   pub names: store.Table<Text, UserName> = store.Table(),
-  pub meals: store.Table<Text, Meal> = store.Table(),  // by id
+  pub meals: store.Table<Text, Meal, store.InMemory, MealIndexes> = store.Table(),  // by id
 
   // The key is the meal and the voter, so nobody has two votes.
   pub ballots: store.Table<(Text, Text), Private<Ballot>> = store.Table(),

@@ -34,6 +34,9 @@ pub view Shell(children: view()) in Layout {
       <a class="brand" href="/"><Icon name={icons.chef_hat}/>"Staff Meal Underbid"</a>
       <nav>
         <a href="/" aria-current={current_if("")}><Icon name={icons.receipt_text}/>"Board"</a>
+        <a href="/history" aria-current={current_if("history")}>
+          <Icon name={icons.book_open}/>"Past meals"
+        </a>
         if @me.is_chef {
           <a href="/people" aria-current={current_if("people")}>
             <Icon name={icons.users}/>"People"

@@ -1,0 +1,60 @@
+// The meals that are over.
+import fields
+import time
+import server/backend { User }
+import ../share/money { Money }
+import ./access
+import ./account { name_of }
+import ./meal { Meal }
+import ./scoring
+import ./state { State }
+
+pub type Ending = success | failed | called_off
+
+// A meal that was called off has no cook and none of the optional figures.
+pub data PastMeal {
+  key id: Text,
+  day: time.Date,
+  title: Text,
+  budget: Money,
+  ending: Ending,
+  cook: Text = "",
+  dish: Text = "",
+  bid: Money? = none,
+  cost: Money? = none,
+  approvals: Int? = none,
+  votes: Int? = none,
+}
+
+pub PastMeal is fields.Fields
+
+// Gives the newest first.
+export query list(user: User, db: State) -> List<PastMeal> {
+  access.past_meals(db, access.viewer(user))
+    .reversed()
+    .map(row => summarize(db, row.key(), row.value()))
+}
+
+pub fn summarize(db: State, id: Str, over: Meal) -> PastMeal {
+  terms = over.terms
+  past = PastMeal {
+    id,
+    day: terms.day,
+    title: terms.title,
+    budget: terms.budget,
+    ending: :called_off,
+  }
+
+  :settled(verdict) = over.stage else return past
+  best = over.best_bid() else panic("a meal can't be cooked without a bid")
+  PastMeal {
+    ..past,
+    ending: if scoring.is_success(over) { :success } else { :failed },
+    cook: name_of(db, best.cook_id),
+    dish: best.dish,
+    bid: best.amount,
+    cost: verdict.cost,
+    approvals: verdict.tally.yes,
+    votes: verdict.tally.yes + verdict.tally.no,
+  }
+}
