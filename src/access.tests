@@ -23,6 +23,7 @@ test "each route keeps users apart" with scenarios {
     :shared("/_calls/board/*"),
     :shared("/_calls/history/*"),
     :shared("/_calls/meal_detail/*"),
+    :shared("/_calls/standings/*"),
     :shared("/_calls/voting/*"),
   ])
 }

@@ -12,6 +12,7 @@ import ./meal_detail
 import ./people
 import ./posting
 import ./reset
+import ./standings
 import ./state { database }
 import ./voting
 
@@ -34,6 +35,7 @@ pub fn add(edit router: backend.Router) {
   people.add_routes(edit router)
   posting.add_routes(edit router)
   reset.add_routes(edit router)
+  standings.add_routes(edit router)
   voting.add_routes(edit router)
   backend.add_sign_out(edit router, database)
   router.background(() => account_mail.send_codes(database))

@@ -9,6 +9,7 @@ import ./meal_screen
 import ./people_screen
 import ./reset_screens
 import ./sign_in { SignInForm }
+import ./standings_screen
 
 const config = site.Config {}
 

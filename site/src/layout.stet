@@ -33,14 +33,11 @@ pub view Shell(children: view()) in Layout {
     <header>
       <a class="brand" href="/"><Icon name={icons.chef_hat}/>"Staff Meal Underbid"</a>
       <nav>
-        <a href="/" aria-current={current_if("")}><Icon name={icons.receipt_text}/>"Board"</a>
-        <a href="/history" aria-current={current_if("history")}>
-          <Icon name={icons.book_open}/>"Past meals"
-        </a>
+        <NavLink to="/"><Icon name={icons.receipt_text}/>"Board"</NavLink>
+        <NavLink to="/standings"><Icon name={icons.trophy}/>"Standings"</NavLink>
+        <NavLink to="/history"><Icon name={icons.book_open}/>"Past meals"</NavLink>
         if @me.is_chef {
-          <a href="/people" aria-current={current_if("people")}>
-            <Icon name={icons.users}/>"People"
-          </a>
+          <NavLink to="/people"><Icon name={icons.users}/>"People"</NavLink>
         }
       </nav>
       <div class="row">
@@ -58,8 +55,12 @@ pub view Shell(children: view()) in Layout {
   </div>
 }
 
-fn current_if(segment: Str) -> Literal? {
-  if (router.segments().first() else "") == segment { "page" } else { none }
+view NavLink(to: Href, children: view()) {
+  live section = "/{router.segments().first() else ""}"
+
+  <a href={to} aria-current={if "{to}" == @section { "page" }}>
+    children()
+  </a>
 }
 
 // Goes around the screens that a visitor can see, and errors.
