@@ -21,6 +21,7 @@ test "each route keeps users apart" with scenarios {
     :shared("/_calls/reset/*"),
     :shared("/_calls/bidding/*"),
     :shared("/_calls/board/*"),
+    :shared("/_calls/cooks/*"),
     :shared("/_calls/history/*"),
     :shared("/_calls/meal_detail/*"),
     :shared("/_calls/standings/*"),

@@ -29,8 +29,7 @@ test "a success shows its sums and the cook's points, which outlast a restart" {
     tab.reload()
     expect tab.texts(css(".stamp")) == ["Success"]
     expect tab.texts(css(".figures")) == ["$42.50 spent, $45.00 bid", "2 for, 0 against"]
-    expect tab.texts(css(".award span")) == ["Ann"]
-      and tab.texts(css(".award b")) == ["+17.50 points"]
+    expect tab.texts(css(".award a")) == ["Ann"] and tab.texts(css(".award b")) == ["+17.50 points"]
     expect tab.count(css(".missed")) == 0
   })
 }
@@ -42,7 +41,7 @@ test "a failure shows which test it missed, and gives each rival one point" {
     expect tab.texts(css(".stamp")) == ["Failed"]
     expect tab.texts(css(".missed .figures"))
       == [if is_liked { "$45.01 spent, $45.00 bid" } else { "1 for, 1 against" }]
-    expect tab.texts(css(".award span")) == ["Bo", "Cy"]
+    expect tab.texts(css(".award a")) == ["Bo", "Cy"]
     expect tab.texts(css(".award b")) == ["+1 point", "+1 point"]
   })
 }

@@ -6,6 +6,7 @@ import ./account_mail
 import ./bidding
 import ./board
 import ./closing
+import ./cooks
 import ./costing
 import ./history
 import ./meal_detail
@@ -29,6 +30,7 @@ pub fn add(edit router: backend.Router) {
   bidding.add_routes(edit router)
   board.add_routes(edit router)
   closing.add_routes(edit router)
+  cooks.add_routes(edit router)
   costing.add_routes(edit router)
   history.add_routes(edit router)
   meal_detail.add_routes(edit router)

@@ -12,16 +12,10 @@ import ./state { State }
 
 pub type Period = this_month | last_month | all_time
 
-pub data Standing {
-  key cook_id: Text,
-  cook: Text,
-  place: Int = 1,
-  points: Points,
-  entered: Int,
-  cooked: Int,
-  successes: Int,
-}
+pub data Score { points: Points, entered: Int, cooked: Int, successes: Int }
+pub data Standing { key cook_id: Text, cook: Text, place: Int, score: Score }
 
+pub Score is fields.Fields
 pub Standing is fields.Fields
 
 // `saved` is the budgets less the real costs, whether or not the meals succeeded.
@@ -34,14 +28,8 @@ export query get(user: User, db: State, now: Now, zone: ServerZone, period: Peri
   }
 
   served = past.values().filter(over => over.stage is :settled(_))
-  cook_ids = Set.of(served.flat_map(judged => scoring.bidders(judged)))
-  var cooks = List<Standing>()
-  for cook_id in cook_ids {
-    cooks.push(standing_of(cook_id, name_of(db, cook_id), served))
-  }
-
   Standings {
-    cooks: ranked(cooks),
+    cooks: rank(db, served),
     served: served.size,
     successes: served.count(judged => scoring.is_success(judged)),
     saved: served.sum(judged => under_budget(judged)),
@@ -54,11 +42,9 @@ table month_of(period: Period, today: time.Date) -> time.YearMonth? {
   :all_time   | _ => none
 }
 
-pub fn standing_of(cook_id: Str, cook: Str, served: [Meal]) -> Standing {
+pub fn score_of(cook_id: Str, served: [Meal]) -> Score {
   cooked = served.filter(judged => judged.best_bid()?.cook_id == cook_id)
-  Standing {
-    cook_id,
-    cook,
+  Score {
     points: served.sum(judged => scoring.points_for(judged, cook_id)),
     entered: served.count(judged => judged.has_bid_by(cook_id)),
     cooked: cooked.size,
@@ -67,10 +53,20 @@ pub fn standing_of(cook_id: Str, cook: Str, served: [Meal]) -> Standing {
 }
 
 // Cooks who are level share a place.
-fn ranked(cooks: [Standing]) -> List<Standing> {
-  cooks
-    .map(it => Standing { ..it, place: 1 + cooks.count(other => other.points > it.points) })
-    .sorted_by(it => (it.place, it.cook[..]))
+fn rank(db: State, served: [Meal]) -> List<Standing> {
+  var scores = Map<Text, Score>()
+  for cook_id in Set.of(served.flat_map(judged => scoring.bidders(judged))) {
+    scores[cook_id] = score_of(cook_id, served)
+  }
+
+  cooks = scores.map((cook_id, score) => Standing {
+    cook_id,
+    cook: name_of(db, cook_id),
+    place: 1 + scores.count((_, other) => other.points > score.points),
+    score,
+  })
+
+  cooks.sorted_by(it => (it.place, it.cook[..]))
 }
 
 fn under_budget(judged: Meal) -> Money {

@@ -4,6 +4,7 @@ import site
 import ./layout { Doorway, Layout }
 import ./account_screen
 import ./board_screen
+import ./cook_screen
 import ./history_screen
 import ./meal_screen
 import ./people_screen

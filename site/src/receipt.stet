@@ -32,7 +32,9 @@ pub view Receipt(meal: MealDetail, verdict: Verdict, outcome: Outcome) {
         }
       </p>
       for award in outcome.awards {
-        <p class="award"><span>{award.cook}</span> <b>"+{in_points(award.points)}"</b></p>
+        <p class="award">
+          <a href="/standings/{award.cook_id}">{award.cook}</a> <b>"+{in_points(award.points)}"</b>
+        </p>
       }
     </div>
   </div>

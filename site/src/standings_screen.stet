@@ -41,7 +41,7 @@ view StandingsScreen(edit period: Period = :this_month) at "/standings" in Shell
 }
 
 view Summary(standings: Standings) {
-  leaders = standings.cooks.filter(it => it.place == 1 and it.points > 0)
+  leaders = standings.cooks.filter(it => it.place == 1 and it.score.points > 0)
 
   <div class="summary">
     if leaders.first() is some(leader) {
@@ -50,7 +50,7 @@ view Summary(standings: Standings) {
           if leaders.size == 1 { "Top of the kitchen" } else { "Level at the top" }
         </p>
         <p class="figure">{leaders.map(it => copy it.cook).join(" & ")}</p>
-        <p class="dish">{in_points(leader.points)}</p>
+        <p class="dish">{in_points(leader.score.points)}</p>
       </div>
     }
     <dl class="stats">
@@ -69,12 +69,12 @@ view Summary(standings: Standings) {
 view CookTable(cooks: List<Standing>) {
   live columns = [
     column("cook", "Cook"),
-    column("points", "Points", cell_class: "card-top"),
-    column("entered", "Bid on"),
-    column("cooked", "Cooked"),
-    column("successes", "Successes"),
+    column("score.points", "Points", cell_class: "card-top"),
+    column("score.entered", "Bid on"),
+    column("score.cooked", "Cooked"),
+    column("score.successes", "Successes"),
   ]
-  live table = data_table.table(cooks, it => it.cook_id, @columns, default_sort: "-points")
+  live table = data_table.table(cooks, it => it.cook_id, @columns, default_sort: "-score.points")
 
   <data_table.Table
     table={@table}
@@ -84,7 +84,7 @@ view CookTable(cooks: List<Standing>) {
     view cell(standing, field) {
       match field {
         "cook" => <Placed standing={standing}/>
-        "points" => <b>{standing.points.text().with_commas()}</b>
+        "score.points" => <b>{standing.score.points.text().with_commas()}</b>
         else => "{@table.cell_text(standing, field)}"
       }
     }
@@ -96,6 +96,6 @@ view Placed(standing: Standing) {
   <span class="placed">
     <span class="place">"{standing.place}"</span>
     <Avatar name={standing.cook}/>
-    <span class="who">{standing.cook}</span>
+    <a class="who row-link" href="/standings/{standing.cook_id}">{standing.cook}</a>
   </span>
 }

@@ -1,0 +1,45 @@
+// One cook's totals, and the meals that they came from.
+import locale
+import ../../share/money { in_points }
+import ../../src/cooks { Entry }
+import ./history_screen { EndingBadge }
+import ./layout { Shell }
+
+view CookScreen(id: Text) at "/standings/{id}" in Shell {
+  live record = await Server.cooks.record(id)
+  live score = @record.score
+
+  <title>{@record.name}</title>
+  <main class="flow">
+    <header>
+      <hgroup>
+        <h1>{@record.name}</h1><p>"Every meal that they've bid on and that has had its verdict."</p>
+      </hgroup>
+    </header>
+    <dl class="stats">
+      <div><dt>"Points"</dt><dd>{@score.points.text().with_commas()}</dd></div>
+      <div><dt>"Bid on"</dt><dd>"{@score.entered}"</dd></div>
+      <div><dt>"Cooked"</dt><dd>"{@score.cooked}"</dd></div>
+      <div><dt>"Successes"</dt><dd>"{@score.successes}"</dd></div>
+    </dl>
+    if @record.entries.is_empty() { <p class="empty">"There are none yet."</p> }
+    <ul class="list ledger">
+      for entry in @record.entries key entry.meal.id { <EntryRow entry={entry}/> }
+    </ul>
+  </main>
+}
+
+view EntryRow(entry: Entry) {
+  part = if entry.was_cook { "Cooked it" } else { "Outbid by {entry.meal.cook}" }
+
+  <li>
+    <div>
+      <a href="/meals/{entry.meal.id}">{entry.meal.dish}</a>
+      <small>"{part} · {locale.date(entry.meal.day)}"</small>
+    </div>
+    <EndingBadge ending={entry.meal.ending}/>
+    <span class="earned number" class.muted={entry.points == 0}>
+      if entry.points == 0 { "No points" } else { "+{in_points(entry.points)}" }
+    </span>
+  </li>
+}
