@@ -42,6 +42,13 @@ pub fn meal(db: State, _viewer: Viewer, id: Str) -> Meal {
 
 pub type MealsByDay = store.Iter<Text, Meal, store.InMemory, store.ByIndex<time.Date>>
 
+pub fn meals_in_play(db: State, _viewer: Viewer) -> MealsByDay {
+  from db
+  claim not result.has_started
+
+  db.meals.all_by(it => it.in_play)
+}
+
 pub fn past_meals(db: State, _viewer: Viewer) -> MealsByDay {
   from db
   claim not result.has_started

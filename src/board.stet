@@ -1,18 +1,79 @@
-// The first screen's data: the meals that are in play.
+// The first screen's data: the meals that are in play, and the latest that are over.
 import time
 import server/backend { Now, ServerZone, User }
 import ./access
+import ./access { Viewer }
 import ./calendar
-import ./meal { Terms }
+import ./history
+import ./history { PastMeal }
+import ./meal { Meal, Stage, Terms }
+import ./meal_detail { ShownBid, show_bid }
 import ./state { State }
 
-pub data Ticket { key id: Text, terms: Terms }
+// What a meal means for the person who is looking at it.
+pub type Cue =
+  | bid
+  | outbid
+  | leading
+  | close_bidding
+  | cook
+  | enter_cost
+  | vote
+  | close_vote
+  | voted
+  | overdue
+  | watch
 
-pub data Board { today: time.Date, may_post: Bool, in_play: List<Ticket> }
+pub data Ticket {
+  key id: Text,
+  terms: Terms,
+  stage: Stage,
+  best: ShownBid?,
+  bid_count: Int,
+  cue: Cue,
+}
+
+pub data Board { today: time.Date, may_post: Bool, in_play: List<Ticket>, latest: List<PastMeal> }
 
 export query get(user: User, db: State, now: Now, zone: ServerZone) -> Board {
-  viewer = access.viewer(user)
-  var in_play = db.meals.all().map(row => Ticket { id: row.key(), terms: row.value().terms })
-  in_play.sort_by(ticket => ticket.terms.day)
-  Board { today: calendar.today(now, zone), may_post: viewer.may_post(), in_play }
+  (viewer, today) = (access.viewer(user), calendar.today(now, zone))
+  Board {
+    today,
+    may_post: viewer.may_post(),
+    in_play: access.meals_in_play(db, viewer)
+      .map(row => ticket(db, viewer, row.key(), row.value(), today)),
+    latest: access.past_meals(db, viewer)
+      .reversed()
+      .limit(4)
+      .map(row => history.summarize(db, row.key(), row.value())),
+  }
+}
+
+fn ticket(db: State, viewer: Viewer, id: Str, saved: Meal, today: time.Date) -> Ticket {
+  has_voted = access.own_vote(db, viewer, id) is not none
+  Ticket {
+    id,
+    terms: saved.terms,
+    stage: saved.stage,
+    best: saved.best_bid().map(best => show_bid(db, best)),
+    bid_count: saved.bids.size,
+    cue: cue_for(viewer, saved, today, has_voted),
+  }
+}
+
+fn cue_for(viewer: Viewer, saved: Meal, today: time.Date, has_voted: Bool) -> Cue {
+  allowed = access.allowed_acts(viewer, saved, today)
+  is_lowest = saved.best_bid()?.cook_id == viewer.id
+  match saved.stage {
+    :bidding if is_lowest => :leading
+    :bidding if allowed.has(:bid) => if saved.has_bid_by(viewer.id) { :outbid } else { :bid }
+    :bidding if allowed.has(:close_bidding) => :close_bidding
+    :bidding if saved.terms.day < today => :overdue
+    :cooking if is_lowest => :cook
+    :cooking if allowed.has(:enter_cost) => :enter_cost
+    :voting(_) if allowed.has(:vote) and not has_voted => :vote
+    :voting(_) if allowed.has(:close_vote) => :close_vote
+    :voting(_) if has_voted => :voted
+    else => :watch
+  }
 }

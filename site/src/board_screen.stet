@@ -1,9 +1,12 @@
-// The first screen, which has a ticket for each meal that's in play.
+// The first screen, which has a ticket on the rail for each meal that's in play.
 import locale
 import ../../share/money { dollars }
-import ../../src/board { Ticket }
+import ../../src/board
+import ../../src/history { PastMeal }
+import ./history_screen { EndingBadge, headline }
 import ./layout { Shell }
 import ./terms_forms { PostDialog }
+import ./ticket { TicketCard }
 
 view BoardScreen() at "/" in Shell {
   live board = await Server.board.get()
@@ -16,18 +19,63 @@ view BoardScreen() at "/" in Shell {
         <button class="primary" on.click={@is_posting = true}>"Post a meal"</button>
       }
     </header>
-    <ul class="tickets">
-      for ticket in @board.in_play { <TicketCard ticket={ticket}/> }
+    if @board.in_play.is_empty() {
+      <p class="empty">
+        if @board.may_post {
+          "Nothing is on the rail. Post a meal, and let the cooks fight over it."
+        } else {
+          "Nothing is on the rail. A meal will appear here when a chef posts it."
+        }
+      </p>
+    }
+    <ul class="rail">
+      for ticket in @board.in_play { <TicketCard ticket={ticket} today={@board.today}/> }
     </ul>
+    <div class="below">
+      if not @board.latest.is_empty() { <Latest meals={@board.latest}/> }
+      <HouseRules/>
+    </div>
   </main>
   if @is_posting {
     <PostDialog today={@board.today} on.close={@is_posting = false}/>
   }
 }
 
-view TicketCard(ticket: Ticket) {
-  <li class="ticket">
-    <h3><a href="/meals/{ticket.id}">{ticket.terms.title}</a></h3>
-    <p>"{locale.date(ticket.terms.day)}, up to {dollars(ticket.terms.budget)}"</p>
-  </li>
+view Latest(meals: List<PastMeal>) {
+  <div class="stack">
+    <h2>"Latest verdicts"</h2>
+    <ul class="list latest">
+      for past in meals {
+        <li>
+          <div>
+            <a href="/meals/{past.id}">{headline(past)}</a>
+            <small>
+              {locale.date(past.day, :month_and_day)}
+              if past.cost is some(cost) { " · {past.cook} spent {dollars(cost)}" }
+            </small>
+          </div>
+          <EndingBadge ending={past.ending}/>
+        </li>
+      }
+    </ul>
+  </div>
+}
+
+view HouseRules() {
+  <div class="stack">
+    <h2>"House rules"</h2>
+    <ol class="rules">
+      <li>
+        <b>"Bid it down. "</b>"Each bid has to beat the last, until a chef closes the bidding."
+      </li>
+      <li>
+        <b>"The lowest bidder cooks, "</b>"and a chef enters what the ingredients really cost."
+      </li>
+      <li><b>"The table votes. "</b>"The cook doesn't, and a tie isn't good enough."</li>
+      <li>
+        <b>"Settle up. "</b>
+        "Stay within your bid and please more than half, and each dollar left in the budget is a point. Fail, and everyone you outbid gets one."
+      </li>
+    </ol>
+  </div>
 }

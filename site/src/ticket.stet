@@ -1,0 +1,63 @@
+// A meal on the board, drawn as a kitchen ticket.
+import locale
+import time
+import ../../share/money { dollars }
+import ../../src/board { Cue, Ticket }
+import ../../src/meal { Stage }
+
+// A cue that's "urgent" is waiting for the person who sees it.
+table wording(cue: Cue) -> (Str, Literal) {
+  :bid           => ("Place a bid", "urgent")
+  :outbid        => ("You've been outbid", "urgent")
+  :leading       => ("You're the lowest bidder", "calm")
+  :close_bidding => ("Close the bidding", "urgent")
+  :cook          => ("You're cooking", "urgent")
+  :enter_cost    => ("Enter the cost", "urgent")
+  :vote          => ("Cast your vote", "urgent")
+  :close_vote    => ("Close the vote", "urgent")
+  :voted         => ("You've voted", "calm")
+  :overdue       => ("Its day has passed", "calm")
+  :watch         => ("Take a look", "calm")
+}
+
+table stage_badge(stage: Stage) -> (Str, Literal) {
+  :bidding => ("Bidding", "primary")
+  :cooking => ("Cooking", "warning")
+  else     => ("Voting", "hue-1")
+}
+
+fn day_label(day: time.Date, today: time.Date) -> Text {
+  match time.days_between(today, day) {
+    -1 => "Yesterday"
+    0 => "Today"
+    1 => "Tomorrow"
+    else => "{locale.date(day, :short_weekday)}, {locale.date(day, :month_and_day)}"
+  }
+}
+
+pub view TicketCard(ticket: Ticket, today: time.Date) {
+  terms = ticket.terms
+  (stage, stage_tone) = stage_badge(ticket.stage)
+  (cue, cue_tone) = wording(ticket.cue)
+
+  <li>
+    <div class="ticket">
+      <div class="row">
+        <span class="eyebrow">{day_label(terms.day, today)}</span>
+        <span class="badge end {stage_tone}">{stage}</span>
+      </div>
+      <h3><a href="/meals/{ticket.id}">{terms.title}</a></h3>
+      <p class="muted ask">"For {terms.head_count} · budget {dollars(terms.budget)}"</p>
+      <div class="best">
+        if ticket.best is some(best) {
+          <p class="price">{dollars(best.amount)}</p>
+          <p class="dish">{best.dish}</p>
+          <p class="muted">"{best.cook} · {ticket.bid_count.with_noun("bid", "bids")} in all"</p>
+        } else {
+          <p class="dish muted">"No bids yet"</p>
+        }
+      </div>
+      <p class="cue {cue_tone}">{cue}</p>
+    </div>
+  </li>
+}

@@ -1,0 +1,65 @@
+import test_tabs { css }
+import server/scenarios { becomes_true, wait }
+import ./account { signed_in }
+import ./kitchen { Kitchen, bid, close_bidding, close_vote, lunch, open_kitchen, play_a_month }
+import ./main { play }
+import ./costing
+import ./voting
+import ./posting
+
+with scenarios
+
+// The cues for the chef, Ann, Bo and Di.
+fn cues(k: Kitchen) -> Text {
+  people = [copy k.chef, copy k.ann, copy k.bo, copy k.di]
+  people.map(person => Text(person.send(Server.board.get()).in_play[0].cue.name)).join(" ")
+}
+
+test "each person's cue follows the meal from posting to the verdict" {
+  play(() => {
+    k = open_kitchen()
+    expect cues(k) == "watch bid bid watch"
+    bid(k.bo, k.id, 50)
+    bid(k.ann, k.id, 45)
+    expect cues(k) == "close_bidding leading outbid watch"
+    close_bidding(k.chef, k.id)
+    expect cues(k) == "enter_cost cook watch watch"
+    k.chef.send(Server.costing.enter(k.id, 40))
+    expect cues(k) == "vote watch vote vote"
+    for voter in [copy k.chef, copy k.di] { voter.send(Server.voting.vote(k.id, false)) }
+    expect cues(k) == "close_vote watch vote voted"
+    close_vote(k.chef, k.id)
+    expect k.di.send(Server.board.get()).in_play.is_empty()
+  })
+}
+
+test "the tickets show each meal's day and lowest bid, and keep up with new bids" with test_tabs {
+  play(() => {
+    k = open_kitchen()
+    ids = [5, 2, 3].map(day => k.chef.send(Server.posting.post(lunch(day))))
+    wait(24h)
+    bid(k.ann, ids[1], 55, "Dal")
+    tab = k.ann.open_tab("/")
+    bid(k.bo, ids[1], 48.5, "Tacos")
+    expect becomes_true(5s, () => tab.texts(css(".price")) == ["$48.50"])
+    expect tab.texts(css(".ticket .eyebrow")) == ["Yesterday", "Today", "Tomorrow", "Fri, Mar 5"]
+    expect tab.texts(css(".ask"))[0] == "For 8 · budget $60.00"
+    expect tab.is_visible("Tacos") and tab.is_visible("Bo · 2 bids in all")
+    expect tab.texts(css(".cue"))
+      == ["Its day has passed", "You've been outbid", "Place a bid", "Place a bid"]
+  })
+}
+
+test "the board has the four latest meals that are over" with test_tabs {
+  play(() => {
+    play_a_month(open_kitchen())
+    tab = signed_in("di").open_tab("/")
+    expect tab.texts(css(".latest small")) == [
+      "Apr 1 · Cy spent $49.25",
+      "Mar 31",
+      "Mar 31 · Ann spent $64.00",
+      "Mar 3 · Bo spent $41.00",
+    ]
+    expect tab.texts(css(".latest .badge")) == ["Success", "Called off", "Failed", "Failed"]
+  })
+}
