@@ -7,16 +7,20 @@
   --font-heading: "Iowan Old Style", "Palatino Linotype", Palatino, Georgia, "Liberation Serif", serif;
   --radius: 8px;
   --font-size: 15px;
-  --paper: light-dark(#f6f0e2, #171614);
+  --background: light-dark(#f8f3e7, #171614);
+  --secondary: light-dark(#f0ead9, #302e2a);
+  --primary-text: light-dark(#1f6048, #7fc9a8);
+  --accent: light-dark(#e7dfcb, #383631);
+  --border: light-dark(#e0d7c2, #36342f);
   --ticket: light-dark(#fff, #262522);
   --torn-edge: conic-gradient(from -45deg at bottom, #0000, #000 1deg 89deg, #0000 90deg) 50% / 14px 100%;
+  --steel: linear-gradient(#d9dcdd, #8d9496);
   --awning: light-dark(#b23a2b, #8f3326);
   --slate: #202b27;
   --chalk: #f5f1e4;
   --chalk-yellow: #f3d27a;
 }
 
-html, body { background: var(--paper) }
 p { margin-block: 0 }
 h1 { font-size: 2rem }
 h2 { font-family: var(--font-heading); font-size: 1.35rem }
@@ -26,7 +30,9 @@ h1, h2, h3, p, li, dd { overflow-wrap: anywhere }
 .field-pair { display: grid; grid-template-columns: 1fr 1fr; gap: 1rem }
 .crew > li { align-items: center; gap: 0.75rem }
 .newcomer { flex-wrap: wrap }
-.newcomer > div { min-width: 11rem }
+.newcomer > div:not(.row) { min-width: 11rem }
+.newcomer > .row { flex: 0 1 auto; display: flex }
+.money::before { content: "$" / ""; padding-inline-start: 0.5rem; color: var(--muted-foreground) }
 
 /* The way in */
 .awning {

@@ -52,6 +52,12 @@ export query list(staff: Staff) -> List<Person> {
   })
 }
 
+export query waiting_count(_: Staff) -> Int {
+  database.members()
+    .list().items
+    .count(member => not roles.is_let_in(member.role) and not member.disabled)
+}
+
 export query roles_to_give(staff: Staff) -> List<Role> { access.roles_to_give(staff) }
 
 // Adds a member, and mails them a link. Until they've used it, inviting them again sends a new one.

@@ -73,8 +73,20 @@ test "a newcomer waits until a sous chef lets them in, who can't make them a che
     expect sam.send(Server.people.set_role(ann_id, :sous_chef)) fails e
       and e.message == "You can't give that role."
 
-    sam.open_tab("/people").click("Let ann@example.com in as a cook")
+    office = sam.open_tab("/")
+    office.click("1 person is waiting to be let in.")
+    office.click("Let ann@example.com in as a cook")
+    expect sam.send(Server.people.waiting_count()) == 0
     expect becomes_true(15s, () => tab.is_visible("The board"))
     expect ann.send(Server.account.me()).role is :cook
+  })
+}
+
+test "a newcomer who is turned away is signed out, and no longer waits" with scenarios, test_tabs {
+  play(() => {
+    (chef, mal) = (signed_in("admin"), joined("mal"))
+    chef.open_tab("/people").click("Turn away mal@example.com")
+    expect mal.send(Server.account.me()) fails e and e.kind is :signed_out
+    expect chef.send(Server.people.waiting_count()) == 0
   })
 }

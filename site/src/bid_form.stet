@@ -6,7 +6,7 @@ import ../../share/money { Money, dollars, per_head }
 import ../../src/bidding { Offer }
 import ../../src/meal { Price }
 import ../../src/meal_detail { MealDetail }
-import ./layout { Field }
+import ./layout { Field, MoneyField }
 
 const undercuts: List<Money> = [0.25, 1, 5]
 
@@ -36,13 +36,7 @@ pub view BidForm(meal: MealDetail) {
     <h2>"Your bid"</h2>
     <Standing meal={meal}/>
     <Field label="What you'd cook" value={edit @draft.dish} required autocomplete="off"/>
-    <Field
-      label="Your price for the table"
-      value={edit @draft.amount}
-      inputmode="decimal"
-      required
-      autocomplete="off"
-    />
+    <MoneyField label="Your price for the table" value={edit @draft.amount}/>
     <div class="row">
       <span class="muted">"Undercut by"</span>
       for step in undercuts key step.units {

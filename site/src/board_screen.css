@@ -4,8 +4,10 @@
   gap: 1.75rem 0;
   padding: 0;
   list-style: none;
+  filter: drop-shadow(0 2px 3px #0002);
 }
 .rail:empty { display: none }
+.empty { padding-top: 4rem; background: var(--steel) top / 100% 12px no-repeat; font: italic 1.2rem var(--font-heading) }
 .below {
   display: grid;
   grid-template-columns: repeat(auto-fit, minmax(min(22rem, 100%), 1fr));
@@ -18,3 +20,4 @@
 .rules li { margin: 0 }
 .rules li::marker { font: 700 1.1rem var(--font-heading); color: var(--primary-text) }
 .rules b { color: var(--foreground) }
+.alert { max-width: none; margin-bottom: 1.25rem }

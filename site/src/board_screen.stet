@@ -3,6 +3,7 @@ import locale
 import ../../share/money { dollars }
 import ../../src/board
 import ../../src/history { PastMeal }
+import ../../src/people
 import ./history_screen { EndingBadge, headline }
 import ./layout { Shell }
 import ./terms_forms { PostDialog }
@@ -19,6 +20,7 @@ view BoardScreen() at "/" in Shell {
         <button class="primary" on.click={@is_posting = true}>"Post a meal"</button>
       }
     </header>
+    if @board.may_post { <NewcomerNotice/> }
     if @board.in_play.is_empty() {
       <p class="empty">
         if @board.may_post {
@@ -38,6 +40,16 @@ view BoardScreen() at "/" in Shell {
   </main>
   if @is_posting {
     <PostDialog today={@board.today} on.close={@is_posting = false}/>
+  }
+}
+
+view NewcomerNotice() {
+  live waiting = Server.people.waiting_count()
+
+  if @waiting is some(count) and count > 0 {
+    <p class="alert warning">
+      <a href="/people">"{count.with_noun("person is", "people are")} waiting to be let in."</a>
+    </p>
   }
 }
 

@@ -16,7 +16,7 @@ pub view ChefButtons(meal: MealDetail) {
     <button on.click={@is_changing = true}>"Change"</button>
   }
   if meal.allowed.has(:call_off) {
-    <button class="ghost" on.click={@is_calling_off = true}>"Call off"</button>
+    <button on.click={@is_calling_off = true}>"Call off"</button>
   }
   if meal.allowed.has(:correct_cost) and meal.stage is :voting(cost) {
     <button on.click={@is_correcting = true}>"Correct the cost"</button>
@@ -36,7 +36,7 @@ pub view CloseBiddingCard(meal: MealDetail) {
   lowest = meal.bids.first() else return
 
   <div class="card stack">
-    <h2>"Ready to fire?"</h2>
+    <h2>"Heard enough?"</h2>
     <p class="muted">"The cooks can go on bidding until you close it."</p>
     <div class="row">
       <button class="primary" on.click={await close_bidding(meal.id, lowest)}>

@@ -3,7 +3,7 @@ import editing { Draft }
 import widgets/dialog
 import ../../src/costing
 import ../../src/meal { Cost }
-import ./layout { Field }
+import ./layout { MoneyField }
 
 pub view CostForm(id: Text) {
   <form class="card" on.submit={await Server.costing.enter(id, form)}>
@@ -11,7 +11,7 @@ pub view CostForm(id: Text) {
     <p class="muted">
       "Add up the ingredients once the meal has been served. That opens the vote."
     </p>
-    <Field label="Real cost" name="cost" inputmode="decimal" required autocomplete="off"/>
+    <MoneyField label="Real cost" name="cost"/>
     <button class="primary">"Enter the cost"</button>
   </form>
 }
@@ -29,7 +29,7 @@ pub view CorrectCostDialog(id: Text, cost: Cost, on.close) {
         await on.close()
       }
     >
-      <Field label="Real cost" value={edit @draft} inputmode="decimal" required autofocus/>
+      <MoneyField label="Real cost" value={edit @draft} autofocus/>
       <footer>
         <button type="button" on.click={on.close()}>"Cancel"</button>
         <button class="primary">"Save"</button>

@@ -63,7 +63,7 @@ view NavLink(to: Href, children: view()) {
   </a>
 }
 
-// Goes around the screens that a visitor can see, and errors.
+// Goes around the screens that a visitor can see.
 pub view Doorway(children: view()) {
   <div class="awning"></div>
   <main class="doorway">
@@ -81,3 +81,12 @@ pub view Doorway(children: view()) {
 // An input and its label. If what's typed is refused, Stet puts the reason after the label, inside
 // the div.
 pub view Field(label: Str, ...input) {<div><label>{label} <input .../></label></div>}
+
+pub view MoneyField(label: Str, ...input) {
+  <div>
+    <label>
+      {label}
+      <span class="input money"><input inputmode="decimal" autocomplete="off" required .../></span>
+    </label>
+  </div>
+}

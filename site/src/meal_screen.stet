@@ -26,7 +26,8 @@ view MealScreen(id: Text) at "/meals/{id}" in Shell {
     </header>
     <Steps stage={@meal.stage}/>
     <div class="meal-columns">
-      <div class="stack">
+      <TermsCard meal={@meal}/>
+      <div class="stack play">
         if @meal.stage is :settled(verdict) and @meal.outcome is some(outcome) {
           <Receipt meal={@meal} verdict={verdict} outcome={outcome}/>
         } else {
@@ -34,10 +35,7 @@ view MealScreen(id: Text) at "/meals/{id}" in Shell {
           <NextMove meal={@meal}/>
         }
       </div>
-      <div class="stack">
-        <TermsCard meal={@meal}/>
-        <BidLadder meal={@meal}/>
-      </div>
+      <div class="stack"><BidLadder meal={@meal}/></div>
     </div>
   </main>
 }

@@ -46,21 +46,23 @@ view NewcomerRow(person: Person) {
   <li tabindex="-1" class="newcomer">
     <Avatar name={person.name}/>
     <div>{person.name}<small>{person.email}</small></div>
-    for role in [Role.cook, Role.diner] key role {
+    <div class="row">
+      for role in [Role.cook, Role.diner] key role {
+        <button
+          aria-label="Let {person.email} in as a {role.name}"
+          on.click={await Server.people.set_role(person.id, role)}
+        >
+          "Let in as {role.name}"
+        </button>
+      }
       <button
-        aria-label="Let {person.email} in as a {role.name}"
-        on.click={await Server.people.set_role(person.id, role)}
+        class="ghost"
+        aria-label="Turn away {person.email}"
+        on.click={await Server.people.set_disabled(person.id, true)}
       >
-        "Let in as {role.name}"
+        "Turn away"
       </button>
-    }
-    <button
-      class="ghost"
-      aria-label="Turn away {person.email}"
-      on.click={await Server.people.set_disabled(person.id, true)}
-    >
-      "Turn away"
-    </button>
+    </div>
   </li>
 }
 

@@ -14,10 +14,10 @@ pub view Receipt(meal: MealDetail, verdict: Verdict, outcome: Outcome) {
     </p>
     <hgroup><h2>{best.dish}</h2><p>"cooked by {best.cook}"</p></hgroup>
     <ul class="checks">
-      <Check is_met={outcome.is_within_bid} label="Within the bid">
+      <Check is_met={outcome.is_within_bid} met="Within the bid" missed="Over the bid">
         "{dollars(verdict.cost)} spent, {dollars(best.amount)} bid"
       </Check>
-      <Check is_met={outcome.has_majority} label="More than half approve">
+      <Check is_met={outcome.has_majority} met="The table approved" missed="No majority in favor">
         "{tally.yes} for, {tally.no} against"
       </Check>
     </ul>
@@ -40,15 +40,12 @@ pub view Receipt(meal: MealDetail, verdict: Verdict, outcome: Outcome) {
   </div>
 }
 
-view Check(is_met: Bool, label: Str, children: view()) {
+view Check(is_met: Bool, met: Str, missed: Str, children: view()) {
   <li class.missed={not is_met}>
     <Icon name={if is_met { icons.circle_check } else { icons.circle_x }}/>
     <p>
       <b>
-        {label}
-        <span class="sr-only">
-          if is_met { ": yes" } else { ": no" }
-        </span>
+        if is_met { "{met}" } else { "{missed}" }
       </b>
       <span class="figures">children()</span>
     </p>

@@ -5,7 +5,7 @@ import time
 import widgets/dialog
 import ../../src/meal { Terms }
 import ../../src/posting
-import ./layout { Field }
+import ./layout { Field, MoneyField }
 
 pub view PostDialog(today: time.Date, on.close) {
   var draft = Draft<Terms>.blank().preset((edit terms) => terms.day.set(today))
@@ -82,7 +82,7 @@ view TermsFields(edit terms: Draft<Terms>) {
   <Field label="Day" type="date" value={edit @terms.day} required/>
   <div class="field-pair">
     <Field label="Head count" inputmode="numeric" value={edit @terms.head_count} required/>
-    <Field label="Top budget" inputmode="decimal" value={edit @terms.budget} required/>
+    <MoneyField label="Top budget" value={edit @terms.budget}/>
   </div>
   <div>
     <label>

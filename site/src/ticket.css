@@ -1,6 +1,6 @@
 /* Each ticket brings its own length of the steel rail, so a row of them shares one. */
-li { display: grid; grid-template-rows: auto 1fr; margin: 0; filter: drop-shadow(0 2px 3px #0002) }
-li::before { content: ""; height: 12px; background: linear-gradient(#d9dcdd, #8d9496) }
+li { display: grid; grid-template-rows: auto 1fr; margin: 0 }
+li::before { content: ""; height: 12px; background: var(--steel) }
 .ticket {
   position: relative;
   display: flex;
