@@ -10,7 +10,8 @@
   --background: light-dark(#f8f3e7, #171614);
   --secondary: light-dark(#f0ead9, #302e2a);
   --primary-text: light-dark(#1f6048, #7fc9a8);
-  --accent: light-dark(#e7dfcb, #383631);
+  --accent: light-dark(#ebe4d1, #383631);
+  --input: light-dark(#837c6c, #85817a);
   --border: light-dark(#e0d7c2, #36342f);
   --ticket: light-dark(#fff, #262522);
   --torn-edge: conic-gradient(from -45deg at bottom, #0000, #000 1deg 89deg, #0000 90deg) 50% / 14px 100%;

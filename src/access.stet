@@ -80,6 +80,16 @@ pub fn allowed_acts(viewer: Viewer, saved: Meal, today: time.Date) -> List<Act> 
 }
 
 fn refusal(viewer: Viewer, saved: Meal, act: Act, today: time.Date) -> Str? {
+  // `State.rules` would hold even if everyone were refused, so these say exactly who isn't.
+  claim if act is :bid {
+    (result is none)
+      == (roles.is_cook(viewer.rank) and saved.stage is :bidding and today <= saved.terms.day)
+  }
+
+  claim if act is :vote {
+    (result is none) == (saved.stage is :voting(_) and saved.best_bid()?.cook_id != viewer.id)
+  }
+
   if wrong_person(viewer, saved, act) is some(reason) { return reason }
   if wrong_stage(act, saved.stage) is some(reason) { return reason }
   match act {

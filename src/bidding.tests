@@ -1,7 +1,7 @@
 import tasks
 import test_tabs { BrowserTab, css }
 import server/scenarios { becomes_true, wait }
-import ./kitchen { bid, bid_call, bids_on, detail, lunch, open_kitchen }
+import ./kitchen { bid, bid_call, bids_on, close_bidding, detail, lunch, open_kitchen }
 import ./main { play }
 
 with scenarios
@@ -142,5 +142,18 @@ test "a bid that looks mistyped is only placed once the cook confirms it" with t
     tab.click("Place bid")
     tab.click("Bid $4.50")
     expect bids_on(k.di, k.id) == ["Ann 4.50"]
+  })
+}
+
+test "a bid that arrives after the closing is refused, and the cook is told" with test_tabs {
+  play(() => {
+    k = open_kitchen()
+    bid(k.bo, k.id, 55)
+    tab = k.ann.open_tab("/meals/{k.id}")
+    tab.set_network(:late_request(2s))
+    bid_by_form(tab, "Dal", "50")
+    close_bidding(k.chef, k.id)
+    expect becomes_true(9s, () => tab.has_text(css("body"), "The bidding has closed."))
+    expect bids_on(k.di, k.id) == ["Bo 55.00"]
   })
 }

@@ -1,8 +1,8 @@
 // The contest's rules, each about one row as it `was` before a change and is `now`. A row is none
 // before it's added, and after it's removed. `State.rules` holds every change to these.
 //
-// They share no code with access.stet or the mutations, so that a slip there can't also loosen the
-// rule that would catch it.
+// They don't call access.stet, so that a slip there can't also loosen the rule that would catch it.
+// The helpers that both use, for roles and for the best bid, have claims of their own.
 import server/private_rows { Private }
 import server/saved_state { Tx }
 import ./meal { Ballot, Meal }

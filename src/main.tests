@@ -1,10 +1,17 @@
-// Scenes run the real main on a simulated network, disk and clock.
+// Scenes run the real main on a simulated network, disk and clock. kitchen.tests has their helpers.
+import calls { Edit }
+import test_tabs { css, open_tab }
 import server/scenarios
 import ./account { joined }  // so that stet eval has it
+import ./kitchen { bid, judge, march, open_kitchen, serve }
+import ./meal { Terms }
+import ./posting
 
-// Starts the server and runs a scene. Put any settings that the server needs here, as in "LIMIT=5".
-pub fn play(scene: fn()) {
-  settings: [Str] = [
+// Starts the server and runs a scene.
+pub fn play(scene: fn()) { play_with([], scene) }
+
+pub fn play_with(more_settings: [Text], scene: fn()) {
+  usual: List<Text> = [
     "ADMIN_EMAIL=admin@example.com",
     "ADMIN_PASSWORD=a-password",
     "SMTP={scenarios.mail_relay_address("smtp")}",
@@ -12,5 +19,43 @@ pub fn play(scene: fn()) {
     "SITE_URL=https://app.example",
   ]
 
-  scenarios.run(main, settings: settings, scene)
+  scenarios.run(main, settings: usual + more_settings, scene)
+}
+
+test "the server starts with no settings and no data" with scenarios, test_tabs {
+  scenarios.run(main, () => { expect open_tab("/").is_visible("Sign in") })
+}
+
+test "clicking and typing at random doesn't break the page" with scenarios, test_tabs {
+  set_time_limit(2m)
+  play(() => {
+    k = open_kitchen()
+    bid(k.bo, k.id, 55)
+    if each(false, true) { serve(k.chef, k.cy, k.id, 50, 45) }
+    person = if each(false, true) { copy k.chef } else { copy k.ann }
+    person.open_tab("/meals/{k.id}").run_random_steps(60)
+  })
+}
+
+test "the longest names and the largest amounts fit on a phone" with scenarios, test_tabs {
+  set_time_limit(2m)
+  play(() => {
+    k = open_kitchen()
+    long = "W".repeat(80)
+    _ = k.ann.send(Server.account.rename(Edit.of("Ann", "W".repeat(100))))
+    terms = Terms { title: long, day: march(1), head_count: 500, budget: 100_000, brief: long }
+    ids = [1, 2, 3].map(_ => k.chef.send(Server.posting.post(terms)))
+    for id in ids { bid(k.ann, id, 99_999.99, long) }
+    judge(k.chef, ids[0], 0, [(copy k.di, true)])
+    serve(k.chef, k.bo, ids[1], 99_999, 99_999)
+    k.ann.send(Server.voting.vote(ids[1], true))
+
+    tab = k.chef.open_tab("/")
+    tab.resize(360, 800)
+    record: Text = "/standings/{k.ann.send(Server.account.me()).id}"
+    for path in ids.map(id => "/meals/{id}") + ["/", "/standings", record, "/history", "/people"] {
+      tab.visit(path)
+      expect not tab.overflows_horizontally(css("html"))
+    }
+  })
 }

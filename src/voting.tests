@@ -1,7 +1,7 @@
 import calls { Edit }
 import tasks
 import test_tabs { css }
-import server/scenarios { Reply, TestClient, anonymous }
+import server/scenarios { Reply, TestClient, anonymous, wait }
 import server/two_worlds
 import ./account { joined }
 import ./kitchen { bid, close_bidding, close_vote, detail, lunch, open_kitchen, promote, serve }
@@ -135,5 +135,20 @@ test "the vote isn't closed by the cook, or on a cost that has since been correc
     expect k.ann.send(closing) fails e and e.kind is :forbidden
     _ = k.chef.send(Server.costing.correct(k.id, Edit.of(45, 55)))
     expect k.chef.send(closing) fails e and e.message.starts_with("Another chef has corrected")
+  })
+}
+
+test "a change of mind stands, even if the first vote's request comes again later" with test_tabs {
+  play(() => {
+    k = open_kitchen()
+    serve(k.chef, k.ann, k.id, 50, 45)
+    tab = k.di.open_tab("/meals/{k.id}")
+    tab.set_network(each(:lost_reply(1), :late_request(5s), :repeat(5s)))
+    tab.click("Yes, it was")
+    tab.set_network(:ok)
+    tab.click("Not really")
+    wait(1m)
+    close_vote(k.chef, k.id)
+    expect tally_of(k.di, k.id) == Tally { yes: 0, no: 1 }
   })
 }
