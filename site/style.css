@@ -8,9 +8,9 @@
   --radius: 8px;
   --font-size: 15px;
   --background: light-dark(#f8f3e7, #171614);
-  --secondary: light-dark(#f0ead9, #302e2a);
+  --secondary: light-dark(#f1ebdb, #302e2a);
   --primary-text: light-dark(#1f6048, #7fc9a8);
-  --accent: light-dark(#ebe4d1, #383631);
+  --accent: light-dark(#eee8d6, #383631);
   --input: light-dark(#837c6c, #85817a);
   --border: light-dark(#e0d7c2, #36342f);
   --ticket: light-dark(#fff, #262522);

@@ -1,7 +1,9 @@
 import test_tabs { css }
 import server/scenarios { becomes_true, wait }
 import ./account { signed_in }
-import ./kitchen { Kitchen, bid, close_bidding, close_vote, lunch, open_kitchen, play_a_month }
+import ./kitchen {
+  Kitchen, bid, close_bidding, close_vote, lunch, open_kitchen, play_a_month, serve,
+}
 import ./main { play }
 import ./costing
 import ./voting
@@ -61,5 +63,16 @@ test "the board has the four latest meals that are over" with test_tabs {
       "Mar 3 · Bo spent $41.00",
     ]
     expect tab.texts(css(".latest .badge")) == ["Success", "Called off", "Failed", "Failed"]
+  })
+}
+
+test "each ticket names its stage" with test_tabs {
+  play(() => {
+    k = open_kitchen()
+    ids = [2, 3].map(day => k.chef.send(Server.posting.post(lunch(day))))
+    serve(k.chef, k.ann, k.id, 50, 45)
+    bid(k.ann, ids[0], 50)
+    close_bidding(k.chef, ids[0])
+    expect k.di.open_tab("/").texts(css(".ticket .badge")) == ["Voting", "Cooking", "Bidding"]
   })
 }

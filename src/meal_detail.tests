@@ -17,7 +17,9 @@ fn contest(k: Kitchen, cost: Money, is_liked: Bool) -> BrowserTab {
   expect not k.ann.open_tab("/meals/{k.id}").is_visible("Close the vote")
   tab = k.chef.open_tab("/meals/{k.id}")
   tab.click("Close the vote")
+  expect tab.has_text(css("dialog"), "judged on 2 votes and a cost of ${cost}.")
   tab.click("Give the verdict")
+  expect tab.texts(css(".steps .reached")) == ["Bidding", "Cooking", "Voting", "Verdict"]
   tab
 }
 
@@ -31,6 +33,7 @@ test "a success shows its sums and the cook's points, which outlast a restart" {
     expect tab.texts(css(".figures")) == ["$42.50 spent, $45.00 bid", "2 for, 0 against"]
     expect tab.texts(css(".award a")) == ["Ann"] and tab.texts(css(".award b")) == ["+17.50 points"]
     expect tab.count(css(".missed")) == 0
+    expect tab.is_visible("The $60.00 budget less the $42.50 spent goes to the cook.")
   })
 }
 
@@ -67,7 +70,9 @@ test "whoever has nothing to press is told what happens next" {
     close_bidding(k.chef, k.id)
     expect k.ann.open_tab("/meals/{k.id}")
       .has_text(css(".next"), "You're cooking. Feed 8 for at most $45.00")
-    expect k.di.open_tab("/meals/{k.id}").has_text(css(".next"), "Ann is cooking.")
+    tab = k.di.open_tab("/meals/{k.id}")
+    expect tab.has_text(css(".next"), "Ann is cooking.")
+    expect tab.texts(css(".steps .reached")) == ["Bidding", "Cooking"]
     expect k.di.open_tab("/meals/nothing").is_visible("There's no such meal.")
   })
 }
