@@ -8,9 +8,9 @@
   --radius: 8px;
   --font-size: 15px;
   --background: light-dark(#f8f3e7, #171614);
-  --secondary: light-dark(#f1ebdb, #302e2a);
+  --secondary: light-dark(#f1ebdb, #2c2a26);
   --primary-text: light-dark(#1f6048, #7fc9a8);
-  --accent: light-dark(#eee8d6, #383631);
+  --accent: light-dark(#eee8d6, #302e2a);
   --input: light-dark(#837c6c, #85817a);
   --border: light-dark(#e0d7c2, #36342f);
   --ticket: light-dark(#fff, #262522);
