@@ -31,3 +31,19 @@ The brief leaves these open. Each says what the app does today.
 10. A meal succeeds only if it costs no more than the bid and more than half the votes approve.
 11. Success earns the cook the amount saved. Failure gives one point to each outbid rival, however often they bid. Nobody else gets anything, and nobody loses points.
 12. Nobody is shown how someone else voted, not even a chef. The totals stay sealed until the vote closes.
+
+## Other rules that people will notice
+- A meal is posted for today or up to a year ahead, by the server's time zone. A day can have several.
+- Amounts are in dollars and cents, up to $100,000. A head count is from 1 to 500.
+- The first bid may be the whole budget. A cook may lower their own bid, and isn't their own rival.
+- Each bid names a dish, and can't be taken back. The page asks before it sends one that's under a third of the price to beat.
+- A chef can only strike the lowest bid. A struck bid doesn't make its cook a rival.
+- Bids stop when the meal's day has passed, even if nobody closed the bidding. A chef can still close it and go on.
+- The bidding can't close with no bids. If a lower bid comes in while a chef is closing it, they're told, and have to press again.
+- A chef can call a meal off, with a reason, until the cost is entered. Nobody gets points for it.
+- The cost can be $0, and can't be entered before the meal's day. Entering it opens the vote, and it can be corrected until that closes.
+- The vote stays open until a chef closes it. A tie fails, and so does a meal with no votes.
+- A meal counts toward the month of its day, whenever its verdict came. Cooks who are level share a place.
+- "Under budget" in the standings is the budgets less the real costs of all the meals that were served, including those that failed.
+- Someone who is disabled or given another role keeps their bids, votes and points.
+- Only chefs see other people's email addresses. Everyone can change their own name.
