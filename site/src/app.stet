@@ -3,7 +3,7 @@ import calls { CallError }
 import site
 import ./layout { Doorway, Layout }
 import ./account_screen
-import ./board_screen
+import ./board_screen { HouseRules }
 import ./cook_screen
 import ./history_screen
 import ./meal_screen
@@ -22,8 +22,11 @@ view ErrorPage(error: CallError) at else in Layout {
     <Doorway><SignInForm/></Doorway>
   } else if error.code == "not_let_in" {
     <main class="flow narrow">
-      <h1>"You're on the list"</h1>
-      <p>"Ask a chef to let you in. This page will open as soon as they have."</p>
+      <div class="card stack">
+        <h1>"You're on the list"</h1>
+        <p>"Ask a chef to let you in. This page will open as soon as they have."</p>
+      </div>
+      <HouseRules/>
     </main>
   } else {
     <main class="flow narrow">

@@ -73,7 +73,7 @@ view Latest(meals: List<PastMeal>) {
   </div>
 }
 
-view HouseRules() {
+pub view HouseRules() {
   <div class="stack">
     <h2>"House rules"</h2>
     <ol class="rules">
