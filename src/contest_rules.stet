@@ -15,6 +15,7 @@ pub fn is_posted_by_chef(was: Meal?, now: Meal?, tx: Tx) -> Bool {
     and posted.posted_by == tx.user_id
     and posted.stage is :bidding
     and posted.bids.is_empty()
+    and posted.struck.is_empty()
 }
 
 pub fn keeps_terms_under_bids(was: Meal?, now: Meal?) -> Bool {

@@ -45,6 +45,14 @@ test "only a chef posts a meal" {
   expect not allows(State {}, "sam", :sous_chef, db => db.meals.put("1", contested()))
 }
 
+test "a new meal has no past, and nobody is later named as having posted it" {
+  sams = Meal { terms: lunch(), posted_by: "sam" }
+  forged = each(Meal { ..sams, struck: [bid_of("ann", 5)] }, Meal { ..sams, stage: :voting(45) })
+  expect not allows(State {}, "sam", :sous_chef, db => db.meals.put("1", forged))
+  expect not allows_on(sams, "sam", :sous_chef, it => it.struck.push(bid_of("ann", 5)))
+  expect not allows_on(sams, "sam", :sous_chef, it => it.posted_by = "bo")
+}
+
 test "a bid is a cook's own, and beats every other" {
   expect allows_on(contested(), "cy", :cook, it => it.bids.push(bid_of("cy", 49.99)))
   expect not allows_on(contested(), "cy", :cook, it => it.bids.push(bid_of("cy", 50)))
