@@ -12,12 +12,22 @@ import ./state { State }
 
 // Someone whom a chef has let in. Only this module can make one, so nothing that needs one can skip
 // the check.
-pub check Viewer { pub readonly id: Text, rank: Int }
+pub check Viewer { pub readonly id: Text, rank: Int } where roles.is_let_in(rank)
 
-pub fn viewer(user: User) -> Viewer { admit(user.id, user.role) }
+pub fn viewer(user: User) -> Viewer {
+  claim succeeds == roles.is_let_in(user.role)
+  claim if succeeds { result.id == user.id and result.rank == user.role }
+
+  admit(user.id, user.role)
+}
 
 // A mutation starts from its Tx, since that's who `State.rules` holds responsible.
-pub fn actor(tx: Tx) -> Viewer { admit(tx.user_id, tx.role) }
+pub fn actor(tx: Tx) -> Viewer {
+  claim succeeds == roles.is_let_in(tx.role)
+  claim if succeeds { result.id == tx.user_id and result.rank == tx.role }
+
+  admit(tx.user_id, tx.role)
+}
 
 fn admit(id: Str, rank: Int) -> Viewer {
   if not roles.is_let_in(rank) {
@@ -67,6 +77,22 @@ pub type Act =
   | close_vote
   | call_off
 
+// Exactly who may do what to a meal, and when, as NOTES.md says. `State.rules` would hold even if
+// everyone were refused, so the claims here and on the mutations hold the code to this.
+pub spec fn may(id: Str, rank: Int, act: Act, saved: Meal, today: time.Date) -> Bool {
+  runs_it = roles.is_chef(rank) and every bid in saved.bids { bid.cook_id != id }
+  (stage, has_bids) = (saved.stage, not saved.bids.is_empty())
+  match act {
+    :bid => roles.is_cook(rank) and stage is :bidding and today <= saved.terms.day
+    :vote => roles.is_let_in(rank) and stage is :voting(_) and saved.best_bid()?.cook_id != id
+    :change_terms => runs_it and stage is :bidding and not has_bids
+    :strike_bid | :close_bidding => runs_it and stage is :bidding and has_bids
+    :enter_cost => runs_it and stage is :cooking and saved.terms.day <= today
+    :correct_cost | :close_vote => runs_it and stage is :voting(_)
+    :call_off => runs_it and stage is :bidding | :cooking
+  }
+}
+
 // Returns the meal if the viewer may do this to it now. Otherwise the page shows why they may not.
 pub fn meal_to(act: Act, db: State, viewer: Viewer, id: Str, today: time.Date) -> Meal {
   saved = meal(db, viewer, id)
@@ -76,19 +102,25 @@ pub fn meal_to(act: Act, db: State, viewer: Viewer, id: Str, today: time.Date) -
 
 // The page draws its buttons from this, so it offers only what the server would allow.
 pub fn allowed_acts(viewer: Viewer, saved: Meal, today: time.Date) -> List<Act> {
+  claim every act: Act {
+    result.has(act) == may(viewer.id, viewer.rank, act, saved, today)
+  }
+
+  // Whatever their role is by then, the cook has no say in how their meal is judged.
+  claim if saved.best_bid()?.cook_id == viewer.id {
+    every act in result { act is :bid }
+  }
+
+  // A meal can't get stuck. Whatever the day, a chef who didn't bid has a way to end it.
+  claim if roles.is_chef(viewer.rank) and not saved.has_bid_by(viewer.id) {
+    saved.stage is :settled(_) | :called_off(_) or result.has(:call_off) or result.has(:close_vote)
+  }
+
   Act.all.filter(act => refusal(viewer, saved, act, today) is none)
 }
 
 fn refusal(viewer: Viewer, saved: Meal, act: Act, today: time.Date) -> Str? {
-  // `State.rules` would hold even if everyone were refused, so these say exactly who isn't.
-  claim if act is :bid {
-    (result is none)
-      == (roles.is_cook(viewer.rank) and saved.stage is :bidding and today <= saved.terms.day)
-  }
-
-  claim if act is :vote {
-    (result is none) == (saved.stage is :voting(_) and saved.best_bid()?.cook_id != viewer.id)
-  }
+  claim (result is none) == may(viewer.id, viewer.rank, act, saved, today)
 
   if wrong_person(viewer, saved, act) is some(reason) { return reason }
   if wrong_stage(act, saved.stage) is some(reason) { return reason }
@@ -155,5 +187,11 @@ pub fn roles_to_give(chef: Staff) -> List<Role> {
 }
 
 pub fn check_may_give(chef: Staff, role: Role) {
+  claim succeeds == match role {
+    :newcomer => false
+    :diner | :cook => true
+    :sous_chef | :head_chef => chef.role >= Role.head_chef.rank()
+  }
+
   if not roles_to_give(chef).has(role) { fail calls.forbidden("You can't give that role.") }
 }
