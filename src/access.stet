@@ -2,9 +2,10 @@
 // themselves.
 import calls
 import time
-import server/backend { Staff, Tx, User }
+import server/backend { ServerZone, Staff, Tx, User }
 import server/private_rows
 import server/store
+import ./calendar
 import ./meal { Meal, Stage }
 import ./roles
 import ./roles { Role }
@@ -91,6 +92,12 @@ pub spec fn may(id: Str, rank: Int, act: Act, saved: Meal, today: time.Date) -> 
     :correct_cost | :close_vote => runs_it and stage is :voting(_)
     :call_off => runs_it and stage is :bidding | :cooking
   }
+}
+
+// The same, for whoever is making this change.
+pub spec fn may_now(act: Act, db: State, tx: Tx, zone: ServerZone, id: Str) -> Bool {
+  db.meals.row(id) is some(saved)
+    and may(tx.user_id, tx.role, act, saved, calendar.today(tx.now, zone))
 }
 
 // Returns the meal if the viewer may do this to it now. Otherwise the page shows why they may not.

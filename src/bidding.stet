@@ -18,6 +18,20 @@ export mutation place(
   terms: Seen<Terms>,
   offer: Offer,
 ) {
+  claim succeeds
+    == (access.may_now(:bid, old db, old tx, zone, id)
+      and (old db).meals.row(id) is some(was)
+      and terms.value == was.terms
+      and offer.amount <= was.terms.budget
+      and every bid in was.bids { offer.amount < bid.amount })
+
+  claim if succeeds and (old db).meals.row(id) is some(was) {
+    sent = Bid { cook_id: tx.user_id, amount: offer.amount, dish: offer.dish, at: tx.now }
+    db.meals.row(id) is some(now)
+      and now.bids == was.bids + [sent]
+      and db.has_just_saved(old db, id, Meal { ..was, bids: now.bids })
+  }
+
   cook = access.actor(tx)
   var saved = access.meal_to(:bid, db, cook, id, calendar.today(tx.now, zone))
   terms.check_unchanged(saved.terms, "The chef has changed this meal. Look it over, and bid again.")

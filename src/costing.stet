@@ -3,11 +3,16 @@ import calls { Edit }
 import server/backend { ServerZone, Tx }
 import ./access
 import ./calendar
-import ./meal { Cost }
+import ./meal { Cost, Meal }
 import ./state { State }
 
 // This also opens the vote.
 export mutation enter(edit db: State, edit tx: Tx, zone: ServerZone, id: Text, cost: Cost) {
+  claim succeeds == access.may_now(:enter_cost, old db, old tx, zone, id)
+  claim if succeeds and (old db).meals.row(id) is some(was) {
+    db.has_just_saved(old db, id, Meal { ..was, stage: :voting(cost) })
+  }
+
   var saved = access.meal_to(:enter_cost, db, access.actor(tx), id, calendar.today(tx.now, zone))
   saved.stage = :voting(cost)
   db.meals.put(id, saved)
@@ -20,6 +25,17 @@ export mutation correct(
   id: Text,
   cost: Edit<Cost>,
 ) -> Cost {
+  // `cost.over` gives what the chef typed, and fails unless they began from the entered cost.
+  claim succeeds
+    == (access.may_now(:correct_cost, old db, old tx, zone, id)
+      and (old db).meals.row(id)?.stage is some(:voting(entered))
+      and cost.over(entered) succeeds)
+
+  claim if succeeds and (old db).meals.row(id) is some(was) and was.stage is :voting(entered) {
+    result == cost.over(entered)
+      and db.has_just_saved(old db, id, Meal { ..was, stage: :voting(result) })
+  }
+
   var saved = access.meal_to(:correct_cost, db, access.actor(tx), id, calendar.today(tx.now, zone))
   :voting(entered) = saved.stage else panic("access only allows this during the vote")
   corrected = cost.over(entered)

@@ -38,6 +38,13 @@ pub type State {
 
 pub State is store.Tables
 
+// Whether this is `before` with that meal saved under `id`, and with nothing else changed.
+pub spec fn State.has_just_saved(self, before: State, id: Str, saved: Meal) -> Bool {
+  @meals.row(id) == saved
+    and @meals.differs_only_at(before.meals, id)
+    and identical(self, State { ..before, meals: @meals })
+}
+
 pub const database = saved_state.Database<State>.new()
 
 // Users sign in with an email address that they've shown is theirs. Their session is in a cookie.
