@@ -33,7 +33,7 @@ The brief leaves these open. Each says what the app does today.
 12. Nobody is shown how someone else voted, not even a chef. The totals stay sealed until the vote closes.
 
 ## Other rules that people will notice
-- A meal is posted for today or up to a year ahead, by the server's time zone. A day can have several.
+- A meal is posted for today or up to 365 days ahead, by the server's time zone. A day can have several.
 - Amounts are in dollars and cents, up to $100,000. A head count is from 1 to 500.
 - The first bid may be the whole budget. A cook may lower their own bid, and isn't their own rival.
 - Each bid names a dish, and can't be taken back. The page asks before it sends one that's under a third of the price to beat.

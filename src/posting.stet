@@ -5,10 +5,18 @@ import server/backend { ServerZone, Tx }
 import ./access
 import ./calendar
 import ./meal { Meal, Reason, Terms }
+import ./roles
 import ./state { State }
 
 // Returns the new meal's id.
 export mutation post(edit db: State, edit tx: Tx, zone: ServerZone, terms: Terms) -> Text {
+  claim succeeds
+    == (roles.is_chef(tx.role) and is_postable(terms.day, calendar.today(tx.now, zone)))
+  claim if succeeds {
+    (old db).meals.row(result) is none
+      and db.has_just_saved(old db, result, Meal { terms, posted_by: tx.user_id })
+  }
+
   access.actor(tx).check_may_post()
   check_day(terms.day, calendar.today(tx.now, zone))
   id = tx.new_id()
@@ -23,6 +31,17 @@ export mutation change(
   id: Text,
   terms: Edit<Terms>,
 ) -> Terms {
+  // `terms.over` gives what the chef typed, and fails unless they began from the saved terms.
+  claim succeeds
+    == (access.may_now(:change_terms, old db, old tx, zone, id)
+      and (old db).meals.row(id) is some(was)
+      and terms.over(was.terms) returns typed
+      and is_postable(typed.day, calendar.today(tx.now, zone)))
+
+  claim if succeeds and (old db).meals.row(id) is some(was) {
+    result == terms.over(was.terms) and db.has_just_saved(old db, id, Meal { ..was, terms: result })
+  }
+
   today = calendar.today(tx.now, zone)
   var saved = access.meal_to(:change_terms, db, access.actor(tx), id, today)
   saved.terms = terms.over(saved.terms)
@@ -32,9 +51,18 @@ export mutation change(
 }
 
 export mutation call_off(edit db: State, edit tx: Tx, zone: ServerZone, id: Text, reason: Reason) {
+  claim succeeds == access.may_now(:call_off, old db, old tx, zone, id)
+  claim if succeeds and (old db).meals.row(id) is some(was) {
+    db.has_just_saved(old db, id, Meal { ..was, stage: :called_off(reason) })
+  }
+
   var saved = access.meal_to(:call_off, db, access.actor(tx), id, calendar.today(tx.now, zone))
   saved.stage = :called_off(reason)
   db.meals.put(id, saved)
+}
+
+spec fn is_postable(day: time.Date, today: time.Date) -> Bool {
+  today <= day and time.days_between(today, day) <= 365
 }
 
 fn check_day(day: time.Date, today: time.Date) {

@@ -47,6 +47,18 @@ test "a meal can't be posted for a day that has passed, or for years ahead" {
   })
 }
 
+// The scene starts on 2027-03-01, and 2028 is a leap year.
+test "a meal can be posted 365 days ahead, and no further" {
+  play(() => {
+    chef = signed_in("admin")
+    last = Terms { ..lunch(), day: time.Date { year: 2028, month: 2, day: 29 } }
+    _ = chef.send(Server.posting.post(last))
+    too_late = Terms { ..lunch(), day: time.Date { ..march(1), year: 2028 } }
+    expect chef.send(Server.posting.post(too_late)) fails e
+      and e.message == "Choose a day within the next year."
+  })
+}
+
 test "a meal is posted once, even if it's sent again after the server is killed" {
   play(() => {
     chef = signed_in("admin")
