@@ -3,8 +3,10 @@
 import calls { Seen }
 import server/backend { ServerZone, Tx }
 import ./access
+import ./account { name_of }
 import ./calendar
-import ./meal { Meal }
+import ./contest_rules
+import ./meal { Bid, Meal }
 import ./meal_detail { ShownBid, show_bid }
 import ./state { State }
 
@@ -15,6 +17,13 @@ export mutation close_bidding(
   id: Text,
   lowest: Seen<ShownBid>,
 ) {
+  claim succeeds
+    == (access.may_now(:close_bidding, old db, old tx, zone, id) and has_seen(old db, id, lowest))
+
+  claim if succeeds and (old db).meals.row(id) is some(was) {
+    db.has_just_saved(old db, id, Meal { ..was, stage: :cooking })
+  }
+
   var saved = access.meal_to(:close_bidding, db, access.actor(tx), id, calendar.today(tx.now, zone))
   check_still_lowest(db, saved, lowest)
   saved.stage = :cooking
@@ -28,10 +37,33 @@ export mutation strike_bid(
   id: Text,
   lowest: Seen<ShownBid>,
 ) {
+  claim succeeds
+    == (access.may_now(:strike_bid, old db, old tx, zone, id) and has_seen(old db, id, lowest))
+
+  claim if succeeds and (old db).meals.row(id) is some(was) {
+    db.meals.row(id) is some(now)
+      and was.bids.last() is some(struck)
+      and now.bids + [struck] == was.bids
+      and now.struck == was.struck + [struck]
+      and db.has_just_saved(old db, id, Meal { ..was, bids: now.bids, struck: now.struck })
+      and if contest_rules.is_sound(was) { is_shown_as(struck, lowest.value) }
+  }
+
   var saved = access.meal_to(:strike_bid, db, access.actor(tx), id, calendar.today(tx.now, zone))
   check_still_lowest(db, saved, lowest)
   saved.struck.push(saved.bids.pop() else panic("the lowest bid is the last"))
   db.meals.put(id, saved)
+}
+
+// Whether the chef was looking at the bid that's now the lowest.
+spec fn has_seen(db: State, id: Str, lowest: Seen<ShownBid>) -> Bool {
+  db.meals.row(id)?.best_bid() is some(best)
+    and is_shown_as(best, lowest.value)
+    and lowest.value.cook == name_of(db, best.cook_id)
+}
+
+spec fn is_shown_as(bid: Bid, shown: ShownBid) -> Bool {
+  (shown.cook_id, shown.amount, shown.dish, shown.at) == (bid.cook_id, bid.amount, bid.dish, bid.at)
 }
 
 fn check_still_lowest(db: State, saved: Meal, lowest: Seen<ShownBid>) {

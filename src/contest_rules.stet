@@ -8,6 +8,28 @@ import server/saved_state { Tx }
 import ./meal { Ballot, Meal }
 import ./roles
 
+// What the code takes for granted of any saved meal. `State.invariants` has this one.
+pub fn is_sound(saved: Meal) -> Bool {
+  claim result
+    == ((every i, bid in saved.bids {
+      every j in 0..i { bid.amount < saved.bids[j].amount }
+    })
+      and (every bid in saved.bids { bid.amount <= saved.terms.budget })
+      and (saved.stage is :bidding | :called_off(_) or not saved.bids.is_empty()))
+
+  for i, bid in saved.bids {
+    if bid.amount > saved.terms.budget { return false }
+    if i > 0 and bid.amount >= saved.bids[i - 1].amount { return false }
+  }
+
+  saved.stage is :bidding | :called_off(_) or not saved.bids.is_empty()
+}
+
+pub fn stays_sound(was: Meal?, now: Meal?) -> Bool {
+  after = now else return true
+  is_sound(after) or (was is some(before) and not is_sound(before))
+}
+
 pub fn is_posted_by_chef(was: Meal?, now: Meal?, tx: Tx) -> Bool {
   posted = now else return true
   if was is some(before) { return posted.posted_by == before.posted_by }

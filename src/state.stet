@@ -119,4 +119,13 @@ pub State is saved_state.Stored {
     kept_true_counts = tx.keeps_rule("a verdict counts every vote, once", true_counts)
     proved require kept_true_counts
   }
+
+  // A start runs this too, with every row counted as new, if another build may have saved them. So
+  // every meal is sound to begin with, and no change spoils one.
+  fn invariants(before: State, after: State, edit checks: saved_state.Checks) {
+    sound =
+      after.meals.all_changes(before.meals, (_, was, now) => contest_rules.stays_sound(was, now))
+    kept_sound = checks.keeps_rule("a meal's bids fall from its budget, and it has a cook", sound)
+    proved require kept_sound
+  }
 }
