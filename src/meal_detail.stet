@@ -7,6 +7,7 @@ import ./access { Act }
 import ./account { name_of }
 import ./calendar
 import ./meal { Bid, Meal, Stage, Terms }
+import ./roles
 import ./scoring
 import ./state { State }
 
@@ -31,6 +32,17 @@ pub data MealDetail {
 }
 
 export query get(user: User, db: State, now: Now, zone: ServerZone, id: Text) -> MealDetail {
+  claim succeeds == (roles.is_let_in(user.role) and db.meals.row(id) is not none)
+  claim if succeeds and db.meals.row(id) is some(saved) {
+    result.terms == saved.terms
+      and result.stage == saved.stage
+      and result.outcome == outcome_of(db, saved)
+      and every act: Act {
+        result.allowed.has(act)
+          == access.may(user.id, user.role, act, saved, calendar.today(now, zone))
+      }
+  }
+
   viewer = access.viewer(user)
   saved = access.meal(db, viewer, id)
   today = calendar.today(now, zone)
@@ -56,6 +68,25 @@ pub fn show_bid(db: State, bid: Bid) -> ShownBid {
 }
 
 fn outcome_of(db: State, saved: Meal) -> Outcome? {
+  claim (result is not none) == (saved.stage is :settled(_) and not saved.bids.is_empty())
+  claim if result is some(shown) and saved.stage is :settled(verdict) {
+    shown.is_success == scoring.is_success(saved)
+      and shown.is_within_bid == (every bid in saved.bids { verdict.cost <= bid.amount })
+      and shown.has_majority == (2 * verdict.tally.yes > verdict.tally.yes + verdict.tally.no)
+  }
+
+  // Everyone who scored is on the receipt once, with their points, and nobody else is.
+  claim if result is some(shown) {
+    shown.awards.all_distinct(award => award.cook_id)
+      and (every award in shown.awards {
+        award.points == scoring.points_for(saved, award.cook_id)
+          and award.cook == name_of(db, award.cook_id)
+      })
+      and every id: Text {
+        (scoring.points_for(saved, id) > 0) == any award in shown.awards { award.cook_id == id }
+      }
+  }
+
   :settled(verdict) = saved.stage else return none
   best = try saved.best_bid()
   awards = scoring.bidders(saved).map(cook_id => Award {

@@ -52,6 +52,13 @@ pub fn points_for(judged: Meal, person_id: Str) -> Points {
 
 // The ids of those who have a bid on the meal, each once, from the lowest bidder up.
 pub fn bidders(judged: Meal) -> List<Text> {
+  claim every id: Text {
+    result.has(id) == any bid in judged.bids { bid.cook_id == id }
+  }
+
+  claim result.all_distinct(id => id)
+  claim result.first() == judged.bids.last()?.cook_id
+
   var ids = List<Text>()
   for bid in judged.bids.reversed() {
     if not ids.has(bid.cook_id) { ids.push(bid.cook_id) }
