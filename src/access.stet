@@ -51,7 +51,7 @@ pub fn meal(db: State, _viewer: Viewer, id: Str) -> Meal {
   db.meals.get(id) else fail calls.not_found("There's no such meal.")
 }
 
-pub type MealsByDay = store.Iter<Text, Meal, store.InMemory, store.ByIndex<time.Date>>
+pub type MealsByDay = store.Iter<Text, Meal, store.InMemory, store.ByIndex<Int>>
 
 pub fn meals_in_play(db: State, _viewer: Viewer) -> MealsByDay {
   from db

@@ -1,16 +1,16 @@
-// Who has the most points. A meal counts toward the month that its day is in.
+// Who has the most points.
 import fields
-import time
 import server/backend { Now, ServerZone, User }
 import ../share/money { Money, Points }
 import ./access
 import ./account { name_of }
 import ./calendar
 import ./meal { Meal }
+import ./periods
+import ./periods { Period }
+import ./roles
 import ./scoring
 import ./state { State }
-
-pub type Period = this_month | last_month | all_time
 
 pub data Score { points: Points, entered: Int, cooked: Int, successes: Int }
 pub data Standing { key cook_id: Text, cook: Text, place: Int, score: Score }
@@ -22,12 +22,27 @@ pub Standing is fields.Fields
 pub data Standings { cooks: List<Standing>, served: Int, successes: Int, saved: Money }
 
 export query get(user: User, db: State, now: Now, zone: ServerZone, period: Period) -> Standings {
-  var past = access.past_meals(db, access.viewer(user))
-  if month_of(period, calendar.today(now, zone)) is some(month) {
-    past = past.from(month.first_day()).through(month.last_day())
+  spec counted = periods.counted(db, period, calendar.today(now, zone))
+  claim succeeds == roles.is_let_in(user.role)
+  claim if succeeds {
+    lists_each_bidder(result.cooks, counted) and are_ranked(result.cooks)
   }
 
-  served = past.values().filter(over => over.stage is :settled(_))
+  claim if succeeds {
+    every it in result.cooks {
+      is_score_of(it.score, it.cook_id, counted) and it.cook == name_of(db, it.cook_id)
+    }
+  }
+
+  claim if succeeds {
+    result.served == counted.size
+      and result.successes == counted.count(it => scoring.is_success(it))
+      and result.saved.units == counted.sum(it => {
+        if it.stage is :settled(verdict) { it.terms.budget.units - verdict.cost.units } else { 0 }
+      })
+  }
+
+  served = periods.served_in(db, access.viewer(user), period, calendar.today(now, zone))
   Standings {
     cooks: rank(db, served),
     served: served.size,
@@ -36,13 +51,17 @@ export query get(user: User, db: State, now: Now, zone: ServerZone, period: Peri
   }
 }
 
-table month_of(period: Period, today: time.Date) -> time.YearMonth? {
-  :this_month | _ => today.year_month()
-  :last_month | _ => today.year_month().plus_months(-1)
-  :all_time   | _ => none
+pub spec fn is_score_of(score: Score, cook_id: Str, served: [Meal]) -> Bool {
+  score.points.units == served.sum(it => scoring.points_for(it, cook_id).units)
+    and score.entered == served.count(it => it.has_bid_by(cook_id))
+    and score.cooked == served.count(it => it.best_bid()?.cook_id == cook_id)
+    and score.successes
+      == served.count(it => it.best_bid()?.cook_id == cook_id and scoring.is_success(it))
 }
 
 pub fn score_of(cook_id: Str, served: [Meal]) -> Score {
+  claim is_score_of(result, cook_id, served)
+
   cooked = served.filter(judged => judged.best_bid()?.cook_id == cook_id)
   Score {
     points: served.sum(judged => scoring.points_for(judged, cook_id)),
@@ -52,10 +71,37 @@ pub fn score_of(cook_id: Str, served: [Meal]) -> Score {
   }
 }
 
+spec fn lists_each_bidder(cooks: [Standing], served: [Meal]) -> Bool {
+  cooks.all_distinct(it => it.cook_id) and every id: Text {
+    (any it in cooks { it.cook_id == id }) == any judged in served { judged.has_bid_by(id) }
+  }
+}
+
 // Cooks who are level share a place.
+spec fn are_placed(cooks: [Standing]) -> Bool {
+  every it in cooks {
+    it.place == 1 + cooks.count(other => other.score.points > it.score.points)
+  }
+}
+
+spec fn are_ranked(cooks: [Standing]) -> Bool {
+  are_placed(cooks)
+    and every i in 1..cooks.size { cooks[i - 1].score.points >= cooks[i].score.points }
+}
+
 fn rank(db: State, served: [Meal]) -> List<Standing> {
+  claim lists_each_bidder(result, served)
+  claim are_ranked(result)
+  claim every it in result {
+    is_score_of(it.score, it.cook_id, served) and it.cook == name_of(db, it.cook_id)
+  }
+
   var scores = Map<Text, Score>()
-  for cook_id in Set.of(served.flat_map(judged => scoring.bidders(judged))) {
+  bidders = Set.of(served.flat_map(judged => scoring.bidders(judged)))
+  for cook_id in bidders {
+    invariant every id, score in scores { is_score_of(score, id, served) }
+    invariant every id: Text { scores.has(id) == (bidders.has(id) and not _rest.has(id)) }
+
     scores[cook_id] = score_of(cook_id, served)
   }
 
@@ -65,6 +111,33 @@ fn rank(db: State, served: [Meal]) -> List<Standing> {
     place: 1 + scores.count((_, other) => other.points > score.points),
     score,
   })
+
+  prove every it in cooks {
+    it.place == 1 + cooks.count(other => other.score.points > it.score.points)
+  }
+
+  prove cooks.all_distinct(it => it.cook_id)
+  prove every id: Text {
+    bidders.has(id) == any judged in served { judged.has_bid_by(id) }
+  }
+
+  prove every id: Text {
+    bidders.has(id) == any it in cooks { it.cook_id == id }
+  }
+
+  in_order(cooks)
+}
+
+fn in_order(cooks: [Standing]) -> List<Standing> {
+  proved require are_placed(cooks)
+  claim is_permutation(result, cooks)
+  claim are_ranked(result)
+
+  prove every a in cooks {
+    every b in cooks {
+      if a.score.points < b.score.points { a.place > b.place }
+    }
+  }
 
   cooks.sorted_by(it => (it.place, it.cook[..]))
 }

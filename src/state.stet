@@ -1,6 +1,5 @@
 // What the server saves, and the rules that it follows. Rows are held in memory, and each change is
 // synced to a log on disk before the reply is sent.
-import time
 import server/members
 import server/private_rows { Private }
 import server/saved_state
@@ -15,14 +14,15 @@ import ./roles { Role }
 pub type UserName = Text
   where not it.is_blank() and it.char_count() <= 100, "Enter a name of up to 100 characters."
 
-pub data MealIndexes { in_play: store.Index<time.Date>, over: store.Index<time.Date> }
+// The keys are day numbers, since a proof can follow a range of those, and not a range of dates.
+pub data MealIndexes { in_play: store.Index<Int>, over: store.Index<Int> }
 
 pub MealIndexes is store.Indexes<Text, Meal> {
   fn add_keys(edit self, _id: Text, saved: Meal) {
     if saved.stage is :settled(_) | :called_off(_) {
-      @over.add(saved.terms.day)
+      @over.add(saved.terms.day.day_number())
     } else {
-      @in_play.add(saved.terms.day)
+      @in_play.add(saved.terms.day.day_number())
     }
   }
 }

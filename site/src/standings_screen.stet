@@ -4,7 +4,8 @@ import extra/data_table
 import extra/data_table { column }
 import widgets/tabs
 import ../../share/money { dollars, in_points }
-import ../../src/standings { Period, Standing, Standings }
+import ../../src/periods { Period }
+import ../../src/standings { Standing, Standings }
 import ./layout { Shell }
 
 table label_of(period: Period) -> Str {
