@@ -8,6 +8,7 @@ import ./history
 import ./history { PastMeal }
 import ./meal { Meal, Stage, Terms }
 import ./meal_detail { ShownBid, show_bid }
+import ./roles
 import ./state { State }
 
 // What a meal means for the person who is looking at it.
@@ -36,6 +37,8 @@ pub data Ticket {
 pub data Board { today: time.Date, may_post: Bool, in_play: List<Ticket>, latest: List<PastMeal> }
 
 export query get(user: User, db: State, now: Now, zone: ServerZone) -> Board {
+  claim succeeds == roles.is_let_in(user.role)
+
   (viewer, today) = (access.viewer(user), calendar.today(now, zone))
   Board {
     today,

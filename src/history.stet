@@ -6,6 +6,7 @@ import ../share/money { Money }
 import ./access
 import ./account { name_of }
 import ./meal { Meal }
+import ./roles
 import ./scoring
 import ./state { State }
 
@@ -30,6 +31,8 @@ pub PastMeal is fields.Fields
 
 // Gives the newest first.
 export query list(user: User, db: State) -> List<PastMeal> {
+  claim succeeds == roles.is_let_in(user.role)
+
   access.past_meals(db, access.viewer(user))
     .reversed()
     .map(row => summarize(db, row.key(), row.value()))
