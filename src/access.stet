@@ -4,9 +4,11 @@ import calls
 import time
 import server/backend { ServerZone, Staff, Tx, User }
 import server/private_rows
+import server/private_rows { Private }
 import server/store
 import ./calendar
-import ./meal { Meal, Stage }
+import ./lemmas
+import ./meal { Ballot, Meal, Stage }
 import ./roles
 import ./roles { Role }
 import ./state { State }
@@ -172,15 +174,36 @@ table wrong_stage(act: Act, stage: Stage) -> Str? {
 // ## Votes
 
 pub fn own_vote(db: State, viewer: Viewer, meal_id: Str) -> Bool? {
-  claim if result is not none { db.ballots.row((meal_id, viewer.id))?.owner == viewer.id }
+  spec saved = db.ballots.row((meal_id, viewer.id))
+  claim (result is not none) == (saved?.owner == viewer.id)
+  claim if result is some(approves) { saved == Private(viewer.id, Ballot { approves }) }
 
   sealed = try db.ballots.get((meal_id, viewer.id))
   sealed.read(private_rows.read_as(viewer.id))?.approves
 }
 
-// Who has voted is no secret.
+// Who has voted is no secret. The claim shows that this depends on the keys alone.
 pub fn voter_ids(db: State, _viewer: Viewer, meal_id: Str) -> List<Text> {
-  db.ballots.all().under(meal_id).keys().map(key => copy key.1)
+  spec keys = db.ballots.entries().map(row => row.0)
+  spec picked = keys.filter(key => key.0 == meal_id)
+  claim identical(result, picked.map(key => key.1))
+
+  walked = db.ballots.all().under(meal_id).keys()
+  prove every i, key in walked {
+    every j in 0..i { walked[j] < key }
+  }
+
+  prove every i, key in keys {
+    every j in 0..i { keys[j] < key }
+  }
+
+  prove every key in walked { keys.has(key) and key.0 == meal_id }
+  prove every key in keys {
+    if key.0 == meal_id { walked.has(key) }
+  }
+
+  proof lemmas.same_keys(walked, keys, meal_id)
+  walked.map(key => copy key.1)
 }
 
 // ## People

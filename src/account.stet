@@ -1,6 +1,7 @@
 // Joining, signing in, and a user's own account.
 import calls { Edit }
 import server/backend { Password, Session, User }
+import server/store
 import ../share/joining { anyone_may_join }
 import ./account_mail
 import ./roles
@@ -10,6 +11,11 @@ import ./state { database, State }
 pub type UserName = state.UserName
 
 pub fn name_of(db: State, user_id: Str) -> Text { db.names.get(user_id) else "" }
+
+// This takes just the names, so that secrecy.stet can tell that it doesn't depend on a ballot.
+pub fn sorted_names(names: store.Table<Text, UserName>, user_ids: [Text]) -> List<Text> {
+  user_ids.map(id => Text(names.get(id) else "")).sorted()
+}
 
 pub data Me { id: Text, name: UserName, role: Role, is_chef: Bool }
 

@@ -44,11 +44,13 @@ export query get(user: User, db: State, now: Now, zone: ServerZone) -> Board {
     today,
     may_post: viewer.may_post(),
     in_play: access.meals_in_play(db, viewer)
-      .map(row => ticket(db, viewer, row.key(), row.value(), today)),
+      .to_list()
+      .map(((id, saved)) => ticket(db, viewer, id, saved, today)),
     latest: access.past_meals(db, viewer)
       .reversed()
       .limit(4)
-      .map(row => history.summarize(db, row.key(), row.value())),
+      .to_list()
+      .map(((id, over)) => history.summarize(db, id, over)),
   }
 }
 

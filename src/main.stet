@@ -16,12 +16,16 @@ import ./access
 import ./ballot_box
 import ./people
 import ./routes
+import ./secrecy
 import ./state { database }
 import ./voting
 
 // A ballot is only opened for the person who cast it, or to be counted as the vote closes.
 claim never uses private_rows.read_as except [access.own_vote, ballot_box.count]
 claim never uses ballot_box.count except [voting.close, state.State.rules]
+
+// Nor can it be guessed, by comparing it with a new one. secrecy.stet proves the rest.
+claim never uses private_rows.Private.new except [voting.vote]
 
 fn main() {
   system.private_file_modes()  // so that this machine's other users can't read what it saves

@@ -4,6 +4,7 @@ import server/backend { Now, ServerZone, User }
 import ../share/money { Money, Points }
 import ./access
 import ./access { Act }
+import ./account
 import ./account { name_of }
 import ./calendar
 import ./meal { Bid, Meal, Stage, Terms }
@@ -56,7 +57,7 @@ export query get(user: User, db: State, now: Now, zone: ServerZone, id: Text) ->
     stage: saved.stage,
     bids: saved.bids.reversed().map(bid => show_bid(db, bid)),
     struck: saved.struck.map(bid => show_bid(db, bid)),
-    voters: access.voter_ids(db, viewer, id).map(voter_id => name_of(db, voter_id)).sorted(),
+    voters: account.sorted_names(db.names, access.voter_ids(db, viewer, id)),
     own_vote: access.own_vote(db, viewer, id),
     outcome: outcome_of(db, saved),
   }
