@@ -1,9 +1,9 @@
-import calls { Edit }
+import calls { Edit, Seen }
 import server/access_test { Customer }
 import server/scenarios { anonymous }
 import server/two_worlds
 import ./account { joined, signed_in }
-import ./kitchen { bid, close_bidding, lowest_seen, lunch }
+import ./kitchen { bid, lowest_seen, lunch }
 import ./main { play }
 import ./people { invited }
 import ./posting
@@ -56,21 +56,38 @@ fn set_up_users(name: Str) -> Customer {
   expect signed_out.post("/_calls/sign_out", "").status() == 204
   ((sous, _), (leaver, leaver_id)) =
     (invited("sous-{name}", :sous_chef), invited("left-{name}", :sous_chef))
+  (diner, _) = invited("diner-{name}")
   meal_id = admin.send(Server.posting.post(lunch()))
+  open_id = admin.send(Server.posting.post(lunch()))
+  _ = admin.send(Server.posting.change(open_id, Edit.of(lunch(), lunch(2))))
   bid(user, meal_id, 50)
-  close_bidding(admin, meal_id)
+  bid(user, open_id, 5)
+  (winning, mistaken) = (lowest_seen(admin, meal_id), lowest_seen(admin, open_id))
+
+  // Each of these only works once, so the test has the others try it first. It won't if the set-up
+  // goes on to read a bid, so keep them last.
+  admin.send(Server.closing.strike_bid(open_id, mistaken))
+  admin.send(Server.closing.close_bidding(meal_id, winning))
   admin.send(Server.costing.enter(meal_id, 40))
   _ = admin.send(Server.costing.correct(meal_id, Edit.of(40, 45)))
   sous.send(Server.voting.vote(meal_id, true))
-  open_id = admin.send(Server.posting.post(lunch()))
-  _ = admin.send(Server.posting.change(open_id, Edit.of(lunch(), lunch(2))))
-  bid(user, open_id, 5)
-  admin.send(Server.closing.strike_bid(open_id, lowest_seen(admin, open_id)))
+  admin.send(Server.voting.close(meal_id, Seen.of(45)))
   Customer {
-    people: [user],
+    people: [user, copy diner],
     staff: [copy admin, copy sous],  // They may see every user's data.
-    staff_only: ["/_calls/people/*", "/_calls/posting/*", "/_calls/closing/*", "/_calls/costing/*"],
-    refused: [(signed_out, "/_calls/account/me"), (newcomer, not_for_newcomers)],
+    staff_only: [
+      "/_calls/people/*",
+      "/_calls/posting/*",
+      "/_calls/closing/*",
+      "/_calls/costing/*",
+      "/_calls/voting/close",
+    ],
+    refused: [
+      (signed_out, "/_calls/account/me"),
+      (newcomer, not_for_newcomers),
+      (diner, "/_calls/bidding/*"),
+      (sous, "/_calls/bidding/*"),
+    ],
     leavers: [(leaver, admin.new_call(Server.people.set_disabled(leaver_id, true)))],
   }
 }

@@ -64,6 +64,13 @@ test "while the vote is open, nobody else can tell how Di voted, not even the he
         () => k.di.post_call(Server.voting.vote(k.id, true)),
         () => k.di.post_call(Server.voting.vote(k.id, false)),
       )
+
+      // The test can't make this call up. The chef's is accepted, and the others are refused.
+      for outsider in [copy k.ann, copy k.bo, copy k.chef] {
+        _ = outsider.post_call(Server.costing.correct(k.id, Edit.of(45, 46)))
+      }
+
+      expect detail(k.bo, k.id).stage == :voting(46)
     },
     except: ["POST /_calls/voting/close"],
   )  // Closing the vote is meant to tell the totals.
