@@ -90,3 +90,60 @@ test "a newcomer who is turned away is signed out, and no longer waits" with sce
     expect chef.send(Server.people.waiting_count()) == 0
   })
 }
+
+// ## Every pair of roles
+
+// Cy has this role, and is either a member or still invited. Returns Cy's id.
+fn add_cy(role: Role, is_invited: Bool) -> Text {
+  admin = signed_in("admin")
+  if role is :newcomer {
+    _ = joined("cy")
+  } else if is_invited {
+    admin.send(Server.people.invite("cy", "cy@example.com", role))
+  } else {
+    _ = invited("cy", role)
+  }
+
+  id_of(admin, "cy")
+}
+
+fn listed(id: Str) -> Person? {
+  copy signed_in("admin").send(Server.people.list()).first_where(it => it.id == id)
+}
+
+// From the table in NOTES.md.
+table may_manage(manager: Role, role: Role) -> Bool {
+  :head_chef | _                            => true
+  :sous_chef | :newcomer or :diner or :cook => true
+  _          | _                            => false
+}
+
+test "a role is only given, or an account disabled, by a chef who outranks it" with scenarios {
+  play(() => {
+    manager: Role = each(:cook, :sous_chef, :head_chef)
+    was: Role = each(:newcomer, :diner, :cook, :sous_chef, :head_chef)
+    ((ann, _), cy_id) = (invited("ann", manager), add_cy(was, is_invited: false))
+    _ = ann.post_call(Server.people.set_disabled(cy_id, true))
+    expect listed(cy_id)?.is_disabled == may_manage(manager, was)
+    _ = ann.post_call(Server.people.set_disabled(cy_id, false))
+    expect listed(cy_id)?.is_disabled == false
+
+    given: Role = each(:newcomer, :diner, :cook, :sous_chef, :head_chef)
+    is_allowed = given is not :newcomer and may_manage(manager, was) and may_manage(manager, given)
+    expect (ann.post_call(Server.people.set_role(cy_id, given)).status() == 200) == is_allowed
+    expect listed(cy_id)?.role == if is_allowed { given } else { was }
+  })
+}
+
+test "inviting again or withdrawing can't be used on a member, or on a higher rank" with scenarios {
+  play(() => {
+    (was, is_invited) = (each(Role.cook, Role.sous_chef, Role.head_chef), each(false, true))
+    ((sam, _), cy_id) = (invited("sam", :sous_chef), add_cy(was, is_invited))
+    is_allowed = is_invited and was is :cook
+    _ = sam.post_call(Server.people.invite("Renamed", "cy@example.com", :diner))
+    expect listed(cy_id)?.role == if is_allowed { Role.diner } else { was }
+    expect listed(cy_id)?.name == if is_allowed { "Renamed" } else { "cy" }
+    _ = sam.post_call(Server.people.withdraw(cy_id))
+    expect listed(cy_id)?.name == if is_allowed { none } else { some("cy") }
+  })
+}

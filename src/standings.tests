@@ -1,8 +1,10 @@
 import test_tabs { BrowserTab, css }
 import server/scenarios
 import ./account { signed_in }
-import ./kitchen { bid, judge, open_kitchen, play_a_month }
+import ./kitchen { bid, close_vote, judge, open_kitchen, play_a_month, serve }
 import ./main { play }
+import ./voting
+import ./people
 
 with scenarios, test_tabs
 
@@ -43,5 +45,27 @@ test "an overspent first meal leaves the bistro over budget, and two rivals leve
     expect rows(tab) == ["1 Bo 1.00 1 0 0", "1 Cy 1.00 1 0 0", "3 Ann 0.00 1 1 0"]
     expect tab.texts(css(".slate p")) == ["Level at the top", "Bo & Cy", "1 point"]
     expect tab.is_visible("Over budget") and tab.texts(css(".stats dd")) == ["1", "0", "$4.00"]
+  })
+}
+
+test "someone who is disabled or given another role keeps their bid, vote and points" {
+  play(() => {
+    k = open_kitchen()
+    serve(k.chef, k.ann, k.id, 50, 45)
+    k.bo.send(Server.voting.vote(k.id, true))
+    is_disabled = each(false, true)
+    for cook in [copy k.ann, copy k.bo] {
+      id = cook.send(Server.account.me()).id
+      k.chef.send(
+        if is_disabled {
+          Server.people.set_disabled(id, true)
+        } else {
+          Server.people.set_role(id, :diner)
+        }
+      )
+    }
+
+    close_vote(k.chef, k.id)
+    expect rows(k.di.open_tab("/standings")) == ["1 Ann 15.00 1 1 1"]
   })
 }
