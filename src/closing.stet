@@ -6,8 +6,8 @@ import ./access
 import ./account { name_of }
 import ./calendar
 import ./contest_rules
-import ./meal { Bid, Meal }
-import ./meal_detail { ShownBid, show_bid }
+import ./meal { Meal }
+import ./meal_detail { ShownBid, is_shown_as, show_bid }
 import ./state { State }
 
 export mutation close_bidding(
@@ -60,10 +60,6 @@ spec fn has_seen(db: State, id: Str, lowest: Seen<ShownBid>) -> Bool {
   db.meals.row(id)?.best_bid() is some(best)
     and is_shown_as(best, lowest.value)
     and lowest.value.cook == name_of(db, best.cook_id)
-}
-
-spec fn is_shown_as(bid: Bid, shown: ShownBid) -> Bool {
-  (shown.cook_id, shown.amount, shown.dish, shown.at) == (bid.cook_id, bid.amount, bid.dish, bid.at)
 }
 
 fn check_still_lowest(db: State, saved: Meal, lowest: Seen<ShownBid>) {

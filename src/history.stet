@@ -39,6 +39,16 @@ export query list(user: User, db: State) -> List<PastMeal> {
 }
 
 pub fn summarize(db: State, id: Str, over: Meal) -> PastMeal {
+  claim (result.ending is :success) == scoring.is_success(over)
+  claim (result.ending is :called_off) == (over.stage is not :settled(_))
+  claim if over.stage is :settled(verdict) and over.best_bid() is some(best) {
+    result.cook == name_of(db, best.cook_id)
+      and result.bid == best.amount
+      and result.cost == verdict.cost
+      and result.approvals == verdict.tally.yes
+      and result.votes == verdict.tally.yes + verdict.tally.no
+  }
+
   terms = over.terms
   past = PastMeal {
     id,

@@ -7,6 +7,7 @@ import ./access { Act }
 import ./account
 import ./account { name_of }
 import ./calendar
+import ./contest_rules
 import ./meal { Bid, Meal, Stage, Terms }
 import ./roles
 import ./scoring
@@ -44,6 +45,22 @@ export query get(user: User, db: State, now: Now, zone: ServerZone, id: Text) ->
       }
   }
 
+  // The page takes the first bid for the one to beat, and its maker for the cook.
+  claim if succeeds and db.meals.row(id) is some(saved) {
+    result.bids.size == saved.bids.size
+      and (every bid in saved.bids {
+        any shown in result.bids { is_shown_as(bid, shown) }
+      })
+      and if contest_rules.is_sound(saved) and saved.best_bid() is some(best) {
+        is_shown_as(best, result.bids[0])
+      }
+  }
+
+  claim if succeeds and db.meals.row(id) is some(saved) {
+    result.struck.size == saved.struck.size
+      and every i, bid in saved.struck { is_shown_as(bid, result.struck[i]) }
+  }
+
   viewer = access.viewer(user)
   saved = access.meal(db, viewer, id)
   today = calendar.today(now, zone)
@@ -61,6 +78,10 @@ export query get(user: User, db: State, now: Now, zone: ServerZone, id: Text) ->
     own_vote: access.own_vote(db, viewer, id),
     outcome: outcome_of(db, saved),
   }
+}
+
+pub spec fn is_shown_as(bid: Bid, shown: ShownBid) -> Bool {
+  (shown.cook_id, shown.amount, shown.dish, shown.at) == (bid.cook_id, bid.amount, bid.dish, bid.at)
 }
 
 pub fn show_bid(db: State, bid: Bid) -> ShownBid {
