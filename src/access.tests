@@ -1,10 +1,12 @@
 import calls { Edit, Seen }
 import server/access_test { Customer }
+import server/request_search
 import server/scenarios { anonymous }
 import server/two_worlds
 import ./account { joined, signed_in }
 import ./kitchen { bid, lowest_seen, lunch }
 import ./main { play }
+import ./people
 import ./people { invited }
 import ./posting
 import ./closing
@@ -43,6 +45,16 @@ test "only chefs can tell what a member's email address is" with scenarios {
   })
 }
 
+// This sends generated requests, moves the clock and restarts the server. It fails on a panic or a
+// 500, which the proofs don't rule out, or if a rule that's only checked at run time is broken.
+test "no request breaks a rule" (seed: request_search.Seed) with scenarios {
+  set_time_limit(5m)
+
+  // The search can't follow an invitation's id, which isn't in its reply. people.tests covers it.
+  except = ["POST /_calls/people/withdraw"]
+  request_search.run(play, seed, set_up_users, except: except, requests: 200)
+}
+
 // A route that's added later is refused too, unless it's listed here.
 const not_for_newcomers = """
   /_calls/* except /_calls/account/* /_calls/reset/* /_calls/session /_calls/sign_out
@@ -56,7 +68,8 @@ fn set_up_users(name: Str) -> Customer {
   expect signed_out.post("/_calls/sign_out", "").status() == 204
   ((sous, _), (leaver, leaver_id)) =
     (invited("sous-{name}", :sous_chef), invited("left-{name}", :sous_chef))
-  (diner, _) = invited("diner-{name}")
+  (diner, diner_id) = invited("diner-{name}", :cook)
+  admin.send(Server.people.set_role(diner_id, :diner))
   meal_id = admin.send(Server.posting.post(lunch()))
   open_id = admin.send(Server.posting.post(lunch()))
   _ = admin.send(Server.posting.change(open_id, Edit.of(lunch(), lunch(2))))
