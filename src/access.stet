@@ -189,19 +189,7 @@ pub fn voter_ids(db: State, _viewer: Viewer, meal_id: Str) -> List<Text> {
   claim identical(result, picked.map(key => key.1))
 
   walked = db.ballots.all().under(meal_id).keys()
-  prove every i, key in walked {
-    every j in 0..i { walked[j] < key }
-  }
-
-  prove every i, key in keys {
-    every j in 0..i { keys[j] < key }
-  }
-
   prove every key in walked { keys.has(key) and key.0 == meal_id }
-  prove every key in keys {
-    if key.0 == meal_id { walked.has(key) }
-  }
-
   proof lemmas.same_keys(walked, keys, meal_id)
   walked.map(key => copy key.1)
 }

@@ -28,6 +28,5 @@ pub proof fn same_keys(walked: [(Text, Text)], keys: [(Text, Text)], first: Str)
   prove walked.all_distinct(key => key) and keys.all_distinct(key => key)
   prove picked.all_distinct(key => key)
   prove is_permutation(walked, picked)
-  prove every i in 1..picked.size { picked[i - 1] < picked[i] }
   permutation_sorted(walked, picked, (a, b) => a < b)
 }

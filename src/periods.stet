@@ -44,6 +44,7 @@ pub fn served_in(db: State, viewer: Viewer, period: Period, today: time.Date) ->
   by_id.values().filter(over => over.stage is :settled(_))
 }
 
+// A Map that has the period's meals, and perhaps some that were called off, gives each just once.
 proof fn lists_each_once(by_id: Map<Text, Meal>, db: State, period: Period, today: time.Date) {
   require every id, over in by_id {
     db.meals.row(id) == over and is_in(over.terms.day, period, today)
@@ -70,7 +71,6 @@ proof fn lists_each_once(by_id: Map<Text, Meal>, db: State, period: Period, toda
 
   lemmas.same_rows(walked, picked)
   permutation_map(walked, picked, row => row.1)
-  prove identical(by_id.values(), rows.map(row => row.1))
   prove identical(
     rows.map(row => row.1).filter(over => over.stage is :settled(_)),
     walked.map(row => row.1),

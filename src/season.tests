@@ -4,7 +4,6 @@ import time
 import server/scenarios { TestClient, kill, start, wait }
 import ../share/money { Money }
 import ./account { signed_in }
-import ./bidding
 import ./closing
 import ./cooks
 import ./costing

@@ -133,12 +133,6 @@ fn in_order(cooks: [Standing]) -> List<Standing> {
   claim is_permutation(result, cooks)
   claim are_ranked(result)
 
-  prove every a in cooks {
-    every b in cooks {
-      if a.score.points < b.score.points { a.place > b.place }
-    }
-  }
-
   cooks.sorted_by(it => (it.place, it.cook[..]))
 }
 
