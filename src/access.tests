@@ -50,8 +50,9 @@ test "only chefs can tell what a member's email address is" with scenarios {
 test "no request breaks a rule" (seed: request_search.Seed) with scenarios {
   set_time_limit(5m)
 
-  // The search can't follow an invitation's id, which isn't in its reply. people.tests covers it.
-  except = ["POST /_calls/people/withdraw"]
+  // These need an invitation's id and a mailed code, which the search can't get from a reply.
+  // people.tests and reset.tests cover them.
+  except = ["POST /_calls/people/withdraw", "POST /_calls/reset/set_password"]
   request_search.run(play, seed, set_up_users, except: except, requests: 200)
 }
 
