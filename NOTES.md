@@ -19,7 +19,7 @@ The brief leaves these open. Each says what the app does today.
 | A head chef | Do what a sous chef does, and give any role |
 
 ### The contest
-1. Only a chef posts a meal.
+1. Only a chef posts a meal, and it starts with no bids, standing or struck.
 2. Only a cook bids, in their own name, and only while the bidding is open.
 3. A bid is lower than the best one at the moment that it's saved, and is never over the top budget.
 4. Nobody changes a meal's day, head count, budget or wording under a bid.

@@ -7,29 +7,47 @@ A contest for a bistro's crew. A chef posts the staff meal with a head count and
 Open http://127.0.0.1:8081 and sign in with those, as the head chef. Invite the crew under People, or let them in as they join. `stet run` prints the mail that it would send. It needs Node 22.15 or later, and `stet test` needs Chromium too.
 
 ## What's proved, and what's tested
-`stet prove` shows that no mutation can break these, and each is also checked as a change is saved:
-- Only a chef posts a meal, and its terms don't change under a bid.
+The proofs are about the server's calls that return. They take Stet's word for its store, and for who is signed in and with what role.
+
+### Proved of every change
+No mutation can break these, even one that's added later, and each is also checked as a change is saved:
+- Only a chef posts a meal. It starts with no bids, standing or struck, and its terms don't change under a standing bid.
 - A bid is a cook's own, is made while the bidding is open, is within the budget, and is lower than every standing bid. It only goes if a chef strikes it.
 - Only a chef with no standing bid on a meal moves it on or sets its cost, so its cook never does.
 - A meal goes through its stages in order, and never changes once it's over.
-- Each person has at most one vote on a meal, which they cast themselves while the vote is open. The cook and newcomers have none.
-- A verdict has the cost that was entered, and as many votes as there are ballots. That each ballot is counted on the right side is only tested.
+- Each person has at most one vote on a meal, which they cast themselves while the vote is open. The cook and newcomers can't cast one.
+- A verdict has the cost that was entered, and counts each of that meal's ballots once, on its own side.
+- A meal's bids keep falling, so the last is the lowest, and it isn't cooked without one. A new release also checks this of the meals that it finds saved, and won't start if it's false.
 
-These are proved of the functions that decide them:
-- The best bid, whose maker cooks, is the lowest.
-- A meal is a success exactly when it cost no more than the bid and more than half the votes approve.
-- One meal's points follow rule 11 in NOTES.md. Adding them up for the standings is only tested.
-- A cook is allowed any bid that the rules permit until the meal's day has passed, and everyone but the cook is allowed to vote. That what they sent is then what's saved is only tested.
+### Proved of each thing that people can do
+This covers posting, changing and calling off a meal, bidding, striking a bid, closing the bidding, entering and correcting the cost, voting, and closing the vote.
+- Each is accepted exactly when NOTES.md allows it, and the person was looking at the current terms, bid or cost where that matters. Working out which day it is at the bistro is only tested.
+- What's saved is what was sent, and no other meal, ballot or name changes. The bid that a chef closes on or strikes is the one that they saw.
+- A chef who has no bid on a meal can always end it, by calling it off or closing its vote.
 
-The compiler checks that a ballot is only opened in two places: to show a voter their own, and to count them as the vote closes. That no reply gives a vote away is tested, by playing a scene both ways and comparing the replies.
+### Proved of what the server sends
+- The board, a meal, the history, the standings and a cook's record go to everyone who has been let in, and to nobody else.
+- A meal comes with its saved terms, stage and bids, the lowest bid first, and with just the actions that this person is allowed.
+- A meal is a success exactly when it cost no more than the bid and more than half the votes approve. Its points follow rule 11 in NOTES.md, and its receipt lists everyone who scored, once.
+- The standings count every meal of the period that has a verdict, once. They list each of its bidders once, in order, with the right sums and places.
+- A cook's record gives the right points for each meal in it, and those add up to its total. A past meal has the right ending, cook, bid, cost and votes. That the record, the history and the board leave no meal out, and their order, are only tested.
 
-Everything else is only tested: who may read what, accounts and roles, dates, people acting at once, lost replies, crashes, and all that the page shows.
+### The secret ballot
+It's proved, in src/secrecy.stet, that changing how someone voted makes no difference to anyone else's reply or refusal from those five queries and ten mutations. The totals that the closing of the vote saves are meant to be shown.
+
+That proof doesn't cover the account routes, a route that's added later, or how long a reply takes. For every route, the compiler checks that a ballot is only made by voting, and only opened to show a voter their own or to be counted as the vote closes. Two tests also play a scene both ways, and compare every route's replies.
 
 The totals can give votes away, as when they're unanimous or only one person voted. Whoever runs the server can read the ballots in its data.
+
+### Only checked or tested
+That only a chef sets someone else's name is checked as each change is saved, and isn't proved. Which roles a chef may give is proved of the function that decides it, and the rest of managing people is only tested.
+
+Everything else is only tested: accounts, who sees email addresses, the board's tickets, people acting at once, lost replies, crashes, that no request causes a panic, and all that the page shows. src/season.tests plays generated meals on the whole server, and compares the outcome with a plain model.
 
 ## Finding your way
 - src/meal.stet has the saved types, and src/state.stet holds every change to the rules in src/contest_rules.stet.
 - src/access.stet says who may do what and when, and src/scoring.stet decides verdicts and points.
+- src/secrecy.stet and src/lemmas.stet are only proofs. Each other claim is on the function that it's about.
 - The files that src/routes.stet lists export what the screens in site/src/ call.
 - Of Stet's parts, the page uses the look, data_table, dialog, menus, tabs, toasts, relative_time, avatar and icons. The crew, the bids and a cook's record are lists and not data tables, since each has one order and no columns to compare.
 
