@@ -32,6 +32,11 @@ pub PastMeal is fields.Fields
 // Gives the newest first.
 export query list(user: User, db: State) -> List<PastMeal> {
   claim succeeds == roles.is_let_in(user.role)
+  claim if succeeds {
+    every it in result {
+      db.meals.row(it.id) is some(over) and it == summarize(db, it.id, over)
+    }
+  }
 
   access.past_meals(db, access.viewer(user))
     .reversed()
