@@ -1,6 +1,8 @@
+import calls { Edit }
 import tasks
 import test_tabs { css }
 import server/scenarios { becomes_true }
+import ./account
 import ./kitchen {
   bid, bid_call, bids_on, close_bidding, detail, lowest_seen, lunch, open_kitchen, promote,
 }
@@ -35,6 +37,22 @@ test "a bid that comes in while the chef is being asked stops the closing" with 
     office.click("Close it")
     expect office.has_text(css("body"), "The lowest bid has just changed.")
     expect detail(k.di, k.id).stage is :bidding
+  })
+}
+
+test "a cook can't hold off the closing, or a strike, by changing their name" {
+  play(() => {
+    k = open_kitchen()
+    bid(k.ann, k.id, 55)
+    lowest = lowest_seen(k.chef, k.id)
+    _ = k.ann.send(Server.account.rename(Edit.of("Ann", "Annie")))
+    if each(false, true) {
+      k.chef.send(Server.closing.close_bidding(k.id, lowest))
+      expect detail(k.di, k.id).stage is :cooking and bids_on(k.di, k.id) == ["Annie 55.00"]
+    } else {
+      k.chef.send(Server.closing.strike_bid(k.id, lowest))
+      expect bids_on(k.di, k.id).is_empty()
+    }
   })
 }
 
