@@ -3,7 +3,6 @@
 import calls { Seen }
 import server/backend { ServerZone, Tx }
 import ./access
-import ./account { name_of }
 import ./calendar
 import ./contest_rules
 import ./meal { Meal }
@@ -55,11 +54,10 @@ export mutation strike_bid(
   db.meals.put(id, saved)
 }
 
-// Whether the chef was looking at the bid that's now the lowest.
+// Whether the chef was looking at the bid that's now the lowest. It goes by the saved bids alone,
+// so nothing but a change to those can hold a chef off.
 spec fn has_seen(db: State, id: Str, lowest: Seen<ShownBid>) -> Bool {
-  db.meals.row(id)?.best_bid() is some(best)
-    and is_shown_as(best, lowest.value)
-    and lowest.value.cook == name_of(db, best.cook_id)
+  db.meals.row(id)?.best_bid() is some(best) and is_shown_as(best, lowest.value)
 }
 
 fn check_still_lowest(db: State, saved: Meal, lowest: Seen<ShownBid>) {

@@ -61,6 +61,12 @@ export query get(user: User, db: State, now: Now, zone: ServerZone, id: Text) ->
       and every i, bid in saved.struck { is_shown_as(bid, result.struck[i]) }
   }
 
+  // Each bid is shown under its own cook's name.
+  claim if succeeds {
+    (every shown in result.bids { shown.cook == name_of(db, shown.cook_id) })
+      and every shown in result.struck { shown.cook == name_of(db, shown.cook_id) }
+  }
+
   viewer = access.viewer(user)
   saved = access.meal(db, viewer, id)
   today = calendar.today(now, zone)
