@@ -62,8 +62,10 @@ spec fn has_seen(db: State, id: Str, lowest: Seen<ShownBid>) -> Bool {
 
 fn check_still_lowest(db: State, saved: Meal, lowest: Seen<ShownBid>) {
   best = saved.best_bid() else panic("access refuses a meal with no bids")
+
+  // A cook can change their name at any time, and it's still the same bid.
   lowest.check_unchanged(
-    show_bid(db, best),
+    ShownBid { ..show_bid(db, best), cook: lowest.value.cook },
     "The lowest bid has just changed. Take a look, and try again.",
   )
 }
