@@ -113,3 +113,30 @@ test "a chef calls a meal off, and nothing more can be done to it" with test_tab
     expect bid(k.bo, k.id, 30) fails e and e.message == "This meal has been called off."
   })
 }
+
+test "a meal that another chef has just moved isn't called off unseen" with test_tabs {
+  play(() => {
+    k = open_kitchen()
+    (sam, _) = invited("sam", :sous_chef)
+    tab = k.chef.open_tab("/meals/{k.id}")
+    tab.click("Call off")
+    tab.type("Why", "We're closed today")
+
+    // The page either hears of the move before the press, or doesn't.
+    has_heard = each(true, false)
+    if not has_heard {
+      tab.set_network(:late_request(2s))
+      tab.click("Call it off")
+    }
+
+    _ = sam.send(Server.posting.change(k.id, Edit.of(lunch(), lunch(4))))
+    tab.set_network(:ok)
+    wait(5s)
+    if has_heard { tab.click("Call it off") }
+    expect detail(k.di, k.id).stage is :bidding
+
+    expect tab.has_text(css("dialog"), "changed") and tab.value("Why") == "We're closed today"
+    tab.click("Call it off")
+    expect detail(k.di, k.id).stage == :called_off("We're closed today")
+  })
+}
