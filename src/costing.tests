@@ -1,6 +1,6 @@
 import test_tabs { css }
 import server/scenarios { wait }
-import ./kitchen { bid, close_bidding, detail, lunch, open_kitchen, promote }
+import ./kitchen { bid, call_off, close_bidding, detail, lunch, open_kitchen, promote }
 import ./main { play }
 import ./posting
 
@@ -67,7 +67,7 @@ test "the cost waits for the bidding to close, and for the meal's day" {
     expect k.chef.send(entering) fails e and e.message == "This meal's day hasn't come yet."
     wait(each(24h, 72h))
     k.chef.send(entering)
-    expect k.chef.send(Server.posting.call_off(id, "Oops")) fails e
+    expect call_off(k.chef, id, "Oops") fails e
       and e.message == "This meal has been served, so it goes to a verdict."
   })
 }

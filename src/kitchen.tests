@@ -60,6 +60,10 @@ pub fn close_bidding(chef: TestClient, id: Str) {
   chef.send(Server.closing.close_bidding(id, lowest_seen(chef, id)))
 }
 
+pub fn call_off(chef: TestClient, id: Str, reason: Str) {
+  chef.send(Server.posting.call_off(id, Seen.of(detail(chef, id).terms), reason))
+}
+
 pub fn promote(head_chef: TestClient, cook: TestClient) {
   head_chef.send(Server.people.set_role(cook.send(Server.account.me()).id, :sous_chef))
 }
@@ -96,7 +100,7 @@ pub fn play_a_month(k: Kitchen) {
   bid(k.ann, ids[2], 40, "Stew")
   bid(k.cy, ids[3], 44)
   bid(k.bo, ids[3], 40)
-  k.chef.send(Server.posting.call_off(ids[3], "Closed for the day"))
+  call_off(k.chef, ids[3], "Closed for the day")
   bid(k.cy, ids[4], 50, "Pie")
 
   // A session lasts for 30 days, so the voters have to sign in again.

@@ -1,5 +1,5 @@
 // A chef posts a meal, changes it before anyone has bid, or calls it off.
-import calls { Edit }
+import calls { Edit, Seen }
 import time
 import server/backend { ServerZone, Tx }
 import ./access
@@ -50,8 +50,19 @@ export mutation change(
   saved.terms
 }
 
-export mutation call_off(edit db: State, edit tx: Tx, zone: ServerZone, id: Text, reason: Reason) {
-  claim succeeds == access.may_now(:call_off, old db, old tx, zone, id)
+// This can't be undone, so it's only done to the meal as the chef saw it, which is `terms`.
+export mutation call_off(
+  edit db: State,
+  edit tx: Tx,
+  zone: ServerZone,
+  id: Text,
+  terms: Seen<Terms>,
+  reason: Reason,
+) {
+  claim succeeds
+    == (access.may_now(:call_off, old db, old tx, zone, id)
+      and (old db).meals.row(id)?.terms == terms.value)
+
   claim if succeeds and (old db).meals.row(id) is some(was) {
     db.has_just_saved(old db, id, Meal { ..was, stage: :called_off(reason) })
   }

@@ -1,6 +1,7 @@
 import test_tabs { css }
 import server/scenarios { kill, start, wait }
 import ./account { signed_in }
+import ./kitchen
 import ./kitchen { bid, bid_call, close_bidding, detail, lunch, march, open_kitchen }
 import ./main { play }
 import ./board
@@ -103,7 +104,7 @@ test "a chef calls a meal off, and nothing more can be done to it" with test_tab
     k = open_kitchen()
     bid(k.ann, k.id, 40)
     if each(false, true) { close_bidding(k.chef, k.id) }
-    expect k.ann.send(Server.posting.call_off(k.id, "Too low")) fails e and e.kind is :forbidden
+    expect kitchen.call_off(k.ann, k.id, "Too low") fails e and e.kind is :forbidden
     tab = k.chef.open_tab("/meals/{k.id}")
     tab.click("Call off")
     tab.type("Why", "The oven is out")

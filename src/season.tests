@@ -8,7 +8,7 @@ import ./closing
 import ./cooks
 import ./costing
 import ./history
-import ./kitchen { bid_call, close_bidding, close_vote, detail, lowest_seen, lunch }
+import ./kitchen { bid_call, call_off, close_bidding, close_vote, detail, lowest_seen, lunch }
 import ./main { play }
 import ./meal { Terms }
 import ./people { invited }
@@ -122,7 +122,7 @@ fn bid_on(plan: Plan) -> ModelMeal {
 
 fn finish(edit meal: ModelMeal) {
   chef = signed_in("admin")
-  if meal.plan.end is :called_off { return chef.send(Server.posting.call_off(meal.id, "No gas")) }
+  if meal.plan.end is :called_off { return call_off(chef, meal.id, "No gas") }
   (cook, lowest) = meal.bids.last() else return
   close_bidding(chef, meal.id)
   chef.send(Server.costing.enter(meal.id, Money.units(meal.plan.cost.cents)))

@@ -123,7 +123,7 @@ pub fn record_keeps(secret: Secret, edit db: State, user: User, cook_id: Text) -
 pub type Move =
   | post(Terms)
   | change(Edit<Terms>)
-  | call_off(Reason)
+  | call_off(Seen<Terms>, Reason)
   | bid(Seen<Terms>, Offer)
   | strike_bid(Seen<ShownBid>)
   | close_bidding(Seen<ShownBid>)
@@ -142,7 +142,7 @@ fn try_move(move: Move, was: State, author: Tx, zone: ServerZone, id: Text) -> R
   match move {
     :post(terms) => return :id(posting.post(edit db, edit tx, zone, terms))
     :change(terms) => return :terms(posting.change(edit db, edit tx, zone, id, terms))
-    :call_off(reason) => posting.call_off(edit db, edit tx, zone, id, reason)
+    :call_off(terms, reason) => posting.call_off(edit db, edit tx, zone, id, terms, reason)
     :bid(terms, offer) => bidding.place(edit db, edit tx, zone, id, terms, offer)
     :strike_bid(lowest) => closing.strike_bid(edit db, edit tx, zone, id, lowest)
     :close_bidding(lowest) => closing.close_bidding(edit db, edit tx, zone, id, lowest)

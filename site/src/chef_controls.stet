@@ -8,6 +8,7 @@ import ./cost_forms { CorrectCostDialog }
 import ./terms_forms { CallOffDialog, ChangeDialog }
 
 pub view ChefButtons(meal: MealDetail) {
+  live decision = calls.deciding_on(meal.terms)
   var is_changing = false
   var is_calling_off = false
   var is_correcting = false
@@ -28,7 +29,7 @@ pub view ChefButtons(meal: MealDetail) {
     <ChangeDialog id={meal.id} terms={meal.terms} on.close={@is_changing = false}/>
   }
   if @is_calling_off {
-    <CallOffDialog id={meal.id} on.close={@is_calling_off = false}/>
+    <CallOffDialog id={meal.id} terms={@decision.seen} on.close={@is_calling_off = false}/>
   }
 }
 

@@ -1,4 +1,5 @@
 // The dialogs in which a chef posts a meal, changes it or calls it off.
+import calls { Seen }
 import editing { Draft }
 import router
 import time
@@ -52,12 +53,12 @@ pub view ChangeDialog(id: Text, terms: Terms, on.close) {
   </dialog.Dialog>
 }
 
-pub view CallOffDialog(id: Text, on.close) {
+pub view CallOffDialog(id: Text, terms: Seen<Terms>, on.close) {
   <dialog.Dialog aria-label="Call off this meal?" on.close={on.close()}>
     <h2>"Call off this meal?"</h2>
     <form
       on.submit={
-        await Server.posting.call_off(id, form)
+        await Server.posting.call_off(id, terms, form)
         await on.close()
       }
     >
