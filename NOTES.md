@@ -40,7 +40,7 @@ The brief leaves these open. Each says what the app does today.
 - A chef can only strike the lowest bid. A struck bid doesn't make its cook a rival.
 - Bids stop when the meal's day has passed, even if nobody closed the bidding. A chef can still close it and go on.
 - The bidding can't close with no bids. If a lower bid comes in while a chef is closing it, they're told, and have to press again.
-- A chef can call a meal off, with a reason, until the cost is entered. Nobody gets points for it.
+- A chef can call a meal off, with a reason, until the cost is entered. Nobody gets points for it. If another chef has just changed it, they're told, and have to press again.
 - The cost can be $0, and can't be entered before the meal's day. Entering it opens the vote, and it can be corrected until that closes.
 - The vote stays open until a chef closes it. A tie fails, and so does a meal with no votes.
 - A meal counts toward the month of its day, whenever its verdict came. Cooks who are level share a place.

@@ -68,6 +68,10 @@ export mutation call_off(
   }
 
   var saved = access.meal_to(:call_off, db, access.actor(tx), id, calendar.today(tx.now, zone))
+  terms.check_unchanged(
+    saved.terms,
+    "Another chef has changed this meal. Take a look, and try again.",
+  )
   saved.stage = :called_off(reason)
   db.meals.put(id, saved)
 }
