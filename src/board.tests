@@ -2,7 +2,8 @@ import test_tabs { css }
 import server/scenarios { becomes_true, wait }
 import ./account { signed_in }
 import ./kitchen {
-  Kitchen, bid, close_bidding, close_vote, lunch, open_kitchen, play_a_month, serve,
+  Kitchen, bid, call_off, close_bidding, close_vote, judge, lunch, open_kitchen, play_a_month,
+  serve,
 }
 import ./main { play }
 import ./costing
@@ -63,6 +64,20 @@ test "the board has the four latest meals that are over" with test_tabs {
       "Mar 3 · Bo spent $41.00",
     ]
     expect tab.texts(css(".latest .badge")) == ["Success", "Called off", "Failed", "Failed"]
+  })
+}
+
+test "meals that are called off weeks ahead don't hide today's verdict" with test_tabs {
+  play(() => {
+    k = open_kitchen()
+    for day in 22..=26 {
+      call_off(k.chef, k.chef.send(Server.posting.post(lunch(day))), "Holiday")
+    }
+
+    bid(k.ann, k.id, 50)
+    judge(k.chef, k.id, 45, [(copy k.di, true)])
+    tab = k.di.open_tab("/")
+    expect tab.texts(css(".latest small")) == ["Mar 1 · Ann spent $45.00"]
   })
 }
 
