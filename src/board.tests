@@ -7,7 +7,9 @@ import ./kitchen {
 }
 import ./main { play }
 import ./costing
+import ./history
 import ./voting
+import ./people { invited }
 import ./posting
 
 with scenarios
@@ -90,4 +92,46 @@ test "each ticket names its stage" with test_tabs {
     close_bidding(k.chef, ids[0])
     expect k.di.open_tab("/").texts(css(".ticket .badge")) == ["Voting", "Cooking", "Bidding"]
   })
+}
+
+// ## Generated calendars
+
+type MarchDay = Int where 1 <= it <= 6
+type Fate = in_play | called_off | judged
+type Calendar = List<(MarchDay, Fate)> where it.size <= 12
+
+// The calendar is read on March 3, so a meal for a later day can't have been judged yet.
+test "the board and the history list the right meals, in order" (meals: Calendar) {
+  set_time_limit(2m)
+  play(() => {
+    (chef, (ann, _)) = (signed_in("admin"), invited("Ann", :cook))
+    ids = meals.map(((day, _)) => chef.send(Server.posting.post(lunch(day))))
+    for id in ids { bid(ann, id, 50) }
+    wait(48h)
+
+    var in_play = List<(Int, Text)>(), over = List<(Int, Text)>()
+    for i, (day, fate) in meals {
+      match fate {
+        :called_off => call_off(chef, ids[i], "No gas")
+        :judged if day <= 3 => judge(chef, ids[i], 45, [])
+        else => {
+          in_play.push((day, ids[i]))
+          continue
+        }
+      }
+
+      over.push((day, ids[i]))
+    }
+
+    // Ids sort in the order that the meals were posted.
+    newest_first = over.sorted().reversed()
+    shown = ann.send(Server.board.get())
+    expect shown.in_play.map(it => copy it.id) == first_ids(in_play.sorted(), 12)
+    expect shown.latest.map(it => copy it.id) == first_ids(newest_first.filter(it => it.0 <= 3), 4)
+    expect ann.send(Server.history.list()).map(it => copy it.id) == first_ids(newest_first, 12)
+  })
+}
+
+fn first_ids(meals: [(Int, Text)], count: Int) -> List<Text> {
+  meals[..min(count, meals.size)].map(it => copy it.1)
 }
