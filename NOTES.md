@@ -41,6 +41,7 @@ The brief leaves these open. Each says what the app does today.
 - Bids stop when the meal's day has passed, even if nobody closed the bidding. A chef can still close it and go on.
 - The bidding can't close with no bids. If a lower bid comes in while a chef is closing it, they're told, and have to press again.
 - A chef can call a meal off, with a reason, until the cost is entered. Nobody gets points for it. If another chef has just changed it, they're told, and have to press again.
+- The board lists the four latest meals that are over, up to today's. Apart from those, it lists the next four that have been called off ahead of their day.
 - The cost can be $0, and can't be entered before the meal's day. Entering it opens the vote, and it can be corrected until that closes.
 - The vote stays open until a chef closes it. A tie fails, and so does a meal with no votes.
 - A meal counts toward the month of its day, whenever its verdict came. Cooks who are level share a place.

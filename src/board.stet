@@ -34,7 +34,13 @@ pub data Ticket {
   cue: Cue,
 }
 
-pub data Board { today: time.Date, may_post: Bool, in_play: List<Ticket>, latest: List<PastMeal> }
+pub data Board {
+  today: time.Date,
+  may_post: Bool,
+  in_play: List<Ticket>,
+  latest: List<PastMeal>,      // from today back
+  called_off: List<PastMeal>,  // from tomorrow on
+}
 
 export query get(user: User, db: State, now: Now, zone: ServerZone) -> Board {
   claim succeeds == roles.is_let_in(user.role)
@@ -46,12 +52,15 @@ export query get(user: User, db: State, now: Now, zone: ServerZone) -> Board {
     in_play: access.meals_in_play(db, viewer)
       .to_list()
       .map(((id, saved)) => ticket(db, viewer, id, saved, today)),
-    latest: access.past_meals(db, viewer)
-      .reversed()
-      .limit(4)
-      .to_list()
-      .map(((id, over)) => history.summarize(db, id, over)),
+    latest: first_few(db, access.past_meals(db, viewer).through(today.day_number()).reversed()),
+
+    // A cost can't be entered early, so these are the only meals that are over before their day.
+    called_off: first_few(db, access.past_meals(db, viewer).after(today.day_number())),
   }
+}
+
+fn first_few(db: State, take past: access.MealsByDay) -> List<PastMeal> {
+  past.limit(4).to_list().map(((id, over)) => history.summarize(db, id, over))
 }
 
 fn ticket(db: State, viewer: Viewer, id: Str, saved: Meal, today: time.Date) -> Ticket {

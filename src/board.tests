@@ -80,6 +80,7 @@ test "meals that are called off weeks ahead don't hide today's verdict" with tes
     judge(k.chef, k.id, 45, [(copy k.di, true)])
     tab = k.di.open_tab("/")
     expect tab.texts(css(".latest small")) == ["Mar 1 · Ann spent $45.00"]
+    expect tab.texts(css(".ahead small")) == ["Mar 22", "Mar 23", "Mar 24", "Mar 25"]
   })
 }
 
@@ -128,6 +129,8 @@ test "the board and the history list the right meals, in order" (meals: Calendar
     shown = ann.send(Server.board.get())
     expect shown.in_play.map(it => copy it.id) == first_ids(in_play.sorted(), 12)
     expect shown.latest.map(it => copy it.id) == first_ids(newest_first.filter(it => it.0 <= 3), 4)
+    expect shown.called_off.map(it => copy it.id)
+      == first_ids(over.sorted().filter(it => it.0 > 3), 4)
     expect ann.send(Server.history.list()).map(it => copy it.id) == first_ids(newest_first, 12)
   })
 }

@@ -79,6 +79,9 @@ pub fn board_keeps(
   before = reply(() => board.get(user, db, now, zone))
   change_vote(edit db, secret, user.id)
   after = reply(() => board.get(user, db, now, zone))
+  prove if before is :sent(a) and after is :sent(b) { identical(a.in_play, b.in_play) }
+  prove if before is :sent(a) and after is :sent(b) { identical(a.latest, b.latest) }
+  prove if before is :sent(a) and after is :sent(b) { identical(a.called_off, b.called_off) }
   proof_only(identical(before, after))
 }
 

@@ -15,7 +15,7 @@
   align-items: start;
   margin-top: 2.5rem;
 }
-.latest > li { align-items: center }
+.endings > li { align-items: center }
 .rules { display: grid; gap: 0.75rem; margin: 0; padding-inline-start: 1.5rem; color: var(--muted-foreground) }
 .rules li { margin: 0 }
 .rules li::marker { font: 700 1.1rem var(--font-heading); color: var(--primary-text) }

@@ -34,7 +34,12 @@ view BoardScreen() at "/" in Shell {
       for ticket in @board.in_play { <TicketCard ticket={ticket} today={@board.today}/> }
     </ul>
     <div class="below">
-      if not @board.latest.is_empty() { <Latest meals={@board.latest}/> }
+      if not @board.latest.is_empty() {
+        <ShortList title="Latest verdicts" meals={@board.latest} class="latest"/>
+      }
+      if not @board.called_off.is_empty() {
+        <ShortList title="No longer coming up" meals={@board.called_off} class="ahead"/>
+      }
       <HouseRules/>
     </div>
   </main>
@@ -53,10 +58,10 @@ view NewcomerNotice() {
   }
 }
 
-view Latest(meals: List<PastMeal>) {
-  <div class="stack">
-    <h2>"Latest verdicts"</h2>
-    <ul class="list latest">
+view ShortList(title: Str, meals: List<PastMeal>, ...div) {
+  <div class="stack" ...>
+    <h2>{title}</h2>
+    <ul class="list endings">
       for past in meals {
         <li>
           <div>
