@@ -1,6 +1,7 @@
 import tasks
 import test_tabs { BrowserTab, css }
 import server/scenarios { becomes_true, wait }
+import ../share/money { Money }
 import ./kitchen { bid, bid_call, bids_on, close_bidding, detail, lunch, open_kitchen }
 import ./main { play }
 
@@ -50,6 +51,18 @@ test "a meal whose day has passed takes no more bids" {
     bid(k.ann, k.id, 50)
     wait(1h)
     expect bid(k.bo, k.id, 40) fails e and e.message.contains("day has passed")
+  })
+}
+
+test "one cook can't swell a meal a cent at a time, or use up anyone else's bids" {
+  set_time_limit(2m)
+  play(() => {
+    k = open_kitchen()
+    for i in 0..200 { k.ann.send(bid_call(k.id, lunch(), Money.units(6000 - i))) }
+    expect bid(k.ann, k.id, 50) fails e
+      and e.message == "You've used all 200 of your bids on this meal."
+    bid(k.bo, k.id, 50)
+    close_bidding(k.chef, k.id)
   })
 }
 
