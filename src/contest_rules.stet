@@ -5,6 +5,7 @@
 // The helpers that both use, for roles and for the best bid, have claims of their own.
 import server/private_rows { Private }
 import server/saved_state { Tx }
+import ../share/bid_limit { max_bids_per_cook }
 import ./meal { Ballot, Meal }
 import ./roles
 
@@ -67,6 +68,13 @@ fn is_one_strike(before: Meal, after: Meal, tx: Tx) -> Bool {
   before.bids[..before.bids.size - 1] == after.bids[..]
     and after.struck == before.struck + [bid]
     and is_impartial_chef(before, tx)
+}
+
+// `has_fair_bids` says that a new bid is its author's own, so only theirs need counting.
+pub fn keeps_to_bid_limit(was: Meal?, now: Meal?, tx: Tx) -> Bool {
+  (some(before), some(after)) = (was, now) else return true
+  after.bids.size <= before.bids.size
+    or after.bids.count(bid => bid.cook_id == tx.user_id) <= max_bids_per_cook
 }
 
 pub fn is_run_by_impartial_chef(was: Meal?, now: Meal?, tx: Tx) -> Bool {

@@ -92,6 +92,13 @@ pub State is saved_state.Stored {
     kept_fair_bids = tx.keeps_rule("a bid is a cook's own, and beats every other", fair_bids)
     proved require kept_fair_bids
 
+    few_bids = meals.all_changes(
+      before.meals,
+      (_, was, now) => contest_rules.keeps_to_bid_limit(was, now, tx),
+    )
+    kept_few_bids = tx.keeps_rule("a cook has only so many bids on a meal", few_bids)
+    proved require kept_few_bids
+
     impartial = meals.all_changes(
       before.meals,
       (_, was, now) => contest_rules.is_run_by_impartial_chef(was, now, tx),

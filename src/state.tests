@@ -66,6 +66,19 @@ test "a bid is a cook's own, and beats every other" {
   expect not allows_on(unbid, "cy", :cook, it => it.bids.push(bid_of("cy", 60.01)))
 }
 
+test "a cook has only so many bids on a meal, and one that already has more can go on" {
+  count = each(199, 200, 300)
+  swollen = Meal {
+    ..contested(),
+    bids: List.filled_by(count, i => bid_of("ann", Money.units(6000 - i))),
+  }
+
+  expect allows_on(swollen, "ann", :cook, it => it.bids.push(bid_of("ann", 40))) == (count < 200)
+  expect allows_on(swollen, "bo", :cook, it => it.bids.push(bid_of("bo", 40)))
+  expect allows_on(swollen, "sam", :sous_chef, strike)
+  expect allows_on(swollen, "sam", :sous_chef, it => it.stage = :cooking)
+}
+
 fn strike(edit saved: Meal) {
   saved.struck.push(saved.bids.pop() else panic("it has bids"))
 }
