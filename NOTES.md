@@ -36,6 +36,7 @@ The brief leaves these open. Each says what the app does today.
 - A meal is posted for today or up to 365 days ahead, by the server's time zone. A day can have several.
 - Amounts are in dollars and cents, up to $100,000. A head count is from 1 to 500.
 - The first bid may be the whole budget. A cook may lower their own bid, and isn't their own rival.
+- A cook can have up to 200 standing bids on a meal, and is warned when ten are left.
 - Each bid names a dish, and can't be taken back. The page asks before it sends one that's under a third of the price to beat.
 - A chef can only strike the lowest bid. A struck bid doesn't make its cook a rival.
 - Bids stop when the meal's day has passed, even if nobody closed the bidding. A chef can still close it and go on.

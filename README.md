@@ -12,7 +12,7 @@ The proofs are about the server's calls that return. They take Stet's word for i
 ### Proved of every change
 No mutation can break these, even one that's added later, and each is also checked as a change is saved:
 - Only a chef posts a meal. It starts with no bids, standing or struck, and its terms don't change under a standing bid.
-- A bid is a cook's own, is made while the bidding is open, is within the budget, and is lower than every standing bid. It only goes if a chef strikes it.
+- A bid is a cook's own, is made while the bidding is open, is within the budget, and is lower than every standing bid. It only goes if a chef strikes it. No bid takes its cook past 200 on one meal.
 - Only a chef with no standing bid on a meal moves it on or sets its cost, so its cook never does.
 - A meal goes through its stages in order, and never changes once it's over.
 - Each person has at most one vote on a meal, which they cast themselves while the vote is open. The cook and newcomers can't cast one.

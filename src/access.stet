@@ -6,6 +6,7 @@ import server/backend { ServerZone, Staff, Tx, User }
 import server/private_rows
 import server/private_rows { Private }
 import server/store
+import ../share/bid_limit { max_bids_per_cook }
 import ./calendar
 import ./lemmas
 import ./meal { Ballot, Meal, Stage }
@@ -86,7 +87,10 @@ pub spec fn may(id: Str, rank: Int, act: Act, saved: Meal, today: time.Date) -> 
   runs_it = roles.is_chef(rank) and every bid in saved.bids { bid.cook_id != id }
   (stage, has_bids) = (saved.stage, not saved.bids.is_empty())
   match act {
-    :bid => roles.is_cook(rank) and stage is :bidding and today <= saved.terms.day
+    :bid => roles.is_cook(rank)
+      and stage is :bidding
+      and today <= saved.terms.day
+      and saved.bids.count(bid => bid.cook_id == id) < max_bids_per_cook
     :vote => roles.is_let_in(rank) and stage is :voting(_) and saved.best_bid()?.cook_id != id
     :change_terms => runs_it and stage is :bidding and not has_bids
     :strike_bid | :close_bidding => runs_it and stage is :bidding and has_bids
@@ -137,6 +141,8 @@ fn refusal(viewer: Viewer, saved: Meal, act: Act, today: time.Date) -> Str? {
     :change_terms if not saved.bids.is_empty() =>
       "Someone has bid on this meal, so it can't be changed."
     :bid if saved.terms.day < today => "This meal's day has passed, so it takes no more bids."
+    :bid if saved.bids.count(bid => bid.cook_id == viewer.id) >= max_bids_per_cook =>
+      "You've used all your bids on this meal."
     :strike_bid | :close_bidding if saved.bids.is_empty() => "Nobody has bid yet."
     :enter_cost if today < saved.terms.day => "This meal's day hasn't come yet."
     else => none

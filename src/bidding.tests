@@ -59,10 +59,22 @@ test "one cook can't swell a meal a cent at a time, or use up anyone else's bids
   play(() => {
     k = open_kitchen()
     for i in 0..200 { k.ann.send(bid_call(k.id, lunch(), Money.units(6000 - i))) }
-    expect bid(k.ann, k.id, 50) fails e
-      and e.message == "You've used all 200 of your bids on this meal."
+    expect bid(k.ann, k.id, 50) fails e and e.message == "You've used all your bids on this meal."
     bid(k.bo, k.id, 50)
     close_bidding(k.chef, k.id)
+  })
+}
+
+test "two cooks can take a meal all the way down by the page's smallest step" {
+  set_time_limit(2m)
+  play(() => {
+    k = open_kitchen()
+    cooks = [copy k.ann, copy k.bo]
+    for i in 0..240 {
+      cooks[i % 2].send(bid_call(k.id, lunch(), Money.units(6000 - 25 * i)))
+    }
+
+    expect bids_on(k.di, k.id)[0] == "Bo 0.25"
   })
 }
 
@@ -116,6 +128,19 @@ test "a cook bids, sees that they've been outbid, and undercuts again" with test
     expect tab.texts(css(".ladder .offer")) == ["Dal", "Tacos", "Dal"]
     expect tab.attribute(css(".best .bar"), "style") is some(style) and style.contains("75%")
     expect not k.di.open_tab("/meals/{k.id}").is_visible("Place bid")
+  })
+}
+
+test "a cook is warned before their last bid, and told after it" with test_tabs {
+  set_time_limit(2m)
+  play(() => {
+    k = open_kitchen()
+    for i in 0..199 { k.ann.send(bid_call(k.id, lunch(), Money.units(6000 - i))) }
+    tab = k.ann.open_tab("/meals/{k.id}")
+    expect tab.is_visible("You have 1 bid left on this meal.")
+    bid_by_form(tab, "Dal", "50")
+    expect tab.has_text(css(".next"), "You've used all your bids on this meal.")
+    expect bids_on(k.di, k.id)[0] == "Ann 50.00" and not tab.is_visible("Place bid")
   })
 }
 

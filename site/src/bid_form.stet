@@ -2,6 +2,7 @@
 import calls
 import editing { Draft }
 import widgets/dialog
+import ../../share/bid_limit { max_bids_per_cook }
 import ../../share/money { Money, dollars, per_head }
 import ../../src/bidding { Offer }
 import ../../src/meal { Price }
@@ -35,6 +36,9 @@ pub view BidForm(meal: MealDetail) {
   >
     <h2>"Your bid"</h2>
     <Standing meal={meal}/>
+    if bids_left(meal) <= 10 {
+      <p class="muted">"You have {bids_left(meal).with_noun("bid", "bids")} left on this meal."</p>
+    }
     <Field label="What you'd cook" value={edit @draft.dish} required autocomplete="off"/>
     <MoneyField label="Your price for the table" value={edit @draft.amount}/>
     <div class="row">
@@ -57,6 +61,10 @@ pub view BidForm(meal: MealDetail) {
     </div>
     <button class="primary">"Place bid"</button>
   </form>
+}
+
+pub fn bids_left(meal: MealDetail) -> Int {
+  max_bids_per_cook - meal.bids.count(bid => bid.cook_id == meal.viewer_id)
 }
 
 fn confirm_steep_bid(amount: Money, to_beat: Money) -> Bool {

@@ -4,7 +4,7 @@ import locale
 import ../../share/money { dollars, per_head }
 import ../../src/meal { Stage }
 import ../../src/meal_detail { MealDetail }
-import ./bid_form { BidForm }
+import ./bid_form { BidForm, bids_left }
 import ./bid_ladder { BidLadder }
 import ./chef_controls { CloseBiddingCard, ChefButtons }
 import ./cost_forms { CostForm }
@@ -60,6 +60,8 @@ fn what_comes_next(meal: MealDetail) -> Text {
     }
   } else if meal.terms.day < meal.today {
     "This meal's day has passed, so it takes no more bids. It's waiting for a chef."
+  } else if bids_left(meal) <= 0 {
+    "You've used all your bids on this meal. The others can go on until a chef closes the bidding."
   } else {
     "The cooks can underbid each other until a chef closes the bidding."
   }
