@@ -1,7 +1,7 @@
 // Scenes get their users from `joined`, `signed_in` and `join_by_form`, and from people.tests.
 import test_tabs { BrowserTab, open_tab }
 import server/scenarios {
-  Checkpoint, Reply, TestClient, anonymous, as_user, becomes_true, checkpoint, last_as_reply,
+  Checkpoint, Reply, TestClient, anonymous, as_user, becomes_true, checkpoint, last_as_reply, wait,
 }
 import ./main { play }
 import ./people { invited }
@@ -91,5 +91,19 @@ test "someone changes their own name, but not to a blank" with scenarios, test_t
     tab.type("Name", "Odile")
     tab.click("Save name")
     expect chef.send(Server.account.me()).name == "Odile"
+  })
+}
+
+// The server remembers each save for a day, so that one that's sent again isn't made twice.
+test "a stranger who joins can't fill the server's memory by saving over and over" with scenarios {
+  set_time_limit(5m)
+  play(() => {
+    (mal, chef) = (joined("mal"), signed_in("admin"))
+    renaming = Server.account.rename(Edit.of("mal", "mal"))
+    for _ in 0..2000 { expect mal.post_call(renaming).status() == 200 }
+    expect mal.post_call(renaming).status() == 429
+    _ = chef.send(Server.account.rename(Edit.of("Head chef", "Odile")))
+    wait(25h)
+    _ = mal.send(renaming)
   })
 }
