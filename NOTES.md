@@ -48,4 +48,5 @@ The brief leaves these open. Each says what the app does today.
 - A meal counts toward the month of its day, whenever its verdict came. Cooks who are level share a place.
 - "Under budget" in the standings is the budgets less the real costs of all the meals that were served, including those that failed.
 - Someone who is disabled or given another role keeps their bids, votes and points.
+- One person can save up to 2,000 changes in a day.
 - Only chefs see other people's email addresses. Everyone can change their own name.

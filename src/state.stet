@@ -55,6 +55,10 @@ pub const store_options: saved_state.Options = saved_state.Options {
     // So that a head chef who leaves can be removed by another.
     top_role: Role.head_chef.rank(),
   },
+
+  // Each save is remembered for a day, in memory, and anyone who joins can save their name. This is
+  // still enough to post two meals a day for a whole year at one sitting.
+  max_idempotency_keys_per_caller: 2000,
 }
 
 pub State is saved_state.Stored {
