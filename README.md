@@ -27,10 +27,10 @@ This covers posting, changing and calling off a meal, bidding, striking a bid, c
 
 ### Proved of what the server sends
 - The board, a meal, the history, the standings and a cook's record go to everyone who has been let in, and to nobody else.
-- A meal comes with its saved terms, stage and bids, the lowest bid first, and with just the actions that this person is allowed.
+- A meal comes with its saved terms, stage and bids, the lowest bid first and each under its cook's name. It has this person's own vote, and just the actions that they're allowed.
 - A meal is a success exactly when it cost no more than the bid and more than half the votes approve. Its points follow rule 11 in NOTES.md, and its receipt lists everyone who scored, once.
 - The standings count every meal of the period that has a verdict, once. They list each of its bidders once, in order, with the right sums and places.
-- A cook's record gives the right points for each meal in it, and those add up to its total. Each meal in the history has the right ending, cook, bid, cost and votes. That the record, the history and the board leave no meal out, and their order, are only tested.
+- A cook's record gives the right points for each meal in it, and those add up to its total. Each meal in the history is over, and has the right day, budget, ending, cook, dish, bid, cost and votes. That the record, the history and the board leave no meal out, and their order, are only tested.
 
 ### The secret ballot
 It's proved, in src/secrecy.stet, that changing how someone voted makes no difference to anyone else's reply or refusal from those five queries and ten mutations. The totals that the closing of the vote saves are meant to be shown.

@@ -34,7 +34,9 @@ export query list(user: User, db: State) -> List<PastMeal> {
   claim succeeds == roles.is_let_in(user.role)
   claim if succeeds {
     every it in result {
-      db.meals.row(it.id) is some(over) and it == summarize(db, it.id, over)
+      db.meals.row(it.id) is some(over)
+        and over.stage is :settled(_) | :called_off(_)
+        and it == summarize(db, it.id, over)
     }
   }
 
@@ -44,10 +46,15 @@ export query list(user: User, db: State) -> List<PastMeal> {
 }
 
 pub fn summarize(db: State, id: Str, over: Meal) -> PastMeal {
+  claim result.day == over.terms.day
+    and result.title == over.terms.title
+    and result.budget == over.terms.budget
+
   claim (result.ending is :success) == scoring.is_success(over)
   claim (result.ending is :called_off) == (over.stage is not :settled(_))
   claim if over.stage is :settled(verdict) and over.best_bid() is some(best) {
     result.cook == name_of(db, best.cook_id)
+      and result.dish == best.dish
       and result.bid == best.amount
       and result.cost == verdict.cost
       and result.approvals == verdict.tally.yes

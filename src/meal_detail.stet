@@ -38,6 +38,7 @@ export query get(user: User, db: State, now: Now, zone: ServerZone, id: Text) ->
   claim if succeeds and db.meals.row(id) is some(saved) {
     result.terms == saved.terms
       and result.stage == saved.stage
+      and result.own_vote == access.own_vote(db, access.viewer(user), id)
       and result.outcome == outcome_of(db, saved)
       and every act: Act {
         result.allowed.has(act)
