@@ -6,6 +6,11 @@ The brief leaves these open. Each says what the app does today.
 1. **What is "the amount saved"?** It's the top budget less the real cost, since that's the money that the bistro kept. A dollar is a point, and cents count, so $17.50 saved is 17.50 points. It could also mean the budget less the bid, or the bid less the cost.
 2. **Are "the sous chef" and "the chef" one person?** Any chef, sous or head, may do all of a chef's jobs, so that a meal doesn't wait for someone who is off that day. Chefs don't bid.
 3. **Who are "the diners"?** Everyone who has been let in, apart from the meal's cook. That includes chefs and outbid rivals. The app doesn't know who ate, so the head count doesn't limit the votes. Instead, everyone can see who has voted.
+4. **How secret should a vote be?** Everyone sees who has voted, and then the totals. So a chef who votes, waits for Di, and closes the vote knows how Di voted, and a unanimous vote gives everyone away. The page says so before someone votes. Showing only the verdict, or not naming the voters, would hide more, but nobody could then check the count. Whoever runs the server can read the ballots either way.
+5. **Can every chef be trusted with the result?** The app assumes so. A chef can strike bids until a favorite is lowest, call off a meal that's going badly so that its rivals get nothing, close the vote after just their own, disable someone before they vote, or invite a second address of their own and vote with it. A cook who is promoted while their meal is in play can do those last two to it. The app could ask for a least number of votes, count only people who were let in before the bidding closed, or refuse to promote a cook until their meals are over.
+6. **Should the bidding stop at midnight?** The brief says that it goes on until the chef closes it. The app also stops it once the meal's day has passed, so that nobody underbids a meal that has been eaten. That cuts short a staff meal that's posted late and eaten after midnight, unless it's posted for the next day.
+7. **May two people have the same name?** They may, and anyone can change theirs. So Ann can call herself Bo, and her bids then show as Bo's, though the cooking and the points stay hers. Names could be made unique, or be changed only by a chef.
+8. **Should strangers be able to create an account?** Anyone with an email address can, and then waits to be let in. Someone with many addresses can crowd the People screen, and use about 1.5 MB of the server's memory with each. Setting `anyone_may_join` to false in share/joining.stet makes it by invitation only.
 
 ## Rules that must always hold
 ### Who may see and do what
@@ -30,7 +35,7 @@ The brief leaves these open. Each says what the app does today.
 9. The verdict counts every vote, once.
 10. A meal succeeds only if it costs no more than the bid and more than half the votes approve.
 11. Success earns the cook the amount saved. Failure gives one point to each outbid rival, however often they bid. Nobody else gets anything, and nobody loses points.
-12. Nobody is shown how someone else voted, not even a chef. The totals stay sealed until the vote closes.
+12. Nobody is shown how someone else voted, not even a chef. The totals stay sealed until the vote closes, though they can then give a vote away (question 4).
 
 ## Other rules that people will notice
 - A meal is posted for today or up to 365 days ahead, by the server's time zone. A day can have several.

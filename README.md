@@ -7,7 +7,7 @@ A contest for a bistro's crew. A chef posts the staff meal with a head count and
 Open http://127.0.0.1:8081 and sign in with those, as the head chef. Invite the crew under People, or let them in as they join. `stet run` prints the mail that it would send. It needs Node 22.15 or later, and `stet test` needs Chromium too.
 
 ## What's proved, and what's tested
-The proofs are about the server's calls that return. They take Stet's word for its store, and for who is signed in and with what role.
+The proofs are about the server's calls that return. They take Stet's word for its store, and for who is signed in and with what role. A person here means an account, so nothing is proved about someone who has two.
 
 ### Proved of every change
 No mutation can break these, even one that's added later, and each is also checked as a change is saved:
@@ -37,12 +37,12 @@ It's proved, in src/secrecy.stet, that changing how someone voted makes no diffe
 
 That proof doesn't cover the account routes, a route that's added later, or how long a reply takes. For every route, the compiler checks that a ballot is only made by voting, and only opened to show a voter their own or to be counted as the vote closes. Two tests also play a scene both ways, and compare every route's replies.
 
-The totals can give votes away, as when they're unanimous or only one person voted. Whoever runs the server can read the ballots in its data.
+The totals can give votes away, as when they're unanimous, or when you and one other person were the only voters. Whoever runs the server can read the ballots in its data.
 
 ### Only checked or tested
 That only a chef sets someone else's name is checked as each change is saved, and isn't proved. Which roles a chef may give is proved of the function that decides it, and the rest of managing people is only tested.
 
-Everything else is only tested: accounts, who sees email addresses, the board's tickets, people acting at once, lost replies, crashes, that no request causes a panic, and all that the page shows. src/season.tests plays generated meals on the whole server, and compares the outcome with a plain model.
+Everything else is only tested: accounts, who sees email addresses, the board's tickets, the limit on one person's saves, people acting at once, lost replies, crashes, that no request causes a panic, and all that the page shows. src/season.tests plays generated meals on the whole server, and compares the outcome with a plain model.
 
 ## Finding your way
 - src/meal.stet has the saved types, and src/state.stet holds every change to the rules in src/contest_rules.stet.

@@ -119,7 +119,7 @@ pub fn allowed_acts(viewer: Viewer, saved: Meal, today: time.Date) -> List<Act> 
     result.has(act) == may(viewer.id, viewer.rank, act, saved, today)
   }
 
-  // Whatever their role is by then, the cook has no say in how their meal is judged.
+  // Whatever their role is by then, the cook can't vote on their meal or run it.
   claim if saved.best_bid()?.cook_id == viewer.id {
     every act in result { act is :bid }
   }

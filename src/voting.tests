@@ -18,6 +18,10 @@ test "a diner votes, changes their mind, and still has one vote" with test_tabs 
     serve(k.chef, k.ann, k.id, 50, 45)
     tab = k.di.open_tab("/meals/{k.id}")
     expect tab.texts(css(".turnout")) == ["0 votes in"]
+    expect tab.has_text(
+      css("main"),
+      "With only a few votes, or all alike, those can give yours away.",
+    )
     k.bo.send(Server.voting.vote(k.id, true))
     tab.click("Yes, it was")
     expect tab.texts(css(".ballot [aria-pressed=true]")) == ["Yes, it was"]

@@ -28,7 +28,7 @@ pub view VoteCard(meal: MealDetail, cost: Cost) {
       </div>
       <p class="muted" role="status">
         if meal.own_vote is none {
-          "Vote if you ate it. Others will see that you voted, but not how."
+          "Vote if you ate it. Others will see that you voted, and the final totals. With only a few votes, or all alike, those can give yours away."
         } else {
           "Your vote is in. You can change it until a chef closes the vote."
         }
