@@ -1,9 +1,18 @@
 import tasks
 import test_tabs { BrowserTab, css }
-import server/scenarios { becomes_true, wait }
+import time
+import server/scenarios { becomes_true, move_clock, wait }
 import ../share/money { Money }
-import ./kitchen { bid, bid_call, bids_on, close_bidding, detail, lunch, open_kitchen }
+import ./account { signed_in }
+import ./costing
+import ./kitchen {
+  bid, bid_call, bids_on, call_off, close_bidding, close_vote, detail, lunch, open_kitchen,
+}
 import ./main { play }
+import ./people { invited }
+import ./posting
+import ./standings
+import ./voting
 
 with scenarios
 
@@ -44,13 +53,45 @@ test "only cooks can bid" {
   })
 }
 
-test "a meal whose day has passed takes no more bids" {
+test "the bidding goes on past midnight, and the meal counts toward its own month" with test_tabs {
+  play(() => {
+    move_clock(24h * 336 + 14h + 50m)  // It's now 23:50 on January 31.
+    (chef, (di, _)) = (signed_in("admin"), invited("Di"))
+    (ann, bo, cy) = (invited("Ann", :cook).0, invited("Bo", :cook).0, invited("Cy", :cook).0)
+    supper = Terms { ..lunch(), title: "Supper", day: time.Date { year: 2028, month: 1, day: 31 } }
+    id = chef.send(Server.posting.post(supper))
+    bid(bo, id, 60)
+    tab = cy.open_tab("/")
+    expect not tab.has_text(css("main"), "day has passed")
+
+    wait(15m)
+    tab.reload()
+    expect tab.has_text(css(".ticket"), "Its day has passed")
+    expect tab.texts(css(".cue")) == ["Place a bid"]
+    tab.click("Supper")
+    expect tab.has_text(css("main"), "This meal's day has passed")
+    bid_by_form(tab, "Dal", "45")
+    expect bids_on(di, id) == ["Cy 45.00", "Bo 60.00"]
+    expect bid(ann, id, 45) fails e and e.message.contains("Yours has to be lower.")
+
+    close_bidding(chef, id)
+    expect bid(ann, id, 44) fails e and e.message == "The bidding has closed."
+    chef.send(Server.costing.enter(id, 40))
+    di.send(Server.voting.vote(id, true))
+    close_vote(chef, id)
+    january = di.send(Server.standings.get(:last_month))
+    expect january.cooks.map(it => "{it.cook} {it.score.points}") == ["Cy 20.00", "Bo 0.00"]
+    expect di.send(Server.standings.get(:this_month)).cooks.is_empty()
+  })
+}
+
+test "a meal that's days old takes its first bid, and none once it's called off" {
   play(() => {
     k = open_kitchen()
-    wait(14h)
-    bid(k.ann, k.id, 50)
-    wait(1h)
-    expect bid(k.bo, k.id, 40) fails e and e.message.contains("day has passed")
+    wait(72h)
+    bid(k.ann, k.id, 60)
+    call_off(k.chef, k.id, "Nobody came")
+    expect bid(k.bo, k.id, 50) fails e and e.message == "This meal has been called off."
   })
 }
 
