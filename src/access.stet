@@ -89,7 +89,6 @@ pub spec fn may(id: Str, rank: Int, act: Act, saved: Meal, today: time.Date) -> 
   match act {
     :bid => roles.is_cook(rank)
       and stage is :bidding
-      and today <= saved.terms.day
       and saved.bids.count(bid => bid.cook_id == id) < max_bids_per_cook
     :vote => roles.is_let_in(rank) and stage is :voting(_) and saved.best_bid()?.cook_id != id
     :change_terms => runs_it and stage is :bidding and not has_bids
@@ -122,6 +121,11 @@ pub fn allowed_acts(viewer: Viewer, saved: Meal, today: time.Date) -> List<Act> 
   // Whatever their role is by then, the cook can't vote on their meal or run it.
   claim if saved.best_bid()?.cook_id == viewer.id {
     every act in result { act is :bid }
+  }
+
+  // Only a chef ends the bidding. Until then, a cook who hasn't bid can always contest the meal.
+  claim if roles.is_cook(viewer.rank) and not saved.has_bid_by(viewer.id) {
+    result.has(:bid) == (saved.stage is :bidding)
   }
 
   // A meal can't get stuck. Whatever the day, a chef who didn't bid has a way to end it.
