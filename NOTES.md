@@ -8,9 +8,8 @@ The brief leaves these open. Each says what the app does today.
 3. **Who are "the diners"?** Everyone who has been let in, apart from the meal's cook. That includes chefs and outbid rivals. The app doesn't know who ate, so the head count doesn't limit the votes. Instead, everyone can see who has voted.
 4. **How secret should a vote be?** Everyone sees who has voted, and then the totals. So a chef who votes, waits for Di, and closes the vote knows how Di voted, and a unanimous vote gives everyone away. The page says so before someone votes. Showing only the verdict, or not naming the voters, would hide more, but nobody could then check the count. Whoever runs the server can read the ballots either way.
 5. **Can every chef be trusted with the result?** The app assumes so. A chef can strike bids until a favorite is lowest, call off a meal that's going badly so that its rivals get nothing, close the vote after just their own, disable someone before they vote, or invite a second address of their own and vote with it. A cook who is promoted while their meal is in play can do those last two to it. The app could ask for a least number of votes, count only people who were let in before the bidding closed, or refuse to promote a cook until their meals are over.
-6. **Should the bidding stop at midnight?** The brief says that it goes on until the chef closes it. The app also stops it once the meal's day has passed, so that nobody underbids a meal that has been eaten. That cuts short a staff meal that's posted late and eaten after midnight, unless it's posted for the next day.
-7. **May two people have the same name?** They may, and anyone can change theirs. So Ann can call herself Bo, and her bids then show as Bo's, though the cooking and the points stay hers. Names could be made unique, or be changed only by a chef.
-8. **Should strangers be able to create an account?** Anyone with an email address can, and then waits to be let in. Someone with many addresses can crowd the People screen, and use about 1.5 MB of the server's memory with each. Setting `anyone_may_join` to false in share/joining.stet makes it by invitation only.
+6. **May two people have the same name?** They may, and anyone can change theirs. So Ann can call herself Bo, and her bids then show as Bo's, though the cooking and the points stay hers. Names could be made unique, or be changed only by a chef.
+7. **Should strangers be able to create an account?** Anyone with an email address can, and then waits to be let in. Someone with many addresses can crowd the People screen, and use about 1.5 MB of the server's memory with each. Setting `anyone_may_join` to false in share/joining.stet makes it by invitation only.
 
 ## Rules that must always hold
 ### Who may see and do what
@@ -25,7 +24,7 @@ The brief leaves these open. Each says what the app does today.
 
 ### The contest
 1. Only a chef posts a meal, and it starts with no bids, standing or struck.
-2. Only a cook bids, in their own name, and only while the bidding is open.
+2. Only a cook bids, in their own name, and only while the bidding is open. It stays open, whatever the date, until a chef closes it or calls the meal off.
 3. A bid is lower than the best one at the moment that it's saved, and is never over the top budget.
 4. Nobody changes a meal's day, head count, budget or wording under a bid.
 5. The lowest bidder cooks. A bid only goes away if a chef strikes it while the bidding is open, and then it stays on show.
@@ -44,7 +43,7 @@ The brief leaves these open. Each says what the app does today.
 - A cook can have up to 200 standing bids on a meal, and is warned when ten are left.
 - Each bid names a dish, and can't be taken back. The page asks before it sends one that's under a third of the price to beat.
 - A chef can only strike the lowest bid. A struck bid doesn't make its cook a rival.
-- Bids stop when the meal's day has passed, even if nobody closed the bidding. A chef can still close it and go on.
+- While the bidding is open after a meal's day, the board and the meal's screen tell everyone that its day has passed.
 - The bidding can't close with no bids. If a lower bid comes in while a chef is closing it, they're told, and have to press again.
 - A chef can call a meal off, with a reason, until the cost is entered. Nobody gets points for it. If another chef has just changed it, they're told, and have to press again.
 - The board lists the four latest meals that are over, up to today's. Apart from those, it lists the next four that have been called off ahead of their day.

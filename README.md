@@ -23,6 +23,7 @@ No mutation can break these, even one that's added later, and each is also check
 This covers posting, changing and calling off a meal, bidding, striking a bid, closing the bidding, entering and correcting the cost, voting, and closing the vote.
 - Each is accepted exactly when NOTES.md allows it, and the person was looking at the current terms, bid or cost where that matters. Working out which day it is at the bistro is only tested.
 - What's saved is what was sent, and no other meal, ballot or name changes. The bid that a chef closes on or strikes is the one that they saw, and so are the terms of a meal that they call off.
+- Only a chef ends the bidding. Whatever the date, a cook who has bids left may bid until then, and nobody may after.
 - A chef who has no bid on a meal can always end it, by calling it off or closing its vote.
 
 ### Proved of what the server sends

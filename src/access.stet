@@ -144,7 +144,6 @@ fn refusal(viewer: Viewer, saved: Meal, act: Act, today: time.Date) -> Str? {
   match act {
     :change_terms if not saved.bids.is_empty() =>
       "Someone has bid on this meal, so it can't be changed."
-    :bid if saved.terms.day < today => "This meal's day has passed, so it takes no more bids."
     :bid if saved.bids.count(bid => bid.cook_id == viewer.id) >= max_bids_per_cook =>
       "You've used all your bids on this meal."
     :strike_bid | :close_bidding if saved.bids.is_empty() => "Nobody has bid yet."

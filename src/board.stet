@@ -22,7 +22,6 @@ pub type Cue =
   | vote
   | close_vote
   | voted
-  | overdue
   | watch
 
 pub data Ticket {
@@ -82,7 +81,6 @@ fn cue_for(viewer: Viewer, saved: Meal, today: time.Date, has_voted: Bool) -> Cu
     :bidding if is_lowest => :leading
     :bidding if allowed.has(:bid) => if saved.has_bid_by(viewer.id) { :outbid } else { :bid }
     :bidding if allowed.has(:close_bidding) => :close_bidding
-    :bidding if saved.terms.day < today => :overdue
     :cooking if is_lowest => :cook
     :cooking if allowed.has(:enter_cost) => :enter_cost
     :voting(_) if allowed.has(:vote) and not has_voted => :vote

@@ -51,7 +51,25 @@ test "the tickets show each meal's day and lowest bid, and keep up with new bids
     expect tab.texts(css(".ask"))[0] == "For 8 · budget $60.00"
     expect tab.is_visible("Tacos") and tab.is_visible("Bo · 2 bids in all")
     expect tab.texts(css(".cue"))
-      == ["Its day has passed", "You've been outbid", "Place a bid", "Place a bid"]
+      == ["Place a bid", "You've been outbid", "Place a bid", "Place a bid"]
+    expect tab.texts(css(".ticket:has(.overdue) .eyebrow")) == ["Yesterday"]
+  })
+}
+
+test "everyone is told that a meal's day has passed, until its bidding closes" with test_tabs {
+  play(() => {
+    k = open_kitchen()
+    bid(k.bo, k.id, 50)
+    bid(k.ann, k.id, 45)
+    wait(24h)
+    is_open = each(true, false)
+    if not is_open { close_bidding(k.chef, k.id) }
+    for person in [copy k.chef, copy k.ann, copy k.bo, copy k.cy, copy k.di] {
+      tab = person.open_tab("/")
+      expect tab.is_visible("Its day has passed") == is_open
+      tab.click("Lunch")
+      expect tab.has_text(css("main"), "This meal's day has passed") == is_open
+    }
   })
 }
 

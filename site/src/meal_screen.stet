@@ -28,6 +28,11 @@ view MealScreen(id: Text) at "/meals/{id}" in Shell {
     <div class="meal-columns">
       <TermsCard meal={@meal}/>
       <div class="stack play">
+        if @meal.stage is :bidding and @meal.terms.day < @meal.today {
+          <p class="alert warning">
+            "This meal's day has passed, but the bidding is open until a chef closes it."
+          </p>
+        }
         if @meal.stage is :settled(verdict) and @meal.outcome is some(outcome) {
           <Receipt meal={@meal} verdict={verdict} outcome={outcome}/>
         } else {
@@ -58,8 +63,6 @@ fn what_comes_next(meal: MealDetail) -> Text {
     } else {
       "{best.cook} is cooking. The vote opens when a chef enters the real cost, on the day."
     }
-  } else if meal.terms.day < meal.today {
-    "This meal's day has passed, so it takes no more bids. It's waiting for a chef."
   } else if bids_left(meal) <= 0 {
     "You've used all your bids on this meal. The others can go on until a chef closes the bidding."
   } else {

@@ -16,7 +16,6 @@ table wording(cue: Cue) -> (Str, Literal) {
   :vote          => ("Cast your vote", "urgent")
   :close_vote    => ("Close the vote", "urgent")
   :voted         => ("You've voted", "calm")
-  :overdue       => ("Its day has passed", "calm")
   :watch         => ("Take a look", "calm")
 }
 
@@ -48,6 +47,9 @@ pub view TicketCard(ticket: Ticket, today: time.Date) {
       </div>
       <h3><a href="/meals/{ticket.id}">{terms.title}</a></h3>
       <p class="muted ask">"For {terms.head_count} · budget {dollars(terms.budget)}"</p>
+      if ticket.stage is :bidding and terms.day < today {
+        <p><span class="badge warning overdue">"Its day has passed"</span></p>
+      }
       <div class="best">
         if ticket.best is some(best) {
           <p class="price">{dollars(best.amount)}</p>
