@@ -10,7 +10,7 @@ import ./posting
 // Starts the server and runs a scene.
 pub fn play(scene: fn()) { play_with([], scene) }
 
-pub fn play_with(more_settings: [Text], scene: fn()) {
+pub fn play_with(more_settings: [Text], files: [(Str, [u8])] = [], scene: fn()) {
   usual: List<Text> = [
     "ADMIN_EMAIL=admin@example.com",
     "ADMIN_PASSWORD=a-password",
@@ -19,7 +19,7 @@ pub fn play_with(more_settings: [Text], scene: fn()) {
     "SITE_URL=https://app.example",
   ]
 
-  scenarios.run(main, settings: usual + more_settings, scene)
+  scenarios.run(main, settings: usual + more_settings, files: files, scene)
 }
 
 test "the server starts with no settings and no data" with scenarios, test_tabs {

@@ -1,0 +1,111 @@
+// Scenes that start on data which today's rules would refuse. old_data/ is a store that was saved
+// by the build of commit 43d0564, so it can't be made again by this one. It has:
+// - admin, the head chef
+// - bo and bo2, who are cooks, and bo3, who is still invited, all three called "Bo"
+// - di, a diner whose name is just U+3164
+// - flo, a newcomer whose name has a line break
+// - a $60 meal for March 1, whose title has a U+202E. bo2 has bid $55, and bo has bid $50 with a
+//   dish that has a line break.
+// - a $60 meal for March 2, with no bids, whose title is just U+2800
+import calls { Edit }
+import test_tabs { css }
+import server/scenarios { TestClient, anonymous, checkpoint }
+import ./account { mailed_code, signed_in }
+import ./board
+import ./closing
+import ./kitchen { bid, bids_on, detail, judge, lowest_seen }
+import ./main { play_with }
+import ./people { id_of }
+import ./reset
+
+with scenarios
+
+const store_head: [u8] = embed "old_data/state.0"
+const store_log: [u8] = embed "old_data/state.1"
+
+fn play_on_old_data(scene: fn()) {
+  play_with([], files: [("data/state.0", store_head), ("data/state.1", store_log)], scene)
+}
+
+// A scene hashes passwords more cheaply than a real server does, so each has to be set again.
+fn returning(name: Str) -> TestClient {
+  since = checkpoint()
+  anonymous().send(Server.reset.send_link("{name}@example.com"))
+  anonymous().send(Server.reset.set_password(mailed_code(name, since), "a-password"))
+  signed_in(name)
+}
+
+fn meal_ids(viewer: TestClient) -> List<Text> {
+  viewer.send(Server.board.get()).in_play.map(it => copy it.id)
+}
+
+test "an old meal goes to its verdict, whatever its title, its dish and its cooks' names" {
+  play_on_old_data(() => {
+    (chef, bo, other_bo, di) =
+      (returning("admin"), returning("bo"), returning("bo2"), returning("di"))
+    id = copy meal_ids(chef)[0]
+    bid(other_bo, id, 48)
+    bid(bo, id, 46)
+    expect bids_on(di, id) == ["Bo 46.00", "Bo 48.00", "Bo 50.00", "Bo 55.00"]
+    for _ in 0..2 {
+      chef.send(Server.closing.strike_bid(id, lowest_seen(chef, id)))
+    }
+
+    judge(chef, id, 40, [(copy di, true)])
+
+    over = detail(di, id)
+    expect over.terms.title == "Lunch \u{202E}yadot" and over.bids[0].dish == "Fish\npie"
+    expect over.voters == ["\u{3164}"]
+    expect over.outcome is some(outcome)
+      and outcome.awards.map(it => (copy it.cook_id, it.points.units))
+        == [(id_of(chef, "bo"), 2000)]
+  })
+}
+
+test "a chef changes an old meal's head count, and leaves its title" with test_tabs {
+  play_on_old_data(() => {
+    chef = returning("admin")
+    tab = chef.open_tab("/meals/{meal_ids(chef)[1]}")
+    tab.click("Change")
+    tab.type("Head count", "30")
+    tab.click("Save")
+    expect tab.texts(css(".terms dd")) == ["30", "$60.00"]
+  })
+}
+
+test "a chef demotes, disables and enables either of two who already share a name" {
+  play_on_old_data(() => {
+    (chef, address) = (returning("admin"), each("bo", "bo2"))
+    id = id_of(chef, address)
+    chef.send(Server.people.set_role(id, :diner))
+    chef.send(Server.people.set_disabled(id, true))
+    chef.send(Server.people.set_disabled(id, false))
+    me = returning(address).send(Server.account.me())
+    expect me.name == "Bo" and me.role is :diner
+  })
+}
+
+test "an old invitation is sent again, and an old newcomer is let in, under their old names" {
+  play_on_old_data(() => {
+    (chef, since) = (returning("admin"), checkpoint())
+    chef.send(Server.people.invite("Bo", "bo3@example.com", :cook))
+    anonymous().send(Server.reset.set_password(mailed_code("bo3", since), "a-password"))
+    expect signed_in("bo3").send(Server.account.me()).name == "Bo"
+
+    chef.send(Server.people.set_role(id_of(chef, "flo"), :diner))
+    me = returning("flo").send(Server.account.me())
+    expect me.name == "Flo\nK" and me.role is :diner
+  })
+}
+
+test "someone saves their old name as it is, or changes it" with test_tabs {
+  play_on_old_data(() => {
+    (address, name) = each(("di", "\u{3164}"), ("bo", "Bo"))
+    person = returning(address)
+    expect person.send(Server.account.rename(Edit.of(name, name))) == name
+    tab = person.open_tab("/account")
+    tab.type("Name", "Ed")
+    tab.click("Save name")
+    expect person.send(Server.account.me()).name == "Ed"
+  })
+}
