@@ -45,6 +45,19 @@ test "only chefs can tell what a member's email address is" with scenarios {
   })
 }
 
+test "a newcomer can't tell whether one of the crew has their name" with scenarios {
+  set_time_limit(5m)
+  two_worlds.run(play, worlds => {
+    (ann, _) = invited("Ann")
+    _ = worlds.secretly_either(
+      owner: ann,
+      outsiders: [joined("mal"), anonymous()],
+      () => ann.post_call(Server.account.rename(Edit.of("Ann", "mal"))),
+      () => ann.post_call(Server.account.rename(Edit.of("Ann", "Amy"))),
+    )
+  })
+}
+
 // This sends generated requests, moves the clock and restarts the server. It fails on a panic or a
 // 500, which the proofs don't rule out, or if a rule that's only checked at run time is broken.
 test "no request breaks a rule" (seed: request_search.Seed) with scenarios {

@@ -2,12 +2,14 @@
 // before it's added, and after it's removed. `State.rules` holds every change to these.
 //
 // They don't call access.stet, so that a slip there can't also loosen the rule that would catch it.
-// The helpers that both use, for roles and for the best bid, have claims of their own.
+// The helpers that both use, for roles, names and the best bid, have claims of their own.
 import server/private_rows { Private }
 import server/saved_state { Tx }
 import ../share/bid_limit { max_bids_per_cook }
+import ./crew
 import ./meal { Ballot, Meal }
 import ./roles
+import ./state { State, UserName }
 
 // What the code takes for granted of any saved meal. `State.invariants` has this one.
 pub fn is_sound(saved: Meal) -> Bool {
@@ -106,4 +108,10 @@ pub fn is_fair_vote(voted_on: Meal?, voter_id: Str, now: Private<Ballot>?, tx: T
     and voter_id == tx.user_id
     and ballot.owner == tx.user_id
     and served.best_bid()?.cook_id != tx.user_id
+}
+
+// A name that doesn't change isn't judged, since saved data may have two of the crew who share one.
+pub fn has_own_name(id: Str, was: UserName?, now: UserName?, db: State, tx: Tx) -> Bool {
+  name = now else return true
+  was == now or not crew.has(tx.members, id) or not crew.is_taken(db, tx.members, name, id)
 }

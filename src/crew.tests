@@ -88,6 +88,87 @@ test "a head chef who is added by the settings gets the first name that's free" 
   })
 }
 
+// ## Generated crews
+
+// Each spelling has the name that a reader would take it for.
+table Spelling | text: Str                      | reads_as: Str {
+  plain        | "Zoë K"                        | "Zoë K"
+  capitals     | "ZOË k"                        | "Zoë K"
+  spaced       | "\u{A0}Zoë \u{2003}K "         | "Zoë K"
+  padded       | "Z\u{3164}oë \u{2800} K\u{AD}" | "Zoë K"
+  split_accent | "Zoe\u{200B}\u{308} K"         | "Zoë K"
+  no_accent    | "Zoe K"                        | "Zoe K"
+  no_space     | "ZoëK"                         | "ZoëK"
+}
+
+// Ann is a cook, Bo and Cy are newcomers, and Di and Ed have no accounts yet.
+type Holder = ann | bo | cy
+type Guest = di | ed
+
+type Step =
+  | rename(Holder, Spelling)
+  | give_role(Holder)
+  | disable_and_enable(Holder)
+  | invite(Guest, Spelling)
+  | withdraw(Guest)
+
+type Steps = List<Step> where it.size <= 12
+
+// The model is written from the rule's words, and calls none of the server's code.
+test "a step is refused just when two of the crew would share a name" (steps: Steps) {
+  set_time_limit(2m)
+  play(() => {
+    chef = signed_in("admin")
+    _ = (invited("ann", :cook), joined("bo", called: "Zoë K"), joined("cy", called: "zoë k"))
+
+    // By address: the name that each has, what it reads as, and whether they're one of the crew.
+    var model = Map<Text, (Text, Text, Bool)>()
+    model["admin"] = ("Head chef", "Head chef", true)
+    model["ann"] = ("ann", "ann", true)
+    model["bo"] = ("Zoë K", "Zoë K", false)
+    model["cy"] = ("zoë k", "Zoë K", false)
+    for step in steps {
+      var wanted = copy model
+      call = match step {
+        :rename(who, name) => {
+          wanted[who.name] = (name.text, name.reads_as, model[who.name].2)
+          renaming = Server.account.rename(Edit.of(model[who.name].0, name.text))
+          signed_in(who.name).new_call(renaming)
+        }
+        :give_role(who) => {
+          wanted[who.name].2 = true
+          chef.new_call(Server.people.set_role(id_of(chef, who.name), :diner))
+        }
+        :disable_and_enable(who) => {
+          chef.send(Server.people.set_disabled(id_of(chef, who.name), true))
+          chef.new_call(Server.people.set_disabled(id_of(chef, who.name), false))
+        }
+        :invite(who, name) => {
+          wanted[who.name] = (name.text, name.reads_as, true)
+          chef.new_call(Server.people.invite(name.text, "{who.name}@example.com", :cook))
+        }
+        :withdraw(who) => {
+          if wanted.swap_remove(who.name) is none { continue }
+          chef.new_call(Server.people.withdraw(id_of(chef, who.name)))
+        }
+      }
+
+      reply = call.send()
+      crew_names = wanted.values().filter(it => it.2).map(it => copy it.1)
+      if Set.of(crew_names).size == crew_names.size {
+        expect reply.status() == 200
+        model = wanted
+      } else {
+        expect reply.contains("name is taken")
+      }
+
+      listed = chef.send(Server.people.list())
+      expect listed.map(it => (copy it.email, copy it.name, it.role is not :newcomer)).sorted()
+        == model.map((who, it) => ("{who}@example.com", copy it.0, it.2)).sorted()
+    }
+  })
+}
+
 // ## At the same moment
 
 test "of those who ask for a name at once, in whatever way, exactly one gets it" {

@@ -77,6 +77,13 @@ pub State is saved_state.Stored {
       only_own_name or roles.is_chef(tx.role),
     )
 
+    own_names = names.all_changes(
+      before.names,
+      (id, was, now) => contest_rules.has_own_name(id, was, now, after, tx),
+    )
+    kept_own_names = tx.keeps_rule("none of the crew is given another's name", own_names)
+    proved require kept_own_names
+
     chefs_post = meals.all_changes(
       before.meals,
       (_, was, now) => contest_rules.is_posted_by_chef(was, now, tx),

@@ -37,6 +37,27 @@ test "only a chef can set someone else's name" {
   expect allows(State {}, "sam", :sous_chef, db => db.names.put("ann", "Ann"))
 }
 
+test "none of the crew is given another's name, though two may already share one" {
+  var tx = saved_state.fake_tx("sam", Moment.epoch(), Role.sous_chef.rank())
+  (ann_role, bo_role) = (each(Role.newcomer, Role.cook), each(Role.newcomer, Role.diner))
+  (ann, bo) = (add_member(edit tx, "ann", ann_role), add_member(edit tx, "bo", bo_role))
+  var before = State {}
+  was = each("Ann", "bo")
+  before.names.put(ann, was)
+  before.names.put(bo, "Bo")
+
+  var after = copy before
+  after.names.put(ann, "bo")
+  saved_state.run_rules(before, after, edit tx)
+  expect (tx.broken_rule is none) == (was == "bo" or ann_role is :newcomer or bo_role is :newcomer)
+}
+
+fn add_member(edit tx: saved_state.Tx, name: Str, role: Role) -> Text {
+  member = members.add_account(edit tx, "{name}@example.com", members.no_password(), database)
+  members.set_role(edit tx, member.id, role.rank(), members.allowed_by_app(), database)
+  copy member.id
+}
+
 test "only a chef posts a meal" {
   sams = Meal { terms: lunch(), posted_by: "sam" }
   expect allows(State {}, "sam", :sous_chef, db => db.meals.put("1", sams))
