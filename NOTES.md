@@ -8,8 +8,7 @@ The brief leaves these open. Each says what the app does today.
 3. **Who are "the diners"?** Everyone who has been let in, apart from the meal's cook. That includes chefs and outbid rivals. The app doesn't know who ate, so the head count doesn't limit the votes. Instead, everyone can see who has voted.
 4. **How secret should a vote be?** Everyone sees who has voted, and then the totals. So a chef who votes, waits for Di, and closes the vote knows how Di voted, and a unanimous vote gives everyone away. The page says so before someone votes. Showing only the verdict, or not naming the voters, would hide more, but nobody could then check the count. Whoever runs the server can read the ballots either way.
 5. **Can every chef be trusted with the result?** The app assumes so. A chef can strike bids until a favorite is lowest, call off a meal that's going badly so that its rivals get nothing, close the vote after just their own, disable someone before they vote, or invite a second address of their own and vote with it. A cook who is promoted while their meal is in play can do those last two to it. The app could ask for a least number of votes, count only people who were let in before the bidding closed, or refuse to promote a cook until their meals are over.
-6. **May two people have the same name?** They may, and anyone can change theirs. So Ann can call herself Bo, and her bids then show as Bo's, though the cooking and the points stay hers. Names could be made unique, or be changed only by a chef.
-7. **Should strangers be able to create an account?** Anyone with an email address can, and then waits to be let in. Someone with many addresses can crowd the People screen, and use about 1.5 MB of the server's memory with each. Setting `anyone_may_join` to false in share/joining.stet makes it by invitation only.
+6. **Should strangers be able to create an account?** Anyone with an email address can, and then waits to be let in. Someone with many addresses can crowd the People screen, and use about 1.5 MB of the server's memory with each. Setting `anyone_may_join` to false in share/joining.stet makes it by invitation only.
 
 ## Rules that must always hold
 ### Who may see and do what
@@ -36,6 +35,11 @@ The brief leaves these open. Each says what the app does today.
 11. Success earns the cook the amount saved. Failure gives one point to each outbid rival, however often they bid. Nobody else gets anything, and nobody loses points.
 12. Nobody is shown how someone else voted, not even a chef. The totals stay sealed until the vote closes, though they can then give a vote away (question 4).
 
+### Names and text
+13. The crew is everyone who has been let in or invited, including those who are disabled. No change of name, invitation or letting-in gives two of them the same name, even when people act at once. README.md says which names are the same.
+14. A newcomer may choose a name that's taken. It reserves nothing, and they learn nothing of the crew's names.
+15. What's already saved stays as it is and keeps working, even if it would now be refused. No meal gets stuck, and nobody is locked out, because of these rules.
+
 ## Other rules that people will notice
 - A meal is posted for today or up to 365 days ahead, by the server's time zone. A day can have several.
 - Amounts are in dollars and cents, up to $100,000. A head count is from 1 to 500.
@@ -53,4 +57,8 @@ The brief leaves these open. Each says what the app does today.
 - "Under budget" in the standings is the budgets less the real costs of all the meals that were served, including those that failed.
 - Someone who is disabled or given another role keeps their bids, votes and points.
 - One person can save up to 2,000 changes in a day.
-- Only chefs see other people's email addresses. Everyone can change their own name.
+- Only chefs see other people's email addresses. Everyone can change their own name, and a newcomer's waiting screen has a link for that.
+- A chef who can't let a newcomer in, because their name is taken, is told to have them change it. Someone who was turned away isn't one of the crew, so their name is free.
+- An invitation holds its name until it's withdrawn, even once its link has expired.
+- A head chef who is added by the server's settings is called "Head chef", or else the first of "Head chef 2", "Head chef 3" and so on that's free.
+- Two of the crew who already share a name can each save it again, or be invited again under it, but only spelled exactly as it is.

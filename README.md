@@ -6,11 +6,15 @@ A contest for a bistro's crew. A chef posts the staff meal with a head count and
 
 Open http://127.0.0.1:8081 and sign in with those, as the head chef. Invite the crew under People, or let them in as they join. `stet run` prints the mail that it would send. It needs Node 22.15 or later, and `stet test` needs Chromium too.
 
+## Names and text
+Two of the crew can't be given the same name. Names are the same if they differ only in capitals, in spaces at the ends or doubled spaces, in characters that show nothing, or in whether an accented letter was typed as one character or two. Names that merely look alike aren't caught: "Bo" with a Cyrillic о is another name, and so is "Bo K" with a blank such as U+2800 in place of its space, which counts as "BoK". Capitals follow Unicode's default rules, so the Turkish "IŞIK" and "Işık" differ.
+
 ## What's proved, and what's tested
 The proofs are about the server's calls that return. They take Stet's word for its store, and for who is signed in and with what role. A person here means an account, so nothing is proved about someone who has two.
 
 ### Proved of every change
 No mutation can break these, even one that's added later, and each is also checked as a change is saved:
+- None of the crew is given a name that another of them has. Telling whether two spellings are the same name is only tested.
 - Only a chef posts a meal. It starts with no bids, standing or struck, and its terms don't change under a standing bid.
 - A bid is a cook's own, is made while the bidding is open, is within the budget, and is lower than every standing bid. It only goes if a chef strikes it. No bid takes its cook past 200 on one meal.
 - Only a chef with no standing bid on a meal moves it on or sets its cost, so its cook never does.
@@ -25,6 +29,8 @@ This covers posting, changing and calling off a meal, bidding, striking a bid, c
 - What's saved is what was sent, and no other meal, ballot or name changes. The bid that a chef closes on or strikes is the one that they saw, and so are the terms of a meal that they call off.
 - Only a chef ends the bidding. Whatever the date, a cook who has bids left may bid until then, and nobody may after.
 - A chef who has no bid on a meal can always end it, by calling it off or closing its vote.
+
+A newcomer is only let in if none of the crew has their name. That's proved of the one function that can give a role.
 
 ### Proved of what the server sends
 - The board, a meal, the history, the standings and a cook's record go to everyone who has been let in, and to nobody else.
@@ -48,6 +54,7 @@ Everything else is only tested: accounts, who sees email addresses, the board's 
 ## Finding your way
 - src/meal.stet has the saved types, and src/state.stet holds every change to the rules in src/contest_rules.stet.
 - src/access.stet says who may do what and when, and src/scoring.stet decides verdicts and points.
+- src/crew.stet keeps the crew's names apart.
 - src/secrecy.stet and src/lemmas.stet are only proofs. Each other claim is on the function that it's about.
 - The files that src/routes.stet lists export what the screens in site/src/ call.
 - Of Stet's parts, the page uses the look, data_table, dialog, menus, tabs, toasts, relative_time, avatar and icons. The crew, the bids and a cook's record are lists and not data tables, since each has one order and no columns to compare.

@@ -3,7 +3,7 @@ import server/access_test { Customer }
 import server/request_search
 import server/scenarios { anonymous }
 import server/two_worlds
-import ./account { joined, signed_in }
+import ./account { joined, rename_call, signed_in }
 import ./kitchen { bid, lowest_seen, lunch }
 import ./main { play }
 import ./people
@@ -52,8 +52,8 @@ test "a newcomer can't tell whether one of the crew has their name" with scenari
     _ = worlds.secretly_either(
       owner: ann,
       outsiders: [joined("mal"), anonymous()],
-      () => ann.post_call(Server.account.rename(Edit.of("Ann", "mal"))),
-      () => ann.post_call(Server.account.rename(Edit.of("Ann", "Amy"))),
+      () => ann.post_call(rename_call("Ann", "mal")),
+      () => ann.post_call(rename_call("Ann", "Amy")),
     )
   })
 }

@@ -1,9 +1,10 @@
 // Joining, signing in, and a user's own account.
 import calls { Edit }
-import server/backend { Password, Session, User }
+import server/backend { Password, Session, Tx, User }
 import server/store
 import ../share/joining { anyone_may_join }
 import ./account_mail
+import ./crew
 import ./roles
 import ./roles { Role }
 import ./state { database, State }
@@ -28,10 +29,14 @@ export query me(user: User, db: State) -> Me {
   }
 }
 
-export mutation rename(user: User, edit db: State, name: Edit<UserName>) -> UserName {
-  new_name = name.over(db.names.get(user.id) else panic("every account is given a name"))
-  db.names.put(user.id, new_name)
-  new_name
+// A form can only show a refusal at a field if that's part of a record.
+pub data Profile { name: UserName }
+
+export mutation rename(edit db: State, edit tx: Tx, profile: Edit<Profile>) -> Profile {
+  name = db.names.get(tx.user_id) else panic("every account is given a name")
+  typed = profile.over(Profile { name })
+  crew.set_name(edit db, tx, tx.user_id, typed.name)
+  typed
 }
 
 // The page calls this twice: the first call mails a code, and the second brings it. Without that, a
@@ -50,6 +55,7 @@ export mutation join(
   if not anyone_may_join { fail calls.forbidden("You need an invitation to join.") }
   account_mail.check_can_send()
   backend.sign_up_with_code(edit session, email, password, code, database, (draft, user) => {
+    if crew.has(draft.tx.members, user.id) { panic("someone who joins is a newcomer") }
     draft.state.names.insert(user.id, name)
   })
 }

@@ -1,4 +1,5 @@
 // Scenes get their users from `joined`, `signed_in` and `join_by_form`, and from people.tests.
+import calls { ExportCall }
 import test_tabs { BrowserTab, open_tab }
 import server/scenarios {
   Checkpoint, Reply, TestClient, anonymous, as_user, becomes_true, checkpoint, last_as_reply, wait,
@@ -16,7 +17,8 @@ pub fn joined(name: Str, called: Str? = none) -> TestClient {
 }
 
 pub fn post_join(name: Str, code: Text?, called: Str? = none) -> Reply {
-  anonymous().post_call(Server.account.join(called else name, "{name}@example.com", "a-password", code))
+  anonymous()
+    .post_call(Server.account.join(called else name, "{name}@example.com", "a-password", code))
 }
 
 // Returns the code in the newest mail to them, which starts with that or with a link that ends in
@@ -32,6 +34,10 @@ pub fn mailed_code(name: Str, since: Checkpoint) -> Text {
 pub fn signed_in(name: Str) -> TestClient {
   signing_in = Server.account.sign_in("{name}@example.com", "a-password")
   as_user(name).with_login(anonymous().post_call(signing_in))
+}
+
+pub fn rename_call(was: Str, name: Str) -> ExportCall<Profile> {
+  Server.account.rename(Edit.of(Profile { name: was }, Profile { name }))
 }
 
 pub fn join_by_form(tab: BrowserTab, name: Str) {
@@ -99,10 +105,10 @@ test "a stranger who joins can't fill the server's memory by saving over and ove
   set_time_limit(5m)
   play(() => {
     (mal, chef) = (joined("mal"), signed_in("admin"))
-    renaming = Server.account.rename(Edit.of("mal", "mal"))
+    renaming = rename_call("mal", "mal")
     for _ in 0..2000 { expect mal.post_call(renaming).status() == 200 }
     expect mal.post_call(renaming).status() == 429
-    _ = chef.send(Server.account.rename(Edit.of("Head chef", "Odile")))
+    _ = chef.send(rename_call("Head chef", "Odile"))
     wait(25h)
     _ = mal.send(renaming)
   })

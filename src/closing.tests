@@ -2,7 +2,7 @@ import calls { Edit }
 import tasks
 import test_tabs { css }
 import server/scenarios { becomes_true }
-import ./account
+import ./account { rename_call }
 import ./kitchen {
   bid, bid_call, bids_on, close_bidding, detail, lowest_seen, lunch, open_kitchen, promote,
 }
@@ -45,7 +45,7 @@ test "a cook can't hold off the closing, or a strike, by changing their name" {
     k = open_kitchen()
     bid(k.ann, k.id, 55)
     lowest = lowest_seen(k.chef, k.id)
-    _ = k.ann.send(Server.account.rename(Edit.of("Ann", "Annie")))
+    _ = k.ann.send(rename_call("Ann", "Annie"))
     if each(false, true) {
       k.chef.send(Server.closing.close_bidding(k.id, lowest))
       expect detail(k.di, k.id).stage is :cooking and bids_on(k.di, k.id) == ["Annie 55.00"]

@@ -2,19 +2,16 @@ import calls { CallError, Edit }
 import tasks
 import test_tabs { css }
 import server/scenarios { TestClient, anonymous, checkpoint, consistently, start }
-import ./account { joined, mailed_code, signed_in }
+import ./account { joined, mailed_code, rename_call, signed_in }
 import ./kitchen { open_kitchen }
 import ./main { play }
 import ./people { id_of, invited }
-import ./reset
 
 with scenarios
 
 fn own_name(person: TestClient) -> Text { copy person.send(Server.account.me()).name }
 
-fn rename(person: TestClient, name: Str) {
-  _ = person.send(Server.account.rename(Edit.of(own_name(person), name)))
-}
+fn rename(person: TestClient, name: Str) { _ = person.send(rename_call(own_name(person), name)) }
 
 fn says_taken(refusal: CallError) -> Bool { refusal.message.contains("name is taken") }
 
@@ -132,7 +129,7 @@ test "a step is refused just when two of the crew would share a name" (steps: St
       call = match step {
         :rename(who, name) => {
           wanted[who.name] = (name.text, name.reads_as, model[who.name].2)
-          renaming = Server.account.rename(Edit.of(model[who.name].0, name.text))
+          renaming = rename_call(model[who.name].0, name.text)
           signed_in(who.name).new_call(renaming)
         }
         :give_role(who) => {
@@ -177,8 +174,8 @@ test "of those who ask for a name at once, in whatever way, exactly one gets it"
     (chef, (ann, _), (cy, _)) = (signed_in("admin"), invited("Ann", :cook), invited("Cy", :cook))
     _ = joined("new", called: "Max")
     claims = [
-      ann.new_call(Server.account.rename(Edit.of("Ann", "Max"))),
-      cy.new_call(Server.account.rename(Edit.of("Cy", "Max"))),
+      ann.new_call(rename_call("Ann", "Max")),
+      cy.new_call(rename_call("Cy", "Max")),
       chef.new_call(Server.people.invite("Max", "max@example.com", :cook)),
       chef.new_call(Server.people.set_role(id_of(chef, "new"), :cook)),
     ]
@@ -199,7 +196,7 @@ test "a newcomer can't take a name at the moment that they're let in" {
     (chef, newcomer) = (signed_in("admin"), joined("new"))
     sent = [
       chef.new_call(Server.people.set_role(id_of(chef, "new"), :cook)),
-      newcomer.new_call(Server.account.rename(Edit.of("new", "Head chef"))),
+      newcomer.new_call(rename_call("new", "Head chef")),
     ]
 
     simulate(only: [], () => {

@@ -10,10 +10,12 @@ import server/compression
 import server/config
 import server/earlier_pages
 import server/http
+import server/members
 import server/private_rows
 import server/saved_state
 import ./access
 import ./ballot_box
+import ./crew
 import ./people
 import ./routes
 import ./secrecy
@@ -26,6 +28,9 @@ claim never uses ballot_box.count except [voting.close, state.State.rules]
 
 // Nor can it be guessed, by comparing it with a new one. secrecy.stet proves the rest.
 claim never uses private_rows.Private.new except [voting.vote]
+
+// `State.rules` can't tell a letting-in from any other new role, so each has to go through this.
+claim never uses members.set_role except [crew.set_role]
 
 fn main() {
   system.private_file_modes()  // so that this machine's other users can't read what it saves

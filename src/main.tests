@@ -2,7 +2,7 @@
 import calls { Edit }
 import test_tabs { css, open_tab }
 import server/scenarios
-import ./account { joined }  // so that stet eval has it
+import ./account { joined, rename_call }  // so that stet eval has it
 import ./kitchen { bid, judge, march, open_kitchen, serve }
 import ./meal { Terms }
 import ./posting
@@ -42,7 +42,7 @@ test "the longest names and the largest amounts fit on a phone" with scenarios, 
   play(() => {
     k = open_kitchen()
     long = "W".repeat(80)
-    _ = k.ann.send(Server.account.rename(Edit.of("Ann", "W".repeat(100))))
+    _ = k.ann.send(rename_call("Ann", "W".repeat(100)))
     terms = Terms { title: long, day: march(1), head_count: 500, budget: 100_000, brief: long }
     ids = [1, 2, 3].map(_ => k.chef.send(Server.posting.post(terms)))
     for id in ids { bid(k.ann, id, 99_999.99, long) }

@@ -10,7 +10,7 @@
 import calls { Edit }
 import test_tabs { css }
 import server/scenarios { TestClient, anonymous, checkpoint }
-import ./account { mailed_code, signed_in }
+import ./account { mailed_code, rename_call, signed_in }
 import ./board
 import ./closing
 import ./kitchen { bid, bids_on, detail, judge, lowest_seen }
@@ -102,7 +102,7 @@ test "someone saves their old name as it is, or changes it" with test_tabs {
   play_on_old_data(() => {
     (address, name) = each(("di", "\u{3164}"), ("bo", "Bo"))
     person = returning(address)
-    expect person.send(Server.account.rename(Edit.of(name, name))) == name
+    expect person.send(rename_call(name, name)).name == name
     tab = person.open_tab("/account")
     tab.type("Name", "Ed")
     tab.click("Save name")

@@ -11,6 +11,7 @@ import ./access
 import ./account
 import ./account { UserName }
 import ./account_mail
+import ./crew
 import ./roles
 import ./roles { Role }
 import ./state { database, State }
@@ -23,7 +24,10 @@ pub fn add_first_admin() {
     "ADMIN_PASSWORD",
     database,
     Role.head_chef.rank(),
-    (draft, admin) => { draft.state.names.insert(admin.id, "Head chef") },
+    (draft, admin) => {
+      name = crew.name_for_head_chef(draft.state, draft.tx.members, admin.id)
+      draft.state.names.insert(admin.id, name)
+    },
   )
 }
 
@@ -74,8 +78,8 @@ Invitation is backend.Change {
   fn save(self, staff: Staff, edit db: State, edit tx: Tx) {
     access.check_may_give(staff, @role)
     member = password_reset.invite(edit tx, @email, members.as_staff(staff), database)
-    members.set_role(edit tx, member.id, @role.rank(), members.as_staff(staff), database)
-    db.names.put(member.id, @name)
+    crew.set_role(db, edit tx, staff, member.id, @role)
+    crew.set_name(edit db, tx, member.id, @name)
   }
 }
 
@@ -86,9 +90,9 @@ export mutation withdraw(staff: Staff, edit db: State, edit tx: Tx, id: Text) {
 }
 
 // This is also how a newcomer is let in.
-export mutation set_role(staff: Staff, edit _db: State, edit tx: Tx, id: Text, role: Role) {
+export mutation set_role(staff: Staff, edit db: State, edit tx: Tx, id: Text, role: Role) {
   access.check_may_give(staff, role)
-  members.set_role(edit tx, id, role.rank(), members.as_staff(staff), database)
+  crew.set_role(db, edit tx, staff, id, role)
 }
 
 // For someone who has left. They're signed out and can't sign in, and their rows stay.

@@ -16,7 +16,7 @@ view AccountScreen() at "/account" in Shell {
 }
 
 view NameForm(name: account.UserName) {
-  var draft = Draft.of(name)
+  var draft = Draft.of(account.Profile { name })
 
   <form
     class="card"
@@ -27,7 +27,7 @@ view NameForm(name: account.UserName) {
       toasts.show("Your name has been saved.", kind: :success)
     }
   >
-    <Field label="Name" value={edit @draft} required autocomplete="name"/>
+    <Field label="Name" value={edit @draft.name} required autocomplete="name"/>
     <button>"Save name"</button>
   </form>
 }
