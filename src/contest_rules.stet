@@ -6,6 +6,7 @@
 import server/private_rows { Private }
 import server/saved_state { Tx }
 import ../share/bid_limit { max_bids_per_cook }
+import ../share/readable { is_readable }
 import ./crew
 import ./meal { Ballot, Meal }
 import ./roles
@@ -79,6 +80,19 @@ pub fn keeps_to_bid_limit(was: Meal?, now: Meal?, tx: Tx) -> Bool {
     or after.bids.count(bid => bid.cook_id == tx.user_id) <= max_bids_per_cook
 }
 
+// Only what's new is judged, since a saved meal may have a title or a dish that would be refused.
+pub fn has_readable_title(was: Meal?, now: Meal?) -> Bool {
+  after = now else return true
+  was?.terms.title == after.terms.title or is_readable(after.terms.title)
+}
+
+// `has_fair_bids` says that a new bid is the last.
+pub fn has_readable_dish(was: Meal?, now: Meal?) -> Bool {
+  (some(before), some(after)) = (was, now) else return true
+  bid = after.bids.last() else return true
+  after.bids.size <= before.bids.size or is_readable(bid.dish)
+}
+
 pub fn is_run_by_impartial_chef(was: Meal?, now: Meal?, tx: Tx) -> Bool {
   (some(before), some(after)) = (was, now) else return true
   (after.stage == before.stage and after.terms == before.terms) or is_impartial_chef(before, tx)
@@ -114,4 +128,9 @@ pub fn is_fair_vote(voted_on: Meal?, voter_id: Str, now: Private<Ballot>?, tx: T
 pub fn has_own_name(id: Str, was: UserName?, now: UserName?, db: State, tx: Tx) -> Bool {
   name = now else return true
   was == now or not crew.has(tx.members, id) or not crew.is_taken(db, tx.members, name, id)
+}
+
+pub fn has_readable_name(was: UserName?, now: UserName?) -> Bool {
+  name = now else return true
+  was == now or is_readable(name)
 }

@@ -84,6 +84,18 @@ pub State is saved_state.Stored {
     kept_own_names = tx.keeps_rule("none of the crew is given another's name", own_names)
     proved require kept_own_names
 
+    readable_names =
+      names.all_changes(before.names, (_, was, now) => contest_rules.has_readable_name(was, now))
+    kept_readable_names = tx.keeps_rule("a new name can be read", readable_names)
+    proved require kept_readable_names
+
+    readable_meals = meals.all_changes(before.meals, (_, was, now) => {
+      contest_rules.has_readable_title(was, now) and contest_rules.has_readable_dish(was, now)
+    })
+
+    kept_readable_meals = tx.keeps_rule("a new title or dish can be read", readable_meals)
+    proved require kept_readable_meals
+
     chefs_post = meals.all_changes(
       before.meals,
       (_, was, now) => contest_rules.is_posted_by_chef(was, now, tx),

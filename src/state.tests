@@ -2,7 +2,7 @@
 // would notice if a rule were weakened or removed.
 import ../share/money { Money }
 import ./kitchen { lunch }
-import ./meal { Bid, Stage, Tally, Verdict }
+import ./meal { Bid, Stage, Tally, Terms, Verdict }
 
 fn bid_of(cook_id: Str, amount: Money) -> Bid {
   Bid { cook_id, amount, dish: "Soup", at: Moment.epoch() }
@@ -56,6 +56,19 @@ fn add_member(edit tx: saved_state.Tx, name: Str, role: Role) -> Text {
   member = members.add_account(edit tx, "{name}@example.com", members.no_password(), database)
   members.set_role(edit tx, member.id, role.rank(), members.allowed_by_app(), database)
   copy member.id
+}
+
+test "a new name, title or dish can be read" {
+  (text, is_allowed) = each(("Soup", true), ("\u{3164}", false))
+  expect allows(State {}, "ann", :cook, db => db.names.put("ann", text)) == is_allowed
+
+  unbid = Meal { terms: lunch(), posted_by: "sam" }
+  titled = Meal { ..unbid, terms: Terms { ..lunch(), title: text } }
+  expect allows(State {}, "sam", :sous_chef, db => db.meals.put("1", titled)) == is_allowed
+  expect allows_on(unbid, "sam", :sous_chef, it => it.terms.title = text) == is_allowed
+
+  offered = Bid { ..bid_of("cy", 40), dish: text }
+  expect allows_on(contested(), "cy", :cook, it => it.bids.push(offered)) == is_allowed
 }
 
 test "only a chef posts a meal" {
