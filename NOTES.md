@@ -38,7 +38,8 @@ The brief leaves these open. Each says what the app does today.
 ### Names and text
 13. The crew is everyone who has been let in or invited, including those who are disabled. No change of name, invitation or letting-in gives two of them the same name, even when people act at once. README.md says which names are the same.
 14. A newcomer may choose a name that's taken. It reserves nothing, and they learn nothing of the crew's names.
-15. What's already saved stays as it is and keeps working, even if it would now be refused. No meal gets stuck, and nobody is locked out, because of these rules.
+15. A person's name, a meal's title and a dish show something, and have no control character, line break or direction override.
+16. What's already saved stays as it is and keeps working, even if it would now be refused. No meal gets stuck, and nobody is locked out, because of these rules.
 
 ## Other rules that people will notice
 - A meal is posted for today or up to 365 days ahead, by the server's time zone. A day can have several.
@@ -61,4 +62,5 @@ The brief leaves these open. Each says what the app does today.
 - A chef who can't let a newcomer in, because their name is taken, is told to have them change it. Someone who was turned away isn't one of the crew, so their name is free.
 - An invitation holds its name until it's withdrawn, even once its link has expired.
 - A head chef who is added by the server's settings is called "Head chef", or else the first of "Head chef 2", "Head chef 3" and so on that's free.
-- Two of the crew who already share a name can each save it again, or be invited again under it, but only spelled exactly as it is.
+- A saved name or title that would now be refused can be saved again, but only exactly as it is. So a chef can change such a meal's budget, send such an invitation again, or let in a newcomer whose old name is unreadable.
+- The bid form starts with the cook's last dish, unless that would now be refused.

@@ -9,12 +9,15 @@ Open http://127.0.0.1:8081 and sign in with those, as the head chef. Invite the 
 ## Names and text
 Two of the crew can't be given the same name. Names are the same if they differ only in capitals, in spaces at the ends or doubled spaces, in characters that show nothing, or in whether an accented letter was typed as one character or two. Names that merely look alike aren't caught: "Bo" with a Cyrillic о is another name, and so is "Bo K" with a blank such as U+2800 in place of its space, which counts as "BoK". Capitals follow Unicode's default rules, so the Turkish "IŞIK" and "Işık" differ.
 
+A new name, title or dish needs one character that shows something, and can't have a control character, a line break, or a direction override, embedding or isolate. What shows nothing is spaces, controls, Unicode's default ignorable characters, U+2800, U+FFF9 to U+FFFC and U+1D159. Those can still stand beside something that shows, as the joiners in Persian and in emoji do, and so can the direction marks such as U+200E. The rule knows nothing of fonts, so a lone accent, a pile of accents or a character that a device can't draw gets through. It doesn't cover a meal's notes, or the reason for calling one off.
+
 ## What's proved, and what's tested
 The proofs are about the server's calls that return. They take Stet's word for its store, and for who is signed in and with what role. A person here means an account, so nothing is proved about someone who has two.
 
 ### Proved of every change
 No mutation can break these, even one that's added later, and each is also checked as a change is saved:
 - None of the crew is given a name that another of them has. Telling whether two spellings are the same name is only tested.
+- A name, a title or a dish that's new or changed passes the rule for readable text. Which characters that rule refuses is only tested.
 - Only a chef posts a meal. It starts with no bids, standing or struck, and its terms don't change under a standing bid.
 - A bid is a cook's own, is made while the bidding is open, is within the budget, and is lower than every standing bid. It only goes if a chef strikes it. No bid takes its cook past 200 on one meal.
 - Only a chef with no standing bid on a meal moves it on or sets its cost, so its cook never does.
@@ -49,12 +52,12 @@ The totals can give votes away, as when they're unanimous, or when you and one o
 ### Only checked or tested
 That only a chef sets someone else's name is checked as each change is saved, and isn't proved. Which roles a chef may give is proved of the function that decides it, and the rest of managing people is only tested.
 
-Everything else is only tested: accounts, who sees email addresses, the board's tickets, the limit on one person's saves, people acting at once, lost replies, crashes, that no request causes a panic, and all that the page shows. src/season.tests plays generated meals on the whole server, and compares the outcome with a plain model.
+Everything else is only tested: accounts, who sees email addresses, the board's tickets, the limit on one person's saves, people acting at once, lost replies, crashes, that no request causes a panic, and all that the page shows. src/season.tests plays generated meals on the whole server, and compares the outcome with a plain model. src/crew.tests does the same for names, and src/old_data.tests starts on a store that an earlier release saved.
 
 ## Finding your way
 - src/meal.stet has the saved types, and src/state.stet holds every change to the rules in src/contest_rules.stet.
 - src/access.stet says who may do what and when, and src/scoring.stet decides verdicts and points.
-- src/crew.stet keeps the crew's names apart.
+- src/crew.stet keeps the crew's names apart, and share/readable.stet says what text can be read.
 - src/secrecy.stet and src/lemmas.stet are only proofs. Each other claim is on the function that it's about.
 - The files that src/routes.stet lists export what the screens in site/src/ call.
 - Of Stet's parts, the page uses the look, data_table, dialog, menus, tabs, toasts, relative_time, avatar and icons. The crew, the bids and a cook's record are lists and not data tables, since each has one order and no columns to compare.

@@ -1,16 +1,19 @@
 // What people can see of a text.
+import calls
 import unicode
+
+pub fn check_readable(text: Str, field: Str) {
+  claim succeeds == is_readable(text)
+
+  if not is_readable(text) {
+    fail calls.invalid("Type this on one line, in characters that people can read.", field: field)
+  }
+}
 
 // What a new name, title or dish has to be. It isn't a `where` on their types, since older ones
 // still have to be read from the store, and sent back by the page.
 pub fn is_readable(text: Str) -> Bool {
-  var shows_something = false
-  for c in text.chars {
-    if is_disruptive(c) { return false }
-    if not shows_nothing(c) { shows_something = true }
-  }
-
-  shows_something
+  text.chars.any(c => not shows_nothing(c)) and not text.chars.any(is_disruptive)
 }
 
 // The direction marks, such as U+200E, aren't here. They're usual in Arabic and Hebrew, and can't

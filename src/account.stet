@@ -3,6 +3,7 @@ import calls { Edit }
 import server/backend { Password, Session, Tx, User }
 import server/store
 import ../share/joining { anyone_may_join }
+import ../share/readable { check_readable }
 import ./account_mail
 import ./crew
 import ./roles
@@ -53,6 +54,7 @@ export mutation join(
   safe to repeat
 
   if not anyone_may_join { fail calls.forbidden("You need an invitation to join.") }
+  check_readable(name, "name")
   account_mail.check_can_send()
   backend.sign_up_with_code(edit session, email, password, code, database, (draft, user) => {
     if crew.has(draft.tx.members, user.id) { panic("someone who joins is a newcomer") }

@@ -2,6 +2,7 @@
 import calls { Seen }
 import server/backend { ServerZone, Tx }
 import ../share/money { dollars }
+import ../share/readable { check_readable, is_readable }
 import ./access
 import ./calendar
 import ./meal { Bid, Dish, Meal, Price, Terms }
@@ -22,6 +23,7 @@ export mutation place(
     == (access.may_now(:bid, old db, old tx, zone, id)
       and (old db).meals.row(id) is some(was)
       and terms.value == was.terms
+      and is_readable(offer.dish)
       and offer.amount <= was.terms.budget
       and every bid in was.bids { offer.amount < bid.amount })
 
@@ -35,6 +37,7 @@ export mutation place(
   cook = access.actor(tx)
   var saved = access.meal_to(:bid, db, cook, id, calendar.today(tx.now, zone))
   terms.check_unchanged(saved.terms, "The chef has changed this meal. Look it over, and bid again.")
+  check_readable(offer.dish, "dish")
   check_amount(saved, offer.amount)
   saved.bids.push(Bid { cook_id: cook.id, amount: offer.amount, dish: offer.dish, at: tx.now })
   db.meals.put(id, saved)

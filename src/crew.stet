@@ -5,7 +5,7 @@ import unicode
 import server/backend { Staff, Tx }
 import server/members
 import server/members { Members }
-import ../share/readable
+import ../share/readable { check_readable, is_readable, shows_nothing }
 import ./roles
 import ./roles { Role }
 import ./state { database, State, UserName }
@@ -19,7 +19,7 @@ pub fn has(accounts: Members, id: Str) -> Bool {
 fn key_of(name: Str) -> Text {
   var shown = ""
   for c in name.chars {
-    if c.is_space() or not readable.shows_nothing(c) { shown.push_char(c) }
+    if c.is_space() or not shows_nothing(c) { shown.push_char(c) }
   }
 
   unicode.name_key(unicode.words(shown).join(" "))
@@ -37,18 +37,19 @@ pub fn is_taken(db: State, accounts: Members, name: Str, id: Str) -> Bool {
     .any(((other, theirs)) => other != id and has(accounts, other) and key_of(theirs) == key)
 }
 
-// A newcomer may have any name, since a refusal would tell them one of the crew's. This goes by
+// A newcomer may have a taken name, since a refusal would tell them one of the crew's. This goes by
 // their saved role and not their request's, which is stale if they've just been let in.
 pub fn set_name(edit db: State, tx: Tx, id: Str, name: UserName) {
   claim succeeds
     == ((old db).names.row(id) == name
-      or not has(tx.members, id)
-      or not is_taken(old db, tx.members, name, id))
+      or (is_readable(name)
+        and not (has(tx.members, id) and is_taken(old db, tx.members, name, id))))
   claim if succeeds {
     db.names.row(id) == name and db.names.differs_only_at((old db).names, id)
   }
 
   if db.names.get(id) == name { return }
+  check_readable(name, "name")
   if has(tx.members, id) and is_taken(db, tx.members, name, id) {
     fail calls.invalid("That name is taken.", field: "name")
   }
@@ -71,10 +72,12 @@ pub fn set_role(db: State, edit tx: Tx, chef: Staff, id: Str, role: Role) {
 
 // The first of "Head chef", "Head chef 2" and so on that isn't taken.
 pub fn name_for_head_chef(db: State, accounts: Members, id: Str) -> UserName {
-  claim not is_taken(db, accounts, result, id)
+  claim is_readable(result) and not is_taken(db, accounts, result, id)
 
   var name: UserName = "Head chef", number = 1
   while is_taken(db, accounts, name, id) {
+    invariant is_readable(name)
+
     number += 1
     name = "Head chef {number}"
   }

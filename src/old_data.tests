@@ -62,6 +62,14 @@ test "an old meal goes to its verdict, whatever its title, its dish and its cook
   })
 }
 
+test "a cook's form doesn't start from an old dish that would be refused" with test_tabs {
+  play_on_old_data(() => {
+    (address, dish) = each(("bo", ""), ("bo2", "Dal"))
+    cook = returning(address)
+    expect cook.open_tab("/meals/{meal_ids(cook)[0]}").value("What you'd cook") == dish
+  })
+}
+
 test "a chef changes an old meal's head count, and leaves its title" with test_tabs {
   play_on_old_data(() => {
     chef = returning("admin")

@@ -2,6 +2,7 @@
 import calls { Edit, Seen }
 import time
 import server/backend { ServerZone, Tx }
+import ../share/readable { check_readable, is_readable }
 import ./access
 import ./calendar
 import ./meal { Meal, Reason, Terms }
@@ -11,13 +12,16 @@ import ./state { State }
 // Returns the new meal's id.
 export mutation post(edit db: State, edit tx: Tx, zone: ServerZone, terms: Terms) -> Text {
   claim succeeds
-    == (roles.is_chef(tx.role) and is_postable(terms.day, calendar.today(tx.now, zone)))
+    == (roles.is_chef(tx.role)
+      and is_readable(terms.title)
+      and is_postable(terms.day, calendar.today(tx.now, zone)))
   claim if succeeds {
     (old db).meals.row(result) is none
       and db.has_just_saved(old db, result, Meal { terms, posted_by: tx.user_id })
   }
 
   access.actor(tx).check_may_post()
+  check_readable(terms.title, "title")
   check_day(terms.day, calendar.today(tx.now, zone))
   id = tx.new_id()
   db.meals.insert(id, Meal { terms, posted_by: tx.user_id })
@@ -36,6 +40,7 @@ export mutation change(
     == (access.may_now(:change_terms, old db, old tx, zone, id)
       and (old db).meals.row(id) is some(was)
       and terms.over(was.terms) returns typed
+      and (typed.title == was.terms.title or is_readable(typed.title))
       and is_postable(typed.day, calendar.today(tx.now, zone)))
 
   claim if succeeds and (old db).meals.row(id) is some(was) {
@@ -44,7 +49,9 @@ export mutation change(
 
   today = calendar.today(tx.now, zone)
   var saved = access.meal_to(:change_terms, db, access.actor(tx), id, today)
-  saved.terms = terms.over(saved.terms)
+  changed = terms.over(saved.terms)
+  if changed.title != saved.terms.title { check_readable(changed.title, "title") }
+  saved.terms = changed
   check_day(saved.terms.day, today)
   db.meals.put(id, saved)
   saved.terms

@@ -4,6 +4,7 @@ import editing { Draft }
 import widgets/dialog
 import ../../share/bid_limit { max_bids_per_cook }
 import ../../share/money { Money, dollars, per_head }
+import ../../share/readable { is_readable }
 import ../../src/bidding { Offer }
 import ../../src/meal { Price }
 import ../../src/meal_detail { MealDetail }
@@ -16,7 +17,9 @@ pub view BidForm(meal: MealDetail) {
   live last_dish = meal.bids.first_where(bid => bid.cook_id == meal.viewer_id)?.dish
   live decision = calls.deciding_on(meal.terms)
   var draft = Draft<Offer>.blank()
-    .preset((edit offer) => if @last_dish is some(dish) { offer.dish.set(dish) })
+    .preset((edit offer) => if @last_dish is some(dish) and is_readable(dish) {
+      offer.dish.set(dish)
+    })
 
   // A cook can't take a bid back, so ask about one that looks like a slip of the decimal point.
   fn place(offer: Offer) -> Bool {
