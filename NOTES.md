@@ -1,20 +1,13 @@
 # Notes
 
 ## Open questions
-The brief leaves these open. Each says what the app does today.
-
-1. **What is "the amount saved"?** It's the top budget less the real cost, since that's the money that the bistro kept. A dollar is a point, and cents count, so $17.50 saved is 17.50 points. It could also mean the budget less the bid, or the bid less the cost.
-2. **Are "the sous chef" and "the chef" one person?** Any chef, sous or head, may do all of a chef's jobs, so that a meal doesn't wait for someone who is off that day. Chefs don't bid.
-3. **Who are "the diners"?** Everyone who has been let in, apart from the meal's cook. That includes chefs and outbid rivals. The app doesn't know who ate, so the head count doesn't limit the votes. Instead, everyone can see who has voted.
-4. **How secret should a vote be?** Everyone sees who has voted, and then the totals. So a chef who votes, waits for Di, and closes the vote knows how Di voted, and a unanimous vote gives everyone away. The page says so before someone votes. Showing only the verdict, or not naming the voters, would hide more, but nobody could then check the count. Whoever runs the server can read the ballots either way.
-5. **Can every chef be trusted with the result?** The app assumes so. A chef can strike bids until a favorite is lowest, call off a meal that's going badly so that its rivals get nothing, close the vote after just their own, disable someone before they vote, or invite a second address of their own and vote with it. A cook who is promoted while their meal is in play can do those last two to it. The app could ask for a least number of votes, count only people who were let in before the bidding closed, or refuse to promote a cook until their meals are over.
-6. **Should strangers be able to create an account?** Anyone with an email address can, and then waits to be let in. Someone with many addresses can crowd the People screen, and use about 1.5 MB of the server's memory with each. Setting `anyone_may_join` to false in share/joining.stet makes it by invitation only.
+There are none.
 
 ## Rules that must always hold
 ### Who may see and do what
 | Person | May |
 |-|-|
-| A visitor | Sign in, or create an account |
+| A visitor | Sign in, or create an account. Anyone may, and then waits to be let in |
 | A newcomer, who has just joined | See and change their own account, and nothing else until a chef lets them in |
 | A diner | See every meal, every bid and the standings, and vote |
 | A cook | Do what a diner does, and bid |
@@ -27,13 +20,13 @@ The brief leaves these open. Each says what the app does today.
 3. A bid is lower than the best one at the moment that it's saved, and is never over the top budget.
 4. Nobody changes a meal's day, head count, budget or wording under a bid.
 5. The lowest bidder cooks. A bid only goes away if a chef strikes it while the bidding is open, and then it stays on show.
-6. Only a chef runs a meal, and never one that they have a bid on. So the cook can't enter the cost, even after a promotion.
+6. Only a chef runs a meal. Any chef, sous or head, may, apart from one who has a bid on it. Chefs don't bid, and the cook can't enter the cost, even after a promotion.
 7. A meal goes from bidding to cooking to voting to its verdict, and never back. A meal that's over never changes.
-8. The cook can't vote. Everyone else has one vote, which only they can cast or change, and only while the vote is open.
+8. The cook can't vote. Everyone else who has been let in has one vote, whatever the head count, which only they can cast or change, and only while the vote is open.
 9. The verdict counts every vote, once.
 10. A meal succeeds only if it costs no more than the bid and more than half the votes approve.
-11. Success earns the cook the amount saved. Failure gives one point to each outbid rival, however often they bid. Nobody else gets anything, and nobody loses points.
-12. Nobody is shown how someone else voted, not even a chef. The totals stay sealed until the vote closes, though they can then give a vote away (question 4).
+11. Success earns the cook the amount saved, which is the top budget less the real cost. A dollar is a point, and cents count. Failure gives one point to each outbid rival, however often they bid. Nobody else gets anything, and nobody loses points.
+12. Nobody is shown how someone else voted, not even a chef. Everyone sees who has voted, and the totals once the vote closes. Those can give a vote away, and the page warns of that before someone votes.
 
 ### Names and text
 13. The crew is everyone who has been let in or invited, including those who are disabled. No change of name, invitation or letting-in gives two of them the same name, even when people act at once. README.md says which names are the same.
@@ -47,6 +40,7 @@ The brief leaves these open. Each says what the app does today.
 - The first bid may be the whole budget. A cook may lower their own bid, and isn't their own rival.
 - A cook can have up to 200 standing bids on a meal, and is warned when ten are left.
 - Each bid names a dish, and can't be taken back. The page asks before it sends one that's under a third of the price to beat.
+- Chefs are trusted with the result. Nothing stops one from striking bids until a favorite is lowest, calling off a meal that's going badly, closing the vote early, disabling a voter or inviting a second address of their own.
 - A chef can only strike the lowest bid. A struck bid doesn't make its cook a rival.
 - While the bidding is open after a meal's day, the board and the meal's screen tell everyone that its day has passed.
 - The bidding can't close with no bids. If a lower bid comes in while a chef is closing it, they're told, and have to press again.

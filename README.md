@@ -1,6 +1,6 @@
 # Staff Meal Underbid
 
-A contest for a bistro's crew. A chef posts the staff meal with a head count and a top budget, the cooks underbid each other, and the lowest bidder cooks. Staying within the bid and pleasing more than half the table earns the amount saved, as points. Failing gives a point to each outbid rival. NOTES.md has the rules, and the questions that the brief left open.
+A contest for a bistro's crew. A chef posts the staff meal with a head count and a top budget, the cooks underbid each other, and the lowest bidder cooks. Staying within the bid and pleasing more than half the table earns the amount saved, as points. Failing gives a point to each outbid rival. NOTES.md has the rules.
 
     ADMIN_EMAIL=you@example.com ADMIN_PASSWORD=… stet run --watch
 
