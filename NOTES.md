@@ -52,7 +52,7 @@ There are none.
 - "Under budget" in the standings is the budgets less the real costs of all the meals that were served, including those that failed.
 - Someone who is disabled or given another role keeps their bids, votes and points.
 - One person can save up to 2,000 changes in a day.
-- Only chefs see other people's email addresses. Everyone can change their own name, and a newcomer's waiting screen has a link for that.
+- Only chefs see other people's email addresses. Everyone can change their own name.
 - A chef who can't let a newcomer in, because their name is taken, is told to have them change it. Someone who was turned away isn't one of the crew, so their name is free.
 - An invitation holds its name until it's withdrawn, even once its link has expired.
 - A head chef who is added by the server's settings is called "Head chef", or else the first of "Head chef 2", "Head chef 3" and so on that's free.

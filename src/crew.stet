@@ -66,7 +66,7 @@ pub fn set_role(db: State, edit tx: Tx, chef: Staff, id: Str, role: Role) {
   is_letting_in = not has(tx.members, id)
   members.set_role(edit tx, id, role.rank(), members.as_staff(chef), database)
   if is_letting_in and db.names.get(id) is some(name) and is_taken(db, tx.members, name, id) {
-    fail calls.invalid("Their name is taken. Have them change it, and then let them in.")
+    fail calls.invalid("Their name is taken. Have them change it first.")
   }
 }
 

@@ -236,7 +236,8 @@ test "a chef is told to have a newcomer change their name, who can find where to
     office.click("Let new@example.com in as a cook")
     expect office.has_text(css("body"), "Their name is taken. Have them change it")
 
-    door.click("Change your name")
+    door.click("Your menu")
+    door.click("Your account")
     door.type("Name", "Cy R")
     door.click("Save name")
     office.click("Let new@example.com in as a cook")

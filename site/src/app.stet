@@ -25,7 +25,6 @@ view ErrorPage(error: CallError) at else in Layout {
       <div class="card stack">
         <h1>"You're on the list"</h1>
         <p>"Ask a chef to let you in. This page will open as soon as they have."</p>
-        <p><a href="/account">"Change your name"</a></p>
       </div>
       <HouseRules/>
     </main>
