@@ -16,7 +16,7 @@ The proofs are about the server's calls that return. They take Stet's word for i
 
 ### Proved of every change
 No mutation can break these, even one that's added later, and each is also checked as a change is saved:
-- None of the crew is given a name that another of them has. Telling whether two spellings are the same name is only tested.
+- None of the crew is given a name that another of them has. Telling who is one of the crew, and whether two spellings are the same name, is only tested.
 - A name, a title or a dish that's new or changed passes the rule for readable text. Which characters that rule refuses is only tested.
 - Only a chef posts a meal. It starts with no bids, standing or struck, and its terms don't change under a standing bid.
 - A bid is a cook's own, is made while the bidding is open, is within the budget, and is lower than every standing bid. It only goes if a chef strikes it. No bid takes its cook past 200 on one meal.
@@ -33,7 +33,7 @@ This covers posting, changing and calling off a meal, bidding, striking a bid, c
 - Only a chef ends the bidding. Whatever the date, a cook who has bids left may bid until then, and nobody may after.
 - A chef who has no bid on a meal can always end it, by calling it off or closing its vote.
 
-A newcomer is only let in if none of the crew has their name. That's proved of the one function that can give a role.
+A newcomer is only let in if none of the crew has their name. That's proved of the one function that can change a role, with the same two things only tested.
 
 ### Proved of what the server sends
 - The board, a meal, the history, the standings and a cook's record go to everyone who has been let in, and to nobody else.
@@ -52,7 +52,7 @@ The totals can give votes away, as when they're unanimous, or when you and one o
 ### Only checked or tested
 That only a chef sets someone else's name is checked as each change is saved, and isn't proved. Which roles a chef may give is proved of the function that decides it, and the rest of managing people is only tested.
 
-Everything else is only tested: accounts, who sees email addresses, the board's tickets, the limit on one person's saves, people acting at once, lost replies, crashes, that no request causes a panic, and all that the page shows. src/season.tests plays generated meals on the whole server, and compares the outcome with a plain model. src/crew.tests does the same for names, and src/old_data.tests starts on a store that an earlier release saved.
+Everything else is only tested: accounts, who sees email addresses, that a newcomer learns nothing of the crew's names, the board's tickets, the limit on one person's saves, people acting at once, lost replies, crashes, that no request causes a panic, and all that the page shows. src/season.tests plays generated meals on the whole server, and compares the outcome with a plain model. src/crew.tests does the same for names, and src/old_data.tests starts on a store that an earlier release saved.
 
 ## Finding your way
 - src/meal.stet has the saved types, and src/state.stet holds every change to the rules in src/contest_rules.stet.

@@ -72,6 +72,15 @@ test "a newcomer may choose any name, which reserves nothing, but isn't let in u
   })
 }
 
+test "someone who was turned away holds no name, and giving them a role is a letting-in" {
+  play(() => {
+    (chef, (di, _), _) = (signed_in("admin"), invited("Di"), joined("new", called: "Flo"))
+    chef.send(Server.people.set_disabled(id_of(chef, "new"), true))
+    rename(di, "Flo")
+    expect chef.send(Server.people.set_role(id_of(chef, "new"), :cook)) fails e and says_taken(e)
+  })
+}
+
 test "a head chef who is added by the settings gets the first name that's free" {
   play(() => {
     _ = joined("mal", called: "Head chef 2")
