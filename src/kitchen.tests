@@ -11,6 +11,7 @@ import ./people { invited }
 import ./posting
 import ./closing
 import ./costing
+import ./standings
 import ./voting
 
 // Every scene starts on Monday, March 1, 2027.
@@ -78,6 +79,11 @@ pub fn serve(chef: TestClient, cook: TestClient, id: Str, amount: Money, cost: M
 pub fn close_vote(chef: TestClient, id: Str) {
   :voting(cost) = detail(chef, id).stage else panic("the vote isn't open")
   chef.send(Server.voting.close(id, Seen.of(cost)))
+}
+
+// The all-time standings, each as "Ann 20.00".
+pub fn points(viewer: TestClient) -> List<Text> {
+  viewer.send(Server.standings.get(:all_time)).cooks.map(it => "{it.cook} {it.score.points}")
 }
 
 // Plays five more meals, each with a budget of $60, and ends on April 1.

@@ -28,7 +28,7 @@ fn play_on_old_data(scene: fn()) {
 }
 
 // A scene hashes passwords more cheaply than a real server does, so each has to be set again.
-fn returning(name: Str) -> TestClient {
+pub fn returning(name: Str) -> TestClient {
   since = checkpoint()
   anonymous().send(Server.reset.send_link("{name}@example.com"))
   anonymous().send(Server.reset.set_password(mailed_code(name, since), "a-password"))

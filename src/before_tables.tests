@@ -1,0 +1,52 @@
+// Scenes that start on meals which were saved before there were tables. old_data/before_tables/ is
+// a store that was saved by the build of commit 083b0ee. Ann, Bo and Cy are cooks, Di, Ed and Flo
+// are diners, and Sam is a sous chef. It has three $60 meals for 2:
+// - First has its verdict. Bo outbid Cy at $50, spent $47.50, and won the vote by 2 to 1.
+// - Second was cooked by Ann for $40, on a bid of $45. Its vote is open, and Di, Ed and Flo
+//   approve.
+// - Third is being cooked by Cy, on a bid of $50.
+import server/scenarios { TestClient }
+import ./board
+import ./kitchen { close_vote, detail, points }
+import ./main { play_with }
+import ./meal { Tally, Verdict }
+import ./old_data { returning }
+import ./voting
+
+with scenarios
+
+const store_head: [u8] = embed "old_data/before_tables/state.0"
+const store_log: [u8] = embed "old_data/before_tables/state.1"
+
+fn play_on_old_meals(scene: fn()) {
+  play_with([], files: [("data/state.0", store_head), ("data/state.1", store_log)], scene)
+}
+
+fn id_of_meal(viewer: TestClient, title: Str) -> Text {
+  shown = viewer.send(Server.board.get())
+  shown.in_play.first_where(it => it.terms.title == title)?.id
+    else shown.latest.first_where(it => it.title == title)?.id
+    else panic("it isn't on the board")
+}
+
+test "an old verdict and its points stay as they were" {
+  play_on_old_meals(() => {
+    di = returning("di")
+    first = detail(di, id_of_meal(di, "First"))
+    expect first.stage == :settled(Verdict { cost: 47.5, tally: Tally { yes: 2, no: 1 } })
+    expect points(di) == ["Bo 12.50", "Cy 0.00"]
+  })
+}
+
+test "a vote that was already open finishes under the old rule" {
+  play_on_old_meals(() => {
+    (sam, ann, bo) = (returning("sam"), returning("ann"), returning("bo"))
+    id = id_of_meal(sam, "Second")
+    expect ann.send(Server.voting.vote(id, true)) fails e
+      and e.message == "You can't vote on your own meal."
+    bo.send(Server.voting.vote(id, false))
+    close_vote(sam, id)
+    expect detail(bo, id).stage == :settled(Verdict { cost: 40, tally: Tally { yes: 3, no: 1 } })
+    expect points(bo) == ["Ann 20.00", "Bo 12.50", "Cy 0.00"]
+  })
+}
