@@ -72,6 +72,7 @@ pub fn past_meals(db: State, _viewer: Viewer) -> MealsByDay {
 
 pub type Act =
   | change_terms
+  | sit  // Ask for a seat, or give up one's own place.
   | bid
   | strike_bid
   | close_bidding
@@ -86,7 +87,9 @@ pub type Act =
 pub spec fn may(id: Str, rank: Int, act: Act, saved: Meal, today: time.Date) -> Bool {
   runs_it = roles.is_chef(rank) and every bid in saved.bids { bid.cook_id != id }
   (stage, has_bids) = (saved.stage, not saved.bids.is_empty())
+  is_table_open = saved.table is not none and stage is :bidding | :cooking
   match act {
+    :sit => roles.is_let_in(rank) and is_table_open
     :bid => roles.is_cook(rank)
       and stage is :bidding
       and saved.bids.count(bid => bid.cook_id == id) < max_bids_per_cook
@@ -120,7 +123,7 @@ pub fn allowed_acts(viewer: Viewer, saved: Meal, today: time.Date) -> List<Act> 
 
   // Whatever their role is by then, the cook can't vote on their meal or run it.
   claim if saved.best_bid()?.cook_id == viewer.id {
-    every act in result { act is :bid }
+    every act in result { act is :bid | :sit }
   }
 
   // Only a chef ends the bidding. Until then, a cook who hasn't bid can always contest the meal.
@@ -147,6 +150,7 @@ fn refusal(viewer: Viewer, saved: Meal, act: Act, today: time.Date) -> Str? {
     :bid if saved.bids.count(bid => bid.cook_id == viewer.id) >= max_bids_per_cook =>
       "You've used all your bids on this meal."
     :strike_bid | :close_bidding if saved.bids.is_empty() => "Nobody has bid yet."
+    :sit if saved.table is none => "This meal has no table."
     :enter_cost if today < saved.terms.day => "This meal's day hasn't come yet."
     else => none
   }
@@ -156,7 +160,7 @@ fn wrong_person(viewer: Viewer, saved: Meal, act: Act) -> Str? {
   match act {
     :bid if not roles.is_cook(viewer.rank) => "Only cooks can bid."
     :vote if saved.best_bid()?.cook_id == viewer.id => "You can't vote on your own meal."
-    :bid | :vote => none
+    :sit | :bid | :vote => none
     _ if not roles.is_chef(viewer.rank) => "Only a chef can do that."
 
     // Chefs don't bid, but a cook may have been promoted since.
@@ -168,6 +172,8 @@ fn wrong_person(viewer: Viewer, saved: Meal, act: Act) -> Str? {
 // The first row that matches wins.
 table wrong_stage(act: Act, stage: Stage) -> Str? {
   _           | :called_off(_)       => "This meal has been called off."
+  :sit        | :bidding or :cooking => none
+  :sit        | _                    => "The cost has been entered, so the table can't change."
   :call_off   | :bidding or :cooking => none
   :call_off   | _                    => "This meal has been served, so it goes to a verdict."
   :change_terms or :bid or :strike_bid or :close_bidding | :bidding => none

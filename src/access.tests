@@ -25,6 +25,7 @@ test "each route keeps users apart" with scenarios {
     :shared("/_calls/cooks/*"),
     :shared("/_calls/history/*"),
     :shared("/_calls/meal_detail/*"),
+    :shared("/_calls/seating/*"),
     :shared("/_calls/standings/*"),
     :shared("/_calls/voting/*"),
   ])

@@ -5,9 +5,9 @@
 // - Second was cooked by Ann for $40, on a bid of $45. Its vote is open, and Di, Ed and Flo
 //   approve.
 // - Third is being cooked by Cy, on a bid of $50.
-import server/scenarios { TestClient }
+import server/scenarios { TestClient, kill, start }
 import ./board
-import ./kitchen { close_vote, detail, points }
+import ./kitchen { close_vote, detail, points, sit, table_at }
 import ./main { play_with }
 import ./meal { Tally, Verdict }
 import ./old_data { returning }
@@ -34,6 +34,7 @@ test "an old verdict and its points stay as they were" {
     di = returning("di")
     first = detail(di, id_of_meal(di, "First"))
     expect first.stage == :settled(Verdict { cost: 47.5, tally: Tally { yes: 2, no: 1 } })
+    expect first.table is none
     expect points(di) == ["Bo 12.50", "Cy 0.00"]
   })
 }
@@ -42,11 +43,25 @@ test "a vote that was already open finishes under the old rule" {
   play_on_old_meals(() => {
     (sam, ann, bo) = (returning("sam"), returning("ann"), returning("bo"))
     id = id_of_meal(sam, "Second")
+    expect table_at(bo, id) == "no table"
+    expect sit([bo], id) fails e and e.kind is :forbidden
     expect ann.send(Server.voting.vote(id, true)) fails e
       and e.message == "You can't vote on your own meal."
     bo.send(Server.voting.vote(id, false))
     close_vote(sam, id)
     expect detail(bo, id).stage == :settled(Verdict { cost: 40, tally: Tally { yes: 3, no: 1 } })
     expect points(bo) == ["Ann 20.00", "Bo 12.50", "Cy 0.00"]
+  })
+}
+
+test "a meal that was being cooked starts with an empty table" {
+  play_on_old_meals(() => {
+    di = returning("di")
+    id = id_of_meal(di, "Third")
+    expect table_at(di, id) == "|"
+    sit([di], id)
+    kill()
+    start([])
+    expect table_at(di, id) == "Di |"
   })
 }

@@ -42,6 +42,7 @@ pub fn is_posted_by_chef(was: Meal?, now: Meal?, tx: Tx) -> Bool {
     and posted.stage is :bidding
     and posted.bids.is_empty()
     and posted.struck.is_empty()
+    and posted.table == some([])
 }
 
 pub fn keeps_terms_under_bids(was: Meal?, now: Meal?) -> Bool {
@@ -113,6 +114,29 @@ pub fn moves_forward(was: Meal?, now: Meal?) -> Bool {
     (:settled(_) | :called_off(_), _) => after == before
     (from, to) => from == to
   }
+}
+
+// The line only changes while the table is open, as one person joins its end or leaves it.
+pub fn has_fair_line(was: Meal?, now: Meal?, tx: Tx) -> Bool {
+  (some(before), some(after)) = (was, now) else return true
+  (some(line), some(next)) = (before.table, after.table) else return after.table == before.table
+  if next == line { return true }
+  before.stage is :bidding | :cooking
+    and after.stage == before.stage
+    and (is_one_arrival(line, next, tx) or is_one_departure(line, next, tx))
+}
+
+fn is_one_arrival(line: [Text], next: [Text], tx: Tx) -> Bool {
+  id = next.last() else return false
+  next[..next.size - 1] == line
+    and not line.has(id)
+    and id == tx.user_id
+    and roles.is_let_in(tx.role)
+}
+
+fn is_one_departure(line: [Text], next: [Text], tx: Tx) -> Bool {
+  id = line.first_where(it => not next.has(it)) else return false
+  next == line.filter(other => other != id)[..] and id == tx.user_id
 }
 
 pub fn is_fair_vote(voted_on: Meal?, voter_id: Str, now: Private<Ballot>?, tx: Tx) -> Bool {

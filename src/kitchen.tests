@@ -11,6 +11,7 @@ import ./people { invited }
 import ./posting
 import ./closing
 import ./costing
+import ./seating
 import ./standings
 import ./voting
 
@@ -36,6 +37,40 @@ pub fn open_kitchen() -> Kitchen {
   (ann, bo, cy) = (invited("Ann", :cook).0, invited("Bo", :cook).0, invited("Cy", :cook).0)
   id = chef.send(Server.posting.post(lunch()))
   Kitchen { chef, ann, bo, cy, di: invited("Di").0, id }
+}
+
+pub fn lunch_for_two() -> Terms { Terms { ..lunch(), head_count: 2 } }
+
+// Ann, Bo and Cy are cooks, Di, Ed and Flo are diners, and Sam is a sous chef. `id` is today's
+// lunch for two, whose top budget is $60.
+pub data Bistro {
+  sam: TestClient,
+  ann: TestClient,
+  bo: TestClient,
+  cy: TestClient,
+  di: TestClient,
+  ed: TestClient,
+  flo: TestClient,
+  id: Text,
+}
+
+pub fn open_bistro() -> Bistro {
+  (sam, _) = invited("Sam", :sous_chef)
+  (ann, bo, cy) = (invited("Ann", :cook).0, invited("Bo", :cook).0, invited("Cy", :cook).0)
+  (di, ed, flo) = (invited("Di").0, invited("Ed").0, invited("Flo").0)
+  id = sam.send(Server.posting.post(lunch_for_two()))
+  Bistro { sam, ann, bo, cy, di, ed, flo, id }
+}
+
+// Has each of them ask for a seat, in this order.
+pub fn sit(guests: [TestClient], id: Str) {
+  for guest in guests { guest.send(Server.seating.ask(id)) }
+}
+
+// Those who are seated and then those who are waiting, as in "Di Ed | Flo".
+pub fn table_at(viewer: TestClient, id: Str) -> Text {
+  shown = detail(viewer, id).table else return "no table"
+  (shown.seated.map(it => copy it.name) + ["|"] + shown.waiting.map(it => copy it.name)).join(" ")
 }
 
 pub fn detail(viewer: TestClient, id: Str) -> MealDetail { viewer.send(Server.meal_detail.get(id)) }

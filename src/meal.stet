@@ -1,5 +1,6 @@
 // A staff meal, as it's saved. A form shows the message that follows each `where`.
 import time
+import server/store
 import ../share/money { Money }
 
 pub type Title = Text
@@ -41,7 +42,33 @@ pub data Meal {
   stage: Stage = :bidding,
   bids: List<Bid> = [],    // in the order that they were made, so each is lower than the one before
   struck: List<Bid> = [],  // These are only kept to be shown.
+
+  // The ids of those who have a place, in the order that they asked. As many as the head count are
+  // seated and the rest wait, so a freed seat needs no handing on. It's none if the meal was served
+  // or called off before there were tables.
+  table: List<Text>? = some([]),
 }
+
+pub Meal is store.Row {
+  version = 2
+
+  fn upgrade(take saved: MealV1) -> Meal {
+    MealV1 { terms, posted_by, stage, bids, struck } = take saved
+    table: List<Text>? = if stage is :bidding | :cooking { some([]) } else { none }
+    Meal { terms, posted_by, stage, bids, struck, table }
+  }
+}
+
+// A meal as it was saved before there were tables.
+data MealV1 {
+  terms: Terms,
+  posted_by: Text,
+  stage: Stage = :bidding,
+  bids: List<Bid> = [],
+  struck: List<Bid> = [],
+}
+
+pub MealV1 is store.Row
 
 pub fn Meal.best_bid(self) -> read Bid? {
   claim (result is none) == @bids.is_empty()
@@ -56,4 +83,32 @@ pub fn Meal.has_bid_by(self, id: Str) -> Bool {
   claim result == any bid in @bids { bid.cook_id == id }
 
   @bids.any(bid => bid.cook_id == id)
+}
+
+// Everyone who is seated or waiting, in the order that they asked.
+pub fn Meal.line(self) -> [Text] {
+  if @table is some(ids) { ids[..] } else { [] }
+}
+
+pub fn Meal.seated(self) -> [Text] {
+  claim result.size <= @terms.head_count
+  claim result + @waiting() == @line()
+
+  @line()[..min(@line().size, @terms.head_count)]
+}
+
+pub fn Meal.waiting(self) -> [Text] {
+  // Nobody waits while a seat is free.
+  claim result.is_empty() or @line().size - result.size == @terms.head_count
+
+  @line()[min(@line().size, @terms.head_count)..]
+}
+
+// Someone who already has a place keeps it.
+pub fn Meal.add_to_line(edit self, id: Str) {
+  if edit @table is some(ids) and not ids.has(id) { ids.push(id) }
+}
+
+pub fn Meal.remove_from_line(edit self, id: Str) {
+  if edit @table is some(ids) { ids.retain(other => other != id) }
 }

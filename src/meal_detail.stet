@@ -15,6 +15,11 @@ import ./state { State }
 
 pub data ShownBid { cook_id: Text, cook: Text, amount: Money, dish: Text, at: Moment }
 
+pub data Guest { key id: Text, name: Text }
+
+// Both lists are in the order that people asked.
+pub data ShownTable { seated: List<Guest>, waiting: List<Guest>, free_seats: Int }
+
 pub data Award { key cook_id: Text, cook: Text, points: Points }
 pub data Outcome { is_success: Bool, is_within_bid: Bool, has_majority: Bool, awards: List<Award> }
 
@@ -28,6 +33,7 @@ pub data MealDetail {
   stage: Stage,
   bids: List<ShownBid>,  // from the lowest up
   struck: List<ShownBid>,
+  table: ShownTable?,
   voters: List<Text>,
   own_vote: Bool?,
   outcome: Outcome?,
@@ -40,6 +46,7 @@ export query get(user: User, db: State, now: Now, zone: ServerZone, id: Text) ->
       and result.stage == saved.stage
       and result.own_vote == access.own_vote(db, access.viewer(user), id)
       and result.outcome == outcome_of(db, saved)
+      and result.table == table_of(db, saved)
       and every act: Act {
         result.allowed.has(act)
           == access.may(user.id, user.role, act, saved, calendar.today(now, zone))
@@ -81,6 +88,7 @@ export query get(user: User, db: State, now: Now, zone: ServerZone, id: Text) ->
     stage: saved.stage,
     bids: saved.bids.reversed().map(bid => show_bid(db, bid)),
     struck: saved.struck.map(bid => show_bid(db, bid)),
+    table: table_of(db, saved),
     voters: account.sorted_names(db.names, access.voter_ids(db, viewer, id)),
     own_vote: access.own_vote(db, viewer, id),
     outcome: outcome_of(db, saved),
@@ -94,6 +102,29 @@ pub spec fn is_shown_as(bid: Bid, shown: ShownBid) -> Bool {
 pub fn show_bid(db: State, bid: Bid) -> ShownBid {
   Bid { cook_id, amount, dish, at } = bid
   ShownBid { cook_id, cook: name_of(db, cook_id), amount, dish, at }
+}
+
+fn table_of(db: State, saved: Meal) -> ShownTable? {
+  claim (result is none) == (saved.table is none)
+  claim if result is some(shown) {
+    shown.seated.map(it => it.id) == saved.seated()
+      and shown.waiting.map(it => it.id) == saved.waiting()
+      and (every it in shown.seated { it.name == name_of(db, it.id) })
+      and (every it in shown.waiting { it.name == name_of(db, it.id) })
+      and shown.seated.size + shown.free_seats == saved.terms.head_count
+  }
+
+  // Nobody is shown waiting while a seat is free, and no seat is shared.
+  claim if result is some(shown) {
+    shown.free_seats >= 0 and (shown.waiting.is_empty() or shown.free_seats == 0)
+  }
+
+  if saved.table is none { return none }
+  ShownTable {
+    seated: saved.seated().map(id => Guest { id, name: name_of(db, id) }),
+    waiting: saved.waiting().map(id => Guest { id, name: name_of(db, id) }),
+    free_seats: saved.terms.head_count - saved.seated().size,
+  }
 }
 
 fn outcome_of(db: State, saved: Meal) -> Outcome? {

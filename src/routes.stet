@@ -13,6 +13,7 @@ import ./meal_detail
 import ./people
 import ./posting
 import ./reset
+import ./seating
 import ./standings
 import ./state { database }
 import ./voting
@@ -37,6 +38,7 @@ pub fn add(edit router: backend.Router) {
   people.add_routes(edit router)
   posting.add_routes(edit router)
   reset.add_routes(edit router)
+  seating.add_routes(edit router)
   standings.add_routes(edit router)
   voting.add_routes(edit router)
   backend.add_sign_out(edit router, database)

@@ -17,6 +17,7 @@ import ./meal_detail
 import ./meal_detail { ShownBid }
 import ./periods { Period }
 import ./posting
+import ./seating
 import ./standings
 import ./state { State }
 import ./voting
@@ -61,6 +62,7 @@ pub fn meal_detail_keeps(
   prove if before is :sent(a) and after is :sent(b) { identical(a.allowed, b.allowed) }
   prove if before is :sent(a) and after is :sent(b) { identical(a.bids, b.bids) }
   prove if before is :sent(a) and after is :sent(b) { identical(a.struck, b.struck) }
+  prove if before is :sent(a) and after is :sent(b) { identical(a.table, b.table) }
   prove if before is :sent(a) and after is :sent(b) { identical(a.voters, b.voters) }
   prove if before is :sent(a) and after is :sent(b) { identical(a.own_vote, b.own_vote) }
   prove if before is :sent(a) and after is :sent(b) { identical(a.outcome, b.outcome) }
@@ -127,6 +129,8 @@ pub type Move =
   | post(Terms)
   | change(Edit<Terms>)
   | call_off(Seen<Terms>, Reason)
+  | ask_for_seat
+  | leave_table
   | bid(Seen<Terms>, Offer)
   | strike_bid(Seen<ShownBid>)
   | close_bidding(Seen<ShownBid>)
@@ -146,6 +150,8 @@ fn try_move(move: Move, was: State, author: Tx, zone: ServerZone, id: Text) -> R
     :post(terms) => return :id(posting.post(edit db, edit tx, zone, terms))
     :change(terms) => return :terms(posting.change(edit db, edit tx, zone, id, terms))
     :call_off(terms, reason) => posting.call_off(edit db, edit tx, zone, id, terms, reason)
+    :ask_for_seat => seating.ask(edit db, edit tx, zone, id)
+    :leave_table => seating.leave(edit db, edit tx, zone, id)
     :bid(terms, offer) => bidding.place(edit db, edit tx, zone, id, terms, offer)
     :strike_bid(lowest) => closing.strike_bid(edit db, edit tx, zone, id, lowest)
     :close_bidding(lowest) => closing.close_bidding(edit db, edit tx, zone, id, lowest)

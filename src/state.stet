@@ -134,6 +134,11 @@ pub State is saved_state.Stored {
     kept_in_order = tx.keeps_rule("a meal goes through its stages in order", in_order)
     proved require kept_in_order
 
+    fair_line =
+      meals.all_changes(before.meals, (_, was, now) => contest_rules.has_fair_line(was, now, tx))
+    kept_fair_line = tx.keeps_rule("people get their seats in the order they asked", fair_line)
+    proved require kept_fair_line
+
     fair_votes = ballots.all_changes(
       before.ballots,
       (key, _, now) => contest_rules.is_fair_vote(meals.get(key.0), key.1, now, tx),

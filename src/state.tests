@@ -1,7 +1,7 @@
 // These tests break each rule in `State.rules` on purpose. The mutations never do, so nothing else
 // would notice if a rule were weakened or removed.
 import ../share/money { Money }
-import ./kitchen { lunch }
+import ./kitchen { lunch, lunch_for_two }
 import ./meal { Bid, Stage, Tally, Terms, Verdict }
 
 fn bid_of(cook_id: Str, amount: Money) -> Bid {
@@ -81,7 +81,12 @@ test "only a chef posts a meal" {
 
 test "a new meal has no past, and nobody is later named as having posted it" {
   sams = Meal { terms: lunch(), posted_by: "sam" }
-  forged = each(Meal { ..sams, struck: [bid_of("ann", 5)] }, Meal { ..sams, stage: :voting(45) })
+  forged = each(
+    Meal { ..sams, struck: [bid_of("ann", 5)] },
+    Meal { ..sams, stage: :voting(45) },
+    Meal { ..sams, table: ["di"] },
+    Meal { ..sams, table: none },
+  )
   expect not allows(State {}, "sam", :sous_chef, db => db.meals.put("1", forged))
   expect not allows_on(sams, "sam", :sous_chef, it => it.struck.push(bid_of("ann", 5)))
   expect not allows_on(sams, "sam", :sous_chef, it => it.posted_by = "bo")
@@ -158,6 +163,37 @@ test "a meal's terms don't change under a bid" {
   expect allows_on(unbid, "sam", :sous_chef, it => it.terms.head_count = 30)
   expect not allows_on(unbid, "ann", :cook, it => it.terms.budget = 900)
   expect not allows_on(contested(), "sam", :sous_chef, it => it.terms.head_count = 30)
+}
+
+// The lunch is for two, so Di and Ed are seated, and Flo waits.
+fn full() -> Meal {
+  Meal { ..contested(), terms: lunch_for_two(), table: ["di", "ed", "flo"] }
+}
+
+fn allows_line(saved: Meal, user_id: Str, role: Role, line: List<Text>) -> Bool {
+  allows_on(saved, user_id, role, it => it.table = line)
+}
+
+test "someone joins the end of the line once, or leaves it, and the rest keep their order" {
+  expect allows_line(full(), "cy", :cook, ["di", "ed", "flo", "cy"])
+  expect not allows_line(full(), "cy", :newcomer, ["di", "ed", "flo", "cy"])
+  expect not allows_line(full(), "bo", :cook, ["di", "ed", "flo", "cy"])
+  expect not allows_line(full(), "cy", :cook, ["di", "ed", "cy", "flo"])
+  expect not allows_line(full(), "di", :diner, ["di", "ed", "flo", "di"])
+  expect not allows_line(full(), "flo", :diner, ["di", "flo", "ed"])
+
+  expect allows_line(full(), "di", :diner, ["ed", "flo"])
+  expect not allows_line(full(), "flo", :diner, ["ed", "flo"])
+  expect not allows_line(full(), "di", :diner, ["flo", "ed"])
+  expect not allows_line(full(), "di", :diner, ["ed"])
+  expect not allows_on(full(), "sam", :head_chef, it => it.table = none)
+}
+
+test "the table doesn't change once the cost is in, and an old meal isn't given one" {
+  served = Meal { ..full(), stage: :voting(45) }
+  expect not allows_line(served, "di", :diner, ["ed", "flo"])
+  expect not allows_line(served, "cy", :cook, ["di", "ed", "flo", "cy"])
+  expect not allows_line(Meal { ..served, table: none }, "sam", :head_chef, [])
 }
 
 fn cast(edit db: State, voter_id: Str, approves: Bool = true) {

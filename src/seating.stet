@@ -1,0 +1,45 @@
+// People take their seats at a meal's table, or wait for one.
+import server/backend { ServerZone, Tx }
+import ./access
+import ./calendar
+import ./meal { Meal }
+import ./state { State }
+
+export mutation ask(edit db: State, edit tx: Tx, zone: ServerZone, id: Text) {
+  claim succeeds == access.may_now(:sit, old db, old tx, zone, id)
+  claim if succeeds { has_just_added(db, old db, id, tx.user_id) }
+
+  guest = access.actor(tx)
+  var saved = access.meal_to(:sit, db, guest, id, calendar.today(tx.now, zone))
+  saved.add_to_line(guest.id)
+  db.meals.put(id, saved)
+}
+
+export mutation leave(edit db: State, edit tx: Tx, zone: ServerZone, id: Text) {
+  claim succeeds == access.may_now(:sit, old db, old tx, zone, id)
+  claim if succeeds { has_just_removed(db, old db, id, tx.user_id) }
+
+  guest = access.actor(tx)
+  var saved = access.meal_to(:sit, db, guest, id, calendar.today(tx.now, zone))
+  saved.remove_from_line(guest.id)
+  db.meals.put(id, saved)
+}
+
+// Whether all that has changed is that this person is at the end of the line, if they weren't in
+// it.
+spec fn has_just_added(db: State, before: State, id: Str, guest_id: Text) -> Bool {
+  before.meals.row(id) is some(was)
+    and db.meals.row(id) is some(now)
+    and now.table is not none
+    and now.line() == (if was.line().has(guest_id) { was.line() } else { was.line() + [guest_id] })
+    and db.has_just_saved(before, id, Meal { ..was, table: now.table })
+}
+
+// Whether all that has changed is that this person is out of the line, and the rest have moved up.
+spec fn has_just_removed(db: State, before: State, id: Str, guest_id: Text) -> Bool {
+  before.meals.row(id) is some(was)
+    and db.meals.row(id) is some(now)
+    and now.table is not none
+    and now.line() == was.line().filter(other => other != guest_id)
+    and db.has_just_saved(before, id, Meal { ..was, table: now.table })
+}
