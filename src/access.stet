@@ -89,7 +89,7 @@ pub spec fn may(id: Str, rank: Int, act: Act, saved: Meal, today: time.Date) -> 
   (stage, has_bids) = (saved.stage, not saved.bids.is_empty())
   is_table_open = saved.table is not none and stage is :bidding | :cooking
   match act {
-    :sit => roles.is_let_in(rank) and is_table_open
+    :sit => roles.is_let_in(rank) and is_table_open and (stage is :bidding or saved.best_bid()?.cook_id != id)
     :bid => roles.is_cook(rank)
       and stage is :bidding
       and saved.bids.count(bid => bid.cook_id == id) < max_bids_per_cook
@@ -121,9 +121,9 @@ pub fn allowed_acts(viewer: Viewer, saved: Meal, today: time.Date) -> List<Act> 
     result.has(act) == may(viewer.id, viewer.rank, act, saved, today)
   }
 
-  // Whatever their role is by then, the cook can't vote on their meal or run it.
+  // Whatever their role is by then, the cook can't sit at their meal, vote on it or run it.
   claim if saved.best_bid()?.cook_id == viewer.id {
-    every act in result { act is :bid | :sit }
+    every act in result { act is :bid | :sit and saved.stage is :bidding }
   }
 
   // Only a chef ends the bidding. Until then, a cook who hasn't bid can always contest the meal.
@@ -160,6 +160,7 @@ fn wrong_person(viewer: Viewer, saved: Meal, act: Act) -> Str? {
   match act {
     :bid if not roles.is_cook(viewer.rank) => "Only cooks can bid."
     :vote if saved.best_bid()?.cook_id == viewer.id => "You can't vote on your own meal."
+    :sit if saved.is_cooked_by(viewer.id) => "The cook eats from the pot, and takes no seat."
     :sit | :bid | :vote => none
     _ if not roles.is_chef(viewer.rank) => "Only a chef can do that."
 

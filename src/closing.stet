@@ -20,12 +20,16 @@ export mutation close_bidding(
     == (access.may_now(:close_bidding, old db, old tx, zone, id) and has_seen(old db, id, lowest))
 
   claim if succeeds and (old db).meals.row(id) is some(was) {
-    db.has_just_saved(old db, id, Meal { ..was, stage: :cooking })
+    db.meals.row(id) is some(now)
+      and (now.table is none) == (was.table is none)
+      and now.line() == was.line().filter(other => other != lowest.value.cook_id)
+      and db.has_just_saved(old db, id, Meal { ..was, stage: :cooking, table: now.table })
   }
 
   var saved = access.meal_to(:close_bidding, db, access.actor(tx), id, calendar.today(tx.now, zone))
   check_still_lowest(db, saved, lowest)
   saved.stage = :cooking
+  saved.remove_from_line(lowest.value.cook_id)
   db.meals.put(id, saved)
 }
 

@@ -116,20 +116,28 @@ pub fn moves_forward(was: Meal?, now: Meal?) -> Bool {
   }
 }
 
-// The line only changes while the table is open, as one person joins its end or leaves it.
+// A new day empties the line, and closing the bidding takes the cook out of it. Otherwise it only
+// changes while the table is open, as one person joins its end or leaves it.
 pub fn has_fair_line(was: Meal?, now: Meal?, tx: Tx) -> Bool {
   (some(before), some(after)) = (was, now) else return true
   (some(line), some(next)) = (before.table, after.table) else return after.table == before.table
-  if next == line { return true }
+  if after.terms.day != before.terms.day { return before.stage is :bidding and next.is_empty() }
+  if before.stage is :bidding and after.stage is :cooking {
+    return next == line.filter(id => not after.is_cooked_by(id))
+  }
+
+  if next == line { return after.terms.head_count >= before.seated().size }
   before.stage is :bidding | :cooking
     and after.stage == before.stage
-    and (is_one_arrival(line, next, tx) or is_one_departure(line, next, tx))
+    and after.terms == before.terms
+    and (is_one_arrival(before, next, tx) or is_one_departure(line, next, tx))
 }
 
-fn is_one_arrival(line: [Text], next: [Text], tx: Tx) -> Bool {
+fn is_one_arrival(before: Meal, next: [Text], tx: Tx) -> Bool {
   id = next.last() else return false
-  next[..next.size - 1] == line
-    and not line.has(id)
+  next[..next.size - 1] == before.line()
+    and not before.line().has(id)
+    and not before.is_cooked_by(id)
     and id == tx.user_id
     and roles.is_let_in(tx.role)
 }

@@ -79,6 +79,11 @@ pub fn Meal.best_bid(self) -> read Bid? {
   @bids.min_by(bid => bid.amount)
 }
 
+// The lowest bidder only becomes the cook when the bidding closes.
+pub fn Meal.is_cooked_by(self, id: Str) -> Bool {
+  @stage is :cooking | :voting(_) | :settled(_) and @best_bid()?.cook_id == id
+}
+
 pub fn Meal.has_bid_by(self, id: Str) -> Bool {
   claim result == any bid in @bids { bid.cook_id == id }
 
@@ -111,4 +116,8 @@ pub fn Meal.add_to_line(edit self, id: Str) {
 
 pub fn Meal.remove_from_line(edit self, id: Str) {
   if edit @table is some(ids) { ids.retain(other => other != id) }
+}
+
+pub fn Meal.empty_line(edit self) {
+  if edit @table is some(ids) { ids.clear() }
 }

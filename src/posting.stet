@@ -41,18 +41,28 @@ export mutation change(
       and (old db).meals.row(id) is some(was)
       and terms.over(was.terms) returns typed
       and (typed.title == was.terms.title or is_readable(typed.title))
-      and is_postable(typed.day, calendar.today(tx.now, zone)))
+      and is_postable(typed.day, calendar.today(tx.now, zone))
+      and (typed.day != was.terms.day or typed.head_count >= was.seated().size))
 
   claim if succeeds and (old db).meals.row(id) is some(was) {
-    result == terms.over(was.terms) and db.has_just_saved(old db, id, Meal { ..was, terms: result })
+    table: List<Text>? = if result.day == was.terms.day or was.table is none {
+      was.table
+    } else {
+      some([])
+    }
+
+    result == terms.over(was.terms)
+      and db.has_just_saved(old db, id, Meal { ..was, terms: result, table })
   }
 
   today = calendar.today(tx.now, zone)
   var saved = access.meal_to(:change_terms, db, access.actor(tx), id, today)
   changed = terms.over(saved.terms)
   if changed.title != saved.terms.title { check_readable(changed.title, "title") }
+  check_day(changed.day, today)
+  if changed.day != saved.terms.day { saved.empty_line() }
+  check_head_count(changed.head_count, saved.seated().size)
   saved.terms = changed
-  check_day(saved.terms.day, today)
   db.meals.put(id, saved)
   saved.terms
 }
@@ -94,5 +104,14 @@ fn check_day(day: time.Date, today: time.Date) {
 
   if time.days_between(today, day) > 365 {
     fail calls.invalid("Choose a day within the next year.", field: "day")
+  }
+}
+
+fn check_head_count(head_count: Int, seated: Int) {
+  if head_count < seated {
+    fail calls.invalid(
+      "{seated} people are seated, so the head count can't be lower than that.",
+      field: "head_count",
+    )
   }
 }

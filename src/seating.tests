@@ -1,8 +1,15 @@
+import calls { Edit }
 import tasks
+import test_tabs { css }
 import server/scenarios { kill, start, wait }
 import ./account { joined }
-import ./kitchen { call_off, detail, open_bistro, sit, table_at }
+import ./closing
+import ./kitchen {
+  bid, call_off, close_bidding, detail, lowest_seen, lunch_for_two, open_bistro, sit, table_at,
+}
 import ./main { play }
+import ./meal { Terms }
+import ./posting
 
 with scenarios
 
@@ -72,5 +79,91 @@ test "the table is open days after the meal's day, and stays on show once it's c
       and e.message == "This meal has been called off."
     expect sit([b.ed], b.id) fails e and e.message == "This meal has been called off."
     expect table_at(b.ed, b.id) == "Di |" and detail(b.ed, b.id).table?.free_seats == 1
+  })
+}
+
+// ## The cook
+
+test "closing the bidding takes the winner off the table, and they can't get back on" {
+  play(() => {
+    b = open_bistro()
+    sit([b.ann, b.bo, b.di], b.id)
+    bid(b.bo, b.id, 50)
+    bid(b.ann, b.id, 45)
+    expect table_at(b.di, b.id) == "Ann Bo | Di"
+    close_bidding(b.sam, b.id)
+    expect table_at(b.di, b.id) == "Bo Di |"
+    expect sit([b.ann], b.id) fails e
+      and e.message == "The cook eats from the pot, and takes no seat."
+  })
+}
+
+test "a winner who was waiting is taken off the list, even if they ask just as the bidding closes" {
+  play(() => {
+    b = open_bistro()
+    bid(b.ann, b.id, 45)
+    sit([b.di, b.ed, b.ann, b.flo], b.id)
+    if each(false, true) { b.ann.send(Server.seating.leave(b.id)) }
+    sent = [
+      b.ann.new_call(Server.seating.ask(b.id)),
+      b.sam.new_call(Server.closing.close_bidding(b.id, lowest_seen(b.sam, b.id))),
+    ]
+
+    simulate(only: [], () => {
+      expect tasks.map_index(2, i => sent[i].send())[1].status() == 200
+      expect table_at(b.di, b.id) == "Di Ed | Flo"
+    })
+  })
+}
+
+// ## Changing a meal
+
+test "a higher head count seats people, one that's too low is refused, and a new day empties the table"
+    with test_tabs {
+  play(() => {
+    b = open_bistro()
+    sit([b.di, b.ed, b.flo, b.bo], b.id)
+    tab = b.sam.open_tab("/meals/{b.id}")
+    tab.click("Change")
+    tab.type("Head count", "3")
+    tab.click("Save")
+    expect table_at(b.di, b.id) == "Di Ed Flo | Bo"
+
+    tab.click("Change")
+    tab.type("Head count", "2")
+    tab.click("Save")
+    expect tab.texts(css(".field-error"))
+      == ["3 people are seated, so the head count can't be lower than that."]
+    expect tab.attribute("Head count", "aria-invalid") == "true"
+    tab.type("Head count", "3")
+    tab.type("Meal", "Supper")
+    tab.type("Top budget", "70")
+    expect not tab.has_text(css("dialog"), "empties the table")
+    tab.click("Save")
+    expect tab.texts(css(".terms dd")) == ["3", "$70.00"]
+    expect table_at(b.di, b.id) == "Di Ed Flo | Bo"
+
+    tab.click("Change")
+    tab.type("Day", "2027-03-02")
+    tab.type("Head count", "1")
+    expect tab.has_text(css("dialog"), "A new day empties the table and the waiting list.")
+    tab.click("Save")
+    expect tab.texts(css(".terms dd")) == ["1", "$70.00"] and table_at(b.di, b.id) == "|"
+  })
+}
+
+test "a lower head count that races a request for a seat unseats nobody" {
+  play(() => {
+    b = open_bistro()
+    sit([b.di], b.id)
+    lowered = Edit.of(lunch_for_two(), Terms { ..lunch_for_two(), head_count: 1 })
+    sent = [
+      b.sam.new_call(Server.posting.change(b.id, lowered)),
+      b.ed.new_call(Server.seating.ask(b.id)),
+    ]
+    simulate(only: [], () => {
+      is_lowered = tasks.map_index(2, i => sent[i].send())[0].status() == 200
+      expect table_at(b.di, b.id) == if is_lowered { "Di | Ed" } else { "Di Ed |" }
+    })
   })
 }

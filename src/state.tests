@@ -196,6 +196,32 @@ test "the table doesn't change once the cost is in, and an old meal isn't given 
   expect not allows_line(Meal { ..served, table: none }, "sam", :head_chef, [])
 }
 
+test "closing the bidding takes just the cook out of the line, and they can't get back in" {
+  seated = Meal { ..full(), table: ["ann", "bo", "di"] }
+  line: List<Text> = each(["bo", "di"], ["ann", "bo", "di"], ["di"], ["di", "bo"])
+  expect (line == ["bo", "di"]) == allows_on(seated, "sam", :sous_chef, it => {
+    it.stage = :cooking
+    it.table = line
+  })
+
+  expect allows_line(full(), "ann", :cook, ["di", "ed", "flo", "ann"])
+  expect not allows_line(Meal { ..full(), stage: :cooking }, "ann", :cook, [
+    "di", "ed", "flo", "ann",
+  ])
+}
+
+test "a new day empties the line, and no other change of terms unseats anyone" {
+  unbid = Meal { ..full(), bids: [] }
+  expect allows_on(unbid, "sam", :sous_chef, it => it.terms.head_count = 3)
+  expect not allows_on(unbid, "sam", :sous_chef, it => it.terms.head_count = 1)
+  expect not allows_on(unbid, "sam", :sous_chef, it => it.terms.day = lunch(2).day)
+  day = each(1, 2)
+  expect (day == 2) == allows_on(unbid, "sam", :sous_chef, it => {
+    it.terms.day = lunch(day).day
+    it.table = []
+  })
+}
+
 fn cast(edit db: State, voter_id: Str, approves: Bool = true) {
   db.ballots.put(("lunch", voter_id), Private(voter_id, Ballot { approves }))
 }

@@ -45,6 +45,11 @@ pub view ChangeDialog(id: Text, terms: Terms, on.close) {
       }
     >
       <TermsFields terms={edit @draft}/>
+      if @draft.day.value() is some(day) and day != terms.day {
+        <p class="alert warning" role="status">
+          "A new day empties the table and the waiting list. Everyone will have to ask again."
+        </p>
+      }
       <footer>
         <button type="button" on.click={on.close()}>"Cancel"</button>
         <button class="primary">"Save"</button>
