@@ -72,7 +72,8 @@ pub fn past_meals(db: State, _viewer: Viewer) -> MealsByDay {
 
 pub type Act =
   | change_terms
-  | sit  // Ask for a seat, or give up one's own place.
+  | sit          // Ask for a seat, or give up one's own place.
+  | seat_others  // Add someone to the table, or remove them.
   | bid
   | strike_bid
   | close_bidding
@@ -89,7 +90,10 @@ pub spec fn may(id: Str, rank: Int, act: Act, saved: Meal, today: time.Date) -> 
   (stage, has_bids) = (saved.stage, not saved.bids.is_empty())
   is_table_open = saved.table is not none and stage is :bidding | :cooking
   match act {
-    :sit => roles.is_let_in(rank) and is_table_open and (stage is :bidding or saved.best_bid()?.cook_id != id)
+    :sit => roles.is_let_in(rank)
+      and is_table_open
+      and (stage is :bidding or saved.best_bid()?.cook_id != id)
+    :seat_others => runs_it and is_table_open
     :bid => roles.is_cook(rank)
       and stage is :bidding
       and saved.bids.count(bid => bid.cook_id == id) < max_bids_per_cook
@@ -150,7 +154,7 @@ fn refusal(viewer: Viewer, saved: Meal, act: Act, today: time.Date) -> Str? {
     :bid if saved.bids.count(bid => bid.cook_id == viewer.id) >= max_bids_per_cook =>
       "You've used all your bids on this meal."
     :strike_bid | :close_bidding if saved.bids.is_empty() => "Nobody has bid yet."
-    :sit if saved.table is none => "This meal has no table."
+    :sit | :seat_others if saved.table is none => "This meal has no table."
     :enter_cost if today < saved.terms.day => "This meal's day hasn't come yet."
     else => none
   }
@@ -160,7 +164,7 @@ fn wrong_person(viewer: Viewer, saved: Meal, act: Act) -> Str? {
   match act {
     :bid if not roles.is_cook(viewer.rank) => "Only cooks can bid."
     :vote if saved.best_bid()?.cook_id == viewer.id => "You can't vote on your own meal."
-    :sit if saved.is_cooked_by(viewer.id) => "The cook eats from the pot, and takes no seat."
+    :sit if saved.is_cooked_by(viewer.id) => cook_takes_no_seat
     :sit | :bid | :vote => none
     _ if not roles.is_chef(viewer.rank) => "Only a chef can do that."
 
@@ -172,19 +176,45 @@ fn wrong_person(viewer: Viewer, saved: Meal, act: Act) -> Str? {
 
 // The first row that matches wins.
 table wrong_stage(act: Act, stage: Stage) -> Str? {
-  _           | :called_off(_)       => "This meal has been called off."
-  :sit        | :bidding or :cooking => none
-  :sit        | _                    => "The cost has been entered, so the table can't change."
-  :call_off   | :bidding or :cooking => none
-  :call_off   | _                    => "This meal has been served, so it goes to a verdict."
+  _                    | :called_off(_)                      => "This meal has been called off."
+  :sit or :seat_others | :bidding or :cooking                => none
+  :sit or :seat_others | _                                   => "The cost has been entered, so the table can't change."
+  :call_off            | :bidding or :cooking                => none
+  :call_off            | _                                   => "This meal has been served, so it goes to a verdict."
   :change_terms or :bid or :strike_bid or :close_bidding | :bidding => none
   :change_terms or :bid or :strike_bid or :close_bidding | _ => "The bidding has closed."
-  _           | :bidding             => "The bidding is still open."
-  :enter_cost | :cooking             => none
-  :enter_cost | _                    => "The cost has already been entered."
-  _           | :cooking             => "The cost hasn't been entered yet."
-  _           | :voting(_)           => none
-  _           | :settled(_)          => "The vote has closed."
+  _                    | :bidding                            => "The bidding is still open."
+  :enter_cost          | :cooking                            => none
+  :enter_cost          | _                                   => "The cost has already been entered."
+  _                    | :cooking                            => "The cost hasn't been entered yet."
+  _                    | :voting(_)                          => none
+  _                    | :settled(_)                         => "The vote has closed."
+}
+
+// ## Seats
+
+const cook_takes_no_seat = "The cook eats from the pot, and takes no seat."
+
+// A chef can only add someone who could have asked for themselves.
+pub fn check_may_be_added(tx: Tx, saved: Meal, guest_id: Str) {
+  claim succeeds == may_be_added(tx, saved, guest_id)
+
+  guest = tx.members.get(guest_id) else fail calls.not_found("There's no such person.")
+  if guest.disabled { fail calls.invalid("Their account is disabled.") }
+  if guest.invited {
+    fail calls.invalid("They haven't accepted their invitation.")
+  }
+
+  if not roles.is_let_in(guest.role) { fail calls.invalid("They haven't been let in yet.") }
+  if saved.is_cooked_by(guest_id) { fail calls.invalid(cook_takes_no_seat) }
+}
+
+pub spec fn may_be_added(tx: Tx, saved: Meal, guest_id: Str) -> Bool {
+  tx.members.get(guest_id) is some(guest)
+    and roles.is_let_in(guest.role)
+    and not guest.disabled
+    and not guest.invited
+    and (saved.stage is :bidding | :called_off(_) or saved.best_bid()?.cook_id != guest_id)
 }
 
 // ## Votes

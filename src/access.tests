@@ -11,6 +11,7 @@ import ./people { invited }
 import ./posting
 import ./closing
 import ./costing
+import ./seating
 import ./voting
 
 // This finds each export by itself, and fails if one lets in someone that it shouldn't. The contest
@@ -88,6 +89,9 @@ fn set_up_users(name: Str) -> Customer {
   meal_id = admin.send(Server.posting.post(lunch()))
   open_id = admin.send(Server.posting.post(lunch()))
   _ = admin.send(Server.posting.change(open_id, Edit.of(lunch(), lunch(2))))
+  sous.send(Server.seating.ask(meal_id))
+  admin.send(Server.seating.add(open_id, diner_id))
+  admin.send(Server.seating.remove(open_id, diner_id))
   bid(user, meal_id, 50)
   bid(user, open_id, 5)
   (winning, mistaken) = (lowest_seen(admin, meal_id), lowest_seen(admin, open_id))
@@ -108,6 +112,8 @@ fn set_up_users(name: Str) -> Customer {
       "/_calls/posting/*",
       "/_calls/closing/*",
       "/_calls/costing/*",
+      "/_calls/seating/add",
+      "/_calls/seating/remove",
       "/_calls/voting/close",
     ],
     refused: [

@@ -130,7 +130,7 @@ pub fn has_fair_line(was: Meal?, now: Meal?, tx: Tx) -> Bool {
   before.stage is :bidding | :cooking
     and after.stage == before.stage
     and after.terms == before.terms
-    and (is_one_arrival(before, next, tx) or is_one_departure(line, next, tx))
+    and (is_one_arrival(before, next, tx) or is_one_departure(before, next, tx))
 }
 
 fn is_one_arrival(before: Meal, next: [Text], tx: Tx) -> Bool {
@@ -138,13 +138,17 @@ fn is_one_arrival(before: Meal, next: [Text], tx: Tx) -> Bool {
   next[..next.size - 1] == before.line()
     and not before.line().has(id)
     and not before.is_cooked_by(id)
-    and id == tx.user_id
-    and roles.is_let_in(tx.role)
+    and ((id == tx.user_id and roles.is_let_in(tx.role)) or (is_impartial_chef(before, tx) and could_ask(id, tx)))
 }
 
-fn is_one_departure(line: [Text], next: [Text], tx: Tx) -> Bool {
-  id = line.first_where(it => not next.has(it)) else return false
-  next == line.filter(other => other != id)[..] and id == tx.user_id
+fn could_ask(id: Str, tx: Tx) -> Bool {
+  member = tx.members.get(id) else return false
+  roles.is_let_in(member.role) and not member.disabled and not member.invited
+}
+
+fn is_one_departure(before: Meal, next: [Text], tx: Tx) -> Bool {
+  id = before.line().first_where(it => not next.has(it)) else return false
+  next == before.line().filter(other => other != id)[..] and (id == tx.user_id or is_impartial_chef(before, tx))
 }
 
 pub fn is_fair_vote(voted_on: Meal?, voter_id: Str, now: Private<Ballot>?, tx: Tx) -> Bool {

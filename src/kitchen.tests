@@ -67,6 +67,8 @@ pub fn sit(guests: [TestClient], id: Str) {
   for guest in guests { guest.send(Server.seating.ask(id)) }
 }
 
+pub fn own_id(person: TestClient) -> Text { person.send(Server.account.me()).id }
+
 // Those who are seated and then those who are waiting, as in "Di Ed | Flo".
 pub fn table_at(viewer: TestClient, id: Str) -> Text {
   shown = detail(viewer, id).table else return "no table"

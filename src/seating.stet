@@ -1,4 +1,4 @@
-// People take their seats at a meal's table, or wait for one.
+// People take their seats at a meal's table, or wait for one. A chef can add or remove them.
 import server/backend { ServerZone, Tx }
 import ./access
 import ./calendar
@@ -22,6 +22,28 @@ export mutation leave(edit db: State, edit tx: Tx, zone: ServerZone, id: Text) {
   guest = access.actor(tx)
   var saved = access.meal_to(:sit, db, guest, id, calendar.today(tx.now, zone))
   saved.remove_from_line(guest.id)
+  db.meals.put(id, saved)
+}
+
+export mutation add(edit db: State, edit tx: Tx, zone: ServerZone, id: Text, guest_id: Text) {
+  claim succeeds
+    == (access.may_now(:seat_others, old db, old tx, zone, id)
+      and (old db).meals.row(id) is some(was)
+      and access.may_be_added(old tx, was, guest_id))
+  claim if succeeds { has_just_added(db, old db, id, guest_id) }
+
+  var saved = access.meal_to(:seat_others, db, access.actor(tx), id, calendar.today(tx.now, zone))
+  access.check_may_be_added(tx, saved, guest_id)
+  saved.add_to_line(guest_id)
+  db.meals.put(id, saved)
+}
+
+export mutation remove(edit db: State, edit tx: Tx, zone: ServerZone, id: Text, guest_id: Text) {
+  claim succeeds == access.may_now(:seat_others, old db, old tx, zone, id)
+  claim if succeeds { has_just_removed(db, old db, id, guest_id) }
+
+  var saved = access.meal_to(:seat_others, db, access.actor(tx), id, calendar.today(tx.now, zone))
+  saved.remove_from_line(guest_id)
   db.meals.put(id, saved)
 }
 

@@ -2,13 +2,15 @@ import calls { Edit }
 import tasks
 import test_tabs { css }
 import server/scenarios { kill, start, wait }
-import ./account { joined }
+import ./account { joined, signed_in }
 import ./closing
 import ./kitchen {
-  bid, call_off, close_bidding, detail, lowest_seen, lunch_for_two, open_bistro, sit, table_at,
+  bid, call_off, close_bidding, detail, lowest_seen, lunch_for_two, open_bistro, own_id, promote,
+  sit, table_at,
 }
 import ./main { play }
 import ./meal { Terms }
+import ./people { id_of, invited }
 import ./posting
 
 with scenarios
@@ -82,6 +84,51 @@ test "the table is open days after the meal's day, and stays on show once it's c
   })
 }
 
+// ## Chefs
+
+test "a chef can't add someone who couldn't have asked for themselves" {
+  play(() => {
+    b = open_bistro()
+    (_, gus_id) = invited("Gus")
+    b.sam.send(Server.people.set_disabled(gus_id, true))
+    b.sam.send(Server.people.invite("Hal", "hal@example.com", :diner))
+    (guest_id, why) = each(
+      (own_id(joined("mal")), "They haven't been let in yet."),
+      (gus_id, "Their account is disabled."),
+      (id_of(b.sam, "hal"), "They haven't accepted their invitation."),
+      (Text("nobody"), "There's no such person."),
+    )
+
+    expect b.sam.send(Server.seating.add(b.id, guest_id)) fails e and e.message == why
+    expect table_at(b.sam, b.id) == "|"
+  })
+}
+
+test "only a chef who has no bid adds or removes others, and a disabled guest keeps their seat" {
+  play(() => {
+    b = open_bistro()
+    (di_id, flo_id) = (own_id(b.di), own_id(b.flo))
+    (removing_di, adding_flo) =
+      (Server.seating.remove(b.id, di_id), Server.seating.add(b.id, flo_id))
+    b.sam.send(Server.seating.add(b.id, di_id))
+    bid(b.bo, b.id, 50)
+    promote(signed_in("admin"), b.bo)
+    sit([b.bo], b.id)
+    for call in [removing_di, adding_flo] {
+      expect b.ed.send(call) fails e and e.message == "Only a chef can do that."
+      expect b.bo.send(call) fails e and e.message.starts_with("You bid on this meal")
+    }
+
+    b.sam.send(adding_flo)
+    b.sam.send(Server.seating.add(b.id, di_id))
+    b.sam.send(Server.people.set_role(flo_id, :cook))
+    b.sam.send(Server.people.set_disabled(di_id, true))
+    expect table_at(b.ed, b.id) == "Di Bo | Flo"
+    b.sam.send(removing_di)
+    expect table_at(b.ed, b.id) == "Bo Flo |"
+  })
+}
+
 // ## The cook
 
 test "closing the bidding takes the winner off the table, and they can't get back on" {
@@ -94,6 +141,8 @@ test "closing the bidding takes the winner off the table, and they can't get bac
     close_bidding(b.sam, b.id)
     expect table_at(b.di, b.id) == "Bo Di |"
     expect sit([b.ann], b.id) fails e
+      and e.message == "The cook eats from the pot, and takes no seat."
+    expect b.sam.send(Server.seating.add(b.id, own_id(b.ann))) fails e
       and e.message == "The cook eats from the pot, and takes no seat."
   })
 }

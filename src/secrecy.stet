@@ -131,6 +131,8 @@ pub type Move =
   | call_off(Seen<Terms>, Reason)
   | ask_for_seat
   | leave_table
+  | add_guest(Text)
+  | remove_guest(Text)
   | bid(Seen<Terms>, Offer)
   | strike_bid(Seen<ShownBid>)
   | close_bidding(Seen<ShownBid>)
@@ -152,6 +154,8 @@ fn try_move(move: Move, was: State, author: Tx, zone: ServerZone, id: Text) -> R
     :call_off(terms, reason) => posting.call_off(edit db, edit tx, zone, id, terms, reason)
     :ask_for_seat => seating.ask(edit db, edit tx, zone, id)
     :leave_table => seating.leave(edit db, edit tx, zone, id)
+    :add_guest(guest_id) => seating.add(edit db, edit tx, zone, id, guest_id)
+    :remove_guest(guest_id) => seating.remove(edit db, edit tx, zone, id, guest_id)
     :bid(terms, offer) => bidding.place(edit db, edit tx, zone, id, terms, offer)
     :strike_bid(lowest) => closing.strike_bid(edit db, edit tx, zone, id, lowest)
     :close_bidding(lowest) => closing.close_bidding(edit db, edit tx, zone, id, lowest)

@@ -1,5 +1,6 @@
 // These tests break each rule in `State.rules` on purpose. The mutations never do, so nothing else
 // would notice if a rule were weakened or removed.
+import system
 import ../share/money { Money }
 import ./kitchen { lunch, lunch_for_two }
 import ./meal { Bid, Stage, Tally, Terms, Verdict }
@@ -52,8 +53,14 @@ test "none of the crew is given another's name, though two may already share one
   expect (tx.broken_rule is none) == (was == "bo" or ann_role is :newcomer or bo_role is :newcomer)
 }
 
-fn add_member(edit tx: saved_state.Tx, name: Str, role: Role) -> Text {
-  member = members.add_account(edit tx, "{name}@example.com", members.no_password(), database)
+// With no password, they count as invited.
+fn add_member(
+  edit tx: saved_state.Tx,
+  name: Str,
+  role: Role,
+  password: members.PasswordHash = members.no_password(),
+) -> Text {
+  member = members.add_account(edit tx, "{name}@example.com", password, database)
   members.set_role(edit tx, member.id, role.rank(), members.allowed_by_app(), database)
   copy member.id
 }
@@ -187,6 +194,40 @@ test "someone joins the end of the line once, or leaves it, and the rest keep th
   expect not allows_line(full(), "di", :diner, ["flo", "ed"])
   expect not allows_line(full(), "di", :diner, ["ed"])
   expect not allows_on(full(), "sam", :head_chef, it => it.table = none)
+}
+
+test "a chef who has no bid removes anyone, and adds anyone who could have asked" {
+  expect allows_line(full(), "sam", :sous_chef, ["ed", "flo"])
+  expect not allows_line(full(), "bo", :sous_chef, ["ed", "flo"])
+  expect not allows_line(full(), "sam", :sous_chef, ["di", "ed", "flo", "nobody"])
+
+  (adder, role) = each(("sam", Role.sous_chef), ("bo", Role.sous_chef), ("cy", Role.cook))
+  var tx = saved_state.fake_tx(adder, Moment.epoch(), role.rank())
+  (guest_role, is_disabled, is_invited) =
+    (each(Role.diner, Role.newcomer), each(false, true), each(false, true))
+  gus = add_member(
+    edit tx,
+    "gus",
+    guest_role,
+    password: if is_invited { members.no_password() } else { real_password() },
+  )
+  if is_disabled {
+    members.disable(edit tx, gus, members.allowed_by_app(), database)
+  }
+
+  after = Meal { ..full(), table: ["di", "ed", "flo", gus] }
+  saved_state.run_rules(state_with(full()), state_with(after), edit tx)
+  expect (tx.broken_rule is none)
+    == (adder == "sam" and guest_role is :diner and not is_disabled and not is_invited)
+}
+
+// Hashing a password needs an open store.
+fn real_password() -> members.PasswordHash {
+  with Fs, Disk, FileInfo, FileControl = system.FakeDisk.new() {
+    with saved_state.Store = database.open(store_options) {
+      members.hash_password("a-password", database)
+    }
+  }
 }
 
 test "the table doesn't change once the cost is in, and an old meal isn't given one" {
