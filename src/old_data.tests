@@ -13,8 +13,9 @@ import server/scenarios { TestClient, anonymous, checkpoint }
 import ./account { mailed_code, rename_call, signed_in }
 import ./board
 import ./closing
-import ./kitchen { bid, bids_on, detail, judge, lowest_seen }
+import ./kitchen { bid, bids_on, detail, judge, lowest_seen, own_id }
 import ./main { play_with }
+import ./meal_detail { Guest }
 import ./people { id_of }
 import ./reset
 
@@ -78,6 +79,19 @@ test "a chef changes an old meal's head count, and leaves its title" with test_t
     tab.type("Head count", "30")
     tab.click("Save")
     expect tab.texts(css(".terms dd")) == ["30", "$60.00"]
+  })
+}
+
+test "a chef seats the right one of two who share a name" with test_tabs {
+  play_on_old_data(() => {
+    (chef, other_bo) = (returning("admin"), returning("bo2"))
+    id = copy meal_ids(chef)[0]
+    tab = chef.open_tab("/meals/{id}")
+    tab.type("Add someone", "bo")
+    expect tab.texts(css("[role=option]")) == ["Bo (bo@example.com)", "Bo (bo2@example.com)"]
+    tab.click(css("[role=option]", text: "Bo (bo2@example.com)"))
+    tab.click("Add")
+    expect detail(chef, id).table?.seated == [Guest { id: own_id(other_bo), name: "Bo" }]
   })
 }
 

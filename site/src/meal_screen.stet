@@ -10,6 +10,7 @@ import ./chef_controls { CloseBiddingCard, ChefButtons }
 import ./cost_forms { CostForm }
 import ./layout { Shell }
 import ./receipt { Receipt }
+import ./table_card { TableCard }
 import ./vote_card { VoteCard }
 
 view MealScreen(id: Text) at "/meals/{id}" in Shell {
@@ -40,7 +41,10 @@ view MealScreen(id: Text) at "/meals/{id}" in Shell {
           <NextMove meal={@meal}/>
         }
       </div>
-      <div class="stack"><BidLadder meal={@meal}/></div>
+      <div class="stack">
+        if @meal.table is some(shown) { <TableCard meal={@meal} shown={shown}/> }
+        <BidLadder meal={@meal}/>
+      </div>
     </div>
   </main>
 }
