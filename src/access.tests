@@ -4,7 +4,7 @@ import server/request_search
 import server/scenarios { anonymous }
 import server/two_worlds
 import ./account { joined, rename_call, signed_in }
-import ./kitchen { bid, lowest_seen, lunch }
+import ./kitchen { bid, cost_call, lowest_seen, lunch }
 import ./main { play }
 import ./people
 import ./people { invited }
@@ -94,13 +94,14 @@ fn set_up_users(name: Str) -> Customer {
   admin.send(Server.seating.remove(open_id, diner_id))
   bid(user, meal_id, 50)
   bid(user, open_id, 5)
+  entering = cost_call(admin, meal_id, 40)
   (winning, mistaken) = (lowest_seen(admin, meal_id), lowest_seen(admin, open_id))
 
   // Each of these only works once, so the test has the others try it first. It won't if the set-up
   // goes on to read a bid, so keep them last.
   admin.send(Server.closing.strike_bid(open_id, mistaken))
   admin.send(Server.closing.close_bidding(meal_id, winning))
-  admin.send(Server.costing.enter(meal_id, 40))
+  admin.send(entering)
   _ = admin.send(Server.costing.correct(meal_id, Edit.of(40, 45)))
   sous.send(Server.voting.vote(meal_id, true))
   admin.send(Server.voting.close(meal_id, Seen.of(45)))

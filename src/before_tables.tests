@@ -7,7 +7,7 @@
 // - Third is being cooked by Cy, on a bid of $50.
 import server/scenarios { TestClient, kill, start }
 import ./board
-import ./kitchen { close_vote, detail, points, sit, table_at }
+import ./kitchen { close_vote, detail, enter_cost, points, sit, table_at }
 import ./main { play_with }
 import ./meal { Tally, Verdict }
 import ./old_data { returning }
@@ -54,14 +54,16 @@ test "a vote that was already open finishes under the old rule" {
   })
 }
 
-test "a meal that was being cooked starts with an empty table" {
+test "a meal that was being cooked starts with an empty table, and its cost waits for a guest" {
   play_on_old_meals(() => {
-    di = returning("di")
+    (sam, di) = (returning("sam"), returning("di"))
     id = id_of_meal(di, "Third")
     expect table_at(di, id) == "|"
+    expect enter_cost(sam, id, 40) fails e and e.message.starts_with("Nobody is seated.")
     sit([di], id)
     kill()
     start([])
-    expect table_at(di, id) == "Di |"
+    enter_cost(sam, id, 40)
+    expect table_at(di, id) == "Di |" and detail(di, id).stage == :voting(40)
   })
 }

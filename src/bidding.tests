@@ -4,9 +4,9 @@ import time
 import server/scenarios { becomes_true, move_clock, wait }
 import ../share/money { Money }
 import ./account { signed_in }
-import ./costing
 import ./kitchen {
-  bid, bid_call, bids_on, call_off, close_bidding, close_vote, detail, lunch, open_kitchen,
+  enter_cost, sit, bid, bid_call, bids_on, call_off, close_bidding, close_vote, detail, lunch,
+  open_kitchen,
 }
 import ./main { play }
 import ./people { invited }
@@ -76,7 +76,8 @@ test "the bidding goes on past midnight, and the meal counts toward its own mont
 
     close_bidding(chef, id)
     expect bid(ann, id, 44) fails e and e.message == "The bidding has closed."
-    chef.send(Server.costing.enter(id, 40))
+    sit([di], id)
+    enter_cost(chef, id, 40)
     di.send(Server.voting.vote(id, true))
     close_vote(chef, id)
     january = di.send(Server.standings.get(:last_month))

@@ -2,11 +2,10 @@ import test_tabs { css }
 import server/scenarios { becomes_true, wait }
 import ./account { signed_in }
 import ./kitchen {
-  Kitchen, bid, call_off, close_bidding, close_vote, judge, lunch, open_kitchen, play_a_month,
-  serve,
+  Kitchen, bid, call_off, close_bidding, close_vote, enter_cost, judge, lunch, open_kitchen,
+  play_a_month, serve, sit,
 }
 import ./main { play }
-import ./costing
 import ./history
 import ./voting
 import ./people { invited }
@@ -29,7 +28,8 @@ test "each person's cue follows the meal from posting to the verdict" {
     expect cues(k) == "close_bidding leading outbid watch"
     close_bidding(k.chef, k.id)
     expect cues(k) == "enter_cost cook watch watch"
-    k.chef.send(Server.costing.enter(k.id, 40))
+    sit([k.chef, k.bo, k.di], k.id)
+    enter_cost(k.chef, k.id, 40)
     expect cues(k) == "vote watch vote vote"
     for voter in [copy k.chef, copy k.di] { voter.send(Server.voting.vote(k.id, false)) }
     expect cues(k) == "close_vote watch vote voted"
@@ -106,7 +106,7 @@ test "each ticket names its stage" with test_tabs {
   play(() => {
     k = open_kitchen()
     ids = [2, 3].map(day => k.chef.send(Server.posting.post(lunch(day))))
-    serve(k.chef, k.ann, k.id, 50, 45)
+    serve(k, k.ann, k.id, 50, 45)
     bid(k.ann, ids[0], 50)
     close_bidding(k.chef, ids[0])
     expect k.di.open_tab("/").texts(css(".ticket .badge")) == ["Voting", "Cooking", "Bidding"]

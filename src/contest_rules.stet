@@ -108,7 +108,8 @@ pub fn moves_forward(was: Meal?, now: Meal?) -> Bool {
   after = now else return false
   match (before.stage, after.stage) {
     (:bidding, :cooking) => not after.bids.is_empty()
-    (:cooking | :voting(_), :voting(_)) => true
+    (:cooking, :voting(_)) => not after.seated().is_empty()
+    (:voting(_), :voting(_)) => true
     (:bidding | :cooking, :called_off(_)) => true
     (:voting(cost), :settled(verdict)) => verdict.cost == cost
     (:settled(_) | :called_off(_), _) => after == before
@@ -138,7 +139,8 @@ fn is_one_arrival(before: Meal, next: [Text], tx: Tx) -> Bool {
   next[..next.size - 1] == before.line()
     and not before.line().has(id)
     and not before.is_cooked_by(id)
-    and ((id == tx.user_id and roles.is_let_in(tx.role)) or (is_impartial_chef(before, tx) and could_ask(id, tx)))
+    and ((id == tx.user_id and roles.is_let_in(tx.role))
+      or (is_impartial_chef(before, tx) and could_ask(id, tx)))
 }
 
 fn could_ask(id: Str, tx: Tx) -> Bool {
@@ -148,7 +150,8 @@ fn could_ask(id: Str, tx: Tx) -> Bool {
 
 fn is_one_departure(before: Meal, next: [Text], tx: Tx) -> Bool {
   id = before.line().first_where(it => not next.has(it)) else return false
-  next == before.line().filter(other => other != id)[..] and (id == tx.user_id or is_impartial_chef(before, tx))
+  next == before.line().filter(other => other != id)[..]
+    and (id == tx.user_id or is_impartial_chef(before, tx))
 }
 
 pub fn is_fair_vote(voted_on: Meal?, voter_id: Str, now: Private<Ballot>?, tx: Tx) -> Bool {

@@ -1,19 +1,38 @@
 // A chef enters what the ingredients really cost.
-import calls { Edit }
+import calls { Edit, Seen }
 import server/backend { ServerZone, Tx }
+import ../share/seats_changed { seats_changed }
 import ./access
 import ./calendar
 import ./meal { Cost, Meal }
 import ./state { State }
 
-// This also opens the vote.
-export mutation enter(edit db: State, edit tx: Tx, zone: ServerZone, id: Text, cost: Cost) {
-  claim succeeds == access.may_now(:enter_cost, old db, old tx, zone, id)
+// This also closes the table and opens the vote, so it takes the ids of those whom the chef saw
+// seated. They're sorted, since it's the same table whoever sat down first.
+export mutation enter(
+  edit db: State,
+  edit tx: Tx,
+  zone: ServerZone,
+  id: Text,
+  seated: Seen<List<Text>>,
+  cost: Cost,
+) {
+  claim succeeds
+    == (access.may_now(:enter_cost, old db, old tx, zone, id)
+      and (old db).meals.row(id) is some(was)
+      and not was.seated().is_empty()
+      and seated.value == was.seated().sorted())
+
   claim if succeeds and (old db).meals.row(id) is some(was) {
     db.has_just_saved(old db, id, Meal { ..was, stage: :voting(cost) })
   }
 
   var saved = access.meal_to(:enter_cost, db, access.actor(tx), id, calendar.today(tx.now, zone))
+  if saved.seated().is_empty() {
+    fail calls.invalid("Nobody is seated. Seat those who ate, and then enter the cost.")
+  }
+
+  seated.check_unchanged(saved.seated().sorted(), seats_changed)
   saved.stage = :voting(cost)
   db.meals.put(id, saved)
 }

@@ -1,14 +1,21 @@
+import tasks
 import test_tabs { css }
 import server/scenarios { wait }
-import ./kitchen { bid, call_off, close_bidding, detail, lunch, open_kitchen, promote }
+import ./account { rename_call }
+import ./kitchen {
+  bid, call_off, close_bidding, cost_call, detail, enter_cost, lunch, open_bistro, open_kitchen,
+  own_id, promote, sit, table_at,
+}
 import ./main { play }
 import ./posting
+import ./seating
 
 with scenarios
 
 test "a chef enters the cost, and corrects it" with test_tabs {
   play(() => {
     k = open_kitchen()
+    sit([k.bo], k.id)
     bid(k.ann, k.id, 50)
     close_bidding(k.chef, k.id)
     tab = k.chef.open_tab("/meals/{k.id}")
@@ -30,12 +37,13 @@ test "a chef enters the cost, and corrects it" with test_tabs {
 test "the cook can't enter or correct the cost, even after a promotion" with test_tabs {
   play(() => {
     k = open_kitchen()
+    sit([k.bo], k.id)
     bid(k.ann, k.id, 50)
     close_bidding(k.chef, k.id)
     if each(false, true) { promote(k.chef, k.ann) }
     expect not k.ann.open_tab("/meals/{k.id}").is_visible("Enter the cost")
-    expect k.ann.send(Server.costing.enter(k.id, 1)) fails e and e.kind is :forbidden
-    k.chef.send(Server.costing.enter(k.id, 55))
+    expect enter_cost(k.ann, k.id, 1) fails e and e.kind is :forbidden
+    enter_cost(k.chef, k.id, 55)
     expect k.ann.send(Server.costing.correct(k.id, Edit.of(55, 1))) fails e and e.kind is :forbidden
   })
 }
@@ -43,11 +51,12 @@ test "the cook can't enter or correct the cost, even after a promotion" with tes
 test "one chef's cost doesn't overwrite another's unseen" {
   play(() => {
     k = open_kitchen()
+    sit([k.bo], k.id)
     bid(k.ann, k.id, 50)
     close_bidding(k.chef, k.id)
     promote(k.chef, k.di)
-    k.di.send(Server.costing.enter(k.id, 45))
-    expect k.chef.send(Server.costing.enter(k.id, 55)) fails e
+    enter_cost(k.di, k.id, 45)
+    expect enter_cost(k.chef, k.id, 55) fails e
       and e.message == "The cost has already been entered."
     _ = k.di.send(Server.costing.correct(k.id, Edit.of(45, 46)))
     expect k.chef.send(Server.costing.correct(k.id, Edit.of(45, 55))) fails e
@@ -60,8 +69,9 @@ test "the cost waits for the bidding to close, and for the meal's day" {
   play(() => {
     k = open_kitchen()
     id = k.chef.send(Server.posting.post(lunch(2)))
+    sit([k.bo], id)
     bid(k.ann, id, 50)
-    entering = Server.costing.enter(id, 45)
+    entering = cost_call(k.chef, id, 45)
     expect k.chef.send(entering) fails e and e.message == "The bidding is still open."
     close_bidding(k.chef, id)
     expect k.chef.send(entering) fails e and e.message == "This meal's day hasn't come yet."
@@ -69,5 +79,112 @@ test "the cost waits for the bidding to close, and for the meal's day" {
     k.chef.send(entering)
     expect call_off(k.chef, id, "Oops") fails e
       and e.message == "This meal has been served, so it goes to a verdict."
+  })
+}
+
+// ## The table
+
+test "the cost is refused until someone is seated, and then closes the table for good"
+    with test_tabs {
+  play(() => {
+    b = open_bistro()
+    bid(b.ann, b.id, 45)
+    close_bidding(b.sam, b.id)
+    tab = b.sam.open_tab("/meals/{b.id}")
+    tab.type("Real cost", "40")
+    tab.click("Enter the cost")
+    expect tab.is_visible("Nobody is seated. Seat those who ate, and then enter the cost.")
+
+    // The chef knows of their own changes, so those don't stop them.
+    for name in ["Di", "Flo"] {
+      tab.type("Add someone", name)
+      tab.click("Add")
+    }
+
+    expect tab.texts(css(".voters")) == ["Seated, and so voting: Di and Flo"]
+    tab.click("Enter the cost")
+    expect detail(b.di, b.id).stage == :voting(40)
+
+    if each(false, true) {
+      _ = b.sam.send(Server.costing.correct(b.id, Edit.of(40, 42)))
+    }
+
+    for (person, call) in [
+      (copy b.flo, Server.seating.leave(b.id)),
+      (copy b.ed, Server.seating.ask(b.id)),
+      (copy b.sam, Server.seating.add(b.id, own_id(b.ed))),
+      (copy b.sam, Server.seating.remove(b.id, own_id(b.di))),
+    ] {
+      expect person.send(call) fails e
+        and e.message == "The cost has been entered, so the table can't change."
+    }
+
+    expect table_at(b.ed, b.id) == "Di Flo |"
+  })
+}
+
+test "a chef is told if who is seated has just changed, and has to press again" with test_tabs {
+  play(() => {
+    b = open_bistro()
+    bid(b.ann, b.id, 45)
+    close_bidding(b.sam, b.id)
+    for guest in [copy b.di, copy b.ed] { b.sam.send(Server.seating.add(b.id, own_id(guest))) }
+    tab = b.sam.open_tab("/meals/{b.id}")
+    expect tab.has_text(css(".voters"), "Di and Ed")
+    tab.type("Real cost", "40")
+
+    // The page either hears of the change before the press, or doesn't.
+    has_heard = each(true, false)
+    if not has_heard {
+      tab.set_network(:late_request(2s))
+      tab.click("Enter the cost")
+    }
+
+    b.ed.send(Server.seating.leave(b.id))
+    sit([b.flo], b.id)
+    tab.set_network(:ok)
+    wait(5s)
+    if has_heard { tab.click("Enter the cost") }
+    expect detail(b.di, b.id).stage is :cooking
+    expect tab.texts(css(".form-error"))
+      == ["Who is seated has just changed. Take a look, and try again."]
+
+    expect tab.has_text(css(".voters"), "Di and Flo") and tab.value("Real cost") == "40"
+    tab.click("Enter the cost")
+    expect detail(b.di, b.id).stage == :voting(40)
+  })
+}
+
+test "a new name, a new order or a longer waiting list doesn't hold the cost off" with test_tabs {
+  play(() => {
+    b = open_bistro()
+    sit([b.di, b.ed], b.id)
+    bid(b.ann, b.id, 45)
+    close_bidding(b.sam, b.id)
+    tab = b.sam.open_tab("/meals/{b.id}")
+    tab.type("Real cost", "40")
+    tab.set_network(:offline)
+    _ = b.ed.send(rename_call("Ed", "Eddie"))
+    b.di.send(Server.seating.leave(b.id))
+    sit([b.di, b.flo], b.id)
+    tab.set_network(:ok)
+    if each(false, true) { wait(1m) }
+    tab.click("Enter the cost")
+    expect detail(b.di, b.id).stage == :voting(40) and table_at(b.di, b.id) == "Eddie Di | Flo"
+  })
+}
+
+test "of a cost and a leaver that race, just one is accepted" {
+  play(() => {
+    b = open_bistro()
+    sit([b.di, b.ed, b.flo], b.id)
+    bid(b.ann, b.id, 45)
+    close_bidding(b.sam, b.id)
+    sent = [b.sam.new_call(cost_call(b.sam, b.id, 40)), b.ed.new_call(Server.seating.leave(b.id))]
+    simulate(only: [], () => {
+      accepted = tasks.map_index(2, i => sent[i].send().status() == 200)
+      expect accepted[0] != accepted[1]
+      expect table_at(b.di, b.id) == if accepted[0] { "Di Ed | Flo" } else { "Di Flo |" }
+    })
   })
 }

@@ -106,11 +106,19 @@ pub fn promote(head_chef: TestClient, cook: TestClient) {
   head_chef.send(Server.people.set_role(cook.send(Server.account.me()).id, :sous_chef))
 }
 
-// Has the cook win the meal with this bid, and opens its vote.
-pub fn serve(chef: TestClient, cook: TestClient, id: Str, amount: Money, cost: Money) {
+pub fn cost_call(viewer: TestClient, id: Str, cost: Money) -> ExportCall<()> {
+  seated = detail(viewer, id).table?.seated else []
+  Server.costing.enter(id, Seen.of(seated.map(it => copy it.id).sorted()), cost)
+}
+
+pub fn enter_cost(chef: TestClient, id: Str, cost: Money) { chef.send(cost_call(chef, id, cost)) }
+
+// Has the cook win the meal with this bid, seats the rest of the kitchen, and opens its vote.
+pub fn serve(k: Kitchen, cook: TestClient, id: Str, amount: Money, cost: Money) {
+  sit([k.chef, k.ann, k.bo, k.cy, k.di], id)
   bid(cook, id, amount)
-  close_bidding(chef, id)
-  chef.send(Server.costing.enter(id, cost))
+  close_bidding(k.chef, id)
+  enter_cost(k.chef, id, cost)
 }
 
 pub fn close_vote(chef: TestClient, id: Str) {
@@ -155,9 +163,11 @@ pub fn play_a_month(k: Kitchen) {
   judge(chef, ids[4], 49.25, [(di, true)])
 }
 
+// Seats the chef and the voters, and takes the meal from its bidding to its verdict.
 pub fn judge(chef: TestClient, id: Str, cost: Money, votes: [(TestClient, Bool)]) {
   close_bidding(chef, id)
-  chef.send(Server.costing.enter(id, cost))
+  sit([copy chef] + votes.map(it => copy it.0), id)
+  enter_cost(chef, id, cost)
   for (voter, approves) in votes { voter.send(Server.voting.vote(id, approves)) }
   close_vote(chef, id)
 }

@@ -31,7 +31,7 @@ test "clicking and typing at random doesn't break the page" with scenarios, test
   play(() => {
     k = open_kitchen()
     bid(k.bo, k.id, 55)
-    if each(false, true) { serve(k.chef, k.cy, k.id, 50, 45) }
+    if each(false, true) { serve(k, k.cy, k.id, 50, 45) }
     person = if each(false, true) { copy k.chef } else { copy k.ann }
     person.open_tab("/meals/{k.id}").run_random_steps(60)
   })
@@ -47,7 +47,7 @@ test "the longest names and the largest amounts fit on a phone" with scenarios, 
     ids = [1, 2, 3].map(_ => k.chef.send(Server.posting.post(terms)))
     for id in ids { bid(k.ann, id, 99_999.99, long) }
     judge(k.chef, ids[0], 0, [(copy k.di, true)])
-    serve(k.chef, k.bo, ids[1], 99_999, 99_999)
+    serve(k, k.bo, ids[1], 99_999, 99_999)
     k.ann.send(Server.voting.vote(ids[1], true))
 
     tab = k.chef.open_tab("/")

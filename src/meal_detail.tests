@@ -11,7 +11,7 @@ fn contest(k: Kitchen, cost: Money, is_liked: Bool) -> BrowserTab {
   bid(k.bo, k.id, 58)
   bid(k.cy, k.id, 55)
   bid(k.bo, k.id, 50)
-  serve(k.chef, k.ann, k.id, 45, cost)
+  serve(k, k.ann, k.id, 45, cost)
   k.di.send(Server.voting.vote(k.id, true))
   k.bo.send(Server.voting.vote(k.id, is_liked))
   expect not k.ann.open_tab("/meals/{k.id}").is_visible("Close the vote")
@@ -52,7 +52,7 @@ test "a failure shows which test it missed, and gives each rival one point" {
 test "a chef is warned that a meal with no votes fails, and with no rivals nobody scores" {
   play(() => {
     k = open_kitchen()
-    serve(k.chef, k.ann, k.id, 45, 40)
+    serve(k, k.ann, k.id, 45, 40)
     tab = k.chef.open_tab("/meals/{k.id}")
     tab.click("Close the vote")
     expect tab.has_text(css("dialog"), "Nobody has voted, so the meal will fail.")

@@ -6,9 +6,10 @@ import ../share/money { Money }
 import ./account { signed_in }
 import ./closing
 import ./cooks
-import ./costing
 import ./history
-import ./kitchen { bid_call, call_off, close_bidding, close_vote, detail, lowest_seen, lunch }
+import ./kitchen {
+  bid_call, call_off, close_bidding, close_vote, detail, enter_cost, lowest_seen, lunch, sit,
+}
 import ./main { play }
 import ./meal { Terms }
 import ./people { invited }
@@ -125,7 +126,8 @@ fn finish(edit meal: ModelMeal) {
   if meal.plan.end is :called_off { return call_off(chef, meal.id, "No gas") }
   (cook, lowest) = meal.bids.last() else return
   close_bidding(chef, meal.id)
-  chef.send(Server.costing.enter(meal.id, Money.units(meal.plan.cost.cents)))
+  sit(Person.all.filter(it => it != cook).map(it => signed_in(it.name)), meal.id)
+  enter_cost(chef, meal.id, Money.units(meal.plan.cost.cents))
 
   var votes = Map<Person, Bool>()
   for (voter, approves) in meal.plan.votes {

@@ -51,7 +51,7 @@ test "an overspent first meal leaves the bistro over budget, and two rivals leve
 test "someone who is disabled or given another role keeps their bid, vote and points" {
   play(() => {
     k = open_kitchen()
-    serve(k.chef, k.ann, k.id, 50, 45)
+    serve(k, k.ann, k.id, 50, 45)
     k.bo.send(Server.voting.vote(k.id, true))
     is_disabled = each(false, true)
     for cook in [copy k.ann, copy k.bo] {

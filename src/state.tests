@@ -147,7 +147,7 @@ test "a meal is run by a chef who has no bid on it" {
 }
 
 test "the cook can't enter or correct the cost" {
-  saved = Meal { ..contested(), stage: each(Stage.cooking, Stage.voting(55)) }
+  saved = Meal { ..full(), stage: each(Stage.cooking, Stage.voting(55)) }
   expect allows_on(saved, "sam", :sous_chef, it => it.stage = :voting(45))
   expect not allows_on(saved, "ann", :sous_chef, it => it.stage = :voting(45))
 }
@@ -155,7 +155,7 @@ test "the cook can't enter or correct the cost" {
 test "a meal goes through its stages in order" {
   closed = Meal { ..contested(), stage: :cooking }
   expect not allows_on(closed, "sam", :sous_chef, it => it.stage = :bidding)
-  expect not allows_on(contested(), "sam", :sous_chef, it => it.stage = :voting(45))
+  expect not allows_on(full(), "sam", :sous_chef, it => it.stage = :voting(45))
   expect not allows_on(
     Meal { ..contested(), bids: [] },
     "sam",
@@ -235,6 +235,13 @@ test "the table doesn't change once the cost is in, and an old meal isn't given 
   expect not allows_line(served, "di", :diner, ["ed", "flo"])
   expect not allows_line(served, "cy", :cook, ["di", "ed", "flo", "cy"])
   expect not allows_line(Meal { ..served, table: none }, "sam", :head_chef, [])
+}
+
+test "the vote doesn't open with nobody seated" {
+  table: List<Text>? = each(some(["di"]), some([]), none)
+  cooking = Meal { ..contested(), stage: :cooking, table }
+  expect allows_on(cooking, "sam", :sous_chef, it => it.stage = :voting(45))
+    == (table == some(["di"]))
 }
 
 test "closing the bidding takes just the cook out of the line, and they can't get back in" {

@@ -15,7 +15,7 @@ with scenarios
 test "a diner votes, changes their mind, and still has one vote" with test_tabs {
   play(() => {
     k = open_kitchen()
-    serve(k.chef, k.ann, k.id, 50, 45)
+    serve(k, k.ann, k.id, 50, 45)
     tab = k.di.open_tab("/meals/{k.id}")
     expect tab.texts(css(".turnout")) == ["0 votes in"]
     expect tab.has_text(
@@ -34,7 +34,7 @@ test "a diner votes, changes their mind, and still has one vote" with test_tabs 
 test "the cook can't vote, and nor can a newcomer or a stranger" with test_tabs {
   play(() => {
     k = open_kitchen()
-    serve(k.chef, k.ann, k.id, 50, 45)
+    serve(k, k.ann, k.id, 50, 45)
     approving = Server.voting.vote(k.id, true)
     expect not k.ann.open_tab("/meals/{k.id}").is_visible("Yes, it was")
     expect k.ann.send(approving) fails e and e.message == "You can't vote on your own meal."
@@ -61,7 +61,7 @@ test "while the vote is open, nobody else can tell how Di voted, not even the he
     play,
     worlds => {
       k = open_kitchen()
-      serve(k.chef, k.ann, k.id, 50, 45)
+      serve(k, k.ann, k.id, 50, 45)
       _ = worlds.secretly_either(
         owner: k.di,
         outsiders: [k.chef, k.ann, k.bo],
@@ -84,7 +84,7 @@ test "after the verdict, nobody else can tell which of two people voted no" {
   set_time_limit(5m)
   two_worlds.run(play, worlds => {
     k = open_kitchen()
-    serve(k.chef, k.ann, k.id, 50, 45)
+    serve(k, k.ann, k.id, 50, 45)
     _ = worlds.secretly_either(
       owner: k.di,
       outsiders: [k.chef, k.ann],
@@ -109,7 +109,7 @@ test "the verdict counts this meal's last ballots, and later ones are refused" {
   play(() => {
     k = open_kitchen()
     other_id = k.chef.send(Server.posting.post(lunch()))
-    for id in [k.id, other_id] { serve(k.chef, k.ann, id, 50, 45) }
+    for id in [k.id, other_id] { serve(k, k.ann, id, 50, 45) }
     k.bo.send(Server.voting.vote(other_id, false))
     for voter in [copy k.bo, copy k.cy, copy k.di] { voter.send(Server.voting.vote(k.id, true)) }
     k.cy.send(Server.voting.vote(k.id, false))
@@ -125,7 +125,7 @@ test "the verdict counts this meal's last ballots, and later ones are refused" {
 test "of the votes that race the closing, just those that were accepted are counted" {
   play(() => {
     k = open_kitchen()
-    serve(k.chef, k.ann, k.id, 50, 45)
+    serve(k, k.ann, k.id, 50, 45)
     var sent =
       [copy k.bo, copy k.cy, copy k.di].map(voter => voter.new_call(Server.voting.vote(k.id, true)))
     sent.insert(1, k.chef.new_call(Server.voting.close(k.id, Seen.of(45))))
@@ -140,7 +140,7 @@ test "of the votes that race the closing, just those that were accepted are coun
 test "the vote isn't closed by the cook, or on a cost that has since been corrected" {
   play(() => {
     k = open_kitchen()
-    serve(k.chef, k.ann, k.id, 50, 45)
+    serve(k, k.ann, k.id, 50, 45)
     closing = Server.voting.close(k.id, Seen.of(45))
     if each(false, true) { promote(k.chef, k.ann) }
     expect k.ann.send(closing) fails e and e.kind is :forbidden
@@ -152,7 +152,7 @@ test "the vote isn't closed by the cook, or on a cost that has since been correc
 test "a change of mind stands, even if the first vote's request comes again later" with test_tabs {
   play(() => {
     k = open_kitchen()
-    serve(k.chef, k.ann, k.id, 50, 45)
+    serve(k, k.ann, k.id, 50, 45)
     tab = k.di.open_tab("/meals/{k.id}")
     tab.set_network(each(:lost_reply(1), :late_request(5s), :repeat(5s)))
     tab.click("Yes, it was")

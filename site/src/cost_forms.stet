@@ -1,16 +1,34 @@
 // Where a chef enters the real cost of the ingredients, or corrects it.
+import calls
 import editing { Draft }
+import locale
 import widgets/dialog
+import ../../share/seats_changed { seats_changed }
 import ../../src/costing
 import ../../src/meal { Cost }
+import ../../src/meal_detail { Guest }
 import ./layout { MoneyField }
 
-pub view CostForm(id: Text) {
-  <form class="card" on.submit={await Server.costing.enter(id, form)}>
+pub view CostForm(id: Text, seated: List<Guest>) {
+  live decision = calls.deciding_on(seated.map(guest => copy guest.id).sorted())
+
+  <form
+    class="card"
+    on.submit={await Server.costing.enter(id, @decision.seen, form) catch e {
+      fail if e.code == "changed_elsewhere" { calls.invalid(seats_changed) } else { e }
+    }}
+  >
     <h2>"What did it cost?"</h2>
     <p class="muted">
-      "Add up the ingredients once the meal has been served. That opens the vote."
+      "Add up the ingredients once the meal has been served. That closes the table and opens the vote."
     </p>
+    if seated.is_empty() {
+      <p class="alert warning voters">"Nobody is seated yet, so nobody could vote."</p>
+    } else {
+      <p class="voters">
+        <b>"Seated, and so voting: "</b>{locale.list(seated.map(guest => copy guest.name))}
+      </p>
+    }
     <MoneyField label="Real cost" name="cost"/>
     <button class="primary">"Enter the cost"</button>
   </form>

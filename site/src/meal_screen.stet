@@ -53,7 +53,10 @@ view NextMove(meal: MealDetail) {
   match meal.stage {
     :bidding if meal.allowed.has(:bid) => <BidForm meal={meal}/>
     :bidding if meal.allowed.has(:close_bidding) => <CloseBiddingCard meal={meal}/>
-    :cooking if meal.allowed.has(:enter_cost) => <CostForm id={meal.id}/>
+    :cooking if meal.allowed.has(:enter_cost) => <CostForm
+      id={meal.id}
+      seated={meal.table?.seated else []}
+    />
     :bidding | :cooking => <p class="alert next">{what_comes_next(meal)}</p>
     :voting(cost) => <VoteCard meal={meal} cost={cost}/>
     :settled(_) | :called_off(_) => {}

@@ -55,7 +55,12 @@ view GuestRow(meal: MealDetail, guest: Guest, children: view()) {
 
 fn remove(id: Text, guest: Guest) {
   detail = "They'll lose their place, and anyone who is waiting behind them moves up."
-  if await dialog.confirm("Remove {guest.name}?", detail: detail, accept: "Remove", is_destructive: true) {
+  if await dialog.confirm(
+    "Remove {guest.name}?",
+    detail: detail,
+    accept: "Remove",
+    is_destructive: true,
+  ) {
     await Server.seating.remove(id, guest.id)
   }
 }
@@ -67,7 +72,11 @@ view OwnPlace(meal: MealDetail, shown: ShownTable) {
   <div class="row">
     <p class="muted own-place" role="status">
       if not meal.allowed.has(:sit) {
-        if is_cook(meal, meal.viewer_id) { "You eat from the pot, so you take no seat." } else { "The table is closed." }
+        if is_cook(meal, meal.viewer_id) {
+          "You eat from the pot, so you take no seat."
+        } else {
+          "The table is closed."
+        }
       } else if is_seated {
         "You're seated."
       } else if turn is some(ahead) {
@@ -136,6 +145,9 @@ fn options_for(people: [Person], meal: MealDetail, shown: ShownTable) -> List<co
     .sorted_by(it => text_search.fold(it.name))
     .map(it => {
       is_clear = uses.get(text_search.fold(it.name)) == 1 and is_readable(it.name)
-      combobox.Option { value: it.id, label: if is_clear { it.name } else { "{it.name} ({it.email})" } }
+      combobox.Option {
+        value: it.id,
+        label: if is_clear { it.name } else { "{it.name} ({it.email})" },
+      }
     })
 }
