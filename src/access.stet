@@ -97,7 +97,10 @@ pub spec fn may(id: Str, rank: Int, act: Act, saved: Meal, today: time.Date) -> 
     :bid => roles.is_cook(rank)
       and stage is :bidding
       and saved.bids.count(bid => bid.cook_id == id) < max_bids_per_cook
-    :vote => roles.is_let_in(rank) and stage is :voting(_) and saved.best_bid()?.cook_id != id
+    :vote => roles.is_let_in(rank)
+      and stage is :voting(_)
+      and saved.best_bid()?.cook_id != id
+      and (saved.table is none or saved.seated().has(id))
     :change_terms => runs_it and stage is :bidding and not has_bids
     :strike_bid | :close_bidding => runs_it and stage is :bidding and has_bids
     :enter_cost => runs_it and stage is :cooking and saved.terms.day <= today
@@ -130,6 +133,11 @@ pub fn allowed_acts(viewer: Viewer, saved: Meal, today: time.Date) -> List<Act> 
     every act in result { act is :bid | :sit and saved.stage is :bidding }
   }
 
+  // Someone who wasn't among the first to ask can't sway the verdict, whatever their role.
+  claim if result.has(:vote) and saved.table is some(line) {
+    any i, id in line { id == viewer.id and i < saved.terms.head_count }
+  }
+
   // Only a chef ends the bidding. Until then, a cook who hasn't bid can always contest the meal.
   claim if roles.is_cook(viewer.rank) and not saved.has_bid_by(viewer.id) {
     result.has(:bid) == (saved.stage is :bidding)
@@ -155,6 +163,8 @@ fn refusal(viewer: Viewer, saved: Meal, act: Act, today: time.Date) -> Str? {
       "You've used all your bids on this meal."
     :strike_bid | :close_bidding if saved.bids.is_empty() => "Nobody has bid yet."
     :sit | :seat_others if saved.table is none => "This meal has no table."
+    :vote if saved.table is not none and not saved.seated().has(viewer.id) =>
+      "Only those who were seated when the cost was entered can vote."
     :enter_cost if today < saved.terms.day => "This meal's day hasn't come yet."
     else => none
   }

@@ -5,6 +5,7 @@
 // - Second was cooked by Ann for $40, on a bid of $45. Its vote is open, and Di, Ed and Flo
 //   approve.
 // - Third is being cooked by Cy, on a bid of $50.
+import test_tabs { css }
 import server/scenarios { TestClient, kill, start }
 import ./board
 import ./kitchen { close_vote, detail, enter_cost, points, sit, table_at }
@@ -39,7 +40,7 @@ test "an old verdict and its points stay as they were" {
   })
 }
 
-test "a vote that was already open finishes under the old rule" {
+test "a vote that was already open finishes under the old rule" with test_tabs {
   play_on_old_meals(() => {
     (sam, ann, bo) = (returning("sam"), returning("ann"), returning("bo"))
     id = id_of_meal(sam, "Second")
@@ -47,7 +48,9 @@ test "a vote that was already open finishes under the old rule" {
     expect sit([bo], id) fails e and e.kind is :forbidden
     expect ann.send(Server.voting.vote(id, true)) fails e
       and e.message == "You can't vote on your own meal."
-    bo.send(Server.voting.vote(id, false))
+    tab = bo.open_tab("/meals/{id}")
+    expect tab.count(css(".seating")) == 0 and tab.count(css(".yet-to-vote")) == 0
+    tab.click("Not really")
     close_vote(sam, id)
     expect detail(bo, id).stage == :settled(Verdict { cost: 40, tally: Tally { yes: 3, no: 1 } })
     expect points(bo) == ["Ann 20.00", "Bo 12.50", "Cy 0.00"]

@@ -161,6 +161,7 @@ pub fn is_fair_vote(voted_on: Meal?, voter_id: Str, now: Private<Ballot>?, tx: T
     and voter_id == tx.user_id
     and ballot.owner == tx.user_id
     and served.best_bid()?.cook_id != tx.user_id
+    and (served.table is none or served.seated().has(tx.user_id))
 }
 
 // A name that doesn't change isn't judged, since saved data may have two of the crew who share one.

@@ -35,6 +35,7 @@ pub data MealDetail {
   struck: List<ShownBid>,
   table: ShownTable?,
   voters: List<Text>,
+  yet_to_vote: List<Text>,  // the names of those who are seated and have no ballot
   own_vote: Bool?,
   outcome: Outcome?,
 }
@@ -78,6 +79,7 @@ export query get(user: User, db: State, now: Now, zone: ServerZone, id: Text) ->
   viewer = access.viewer(user)
   saved = access.meal(db, viewer, id)
   today = calendar.today(now, zone)
+  voter_ids = access.voter_ids(db, viewer, id)
   MealDetail {
     id,
     viewer_id: viewer.id,
@@ -89,7 +91,8 @@ export query get(user: User, db: State, now: Now, zone: ServerZone, id: Text) ->
     bids: saved.bids.reversed().map(bid => show_bid(db, bid)),
     struck: saved.struck.map(bid => show_bid(db, bid)),
     table: table_of(db, saved),
-    voters: account.sorted_names(db.names, access.voter_ids(db, viewer, id)),
+    voters: account.sorted_names(db.names, voter_ids),
+    yet_to_vote: account.sorted_names(db.names, saved.seated().filter(it => not voter_ids.has(it))),
     own_vote: access.own_vote(db, viewer, id),
     outcome: outcome_of(db, saved),
   }

@@ -64,6 +64,7 @@ pub fn meal_detail_keeps(
   prove if before is :sent(a) and after is :sent(b) { identical(a.struck, b.struck) }
   prove if before is :sent(a) and after is :sent(b) { identical(a.table, b.table) }
   prove if before is :sent(a) and after is :sent(b) { identical(a.voters, b.voters) }
+  prove if before is :sent(a) and after is :sent(b) { identical(a.yet_to_vote, b.yet_to_vote) }
   prove if before is :sent(a) and after is :sent(b) { identical(a.own_vote, b.own_vote) }
   prove if before is :sent(a) and after is :sent(b) { identical(a.outcome, b.outcome) }
   proof_only(identical(before, after))

@@ -143,7 +143,8 @@ pub State is saved_state.Stored {
       before.ballots,
       (key, _, now) => contest_rules.is_fair_vote(meals.get(key.0), key.1, now, tx),
     )
-    kept_fair_votes = tx.keeps_rule("anyone but the cook casts their own vote, in time", fair_votes)
+    kept_fair_votes =
+      tx.keeps_rule("those who are seated cast their own votes, in time", fair_votes)
     proved require kept_fair_votes
 
     true_counts = meals.all_changes(before.meals, (id, was, now) => {

@@ -274,8 +274,16 @@ fn cast(edit db: State, voter_id: Str, approves: Bool = true) {
   db.ballots.put(("lunch", voter_id), Private(voter_id, Ballot { approves }))
 }
 
-test "anyone but the cook casts their own vote, in time" {
-  var voting = state_with(Meal { ..contested(), stage: :voting(45) })
+test "only those who are seated cast a vote" {
+  voting = state_with(Meal { ..full(), stage: :voting(45) })
+  voter_id = each("di", "ed", "flo", "bo", "sam")
+  role: Role = each(:diner, :head_chef)
+  expect allows(voting, voter_id, role, db => cast(edit db, voter_id)) == (voter_id is "di" | "ed")
+}
+
+test "nobody casts another's vote or a late one, and the cook and newcomers cast none" {
+  table: List<Text>? = each(some(["ann", "bo", "di", "mal"]), none)
+  var voting = state_with(Meal { ..contested(), stage: :voting(45), table })
   cast(edit voting, "di")
   expect allows(voting, "bo", :cook, db => cast(edit db, "bo"))
   expect allows(voting, "di", :diner, db => cast(edit db, "di", false))
@@ -283,7 +291,7 @@ test "anyone but the cook casts their own vote, in time" {
   expect not allows(voting, "mal", :newcomer, db => cast(edit db, "mal"))
   expect not allows(voting, "sam", :head_chef, db => cast(edit db, "di", false))
   expect not allows(voting, "sam", :head_chef, db => db.ballots.remove(("lunch", "di")))
-  expect not allows(state_with(contested()), "di", :diner, db => cast(edit db, "di"))
+  expect not allows(state_with(full()), "di", :diner, db => cast(edit db, "di"))
   expect not allows(State {}, "di", :diner, db => cast(edit db, "di"))
 }
 
@@ -301,7 +309,7 @@ test "a verdict counts every vote, once, and is on the cost that was entered" {
 }
 
 test "a meal that's over never changes" {
-  over = Meal { ..contested(), stage: each(settled(45, 0, 0), Stage.called_off("No gas")) }
+  over = Meal { ..full(), stage: each(settled(45, 0, 0), Stage.called_off("No gas")) }
   stage = each(Stage.voting(45), settled(40, 0, 0), Stage.called_off("Oops"))
   expect not allows_on(over, "sam", :head_chef, it => it.stage = stage)
   expect not allows(state_with(over), "di", :diner, db => cast(edit db, "di"))

@@ -1,10 +1,14 @@
 import calls { Edit }
 import tasks
 import test_tabs { css }
-import server/scenarios { Reply, TestClient, anonymous, wait }
+import server/scenarios { Reply, TestClient, anonymous, becomes_true, wait }
 import server/two_worlds
 import ./account { joined }
-import ./kitchen { bid, close_bidding, close_vote, detail, lunch, open_kitchen, promote, serve }
+import ./board
+import ./kitchen {
+  bid, close_bidding, close_vote, detail, enter_cost, lunch, open_bistro, open_kitchen, points,
+  promote, serve, sit,
+}
 import ./main { play }
 import ./meal { Tally }
 import ./posting
@@ -161,5 +165,70 @@ test "a change of mind stands, even if the first vote's request comes again late
     wait(1m)
     close_vote(k.chef, k.id)
     expect tally_of(k.di, k.id) == Tally { yes: 0, no: 1 }
+  })
+}
+
+// ## The table
+
+test "rivals who weren't seated can't vote a meal down" with test_tabs {
+  play(() => {
+    b = open_bistro()
+    sit([b.di, b.ed, b.bo, b.cy], b.id)
+    bid(b.bo, b.id, 55)
+    bid(b.cy, b.id, 50)
+    bid(b.ann, b.id, 45)
+    close_bidding(b.sam, b.id)
+    enter_cost(b.sam, b.id, 40)
+    for person in [copy b.ann, copy b.bo, copy b.cy, copy b.sam] {
+      expect person.send(Server.voting.vote(b.id, false)) fails e and e.kind is :forbidden
+      expect person.send(Server.board.get()).in_play[0].cue is not :vote
+    }
+
+    expect b.ann.open_tab("/meals/{b.id}").has_text(css("main"), "You can't vote on your own meal.")
+    tab = b.bo.open_tab("/meals/{b.id}")
+    expect tab.has_text(
+      css("main"),
+      "You can't vote, since you weren't seated when the cost was entered.",
+    )
+    expect tab.is_visible("Di and Ed have yet to vote.") and not tab.is_visible("Not really")
+    b.di.send(Server.voting.vote(b.id, true))
+    expect becomes_true(5s, () => tab.is_visible("Ed has yet to vote."))
+    b.ed.send(Server.voting.vote(b.id, true))
+    expect becomes_true(5s, () => tab.count(css(".yet-to-vote")) == 0)
+    close_vote(b.sam, b.id)
+    expect points(b.di) == ["Ann 20.00", "Bo 0.00", "Cy 0.00"]
+  })
+}
+
+test "a rival who was seated votes, and so does whoever got the cook's seat" {
+  play(() => {
+    b = open_bistro()
+    sit([b.ann, b.bo, b.di], b.id)
+    bid(b.bo, b.id, 50)
+    bid(b.ann, b.id, 45)
+    close_bidding(b.sam, b.id)
+    enter_cost(b.sam, b.id, 40)
+    _ = split_vote(b.di, b.bo, b.id)
+    close_vote(b.sam, b.id)
+    expect tally_of(b.di, b.id) == Tally { yes: 1, no: 1 }
+    expect points(b.di) == ["Bo 1.00", "Ann 0.00"]
+  })
+}
+
+test "a chef is told who has yet to vote, and they count for neither side" with test_tabs {
+  play(() => {
+    b = open_bistro()
+    sit([b.di, b.flo], b.id)
+    bid(b.ann, b.id, 45)
+    close_bidding(b.sam, b.id)
+    enter_cost(b.sam, b.id, 40)
+    _ = b.sam.send(Server.costing.correct(b.id, Edit.of(40, 42)))
+    b.di.send(Server.voting.vote(b.id, true))
+    tab = b.sam.open_tab("/meals/{b.id}")
+    tab.click("Close the vote")
+    expect tab.has_text(css("dialog"), "Flo has yet to vote. It will be judged on 1 vote")
+    tab.click("Give the verdict")
+    expect points(b.di) == ["Ann 18.00"]
+    expect tab.is_visible("Success") and tab.texts(css(".seated .name")) == ["Di", "Flo"]
   })
 }

@@ -7,6 +7,7 @@ import ../../share/money { dollars }
 import ../../src/meal { Cost }
 import ../../src/meal_detail { MealDetail }
 import ../../src/voting
+import ./table_card { is_cook }
 
 pub view VoteCard(meal: MealDetail, cost: Cost) {
   <div class="card stack">
@@ -36,15 +37,26 @@ pub view VoteCard(meal: MealDetail, cost: Cost) {
     } else {
       <h2>"The table is voting"</h2>
       <p class="muted">
-        "You can't vote on your own meal. The totals stay sealed until a chef closes the vote."
+        if is_cook(meal, meal.viewer_id) {
+          "You can't vote on your own meal. "
+        } else {
+          "You can't vote, since you weren't seated when the cost was entered. "
+        }
+        "The totals stay sealed until a chef closes the vote."
       </p>
     }
     <p class="turnout">
       <b>"{meal.voters.size.with_noun("vote", "votes")} in"</b>
       if not meal.voters.is_empty() { ", from {locale.list(meal.voters)}" }
     </p>
+    if yet_to_vote(meal) is some(sentence) { <p class="yet-to-vote">{sentence}</p> }
     if meal.allowed.has(:close_vote) { <CloseVoteButton meal={meal} cost={cost}/> }
   </div>
+}
+
+fn yet_to_vote(meal: MealDetail) -> Text? {
+  if meal.yet_to_vote.is_empty() { return none }
+  "{locale.list(meal.yet_to_vote)} {if meal.yet_to_vote.size == 1 { "has" } else { "have" }} yet to vote."
 }
 
 view CloseVoteButton(meal: MealDetail, cost: Cost) {
@@ -58,7 +70,8 @@ view CloseVoteButton(meal: MealDetail, cost: Cost) {
   <button
     class="primary"
     on.click={
-      detail = "{@warning} A verdict is final."
+      missing = yet_to_vote(meal).map(sentence => "{sentence} ") else ""
+      detail = "{missing}{@warning} A verdict is final."
       if await dialog.confirm("Close the vote?", detail: detail, accept: "Give the verdict") {
         await Server.voting.close(meal.id, @decision.seen)
       }
