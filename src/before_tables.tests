@@ -48,7 +48,9 @@ test "a vote that was already open finishes under the old rule" with test_tabs {
     expect sit([bo], id) fails e and e.kind is :forbidden
     expect ann.send(Server.voting.vote(id, true)) fails e
       and e.message == "You can't vote on your own meal."
-    tab = bo.open_tab("/meals/{id}")
+    tab = bo.open_tab("/")
+    expect tab.texts(css(".ticket:not(:has(.seats)) .cue")) == ["Cast your vote"]
+    tab.click("Second")
     expect tab.count(css(".seating")) == 0 and tab.count(css(".yet-to-vote")) == 0
     tab.click("Not really")
     close_vote(sam, id)

@@ -24,12 +24,16 @@ pub type Cue =
   | voted
   | watch
 
+pub type Place = seated | waiting
+pub data Seats { taken: Int, waiting: Int, own_place: Place? }
+
 pub data Ticket {
   key id: Text,
   terms: Terms,
   stage: Stage,
   best: ShownBid?,
   bid_count: Int,
+  seats: Seats?,  // none if the meal has no table
   cue: Cue,
 }
 
@@ -70,8 +74,23 @@ fn ticket(db: State, viewer: Viewer, id: Str, saved: Meal, today: time.Date) -> 
     stage: saved.stage,
     best: saved.best_bid().map(best => show_bid(db, best)),
     bid_count: saved.bids.size,
+    seats: seats_at(viewer, saved),
     cue: cue_for(viewer, saved, today, has_voted),
   }
+}
+
+fn seats_at(viewer: Viewer, saved: Meal) -> Seats? {
+  if saved.table is none { return none }
+  (seated, waiting) = (saved.seated(), saved.waiting())
+  own_place: Place? = if seated.has(viewer.id) {
+    :seated
+  } else if waiting.has(viewer.id) {
+    :waiting
+  } else {
+    none
+  }
+
+  Seats { taken: seated.size, waiting: waiting.size, own_place }
 }
 
 fn cue_for(viewer: Viewer, saved: Meal, today: time.Date, has_voted: Bool) -> Cue {

@@ -2,14 +2,15 @@ import test_tabs { css }
 import server/scenarios { becomes_true, wait }
 import ./account { signed_in }
 import ./kitchen {
-  Kitchen, bid, call_off, close_bidding, close_vote, enter_cost, judge, lunch, open_kitchen,
-  play_a_month, serve, sit,
+  Kitchen, bid, call_off, close_bidding, close_vote, enter_cost, judge, lunch, open_bistro,
+  open_kitchen, play_a_month, serve, sit,
 }
 import ./main { play }
 import ./history
 import ./voting
 import ./people { invited }
 import ./posting
+import ./seating
 
 with scenarios
 
@@ -53,6 +54,33 @@ test "the tickets show each meal's day and lowest bid, and keep up with new bids
     expect tab.texts(css(".cue"))
       == ["Place a bid", "You've been outbid", "Place a bid", "Place a bid"]
     expect tab.texts(css(".ticket:has(.overdue) .eyebrow")) == ["Yesterday"]
+  })
+}
+
+test "a ticket counts the seats and the waiting, and says where you stand" with test_tabs {
+  play(() => {
+    b = open_bistro()
+    tab = b.flo.open_tab("/")
+    expect tab.texts(css(".seats")) == ["0 of 2 seats taken · 0 waiting"]
+    expect tab.count(css(".own-place")) == 0
+    sit([b.di, b.ed, b.flo, b.bo], b.id)
+    expect becomes_true(5s, () => tab.texts(css(".seats")) == ["2 of 2 seats taken · 2 waiting"])
+    expect tab.texts(css(".own-place")) == ["You're waiting"]
+    b.di.send(Server.seating.leave(b.id))
+    expect becomes_true(5s, () => tab.texts(css(".own-place")) == ["You're seated"])
+    expect tab.texts(css(".seats")) == ["2 of 2 seats taken · 1 waiting"]
+    expect tab.has_text(css(".rules"), "Only those who are seated have a vote")
+  })
+}
+
+test "a ticket only asks those who are seated for their vote" {
+  play(() => {
+    k = open_kitchen()
+    sit([k.di], k.id)
+    bid(k.ann, k.id, 45)
+    close_bidding(k.chef, k.id)
+    enter_cost(k.chef, k.id, 40)
+    expect cues(k) == "close_vote watch watch vote"
   })
 }
 

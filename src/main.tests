@@ -3,7 +3,7 @@ import calls { Edit }
 import test_tabs { css, open_tab }
 import server/scenarios
 import ./account { joined, rename_call }  // so that stet eval has it
-import ./kitchen { bid, judge, march, open_kitchen, serve }
+import ./kitchen { bid, close_bidding, judge, march, open_kitchen, serve, sit }
 import ./meal { Terms }
 import ./posting
 
@@ -46,6 +46,12 @@ test "the longest names and the largest amounts fit on a phone" with scenarios, 
     terms = Terms { title: long, day: march(1), head_count: 500, budget: 100_000, brief: long }
     ids = [1, 2, 3].map(_ => k.chef.send(Server.posting.post(terms)))
     for id in ids { bid(k.ann, id, 99_999.99, long) }
+    sit([k.ann], ids[2])
+    sit([k.ann], k.id)
+    bid(k.bo, k.id, 50)
+    close_bidding(k.chef, k.id)
+    crowded = k.chef.send(Server.posting.post(Terms { ..terms, head_count: 1 }))
+    sit([k.di, k.ann], crowded)
     judge(k.chef, ids[0], 0, [(copy k.di, true)])
     serve(k, k.bo, ids[1], 99_999, 99_999)
     k.ann.send(Server.voting.vote(ids[1], true))
@@ -53,7 +59,8 @@ test "the longest names and the largest amounts fit on a phone" with scenarios, 
     tab = k.chef.open_tab("/")
     tab.resize(360, 800)
     record: Text = "/standings/{k.ann.send(Server.account.me()).id}"
-    for path in ids.map(id => "/meals/{id}") + ["/", "/standings", record, "/history", "/people"] {
+    for path in (ids + [k.id, crowded]).map(id => "/meals/{id}")
+        + ["/", "/standings", record, "/history", "/people"] {
       tab.visit(path)
       expect not tab.overflows_horizontally(css("html"))
     }

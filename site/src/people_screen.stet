@@ -19,7 +19,7 @@ view PeopleScreen() at "/people" in Shell {
   <main class="flow">
     <header>
       <hgroup>
-        <h1>"People"</h1><p>"Chefs run the contest, cooks bid, and everyone votes."</p>
+        <h1>"People"</h1><p>"Chefs run the contest, cooks bid, and those who are seated vote."</p>
       </hgroup>
     </header>
     <div class="columns">

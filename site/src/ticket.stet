@@ -2,7 +2,7 @@
 import locale
 import time
 import ../../share/money { dollars }
-import ../../src/board { Cue, Ticket }
+import ../../src/board { Cue, Seats, Ticket }
 import ../../src/meal { Stage }
 
 // A cue that's "urgent" is waiting for the person who sees it.
@@ -47,6 +47,7 @@ pub view TicketCard(ticket: Ticket, today: time.Date) {
       </div>
       <h3><a href="/meals/{ticket.id}">{terms.title}</a></h3>
       <p class="muted ask">"For {terms.head_count} · budget {dollars(terms.budget)}"</p>
+      if ticket.seats is some(seats) { <SeatCount seats={seats} head_count={terms.head_count}/> }
       if ticket.stage is :bidding and terms.day < today {
         <p><span class="badge warning overdue">"Its day has passed"</span></p>
       }
@@ -62,4 +63,18 @@ pub view TicketCard(ticket: Ticket, today: time.Date) {
       <p class="cue {cue_tone}">{cue}</p>
     </div>
   </li>
+}
+
+view SeatCount(seats: Seats, head_count: Int) {
+  <p class="muted seats">
+    "{seats.taken} of {head_count.with_noun("seat", "seats")} taken · {seats.waiting} waiting"
+  </p>
+  if seats.own_place is some(place) {
+    <p class="own-place">
+      match place {
+        :seated => <span class="status success">"You're seated"</span>
+        :waiting => <span class="status warning">"You're waiting"</span>
+      }
+    </p>
+  }
 }
