@@ -59,7 +59,7 @@ There are none.
 - The cost can be $0, and can't be entered before the meal's day. Entering it opens the vote, and it can be corrected until that closes.
 - The cost form names those who are seated. If they've just changed, the chef is told, and has to press again. A change to the waiting list, to the order of the seats or to someone's name doesn't count.
 - The form for changing a meal warns that a new day empties the table, as soon as another day is chosen.
-- A chef is asked before someone is removed from a table. Leaving, or removing someone, does nothing if they've already gone.
+- A chef is asked before someone is removed from a table. Leaving, or removing someone, does nothing if they've already gone, though a cook who tries to leave is told that they have no seat.
 - The vote stays open until a chef closes it. A tie fails, and so does a meal with no votes.
 - A meal counts toward the month of its day, whenever its verdict came. Cooks who are level share a place.
 - "Under budget" in the standings is the budgets less the real costs of all the meals that were served, including those that failed.

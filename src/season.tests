@@ -40,10 +40,12 @@ table Day  | month: Int | of_month: Int {
 type Move = bid(Person, Amount) | strike
 type End = verdict | called_off | still_voting
 type Moves = List<Move> where it.size <= 6
+type Guests = List<Person> where it.size <= 5
 type Votes = List<(Person, Bool)> where it.size <= 5
 
-// Ann opens the bidding at the top budget, so that most meals get cooked.
-data Plan { day: Day, moves: Moves, cost: Amount, votes: Votes, end: End }
+// Ann opens the bidding at the top budget, so that most meals get cooked. Each meal is for two,
+// and Di asks for a seat after its `guests`, so that someone is seated.
+data Plan { day: Day, guests: Guests, moves: Moves, cost: Amount, votes: Votes, end: End }
 type Plans = List<Plan> where it.size <= 4
 
 data ModelMeal {
@@ -99,7 +101,7 @@ test "the server agrees with a plain model of the contest" (plans: Plans) with s
 fn bid_on(plan: Plan) -> ModelMeal {
   chef = signed_in("admin")
   day = time.Date.of(2027, plan.day.month, plan.day.of_month) else panic("that's a date")
-  terms = Terms { ..lunch(), day }
+  terms = Terms { ..lunch(), day, head_count: 2 }
   var meal = ModelMeal { id: chef.send(Server.posting.post(terms)), plan }
   for move in [Move.bid(:ann, :budget)] + plan.moves {
     match move {
@@ -125,15 +127,20 @@ fn finish(edit meal: ModelMeal) {
   chef = signed_in("admin")
   if meal.plan.end is :called_off { return call_off(chef, meal.id, "No gas") }
   (cook, lowest) = meal.bids.last() else return
+  var seated = List<Person>()
+  for guest in meal.plan.guests + [Person.di] {
+    sit([signed_in(guest.name)], meal.id)
+    if guest != cook and not seated.has(guest) and seated.size < 2 { seated.push(guest) }
+  }
+
   close_bidding(chef, meal.id)
-  sit(Person.all.filter(it => it != cook).map(it => signed_in(it.name)), meal.id)
   enter_cost(chef, meal.id, Money.units(meal.plan.cost.cents))
 
   var votes = Map<Person, Bool>()
   for (voter, approves) in meal.plan.votes {
     reply = signed_in(voter.name).post_call(Server.voting.vote(meal.id, approves))
-    expect (reply.status() == 200) == (voter != cook)
-    if voter != cook { votes[voter] = approves }
+    expect (reply.status() == 200) == seated.has(voter)
+    if seated.has(voter) { votes[voter] = approves }
   }
 
   if meal.plan.end is :still_voting { return }

@@ -1,0 +1,174 @@
+// Plays generated steps on one meal's table, and compares what people are shown with a plain model.
+// The model is written from NOTES.md. It keeps two lists, and hands each freed seat on.
+import calls { Edit }
+import server/scenarios { TestClient, wait }
+import ./board
+import ./kitchen {
+  Bistro, bid_call, call_off, close_bidding, detail, enter_cost, lunch, open_bistro, own_id,
+  table_at,
+}
+import ./main { play }
+import ./meal { Terms }
+import ./posting
+import ./seating
+import ./voting
+
+// Ann and Bo are cooks, Di and Ed are diners, and Sam is the sous chef.
+table Person | shown: Str {
+  ann        | "Ann"
+  bo         | "Bo"
+  di         | "Di"
+  ed         | "Ed"
+  sam        | "Sam"
+}
+
+type Seats = Int where 1 <= it <= 4
+
+type Step =
+  | ask(Person)
+  | leave(Person)
+  | add(chef: Person, guest: Person)
+  | remove(chef: Person, guest: Person)
+  | resize(Seats)
+  | move_day(Seats)
+  | vote(Person)
+
+type Steps = List<Step> where it.size <= 8
+type Phase = no_bids | bidding | cooking | closed
+
+data Model {
+  phase: Phase = :no_bids,
+  day: Int = 1,
+  seats: Int = 2,
+  seated: List<Person> = [],
+  waiting: List<Person> = [],
+  is_voting: Bool = false,
+  voted: List<Person> = [],
+}
+
+fn Model.fill_seats(edit self) {
+  while @seated.size < @seats and not @waiting.is_empty() { @seated.push(@waiting.remove(0)) }
+}
+
+fn Model.take_off(edit self, guest: Person) {
+  @seated.retain(it => it != guest)
+  @waiting.retain(it => it != guest)
+  @fill_seats()
+}
+
+// Returns whether the step is accepted. Ann is always the cook.
+fn Model.apply(edit self, step: Step) -> Bool {
+  match step {
+    :ask(guest) | :add(:sam, guest) => {
+      if @phase is :closed or (@phase is :cooking and guest is :ann) { return false }
+      if @seated.has(guest) or @waiting.has(guest) { return true }
+      if @seated.size < @seats { @seated.push(guest) } else { @waiting.push(guest) }
+    }
+    :leave(:ann) if @phase is :cooking => return false
+    :leave(guest) | :remove(:sam, guest) => {
+      if @phase is :closed { return false }
+      @take_off(guest)
+    }
+    :add(_, _) | :remove(_, _) => return false
+    :resize(seats) => {
+      if @phase is not :no_bids or seats < @seated.size { return false }
+      @seats = seats
+      @fill_seats()
+    }
+    :move_day(seats) => {
+      if @phase is not :no_bids { return false }
+      self = Model { day: 3 - @day, seats }
+    }
+    :vote(voter) => {
+      if not @is_voting or not @seated.has(voter) { return false }
+      @voted.push(voter)
+    }
+  }
+
+  true
+}
+
+fn Model.terms(self) -> Terms { Terms { ..lunch(@day), head_count: @seats } }
+
+fn client(b: Bistro, person: Person) -> TestClient {
+  copy [b.ann, b.bo, b.di, b.ed, b.sam][Int(person)]
+}
+
+fn send(b: Bistro, was: Terms, step: Step) -> Int {
+  match step {
+    :ask(guest) => client(b, guest).post_call(Server.seating.ask(b.id)).status()
+    :leave(guest) => client(b, guest).post_call(Server.seating.leave(b.id)).status()
+    :add(chef, guest) =>
+      client(b, chef).post_call(Server.seating.add(b.id, own_id(client(b, guest)))).status()
+    :remove(chef, guest) =>
+      client(b, chef).post_call(Server.seating.remove(b.id, own_id(client(b, guest)))).status()
+    :resize(head_count) => change(b, was, Terms { ..was, head_count })
+    :move_day(head_count) => change(b, was, Terms { ..lunch(3 - was.day.day), head_count })
+    :vote(voter) => client(b, voter).post_call(Server.voting.vote(b.id, true)).status()
+  }
+}
+
+fn change(b: Bistro, was: Terms, now: Terms) -> Int {
+  b.sam.post_call(Server.posting.change(b.id, Edit.of(was, now))).status()
+}
+
+fn play_steps(b: Bistro, edit model: Model, steps: [Step]) {
+  for step in steps {
+    status = send(b, model.terms(), step)
+    expect status < 500 and (status == 200) == model.apply(step)
+    expect table_at(b.cy, b.id) == (names(model.seated) + ["|"] + names(model.waiting)).join(" ")
+  }
+
+  shown = detail(b.cy, b.id)
+  expect shown.table?.free_seats == model.seats - model.seated.size
+  expect shown.yet_to_vote == names(model.seated.filter(it => not model.voted.has(it))).sorted()
+  for person in Person.all {
+    for ticket in client(b, person).send(Server.board.get()).in_play {
+      seats = ticket.seats else panic("it has a table")
+      expect (seats.taken, seats.waiting) == (model.seated.size, model.waiting.size)
+      expect (seats.own_place == some(:seated)) == model.seated.has(person)
+      expect (seats.own_place == some(:waiting)) == model.waiting.has(person)
+      expect (ticket.cue is :vote)
+        == (model.is_voting and model.seated.has(person) and not model.voted.has(person))
+    }
+  }
+}
+
+fn names(people: [Person]) -> List<Text> { people.map(it => Text(it.shown)) }
+
+// Some people ask first, so that most tables fill up.
+test "the server agrees with a plain model of the table" (
+  first: [Person; 4],
+  rounds: [Steps; 4],
+  is_called_off: Bool,
+) with scenarios {
+  set_time_limit(5m)
+  play(() => {
+    b = open_bistro()
+    var model = Model {}
+    play_steps(b, edit model, first.map(it => Step.ask(it)) + rounds[0])
+
+    b.ann.send(bid_call(b.id, model.terms(), 45))
+    model.phase = :bidding
+    play_steps(b, edit model, rounds[1])
+
+    close_bidding(b.sam, b.id)
+    model.phase = :cooking
+    model.take_off(:ann)
+    play_steps(b, edit model, rounds[2])
+
+    wait(24h)
+    if is_called_off {
+      call_off(b.sam, b.id, "No gas")
+      model.phase = :closed
+    } else if model.seated.is_empty() {
+      expect enter_cost(b.sam, b.id, 40) fails e and e.message.starts_with("Nobody is seated.")
+    } else {
+      enter_cost(b.sam, b.id, 40)
+      model.phase = :closed
+      model.is_voting = true
+    }
+
+    play_steps(b, edit model, rounds[3])
+  })
+}
