@@ -243,6 +243,9 @@ pub fn voter_ids(db: State, _viewer: Viewer, meal_id: Str) -> List<Text> {
   spec keys = db.ballots.entries().map(row => row.0)
   spec picked = keys.filter(key => key.0 == meal_id)
   claim identical(result, picked.map(key => key.1))
+  claim every id: Text {
+    result.has(id) == (db.ballots.row((meal_id, id)) is not none)
+  }
 
   walked = db.ballots.all().under(meal_id).keys()
   prove every key in walked { keys.has(key) and key.0 == meal_id }

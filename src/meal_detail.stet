@@ -70,6 +70,13 @@ export query get(user: User, db: State, now: Now, zone: ServerZone, id: Text) ->
       and every i, bid in saved.struck { is_shown_as(bid, result.struck[i]) }
   }
 
+  claim if succeeds and db.meals.row(id) is some(saved) {
+    result.yet_to_vote == account.sorted_names(
+      db.names,
+      saved.seated().filter(it => db.ballots.row((id, it)) is none),
+    )
+  }
+
   // Each bid is shown under its own cook's name.
   claim if succeeds {
     (every shown in result.bids { shown.cook == name_of(db, shown.cook_id) })
@@ -80,6 +87,8 @@ export query get(user: User, db: State, now: Now, zone: ServerZone, id: Text) ->
   saved = access.meal(db, viewer, id)
   today = calendar.today(now, zone)
   voter_ids = access.voter_ids(db, viewer, id)
+  silent = saved.seated().filter(it => not voter_ids.has(it))
+  prove identical(silent, saved.seated().filter(it => db.ballots.row((id, it)) is none))
   MealDetail {
     id,
     viewer_id: viewer.id,
@@ -92,7 +101,7 @@ export query get(user: User, db: State, now: Now, zone: ServerZone, id: Text) ->
     struck: saved.struck.map(bid => show_bid(db, bid)),
     table: table_of(db, saved),
     voters: account.sorted_names(db.names, voter_ids),
-    yet_to_vote: account.sorted_names(db.names, saved.seated().filter(it => not voter_ids.has(it))),
+    yet_to_vote: account.sorted_names(db.names, silent),
     own_vote: access.own_vote(db, viewer, id),
     outcome: outcome_of(db, saved),
   }

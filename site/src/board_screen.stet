@@ -83,15 +83,20 @@ pub view HouseRules() {
     <h2>"House rules"</h2>
     <ol class="rules">
       <li>
-        <b>"Take a seat. "</b>"If they're all taken, you wait your turn. The table closes when the cost is entered."
+        <b>"Take a seat. "</b>
+        "If they're all taken, you wait your turn. The table closes when the cost is entered."
       </li>
       <li>
         <b>"Bid it down. "</b>"Each bid has to beat the last, until a chef closes the bidding."
       </li>
       <li>
-        <b>"The lowest bidder cooks, "</b>"eats from the pot and takes no seat. A chef enters what the ingredients really cost."
+        <b>"The lowest bidder cooks, "</b>
+        "eats from the pot and takes no seat. A chef enters what the ingredients really cost."
       </li>
-      <li><b>"The table votes. "</b>"Only those who are seated have a vote, and a tie isn't good enough."</li>
+      <li>
+        <b>"The table votes. "</b>
+        "Only those who are seated have a vote, and a tie isn't good enough."
+      </li>
       <li>
         <b>"Settle up. "</b>
         "Stay within your bid and please more than half of those who vote, and each dollar left in the budget is a point. Fail, and everyone you outbid gets one."

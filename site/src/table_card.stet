@@ -108,6 +108,7 @@ view AddGuestForm(meal: MealDetail, shown: ShownTable) {
   live addable = @everyone.map(people => options_for(people, meal, shown))
   var typed = ""
 
+  // allow(unchecked-edit): The field starts blank, and only names someone to add.
   <form
     class="add"
     on.submit={
