@@ -2,7 +2,7 @@
 // before it's added, and after it's removed. `State.rules` holds every change to these.
 //
 // They don't call access.stet, so that a slip there can't also loosen the rule that would catch it.
-// The helpers that both use, for roles, names and the best bid, have claims of their own.
+// The helpers that both use, for roles, names, seats and the best bid, have claims of their own.
 import server/private_rows { Private }
 import server/saved_state { Tx }
 import ../share/bid_limit { max_bids_per_cook }

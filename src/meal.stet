@@ -81,6 +81,8 @@ pub fn Meal.best_bid(self) -> read Bid? {
 
 // The lowest bidder only becomes the cook when the bidding closes.
 pub fn Meal.is_cooked_by(self, id: Str) -> Bool {
+  claim result == (@stage is not :bidding | :called_off(_) and @best_bid()?.cook_id == id)
+
   @stage is :cooking | :voting(_) | :settled(_) and @best_bid()?.cook_id == id
 }
 
@@ -92,6 +94,8 @@ pub fn Meal.has_bid_by(self, id: Str) -> Bool {
 
 // Everyone who is seated or waiting, in the order that they asked.
 pub fn Meal.line(self) -> [Text] {
+  claim if @table is some(ids) { result == ids } else { result.is_empty() }
+
   if @table is some(ids) { ids[..] } else { [] }
 }
 
