@@ -1,7 +1,7 @@
 # Notes
 
 ## Open questions
-There are none.
+- May a cook who dropped out sit at that meal, and so vote on it? Closing the bidding took them off its table "for good", but they now count as someone who didn't bid. We took it that they may ask for a seat like anyone else, and don't get their old place back (rule 21).
 
 ## Rules that must always hold
 ### Who may see and do what
@@ -11,7 +11,7 @@ There are none.
 | A newcomer, who has just joined | See and change their own account, and nothing else until a chef lets them in |
 | A diner | See every meal, its table, every bid and the standings. Take a seat or give it up, and vote if they're seated |
 | A cook | Do what a diner does, and bid |
-| A sous chef | Do what a diner does. Post a meal and run it: change it, add someone to its table or remove them, strike a bid, close the bidding, enter the cost, close the vote or call it off. Let people in, invite them or disable them, as diners and cooks |
+| A sous chef | Do what a diner does. Post a meal and run it: change it, add someone to its table or remove them, strike a bid, close the bidding, pass it on, enter the cost, close the vote or call it off. Let people in, invite them or disable them, as diners and cooks |
 | A head chef | Do what a sous chef does, and give any role |
 
 ### The contest
@@ -19,8 +19,8 @@ There are none.
 2. Only a cook bids, in their own name, and only while the bidding is open. It stays open, whatever the date, until a chef closes it or calls the meal off.
 3. A bid is lower than the best one at the moment that it's saved, and is never over the top budget.
 4. Nobody changes a meal's day, head count, budget or wording under a bid.
-5. The lowest bidder cooks. A bid only goes away if a chef strikes it while the bidding is open, and then it stays on show.
-6. Only a chef runs a meal. Any chef, sous or head, may, apart from one who has a bid on it. Chefs don't bid, and the cook can't enter the cost, even after a promotion.
+5. A meal that's being cooked always has a cook, who has its lowest standing bid. A bid only goes away if a chef strikes it while the bidding is open, or passes the meal on from its cook, and then it stays on show.
+6. Only a chef runs a meal. Any chef, sous or head, may, apart from one who has a standing bid on it. Chefs don't bid, and the cook can't enter the cost, even after a promotion.
 7. A meal goes from bidding to cooking to voting to its verdict, and never back. A meal that's over never changes.
 8. Only those who were seated when the cost was entered can vote, so the cook can't. Each has one vote, which only they can cast or change, and only while the vote is open. On a meal that has no table (rule 24), everyone who has been let in has one, apart from the cook.
 9. The verdict counts every vote, once.
@@ -39,10 +39,15 @@ There are none.
 18. Anyone who has been let in may ask for a seat, and joins the end of the waiting list if none is free. Asking again changes nothing, and someone who leaves and asks again starts at the end.
 19. Nobody waits while a seat is free, or is passed by someone who asked later, even when people act at once.
 20. People give up their own place. Only a chef who may run the meal removes someone else, or adds them as if they had asked. A chef can't add a newcomer, someone who is disabled, or someone who hasn't accepted their invitation.
-21. The cook takes no seat. Bidders sit or wait like anyone else, until closing the bidding takes the winner off the table or the list for good.
+21. The cook takes no seat. Bidders sit or wait like anyone else, until closing the bidding or passing the meal on makes one of them the cook. That takes them off the table or the list, and the cook can't get back on.
 22. A new day empties the table and the list. No other change to a meal's terms unseats anyone, so a head count below the number seated is refused.
 23. The table is open from posting, whatever the date, until the cost is entered or the meal is called off. Then it never changes, and stays on show. The cost is refused while nobody is seated.
 24. Of the meals that were saved before there were tables, those being bid on or cooked start with an empty one. The rest have none, and no saved verdict or point changes.
+
+### Passing a meal on
+25. Only a chef who may run a meal passes it on, and only while it's being cooked, whatever the date. It's refused if nobody else has a standing bid.
+26. It strikes all of the cook's standing bids, and nobody else's. From then on, the one who dropped out counts as someone who didn't bid.
+27. Whoever then has the lowest standing bid is the cook, with that bid and its dish, even if they've been disabled or given another role. The bidding doesn't reopen, and the meal can be passed on again.
 
 ## Other rules that people will notice
 - A meal is posted for today or up to 365 days ahead, by the server's time zone. A day can have several.
@@ -51,9 +56,11 @@ There are none.
 - A cook can have up to 200 standing bids on a meal, and is warned when ten are left.
 - Each bid names a dish, and can't be taken back. The page asks before it sends one that's under a third of the price to beat.
 - Chefs are trusted with the result. Nothing stops one from striking bids until a favorite is lowest, calling off a meal that's going badly, choosing who sits at the table, closing the vote early, disabling a voter or inviting a second address of their own.
-- A chef can only strike the lowest bid. A struck bid doesn't make its cook a rival.
+- While the bidding is open, a chef can only strike the lowest bid. A struck bid doesn't make its cook a rival.
 - While the bidding is open after a meal's day, the board and the meal's screen tell everyone that its day has passed.
 - The bidding can't close with no bids. If a lower bid comes in while a chef is closing it, they're told, and have to press again.
+- A chef is asked before a meal is passed on. The question names who is dropping out, who will cook, and their bid and dish. If another chef has just passed it on, they're told, and have to press again.
+- "Pass it on" is still offered when nobody else has a standing bid. Pressing it asks nothing, and tells the chef to call the meal off instead.
 - A chef can call a meal off, with a reason, until the cost is entered. Nobody gets points for it. If another chef has just changed it, they're told, and have to press again.
 - The board lists the four latest meals that are over, up to today's. Apart from those, it lists the next four that have been called off ahead of their day.
 - The cost can be $0, and can't be entered before the meal's day. Entering it opens the vote, and it can be corrected until that closes.
