@@ -77,6 +77,7 @@ pub type Act =
   | bid
   | strike_bid
   | close_bidding
+  | pass_on
   | enter_cost
   | correct_cost
   | vote
@@ -103,6 +104,7 @@ pub spec fn may(id: Str, rank: Int, act: Act, saved: Meal, today: time.Date) -> 
       and (saved.table is none or saved.seated().has(id))
     :change_terms => runs_it and stage is :bidding and not has_bids
     :strike_bid | :close_bidding => runs_it and stage is :bidding and has_bids
+    :pass_on => runs_it and stage is :cooking
     :enter_cost => runs_it and stage is :cooking and saved.terms.day <= today
     :correct_cost | :close_vote => runs_it and stage is :voting(_)
     :call_off => runs_it and stage is :bidding | :cooking
@@ -186,19 +188,19 @@ fn wrong_person(viewer: Viewer, saved: Meal, act: Act) -> Str? {
 
 // The first row that matches wins.
 table wrong_stage(act: Act, stage: Stage) -> Str? {
-  _                    | :called_off(_)                      => "This meal has been called off."
-  :sit or :seat_others | :bidding or :cooking                => none
-  :sit or :seat_others | _                                   => "The cost has been entered, so the table can't change."
-  :call_off            | :bidding or :cooking                => none
-  :call_off            | _                                   => "This meal has been served, so it goes to a verdict."
+  _                       | :called_off(_)                          => "This meal has been called off."
+  :sit or :seat_others    | :bidding or :cooking                    => none
+  :sit or :seat_others    | _                                       => "The cost has been entered, so the table can't change."
+  :call_off               | :bidding or :cooking                    => none
+  :call_off               | _                                       => "This meal has been served, so it goes to a verdict."
   :change_terms or :bid or :strike_bid or :close_bidding | :bidding => none
-  :change_terms or :bid or :strike_bid or :close_bidding | _ => "The bidding has closed."
-  _                    | :bidding                            => "The bidding is still open."
-  :enter_cost          | :cooking                            => none
-  :enter_cost          | _                                   => "The cost has already been entered."
-  _                    | :cooking                            => "The cost hasn't been entered yet."
-  _                    | :voting(_)                          => none
-  _                    | :settled(_)                         => "The vote has closed."
+  :change_terms or :bid or :strike_bid or :close_bidding | _        => "The bidding has closed."
+  _                       | :bidding                                => "The bidding is still open."
+  :pass_on or :enter_cost | :cooking                                => none
+  :pass_on or :enter_cost | _                                       => "The cost has already been entered."
+  _                       | :cooking                                => "The cost hasn't been entered yet."
+  _                       | :voting(_)                              => none
+  _                       | :settled(_)                             => "The vote has closed."
 }
 
 // ## Seats

@@ -79,7 +79,7 @@ const not_for_newcomers = """
 // This is called for each of two users, on one server. If the test can't make an export work, it
 // prints a line to add here, and a release waits for that.
 fn set_up_users(name: Str) -> Customer {
-  (user, _) = invited(name, :cook)
+  ((user, _), (dropout, _)) = (invited(name, :cook), invited("sick-{name}", :cook))
   (newcomer, signed_out, admin) = (joined("new-{name}"), joined("old-{name}"), signed_in("admin"))
   expect signed_out.post("/_calls/sign_out", "").status() == 204
   ((sous, _), (leaver, leaver_id)) =
@@ -93,6 +93,7 @@ fn set_up_users(name: Str) -> Customer {
   admin.send(Server.seating.add(open_id, diner_id))
   admin.send(Server.seating.remove(open_id, diner_id))
   bid(user, meal_id, 50)
+  bid(dropout, meal_id, 48)
   bid(user, open_id, 5)
   entering = cost_call(admin, meal_id, 40)
   (winning, mistaken) = (lowest_seen(admin, meal_id), lowest_seen(admin, open_id))
@@ -101,12 +102,13 @@ fn set_up_users(name: Str) -> Customer {
   // goes on to read a bid, so keep them last.
   admin.send(Server.closing.strike_bid(open_id, mistaken))
   admin.send(Server.closing.close_bidding(meal_id, winning))
+  admin.send(Server.closing.pass_on(meal_id, winning))
   admin.send(entering)
   _ = admin.send(Server.costing.correct(meal_id, Edit.of(40, 45)))
   sous.send(Server.voting.vote(meal_id, true))
   admin.send(Server.voting.close(meal_id, Seen.of(45)))
   Customer {
-    people: [user, copy diner],
+    people: [user, dropout, copy diner],
     staff: [copy admin, copy sous],  // They may see every user's data.
     staff_only: [
       "/_calls/people/*",

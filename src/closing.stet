@@ -1,5 +1,5 @@
-// A chef closes the bidding, or strikes a bid that was a mistake. Bids can arrive at any moment, so
-// each takes the lowest bid as the chef saw it.
+// A chef closes the bidding, strikes a bid that was a mistake, or passes the meal on when its cook
+// drops out. The bids can change at any moment, so each takes the lowest bid as the chef saw it.
 import calls { Seen }
 import server/backend { ServerZone, Tx }
 import ./access
@@ -58,18 +58,67 @@ export mutation strike_bid(
   db.meals.put(id, saved)
 }
 
+// Once the bidding has closed, only this changes the bids. So if the lowest is still the one that
+// the chef saw, so is the one that takes its place.
+export mutation pass_on(
+  edit db: State,
+  edit tx: Tx,
+  zone: ServerZone,
+  id: Text,
+  lowest: Seen<ShownBid>,
+) {
+  spec dropout_id = lowest.value.cook_id
+  claim succeeds
+    == (access.may_now(:pass_on, old db, old tx, zone, id)
+      and has_seen(old db, id, lowest)
+      and (old db).meals.row(id) is some(was)
+      and any bid in was.bids { bid.cook_id != dropout_id })
+
+  claim if succeeds and (old db).meals.row(id) is some(was) {
+    db.meals.row(id) is some(now)
+      and now.bids == was.bids.filter(bid => bid.cook_id != dropout_id)
+      and now.struck == was.struck + was.bids.filter(bid => bid.cook_id == dropout_id)
+      and (now.table is none) == (was.table is none)
+      and now.best_bid() is some(best)
+      and now.line() == was.line().filter(other => other != best.cook_id)
+      and db.has_just_saved(old db, id, Meal {
+        ..was,
+        bids: now.bids,
+        struck: now.struck,
+        table: now.table,
+      })
+  }
+
+  var saved = access.meal_to(:pass_on, db, access.actor(tx), id, calendar.today(tx.now, zone))
+  check_still_lowest(
+    db,
+    saved,
+    lowest,
+    message: "This meal has just been passed on. Take a look, and try again.",
+  )
+
+  saved.struck.append(saved.bids.filter(bid => bid.cook_id == lowest.value.cook_id))
+  saved.bids.retain(bid => bid.cook_id != lowest.value.cook_id)
+  next = saved.best_bid()
+    else fail calls.invalid("Nobody else has a standing bid. Call the meal off instead.")
+  saved.remove_from_line(next.cook_id)
+  db.meals.put(id, saved)
+}
+
 // Whether the chef was looking at the bid that's now the lowest. It goes by the saved bids alone,
 // so nothing but a change to those can hold a chef off.
 spec fn has_seen(db: State, id: Str, lowest: Seen<ShownBid>) -> Bool {
   db.meals.row(id)?.best_bid() is some(best) and is_shown_as(best, lowest.value)
 }
 
-fn check_still_lowest(db: State, saved: Meal, lowest: Seen<ShownBid>) {
-  best = saved.best_bid() else panic("access refuses a meal with no bids")
+fn check_still_lowest(
+  db: State,
+  saved: Meal,
+  lowest: Seen<ShownBid>,
+  message: Str = "The lowest bid has just changed. Take a look, and try again.",
+) {
+  best = saved.best_bid() else panic("a meal with no bids can't be closed, struck or cooked")
 
   // A cook can change their name at any time, and it's still the same bid.
-  lowest.check_unchanged(
-    ShownBid { ..show_bid(db, best), cook: lowest.value.cook },
-    "The lowest bid has just changed. Take a look, and try again.",
-  )
+  lowest.check_unchanged(ShownBid { ..show_bid(db, best), cook: lowest.value.cook }, message)
 }

@@ -53,6 +53,7 @@ pub fn keeps_terms_under_bids(was: Meal?, now: Meal?) -> Bool {
 pub fn has_fair_bids(was: Meal?, now: Meal?, tx: Tx) -> Bool {
   (some(before), some(after)) = (was, now) else return true
   if after.bids == before.bids { return after.struck == before.struck }
+  if before.stage is :cooking { return is_passed_on(before, after, tx) }
   before.stage is :bidding
     and (is_one_new_bid(before, after, tx) or is_one_strike(before, after, tx))
 }
@@ -71,6 +72,15 @@ fn is_one_strike(before: Meal, after: Meal, tx: Tx) -> Bool {
   bid = before.bids.last() else return false
   before.bids[..before.bids.size - 1] == after.bids[..]
     and after.struck == before.struck + [bid]
+    and is_impartial_chef(before, tx)
+}
+
+fn is_passed_on(before: Meal, after: Meal, tx: Tx) -> Bool {
+  lowest = before.best_bid() else return false
+  after.stage is :cooking
+    and not after.bids.is_empty()
+    and after.bids == before.bids.filter(bid => bid.cook_id != lowest.cook_id)
+    and after.struck == before.struck + before.bids.filter(bid => bid.cook_id == lowest.cook_id)
     and is_impartial_chef(before, tx)
 }
 
@@ -117,13 +127,13 @@ pub fn moves_forward(was: Meal?, now: Meal?) -> Bool {
   }
 }
 
-// A new day empties the line, and closing the bidding takes the cook out of it. Otherwise it only
-// changes while the table is open, as one person joins its end or leaves it.
+// A new day empties the line. Closing the bidding or passing the meal on takes the new cook out of
+// it. Otherwise it only changes while the table is open, as one person joins its end or leaves it.
 pub fn has_fair_line(was: Meal?, now: Meal?, tx: Tx) -> Bool {
   (some(before), some(after)) = (was, now) else return true
   (some(line), some(next)) = (before.table, after.table) else return after.table == before.table
   if after.terms.day != before.terms.day { return before.stage is :bidding and next.is_empty() }
-  if before.stage is :bidding and after.stage is :cooking {
+  if after.stage is :cooking and (before.stage is :bidding or after.bids != before.bids) {
     return next == line.filter(id => not after.is_cooked_by(id))
   }
 

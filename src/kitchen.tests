@@ -98,6 +98,10 @@ pub fn close_bidding(chef: TestClient, id: Str) {
   chef.send(Server.closing.close_bidding(id, lowest_seen(chef, id)))
 }
 
+pub fn pass_on(chef: TestClient, id: Str) {
+  chef.send(Server.closing.pass_on(id, lowest_seen(chef, id)))
+}
+
 pub fn call_off(chef: TestClient, id: Str, reason: Str) {
   chef.send(Server.posting.call_off(id, Seen.of(detail(chef, id).terms), reason))
 }

@@ -137,6 +137,7 @@ pub type Move =
   | bid(Seen<Terms>, Offer)
   | strike_bid(Seen<ShownBid>)
   | close_bidding(Seen<ShownBid>)
+  | pass_on(Seen<ShownBid>)
   | enter_cost(Seen<List<Text>>, Cost)
   | correct_cost(Edit<Cost>)
   | vote(Bool)
@@ -160,6 +161,7 @@ fn try_move(move: Move, was: State, author: Tx, zone: ServerZone, id: Text) -> R
     :bid(terms, offer) => bidding.place(edit db, edit tx, zone, id, terms, offer)
     :strike_bid(lowest) => closing.strike_bid(edit db, edit tx, zone, id, lowest)
     :close_bidding(lowest) => closing.close_bidding(edit db, edit tx, zone, id, lowest)
+    :pass_on(lowest) => closing.pass_on(edit db, edit tx, zone, id, lowest)
     :enter_cost(seated, cost) => costing.enter(edit db, edit tx, zone, id, seated, cost)
     :correct_cost(cost) => return :cost(costing.correct(edit db, edit tx, zone, id, cost))
     :vote(approves) => voting.vote(edit db, edit tx, zone, id, approves)

@@ -129,15 +129,76 @@ fn strike(edit saved: Meal) {
   saved.struck.push(saved.bids.pop() else panic("it has bids"))
 }
 
-test "a bid only goes if an impartial chef strikes it, and none comes or goes after the closing" {
+test "only an impartial chef strikes a bid, and after the closing none comes or is struck by itself" {
   expect allows_on(contested(), "sam", :sous_chef, strike)
   expect not allows_on(contested(), "cy", :cook, strike)
   expect not allows_on(contested(), "bo", :sous_chef, strike)
   expect not allows_on(contested(), "sam", :sous_chef, it => it.bids.truncate(1))
 
   closed = Meal { ..contested(), stage: :cooking }
-  expect not allows_on(closed, "sam", :sous_chef, strike)
+  twice = Meal { ..closed, bids: closed.bids + [bid_of("ann", 45)] }
+  expect not allows_on(twice, "sam", :sous_chef, strike)
+  expect not allows_on(Meal { ..closed, stage: :voting(45) }, "sam", :sous_chef, strike)
   expect not allows_on(closed, "cy", :cook, it => it.bids.push(bid_of("cy", 40)))
+}
+
+// Ann is cooking, and has a bid on each side of Bo's.
+fn being_cooked() -> Meal {
+  bids = [bid_of("cy", 55), bid_of("ann", 52), bid_of("bo", 50), bid_of("ann", 45)]
+  Meal { ..contested(), stage: :cooking, bids }
+}
+
+fn strike_all(edit saved: Meal, cook_id: Str) {
+  saved.struck.append(saved.bids.filter(bid => bid.cook_id == cook_id))
+  saved.bids.retain(bid => bid.cook_id != cook_id)
+}
+
+test "only an impartial chef passes a meal on, and only while it's being cooked" {
+  stage = each(
+    Stage.bidding,
+    Stage.cooking,
+    Stage.voting(45),
+    settled(45, 0, 0),
+    Stage.called_off("No gas"),
+  )
+  (user_id, role) = each(
+    ("sam", Role.sous_chef),
+    ("di", Role.diner),
+    ("ann", Role.head_chef),
+    ("cy", Role.sous_chef),
+  )
+  expect allows_on(
+    Meal { ..being_cooked(), stage },
+    user_id,
+    role,
+    it => strike_all(edit it, "ann"),
+  ) == (stage is :cooking and user_id == "sam")
+}
+
+test "passing a meal on strikes just the cook's bids, keeps them on show, and leaves a cook" {
+  expect not allows_on(being_cooked(), "sam", :sous_chef, it => strike_all(edit it, "bo"))
+  expect not allows_on(being_cooked(), "sam", :sous_chef, it => {
+    strike_all(edit it, "ann")
+    match each(0..4) {
+      0 => strike_all(edit it, "bo")
+      1 => it.struck.truncate(1)
+      2 => it.stage = :bidding
+      else => it.stage = :called_off("No gas")
+    }
+  })
+
+  alone = Meal { ..being_cooked(), bids: [bid_of("ann", 45)] }
+  expect not allows_on(alone, "sam", :sous_chef, it => strike_all(edit it, "ann"))
+}
+
+test "passing a meal on takes just the new cook out of the line" {
+  seated = Meal { ..being_cooked(), table: ["bo", "cy", "di"] }
+  line: List<Text> =
+    each(["cy", "di"], ["bo", "cy", "di"], ["di"], ["di", "cy"], ["cy", "di", "ann"])
+  expect (line == ["cy", "di"]) == allows_on(seated, "sam", :sous_chef, it => {
+    strike_all(edit it, "ann")
+    it.table = line
+  })
 }
 
 test "a meal is run by a chef who has no bid on it" {

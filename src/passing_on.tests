@@ -1,0 +1,215 @@
+// A chef passes a meal on when its cook drops out.
+import tasks
+import server/scenarios { TestClient, kill, start }
+import ../share/money { Money }
+import ./account { rename_call, signed_in }
+import ./closing
+import ./cooks
+import ./kitchen {
+  Bistro, bid, bids_on, call_off, close_bidding, close_vote, cost_call, detail, enter_cost,
+  lowest_seen, lunch, lunch_for_two, open_bistro, own_id, pass_on, points, promote, sit, table_at,
+}
+import ./main { play }
+import ./people
+import ./posting
+import ./seating
+import ./voting
+
+with scenarios
+
+const just_passed_on = "This meal has just been passed on. Take a look, and try again."
+const nobody_else = "Nobody else has a standing bid. Call the meal off instead."
+
+// Di and Ed are seated, and Ann is cooking. Bo is next, and then Cy.
+fn ann_is_cooking() -> Bistro {
+  b = open_bistro()
+  sit([b.di, b.ed], b.id)
+  bid(b.cy, b.id, 55, "soup")
+  bid(b.ann, b.id, 52, "stew")
+  bid(b.bo, b.id, 50, "tacos")
+  bid(b.ann, b.id, 45, "dal")
+  close_bidding(b.sam, b.id)
+  b
+}
+
+fn finish_with_approval(b: Bistro, cost: Money) {
+  enter_cost(b.sam, b.id, cost)
+  for voter in [copy b.di, copy b.ed] { voter.send(Server.voting.vote(b.id, true)) }
+  close_vote(b.sam, b.id)
+}
+
+fn struck_on(viewer: TestClient, id: Str) -> List<Text> {
+  detail(viewer, id).struck.map(shown => "{shown.cook} {shown.amount}")
+}
+
+test "the cost is judged against the new cook's bid, and the one who dropped out is no rival" {
+  play(() => {
+    b = ann_is_cooking()
+    pass_on(b.sam, b.id)
+    finish_with_approval(b, 50.01)
+    expect detail(b.di, b.id).outcome?.is_success == false
+    expect points(b.di) == ["Cy 1.00", "Bo 0.00"]
+    record = b.di.send(Server.cooks.record(own_id(b.ann)))
+    expect record.entries.is_empty() and record.score.points == 0
+  })
+}
+
+test "a meal is passed on until nobody else has a standing bid, and a restart keeps that" {
+  play(() => {
+    b = ann_is_cooking()
+    for _ in 0..2 { pass_on(b.sam, b.id) }
+    expect pass_on(b.sam, b.id) fails e and e.message == nobody_else
+    kill()
+    start([])
+    expect bids_on(b.di, b.id) == ["Cy 55.00"] and detail(b.di, b.id).bids[0].dish == "soup"
+    expect struck_on(b.di, b.id) == ["Ann 52.00", "Ann 45.00", "Bo 50.00"]
+    finish_with_approval(b, 55)
+    expect points(b.di) == ["Cy 5.00"]
+  })
+}
+
+test "neither the cook's own earlier bid nor a struck one can take the meal over" {
+  play(() => {
+    b = open_bistro()
+    bid(b.ann, b.id, 52)
+    bid(b.bo, b.id, 5)
+    b.sam.send(Server.closing.strike_bid(b.id, lowest_seen(b.sam, b.id)))
+    bid(b.ann, b.id, 45)
+    close_bidding(b.sam, b.id)
+    expect pass_on(b.sam, b.id) fails e and e.message == nobody_else
+    expect bids_on(b.di, b.id) == ["Ann 45.00", "Ann 52.00"]
+    expect struck_on(b.di, b.id) == ["Bo 5.00"]
+  })
+}
+
+test "only a chef who has no bid passes a meal on, and the bidding doesn't reopen" {
+  play(() => {
+    b = ann_is_cooking()
+    for person in [copy b.di, copy b.ann, copy b.cy] {
+      expect pass_on(person, b.id) fails e and e.message == "Only a chef can do that."
+    }
+
+    promote(signed_in("admin"), b.cy)
+    expect pass_on(b.cy, b.id) fails e and e.message.contains("another chef has to run it")
+    pass_on(b.sam, b.id)
+    expect bid(b.ann, b.id, 40) fails e and e.message == "The bidding has closed."
+    expect bids_on(b.di, b.id) == ["Bo 50.00", "Cy 55.00"]
+  })
+}
+
+test "a meal is only passed on while it's being cooked" {
+  play(() => {
+    b = ann_is_cooking()
+    pass_on(b.sam, b.id)
+    enter_cost(b.sam, b.id, 48)
+    expect pass_on(b.sam, b.id) fails e and e.message == "The cost has already been entered."
+    close_vote(b.sam, b.id)
+    expect pass_on(b.sam, b.id) fails e and e.message == "The cost has already been entered."
+
+    other_id = b.sam.send(Server.posting.post(lunch_for_two()))
+    bid(b.bo, other_id, 50)
+    bid(b.ann, other_id, 45)
+    expect pass_on(b.sam, other_id) fails e and e.message == "The bidding is still open."
+    if each(false, true) { close_bidding(b.sam, other_id) }
+    call_off(b.sam, other_id, "No gas")
+    expect pass_on(b.sam, other_id) fails e and e.message == "This meal has been called off."
+  })
+}
+
+test "a meal is passed on before its day, to someone who is no longer a cook" {
+  play(() => {
+    b = open_bistro()
+    id = b.sam.send(Server.posting.post(lunch(9)))
+    bid(b.bo, id, 50)
+    bid(b.ann, id, 45)
+    close_bidding(b.sam, id)
+    signed_in("admin").send(Server.people.set_role(own_id(b.bo), each(:diner, :head_chef)))
+    pass_on(b.sam, id)
+    expect bids_on(b.di, id) == ["Bo 50.00"] and detail(b.bo, id).allowed.is_empty()
+  })
+}
+
+test "a cook can't hold off being replaced by changing their name" {
+  play(() => {
+    b = ann_is_cooking()
+    lowest = lowest_seen(b.sam, b.id)
+    _ = b.ann.send(rename_call("Ann", "Annie"))
+    b.sam.send(Server.closing.pass_on(b.id, lowest))
+    expect struck_on(b.di, b.id) == ["Annie 52.00", "Annie 45.00"]
+  })
+}
+
+// ## The table
+
+test "the new cook gives up their place, and can't get it back or vote" {
+  play(() => {
+    b = ann_is_cooking()
+    sit([b.bo, b.flo, b.cy], b.id)
+    is_seated = each(true, false)
+    if is_seated { b.ed.send(Server.seating.leave(b.id)) }
+    pass_on(b.sam, b.id)
+    expect table_at(b.di, b.id) == if is_seated { "Di Flo | Cy" } else { "Di Ed | Flo Cy" }
+    expect sit([b.bo], b.id) fails e and e.message.contains("takes no seat")
+    expect b.sam.send(Server.seating.add(b.id, own_id(b.bo))) fails e
+      and e.message.contains("takes no seat")
+    enter_cost(b.sam, b.id, 48)
+    expect b.bo.send(Server.voting.vote(b.id, true)) fails e
+      and e.message == "You can't vote on your own meal."
+  })
+}
+
+test "the one who dropped out may sit, vote or run the meal, like anyone who didn't bid" {
+  play(() => {
+    b = ann_is_cooking()
+    sit([b.flo], b.id)
+    pass_on(b.sam, b.id)
+    sit([b.ann], b.id)
+    expect table_at(b.di, b.id) == "Di Ed | Flo Ann"
+    for guest in [copy b.di, copy b.ed] { guest.send(Server.seating.leave(b.id)) }
+    promote(signed_in("admin"), b.ann)
+    enter_cost(b.ann, b.id, 48)
+    b.ann.send(Server.voting.vote(b.id, true))
+    expect detail(b.di, b.id).voters == ["Ann"]
+  })
+}
+
+// ## At the same moment
+
+test "of two chefs who pass a meal on at once, one is told that it has just been passed on" {
+  play(() => {
+    b = ann_is_cooking()
+
+    // That comes first even when nobody else is left, so that the chef isn't told to call it off.
+    is_last = each(false, true)
+    if is_last { pass_on(b.sam, b.id) }
+    call = Server.closing.pass_on(b.id, lowest_seen(b.sam, b.id))
+    sent = [b.sam.new_call(call), signed_in("admin").new_call(call)]
+    simulate(only: [], () => {
+      replies = tasks.map_index(2, i => sent[i].send())
+      expect replies.count(reply => reply.status() == 200) == 1
+      expect replies.count(reply => reply.contains(just_passed_on)) == 1
+      expect bids_on(b.di, b.id).join(", ")
+        == if is_last { "Cy 55.00" } else { "Bo 50.00, Cy 55.00" }
+    })
+  })
+}
+
+test "a meal that's passed on as its cost is entered, or as its next cook sits, never seats its cook" {
+  play(() => {
+    b = ann_is_cooking()
+    b.ed.send(Server.seating.leave(b.id))
+    sent = [
+      b.sam.new_call(Server.closing.pass_on(b.id, lowest_seen(b.sam, b.id))),
+      b.bo.new_call(Server.seating.ask(b.id)),
+      signed_in("admin").new_call(cost_call(b.sam, b.id, 48)),
+    ]
+
+    simulate(only: [], () => {
+      statuses = tasks.map_index(3, i => sent[i].send().status())
+      expect statuses.all(status => status < 500) and table_at(b.di, b.id) == "Di |"
+      after = detail(b.di, b.id)
+      expect after.bids[0].cook == if statuses[0] == 200 { "Bo" } else { "Ann" }
+      expect after.stage == if statuses[2] == 200 { :voting(48) } else { :cooking }
+    })
+  })
+}
