@@ -1,6 +1,7 @@
 // A chef passes a meal on when its cook drops out.
 import tasks
-import server/scenarios { TestClient, kill, start }
+import test_tabs { css }
+import server/scenarios { TestClient, becomes_true, kill, start, wait }
 import ../share/money { Money }
 import ./account { rename_call, signed_in }
 import ./closing
@@ -171,6 +172,122 @@ test "the one who dropped out may sit, vote or run the meal, like anyone who did
     b.ann.send(Server.voting.vote(b.id, true))
     expect detail(b.di, b.id).voters == ["Ann"]
   })
+}
+
+// ## The page
+
+test "a chef is asked first, and then everyone's open screens show the new cook" with test_tabs {
+  play(() => {
+    b = ann_is_cooking()
+    (office, board, line) =
+      (b.sam.open_tab("/meals/{b.id}"), b.bo.open_tab("/"), b.ann.open_tab("/meals/{b.id}"))
+    office.click("Pass it on")
+    expect office.is_visible(
+      "Ann drops out, and their bids are struck. Bo will cook “tacos” for at most $50.00."
+    )
+    office.click("Cancel")
+    expect bids_on(b.di, b.id) == ["Ann 45.00", "Bo 50.00", "Ann 52.00", "Cy 55.00"]
+    expect board.texts(css(".cue")) == ["Take a look"]
+
+    office.click("Pass it on")
+    office.click("Yes, pass it on")
+    expect office.texts(css(".struck del")) == ["Ann's bid of $52.00", "Ann's bid of $45.00"]
+    expect becomes_true(5s, () => board.texts(css(".cue")) == ["You're cooking"])
+    expect board.texts(css(".best p")) == ["$50.00", "tacos", "Bo · 2 bids in all"]
+    expect becomes_true(5s, () => line.has_text(css(".next"), "Bo is cooking."))
+    expect line.texts(css(".slate p"))
+      == ["Winning bid", "$50.00", "tacos", "by Bo · $25.00 a head"]
+
+    finish_with_approval(b, 48)
+    expect points(b.di) == ["Bo 12.00", "Cy 0.00"]
+    expect b.di.open_tab("/history").texts(css("tbody td")).join("|")
+      == "tacos|Mar 1, 2027|Bo|$60.00|$50.00|$48.00|2 of 2|Success"
+  })
+}
+
+test "the question skips the cook's other bids, and the last try says to call the meal off"
+    with test_tabs {
+  play(() => {
+    b = open_bistro()
+    bid(b.cy, b.id, 55, "soup")
+    bid(b.ann, b.id, 52)
+    bid(b.ann, b.id, 45)
+    close_bidding(b.sam, b.id)
+    office = b.sam.open_tab("/meals/{b.id}")
+    office.click("Pass it on")
+    expect office.has_text(css("dialog"), "Cy will cook “soup” for at most $55.00.")
+    office.click("Yes, pass it on")
+    office.click("Pass it on")
+    expect office.has_text(css("body"), nobody_else) and office.count(css("dialog")) == 0
+    expect bids_on(b.di, b.id) == ["Cy 55.00"]
+  })
+}
+
+test "a chef whose question was open when another passed the meal on has to press again"
+    with test_tabs {
+  play(() => {
+    b = ann_is_cooking()
+    office = b.sam.open_tab("/meals/{b.id}")
+    office.click("Pass it on")
+    pass_on(signed_in("admin"), b.id)
+    expect becomes_true(5s, () => office.has_text(css(".slate"), "tacos"))
+    expect office.has_text(css("dialog"), "Ann drops out")
+    office.click("Yes, pass it on")
+    expect office.has_text(css("body"), just_passed_on)
+    expect bids_on(b.di, b.id) == ["Bo 50.00", "Cy 55.00"]
+
+    office.click("Pass it on")
+    expect office.has_text(css("dialog"), "Bo drops out")
+    office.click("Yes, pass it on")
+    expect bids_on(b.di, b.id) == ["Cy 55.00"]
+  })
+}
+
+test "an open question goes away with its button when another chef enters the cost" with test_tabs {
+  play(() => {
+    b = ann_is_cooking()
+    office = b.sam.open_tab("/meals/{b.id}")
+    office.click("Pass it on")
+    enter_cost(signed_in("admin"), b.id, 40)
+    expect becomes_true(5s, () => office.has_text(css(".terms"), "Real cost"))
+    expect office.count(css("dialog")) == 0
+    expect not office.is_visible("Pass it on") and struck_on(b.di, b.id).is_empty()
+  })
+}
+
+test "a lost reply doesn't pass the meal on twice" with test_tabs {
+  play(() => {
+    b = ann_is_cooking()
+    office = b.sam.open_tab("/meals/{b.id}")
+    office.click("Pass it on")
+    office.set_network(:lost_reply(1))
+    office.click("Yes, pass it on")
+    wait(1m)
+    expect office.has_text(css(".slate"), "tacos")
+      and not office.has_text(css("body"), just_passed_on)
+    expect bids_on(b.di, b.id) == ["Bo 50.00", "Cy 55.00"]
+  })
+}
+
+test "the button is only offered to a chef who has no bid, while the meal is being cooked"
+    with test_tabs {
+  play(() => {
+    b = ann_is_cooking()
+    for person in [copy b.di, copy b.ann, copy b.cy] { expect not is_offered(person, b.id) }
+    promote(signed_in("admin"), b.cy)
+    expect not is_offered(b.cy, b.id) and is_offered(b.sam, b.id)
+
+    other_id = b.sam.send(Server.posting.post(lunch_for_two()))
+    bid(b.bo, other_id, 50)
+    bid(b.ann, other_id, 45)
+    expect not is_offered(b.sam, other_id)
+    call_off(b.sam, other_id, "No gas")
+    expect not is_offered(b.sam, other_id)
+  })
+}
+
+fn is_offered(person: TestClient, id: Str) -> Bool {
+  person.open_tab("/meals/{id}").is_visible("Pass it on")
 }
 
 // ## At the same moment

@@ -91,7 +91,7 @@ pub view HouseRules() {
       </li>
       <li>
         <b>"The lowest bidder cooks, "</b>
-        "eats from the pot and takes no seat. A chef enters what the ingredients really cost."
+        "eats from the pot and takes no seat. If they drop out, a chef can pass the meal on to the next lowest. A chef enters what the ingredients really cost."
       </li>
       <li>
         <b>"The table votes. "</b>

@@ -16,6 +16,9 @@ pub view ChefButtons(meal: MealDetail) {
   if meal.allowed.has(:change_terms) {
     <button on.click={@is_changing = true}>"Change"</button>
   }
+  if meal.allowed.has(:pass_on) {
+    <button on.click={await pass_on(meal.id, meal.bids)}>"Pass it on"</button>
+  }
   if meal.allowed.has(:call_off) {
     <button on.click={@is_calling_off = true}>"Call off"</button>
   }
@@ -67,4 +70,19 @@ fn strike_bid(id: Text, lowest: ShownBid) {
     // allow(unchecked-edit): This is the bid that the question named, whatever has come in since.
     await Server.closing.strike_bid(id, Seen.of(lowest))
   }
+}
+
+// `bids` goes from the lowest up.
+fn pass_on(id: Text, bids: List<ShownBid>) {
+  lowest = bids.first() else panic("a meal that's being cooked has a bid")
+
+  // If nobody else has bid there's nothing to ask, and the server's refusal says what to do.
+  if bids.first_where(bid => bid.cook_id != lowest.cook_id) is some(next) {
+    detail = "{lowest.cook} drops out, and their bids are struck. {next.cook} will cook “{next.dish}” for at most {dollars(next.amount)}."
+    is_agreed = await dialog.confirm("Pass this meal on?", detail: detail, accept: "Yes, pass it on", is_destructive: true)
+    if not is_agreed { return }
+  }
+
+  // allow(unchecked-edit): This is the cook whom the question named, whatever has happened since.
+  await Server.closing.pass_on(id, Seen.of(lowest))
 }
