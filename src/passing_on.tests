@@ -4,13 +4,15 @@ import test_tabs { css }
 import server/scenarios { TestClient, becomes_true, kill, start, wait }
 import ../share/money { Money }
 import ./account { rename_call, signed_in }
+import ./board
 import ./closing
 import ./cooks
 import ./kitchen {
   Bistro, bid, bids_on, call_off, close_bidding, close_vote, cost_call, detail, enter_cost,
   lowest_seen, lunch, lunch_for_two, open_bistro, own_id, pass_on, points, promote, sit, table_at,
 }
-import ./main { play }
+import ./main { play, play_with }
+import ./old_data { returning }
 import ./people
 import ./posting
 import ./seating
@@ -328,5 +330,27 @@ test "a meal that's passed on as its cost is entered, or as its next cook sits, 
       expect after.bids[0].cook == if statuses[0] == 200 { "Bo" } else { "Ann" }
       expect after.stage == if statuses[2] == 200 { :voting(48) } else { :cooking }
     })
+  })
+}
+
+// ## Old data
+
+// The build of commit bda4c45 saved this store. It has the meal of `ann_is_cooking`, for February
+// 27, and Bo has been disabled.
+const store_head: [u8] = embed "old_data/before_passing_on/state.0"
+const store_log: [u8] = embed "old_data/before_passing_on/state.1"
+
+test "a meal that was already being cooked is passed on after its day, even to someone disabled" {
+  play_with([], files: [("data/state.0", store_head), ("data/state.1", store_log)], () => {
+    sam = returning("sam")
+    expect sam.send(Server.people.list()).filter(it => it.is_disabled).map(it => copy it.name)
+      == ["Bo"]
+    id = copy sam.send(Server.board.get()).in_play[0].id
+    before = detail(sam, id)
+    expect before.terms.day.plus_days(2) == before.today
+    pass_on(sam, id)
+    expect bids_on(sam, id) == ["Bo 50.00", "Cy 55.00"]
+    pass_on(sam, id)
+    expect bids_on(sam, id) == ["Cy 55.00"] and table_at(sam, id) == "Di Ed |"
   })
 }
