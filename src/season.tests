@@ -40,12 +40,23 @@ table Day  | month: Int | of_month: Int {
 type Move = bid(Person, Amount) | strike
 type End = verdict | called_off | still_voting
 type Moves = List<Move> where it.size <= 6
+type Passes = Int where 0 <= it <= 3
 type Guests = List<Person> where it.size <= 5
 type Votes = List<(Person, Bool)> where it.size <= 5
 
 // Ann opens the bidding at the top budget, so that most meals get cooked. Each meal is for two,
-// and Di asks for a seat after its `guests`, so that someone is seated.
-data Plan { day: Day, guests: Guests, moves: Moves, cost: Amount, votes: Votes, end: End }
+// and Di asks for a seat after its `guests`, so that someone is seated. Once the bidding has
+// closed, the chef tries `passes` times to pass it on.
+data Plan {
+  day: Day,
+  guests: Guests,
+  moves: Moves,
+  passes: Passes,
+  cost: Amount,
+  votes: Votes,
+  end: End,
+}
+
 type Plans = List<Plan> where it.size <= 4
 
 data ModelMeal {
@@ -126,14 +137,20 @@ fn bid_on(plan: Plan) -> ModelMeal {
 fn finish(edit meal: ModelMeal) {
   chef = signed_in("admin")
   if meal.plan.end is :called_off { return call_off(chef, meal.id, "No gas") }
-  (cook, lowest) = meal.bids.last() else return
+  if meal.bids.is_empty() { return }
+  guests = meal.plan.guests + [Person.di]
+  sit(guests.map(guest => signed_in(guest.name)), meal.id)
+  close_bidding(chef, meal.id)
+  cooks_so_far = try_passes(chef, edit meal)
+  lowest = meal.bids[meal.bids.size - 1].1
+
   var seated = List<Person>()
-  for guest in meal.plan.guests + [Person.di] {
-    sit([signed_in(guest.name)], meal.id)
-    if guest != cook and not seated.has(guest) and seated.size < 2 { seated.push(guest) }
+  for guest in guests {
+    if not cooks_so_far.has(guest) and not seated.has(guest) and seated.size < 2 {
+      seated.push(guest)
+    }
   }
 
-  close_bidding(chef, meal.id)
   enter_cost(chef, meal.id, Money.units(meal.plan.cost.cents))
 
   var votes = Map<Person, Bool>()
@@ -148,6 +165,22 @@ fn finish(edit meal: ModelMeal) {
   meal.is_judged = true
   meal.is_success =
     meal.plan.cost.cents <= lowest and 2 * votes.count((_, approves) => approves) > votes.size
+}
+
+// Returns everyone who has been the meal's cook, and so has lost their place at its table.
+fn try_passes(chef: TestClient, edit meal: ModelMeal) -> List<Person> {
+  var cooks_so_far: List<Person> = [meal.bids[meal.bids.size - 1].0]
+  for _ in 0..meal.plan.passes {
+    rest = meal.bids.filter(it => not cooks_so_far.has(it.0))
+    reply = chef.post_call(Server.closing.pass_on(meal.id, lowest_seen(chef, meal.id)))
+    expect (reply.status() == 200) == not rest.is_empty()
+    if rest.min_by(it => it.1) is some((next, _)) {
+      cooks_so_far.push(next)
+      meal.bids = rest
+    }
+  }
+
+  cooks_so_far
 }
 
 fn has_bid(meal: ModelMeal, person: Person) -> Bool { meal.bids.any(it => it.0 == person) }

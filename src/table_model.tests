@@ -3,9 +3,10 @@
 import calls { Edit }
 import server/scenarios { TestClient, wait }
 import ./board
+import ./closing
 import ./kitchen {
-  Bistro, bid_call, call_off, close_bidding, detail, enter_cost, lunch, open_bistro, own_id,
-  table_at,
+  Bistro, bid_call, call_off, close_bidding, detail, enter_cost, lowest_seen, lunch, open_bistro,
+  own_id, table_at,
 }
 import ./main { play }
 import ./meal { Terms }
@@ -31,6 +32,7 @@ type Step =
   | remove(chef: Person, guest: Person)
   | resize(Seats)
   | move_day(Seats)
+  | pass_on(chef: Person)
   | vote(Person)
 
 type Steps = List<Step> where it.size <= 8
@@ -38,6 +40,7 @@ type Phase = no_bids | bidding | cooking | closed
 
 data Model {
   phase: Phase = :no_bids,
+  cook: Person = :ann,
   day: Int = 1,
   seats: Int = 2,
   seated: List<Person> = [],
@@ -56,15 +59,15 @@ fn Model.take_off(edit self, guest: Person) {
   @fill_seats()
 }
 
-// Returns whether the step is accepted. Ann is always the cook.
+// Returns whether the step is accepted. Ann wins the bidding, and Bo is the only other bidder.
 fn Model.apply(edit self, step: Step) -> Bool {
   match step {
     :ask(guest) | :add(:sam, guest) => {
-      if @phase is :closed or (@phase is :cooking and guest is :ann) { return false }
+      if @phase is :closed or (@phase is :cooking and guest == @cook) { return false }
       if @seated.has(guest) or @waiting.has(guest) { return true }
       if @seated.size < @seats { @seated.push(guest) } else { @waiting.push(guest) }
     }
-    :leave(:ann) if @phase is :cooking => return false
+    :leave(guest) if @phase is :cooking and guest == @cook => return false
     :leave(guest) | :remove(:sam, guest) => {
       if @phase is :closed { return false }
       @take_off(guest)
@@ -78,6 +81,11 @@ fn Model.apply(edit self, step: Step) -> Bool {
     :move_day(seats) => {
       if @phase is not :no_bids { return false }
       self = Model { day: 3 - @day, seats }
+    }
+    :pass_on(chef) => {
+      if chef is not :sam or @phase is not :cooking or @cook is :bo { return false }
+      @cook = :bo
+      @take_off(:bo)
     }
     :vote(voter) => {
       if not @is_voting or not @seated.has(voter) { return false }
@@ -104,6 +112,11 @@ fn send(b: Bistro, was: Terms, step: Step) -> Int {
       client(b, chef).post_call(Server.seating.remove(b.id, own_id(client(b, guest)))).status()
     :resize(head_count) => change(b, was, Terms { ..was, head_count })
     :move_day(head_count) => change(b, was, Terms { ..lunch(3 - was.day.day), head_count })
+    :pass_on(chef) => {
+      // With no bid to have seen, there's no request to send.
+      if detail(b.cy, b.id).bids.is_empty() { return 400 }
+      client(b, chef).post_call(Server.closing.pass_on(b.id, lowest_seen(b.cy, b.id))).status()
+    }
     :vote(voter) => client(b, voter).post_call(Server.voting.vote(b.id, true)).status()
   }
 }
@@ -140,6 +153,7 @@ fn names(people: [Person]) -> List<Text> { people.map(it => Text(it.shown)) }
 test "the server agrees with a plain model of the table" (
   first: [Person; 4],
   rounds: [Steps; 4],
+  is_passed_on: Bool,
   is_called_off: Bool,
 ) with scenarios {
   set_time_limit(5m)
@@ -148,6 +162,7 @@ test "the server agrees with a plain model of the table" (
     var model = Model {}
     play_steps(b, edit model, first.map(it => Step.ask(it)) + rounds[0])
 
+    b.bo.send(bid_call(b.id, model.terms(), 50))
     b.ann.send(bid_call(b.id, model.terms(), 45))
     model.phase = :bidding
     play_steps(b, edit model, rounds[1])
@@ -155,6 +170,7 @@ test "the server agrees with a plain model of the table" (
     close_bidding(b.sam, b.id)
     model.phase = :cooking
     model.take_off(:ann)
+    if is_passed_on { play_steps(b, edit model, [:pass_on(:sam)]) }
     play_steps(b, edit model, rounds[2])
 
     wait(24h)
