@@ -16,6 +16,7 @@ import server/saved_state
 import ./access
 import ./ballot_box
 import ./crew
+import ./fair_passing
 import ./fair_table
 import ./people
 import ./routes

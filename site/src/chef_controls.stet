@@ -79,7 +79,12 @@ fn pass_on(id: Text, bids: List<ShownBid>) {
   // If nobody else has bid there's nothing to ask, and the server's refusal says what to do.
   if bids.first_where(bid => bid.cook_id != lowest.cook_id) is some(next) {
     detail = "{lowest.cook} drops out, and their bids are struck. {next.cook} will cook “{next.dish}” for at most {dollars(next.amount)}."
-    is_agreed = await dialog.confirm("Pass this meal on?", detail: detail, accept: "Yes, pass it on", is_destructive: true)
+    is_agreed = await dialog.confirm(
+      "Pass this meal on?",
+      detail: detail,
+      accept: "Yes, pass it on",
+      is_destructive: true,
+    )
     if not is_agreed { return }
   }
 
