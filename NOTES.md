@@ -2,6 +2,7 @@
 
 ## Open questions
 - May a cook who dropped out sit at that meal, and so vote on it? Closing the bidding took them off its table "for good", but they now count as someone who didn't bid. We took it that they may ask for a seat like anyone else, and don't get their old place back (rule 21).
+- Should a chef who is calling a meal off, or entering its cost, be stopped if another has just passed it on? Today they aren't, though a cost is still stopped if who is seated has changed. Their screen shows the new cook, and their press goes through.
 
 ## Rules that must always hold
 ### Who may see and do what
@@ -55,13 +56,13 @@
 - The first bid may be the whole budget. A cook may lower their own bid, and isn't their own rival.
 - A cook can have up to 200 standing bids on a meal, and is warned when ten are left.
 - Each bid names a dish, and can't be taken back. The page asks before it sends one that's under a third of the price to beat.
-- Chefs are trusted with the result. Nothing stops one from striking bids until a favorite is lowest, calling off a meal that's going badly, choosing who sits at the table, closing the vote early, disabling a voter or inviting a second address of their own.
+- Chefs are trusted with the result. Nothing stops one from striking bids or passing a meal on until a favorite is lowest, calling off a meal that's going badly, choosing who sits at the table, closing the vote early, disabling a voter or inviting a second address of their own.
 - While the bidding is open, a chef can only strike the lowest bid. A struck bid doesn't make its cook a rival.
 - While the bidding is open after a meal's day, the board and the meal's screen tell everyone that its day has passed.
 - The bidding can't close with no bids. If a lower bid comes in while a chef is closing it, they're told, and have to press again.
 - A chef is asked before a meal is passed on. The question names who is dropping out, who will cook, and their bid and dish. If another chef has just passed it on, they're told, and have to press again.
 - "Pass it on" is still offered when nobody else has a standing bid. Pressing it asks nothing, and tells the chef to call the meal off instead.
-- A chef can call a meal off, with a reason, until the cost is entered. Nobody gets points for it. If another chef has just changed it, they're told, and have to press again.
+- A chef can call a meal off, with a reason, until the cost is entered. Nobody gets points for it. If another chef has just changed its terms, they're told, and have to press again.
 - The board lists the four latest meals that are over, up to today's. Apart from those, it lists the next four that have been called off ahead of their day.
 - The cost can be $0, and can't be entered before the meal's day. Entering it opens the vote, and it can be corrected until that closes.
 - The cost form names those who are seated. If they've just changed, the chef is told, and has to press again. A change to the waiting list, to the order of the seats or to someone's name doesn't count.

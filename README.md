@@ -1,6 +1,6 @@
 # Staff Meal Underbid
 
-A contest for a bistro's crew. A chef posts the staff meal with a head count and a top budget, the cooks underbid each other, and the lowest bidder cooks. People take the seats at its table or wait for one, and only those who are seated vote. Staying within the bid and winning more than half their votes earns the amount saved, as points. Failing gives a point to each outbid rival. NOTES.md has the rules.
+A contest for a bistro's crew. A chef posts the staff meal with a head count and a top budget, the cooks underbid each other, and the lowest bidder cooks. If they drop out, a chef passes the meal on to the next lowest. People take the seats at its table or wait for one, and only those who are seated vote. Staying within the bid and winning more than half their votes earns the amount saved, as points. Failing gives a point to each outbid rival. NOTES.md has the rules.
 
     ADMIN_EMAIL=you@example.com ADMIN_PASSWORD=… stet run --watch
 
@@ -19,11 +19,12 @@ No mutation can break these, even one that's added later, and each is also check
 - None of the crew is given a name that another of them has. Telling who is one of the crew, and whether two spellings are the same name, is only tested.
 - A name, a title or a dish that's new or changed passes the rule for readable text. Which characters that rule refuses is only tested.
 - Only a chef posts a meal. It starts with an empty table and no bids, standing or struck, and its terms don't change under a standing bid.
-- A bid is a cook's own, is made while the bidding is open, is within the budget, and is lower than every standing bid. It only goes if a chef strikes it. No bid takes its cook past 200 on one meal.
+- A bid is a cook's own, is made while the bidding is open, is within the budget, and is lower than every standing bid. It only goes if a chef strikes it or passes the meal on, and then it's kept among the struck bids. No bid takes its cook past 200 on one meal.
+- Once the bidding has closed, only a chef with no standing bid on a meal changes its cook, and only while it's being cooked. That strikes all of the cook's bids and nobody else's, and leaves the meal with a cook. The one who dropped out never has a standing bid on it again.
 - Only a chef with no standing bid on a meal moves it on or sets its cost, so its cook never does.
 - A meal goes through its stages in order, and never changes once it's over.
 - Someone only joins a table or its list at the end, by asking or by being added by a chef who has no bid on the meal. A chef can't add a newcomer, or anyone who is disabled or still invited.
-- Someone only loses their place by leaving, by being removed by such a chef, by winning the bidding, or to a new day, which empties the table and the list.
+- Someone only loses their place by leaving, by being removed by such a chef, by becoming the cook, or to a new day, which empties the table and the list.
 - Nobody has two places, is passed by someone who asked later, or is sent from a seat back to the list. The cook has no place. Those who are seated never outnumber the head count, and nobody waits while a seat is free.
 - The vote doesn't open with nobody seated. A table never changes once the cost is entered or the meal is called off.
 - Each person has at most one vote on a meal, which they cast themselves while the vote is open. The cook and newcomers can't cast one, and where there's a table, only those who are seated can.
@@ -31,9 +32,9 @@ No mutation can break these, even one that's added later, and each is also check
 - A meal's bids keep falling, so the last is the lowest, and it isn't cooked without one. A new release also checks this of the meals that it finds saved, and won't start if it's false.
 
 ### Proved of each thing that people can do
-This covers posting, changing and calling off a meal, asking for a seat, leaving, adding and removing someone, bidding, striking a bid, closing the bidding, entering and correcting the cost, voting, and closing the vote.
+This covers posting, changing and calling off a meal, asking for a seat, leaving, adding and removing someone, bidding, striking a bid, closing the bidding, passing a meal on, entering and correcting the cost, voting, and closing the vote.
 - Each is accepted exactly when NOTES.md allows it, and the person was looking at the current terms, bid, cost or people seated where that matters. Working out which day it is at the bistro is only tested.
-- What's saved is what was sent, and no other meal, ballot or name changes. The bid that a chef closes on or strikes is the one that they saw, and so are the terms of a meal that they call off.
+- What's saved is what was sent, and no other meal, ballot or name changes. The bid that a chef closes on, strikes or passes a meal on from is the one that they saw, and so are the terms of a meal that they call off. That the question before passing it on names the right next cook is only tested.
 - Only a chef ends the bidding. Whatever the date, a cook who has bids left may bid until then, and nobody may after.
 - A chef who has no bid on a meal can always end it, by calling it off or closing its vote.
 
@@ -47,7 +48,7 @@ A newcomer is only let in if none of the crew has their name. That's proved of t
 - A cook's record gives the right points for each meal in it, and those add up to its total. Each meal in the history is over, and has the right day, budget, ending, cook, dish, bid, cost and votes. That the record, the history and the board leave no meal out, and their order, are only tested.
 
 ### The secret ballot
-It's proved, in src/secrecy.stet, that changing how someone voted makes no difference to anyone else's reply or refusal from those five queries and fourteen mutations. The totals that the closing of the vote saves are meant to be shown.
+It's proved, in src/secrecy.stet, that changing how someone voted makes no difference to anyone else's reply or refusal from those five queries and fifteen mutations. The totals that the closing of the vote saves are meant to be shown.
 
 That proof doesn't cover the account routes, a route that's added later, or how long a reply takes. For every route, the compiler checks that a ballot is only made by voting, and only opened to show a voter their own or to be counted as the vote closes. Two tests also play a scene both ways, and compare every route's replies.
 
@@ -56,13 +57,13 @@ The totals can give votes away, as when they're unanimous, or when you and one o
 ### Only checked or tested
 That only a chef sets someone else's name is checked as each change is saved, and isn't proved. Which roles a chef may give is proved of the function that decides it, and the rest of managing people is only tested.
 
-Everything else is only tested: accounts, who sees email addresses, that a newcomer learns nothing of the crew's names, the board's tickets, which old meals get a table, the limit on one person's saves, people acting at once, lost replies, crashes, that no request causes a panic, and all that the page shows. src/season.tests plays generated meals on the whole server, and compares the outcome with a plain model. src/table_model.tests does the same for the table and src/crew.tests for names. src/old_data.tests and src/before_tables.tests start on stores that earlier releases saved.
+Everything else is only tested: accounts, who sees email addresses, that a newcomer learns nothing of the crew's names, the board's tickets, which old meals get a table, the limit on one person's saves, people acting at once, lost replies, crashes, that no request causes a panic, and all that the page shows. src/season.tests plays generated meals on the whole server, and compares the outcome with a plain model. src/table_model.tests does the same for the table and src/crew.tests for names. src/old_data.tests, src/before_tables.tests and the last scene in src/passing_on.tests start on stores that earlier releases saved.
 
 ## Finding your way
 - src/meal.stet has the saved types, where a table is one line of people whose first so many are seated. src/state.stet holds every change to the rules in src/contest_rules.stet.
 - src/access.stet says who may do what and when, and src/scoring.stet decides verdicts and points.
 - src/crew.stet keeps the crew's names apart, and share/readable.stet says what text can be read.
-- src/secrecy.stet, src/fair_table.stet and src/lemmas.stet are only proofs. Each other claim is on the function that it's about.
+- src/secrecy.stet, src/fair_table.stet, src/fair_passing.stet and src/lemmas.stet are only proofs. Each other claim is on the function that it's about.
 - The files that src/routes.stet lists export what the screens in site/src/ call.
 - Of Stet's parts, the page uses the look, data_table, combobox, dialog, menus, tabs, toasts, relative_time, avatar and icons. The crew, the bids, a meal's table and a cook's record are lists and not data tables, since each has one order and no columns to compare.
 
