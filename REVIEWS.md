@@ -1,0 +1,33 @@
+# Reviews
+
+## 2027-01-09, of commit 921a2be
+I found three bugs, and none of them gives a wrong verdict or wrong points. Ann, Bo and Cy are cooks, Di, Ed and Flo are diners, and Sam is a sous chef. Each case starts with a $60 meal for 2 that's posted for today.
+
+### What I tried
+- **The built server,** with 538 people. I played 2,000 random meals, 16 at a time, with passing on, ties and costs at the bid or a cent over, and the points matched a separate tally. One more meal had 6,000 bids, 500 seats and 500 votes. The slowest query that I timed took 14 ms.
+- **A stranger, a repeat, a race and a restart:** eight chefs passing a meal on at once, the same request before and after `kill -9`, and two head chefs demoting each other. Also a store that's cut short, linked or in use, a misspelled TZ, and an ADMIN_EMAIL that a member has.
+- **The page:** double clicks, outages and late requests, Back, a tab left hidden overnight, and another chef acting under the open questions and forms. Also amounts typed in English, French and German, odd names, 400 bids, two pages of standings, and a phone.
+
+### Bugs, worst first
+1. **After midnight, a meal with no bids can't be changed without emptying its table.**
+   - Input: Di and Ed are seated, and Flo waits. Nobody has bid by 00:00 the next day. Sam presses "Change", raises the budget to $80, leaves the day alone, and saves.
+   - Right: it's saved, and everyone keeps their place. NOTES.md lets a chef change a meal that has no bid, and only limits the day that one is posted for. Its bidding and its table stay open "whatever the date" (rules 2 and 23), because the crew often eats after a late service.
+   - Seen: "That day has already passed." A head count of 3 is refused too, and so is adding an allergy to the notes. Sam can only save by choosing a new day, and then Di, Ed and Flo all lose their places. If the owner wants this refusal, NOTES.md needs the rule.
+2. **An Arabic or Hebrew name scrambles the figures beside it.**
+   - Input: Bo bids $50. Ann changes her name to "علي", and bids $45. Open the meal five minutes later, and the board.
+   - Right: the name, and then the figure with its own words, as in "by Ann · $22.50 a head". Such names are allowed.
+   - Seen in Chromium, from left to right: "by 22.50$ · NAME a head" and "5 · NAME minutes ago" on the meal, and "2 · NAME bids in all" on the board. "שרה" gives "by $22.50 · NAME a head".
+3. **Past meals can't find an amount or a vote as it's shown.**
+   - Input: Ann wins at $45, the cost is $40, and two of three voters approve (on a meal for 8). Search Past meals for "$45.00", "$40" or "2 of 3".
+   - Right: that meal, whose row reads "$60.00 $45.00 $40.00 2 of 3".
+   - Seen: "No results" for each, though "45.00" finds it. With more meals, "2 of 3" found only one that was called off and had no votes.
+
+### For the owner to decide
+README.md or NOTES.md names each of these gaps, or the rule that leads to it. I tried them, and they could hurt someone. For the first four, Cy bids $55, Bo $50 and Ann $45, and the bidding is closed.
+- **A meal that has just been passed on can be called off unseen.** Sam opens "Call off" and types "Ann is sick". The head chef passes the meal to Bo. Sam presses "Call it off", and Bo's meal is gone for good. NOTES.md says that Sam's screen shows the new cook, but on a phone the dialog covers that.
+- **One cook's cost can be entered for another.** Sam types $47, which would fail Ann. The head chef passes the meal on, and Sam's press goes through. Di approves, and Bo gets 13 points. Once the cost is in, it can be corrected, but the meal can't be called off.
+- **The one who dropped out can vote their replacement down.** Ann is replaced, takes a free seat and votes no, and Di approves. Bo fails on the tie, though he was within his bid.
+- **Someone whom a meal only passes through loses their seat.** Di and Bo are seated, and Ed waits. Bo can't cook either, so Sam passes the meal on twice. Ed now has Bo's seat, and Bo can only join the waiting list.
+- **A cook who is made a chef can disable their own voters.** Ann is promoted during the vote on her meal. Di has approved, and Ann disables Ed before he votes. She gets 20 points. Chefs are trusted, but rule 6 otherwise keeps a bidder from running their meal.
+- **A cook can pass for someone else.** "Bо" with a Cyrillic о is accepted beside "Bo", and so is "Head chef" with U+2800 for its space. The questions before closing the bidding and passing a meal on tell cooks apart only by name, bid and dish.
+- **A small table has no secret ballot.** With two voters, each can work out the other's vote from the totals. The page warns of that.
