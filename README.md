@@ -12,16 +12,18 @@ Two of the crew can't be given the same name. Names are the same if they differ 
 A new name, title or dish needs one character that shows something, and can't have a control character, a line break, or a direction override, embedding or isolate. What shows nothing is spaces, controls, Unicode's default ignorable characters, U+2800, U+FFF9 to U+FFFC and U+1D159. Those can still stand beside something that shows, as the joiners in Persian and in emoji do, and so can the direction marks such as U+200E. The rule knows nothing of fonts, so a lone accent, a pile of accents or a character that a device can't draw gets through. It doesn't cover a meal's notes, or the reason for calling one off.
 
 ## What's proved, and what's tested
-The proofs are about the server's calls that return. They take Stet's word for its store, and for who is signed in and with what role. A person here means an account, so nothing is proved about someone who has two.
+The proofs are about what the server saves and sends, and not about the page. They don't promise that a call gets an answer. They take Stet's word for its store, and for who is signed in and with what role. A person here means an account, so nothing is proved about someone who has two.
+
+Several of the rules below rely on jobs that are only tested: working out which day it is at the bistro, looking up a person's name, and telling who is one of the crew, whether two names are the same and which characters can be read.
 
 ### Proved of every change
-No mutation can break these, even one that's added later, and each is also checked as a change is saved:
-- None of the crew is given a name that another of them has. Telling who is one of the crew, and whether two spellings are the same name, is only tested.
-- A name, a title or a dish that's new or changed passes the rule for readable text. Which characters that rule refuses is only tested.
+No request can break these, even one of a kind that's added later, and each is also checked as a change is saved:
+- None of the crew is given a name that another of them has.
+- A name, a title or a dish that's new or changed passes the rule for readable text.
 - Only a chef posts a meal. It starts with an empty table and no bids, standing or struck, and its terms don't change under a standing bid.
-- A bid is a cook's own, is made while the bidding is open, is within the budget, and is lower than every standing bid. It only goes if a chef strikes it or passes the meal on, and then it's kept among the struck bids. No bid takes its cook past 200 on one meal.
+- A bid is a cook's own, is made while the bidding is open, is within the budget, and is lower than every standing bid. It only goes if a chef strikes it or passes the meal on, and then it's kept among the struck bids. No bid takes its cook past 200 standing bids on one meal.
 - Once the bidding has closed, only a chef with no standing bid on a meal changes its cook, and only while it's being cooked. That strikes all of the cook's bids and nobody else's, and leaves the meal with a cook. The one who dropped out never has a standing bid on it again.
-- Only a chef with no standing bid on a meal moves it on or sets its cost, so its cook never does.
+- Only a chef with no standing bid on a meal moves it to another stage or sets its cost, so its cook never does.
 - A meal goes through its stages in order, and never changes once it's over.
 - Someone only joins a table or its list at the end, by asking or by being added by a chef who has no bid on the meal. A chef can't add a newcomer, or anyone who is disabled or still invited.
 - Someone only loses their place by leaving, by being removed by such a chef, by becoming the cook, or to a new day, which empties the table and the list.
@@ -33,22 +35,29 @@ No mutation can break these, even one that's added later, and each is also check
 
 ### Proved of each thing that people can do
 This covers posting, changing and calling off a meal, asking for a seat, leaving, adding and removing someone, bidding, striking a bid, closing the bidding, passing a meal on, entering and correcting the cost, voting, and closing the vote.
-- Each is accepted exactly when NOTES.md allows it, and the person was looking at the current terms, bid, cost or people seated where that matters. Working out which day it is at the bistro is only tested.
-- What's saved is what was sent, and no other meal, ballot or name changes. The bid that a chef closes on, strikes or passes a meal on from is the one that they saw, and so are the terms of a meal that they call off. That the question before passing it on names the right next cook is only tested.
+- Each is accepted exactly when NOTES.md allows it, with one exception. Once a meal's day has passed, it can't be changed without giving it a new day, which empties its table.
+- What's saved is what was sent, and no other meal, ballot or name changes.
+- These are refused if the person was looking at something that's out of date:
+  - bidding, changing a meal or calling it off, if its terms have changed;
+  - closing the bidding, striking a bid or passing a meal on, if the lowest bid has changed;
+  - entering the cost, if who is seated has changed;
+  - correcting the cost or closing the vote, if the cost has changed.
+
+  Nothing else is compared, so a chef can call off a meal, or enter its cost, without knowing that it has a new cook. That the page tells the server what the person really saw is only tested, and so is whom it names as the next cook.
 - Only a chef ends the bidding. Whatever the date, a cook who has bids left may bid until then, and nobody may after.
 - A chef who has no bid on a meal can always end it, by calling it off or closing its vote.
 
-A newcomer is only let in if none of the crew has their name. That's proved of the one function that can change a role, with the same two things only tested.
+A newcomer is only let in if none of the crew has their name. That's proved of the one function that can change a role.
 
 ### Proved of what the server sends
-- The board, a meal, the history, the standings and a cook's record go to everyone who has been let in, and to nobody else.
+- The board, a meal, the history, the standings and a cook's record go to everyone who has been let in, and to nobody else. What's on the board is only tested.
 - A meal comes with its saved terms, stage and bids, the lowest bid first and each under its cook's name. It has those who are seated and those who are waiting, in order, the number of free seats, and who has yet to vote. It has this person's own vote, and just the actions that they're allowed.
-- A meal is a success exactly when it cost no more than the bid and more than half the votes approve. Its points follow rule 11 in NOTES.md, and its receipt lists everyone who scored, once.
+- A meal is a success exactly when it cost no more than the bid and more than half the votes approve. A success earns the cook the budget less the cost, and a failure earns each outbid rival one point. The receipt lists everyone who scored, once.
 - The standings count every meal of the period that has a verdict, once. They list each of its bidders once, in order, with the right sums and places.
-- A cook's record gives the right points for each meal in it, and those add up to its total. Each meal in the history is over, and has the right day, budget, ending, cook, dish, bid, cost and votes. That the record, the history and the board leave no meal out, and their order, are only tested.
+- A cook's record gives the right points for each meal in it, and those add up to its total. Each meal in the history is over, and has the right day, budget, ending, cook, dish, bid, cost and votes. That each of those lists has the right meals, once each and in order, is only tested, and so are a record's counts of meals.
 
 ### The secret ballot
-It's proved, in src/secrecy.stet, that changing how someone voted makes no difference to anyone else's reply or refusal from those five queries and fifteen mutations. The totals that the closing of the vote saves are meant to be shown.
+It's proved, in src/secrecy.stet, that changing how someone voted makes no difference to what the server sends anyone else. That covers the board, a meal, the history, the standings, a cook's record, and the replies to the fifteen actions above. The one exception is the totals, which are shown once the vote closes.
 
 That proof doesn't cover the account routes, a route that's added later, or how long a reply takes. For every route, the compiler checks that a ballot is only made by voting, and only opened to show a voter their own or to be counted as the vote closes. Two tests also play a scene both ways, and compare every route's replies.
 
@@ -57,7 +66,7 @@ The totals can give votes away, as when they're unanimous, or when you and one o
 ### Only checked or tested
 That only a chef sets someone else's name is checked as each change is saved, and isn't proved. Which roles a chef may give is proved of the function that decides it, and the rest of managing people is only tested.
 
-Everything else is only tested: accounts, who sees email addresses, that a newcomer learns nothing of the crew's names, the board's tickets, which old meals get a table, the limit on one person's saves, people acting at once, lost replies, crashes, that no request causes a panic, and all that the page shows. src/season.tests plays generated meals on the whole server, and compares the outcome with a plain model. src/table_model.tests does the same for the table and src/crew.tests for names. src/old_data.tests, src/before_tables.tests and the last scene in src/passing_on.tests start on stores that earlier releases saved.
+Everything else is only tested: accounts, who sees email addresses, that a newcomer learns nothing of the crew's names, which old meals get a table, the limit on one person's saves, people acting at once, lost replies, crashes, that no request causes a panic, and all that the page shows. src/season.tests plays generated meals on the whole server, and compares the outcome with a plain model. src/table_model.tests does the same for the table and src/crew.tests for names. src/old_data.tests, src/before_tables.tests and the last scene in src/passing_on.tests start on stores that earlier releases saved.
 
 ## Finding your way
 - src/meal.stet has the saved types, where a table is one line of people whose first so many are seated. src/state.stet holds every change to the rules in src/contest_rules.stet.
