@@ -62,6 +62,13 @@ pub fn open_bistro() -> Bistro {
   Bistro { sam, ann, bo, cy, di, ed, flo, id }
 }
 
+// The same, once Di and Ed are seated and Flo is waiting.
+pub fn full_bistro() -> Bistro {
+  b = open_bistro()
+  sit([b.di, b.ed, b.flo], b.id)
+  b
+}
+
 // Has each of them ask for a seat, in this order.
 pub fn sit(guests: [TestClient], id: Str) {
   for guest in guests { guest.send(Server.seating.ask(id)) }
