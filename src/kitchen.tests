@@ -1,5 +1,6 @@
 // Helpers that the scenes share.
 import calls { ExportCall, Seen }
+import test_tabs { BrowserTab }
 import time
 import server/scenarios { TestClient, wait }
 import ../share/money { Money }
@@ -181,4 +182,23 @@ pub fn judge(chef: TestClient, id: Str, cost: Money, votes: [(TestClient, Bool)]
   enter_cost(chef, id, cost)
   for (voter, approves) in votes { voter.send(Server.voting.vote(id, approves)) }
   close_vote(chef, id)
+}
+
+// The ways to leave a screen and come back to it, after which the page may put back what was typed.
+pub type Detour = back | link | reload | reload_elsewhere | address_bar | closed_tab
+
+// Leaves the screen of the board's only meal, and returns the tab that shows it again.
+pub fn Detour.make(self, person: TestClient, tab: BrowserTab, away: fn()) -> BrowserTab {
+  address = tab.address()
+  if self is not :reload | :closed_tab { tab.click("Standings") }
+  if self is :closed_tab { tab.close() }
+  away()
+  wait(2s)
+  if self is :reload | :reload_elsewhere { tab.reload() }
+  if self is :back | :reload_elsewhere { tab.back() }
+  if self is :link { for link in ["Board", "Lunch"] { tab.click(link) } }
+  if self is :address_bar { tab.visit(address) }
+  returned = if self is :closed_tab { person.open_tab(address) } else { tab }
+  wait(2s)
+  returned
 }

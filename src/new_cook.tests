@@ -2,7 +2,9 @@
 import test_tabs { BrowserTab, css }
 import server/scenarios { wait }
 import ./account { rename_call, signed_in }
-import ./kitchen { Bistro, bid, close_bidding, close_vote, detail, full_bistro, pass_on, points }
+import ./kitchen {
+  Bistro, Detour, bid, close_bidding, close_vote, detail, full_bistro, own_id, pass_on, points, sit,
+}
 import ./main { play }
 import ./voting
 
@@ -95,5 +97,92 @@ test "a new bid doesn't hold off calling the meal off" {
     wait(5s)
     tab.click("Call it off")
     expect detail(b.di, b.id).stage == :called_off("Ann is sick")
+  })
+}
+
+// ## Whatever happens between the typing and the press
+
+type Press = call_off_while_bidding | call_off | enter_cost
+type Event = lower_bid | close | pass_on | rename_lowest | join_list
+type Events = List<Event> where it.size <= 5
+
+// What Sam is doing meanwhile.
+type Meanwhile = watching | in_another_tab | already_pressed | saving_something_else
+
+// Returns whether the meal was passed on. An event that doesn't suit the stage is left out.
+fn happen(b: Bistro, events: [Event]) -> Bool {
+  head_chef = signed_in("admin")
+  var was_passed_on = false
+  for i, event in events {
+    meal = detail(b.di, b.id)
+    lowest = meal.bids[0]
+    match (event, meal.stage) {
+      (:lower_bid, :bidding) => bid(b.cy, b.id, lowest.amount - 1)
+      (:close, :bidding) => close_bidding(head_chef, b.id)
+      (:pass_on, _) if meal.bids.any(it => it.cook_id != lowest.cook_id) => {
+        if meal.stage is :bidding { close_bidding(head_chef, b.id) }
+        pass_on(head_chef, b.id)
+        was_passed_on = true
+      }
+      (:rename_lowest, _) => for cook in [copy b.ann, copy b.bo, copy b.cy] {
+        if own_id(cook) == lowest.cook_id { _ = cook.send(rename_call(lowest.cook, "Cook {i}")) }
+      }
+      (:join_list, _) => sit([copy head_chef], b.id)
+      else => {}
+    }
+  }
+
+  was_passed_on
+}
+
+test "a press is stopped, and names the cook, just if someone else has passed the meal on" (
+  press: Press,
+  events: Events,
+) {
+  set_time_limit(5m)
+  play(() => {
+    b = if press is :call_off_while_bidding { three_have_bid() } else { ann_is_cooking() }
+    tab = b.sam.open_tab("/meals/{b.id}")
+    meanwhile = Meanwhile.all[each(0..Meanwhile.all.size)]
+    if press is :enter_cost { tab.type("Real cost", "47") }
+    if meanwhile is :saving_something_else {
+      tab.set_network(:late_request(2s))
+      tab.click("Join the waiting list")
+    }
+
+    if press is not :enter_cost { begin_calling_off(tab) }
+    button = if press is :enter_cost { "Enter the cost" } else { "Call it off" }
+    if meanwhile is :in_another_tab { tab.hide() }
+    if meanwhile is :already_pressed {
+      tab.set_network(:late_request(2s))
+      tab.click(button)
+    }
+
+    was_passed_on = happen(b, events)
+    tab.set_network(:ok)
+    if meanwhile is :in_another_tab { tab.show() }
+    wait(5s)
+    if meanwhile is not :already_pressed { tab.click(button) }
+    if was_passed_on {
+      meal = detail(b.di, b.id)
+      expect meal.stage is :cooking
+      expect tab.has_text(css(".form-error"), "{meal.bids[0].cook} is now the cook.")
+      tab.click(button)
+    }
+
+    expect detail(b.di, b.id).stage
+      == if press is :enter_cost { :voting(47) } else { :called_off("Ann is sick") }
+  })
+}
+
+test "a cost that was typed for one cook doesn't come back, ready to send, for the next" {
+  play(() => {
+    b = ann_is_cooking()
+    first = b.sam.open_tab("/meals/{b.id}")
+    first.type("Real cost", "47")
+    detour = Detour.all[each(0..Detour.all.size)]
+    tab = detour.make(b.sam, first, () => pass_on(signed_in("admin"), b.id))
+    tab.click("Enter the cost")
+    expect detail(b.di, b.id).stage is :cooking
   })
 }
