@@ -1,8 +1,7 @@
 # Notes
 
 ## Open questions
-- May a cook who dropped out sit at that meal, and so vote on it? Closing the bidding took them off its table "for good", but they now count as someone who didn't bid. We took it that they may ask for a seat like anyone else, and don't get their old place back (rule 21).
-- Should a chef who is calling a meal off, or entering its cost, be stopped if another has just passed it on? Today they aren't, though a cost is still stopped if who is seated has changed. Their screen shows the new cook, and their press goes through.
+None.
 
 ## Rules that must always hold
 ### Who may see and do what
@@ -40,15 +39,16 @@
 18. Anyone who has been let in may ask for a seat, and joins the end of the waiting list if none is free. Asking again changes nothing, and someone who leaves and asks again starts at the end.
 19. Nobody waits while a seat is free, or is passed by someone who asked later, even when people act at once.
 20. People give up their own place. Only a chef who may run the meal removes someone else, or adds them as if they had asked. A chef can't add a newcomer, someone who is disabled, or someone who hasn't accepted their invitation.
-21. The cook takes no seat. Bidders sit or wait like anyone else, until closing the bidding or passing the meal on makes one of them the cook. That takes them off the table or the list, and the cook can't get back on.
+21. The cook takes no seat. Bidders sit or wait like anyone else, until closing the bidding or passing the meal on makes one of them the cook. That takes them off the table or the list, and the cook can't get back on. Nobody gets back a place that they lost by becoming the cook, however briefly.
 22. A new day empties the table and the list. No other change to a meal's terms unseats anyone, so a head count below the number seated is refused.
 23. The table is open from posting, whatever the date, until the cost is entered or the meal is called off. Then it never changes, and stays on show. The cost is refused while nobody is seated.
 24. Of the meals that were saved before there were tables, those being bid on or cooked start with an empty one. The rest have none, and no saved verdict or point changes.
 
 ### Passing a meal on
 25. Only a chef who may run a meal passes it on, and only while it's being cooked, whatever the date. It's refused if nobody else has a standing bid.
-26. It strikes all of the cook's standing bids, and nobody else's. From then on, the one who dropped out counts as someone who didn't bid.
+26. It strikes all of the cook's standing bids, and nobody else's. From then on, the one who dropped out counts as someone who didn't bid, so they may ask for a seat like anyone else, and vote if seated.
 27. Whoever then has the lowest standing bid is the cook, with that bid and its dish, even if they've been disabled or given another role. The bidding doesn't reopen, and the meal can be passed on again.
+28. Nobody calls a meal off or enters its cost unaware that it has been passed on.
 
 ## Other rules that people will notice
 - A meal is posted for today or up to 365 days ahead, by the server's time zone. A day can have several.
@@ -61,6 +61,7 @@
 - While the bidding is open after a meal's day, the board and the meal's screen tell everyone that its day has passed.
 - The bidding can't close with no bids. If a lower bid comes in while a chef is closing it, they're told, and have to press again.
 - A chef is asked before a meal is passed on. The question names who is dropping out, who will cook, and their bid and dish. If another chef has just passed it on, they're told, and have to press again.
+- If another chef has passed a meal on since a chef opened its screen, their first press to call it off or enter its cost saves nothing, and tells them who is cooking now. What they typed stays, and a second press goes through. A new bid, a change of name or the closing of the bidding doesn't stop them. But a bid that's struck and a closing do, if their screen hears of both at once, since that looks just like a passing on.
 - "Pass it on" is still offered when nobody else has a standing bid. Pressing it asks nothing, and tells the chef to call the meal off instead.
 - A chef can call a meal off, with a reason, until the cost is entered. Nobody gets points for it. If another chef has just changed its terms, they're told, and have to press again.
 - The board lists the four latest meals that are over, up to today's. Apart from those, it lists the next four that have been called off ahead of their day.

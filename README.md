@@ -41,9 +41,10 @@ This covers posting, changing and calling off a meal, asking for a seat, leaving
   - bidding, changing a meal or calling it off, if its terms have changed;
   - closing the bidding, striking a bid or passing a meal on, if the lowest bid has changed;
   - entering the cost, if who is seated has changed;
+  - calling a meal off or entering its cost, if it has been passed on;
   - correcting the cost or closing the vote, if the cost has changed.
 
-  Nothing else is compared, so a chef can call off a meal, or enter its cost, without knowing that it has a new cook. That the page tells the server what the person really saw is only tested, and so is whom it names as the next cook.
+  Nothing else is compared. The server tells that a meal has been passed on by its number of struck bids, which is proved to grow with each new cook and never to fall. That the page tells the server what the person really saw is only tested, and so is whom it names as the next cook or the new one.
 - Only a chef ends the bidding. Whatever the date, a cook who has bids left may bid until then, and nobody may after.
 - A chef who has no bid on a meal can always end it, by calling it off or closing its vote.
 

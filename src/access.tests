@@ -4,7 +4,7 @@ import server/request_search
 import server/scenarios { anonymous }
 import server/two_worlds
 import ./account { joined, rename_call, signed_in }
-import ./kitchen { bid, cost_call, lowest_seen, lunch }
+import ./kitchen { bid, lowest_seen, lunch, own_id }
 import ./main { play }
 import ./people
 import ./people { invited }
@@ -88,6 +88,7 @@ fn set_up_users(name: Str) -> Customer {
   admin.send(Server.people.set_role(diner_id, :diner))
   meal_id = admin.send(Server.posting.post(lunch()))
   open_id = admin.send(Server.posting.post(lunch()))
+  doomed_id = admin.send(Server.posting.post(lunch()))
   _ = admin.send(Server.posting.change(open_id, Edit.of(lunch(), lunch(2))))
   sous.send(Server.seating.ask(meal_id))
   admin.send(Server.seating.add(open_id, diner_id))
@@ -95,11 +96,12 @@ fn set_up_users(name: Str) -> Customer {
   bid(user, meal_id, 50)
   bid(dropout, meal_id, 48)
   bid(user, open_id, 5)
-  entering = cost_call(admin, meal_id, 40)
+  entering = Server.costing.enter(meal_id, Seen.of([own_id(sous)]), 1, 40)  // once it's passed on
   (winning, mistaken) = (lowest_seen(admin, meal_id), lowest_seen(admin, open_id))
 
   // Each of these only works once, so the test has the others try it first. It won't if the set-up
   // goes on to read a bid, so keep them last.
+  admin.send(Server.posting.call_off(doomed_id, Seen.of(lunch()), 0, "No gas"))
   admin.send(Server.closing.strike_bid(open_id, mistaken))
   admin.send(Server.closing.close_bidding(meal_id, winning))
   admin.send(Server.closing.pass_on(meal_id, winning))

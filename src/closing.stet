@@ -9,6 +9,8 @@ import ./meal { Meal }
 import ./meal_detail { ShownBid, is_shown_as, show_bid }
 import ./state { State }
 
+const just_passed_on = "This meal has just been passed on. Take a look, and try again."
+
 export mutation close_bidding(
   edit db: State,
   edit tx: Tx,
@@ -90,19 +92,26 @@ export mutation pass_on(
   }
 
   var saved = access.meal_to(:pass_on, db, access.actor(tx), id, calendar.today(tx.now, zone))
-  check_still_lowest(
-    db,
-    saved,
-    lowest,
-    message: "This meal has just been passed on. Take a look, and try again.",
-  )
-
+  check_still_lowest(db, saved, lowest, message: just_passed_on)
   saved.struck.append(saved.bids.filter(bid => bid.cook_id == lowest.value.cook_id))
   saved.bids.retain(bid => bid.cook_id != lowest.value.cook_id)
   next = saved.best_bid()
     else fail calls.invalid("Nobody else has a standing bid. Call the meal off instead.")
   saved.remove_from_line(next.cook_id)
   db.meals.put(id, saved)
+}
+
+// Refuses a chef who may not know that the meal has been passed on. `struck` is how many struck
+// bids they know of. Every passing on adds to those, and a new bid, a new name or a closing
+// doesn't.
+pub fn check_knows_cook(saved: Meal, struck: Int) {
+  claim succeeds == knows_cook(saved, struck)
+
+  if saved.stage is :cooking and saved.struck.size != struck { fail calls.invalid(just_passed_on) }
+}
+
+pub spec fn knows_cook(saved: Meal, struck: Int) -> Bool {
+  saved.stage is not :cooking or saved.struck.size == struck
 }
 
 // Whether the chef was looking at the bid that's now the lowest. It goes by the saved bids alone,

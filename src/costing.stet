@@ -4,24 +4,28 @@ import server/backend { ServerZone, Tx }
 import ../share/seats_changed { seats_changed }
 import ./access
 import ./calendar
+import ./closing
 import ./meal { Cost, Meal }
 import ./state { State }
 
 // This also closes the table and opens the vote, so it takes the ids of those whom the chef saw
-// seated. They're sorted, since it's the same table whoever sat down first.
+// seated. They're sorted, since it's the same table whoever sat down first. The cost is one cook's,
+// so it also takes how many `struck` bids the chef knows of.
 export mutation enter(
   edit db: State,
   edit tx: Tx,
   zone: ServerZone,
   id: Text,
   seated: Seen<List<Text>>,
+  struck: Int,
   cost: Cost,
 ) {
   claim succeeds
     == (access.may_now(:enter_cost, old db, old tx, zone, id)
       and (old db).meals.row(id) is some(was)
       and not was.seated().is_empty()
-      and seated.value == was.seated().sorted())
+      and seated.value == was.seated().sorted()
+      and closing.knows_cook(was, struck))
 
   claim if succeeds and (old db).meals.row(id) is some(was) {
     db.has_just_saved(old db, id, Meal { ..was, stage: :voting(cost) })
@@ -33,6 +37,7 @@ export mutation enter(
   }
 
   seated.check_unchanged(saved.seated().sorted(), seats_changed)
+  closing.check_knows_cook(saved, struck)
   saved.stage = :voting(cost)
   db.meals.put(id, saved)
 }

@@ -1,6 +1,7 @@
 // Proves that the rules of every change keep the bidders from harm once the bidding has closed.
 // Nothing calls this code.
 import server/saved_state { Tx }
+import ./closing
 import ./contest_rules
 import ./meal { Bid, Meal }
 import ./roles
@@ -32,4 +33,13 @@ pub proof fn a_dropout_has_no_bid_left(before: Meal, after: Meal, tx: Tx, id: Te
 pub proof fn every_bid_stays_on_show(before: Meal, after: Meal, tx: Tx, bid: Bid) {
   require is_after_closing(before, after, tx), before.bids.has(bid) or before.struck.has(bid)
   claim after.bids.has(bid) or after.struck.has(bid)
+}
+
+// Struck bids never get fewer, so once a chef's count of them is behind, it stays behind.
+pub proof fn nobody_acts_unaware_of_a_new_cook(before: Meal, after: Meal, tx: Tx, known: Int) {
+  require contest_rules.has_fair_bids(before, after, tx), known <= before.struck.size
+  require known < before.struck.size
+    or (before.stage is :cooking and after.best_bid() != before.best_bid())
+  claim known < after.struck.size
+  claim if after.stage is :cooking { not closing.knows_cook(after, known) }
 }

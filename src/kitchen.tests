@@ -111,7 +111,8 @@ pub fn pass_on(chef: TestClient, id: Str) {
 }
 
 pub fn call_off(chef: TestClient, id: Str, reason: Str) {
-  chef.send(Server.posting.call_off(id, Seen.of(detail(chef, id).terms), reason))
+  seen = detail(chef, id)
+  chef.send(Server.posting.call_off(id, Seen.of(seen.terms), seen.struck.size, reason))
 }
 
 pub fn promote(head_chef: TestClient, cook: TestClient) {
@@ -119,8 +120,9 @@ pub fn promote(head_chef: TestClient, cook: TestClient) {
 }
 
 pub fn cost_call(viewer: TestClient, id: Str, cost: Money) -> ExportCall<()> {
-  seated = detail(viewer, id).table?.seated else []
-  Server.costing.enter(id, Seen.of(seated.map(it => copy it.id).sorted()), cost)
+  seen = detail(viewer, id)
+  seated = seen.table?.seated else []
+  Server.costing.enter(id, Seen.of(seated.map(it => copy it.id).sorted()), seen.struck.size, cost)
 }
 
 pub fn enter_cost(chef: TestClient, id: Str, cost: Money) { chef.send(cost_call(chef, id, cost)) }
@@ -196,7 +198,10 @@ pub fn Detour.make(self, person: TestClient, tab: BrowserTab, away: fn()) -> Bro
   wait(2s)
   if self is :reload | :reload_elsewhere { tab.reload() }
   if self is :back | :reload_elsewhere { tab.back() }
-  if self is :link { for link in ["Board", "Lunch"] { tab.click(link) } }
+  if self is :link {
+    for link in ["Board", "Lunch"] { tab.click(link) }
+  }
+
   if self is :address_bar { tab.visit(address) }
   returned = if self is :closed_tab { person.open_tab(address) } else { tab }
   wait(2s)

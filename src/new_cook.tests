@@ -1,11 +1,15 @@
 // A chef calls a meal off or enters its cost, while another chef passes it on.
 import test_tabs { BrowserTab, css }
 import server/scenarios { wait }
+import ../share/money { Money }
 import ./account { rename_call, signed_in }
+import ./closing
 import ./kitchen {
-  Bistro, Detour, bid, close_bidding, close_vote, detail, full_bistro, own_id, pass_on, points, sit,
+  Bistro, Detour, bid, close_bidding, close_vote, detail, full_bistro, lowest_seen, own_id, pass_on,
+  points, sit, table_at,
 }
 import ./main { play }
+import ./seating
 import ./voting
 
 with scenarios, test_tabs
@@ -97,6 +101,54 @@ test "a new bid doesn't hold off calling the meal off" {
     wait(5s)
     tab.click("Call it off")
     expect detail(b.di, b.id).stage == :called_off("Ann is sick")
+  })
+}
+
+test "a chef isn't stopped by a meal that they passed on themselves, or by a struck bid" {
+  play(() => {
+    b = full_bistro()
+    for (cook, amount) in [(copy b.bo, 50), (copy b.ann, 47), (copy b.ann, 45), (copy b.cy, 5)] {
+      bid(cook, b.id, Money(amount))
+    }
+
+    (tab, head_chef) = (b.sam.open_tab("/meals/{b.id}"), signed_in("admin"))
+    head_chef.send(Server.closing.strike_bid(b.id, lowest_seen(head_chef, b.id)))
+    wait(5s)
+    close_bidding(head_chef, b.id)
+    wait(5s)
+    if each(false, true) {
+      tab.click("Pass it on")
+      tab.click("Yes, pass it on")
+    }
+
+    tab.type("Real cost", "47")
+    tab.click("Enter the cost")
+    expect detail(b.di, b.id).stage == :voting(47)
+  })
+}
+
+test "a chef is told of the cook and the table at once, if the new cook was seated" {
+  play(() => {
+    b = ann_is_cooking()
+    for guest in [copy b.ed, copy b.flo] { guest.send(Server.seating.leave(b.id)) }
+    sit([b.bo, b.flo], b.id)
+    tab = b.sam.open_tab("/meals/{b.id}")
+    tab.type("Real cost", "47")
+    has_heard = each(true, false)
+    if not has_heard {
+      tab.set_network(:late_request(2s))
+      tab.click("Enter the cost")
+    }
+
+    pass_on(signed_in("admin"), b.id)
+    tab.set_network(:ok)
+    wait(5s)
+    if has_heard { tab.click("Enter the cost") }
+    expect tab.texts(css(".form-error"))
+      == ["Bo is now the cook. Who is seated has just changed. Take a look, and try again."]
+
+    tab.click("Enter the cost")
+    expect detail(b.di, b.id).stage == :voting(47) and table_at(b.di, b.id) == "Di Flo |"
   })
 }
 

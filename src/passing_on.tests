@@ -326,6 +326,7 @@ test "a meal that's passed on as its cost is entered, or as its next cook sits, 
     simulate(only: [], () => {
       statuses = tasks.map_index(3, i => sent[i].send().status())
       expect statuses.all(status => status < 500) and table_at(b.di, b.id) == "Di |"
+      expect (statuses[0] == 200) != (statuses[2] == 200)  // Ann's cost is never entered for Bo.
       after = detail(b.di, b.id)
       expect after.bids[0].cook == if statuses[0] == 200 { "Bo" } else { "Ann" }
       expect after.stage == if statuses[2] == 200 { :voting(48) } else { :cooking }

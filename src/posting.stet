@@ -5,6 +5,7 @@ import server/backend { ServerZone, Tx }
 import ../share/readable { check_readable, is_readable }
 import ./access
 import ./calendar
+import ./closing
 import ./meal { Meal, Reason, Terms }
 import ./roles
 import ./state { State }
@@ -67,18 +68,22 @@ export mutation change(
   saved.terms
 }
 
-// This can't be undone, so it's only done to the meal as the chef saw it, which is `terms`.
+// This can't be undone, so it's only done to the meal as the chef saw it, with these `terms` and
+// this many `struck` bids.
 export mutation call_off(
   edit db: State,
   edit tx: Tx,
   zone: ServerZone,
   id: Text,
   terms: Seen<Terms>,
+  struck: Int,
   reason: Reason,
 ) {
   claim succeeds
     == (access.may_now(:call_off, old db, old tx, zone, id)
-      and (old db).meals.row(id)?.terms == terms.value)
+      and (old db).meals.row(id) is some(was)
+      and terms.value == was.terms
+      and closing.knows_cook(was, struck))
 
   claim if succeeds and (old db).meals.row(id) is some(was) {
     db.has_just_saved(old db, id, Meal { ..was, stage: :called_off(reason) })
@@ -89,6 +94,7 @@ export mutation call_off(
     saved.terms,
     "Another chef has changed this meal. Take a look, and try again.",
   )
+  closing.check_knows_cook(saved, struck)
   saved.stage = :called_off(reason)
   db.meals.put(id, saved)
 }

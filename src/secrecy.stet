@@ -129,7 +129,7 @@ pub fn record_keeps(secret: Secret, edit db: State, user: User, cook_id: Text) -
 pub type Move =
   | post(Terms)
   | change(Edit<Terms>)
-  | call_off(Seen<Terms>, Reason)
+  | call_off(Seen<Terms>, Int, Reason)
   | ask_for_seat
   | leave_table
   | add_guest(Text)
@@ -138,7 +138,7 @@ pub type Move =
   | strike_bid(Seen<ShownBid>)
   | close_bidding(Seen<ShownBid>)
   | pass_on(Seen<ShownBid>)
-  | enter_cost(Seen<List<Text>>, Cost)
+  | enter_cost(Seen<List<Text>>, Int, Cost)
   | correct_cost(Edit<Cost>)
   | vote(Bool)
   | close_vote(Seen<Cost>)
@@ -153,7 +153,8 @@ fn try_move(move: Move, was: State, author: Tx, zone: ServerZone, id: Text) -> R
   match move {
     :post(terms) => return :id(posting.post(edit db, edit tx, zone, terms))
     :change(terms) => return :terms(posting.change(edit db, edit tx, zone, id, terms))
-    :call_off(terms, reason) => posting.call_off(edit db, edit tx, zone, id, terms, reason)
+    :call_off(terms, struck, reason) =>
+      posting.call_off(edit db, edit tx, zone, id, terms, struck, reason)
     :ask_for_seat => seating.ask(edit db, edit tx, zone, id)
     :leave_table => seating.leave(edit db, edit tx, zone, id)
     :add_guest(guest_id) => seating.add(edit db, edit tx, zone, id, guest_id)
@@ -162,7 +163,8 @@ fn try_move(move: Move, was: State, author: Tx, zone: ServerZone, id: Text) -> R
     :strike_bid(lowest) => closing.strike_bid(edit db, edit tx, zone, id, lowest)
     :close_bidding(lowest) => closing.close_bidding(edit db, edit tx, zone, id, lowest)
     :pass_on(lowest) => closing.pass_on(edit db, edit tx, zone, id, lowest)
-    :enter_cost(seated, cost) => costing.enter(edit db, edit tx, zone, id, seated, cost)
+    :enter_cost(seated, struck, cost) =>
+      costing.enter(edit db, edit tx, zone, id, seated, struck, cost)
     :correct_cost(cost) => return :cost(costing.correct(edit db, edit tx, zone, id, cost))
     :vote(approves) => voting.vote(edit db, edit tx, zone, id, approves)
     :close_vote(cost) => voting.close(edit db, edit tx, zone, id, cost)

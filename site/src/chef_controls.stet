@@ -5,9 +5,10 @@ import ../../share/money { dollars }
 import ../../src/closing
 import ../../src/meal_detail { MealDetail, ShownBid }
 import ./cost_forms { CorrectCostDialog }
+import ./known_cook { known_cook }
 import ./terms_forms { CallOffDialog, ChangeDialog }
 
-pub view ChefButtons(meal: MealDetail) {
+pub view ChefButtons(meal: MealDetail, cook: known_cook) {
   live decision = calls.deciding_on(meal.terms)
   var is_changing = false
   var is_calling_off = false
@@ -17,7 +18,7 @@ pub view ChefButtons(meal: MealDetail) {
     <button on.click={@is_changing = true}>"Change"</button>
   }
   if meal.allowed.has(:pass_on) {
-    <button on.click={await pass_on(meal.id, meal.bids)}>"Pass it on"</button>
+    <button on.click={await pass_on(meal, cook)}>"Pass it on"</button>
   }
   if meal.allowed.has(:call_off) {
     <button on.click={@is_calling_off = true}>"Call off"</button>
@@ -32,7 +33,12 @@ pub view ChefButtons(meal: MealDetail) {
     <ChangeDialog id={meal.id} terms={meal.terms} on.close={@is_changing = false}/>
   }
   if @is_calling_off {
-    <CallOffDialog id={meal.id} terms={@decision.seen} on.close={@is_calling_off = false}/>
+    <CallOffDialog
+      id={meal.id}
+      terms={@decision.seen}
+      cook={cook}
+      on.close={@is_calling_off = false}
+    />
   }
 }
 
@@ -72,12 +78,11 @@ fn strike_bid(id: Text, lowest: ShownBid) {
   }
 }
 
-// `bids` goes from the lowest up.
-fn pass_on(id: Text, bids: List<ShownBid>) {
-  lowest = bids.first() else panic("a meal that's being cooked has a bid")
+fn pass_on(meal: MealDetail, cook: known_cook) {
+  lowest = meal.bids.first() else panic("a meal that's being cooked has a bid")
 
   // If nobody else has bid there's nothing to ask, and the server's refusal says what to do.
-  if bids.first_where(bid => bid.cook_id != lowest.cook_id) is some(next) {
+  if meal.bids.first_where(bid => bid.cook_id != lowest.cook_id) is some(next) {
     detail = "{lowest.cook} drops out, and their bids are struck. {next.cook} will cook “{next.dish}” for at most {dollars(next.amount)}."
     is_agreed = await dialog.confirm(
       "Pass this meal on?",
@@ -89,5 +94,6 @@ fn pass_on(id: Text, bids: List<ShownBid>) {
   }
 
   // allow(unchecked-edit): This is the cook whom the question named, whatever has happened since.
-  await Server.closing.pass_on(id, Seen.of(lowest))
+  await Server.closing.pass_on(meal.id, Seen.of(lowest))
+  cook.passed_on(meal)
 }

@@ -7,15 +7,18 @@ import ../../share/seats_changed { seats_changed }
 import ../../src/costing
 import ../../src/meal { Cost }
 import ../../src/meal_detail { Guest }
+import ./known_cook { known_cook }
 import ./layout { MoneyField }
 
-pub view CostForm(id: Text, seated: List<Guest>) {
+pub view CostForm(id: Text, seated: List<Guest>, cook: known_cook) {
   live decision = calls.deciding_on(seated.map(guest => copy guest.id).sorted())
 
   <form
     class="card"
-    on.submit={await Server.costing.enter(id, @decision.seen, form) catch e {
-      fail if e.code == "changed_elsewhere" { calls.invalid(seats_changed) } else { e }
+    on.submit={await Server.costing.enter(id, @decision.seen, cook.struck, form) catch e {
+      fail await cook.with_news(
+        if e.code == "changed_elsewhere" { calls.invalid(seats_changed) } else { e }
+      )
     }}
   >
     <h2>"What did it cost?"</h2>

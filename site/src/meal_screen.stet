@@ -8,6 +8,7 @@ import ./bid_form { BidForm, bids_left }
 import ./bid_ladder { BidLadder }
 import ./chef_controls { CloseBiddingCard, ChefButtons }
 import ./cost_forms { CostForm }
+import ./known_cook { known_cook }
 import ./layout { Shell }
 import ./receipt { Receipt }
 import ./table_card { TableCard }
@@ -15,6 +16,7 @@ import ./vote_card { VoteCard }
 
 view MealScreen(id: Text) at "/meals/{id}" in Shell {
   live meal = await Server.meal_detail.get(id)
+  live cook = known_cook(@meal)
 
   <title>{@meal.terms.title}</title>
   <main class="flow">
@@ -23,7 +25,7 @@ view MealScreen(id: Text) at "/meals/{id}" in Shell {
         <h1>{@meal.terms.title}</h1>
         <p>"{locale.date(@meal.terms.day, :full)} · posted by {@meal.posted_by}"</p>
       </hgroup>
-      <ChefButtons meal={@meal}/>
+      <ChefButtons meal={@meal} cook={@cook}/>
     </header>
     <Steps stage={@meal.stage}/>
     <div class="meal-columns">
@@ -38,7 +40,7 @@ view MealScreen(id: Text) at "/meals/{id}" in Shell {
           <Receipt meal={@meal} verdict={verdict} outcome={outcome}/>
         } else {
           <Slate meal={@meal}/>
-          <NextMove meal={@meal}/>
+          <NextMove meal={@meal} cook={@cook}/>
         }
       </div>
       <div class="stack">
@@ -49,13 +51,14 @@ view MealScreen(id: Text) at "/meals/{id}" in Shell {
   </main>
 }
 
-view NextMove(meal: MealDetail) {
+view NextMove(meal: MealDetail, cook: known_cook) {
   match meal.stage {
     :bidding if meal.allowed.has(:bid) => <BidForm meal={meal}/>
     :bidding if meal.allowed.has(:close_bidding) => <CloseBiddingCard meal={meal}/>
     :cooking if meal.allowed.has(:enter_cost) => <CostForm
       id={meal.id}
       seated={meal.table?.seated else []}
+      cook={cook}
     />
     :bidding | :cooking => <p class="alert next">{what_comes_next(meal)}</p>
     :voting(cost) => <VoteCard meal={meal} cost={cost}/>

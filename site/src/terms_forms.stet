@@ -6,6 +6,7 @@ import time
 import widgets/dialog
 import ../../src/meal { Terms }
 import ../../src/posting
+import ./known_cook { known_cook }
 import ./layout { Field, MoneyField }
 
 pub view PostDialog(today: time.Date, on.close) {
@@ -58,12 +59,14 @@ pub view ChangeDialog(id: Text, terms: Terms, on.close) {
   </dialog.Dialog>
 }
 
-pub view CallOffDialog(id: Text, terms: Seen<Terms>, on.close) {
+pub view CallOffDialog(id: Text, terms: Seen<Terms>, cook: known_cook, on.close) {
   <dialog.Dialog aria-label="Call off this meal?" on.close={on.close()}>
     <h2>"Call off this meal?"</h2>
     <form
       on.submit={
-        await Server.posting.call_off(id, terms, form)
+        await Server.posting.call_off(id, terms, cook.struck, form) catch e {
+          fail await cook.with_news(e)
+        }
         await on.close()
       }
     >
