@@ -1,6 +1,6 @@
 // Helpers that the scenes share.
 import calls { ExportCall, Seen }
-import test_tabs { BrowserTab }
+import test_tabs { BrowserTab, css }
 import time
 import server/scenarios { TestClient, wait }
 import ../share/money { Money }
@@ -192,6 +192,7 @@ pub type Detour = back | link | reload | reload_elsewhere | address_bar | closed
 // Leaves the screen of the board's only meal, and returns the tab that shows it again.
 pub fn Detour.make(self, person: TestClient, tab: BrowserTab, away: fn()) -> BrowserTab {
   address = tab.address()
+  wait(2s)  // for what was typed to be stored
   if self is not :reload | :closed_tab { tab.click("Standings") }
   if self is :closed_tab { tab.close() }
   away()
@@ -199,7 +200,7 @@ pub fn Detour.make(self, person: TestClient, tab: BrowserTab, away: fn()) -> Bro
   if self is :reload | :reload_elsewhere { tab.reload() }
   if self is :back | :reload_elsewhere { tab.back() }
   if self is :link {
-    for link in ["Board", "Lunch"] { tab.click(link) }
+    for link in ["Board", css(".ticket a")] { tab.click(link) }
   }
 
   if self is :address_bar { tab.visit(address) }

@@ -1,8 +1,8 @@
 // A cook types a price, and a chef changes the meal before it's sent.
 import calls { Edit }
-import test_tabs { BrowserTab }
+import test_tabs { BrowserTab, css }
 import server/scenarios { wait }
-import ./kitchen { Bistro, Detour, bids_on, detail, full_bistro, open_bistro }
+import ./kitchen { Bistro, Detour, bids_on, detail, full_bistro, lunch_for_two, march, open_bistro }
 import ./main { play }
 import ./meal { HeadCount, Terms }
 import ./posting
@@ -59,5 +59,86 @@ test "a price comes back, and is placed at the first press, if the meal hasn't c
     expect tab.value(price) == "40"
     tab.click("Place bid")
     expect bids_on(b.di, b.id) == ["Bo 40.00"]
+  })
+}
+
+test "a price that was typed again for new terms doesn't come back for the first ones" {
+  play(() => {
+    b = open_bistro()
+    resize(b, 30)
+    first = type_tacos_for_40(b)
+    resize(b, 2)
+    wait(5s)
+    if each(false, true) { first.click("Place bid") }
+    if each(false, true) { first.click("Undercut by $5.00") } else { first.type(price, "20") }
+    Detour.all[each(0..Detour.all.size)].make(b.bo, first, () => resize(b, 30)).click("Place bid")
+    expect bids_on(b.di, b.id).is_empty()
+  })
+}
+
+// ## Whatever happens between the typing and the press
+
+type Term = title | day | head_count | budget | notes
+
+type Step =
+  | type_price
+  | undercut
+  | type_dish
+  | change(Term)
+  | change_during_own_save(Term)
+  | detour(Detour, change: Term?)
+
+type Steps = List<Step> where it.size <= 4
+
+// Each term goes back and forth between two values, so that a change is often undone.
+fn change(b: Bistro, term: Term) {
+  was = detail(b.sam, b.id).terms
+  now = match term {
+    :title => Terms { ..was, title: if was.title == "Lunch" { "Feast" } else { "Lunch" } }
+    :day => Terms { ..was, day: march(3 - was.day.day) }
+    :head_count => Terms { ..was, head_count: 32 - was.head_count }
+    :budget => Terms { ..was, budget: 140 - was.budget }
+    :notes => Terms { ..was, brief: if was.brief.is_empty() { "No nuts" } else { "" } }
+  }
+
+  _ = b.sam.send(Server.posting.change(b.id, Edit.of(was, now)))
+}
+
+test "a cook's first press only bids on the terms that they set their price for" (steps: Steps) {
+  set_time_limit(5m)
+  play(() => {
+    b = open_bistro()
+    var tab = type_tacos_for_40(b), priced_for = lunch_for_two()
+    for step in steps {
+      match step {
+        :type_price | :undercut => {
+          if step is :undercut { tab.click("Undercut by $5.00") } else { tab.type(price, "40") }
+          priced_for = detail(b.di, b.id).terms
+        }
+        :type_dish => tab.type("What you'd cook", "fish tacos")
+        :change(term) => change(b, term)
+        :change_during_own_save(term) => {
+          tab.set_network(:late_request(2s))
+          tab.click(css(".seating button"))
+          change(b, term)
+          tab.set_network(:ok)
+        }
+        :detour(way, term) => tab = way.make(b.bo, tab, () => if term is some(it) { change(b, it) })
+      }
+
+      wait(5s)
+    }
+
+    tab.click("Place bid")
+    if detail(b.di, b.id).terms != priced_for { expect bids_on(b.di, b.id).is_empty() }
+
+    // Nor is the cook kept from bidding.
+    if bids_on(b.di, b.id).is_empty() {
+      tab.type("What you'd cook", "tacos")
+      tab.type(price, "41")
+      tab.click("Place bid")
+      if bids_on(b.di, b.id).is_empty() { tab.click("Place bid") }
+      expect bids_on(b.di, b.id) == ["Bo 41.00"]
+    }
   })
 }
