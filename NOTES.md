@@ -18,7 +18,7 @@ None.
 1. Only a chef posts a meal, and it starts with no bids, standing or struck.
 2. Only a cook bids, in their own name, and only while the bidding is open. It stays open, whatever the date, until a chef closes it or calls the meal off.
 3. A bid is lower than the best one at the moment that it's saved, and is never over the top budget.
-4. Nobody changes a meal's day, head count, budget or wording under a bid.
+4. Nobody changes a meal's day, head count, budget or wording under a bid, or bids unaware that they've changed.
 5. A meal that's being cooked always has a cook, who has its lowest standing bid. A bid only goes away if a chef strikes it while the bidding is open, or passes the meal on from its cook, and then it stays on show.
 6. Only a chef runs a meal. Any chef, sous or head, may, apart from one who has a standing bid on it. Chefs don't bid, and the cook can't enter the cost, even after a promotion.
 7. A meal goes from bidding to cooking to voting to its verdict, and never back. A meal that's over never changes.
@@ -56,6 +56,7 @@ None.
 - The first bid may be the whole budget. A cook may lower their own bid, and isn't their own rival.
 - A cook can have up to 200 standing bids on a meal, and is warned when ten are left.
 - Each bid names a dish, and can't be taken back. The page asks before it sends one that's under a third of the price to beat.
+- If a meal's terms change while a cook is on its screen, their next press is stopped, and what they typed stays. If they leave or reload after typing a price, and the terms have changed since they began it, it's quoted in a notice and has to be typed again.
 - Chefs are trusted with the result. Nothing stops one from striking bids or passing a meal on until a favorite is lowest, calling off a meal that's going badly, choosing who sits at the table, closing the vote early, disabling a voter or inviting a second address of their own.
 - While the bidding is open, a chef can only strike the lowest bid. A struck bid doesn't make its cook a rival.
 - While the bidding is open after a meal's day, the board and the meal's screen tell everyone that its day has passed.

@@ -62,6 +62,43 @@ test "a price comes back, and is placed at the first press, if the meal hasn't c
   })
 }
 
+test "a cook who stays on the screen is told of a change once, and keeps what they typed" {
+  play(() => {
+    b = full_bistro()
+    tab = type_tacos_for_40(b)
+
+    // The page either hears of the change before the press, or doesn't.
+    has_heard = each(true, false)
+    if not has_heard {
+      tab.set_network(:late_request(2s))
+      tab.click("Place bid")
+    }
+
+    resize(b, 30)
+    tab.set_network(:ok)
+    wait(5s)
+    if has_heard { tab.click("Place bid") }
+    expect bids_on(b.di, b.id).is_empty() and tab.value(price) == "40"
+    expect tab.texts(css(".form-error"))
+      == ["The chef has changed this meal. Look it over, and bid again."]
+    tab.click("Place bid")
+    expect bids_on(b.di, b.id) == ["Bo 40.00"]
+  })
+}
+
+test "a price that was typed after a change comes back" {
+  play(() => {
+    b = full_bistro()
+    first = b.bo.open_tab("/meals/{b.id}")
+    resize(b, 3)
+    wait(5s)
+    first.type("What you'd cook", "tacos")
+    first.type(price, "40")
+    each(Detour.back, Detour.reload).make(b.bo, first, () => {}).click("Place bid")
+    expect bids_on(b.di, b.id) == ["Bo 40.00"]
+  })
+}
+
 test "a price that was typed again for new terms doesn't come back for the first ones" {
   play(() => {
     b = open_bistro()

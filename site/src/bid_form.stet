@@ -1,10 +1,11 @@
 // Where a cook bids.
-import calls
+import calls { Seen }
 import editing { Draft }
 import widgets/dialog
 import ../../share/bid_limit { max_bids_per_cook }
 import ../../share/money { Money, dollars, per_head }
 import ../../share/readable { is_readable }
+import ../../share/terms_changed { terms_changed }
 import ../../src/bidding { Offer }
 import ../../src/meal { Price }
 import ../../src/meal_detail { MealDetail }
@@ -15,19 +16,51 @@ const undercuts: List<Money> = [0.25, 1, 5]
 pub view BidForm(meal: MealDetail) {
   live to_beat: Money = meal.bids.first()?.amount else meal.terms.budget
   live last_dish = meal.bids.first_where(bid => bid.cook_id == meal.viewer_id)?.dish
-  live decision = calls.deciding_on(meal.terms)
   var draft = Draft<Offer>.blank()
     .preset((edit offer) => if @last_dish is some(dish) and is_readable(dish) {
       offer.dish.set(dish)
     })
 
+  // A change to the terms stops the next press. `calls.deciding_on` won't do for that, since it
+  // takes a change that comes during one of the cook's own saves for theirs.
+  var last_terms = meal.terms
+  var has_missed_change = false
+
+  // The terms that the price was begun for. They're its field's key, so after Back or a reload the
+  // page only puts it back if they still hold, and otherwise quotes it (`stet doc WEB.typing`).
+  var begun_for = meal.terms
+
+  // If it's then typed over for other terms, it mustn't come back for the first ones. The page
+  // doesn't put back a field whose handler has changed a record, which is all that this is for.
+  var retyped_for = meal.terms
+
+  task notice_changes {
+    restart on meal.terms
+
+    if meal.terms != @last_terms { @has_missed_change = true }
+    @last_terms = meal.terms
+    if @draft.amount.text().is_empty() { (@begun_for, @retyped_for) = (meal.terms, meal.terms) }
+  }
+
+  fn tell_of_change() {
+    @has_missed_change = false
+    fail calls.invalid(terms_changed)
+  }
+
   // A cook can't take a bid back, so ask about one that looks like a slip of the decimal point.
   fn place(offer: Offer) -> Bool {
+    if @has_missed_change { tell_of_change() }
     if offer.amount * 3 < @to_beat and not await confirm_steep_bid(offer.amount, @to_beat) {
       return false
     }
 
-    await Server.bidding.place(meal.id, @decision.seen, offer)
+    // allow(unchecked-edit): These are the terms at the press, whatever has happened since.
+    await Server.bidding.place(meal.id, Seen.of(meal.terms), offer) catch e {
+      if e.code != "changed_elsewhere" { fail e }
+      await next_draw()  // The meal has been fetched again with the refusal.
+      tell_of_change()
+    }
+
     true
   }
 
@@ -43,7 +76,12 @@ pub view BidForm(meal: MealDetail) {
       <p class="muted">"You have {bids_left(meal).with_noun("bid", "bids")} left on this meal."</p>
     }
     <Field label="What you'd cook" value={edit @draft.dish} required autocomplete="off"/>
-    <MoneyField label="Your price for the table" value={edit @draft.amount}/>
+    <MoneyField
+      label="Your price for the table"
+      value={edit @draft.amount}
+      key={@begun_for}
+      on.input={if meal.terms != @begun_for { @retyped_for = meal.terms }}
+    />
     <div class="row">
       <span class="muted">"Undercut by"</span>
       for step in undercuts key step.units {
