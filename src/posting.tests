@@ -2,7 +2,10 @@ import test_tabs { css }
 import server/scenarios { kill, start, wait }
 import ./account { signed_in }
 import ./kitchen
-import ./kitchen { bid, bid_call, close_bidding, detail, lunch, march, open_kitchen }
+import ./kitchen {
+  bid, bid_call, close_bidding, detail, full_bistro, lunch, lunch_for_two, march, open_kitchen,
+  table_at,
+}
 import ./main { play }
 import ./board
 import ./people { invited }
@@ -96,6 +99,54 @@ test "a meal can't be changed under a bid, by a cook, or to a day that has passe
     bid(k.ann, k.id, 40)
     expect k.chef.send(bigger) fails e and e.message.starts_with("Someone has bid")
     expect detail(k.di, k.id).terms == lunch()
+  })
+}
+
+test "after midnight, a meal with no bids is changed, and everyone keeps their place"
+    with test_tabs {
+  play(() => {
+    b = full_bistro()
+    wait(15h + 5m)  // It's now 00:05.
+    tab = b.sam.open_tab("/meals/{b.id}")
+    tab.click("Change")
+    tab.type("Top budget", "80")
+    tab.type("Notes for the cooks", "No nuts")
+    tab.click("Save")
+    for_two = Terms { ..lunch_for_two(), budget: 80, brief: "No nuts" }
+    expect detail(b.di, b.id).terms == for_two and table_at(b.di, b.id) == "Di Ed | Flo"
+
+    for_three = Terms { ..for_two, head_count: 3 }
+    _ = b.sam.send(Server.posting.change(b.id, Edit.of(for_two, for_three)))
+    expect table_at(b.di, b.id) == "Di Ed Flo |"
+    expect b.sam.send(Server.posting.change(b.id, Edit.of(for_three, for_two))) fails e
+      and e.message.starts_with("3 people are seated")
+
+    bid(b.ann, b.id, 70)
+    cheaper = Terms { ..for_three, budget: 75 }
+    expect b.sam.send(Server.posting.change(b.id, Edit.of(for_three, cheaper))) fails e
+      and e.message.starts_with("Someone has bid")
+  })
+}
+
+test "a meal whose day has passed only moves to today or the year ahead, which empties its table" {
+  play(() => {
+    b = full_bistro()
+    wait(48h)
+    for (day, refusal) in [
+      (march(2), "That day has already passed."),
+      (time.Date { ..march(3), year: 2028 }, "Choose a day within the next year."),
+    ] {
+      moved = Terms { ..lunch_for_two(), day }
+      expect b.sam.send(Server.posting.change(b.id, Edit.of(lunch_for_two(), moved))) fails e
+        and e.message == refusal
+      expect table_at(b.di, b.id) == "Di Ed | Flo"
+    }
+
+    today = Terms { ..lunch_for_two(), day: march(3) }
+    _ = b.sam.send(Server.posting.change(b.id, Edit.of(lunch_for_two(), today)))
+    expect table_at(b.di, b.id) == "|"
+    expect b.sam.send(Server.posting.post(lunch(2))) fails e
+      and e.message == "That day has already passed."
   })
 }
 
