@@ -42,8 +42,16 @@ export mutation change(
       and (old db).meals.row(id) is some(was)
       and terms.over(was.terms) returns typed
       and (typed.title == was.terms.title or is_readable(typed.title))
-      and is_postable(typed.day, calendar.today(tx.now, zone))
-      and (typed.day != was.terms.day or typed.head_count >= was.seated().size))
+      and if typed.day == was.terms.day {
+        typed.head_count >= was.seated().size
+      } else {
+        is_postable(typed.day, calendar.today(tx.now, zone))
+      })
+
+  // Only a new day unseats anyone.
+  claim if (old db).meals.row(id) is some(was) and db.meals.row(id) is some(now) {
+    now.terms.day != was.terms.day or every guest in was.seated() { now.seated().has(guest) }
+  }
 
   claim if succeeds and (old db).meals.row(id) is some(was) {
     table: List<Text>? = if result.day == was.terms.day or was.table is none {

@@ -1,7 +1,7 @@
 // Plays generated steps on one meal's table, and compares what people are shown with a plain model.
 // The model is written from NOTES.md. It keeps two lists, and hands each freed seat on.
 import calls { Edit }
-import server/scenarios { TestClient, wait }
+import server/scenarios { TestClient, move_clock, wait }
 import ./board
 import ./closing
 import ./kitchen {
@@ -32,6 +32,7 @@ type Step =
   | remove(chef: Person, guest: Person)
   | resize(Seats)
   | move_day(Seats)
+  | midnight
   | pass_on(chef: Person)
   | vote(Person)
 
@@ -42,6 +43,7 @@ data Model {
   phase: Phase = :no_bids,
   cook: Person = :ann,
   day: Int = 1,
+  today: Int = 1,
   seats: Int = 2,
   seated: List<Person> = [],
   waiting: List<Person> = [],
@@ -79,9 +81,10 @@ fn Model.apply(edit self, step: Step) -> Bool {
       @fill_seats()
     }
     :move_day(seats) => {
-      if @phase is not :no_bids { return false }
-      self = Model { day: 3 - @day, seats }
+      if @phase is not :no_bids or 3 - @day < @today { return false }
+      self = Model { day: 3 - @day, today: @today, seats }
     }
+    :midnight => @today += 1
     :pass_on(chef) => {
       if chef is not :sam or @phase is not :cooking or @cook is :bo { return false }
       @cook = :bo
@@ -112,6 +115,10 @@ fn send(b: Bistro, was: Terms, step: Step) -> Int {
       client(b, chef).post_call(Server.seating.remove(b.id, own_id(client(b, guest)))).status()
     :resize(head_count) => change(b, was, Terms { ..was, head_count })
     :move_day(head_count) => change(b, was, Terms { ..lunch(3 - was.day.day), head_count })
+    :midnight => {
+      move_clock(24h)
+      200
+    }
     :pass_on(chef) => {
       // With no bid to have seen, there's no request to send.
       if detail(b.cy, b.id).bids.is_empty() { return 400 }
@@ -127,6 +134,8 @@ fn change(b: Bistro, was: Terms, now: Terms) -> Int {
 
 fn play_steps(b: Bistro, edit model: Model, steps: [Step]) {
   for step in steps {
+    // By the 3rd, both of the meal's possible days have passed.
+    if step is :midnight and model.today == 3 { continue }
     status = send(b, model.terms(), step)
     expect status < 500 and (status == 200) == model.apply(step)
     expect table_at(b.cy, b.id) == (names(model.seated) + ["|"] + names(model.waiting)).join(" ")
