@@ -40,7 +40,7 @@ None.
 19. Nobody waits while a seat is free, or is passed by someone who asked later, even when people act at once.
 20. People give up their own place. Only a chef who may run the meal removes someone else, or adds them as if they had asked. A chef can't add a newcomer, someone who is disabled, or someone who hasn't accepted their invitation.
 21. The cook takes no seat. Bidders sit or wait like anyone else, until closing the bidding or passing the meal on makes one of them the cook. That takes them off the table or the list, and the cook can't get back on. Nobody gets back a place that they lost by becoming the cook, however briefly.
-22. A new day empties the table and the list. No other change to a meal's terms unseats anyone, so a head count below the number seated is refused.
+22. A new day empties the table and the list. No other change to a meal's terms unseats anyone, so a head count below the number seated is refused. The date never stops a change that keeps the meal's day.
 23. The table is open from posting, whatever the date, until the cost is entered or the meal is called off. Then it never changes, and stays on show. The cost is refused while nobody is seated.
 24. Of the meals that were saved before there were tables, those being bid on or cooked start with an empty one. The rest have none, and no saved verdict or point changes.
 
@@ -51,7 +51,7 @@ None.
 28. Nobody calls a meal off or enters its cost unaware that it has been passed on.
 
 ## Other rules that people will notice
-- A meal is posted for today or up to 365 days ahead, by the server's time zone. A day can have several.
+- A meal is posted for, or moved to, today or up to 365 days ahead, by the server's time zone. A day can have several.
 - Amounts are in dollars and cents, up to $100,000. A head count is from 1 to 500.
 - The first bid may be the whole budget. A cook may lower their own bid, and isn't their own rival.
 - A cook can have up to 200 standing bids on a meal, and is warned when ten are left.

@@ -35,7 +35,7 @@ No request can break these, even one of a kind that's added later, and each is a
 
 ### Proved of each thing that people can do
 This covers posting, changing and calling off a meal, asking for a seat, leaving, adding and removing someone, bidding, striking a bid, closing the bidding, passing a meal on, entering and correcting the cost, voting, and closing the vote.
-- Each is accepted exactly when NOTES.md allows it, with one exception. Once a meal's day has passed, it can't be changed without giving it a new day, which empties its table.
+- Each is accepted exactly when NOTES.md allows it. So the date never stops a change that keeps a meal's day.
 - What's saved is what was sent, and no other meal, ballot or name changes.
 - These are refused if the person was looking at something that's out of date:
   - bidding, changing a meal or calling it off, if its terms have changed;

@@ -68,8 +68,11 @@ export mutation change(
   var saved = access.meal_to(:change_terms, db, access.actor(tx), id, today)
   changed = terms.over(saved.terms)
   if changed.title != saved.terms.title { check_readable(changed.title, "title") }
-  check_day(changed.day, today)
-  if changed.day != saved.terms.day { saved.empty_line() }
+  if changed.day != saved.terms.day {
+    check_day(changed.day, today)
+    saved.empty_line()
+  }
+
   check_head_count(changed.head_count, saved.seated().size)
   saved.terms = changed
   db.meals.put(id, saved)
