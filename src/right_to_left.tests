@@ -1,9 +1,16 @@
 // Names, titles, dishes and reasons in Arabic or Hebrew, among the page's English.
+import calls { Edit }
 import test_tabs { BrowserTab, css }
 import server/scenarios { wait }
-import ./account { rename_call }
-import ./kitchen { bid, full_bistro }
+import ../share/money { Money }
+import ./account { rename_call, signed_in }
+import ./kitchen {
+  bid, call_off, close_bidding, close_vote, full_bistro, judge, lunch_for_two, own_id, pass_on,
+}
 import ./main { play }
+import ./meal { Terms }
+import ./posting
+import ./voting
 
 with scenarios, test_tabs
 
@@ -40,5 +47,96 @@ test "a name that reads from right to left stays apart from the figures after it
     tab.visit("/")
     expect tab.texts(css(".best .muted")) == ["{name} · 2 bids in all"]
     expect tab.bounding_box(css(".best .muted bdi")).x == tab.bounding_box(css(".best .muted")).x
+  })
+}
+
+// ## Every screen and question
+
+// The names of Ann, Bo, Cy, Di, Ed, Flo and Sam, and then a title, a dish and a reason.
+const names = ["علي", "שרה", "ليلى", "דוד", "عمر", "רותי", "سامي"]
+const title = "غداء 2!"
+const dish = "מרק (חריף)"
+const reason = "لا غاز."
+
+// Such a text can only disturb its neighbors, or lose its own order, if it isn't isolated.
+fn expect_isolated(tab: BrowserTab) {
+  wait(2s)
+  (screen, in_markup) = (tab.texts(css("body")).join(""), tab.texts(css("bdi")))
+  expect names.any(name => screen.contains(name))
+  for typed in names[..] + [title, dish, reason] {
+    in_plain_text = times_in(screen, "\u{2068}{typed}\u{2069}")
+    expect (typed, times_in(screen, typed))
+      == (typed, in_markup.count(it => it == typed) + in_plain_text)
+  }
+}
+
+fn times_in(text: Str, part: Str) -> Int { text.split_text(part).list().size - 1 }
+
+fn expect_question_isolated(tab: BrowserTab, button: Str) {
+  tab.click(button)
+  expect tab.count(css("dialog")) == 1
+  expect_isolated(tab)
+  tab.click("Cancel")
+}
+
+test "every name, title, dish and reason is isolated, from a meal's posting to the standings" {
+  set_time_limit(2m)
+  play(() => {
+    b = full_bistro()
+    for i, person in [b.ann, b.bo, b.cy, b.di, b.ed, b.flo, b.sam] {
+      _ = person.send(rename_call(person.send(Server.account.me()).name, names[i]))
+    }
+
+    terms = Terms { ..lunch_for_two(), title }
+    _ = b.sam.send(Server.posting.change(b.id, Edit.of(lunch_for_two(), terms)))
+    call_off(b.sam, b.sam.send(Server.posting.post(terms)), reason)
+    for i, cook in [copy b.cy, copy b.ann, copy b.bo, copy b.ann] {
+      bid(cook, b.id, Money(55 - i), dish)
+    }
+
+    tab = b.sam.open_tab("/")
+    expect_isolated(tab)
+    tab.click(css(".endings a"))
+    expect tab.has_text(css(".slate"), reason)
+    expect_isolated(tab)
+    expect_isolated(b.bo.open_tab("/meals/{b.id}"))
+    tab.visit("/meals/{b.id}")
+    for button in ["Close the bidding", "Strike the lowest bid", "Remove {names[3]}"] {
+      expect_question_isolated(tab, button)
+    }
+
+    close_bidding(b.sam, b.id)
+    expect_isolated(b.di.open_tab("/meals/{b.id}"))
+    wait(5s)
+    expect_question_isolated(tab, "Pass it on")
+    pass_on(signed_in("admin"), b.id)
+    wait(5s)
+    tab.type("Real cost", "54")
+    tab.click("Enter the cost")
+    expect tab.has_text(css(".form-error"), "is now the cook")
+    expect_isolated(tab)
+
+    tab.click("Enter the cost")
+    b.di.send(Server.voting.vote(b.id, true))
+    wait(5s)
+    expect_question_isolated(tab, "Close the vote")
+    close_vote(b.sam, b.id)
+
+    // Cy's point for that failure is matched by Ann's for another, so two share the lead.
+    other_id = b.sam.send(Server.posting.post(terms))
+    bid(b.ann, other_id, 50, dish)
+    bid(b.bo, other_id, 45, dish)
+    judge(b.sam, other_id, 46, [])
+    for path in [
+      "/meals/{b.id}",
+      "/",
+      "/standings",
+      "/standings/{own_id(b.cy)}",
+      "/history",
+      "/people",
+    ] {
+      tab.visit(path)
+      expect_isolated(tab)
+    }
   })
 }
