@@ -75,6 +75,7 @@ None.
 - "Under budget" in the standings is the budgets less the real costs of all the meals that were served, including those that failed.
 - Someone who is disabled or given another role keeps their bids, votes and points, and their place at a table or on its list.
 - One person can save up to 2,000 changes in a day.
+- A name, a title, a dish or a reason in Arabic or Hebrew reads from right to left, and doesn't move the words and figures beside it.
 - Only chefs see other people's email addresses. Everyone can change their own name.
 - A chef who can't let a newcomer in, because their name is taken, is told to have them change it. Someone who was turned away isn't one of the crew, so their name is free.
 - An invitation holds its name until it's withdrawn, even once its link has expired.

@@ -122,6 +122,6 @@ view Standing(meal: MealDetail) {
   if best.cook_id == meal.viewer_id {
     <p class="alert success">"You're the lowest bidder. If it stays that way, you cook."</p>
   } else if meal.bids.any(bid => bid.cook_id == meal.viewer_id) {
-    <p class="alert warning">"{best.cook} has outbid you."</p>
+    <p class="alert warning"><span><bdi>{best.cook}</bdi>" has outbid you."</span></p>
   }
 }

@@ -18,7 +18,9 @@ pub view BidLadder(meal: MealDetail) {
   if not meal.struck.is_empty() {
     <ul class="struck muted">
       for i, bid in meal.struck key i {
-        <li>"Struck by a chef: " <del>"{bid.cook}'s bid of {dollars(bid.amount)}"</del></li>
+        <li>
+          "Struck by a chef: " <del><bdi>{bid.cook}</bdi>"'s bid of {dollars(bid.amount)}"</del>
+        </li>
       }
     </ul>
   }
@@ -28,8 +30,10 @@ view Rung(bid: ShownBid, budget: Money, ...li) {
   <li ...>
     <Avatar name={bid.cook}/>
     <div>
-      <p class="offer">{bid.dish}</p>
-      <small class="muted">"{bid.cook} · " <RelativeTime at={bid.at} is_past={true}/></small>
+      <p class="offer"><bdi>{bid.dish}</bdi></p>
+      <small class="muted">
+        <bdi>{bid.cook}</bdi>" · " <RelativeTime at={bid.at} is_past={true}/>
+      </small>
     </div>
     <b class="amount number">{dollars(bid.amount)}</b>
     <div class="track" aria-hidden="true">

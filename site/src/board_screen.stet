@@ -65,10 +65,10 @@ view ShortList(title: Str, meals: List<PastMeal>, ...div) {
       for past in meals {
         <li>
           <div>
-            <a href="/meals/{past.id}">{headline(past)}</a>
+            <a href="/meals/{past.id}"><bdi>{headline(past)}</bdi></a>
             <small>
               {locale.date(past.day, :month_and_day)}
-              if past.cost is some(cost) { " · {past.cook} spent {dollars(cost)}" }
+              if past.cost is some(cost) { " · " <bdi>{past.cook}</bdi> " spent {dollars(cost)}" }
             </small>
           </div>
           <EndingBadge ending={past.ending}/>

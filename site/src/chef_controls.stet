@@ -5,6 +5,7 @@ import ../../share/money { dollars }
 import ../../src/closing
 import ../../src/meal_detail { MealDetail, ShownBid }
 import ./cost_forms { CorrectCostDialog }
+import ./direction { isolated }
 import ./known_cook { known_cook }
 import ./terms_forms { CallOffDialog, ChangeDialog }
 
@@ -62,7 +63,7 @@ pub view CloseBiddingCard(meal: MealDetail) {
 }
 
 fn close_bidding(id: Text, lowest: ShownBid) {
-  detail = "{lowest.cook} will cook “{lowest.dish}” for at most {dollars(lowest.amount)}."
+  detail = "{isolated(lowest.cook)} will cook “{isolated(lowest.dish)}” for at most {dollars(lowest.amount)}."
   if await dialog.confirm("Close the bidding?", detail: detail, accept: "Close it") {
     // allow(unchecked-edit): This is the bid that the question named, whatever has come in since.
     await Server.closing.close_bidding(id, Seen.of(lowest))
@@ -70,7 +71,7 @@ fn close_bidding(id: Text, lowest: ShownBid) {
 }
 
 fn strike_bid(id: Text, lowest: ShownBid) {
-  question = "Strike {lowest.cook}'s bid of {dollars(lowest.amount)}?"
+  question = "Strike {isolated(lowest.cook)}'s bid of {dollars(lowest.amount)}?"
   detail = "This is for a bid that was a mistake. Everyone will see that it was struck."
   if await dialog.confirm(question, detail: detail, accept: "Strike it", is_destructive: true) {
     // allow(unchecked-edit): This is the bid that the question named, whatever has come in since.
@@ -83,7 +84,7 @@ fn pass_on(meal: MealDetail, cook: known_cook) {
 
   // If nobody else has bid there's nothing to ask, and the server's refusal says what to do.
   if meal.bids.first_where(bid => bid.cook_id != lowest.cook_id) is some(next) {
-    detail = "{lowest.cook} drops out, and their bids are struck. {next.cook} will cook “{next.dish}” for at most {dollars(next.amount)}."
+    detail = "{isolated(lowest.cook)} drops out, and their bids are struck. {isolated(next.cook)} will cook “{isolated(next.dish)}” for at most {dollars(next.amount)}."
     is_agreed = await dialog.confirm(
       "Pass this meal on?",
       detail: detail,

@@ -13,7 +13,8 @@ view CookScreen(id: Text) at "/standings/{id}" in Shell {
   <main class="flow">
     <header>
       <hgroup>
-        <h1>{@record.name}</h1><p>"Every meal that they've bid on and that has had its verdict."</p>
+        <h1><bdi>{@record.name}</bdi></h1>
+        <p>"Every meal that they've bid on and that has had its verdict."</p>
       </hgroup>
     </header>
     <dl class="stats">
@@ -30,12 +31,13 @@ view CookScreen(id: Text) at "/standings/{id}" in Shell {
 }
 
 view EntryRow(entry: Entry) {
-  part = if entry.was_cook { "Cooked it" } else { "Outbid by {entry.meal.cook}" }
-
   <li>
     <div>
-      <a href="/meals/{entry.meal.id}">{entry.meal.dish}</a>
-      <small>"{part} · {locale.date(entry.meal.day)}"</small>
+      <a href="/meals/{entry.meal.id}"><bdi>{entry.meal.dish}</bdi></a>
+      <small>
+        if entry.was_cook { "Cooked it" } else { "Outbid by " <bdi>{entry.meal.cook}</bdi> }
+        " · {locale.date(entry.meal.day)}"
+      </small>
     </div>
     <EndingBadge ending={entry.meal.ending}/>
     <span class="earned number" class.muted={entry.points == 0}>

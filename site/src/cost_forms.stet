@@ -7,6 +7,7 @@ import ../../share/seats_changed { seats_changed }
 import ../../src/costing
 import ../../src/meal { Cost }
 import ../../src/meal_detail { Guest }
+import ./direction { isolated }
 import ./known_cook { known_cook }
 import ./layout { MoneyField }
 
@@ -29,7 +30,7 @@ pub view CostForm(id: Text, seated: List<Guest>, cook: known_cook) {
       <p class="alert warning voters">"Nobody is seated yet, so nobody could vote."</p>
     } else {
       <p class="voters">
-        <b>"Seated, and so voting: "</b>{locale.list(seated.map(guest => copy guest.name))}
+        <b>"Seated, and so voting: "</b>{locale.list(seated.map(guest => isolated(guest.name)))}
       </p>
     }
     <MoneyField label="Real cost" name="cost"/>

@@ -30,9 +30,10 @@ view HistoryScreen() at "/history" in Shell {
     <DataTable table={@table} label="Past meals" empty="No meal has had its verdict yet.">
       view cell(past, field) {
         match field {
-          "dish" => <a class="row-link" href="/meals/{past.id}">{headline(past)}</a>
+          "dish" => <a class="row-link" href="/meals/{past.id}"><bdi>{headline(past)}</bdi></a>
           "day" => "{locale.date(past.day)}"
-          "cook" => "{past.cook}"
+          // A phone hides an empty cell.
+          "cook" => if not past.cook.is_empty() { <bdi>{past.cook}</bdi> }
           "budget" => "{dollars(past.budget)}"
           "bid" => "{dollars_if_any(past.bid)}"
           "cost" => "{dollars_if_any(past.cost)}"

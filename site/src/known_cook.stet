@@ -1,6 +1,7 @@
 // Keeps a chef from calling a meal off, or entering its cost, unaware that it has been passed on.
 import calls { CallError }
 import ../../src/meal_detail { MealDetail }
+import ./direction { isolated }
 
 // Passing a meal on strikes bids, so those two presses send how many struck bids the chef knows of.
 // `calls.deciding_on` won't do here, since it takes a change that comes during one of the chef's
@@ -27,6 +28,6 @@ pub helper known_cook(meal: MealDetail) {
     has_new_cook = @latest.stage is :cooking and @latest.struck.size != @struck
     if not has_new_cook or refusal.kind is not :invalid { return refusal }
     @struck = @latest.struck.size
-    calls.invalid("{@latest.bids[0].cook} is now the cook. {refusal.message}")
+    calls.invalid("{isolated(@latest.bids[0].cook)} is now the cook. {refusal.message}")
   }
 }

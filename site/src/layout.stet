@@ -44,7 +44,7 @@ pub view Shell(children: view()) in Layout {
         <menus.Menu class="ghost" aria-label="Your menu">
           view label() {
             <Avatar name={@me.name}/>
-            <span class="wide-only own-name">{@me.name}</span>
+            <span class="wide-only own-name"><bdi>{@me.name}</bdi></span>
           }
           <menus.MenuLink href="/account">"Your account"</menus.MenuLink>
           <menus.MenuItem on.click={Server.sign_out("/")}>"Sign out"</menus.MenuItem>

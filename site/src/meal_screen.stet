@@ -8,6 +8,7 @@ import ./bid_form { BidForm, bids_left }
 import ./bid_ladder { BidLadder }
 import ./chef_controls { CloseBiddingCard, ChefButtons }
 import ./cost_forms { CostForm }
+import ./direction { isolated }
 import ./known_cook { known_cook }
 import ./layout { Shell }
 import ./receipt { Receipt }
@@ -22,8 +23,8 @@ view MealScreen(id: Text) at "/meals/{id}" in Shell {
   <main class="flow">
     <header>
       <hgroup>
-        <h1>{@meal.terms.title}</h1>
-        <p>"{locale.date(@meal.terms.day, :full)} · posted by {@meal.posted_by}"</p>
+        <h1><bdi>{@meal.terms.title}</bdi></h1>
+        <p>"{locale.date(@meal.terms.day, :full)} · posted by "<bdi>{@meal.posted_by}</bdi></p>
       </hgroup>
       <ChefButtons meal={@meal} cook={@cook}/>
     </header>
@@ -71,7 +72,7 @@ fn what_comes_next(meal: MealDetail) -> Text {
     if best.cook_id == meal.viewer_id {
       "You're cooking. Feed {meal.terms.head_count} for at most {dollars(best.amount)}, and give a chef your receipts."
     } else {
-      "{best.cook} is cooking. The vote opens when a chef enters the real cost, on the day."
+      "{isolated(best.cook)} is cooking. The vote opens when a chef enters the real cost, on the day."
     }
   } else if bids_left(meal) <= 0 {
     "You've used all your bids on this meal. The others can go on until a chef closes the bidding."
@@ -104,14 +105,14 @@ view Slate(meal: MealDetail) {
   <div class="slate" role="status">
     if meal.stage is :called_off(reason) {
       <p class="eyebrow">"Called off"</p>
-      <p class="dish">{reason}</p>
+      <p class="dish"><bdi>{reason}</bdi></p>
     } else if meal.bids.first() is some(best) {
       <p class="eyebrow">
         if meal.stage is :bidding { "Lowest bid" } else { "Winning bid" }
       </p>
       <p class="figure">{dollars(best.amount)}</p>
-      <p class="dish">{best.dish}</p>
-      <p>"by {best.cook} · {per_head(best.amount, meal.terms.head_count)}"</p>
+      <p class="dish"><bdi>{best.dish}</bdi></p>
+      <p>"by "<bdi>{best.cook}</bdi>" · {per_head(best.amount, meal.terms.head_count)}"</p>
     } else {
       <p class="eyebrow">"No bids yet"</p>
       <p class="figure">{dollars(meal.terms.budget)}</p>

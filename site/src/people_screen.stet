@@ -45,7 +45,7 @@ fn is_waiting(person: Person) -> Bool { person.role is :newcomer and not person.
 view NewcomerRow(person: Person) {
   <li tabindex="-1" class="newcomer">
     <Avatar name={person.name}/>
-    <div>{person.name}<small>{person.email}</small></div>
+    <div><bdi>{person.name}</bdi><small>{person.email}</small></div>
     <div class="row">
       for role in [Role.cook, Role.diner] key role {
         <button
@@ -69,7 +69,7 @@ view NewcomerRow(person: Person) {
 view PersonRow(person: Person, roles: List<Role>) {
   <li tabindex="-1">
     <Avatar name={person.name}/>
-    <div>{person.name}<small>{person.email}</small></div>
+    <div><bdi>{person.name}</bdi><small>{person.email}</small></div>
     if person.is_invited { <span class="badge warning">"Invited"</span> }
     if person.is_disabled { <span class="badge danger">"Disabled"</span> }
     <span class="badge">{person.role.label}</span>

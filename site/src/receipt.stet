@@ -12,7 +12,7 @@ pub view Receipt(meal: MealDetail, verdict: Verdict, outcome: Outcome) {
     <p class="stamp" class.failed={not outcome.is_success}>
       if outcome.is_success { "Success" } else { "Failed" }
     </p>
-    <hgroup><h2>{best.dish}</h2><p>"cooked by {best.cook}"</p></hgroup>
+    <hgroup><h2><bdi>{best.dish}</bdi></h2><p>"cooked by "<bdi>{best.cook}</bdi></p></hgroup>
     <ul class="checks">
       <Check is_met={outcome.is_within_bid} met="Within the bid" missed="Over the bid">
         "{dollars(verdict.cost)} spent, {dollars(best.amount)} bid"
@@ -33,7 +33,9 @@ pub view Receipt(meal: MealDetail, verdict: Verdict, outcome: Outcome) {
       </p>
       for award in outcome.awards {
         <p class="award">
-          <a href="/standings/{award.cook_id}">{award.cook}</a> <b>"+{in_points(award.points)}"</b>
+          <a href="/standings/{award.cook_id}"><bdi>{award.cook}</bdi></a> <b>
+            "+{in_points(award.points)}"
+          </b>
         </p>
       }
     </div>

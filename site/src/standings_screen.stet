@@ -6,6 +6,7 @@ import widgets/tabs
 import ../../share/money { dollars, in_points }
 import ../../src/periods { Period }
 import ../../src/standings { Standing, Standings }
+import ./direction { isolated }
 import ./layout { Shell }
 
 table label_of(period: Period) -> Str {
@@ -50,7 +51,7 @@ view Summary(standings: Standings) {
         <p class="eyebrow">
           if leaders.size == 1 { "Top of the kitchen" } else { "Level at the top" }
         </p>
-        <p class="figure">{leaders.map(it => copy it.cook).join(" & ")}</p>
+        <p class="figure">{leaders.map(it => isolated(it.cook)).join(" & ")}</p>
         <p class="dish">{in_points(leader.score.points)}</p>
       </div>
     }
@@ -97,6 +98,6 @@ view Placed(standing: Standing) {
   <span class="placed">
     <span class="place">"{standing.place}"</span>
     <Avatar name={standing.cook}/>
-    <a class="who row-link" href="/standings/{standing.cook_id}">{standing.cook}</a>
+    <a class="who row-link" href="/standings/{standing.cook_id}"><bdi>{standing.cook}</bdi></a>
   </span>
 }

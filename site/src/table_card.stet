@@ -8,6 +8,7 @@ import ../../share/readable { is_readable }
 import ../../src/meal_detail { Guest, MealDetail, ShownTable }
 import ../../src/people { Person }
 import ../../src/seating
+import ./direction { isolated }
 
 pub view TableCard(meal: MealDetail, shown: ShownTable) {
   <div class="card stack seating">
@@ -40,7 +41,7 @@ pub view TableCard(meal: MealDetail, shown: ShownTable) {
 view GuestRow(meal: MealDetail, guest: Guest, children: view()) {
   <li tabindex="-1">
     children()
-    <span class="name">{guest.name}</span>
+    <span class="name"><bdi>{guest.name}</bdi></span>
     if meal.allowed.has(:seat_others) {
       <button
         class="ghost icon small"
@@ -56,7 +57,7 @@ view GuestRow(meal: MealDetail, guest: Guest, children: view()) {
 fn remove(id: Text, guest: Guest) {
   detail = "They'll lose their place, and anyone who is waiting behind them moves up."
   if await dialog.confirm(
-    "Remove {guest.name}?",
+    "Remove {isolated(guest.name)}?",
     detail: detail,
     accept: "Remove",
     is_destructive: true,
@@ -148,7 +149,7 @@ fn options_for(people: [Person], meal: MealDetail, shown: ShownTable) -> List<co
       is_clear = uses.get(text_search.fold(it.name)) == 1 and is_readable(it.name)
       combobox.Option {
         value: it.id,
-        label: if is_clear { it.name } else { "{it.name} ({it.email})" },
+        label: if is_clear { it.name } else { "{isolated(it.name)} ({it.email})" },
       }
     })
 }

@@ -45,7 +45,7 @@ pub view TicketCard(ticket: Ticket, today: time.Date) {
         <span class="eyebrow">{day_label(terms.day, today)}</span>
         <span class="badge end {stage_tone}">{stage}</span>
       </div>
-      <h3><a href="/meals/{ticket.id}">{terms.title}</a></h3>
+      <h3><a href="/meals/{ticket.id}"><bdi>{terms.title}</bdi></a></h3>
       <p class="muted ask">"For {terms.head_count} · budget {dollars(terms.budget)}"</p>
       if ticket.seats is some(seats) { <SeatCount seats={seats} head_count={terms.head_count}/> }
       if ticket.stage is :bidding and terms.day < today {
@@ -54,8 +54,10 @@ pub view TicketCard(ticket: Ticket, today: time.Date) {
       <div class="best">
         if ticket.best is some(best) {
           <p class="price">{dollars(best.amount)}</p>
-          <p class="dish">{best.dish}</p>
-          <p class="muted">"{best.cook} · {ticket.bid_count.with_noun("bid", "bids")} in all"</p>
+          <p class="dish"><bdi>{best.dish}</bdi></p>
+          <p class="muted">
+            <bdi>{best.cook}</bdi>" · {ticket.bid_count.with_noun("bid", "bids")} in all"
+          </p>
         } else {
           <p class="dish muted">"No bids yet"</p>
         }

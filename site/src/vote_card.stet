@@ -7,6 +7,7 @@ import ../../share/money { dollars }
 import ../../src/meal { Cost }
 import ../../src/meal_detail { MealDetail }
 import ../../src/voting
+import ./direction { isolated }
 import ./table_card { is_cook }
 
 pub view VoteCard(meal: MealDetail, cost: Cost) {
@@ -47,7 +48,9 @@ pub view VoteCard(meal: MealDetail, cost: Cost) {
     }
     <p class="turnout">
       <b>"{meal.voters.size.with_noun("vote", "votes")} in"</b>
-      if not meal.voters.is_empty() { ", from {locale.list(meal.voters)}" }
+      if not meal.voters.is_empty() {
+        ", from {locale.list(meal.voters.map(name => isolated(name)))}"
+      }
     </p>
     if yet_to_vote(meal) is some(sentence) { <p class="yet-to-vote">{sentence}</p> }
     if meal.allowed.has(:close_vote) { <CloseVoteButton meal={meal} cost={cost}/> }
@@ -56,7 +59,8 @@ pub view VoteCard(meal: MealDetail, cost: Cost) {
 
 fn yet_to_vote(meal: MealDetail) -> Text? {
   if meal.yet_to_vote.is_empty() { return none }
-  "{locale.list(meal.yet_to_vote)} {if meal.yet_to_vote.size == 1 { "has" } else { "have" }} yet to vote."
+  names = locale.list(meal.yet_to_vote.map(name => isolated(name)))
+  "{names} {if meal.yet_to_vote.size == 1 { "has" } else { "have" }} yet to vote."
 }
 
 view CloseVoteButton(meal: MealDetail, cost: Cost) {
