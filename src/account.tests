@@ -16,15 +16,18 @@ pub fn joined(name: Str, called: Str? = none) -> TestClient {
   as_user(name).with_login(post_join(name, mailed_code(name, since), called: called))
 }
 
+// A whole address can stand for a name.
+fn address_of(name: Str) -> Text { if name.has('@') { name } else { "{name}@example.com" } }
+
 pub fn post_join(name: Str, code: Text?, called: Str? = none) -> Reply {
   anonymous()
-    .post_call(Server.account.join(called else name, "{name}@example.com", "a-password", code))
+    .post_call(Server.account.join(called else name, address_of(name), "a-password", code))
 }
 
 // Returns the code in the newest mail to them, which starts with that or with a link that ends in
 // it.
 pub fn mailed_code(name: Str, since: Checkpoint) -> Text {
-  to_them: Text = "MAIL {name.lower_ascii()}@example.com"
+  to_them: Text = "MAIL {address_of(name).lower_ascii()}"
   expect becomes_true(20s, () => not since.outgoing_calls(to_them).is_empty())
   line = copy last_as_reply(since.outgoing_calls(to_them)).body.lines()[0]
   Text(line.cut('#').1 else line)
