@@ -78,6 +78,7 @@ None.
 - A name, a title, a dish or a reason in Arabic or Hebrew reads from right to left, and doesn't move the words and figures beside it.
 - Only chefs see other people's email addresses. Everyone can change their own name.
 - A chef who can't let a newcomer in, because their name is taken, is told to have them change it. Someone who was turned away isn't one of the crew, so their name is free.
+- People shows every name and address in full, at any width from 320 pixels. It lists those who were turned away under a heading of their own, where "Enable" has them wait to be let in again.
 - An invitation holds its name until it's withdrawn, even once its link has expired.
 - A head chef who is added by the server's settings is called "Head chef", or else the first of "Head chef 2", "Head chef 3" and so on that's free.
 - A saved name or title that would now be refused can be saved again, but only exactly as it is. So a chef can change such a meal's budget, send such an invitation again, or let in a newcomer whose old name is unreadable.

@@ -29,11 +29,14 @@ h1, h2, h3, p, li, dd { overflow-wrap: anywhere }
 .brand { font-family: var(--font-heading); font-size: 1.15rem }
 .own-name { max-width: 10rem; overflow: hidden; text-overflow: ellipsis }
 .field-pair { display: grid; grid-template-columns: 1fr 1fr; gap: 1rem }
-.crew > li { align-items: center; gap: 0.75rem }
-.newcomer { flex-wrap: wrap }
-.newcomer > div:not(.row) { min-width: 11rem }
-.newcomer > .row { flex: 0 1 auto; display: flex }
+.crew > li, .turned-away > li { align-items: center; gap: 0.75rem }
 .money::before { content: "$" / ""; padding-inline-start: 0.5rem; color: var(--muted-foreground) }
+
+/* A row's text is never cut off. If it needs the room, its badges and buttons go below it. */
+.list > li { flex-wrap: wrap }
+.list > li > div:not(.row) { min-width: 10rem }
+.list > li > .row { flex: 0 1 auto; display: flex }
+.list small { white-space: normal }
 
 /* The way in */
 .awning {

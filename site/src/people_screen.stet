@@ -10,9 +10,10 @@ import ./layout { Field, Shell }
 view PeopleScreen() at "/people" in Shell {
   live everyone = await Server.people.list()
   live roles = await Server.people.roles_to_give()
-  live waiting = @everyone.filter(is_waiting)
+  live waiting = @everyone.filter(person => person.role is :newcomer and not person.is_disabled)
+  live turned_away = @everyone.filter(person => person.role is :newcomer and person.is_disabled)
   live crew = @everyone
-    .filter(person => not is_waiting(person))
+    .filter(person => person.role is not :newcomer)
     .sorted_by(person => (person.is_disabled, -Int(person.role)))
 
   <title>"People"</title>
@@ -34,16 +35,20 @@ view PeopleScreen() at "/people" in Shell {
         <ul class="list crew">
           for person in @crew { <PersonRow person={person} roles={@roles}/> }
         </ul>
+        if not @turned_away.is_empty() {
+          <h2>"Turned away"</h2>
+          <ul class="list turned-away">
+            for person in @turned_away { <PersonRow person={person} roles={@roles}/> }
+          </ul>
+        }
       </div>
       <div><InviteForm roles={@roles}/></div>
     </div>
   </main>
 }
 
-fn is_waiting(person: Person) -> Bool { person.role is :newcomer and not person.is_disabled }
-
 view NewcomerRow(person: Person) {
-  <li tabindex="-1" class="newcomer">
+  <li tabindex="-1">
     <Avatar name={person.name}/>
     <div><bdi>{person.name}</bdi><small>{person.email}</small></div>
     <div class="row">
@@ -70,10 +75,12 @@ view PersonRow(person: Person, roles: List<Role>) {
   <li tabindex="-1">
     <Avatar name={person.name}/>
     <div><bdi>{person.name}</bdi><small>{person.email}</small></div>
-    if person.is_invited { <span class="badge warning">"Invited"</span> }
-    if person.is_disabled { <span class="badge danger">"Disabled"</span> }
-    <span class="badge">{person.role.label}</span>
-    if person.may_change { <PersonMenu person={person} roles={roles}/> }
+    <div class="row end">
+      if person.is_invited { <span class="badge warning">"Invited"</span> }
+      if person.is_disabled { <span class="badge danger">"Disabled"</span> }
+      <span class="badge">{person.role.label}</span>
+      if person.may_change { <PersonMenu person={person} roles={roles}/> }
+    </div>
   </li>
 }
 
