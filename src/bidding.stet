@@ -3,7 +3,6 @@ import calls { Seen }
 import server/backend { ServerZone, Tx }
 import ../share/money { dollars }
 import ../share/readable { check_readable, is_readable }
-import ../share/terms_changed { terms_changed }
 import ./access
 import ./calendar
 import ./meal { Bid, Dish, Meal, Price, Terms }
@@ -37,7 +36,7 @@ export mutation place(
 
   cook = access.actor(tx)
   var saved = access.meal_to(:bid, db, cook, id, calendar.today(tx.now, zone))
-  terms.check_unchanged(saved.terms, terms_changed)
+  terms.check_unchanged(saved.terms, "The chef has changed this meal. Look it over, and bid again.")
   check_readable(offer.dish, "dish")
   check_amount(saved, offer.amount)
   saved.bids.push(Bid { cook_id: cook.id, amount: offer.amount, dish: offer.dish, at: tx.now })

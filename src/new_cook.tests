@@ -80,6 +80,22 @@ test "a cost that was typed for one cook isn't entered for the next" {
   })
 }
 
+test "a double click doesn't count as pressing again" {
+  play(() => {
+    b = ann_is_cooking()
+    tab = b.sam.open_tab("/meals/{b.id}")
+    button = each("Call it off", "Enter the cost")
+    if button == "Call it off" { begin_calling_off(tab) } else { tab.type("Real cost", "47") }
+    pass_on(signed_in("admin"), b.id)
+    if each(false, true) { b.ed.send(Server.seating.leave(b.id)) }
+    wait(5s)
+    tab.double_click(button)
+    wait(5s)
+    expect detail(b.di, b.id).stage is :cooking
+    expect tab.has_text(css(".form-error"), "Bo is now the cook.")
+  })
+}
+
 test "the cook's new name doesn't hold the cost off" {
   play(() => {
     b = ann_is_cooking()

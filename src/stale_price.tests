@@ -86,6 +86,20 @@ test "a cook who stays on the screen is told of a change once, and keeps what th
   })
 }
 
+test "a double click doesn't count as pressing again" {
+  play(() => {
+    b = full_bistro()
+    tab = type_tacos_for_40(b)
+    resize(b, 30)
+    wait(5s)
+    tab.double_click("Place bid")
+    wait(5s)
+    expect bids_on(b.di, b.id).is_empty()
+    tab.click("Place bid")
+    expect bids_on(b.di, b.id) == ["Bo 40.00"]
+  })
+}
+
 test "a price that was typed after a change comes back" {
   play(() => {
     b = full_bistro()

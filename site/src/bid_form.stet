@@ -5,9 +5,8 @@ import widgets/dialog
 import ../../share/bid_limit { max_bids_per_cook }
 import ../../share/money { Money, dollars, per_head }
 import ../../share/readable { is_readable }
-import ../../share/terms_changed { terms_changed }
 import ../../src/bidding { Offer }
-import ../../src/meal { Price }
+import ../../src/meal { Price, Terms }
 import ../../src/meal_detail { MealDetail }
 import ./layout { Field, MoneyField }
 
@@ -21,10 +20,11 @@ pub view BidForm(meal: MealDetail) {
       offer.dish.set(dish)
     })
 
-  // A change to the terms stops the next press. `calls.deciding_on` won't do for that, since it
-  // takes a change that comes during one of the cook's own saves for theirs.
+  // After a change, the next press sends the terms from before it, and so is refused.
+  // `calls.deciding_on` won't do for that, since it takes a change that comes during one of the
+  // cook's own saves for theirs.
   var last_terms = meal.terms
-  var has_missed_change = false
+  var before_change: Terms? = none
 
   // The terms that the price was begun for. They're its field's key, so after Back or a reload the
   // page only puts it back if they still hold, and otherwise quotes it (`stet doc WEB.typing`).
@@ -37,28 +37,23 @@ pub view BidForm(meal: MealDetail) {
   task notice_changes {
     restart on meal.terms
 
-    if meal.terms != @last_terms { @has_missed_change = true }
+    if meal.terms != @last_terms { @before_change = @last_terms }
     @last_terms = meal.terms
     if @draft.amount.text().is_empty() { (@begun_for, @retyped_for) = (meal.terms, meal.terms) }
   }
 
-  fn tell_of_change() {
-    @has_missed_change = false
-    fail calls.invalid(terms_changed)
-  }
-
   // A cook can't take a bid back, so ask about one that looks like a slip of the decimal point.
   fn place(offer: Offer) -> Bool {
-    if @has_missed_change { tell_of_change() }
     if offer.amount * 3 < @to_beat and not await confirm_steep_bid(offer.amount, @to_beat) {
       return false
     }
 
-    // allow(unchecked-edit): These are the terms at the press, whatever has happened since.
-    await Server.bidding.place(meal.id, Seen.of(meal.terms), offer) catch e {
+    // allow(unchecked-edit): These are the terms that the cook knows of.
+    await Server.bidding.place(meal.id, Seen.of(@before_change else meal.terms), offer) catch e {
       if e.code != "changed_elsewhere" { fail e }
       await next_draw()  // The meal has been fetched again with the refusal.
-      tell_of_change()
+      @before_change = none
+      fail calls.invalid(e.message)
     }
 
     true
