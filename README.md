@@ -11,6 +11,8 @@ Two of the crew can't be given the same name. Names are the same if they differ 
 
 A new name, title or dish needs one character that shows something, and can't have a control character, a line break, or a direction override, embedding or isolate. What shows nothing is spaces, controls, Unicode's default ignorable characters, U+2800, U+FFF9 to U+FFFC and U+1D159. Those can still stand beside something that shows, as the joiners in Persian and in emoji do, and so can the direction marks such as U+200E. The rule knows nothing of fonts, so a lone accent, a pile of accents or a character that a device can't draw gets through. It doesn't cover a meal's notes, or the reason for calling one off.
 
+The page isolates each name, title, dish and reason, so one that reads from right to left doesn't move the text beside it. An old one with an unmatched isolate of its own still could.
+
 ## What's proved, and what's tested
 The proofs are about what the server saves and sends, and not about the page. They don't promise that a call gets an answer. They take Stet's word for its store, and for who is signed in and with what role. A person here means an account, so nothing is proved about someone who has two.
 
@@ -44,7 +46,7 @@ This covers posting, changing and calling off a meal, asking for a seat, leaving
   - calling a meal off or entering its cost, if it has been passed on;
   - correcting the cost or closing the vote, if the cost has changed.
 
-  Nothing else is compared. The server tells that a meal has been passed on by its number of struck bids, which is proved to grow with each new cook and never to fall. That the page tells the server what the person really saw is only tested, and so is whom it names as the next cook or the new one.
+  Nothing else is compared. The server tells that a meal has been passed on by its number of struck bids, which is proved to grow whenever the cook is replaced, and never to fall. That the page tells the server what the person really saw is only tested, and so is whom it names as the next cook or the new one.
 - Only a chef ends the bidding. Whatever the date, a cook who has bids left may bid until then, and nobody may after.
 - A chef who has no bid on a meal can always end it, by calling it off or closing its vote.
 
@@ -67,14 +69,14 @@ The totals can give votes away, as when they're unanimous, or when you and one o
 ### Only checked or tested
 That only a chef sets someone else's name is checked as each change is saved, and isn't proved. Which roles a chef may give is proved of the function that decides it, and the rest of managing people is only tested.
 
-Everything else is only tested: accounts, who sees email addresses, that a newcomer learns nothing of the crew's names, which old meals get a table, the limit on one person's saves, people acting at once, lost replies, crashes, that no request causes a panic, and all that the page shows. src/season.tests plays generated meals on the whole server, and compares the outcome with a plain model. src/table_model.tests does the same for the table and src/crew.tests for names. src/old_data.tests, src/before_tables.tests and the last scene in src/passing_on.tests start on stores that earlier releases saved.
+Everything else is only tested: accounts, who sees email addresses, that a newcomer learns nothing of the crew's names, which old meals get a table, the limit on one person's saves, people acting at once, lost replies, crashes, that no request causes a panic, and all that the page shows. src/season.tests plays generated meals on the whole server, and compares the outcome with a plain model. src/table_model.tests does the same for the table and src/crew.tests for names. src/new_cook.tests and src/stale_price.tests draw what happens between someone's typing and their press. src/old_data.tests, src/before_tables.tests and the last scene in src/passing_on.tests start on stores that earlier releases saved.
 
 ## Finding your way
 - src/meal.stet has the saved types, where a table is one line of people whose first so many are seated. src/state.stet holds every change to the rules in src/contest_rules.stet.
 - src/access.stet says who may do what and when, and src/scoring.stet decides verdicts and points.
 - src/crew.stet keeps the crew's names apart, and share/readable.stet says what text can be read.
 - src/secrecy.stet, src/fair_table.stet, src/fair_passing.stet and src/lemmas.stet are only proofs. Each other claim is on the function that it's about.
-- The files that src/routes.stet lists export what the screens in site/src/ call.
+- The files that src/routes.stet lists export what the screens in site/src/ call. site/src/known_cook.stet keeps track of which cook a chef knows of.
 - Of Stet's parts, the page uses the look, data_table, combobox, dialog, menus, tabs, toasts, relative_time, avatar and icons. The crew, the bids, a meal's table and a cook's record are lists and not data tables, since each has one order and no columns to compare.
 
 ## Putting it online

@@ -17,11 +17,12 @@ pub fn joined(name: Str, called: Str? = none) -> TestClient {
 }
 
 // A whole address can stand for a name.
-fn address_of(name: Str) -> Text { if name.has('@') { name } else { "{name}@example.com" } }
+fn address_of(name: Str) -> Text {
+  if name.has('@') { name } else { "{name}@example.com" }
+}
 
 pub fn post_join(name: Str, code: Text?, called: Str? = none) -> Reply {
-  anonymous()
-    .post_call(Server.account.join(called else name, address_of(name), "a-password", code))
+  anonymous().post_call(Server.account.join(called else name, address_of(name), "a-password", code))
 }
 
 // Returns the code in the newest mail to them, which starts with that or with a link that ends in
