@@ -7,11 +7,11 @@ A contest for a bistro's crew. A chef posts the staff meal with a head count and
 Open http://127.0.0.1:8081 and sign in with those, as the head chef. Invite the crew under People, or let them in as they join. `stet run` prints the mail that it would send. It needs Node 22.15 or later, and `stet test` needs Chromium too.
 
 ## Names and text
-Two of the crew can't be given the same name. Names are the same if they differ only in capitals, in spaces at the ends or doubled spaces, in characters that show nothing, or in whether an accented letter was typed as one character or two. Names that merely look alike aren't caught: "Bo" with a Cyrillic о is another name, and so is "Bo K" with a blank such as U+2800 in place of its space, which counts as "BoK". Capitals follow Unicode's default rules, so the Turkish "IŞIK" and "Işık" differ.
+Two of the crew can't be given the same name. Names are the same if they differ only in capitals, in spaces at the ends or doubled spaces, in characters that show nothing, or in whether an accented letter was typed as one character or two.
 
-A new name, title or dish needs one character that shows something, and can't have a control character, a line break, or a direction override, embedding or isolate. What shows nothing is spaces, controls, Unicode's default ignorable characters, U+2800, U+FFF9 to U+FFFC and U+1D159. Those can still stand beside something that shows, as the joiners in Persian and in emoji do, and so can the direction marks such as U+200E. The rule knows nothing of fonts, so a lone accent, a pile of accents or a character that a device can't draw gets through. It doesn't cover a meal's notes, or the reason for calling one off.
+A new name, title or dish needs one character that shows something, and can't have a control character, a line break, or a direction override, embedding or isolate. What shows nothing is spaces, controls, Unicode's default ignorable characters, U+2800, U+FFF9 to U+FFFC and U+1D159. Those can still stand beside something that shows, as the joiners in Persian and in emoji do, and so can the direction marks such as U+200E.
 
-The page isolates each name, title, dish and reason, so one that reads from right to left doesn't move the text beside it. An old one with an unmatched isolate of its own still could.
+The page isolates each name, title, dish and reason, so one that reads from right to left doesn't move the text beside it.
 
 ## What's proved, and what's tested
 The proofs are about what the server saves and sends, and not about the page. They don't promise that a call gets an answer. They take Stet's word for its store, and for who is signed in and with what role. A person here means an account, so nothing is proved about someone who has two.
@@ -64,12 +64,33 @@ It's proved, in src/secrecy.stet, that changing how someone voted makes no diffe
 
 That proof doesn't cover the account routes, a route that's added later, or how long a reply takes. For every route, the compiler checks that a ballot is only made by voting, and only opened to show a voter their own or to be counted as the vote closes. Two tests also play a scene both ways, and compare every route's replies.
 
-The totals can give votes away, as when they're unanimous, or when you and one other person were the only voters, which a small table makes likely. Whoever runs the server can read the ballots in its data.
-
 ### Only checked or tested
 That only a chef sets someone else's name is checked as each change is saved, and isn't proved. Which roles a chef may give is proved of the function that decides it, and the rest of managing people is only tested.
 
 Everything else is only tested: accounts, who sees email addresses, that a newcomer learns nothing of the crew's names, which old meals get a table, the limit on one person's saves, people acting at once, lost replies, crashes, that no request causes a panic, and all that the page shows. src/season.tests plays generated meals on the whole server, and compares the outcome with a plain model. src/table_model.tests does the same for the table and src/crew.tests for names. src/new_cook.tests and src/stale_price.tests draw what happens between someone's typing and their press. src/old_data.tests, src/before_tables.tests and the last scene in src/passing_on.tests start on stores that earlier releases saved.
+
+## Known limits
+### Whom the contest trusts
+- Chefs are trusted with the result. Nothing stops one from striking bids or passing a meal on until a favorite is lowest, calling off a meal that's going badly, choosing who sits at the table, closing the vote early, disabling a voter or inviting a second address of their own.
+- A cook who is made a chef can disable someone who is due to vote on their meal.
+- A cook who drops out may take a seat, and so can vote their replacement down.
+- The totals can give votes away, as when they're unanimous, or when you and one other person were the only voters. A small table makes that likely, and the page warns of it before someone votes.
+- Whoever runs the server can read the ballots in its data.
+
+### When people act at once
+- A chef may not be stopped if the seats, the terms or the cost change while one of their own saves is on its way. Nor is a cook whose stopped press arrives just after the change was undone.
+- A chef's first press to call a meal off or enter its cost is stopped if their screen hears of a struck bid and the closing at once, since that looks just like a passing on.
+- Two chefs who decide on a newcomer at once overrule each other.
+
+### On the page
+- Inviting someone again gives them the form's role, which starts at diner.
+- On a narrow phone, an amount of $1,000 or more can split between its digits.
+- Past meals can't find "$45.00" or "2 of 3", and sorting by "Meal" leaves called-off meals last.
+
+### In names and text
+- Names that merely look alike aren't caught. "Bo" with a Cyrillic о is another name, and so is "Bo K" with a blank such as U+2800 in place of its space, which counts as "BoK". Capitals follow Unicode's default rules, so the Turkish "IŞIK" and "Işık" differ.
+- The rule for readable text knows nothing of fonts, so a lone accent, a pile of accents or a character that a device can't draw gets through. It doesn't cover a meal's notes, or the reason for calling one off.
+- An old name, title or dish that has an unmatched direction isolate can still move the text beside it.
 
 ## Finding your way
 - src/meal.stet has the saved types, where a table is one line of people whose first so many are seated. src/state.stet holds every change to the rules in src/contest_rules.stet.
