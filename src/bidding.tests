@@ -5,8 +5,8 @@ import server/scenarios { becomes_true, move_clock, wait }
 import ../share/money { Money }
 import ./account { signed_in }
 import ./kitchen {
-  enter_cost, sit, bid, bid_call, bids_on, call_off, close_bidding, close_vote, detail, lunch,
-  open_kitchen,
+  bid, bid_call, bids_on, call_off, close_bidding, close_vote, detail, enter_cost, lunch,
+  open_kitchen, sit,
 }
 import ./main { play }
 import ./people { invited }
@@ -46,7 +46,7 @@ test "a bid of nothing, or less, or part of a cent is refused" {
 test "only cooks can bid" {
   play(() => {
     k = open_kitchen()
-    for other in [copy k.di, copy k.chef] {
+    for other in [copy k.di, copy k.head_chef] {
       expect not detail(other, k.id).allowed.has(:bid)
       expect bid(other, k.id, 40) fails e and e.message == "Only cooks can bid."
     }
@@ -91,7 +91,7 @@ test "a meal that's days old takes its first bid, and none once it's called off"
     k = open_kitchen()
     wait(72h)
     bid(k.ann, k.id, 60)
-    call_off(k.chef, k.id, "Nobody came")
+    call_off(k.head_chef, k.id, "Nobody came")
     expect bid(k.bo, k.id, 50) fails e and e.message == "This meal has been called off."
   })
 }
@@ -103,7 +103,7 @@ test "one cook can't swell a meal a cent at a time, or use up anyone else's bids
     for i in 0..200 { k.ann.send(bid_call(k.id, lunch(), Money.units(6000 - i))) }
     expect bid(k.ann, k.id, 50) fails e and e.message == "You've used all your bids on this meal."
     bid(k.bo, k.id, 50)
-    close_bidding(k.chef, k.id)
+    close_bidding(k.head_chef, k.id)
   })
 }
 
@@ -232,7 +232,7 @@ test "a bid that arrives after the closing is refused, and the cook is told" wit
     tab = k.ann.open_tab("/meals/{k.id}")
     tab.set_network(:late_request(2s))
     bid_by_form(tab, "Dal", "50")
-    close_bidding(k.chef, k.id)
+    close_bidding(k.head_chef, k.id)
     expect becomes_true(9s, () => tab.has_text(css("body"), "The bidding has closed."))
     expect bids_on(k.di, k.id) == ["Bo 55.00"]
   })

@@ -2,8 +2,8 @@ import test_tabs { css }
 import server/scenarios { becomes_true, wait }
 import ./account { signed_in }
 import ./kitchen {
-  Kitchen, bid, call_off, close_bidding, close_vote, enter_cost, judge, lunch, open_bistro,
-  open_kitchen, play_a_month, serve, sit,
+  Kitchen, bid, call_off, close_bidding, close_vote, enter_cost, judge, lunch, open_kitchen,
+  play_a_month, serve, sit,
 }
 import ./main { play }
 import ./history
@@ -16,7 +16,7 @@ with scenarios
 
 // The cues for the chef, Ann, Bo and Di.
 fn cues(k: Kitchen) -> Text {
-  people = [copy k.chef, copy k.ann, copy k.bo, copy k.di]
+  people = [copy k.head_chef, copy k.ann, copy k.bo, copy k.di]
   people.map(person => Text(person.send(Server.board.get()).in_play[0].cue.name)).join(" ")
 }
 
@@ -27,14 +27,14 @@ test "each person's cue follows the meal from posting to the verdict" {
     bid(k.bo, k.id, 50)
     bid(k.ann, k.id, 45)
     expect cues(k) == "close_bidding leading outbid watch"
-    close_bidding(k.chef, k.id)
+    close_bidding(k.head_chef, k.id)
     expect cues(k) == "enter_cost cook watch watch"
-    sit([k.chef, k.bo, k.di], k.id)
-    enter_cost(k.chef, k.id, 40)
+    sit([k.head_chef, k.bo, k.di], k.id)
+    enter_cost(k.head_chef, k.id, 40)
     expect cues(k) == "vote watch vote vote"
-    for voter in [copy k.chef, copy k.di] { voter.send(Server.voting.vote(k.id, false)) }
+    for voter in [copy k.head_chef, copy k.di] { voter.send(Server.voting.vote(k.id, false)) }
     expect cues(k) == "close_vote watch vote voted"
-    close_vote(k.chef, k.id)
+    close_vote(k.head_chef, k.id)
     expect k.di.send(Server.board.get()).in_play.is_empty()
   })
 }
@@ -42,7 +42,7 @@ test "each person's cue follows the meal from posting to the verdict" {
 test "the tickets show each meal's day and lowest bid, and keep up with new bids" with test_tabs {
   play(() => {
     k = open_kitchen()
-    ids = [5, 2, 3].map(day => k.chef.send(Server.posting.post(lunch(day))))
+    ids = [5, 2, 3].map(day => k.head_chef.send(Server.posting.post(lunch(day))))
     wait(24h)
     bid(k.ann, ids[1], 55, "Dal")
     tab = k.ann.open_tab("/")
@@ -59,14 +59,14 @@ test "the tickets show each meal's day and lowest bid, and keep up with new bids
 
 test "a ticket counts the seats and the waiting, and says where you stand" with test_tabs {
   play(() => {
-    b = open_bistro()
-    tab = b.flo.open_tab("/")
+    k = open_kitchen(seats: 2)
+    tab = k.flo.open_tab("/")
     expect tab.texts(css(".seats")) == ["0 of 2 seats taken · 0 waiting"]
     expect tab.count(css(".own-place")) == 0
-    sit([b.di, b.ed, b.flo, b.bo], b.id)
+    sit([k.di, k.ed, k.flo, k.bo], k.id)
     expect becomes_true(5s, () => tab.texts(css(".seats")) == ["2 of 2 seats taken · 2 waiting"])
     expect tab.texts(css(".own-place")) == ["You're waiting"]
-    b.di.send(Server.seating.leave(b.id))
+    k.di.send(Server.seating.leave(k.id))
     expect becomes_true(5s, () => tab.texts(css(".own-place")) == ["You're seated"])
     expect tab.texts(css(".seats")) == ["2 of 2 seats taken · 1 waiting"]
     expect tab.has_text(css(".rules"), "Only those who are seated have a vote")
@@ -78,8 +78,8 @@ test "a ticket only asks those who are seated for their vote" {
     k = open_kitchen()
     sit([k.di], k.id)
     bid(k.ann, k.id, 45)
-    close_bidding(k.chef, k.id)
-    enter_cost(k.chef, k.id, 40)
+    close_bidding(k.head_chef, k.id)
+    enter_cost(k.head_chef, k.id, 40)
     expect cues(k) == "close_vote watch watch vote"
   })
 }
@@ -91,8 +91,8 @@ test "everyone is told that a meal's day has passed, until its bidding closes" w
     bid(k.ann, k.id, 45)
     wait(24h)
     is_open = each(true, false)
-    if not is_open { close_bidding(k.chef, k.id) }
-    for person in [copy k.chef, copy k.ann, copy k.bo, copy k.cy, copy k.di] {
+    if not is_open { close_bidding(k.head_chef, k.id) }
+    for person in [copy k.head_chef, copy k.ann, copy k.bo, copy k.cy, copy k.di] {
       tab = person.open_tab("/")
       expect tab.is_visible("Its day has passed") == is_open
       tab.click("Lunch")
@@ -119,11 +119,11 @@ test "meals that are called off weeks ahead don't hide today's verdict" with tes
   play(() => {
     k = open_kitchen()
     for day in 22..=26 {
-      call_off(k.chef, k.chef.send(Server.posting.post(lunch(day))), "Holiday")
+      call_off(k.head_chef, k.head_chef.send(Server.posting.post(lunch(day))), "Holiday")
     }
 
     bid(k.ann, k.id, 50)
-    judge(k.chef, k.id, 45, [(copy k.di, true)])
+    judge(k.head_chef, k.id, 45, [(copy k.di, true)])
     tab = k.di.open_tab("/")
     expect tab.texts(css(".latest small")) == ["Mar 1 · Ann spent $45.00"]
     expect tab.texts(css(".ahead small")) == ["Mar 22", "Mar 23", "Mar 24", "Mar 25"]
@@ -133,10 +133,10 @@ test "meals that are called off weeks ahead don't hide today's verdict" with tes
 test "each ticket names its stage" with test_tabs {
   play(() => {
     k = open_kitchen()
-    ids = [2, 3].map(day => k.chef.send(Server.posting.post(lunch(day))))
+    ids = [2, 3].map(day => k.head_chef.send(Server.posting.post(lunch(day))))
     serve(k, k.ann, k.id, 50, 45)
     bid(k.ann, ids[0], 50)
-    close_bidding(k.chef, ids[0])
+    close_bidding(k.head_chef, ids[0])
     expect k.di.open_tab("/").texts(css(".ticket .badge")) == ["Voting", "Cooking", "Bidding"]
   })
 }

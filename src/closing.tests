@@ -15,7 +15,7 @@ test "a chef closes the bidding, and the lowest bidder cooks" with test_tabs {
     k = open_kitchen()
     bid(k.ann, k.id, 55, "Dal")
     bid(k.bo, k.id, 48, "Tacos")
-    (office, line) = (k.chef.open_tab("/meals/{k.id}"), k.ann.open_tab("/meals/{k.id}"))
+    (office, line) = (k.head_chef.open_tab("/meals/{k.id}"), k.ann.open_tab("/meals/{k.id}"))
     expect line.is_visible("Place bid") and not line.is_visible("Close the bidding")
     office.click("Close the bidding")
     expect office.is_visible("Bo will cook “Tacos” for at most $48.00.")
@@ -30,7 +30,7 @@ test "a bid that comes in while the chef is being asked stops the closing" with 
   play(() => {
     k = open_kitchen()
     bid(k.ann, k.id, 55)
-    office = k.chef.open_tab("/meals/{k.id}")
+    office = k.head_chef.open_tab("/meals/{k.id}")
     office.click("Close the bidding")
     bid(k.bo, k.id, 48)
     expect becomes_true(5s, () => office.has_text(css(".slate"), "$48.00"))
@@ -44,13 +44,13 @@ test "a cook can't hold off the closing, or a strike, by changing their name" {
   play(() => {
     k = open_kitchen()
     bid(k.ann, k.id, 55)
-    lowest = lowest_seen(k.chef, k.id)
+    lowest = lowest_seen(k.head_chef, k.id)
     _ = k.ann.send(rename_call("Ann", "Annie"))
     if each(false, true) {
-      k.chef.send(Server.closing.close_bidding(k.id, lowest))
+      k.head_chef.send(Server.closing.close_bidding(k.id, lowest))
       expect detail(k.di, k.id).stage is :cooking and bids_on(k.di, k.id) == ["Annie 55.00"]
     } else {
-      k.chef.send(Server.closing.strike_bid(k.id, lowest))
+      k.head_chef.send(Server.closing.strike_bid(k.id, lowest))
       expect bids_on(k.di, k.id).is_empty()
     }
   })
@@ -61,7 +61,7 @@ test "of a bid and a closing that are sent at once, exactly one is saved" {
     k = open_kitchen()
     bid(k.ann, k.id, 55)
     sent = [
-      k.chef.new_call(Server.closing.close_bidding(k.id, lowest_seen(k.chef, k.id))),
+      k.head_chef.new_call(Server.closing.close_bidding(k.id, lowest_seen(k.head_chef, k.id))),
       k.bo.new_call(bid_call(k.id, lunch(), 48)),
     ]
 
@@ -79,14 +79,14 @@ test "a struck bid stays on show, and the one before it is the best again" with 
     k = open_kitchen()
     bid(k.ann, k.id, 55)
     bid(k.bo, k.id, 4.8)
-    office = k.chef.open_tab("/meals/{k.id}")
+    office = k.head_chef.open_tab("/meals/{k.id}")
     office.click("Strike the lowest bid")
     office.click("Strike it")
     expect office.texts(css(".struck li")) == ["Struck by a chef: Bo's bid of $4.80"]
     bid(k.bo, k.id, 48)
     expect bids_on(k.di, k.id) == ["Bo 48.00", "Ann 55.00"]
-    close_bidding(k.chef, k.id)
-    expect k.chef.send(Server.closing.strike_bid(k.id, lowest_seen(k.chef, k.id))) fails e
+    close_bidding(k.head_chef, k.id)
+    expect k.head_chef.send(Server.closing.strike_bid(k.id, lowest_seen(k.head_chef, k.id))) fails e
       and e.message == "The bidding has closed."
   })
 }
@@ -95,9 +95,9 @@ test "the bidding can't close with no bids" {
   play(() => {
     k = open_kitchen()
     bid(k.ann, k.id, 55)
-    lowest = lowest_seen(k.chef, k.id)
-    k.chef.send(Server.closing.strike_bid(k.id, lowest))
-    expect k.chef.send(Server.closing.close_bidding(k.id, lowest)) fails e
+    lowest = lowest_seen(k.head_chef, k.id)
+    k.head_chef.send(Server.closing.strike_bid(k.id, lowest))
+    expect k.head_chef.send(Server.closing.close_bidding(k.id, lowest)) fails e
       and e.message == "Nobody has bid yet."
   })
 }
@@ -109,7 +109,7 @@ test "a cook can't close the bidding or strike a bid, even after a promotion" {
     lowest = lowest_seen(k.ann, k.id)
     call = each(Server.closing.close_bidding(k.id, lowest), Server.closing.strike_bid(k.id, lowest))
     expect k.ann.send(call) fails e and e.message == "Only a chef can do that."
-    promote(k.chef, k.ann)
+    promote(k.head_chef, k.ann)
     expect k.ann.send(call) fails e and e.message.contains("another chef has to run it")
   })
 }

@@ -3,8 +3,8 @@ import test_tabs { css }
 import server/scenarios { wait }
 import ./account { rename_call }
 import ./kitchen {
-  bid, call_off, close_bidding, cost_call, detail, enter_cost, lunch, open_bistro, open_kitchen,
-  own_id, promote, sit, table_at,
+  bid, call_off, close_bidding, cost_call, detail, enter_cost, lunch, open_kitchen, own_id, promote,
+  sit, table_at,
 }
 import ./main { play }
 import ./posting
@@ -17,8 +17,8 @@ test "a chef enters the cost, and corrects it" with test_tabs {
     k = open_kitchen()
     sit([k.bo], k.id)
     bid(k.ann, k.id, 50)
-    close_bidding(k.chef, k.id)
-    tab = k.chef.open_tab("/meals/{k.id}")
+    close_bidding(k.head_chef, k.id)
+    tab = k.head_chef.open_tab("/meals/{k.id}")
     tab.type("Real cost", "-1")
     tab.click("Enter the cost")
     expect tab.is_visible("Enter a cost from $0 to $100,000.")
@@ -39,11 +39,11 @@ test "the cook can't enter or correct the cost, even after a promotion" with tes
     k = open_kitchen()
     sit([k.bo], k.id)
     bid(k.ann, k.id, 50)
-    close_bidding(k.chef, k.id)
-    if each(false, true) { promote(k.chef, k.ann) }
+    close_bidding(k.head_chef, k.id)
+    if each(false, true) { promote(k.head_chef, k.ann) }
     expect not k.ann.open_tab("/meals/{k.id}").is_visible("Enter the cost")
     expect enter_cost(k.ann, k.id, 1) fails e and e.kind is :forbidden
-    enter_cost(k.chef, k.id, 55)
+    enter_cost(k.head_chef, k.id, 55)
     expect k.ann.send(Server.costing.correct(k.id, Edit.of(55, 1))) fails e and e.kind is :forbidden
   })
 }
@@ -53,13 +53,13 @@ test "one chef's cost doesn't overwrite another's unseen" {
     k = open_kitchen()
     sit([k.bo], k.id)
     bid(k.ann, k.id, 50)
-    close_bidding(k.chef, k.id)
-    promote(k.chef, k.di)
+    close_bidding(k.head_chef, k.id)
+    promote(k.head_chef, k.di)
     enter_cost(k.di, k.id, 45)
-    expect enter_cost(k.chef, k.id, 55) fails e
+    expect enter_cost(k.head_chef, k.id, 55) fails e
       and e.message == "The cost has already been entered."
     _ = k.di.send(Server.costing.correct(k.id, Edit.of(45, 46)))
-    expect k.chef.send(Server.costing.correct(k.id, Edit.of(45, 55))) fails e
+    expect k.head_chef.send(Server.costing.correct(k.id, Edit.of(45, 55))) fails e
       and e.code == "changed_elsewhere"
     expect detail(k.ann, k.id).stage == :voting(46)
   })
@@ -68,16 +68,16 @@ test "one chef's cost doesn't overwrite another's unseen" {
 test "the cost waits for the bidding to close, and for the meal's day" {
   play(() => {
     k = open_kitchen()
-    id = k.chef.send(Server.posting.post(lunch(2)))
+    id = k.head_chef.send(Server.posting.post(lunch(2)))
     sit([k.bo], id)
     bid(k.ann, id, 50)
-    entering = cost_call(k.chef, id, 45)
-    expect k.chef.send(entering) fails e and e.message == "The bidding is still open."
-    close_bidding(k.chef, id)
-    expect k.chef.send(entering) fails e and e.message == "This meal's day hasn't come yet."
+    entering = cost_call(k.head_chef, id, 45)
+    expect k.head_chef.send(entering) fails e and e.message == "The bidding is still open."
+    close_bidding(k.head_chef, id)
+    expect k.head_chef.send(entering) fails e and e.message == "This meal's day hasn't come yet."
     wait(each(24h, 72h))
-    k.chef.send(entering)
-    expect call_off(k.chef, id, "Oops") fails e
+    k.head_chef.send(entering)
+    expect call_off(k.head_chef, id, "Oops") fails e
       and e.message == "This meal has been served, so it goes to a verdict."
   })
 }
@@ -87,10 +87,10 @@ test "the cost waits for the bidding to close, and for the meal's day" {
 test "the cost is refused until someone is seated, and then closes the table for good"
     with test_tabs {
   play(() => {
-    b = open_bistro()
-    bid(b.ann, b.id, 45)
-    close_bidding(b.sam, b.id)
-    tab = b.sam.open_tab("/meals/{b.id}")
+    k = open_kitchen(seats: 2)
+    bid(k.ann, k.id, 45)
+    close_bidding(k.sam, k.id)
+    tab = k.sam.open_tab("/meals/{k.id}")
     tab.type("Real cost", "40")
     tab.click("Enter the cost")
     expect tab.is_visible("Nobody is seated. Seat those who ate, and then enter the cost.")
@@ -103,33 +103,33 @@ test "the cost is refused until someone is seated, and then closes the table for
 
     expect tab.texts(css(".voters")) == ["Seated, and so voting: Di and Flo"]
     tab.click("Enter the cost")
-    expect detail(b.di, b.id).stage == :voting(40)
+    expect detail(k.di, k.id).stage == :voting(40)
 
     if each(false, true) {
-      _ = b.sam.send(Server.costing.correct(b.id, Edit.of(40, 42)))
+      _ = k.sam.send(Server.costing.correct(k.id, Edit.of(40, 42)))
     }
 
     for (person, call) in [
-      (copy b.flo, Server.seating.leave(b.id)),
-      (copy b.ed, Server.seating.ask(b.id)),
-      (copy b.sam, Server.seating.add(b.id, own_id(b.ed))),
-      (copy b.sam, Server.seating.remove(b.id, own_id(b.di))),
+      (copy k.flo, Server.seating.leave(k.id)),
+      (copy k.ed, Server.seating.ask(k.id)),
+      (copy k.sam, Server.seating.add(k.id, own_id(k.ed))),
+      (copy k.sam, Server.seating.remove(k.id, own_id(k.di))),
     ] {
       expect person.send(call) fails e
         and e.message == "The cost has been entered, so the table can't change."
     }
 
-    expect table_at(b.ed, b.id) == "Di Flo |"
+    expect table_at(k.ed, k.id) == "Di Flo |"
   })
 }
 
 test "a chef is told if who is seated has just changed, and has to press again" with test_tabs {
   play(() => {
-    b = open_bistro()
-    bid(b.ann, b.id, 45)
-    close_bidding(b.sam, b.id)
-    for guest in [copy b.di, copy b.ed] { b.sam.send(Server.seating.add(b.id, own_id(guest))) }
-    tab = b.sam.open_tab("/meals/{b.id}")
+    k = open_kitchen(seats: 2)
+    bid(k.ann, k.id, 45)
+    close_bidding(k.sam, k.id)
+    for guest in [copy k.di, copy k.ed] { k.sam.send(Server.seating.add(k.id, own_id(guest))) }
+    tab = k.sam.open_tab("/meals/{k.id}")
     expect tab.has_text(css(".voters"), "Di and Ed")
     tab.type("Real cost", "40")
 
@@ -140,51 +140,51 @@ test "a chef is told if who is seated has just changed, and has to press again" 
       tab.click("Enter the cost")
     }
 
-    b.ed.send(Server.seating.leave(b.id))
-    sit([b.flo], b.id)
+    k.ed.send(Server.seating.leave(k.id))
+    sit([k.flo], k.id)
     tab.set_network(:ok)
     wait(5s)
     if has_heard { tab.click("Enter the cost") }
-    expect detail(b.di, b.id).stage is :cooking
+    expect detail(k.di, k.id).stage is :cooking
     expect tab.texts(css(".form-error"))
       == ["Who is seated has just changed. Take a look, and try again."]
 
     expect tab.has_text(css(".voters"), "Di and Flo") and tab.value("Real cost") == "40"
     tab.click("Enter the cost")
-    expect detail(b.di, b.id).stage == :voting(40)
+    expect detail(k.di, k.id).stage == :voting(40)
   })
 }
 
 test "a new name, a new order or a longer waiting list doesn't hold the cost off" with test_tabs {
   play(() => {
-    b = open_bistro()
-    sit([b.di, b.ed], b.id)
-    bid(b.ann, b.id, 45)
-    close_bidding(b.sam, b.id)
-    tab = b.sam.open_tab("/meals/{b.id}")
+    k = open_kitchen(seats: 2)
+    sit([k.di, k.ed], k.id)
+    bid(k.ann, k.id, 45)
+    close_bidding(k.sam, k.id)
+    tab = k.sam.open_tab("/meals/{k.id}")
     tab.type("Real cost", "40")
     tab.set_network(:offline)
-    _ = b.ed.send(rename_call("Ed", "Eddie"))
-    b.di.send(Server.seating.leave(b.id))
-    sit([b.di, b.flo], b.id)
+    _ = k.ed.send(rename_call("Ed", "Eddie"))
+    k.di.send(Server.seating.leave(k.id))
+    sit([k.di, k.flo], k.id)
     tab.set_network(:ok)
     if each(false, true) { wait(1m) }
     tab.click("Enter the cost")
-    expect detail(b.di, b.id).stage == :voting(40) and table_at(b.di, b.id) == "Eddie Di | Flo"
+    expect detail(k.di, k.id).stage == :voting(40) and table_at(k.di, k.id) == "Eddie Di | Flo"
   })
 }
 
 test "of a cost and a leaver that race, just one is accepted" {
   play(() => {
-    b = open_bistro()
-    sit([b.di, b.ed, b.flo], b.id)
-    bid(b.ann, b.id, 45)
-    close_bidding(b.sam, b.id)
-    sent = [b.sam.new_call(cost_call(b.sam, b.id, 40)), b.ed.new_call(Server.seating.leave(b.id))]
+    k = open_kitchen(seats: 2)
+    sit([k.di, k.ed, k.flo], k.id)
+    bid(k.ann, k.id, 45)
+    close_bidding(k.sam, k.id)
+    sent = [k.sam.new_call(cost_call(k.sam, k.id, 40)), k.ed.new_call(Server.seating.leave(k.id))]
     simulate(only: [], () => {
       accepted = tasks.map_index(2, i => sent[i].send().status() == 200)
       expect accepted[0] != accepted[1]
-      expect table_at(b.di, b.id) == if accepted[0] { "Di Ed | Flo" } else { "Di Flo |" }
+      expect table_at(k.di, k.id) == if accepted[0] { "Di Ed | Flo" } else { "Di Flo |" }
     })
   })
 }

@@ -26,7 +26,7 @@ test "nobody takes the name of one of the crew, even one who is disabled" {
     rename(k.ann, "ANN")
     rename(k.ann, "Bo K")
     expect rename(k.cy, "Bo  K") fails e and says_taken(e)
-    k.chef.send(Server.people.set_disabled(id_of(k.chef, "bo"), true))
+    k.head_chef.send(Server.people.set_disabled(id_of(k.head_chef, "bo"), true))
     expect rename(k.cy, "Bo") fails e and says_taken(e)
     rename(k.cy, "Ann")
   })
@@ -36,20 +36,20 @@ test "an invitation needs a name that's free, and holds it until it's withdrawn"
   play(() => {
     k = open_kitchen()
     since = checkpoint()
-    expect k.chef.send(Server.people.invite("Bo", "new@example.com", :cook)) fails e
+    expect k.head_chef.send(Server.people.invite("Bo", "new@example.com", :cook)) fails e
       and says_taken(e)
-    expect k.chef.send(Server.people.list()).size == 5
+    expect k.head_chef.send(Server.people.list()).size == 8
     expect consistently(20s, () => since.outgoing_calls("MAIL").is_empty())
 
     codes = [1, 2].map(_ => {
       before = checkpoint()
-      k.chef.send(Server.people.invite("Bo K", "new@example.com", :cook))
+      k.head_chef.send(Server.people.invite("Bo K", "new@example.com", :cook))
       mailed_code("new", before)
     })
 
     expect codes[0] != codes[1]
     expect rename(k.ann, "Bo K") fails e and says_taken(e)
-    k.chef.send(Server.people.withdraw(id_of(k.chef, "new")))
+    k.head_chef.send(Server.people.withdraw(id_of(k.head_chef, "new")))
     rename(k.ann, "Bo K")
   })
 }
@@ -58,16 +58,16 @@ test "a newcomer may choose any name, which reserves nothing, but isn't let in u
   play(() => {
     k = open_kitchen()
     newcomer = joined("new", called: "Cy")
-    letting_in = Server.people.set_role(id_of(k.chef, "new"), :cook)
-    expect k.chef.send(letting_in) fails e and says_taken(e)
-    expect k.chef.send(Server.people.waiting_count()) == 1
+    letting_in = Server.people.set_role(id_of(k.head_chef, "new"), :cook)
+    expect k.head_chef.send(letting_in) fails e and says_taken(e)
+    expect k.head_chef.send(Server.people.waiting_count()) == 1
 
     rename(newcomer, "Bo")
-    rename(newcomer, "Flo")
-    rename(k.di, "Flo")
-    expect k.chef.send(letting_in) fails e and says_taken(e)
+    rename(newcomer, "Gus")
+    rename(k.di, "Gus")
+    expect k.head_chef.send(letting_in) fails e and says_taken(e)
     rename(newcomer, "Cy R")
-    k.chef.send(letting_in)
+    k.head_chef.send(letting_in)
     expect newcomer.send(Server.account.me()).role is :cook
   })
 }
@@ -225,7 +225,7 @@ fn crew_called(chef: TestClient, name: Str) -> Int {
 test "a name that's taken is refused at its field" with test_tabs {
   play(() => {
     k = open_kitchen()
-    tab = k.chef.open_tab("/account")
+    tab = k.head_chef.open_tab("/account")
     tab.type("Name", "bo")
     tab.click("Save name")
     expect tab.texts(css(".field-error")) == ["That name is taken."]
@@ -241,7 +241,7 @@ test "a name that's taken is refused at its field" with test_tabs {
 test "a chef is told to have a newcomer change their name, who can find where to" with test_tabs {
   play(() => {
     k = open_kitchen()
-    (door, office) = (joined("new", called: "Cy").open_tab("/"), k.chef.open_tab("/people"))
+    (door, office) = (joined("new", called: "Cy").open_tab("/"), k.head_chef.open_tab("/people"))
     office.click("Let new@example.com in as a cook")
     expect office.has_text(css("body"), "Their name is taken. Have them change it")
 
@@ -250,6 +250,6 @@ test "a chef is told to have a newcomer change their name, who can find where to
     door.type("Name", "Cy R")
     door.click("Save name")
     office.click("Let new@example.com in as a cook")
-    expect k.chef.send(Server.people.waiting_count()) == 0
+    expect k.head_chef.send(Server.people.waiting_count()) == 0
   })
 }

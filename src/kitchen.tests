@@ -6,7 +6,7 @@ import server/scenarios { TestClient, wait }
 import ../share/money { Money }
 import ./account { signed_in }
 import ./bidding { Offer }
-import ./meal { Terms }
+import ./meal { HeadCount, Terms }
 import ./meal_detail { MealDetail, ShownBid }
 import ./people { invited }
 import ./posting
@@ -23,28 +23,12 @@ pub fn lunch(day: Int = 1) -> Terms {
   Terms { title: "Lunch", day: march(day), head_count: 8, budget: 60, brief: "" }
 }
 
-// Ann, Bo and Cy are cooks, and Di is a diner. `id` is today's lunch, whose top budget is $60.
-pub data Kitchen {
-  chef: TestClient,
-  ann: TestClient,
-  bo: TestClient,
-  cy: TestClient,
-  di: TestClient,
-  id: Text,
-}
-
-pub fn open_kitchen() -> Kitchen {
-  chef = signed_in("admin")
-  (ann, bo, cy) = (invited("Ann", :cook).0, invited("Bo", :cook).0, invited("Cy", :cook).0)
-  id = chef.send(Server.posting.post(lunch()))
-  Kitchen { chef, ann, bo, cy, di: invited("Di").0, id }
-}
-
 pub fn lunch_for_two() -> Terms { Terms { ..lunch(), head_count: 2 } }
 
-// Ann, Bo and Cy are cooks, Di, Ed and Flo are diners, and Sam is a sous chef. `id` is today's
-// lunch for two, whose top budget is $60.
-pub data Bistro {
+// Sam is a sous chef, Ann, Bo and Cy are cooks, and Di, Ed and Flo are diners. `id` is today's
+// lunch, which Sam has posted with a top budget of $60.
+pub data Kitchen {
+  head_chef: TestClient,
   sam: TestClient,
   ann: TestClient,
   bo: TestClient,
@@ -55,19 +39,20 @@ pub data Bistro {
   id: Text,
 }
 
-pub fn open_bistro() -> Bistro {
+// Unless the lunch is for fewer, there's a seat for everyone.
+pub fn open_kitchen(seats: HeadCount = 8) -> Kitchen {
   (sam, _) = invited("Sam", :sous_chef)
   (ann, bo, cy) = (invited("Ann", :cook).0, invited("Bo", :cook).0, invited("Cy", :cook).0)
   (di, ed, flo) = (invited("Di").0, invited("Ed").0, invited("Flo").0)
-  id = sam.send(Server.posting.post(lunch_for_two()))
-  Bistro { sam, ann, bo, cy, di, ed, flo, id }
+  id = sam.send(Server.posting.post(Terms { ..lunch(), head_count: seats }))
+  Kitchen { head_chef: signed_in("admin"), sam, ann, bo, cy, di, ed, flo, id }
 }
 
-// The same, once Di and Ed are seated and Flo is waiting.
-pub fn full_bistro() -> Bistro {
-  b = open_bistro()
-  sit([b.di, b.ed, b.flo], b.id)
-  b
+// The lunch is for two. Di and Ed are seated, and Flo is waiting.
+pub fn full_table() -> Kitchen {
+  k = open_kitchen(seats: 2)
+  sit([k.di, k.ed, k.flo], k.id)
+  k
 }
 
 // Has each of them ask for a seat, in this order.
@@ -127,12 +112,12 @@ pub fn cost_call(viewer: TestClient, id: Str, cost: Money) -> ExportCall<()> {
 
 pub fn enter_cost(chef: TestClient, id: Str, cost: Money) { chef.send(cost_call(chef, id, cost)) }
 
-// Has the cook win the meal with this bid, seats the rest of the kitchen, and opens its vote.
+// Has everyone ask for a seat and the cook win the meal with this bid, and opens its vote.
 pub fn serve(k: Kitchen, cook: TestClient, id: Str, amount: Money, cost: Money) {
-  sit([k.chef, k.ann, k.bo, k.cy, k.di], id)
+  sit([k.head_chef, k.sam, k.ann, k.bo, k.cy, k.di, k.ed, k.flo], id)
   bid(cook, id, amount)
-  close_bidding(k.chef, id)
-  enter_cost(k.chef, id, cost)
+  close_bidding(k.head_chef, id)
+  enter_cost(k.head_chef, id, cost)
 }
 
 pub fn close_vote(chef: TestClient, id: Str) {
@@ -153,7 +138,7 @@ pub fn points(viewer: TestClient) -> List<Text> {
 pub fn play_a_month(k: Kitchen) {
   april_1 = march(31).plus_days(1) else panic("that's a date")
   ids = [lunch(2), lunch(3), lunch(31), lunch(31), Terms { ..lunch(), day: april_1 }].map(
-    terms => k.chef.send(Server.posting.post(terms))
+    terms => k.head_chef.send(Server.posting.post(terms))
   )
   bid(k.bo, ids[0], 50)
   bid(k.ann, ids[0], 45, "Dal")
@@ -165,7 +150,7 @@ pub fn play_a_month(k: Kitchen) {
   bid(k.ann, ids[2], 40, "Stew")
   bid(k.cy, ids[3], 44)
   bid(k.bo, ids[3], 40)
-  call_off(k.chef, ids[3], "Closed for the day")
+  call_off(k.head_chef, ids[3], "Closed for the day")
   bid(k.cy, ids[4], 50, "Pie")
 
   // A session lasts for 30 days, so the voters have to sign in again.

@@ -32,7 +32,7 @@ test "clicking and typing at random doesn't break the page" with scenarios, test
     k = open_kitchen()
     bid(k.bo, k.id, 55)
     if each(false, true) { serve(k, k.cy, k.id, 50, 45) }
-    person = if each(false, true) { copy k.chef } else { copy k.ann }
+    person = if each(false, true) { copy k.head_chef } else { copy k.ann }
     person.open_tab("/meals/{k.id}").run_random_steps(60)
   })
 }
@@ -44,19 +44,19 @@ test "the longest names and the largest amounts fit on a phone" with scenarios, 
     long = "W".repeat(80)
     _ = k.ann.send(rename_call("Ann", "W".repeat(100)))
     terms = Terms { title: long, day: march(1), head_count: 500, budget: 100_000, brief: long }
-    ids = [1, 2, 3].map(_ => k.chef.send(Server.posting.post(terms)))
+    ids = [1, 2, 3].map(_ => k.head_chef.send(Server.posting.post(terms)))
     for id in ids { bid(k.ann, id, 99_999.99, long) }
     sit([k.ann], ids[2])
     sit([k.ann], k.id)
     bid(k.bo, k.id, 50)
-    close_bidding(k.chef, k.id)
-    crowded = k.chef.send(Server.posting.post(Terms { ..terms, head_count: 1 }))
+    close_bidding(k.head_chef, k.id)
+    crowded = k.head_chef.send(Server.posting.post(Terms { ..terms, head_count: 1 }))
     sit([k.di, k.ann], crowded)
-    judge(k.chef, ids[0], 0, [(copy k.di, true)])
+    judge(k.head_chef, ids[0], 0, [(copy k.di, true)])
     serve(k, k.bo, ids[1], 99_999, 99_999)
     k.ann.send(Server.voting.vote(ids[1], true))
 
-    tab = k.chef.open_tab("/")
+    tab = k.head_chef.open_tab("/")
     tab.resize(360, 800)
     record: Text = "/standings/{k.ann.send(Server.account.me()).id}"
     for path in (ids + [k.id, crowded]).map(id => "/meals/{id}")

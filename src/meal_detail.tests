@@ -15,7 +15,7 @@ fn contest(k: Kitchen, cost: Money, is_liked: Bool) -> BrowserTab {
   k.di.send(Server.voting.vote(k.id, true))
   k.bo.send(Server.voting.vote(k.id, is_liked))
   expect not k.ann.open_tab("/meals/{k.id}").is_visible("Close the vote")
-  tab = k.chef.open_tab("/meals/{k.id}")
+  tab = k.head_chef.open_tab("/meals/{k.id}")
   tab.click("Close the vote")
   expect tab.has_text(css("dialog"), "judged on 2 votes and a cost of ${cost}.")
   tab.click("Give the verdict")
@@ -53,7 +53,7 @@ test "a chef is warned that a meal with no votes fails, and with no rivals nobod
   play(() => {
     k = open_kitchen()
     serve(k, k.ann, k.id, 45, 40)
-    tab = k.chef.open_tab("/meals/{k.id}")
+    tab = k.head_chef.open_tab("/meals/{k.id}")
     tab.click("Close the vote")
     expect tab.has_text(css("dialog"), "Nobody has voted, so the meal will fail.")
     tab.click("Give the verdict")
@@ -67,7 +67,7 @@ test "whoever has nothing to press is told what happens next" {
     k = open_kitchen()
     expect k.di.open_tab("/meals/{k.id}").has_text(css(".next"), "until a chef closes the bidding")
     bid(k.ann, k.id, 45)
-    close_bidding(k.chef, k.id)
+    close_bidding(k.head_chef, k.id)
     expect k.ann.open_tab("/meals/{k.id}")
       .has_text(css(".next"), "You're cooking. Feed 8 for at most $45.00")
     tab = k.di.open_tab("/meals/{k.id}")

@@ -2,7 +2,7 @@
 import test_tabs { BrowserTab, css }
 import server/scenarios
 import ./account { joined, rename_call, signed_in }
-import ./kitchen { bid, full_bistro, judge, open_kitchen, own_id }
+import ./kitchen { bid, full_table, judge, open_kitchen, own_id }
 import ./main { play }
 import ./people
 import ./roles { Role }
@@ -25,10 +25,10 @@ fn listed_under(tab: BrowserTab, heading: Str) -> List<Text> {
 
 test "on a phone, both chefs can read each address in full" {
   play(() => {
-    (b, head_chef) = (full_bistro(), signed_in("admin"))
+    k = full_table()
     add_marias()
-    head_chef.send(Server.people.invite("Christopher Lee", christopher, :sous_chef))
-    for chef in [copy b.sam, head_chef] {
+    k.head_chef.send(Server.people.invite("Christopher Lee", christopher, :sous_chef))
+    for chef in [copy k.sam, copy k.head_chef] {
       tab = chef.open_tab("/people")
       for width in [320, 375] {
         tab.resize(width, 800)
@@ -43,9 +43,9 @@ test "on a phone, both chefs can read each address in full" {
 
 test "someone who was turned away is listed apart from the crew, until a chef undoes it" {
   play(() => {
-    b = full_bistro()
+    k = full_table()
     add_marias()
-    tab = b.sam.open_tab("/people")
+    tab = k.sam.open_tab("/people")
     tab.click("Let {maria} in as a cook")
     tab.click("Turn away {stranger}")
     tab.click("Manage ed@example.com")
@@ -116,9 +116,9 @@ test "no list cuts its text off, or squeezes it to a few letters a line, at any 
     _ = k.ann.send(rename_call("Ann", "W".repeat(100)))
     bid(k.bo, k.id, 50)
     bid(k.ann, k.id, 45, "W".repeat(80))
-    judge(k.chef, k.id, 46, [])
+    judge(k.head_chef, k.id, 46, [])
 
-    tab = k.chef.open_tab("/")
+    tab = k.head_chef.open_tab("/")
     for path in ["/people", "/", "/standings/{own_id(k.bo)}"] {
       tab.visit(path)
       for width in [320, 375, 480, 600, 720, 850, 1024, 1400] {

@@ -3,7 +3,7 @@ import server/scenarios { kill, start, wait }
 import ./account { signed_in }
 import ./kitchen
 import ./kitchen {
-  bid, bid_call, close_bidding, detail, full_bistro, lunch, lunch_for_two, march, open_kitchen,
+  bid, bid_call, close_bidding, detail, full_table, lunch, lunch_for_two, march, open_kitchen,
   table_at,
 }
 import ./main { play }
@@ -78,7 +78,7 @@ test "a meal is posted once, even if it's sent again after the server is killed"
 test "a chef changes a meal, and a bid on what it was is refused" with test_tabs {
   play(() => {
     k = open_kitchen()
-    tab = k.chef.open_tab("/meals/{k.id}")
+    tab = k.head_chef.open_tab("/meals/{k.id}")
     tab.click("Change")
     tab.type("Head count", "30")
     tab.click("Save")
@@ -94,10 +94,10 @@ test "a meal can't be changed under a bid, by a cook, or to a day that has passe
     bigger = Server.posting.change(k.id, Edit.of(lunch(), Terms { ..lunch(), head_count: 30 }))
     expect k.ann.send(bigger) fails e and e.message == "Only a chef can do that."
     earlier = Terms { ..lunch(), day: time.Date { ..march(1), month: 2 } }
-    expect k.chef.send(Server.posting.change(k.id, Edit.of(lunch(), earlier))) fails e
+    expect k.head_chef.send(Server.posting.change(k.id, Edit.of(lunch(), earlier))) fails e
       and e.message == "That day has already passed."
     bid(k.ann, k.id, 40)
-    expect k.chef.send(bigger) fails e and e.message.starts_with("Someone has bid")
+    expect k.head_chef.send(bigger) fails e and e.message.starts_with("Someone has bid")
     expect detail(k.di, k.id).terms == lunch()
   })
 }
@@ -105,47 +105,47 @@ test "a meal can't be changed under a bid, by a cook, or to a day that has passe
 test "after midnight, a meal with no bids is changed, and everyone keeps their place"
     with test_tabs {
   play(() => {
-    b = full_bistro()
+    k = full_table()
     wait(15h + 5m)  // It's now 00:05.
-    tab = b.sam.open_tab("/meals/{b.id}")
+    tab = k.sam.open_tab("/meals/{k.id}")
     tab.click("Change")
     tab.type("Top budget", "80")
     tab.type("Notes for the cooks", "No nuts")
     tab.click("Save")
     for_two = Terms { ..lunch_for_two(), budget: 80, brief: "No nuts" }
-    expect detail(b.di, b.id).terms == for_two and table_at(b.di, b.id) == "Di Ed | Flo"
+    expect detail(k.di, k.id).terms == for_two and table_at(k.di, k.id) == "Di Ed | Flo"
 
     for_three = Terms { ..for_two, head_count: 3 }
-    _ = b.sam.send(Server.posting.change(b.id, Edit.of(for_two, for_three)))
-    expect table_at(b.di, b.id) == "Di Ed Flo |"
-    expect b.sam.send(Server.posting.change(b.id, Edit.of(for_three, for_two))) fails e
+    _ = k.sam.send(Server.posting.change(k.id, Edit.of(for_two, for_three)))
+    expect table_at(k.di, k.id) == "Di Ed Flo |"
+    expect k.sam.send(Server.posting.change(k.id, Edit.of(for_three, for_two))) fails e
       and e.message.starts_with("3 people are seated")
 
-    bid(b.ann, b.id, 70)
+    bid(k.ann, k.id, 70)
     cheaper = Terms { ..for_three, budget: 75 }
-    expect b.sam.send(Server.posting.change(b.id, Edit.of(for_three, cheaper))) fails e
+    expect k.sam.send(Server.posting.change(k.id, Edit.of(for_three, cheaper))) fails e
       and e.message.starts_with("Someone has bid")
   })
 }
 
 test "a meal whose day has passed only moves to today or the year ahead, which empties its table" {
   play(() => {
-    b = full_bistro()
+    k = full_table()
     wait(48h)
     for (day, refusal) in [
       (march(2), "That day has already passed."),
       (time.Date { ..march(3), year: 2028 }, "Choose a day within the next year."),
     ] {
       moved = Terms { ..lunch_for_two(), day }
-      expect b.sam.send(Server.posting.change(b.id, Edit.of(lunch_for_two(), moved))) fails e
+      expect k.sam.send(Server.posting.change(k.id, Edit.of(lunch_for_two(), moved))) fails e
         and e.message == refusal
-      expect table_at(b.di, b.id) == "Di Ed | Flo"
+      expect table_at(k.di, k.id) == "Di Ed | Flo"
     }
 
     today = Terms { ..lunch_for_two(), day: march(3) }
-    _ = b.sam.send(Server.posting.change(b.id, Edit.of(lunch_for_two(), today)))
-    expect table_at(b.di, b.id) == "|"
-    expect b.sam.send(Server.posting.post(lunch(2))) fails e
+    _ = k.sam.send(Server.posting.change(k.id, Edit.of(lunch_for_two(), today)))
+    expect table_at(k.di, k.id) == "|"
+    expect k.sam.send(Server.posting.post(lunch(2))) fails e
       and e.message == "That day has already passed."
   })
 }
@@ -154,14 +154,14 @@ test "a chef calls a meal off, and nothing more can be done to it" with test_tab
   play(() => {
     k = open_kitchen()
     bid(k.ann, k.id, 40)
-    if each(false, true) { close_bidding(k.chef, k.id) }
+    if each(false, true) { close_bidding(k.head_chef, k.id) }
     expect kitchen.call_off(k.ann, k.id, "Too low") fails e and e.kind is :forbidden
-    tab = k.chef.open_tab("/meals/{k.id}")
+    tab = k.head_chef.open_tab("/meals/{k.id}")
     tab.click("Call off")
     tab.type("Why", "The oven is out")
     tab.click("Call it off")
     expect tab.texts(css(".slate p")) == ["Called off", "The oven is out"]
-    expect detail(k.chef, k.id).allowed.is_empty()
+    expect detail(k.head_chef, k.id).allowed.is_empty()
     expect bid(k.bo, k.id, 30) fails e and e.message == "This meal has been called off."
   })
 }
@@ -169,8 +169,7 @@ test "a chef calls a meal off, and nothing more can be done to it" with test_tab
 test "a meal that another chef has just moved isn't called off unseen" with test_tabs {
   play(() => {
     k = open_kitchen()
-    (sam, _) = invited("sam", :sous_chef)
-    tab = k.chef.open_tab("/meals/{k.id}")
+    tab = k.head_chef.open_tab("/meals/{k.id}")
     tab.click("Call off")
     tab.type("Why", "We're closed today")
 
@@ -181,7 +180,7 @@ test "a meal that another chef has just moved isn't called off unseen" with test
       tab.click("Call it off")
     }
 
-    _ = sam.send(Server.posting.change(k.id, Edit.of(lunch(), lunch(4))))
+    _ = k.sam.send(Server.posting.change(k.id, Edit.of(lunch(), lunch(4))))
     tab.set_network(:ok)
     wait(5s)
     if has_heard { tab.click("Call it off") }

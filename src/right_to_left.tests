@@ -3,9 +3,9 @@ import calls { Edit }
 import test_tabs { BrowserTab, css }
 import server/scenarios { wait }
 import ../share/money { Money }
-import ./account { rename_call, signed_in }
+import ./account { rename_call }
 import ./kitchen {
-  bid, call_off, close_bidding, close_vote, full_bistro, judge, lunch_for_two, own_id, pass_on,
+  bid, call_off, close_bidding, close_vote, full_table, judge, lunch_for_two, own_id, pass_on,
 }
 import ./main { play }
 import ./meal { Terms }
@@ -22,13 +22,13 @@ fn position(tab: BrowserTab, outer: Str, inner: Str) -> F64 {
 
 test "a name that reads from right to left stays apart from the figures after it" {
   play(() => {
-    b = full_bistro()
+    k = full_table()
     name = each("علي", "שרה")
-    _ = b.ann.send(rename_call("Ann", name))
-    bid(b.bo, b.id, 50)
-    bid(b.ann, b.id, 45, "מרק")
+    _ = k.ann.send(rename_call("Ann", name))
+    bid(k.bo, k.id, 50)
+    bid(k.ann, k.id, 45, "מרק")
     wait(5m)
-    tab = b.sam.open_tab("/meals/{b.id}")
+    tab = k.sam.open_tab("/meals/{k.id}")
     tab.resize(375, 800)
 
     // If the 5 came before the name, the time would start where its line does.
@@ -82,34 +82,34 @@ fn expect_question_isolated(tab: BrowserTab, button: Str) {
 test "every name, title, dish and reason is isolated, from a meal's posting to the standings" {
   set_time_limit(2m)
   play(() => {
-    b = full_bistro()
-    for i, person in [b.ann, b.bo, b.cy, b.di, b.ed, b.flo, b.sam] {
+    k = full_table()
+    for i, person in [k.ann, k.bo, k.cy, k.di, k.ed, k.flo, k.sam] {
       _ = person.send(rename_call(person.send(Server.account.me()).name, names[i]))
     }
 
     terms = Terms { ..lunch_for_two(), title }
-    _ = b.sam.send(Server.posting.change(b.id, Edit.of(lunch_for_two(), terms)))
-    call_off(b.sam, b.sam.send(Server.posting.post(terms)), reason)
-    for i, cook in [copy b.cy, copy b.ann, copy b.bo, copy b.ann] {
-      bid(cook, b.id, Money(55 - i), dish)
+    _ = k.sam.send(Server.posting.change(k.id, Edit.of(lunch_for_two(), terms)))
+    call_off(k.sam, k.sam.send(Server.posting.post(terms)), reason)
+    for i, cook in [copy k.cy, copy k.ann, copy k.bo, copy k.ann] {
+      bid(cook, k.id, Money(55 - i), dish)
     }
 
-    tab = b.sam.open_tab("/")
+    tab = k.sam.open_tab("/")
     expect_isolated(tab)
     tab.click(css(".endings a"))
     expect tab.has_text(css(".slate"), reason)
     expect_isolated(tab)
-    expect_isolated(b.bo.open_tab("/meals/{b.id}"))
-    tab.visit("/meals/{b.id}")
+    expect_isolated(k.bo.open_tab("/meals/{k.id}"))
+    tab.visit("/meals/{k.id}")
     for button in ["Close the bidding", "Strike the lowest bid", "Remove {names[3]}"] {
       expect_question_isolated(tab, button)
     }
 
-    close_bidding(b.sam, b.id)
-    expect_isolated(b.di.open_tab("/meals/{b.id}"))
+    close_bidding(k.sam, k.id)
+    expect_isolated(k.di.open_tab("/meals/{k.id}"))
     wait(5s)
     expect_question_isolated(tab, "Pass it on")
-    pass_on(signed_in("admin"), b.id)
+    pass_on(k.head_chef, k.id)
     wait(5s)
     tab.type("Real cost", "54")
     tab.click("Enter the cost")
@@ -117,21 +117,21 @@ test "every name, title, dish and reason is isolated, from a meal's posting to t
     expect_isolated(tab)
 
     tab.click("Enter the cost")
-    b.di.send(Server.voting.vote(b.id, true))
+    k.di.send(Server.voting.vote(k.id, true))
     wait(5s)
     expect_question_isolated(tab, "Close the vote")
-    close_vote(b.sam, b.id)
+    close_vote(k.sam, k.id)
 
     // Cy's point for that failure is matched by Ann's for another, so two share the lead.
-    other_id = b.sam.send(Server.posting.post(terms))
-    bid(b.ann, other_id, 50, dish)
-    bid(b.bo, other_id, 45, dish)
-    judge(b.sam, other_id, 46, [])
+    other_id = k.sam.send(Server.posting.post(terms))
+    bid(k.ann, other_id, 50, dish)
+    bid(k.bo, other_id, 45, dish)
+    judge(k.sam, other_id, 46, [])
     for path in [
-      "/meals/{b.id}",
+      "/meals/{k.id}",
       "/",
       "/standings",
-      "/standings/{own_id(b.cy)}",
+      "/standings/{own_id(k.cy)}",
       "/history",
       "/people",
     ] {

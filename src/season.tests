@@ -8,7 +8,7 @@ import ./closing
 import ./cooks
 import ./history
 import ./kitchen {
-  bid_call, call_off, close_bidding, close_vote, detail, enter_cost, lowest_seen, lunch, sit,
+  bid, bid_call, call_off, close_bidding, close_vote, detail, enter_cost, lowest_seen, lunch, sit,
 }
 import ./main { play }
 import ./meal { Terms }

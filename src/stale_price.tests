@@ -2,7 +2,9 @@
 import calls { Edit }
 import test_tabs { BrowserTab, css }
 import server/scenarios { wait }
-import ./kitchen { Bistro, Detour, bids_on, detail, full_bistro, lunch_for_two, march, open_bistro }
+import ./kitchen {
+  Detour, Kitchen, bids_on, detail, full_table, lunch_for_two, march, open_kitchen,
+}
 import ./main { play }
 import ./meal { HeadCount, Terms }
 import ./posting
@@ -11,61 +13,61 @@ with scenarios, test_tabs
 
 const price = "Your price for the table"
 
-fn type_tacos_for_40(b: Bistro) -> BrowserTab {
-  tab = b.bo.open_tab("/meals/{b.id}")
+fn type_tacos_for_40(k: Kitchen) -> BrowserTab {
+  tab = k.bo.open_tab("/meals/{k.id}")
   tab.type("What you'd cook", "tacos")
   tab.type(price, "40")
   tab
 }
 
-fn resize(b: Bistro, head_count: HeadCount) {
-  was = detail(b.sam, b.id).terms
-  _ = b.sam.send(Server.posting.change(b.id, Edit.of(was, Terms { ..was, head_count })))
+fn resize(k: Kitchen, head_count: HeadCount) {
+  was = detail(k.sam, k.id).terms
+  _ = k.sam.send(Server.posting.change(k.id, Edit.of(was, Terms { ..was, head_count })))
 }
 
 test "a price that was typed for 2 doesn't come back as a bid to feed 30" {
   play(() => {
-    b = full_bistro()
-    tab = each(Detour.back, Detour.reload).make(b.bo, type_tacos_for_40(b), () => resize(b, 30))
+    k = full_table()
+    tab = each(Detour.back, Detour.reload).make(k.bo, type_tacos_for_40(k), () => resize(k, 30))
     tab.click("Place bid")
-    expect bids_on(b.di, b.id).is_empty()
+    expect bids_on(k.di, k.id).is_empty()
 
     tab.type(price, "40")
     tab.click("Place bid")
-    expect bids_on(b.di, b.id) == ["Bo 40.00"] and detail(b.di, b.id).bids[0].dish == "tacos"
+    expect bids_on(k.di, k.id) == ["Bo 40.00"] and detail(k.di, k.id).bids[0].dish == "tacos"
   })
 }
 
 test "a price isn't placed if the meal changed while the cook was taking a seat" {
   play(() => {
-    b = open_bistro()
-    tab = type_tacos_for_40(b)
+    k = open_kitchen(seats: 2)
+    tab = type_tacos_for_40(k)
     tab.set_network(:late_request(2s))
     tab.click("Take a seat")
-    resize(b, 30)
+    resize(k, 30)
     tab.set_network(:ok)
     wait(5s)
     tab.click("Place bid")
-    expect bids_on(b.di, b.id).is_empty() and tab.value(price) == "40"
+    expect bids_on(k.di, k.id).is_empty() and tab.value(price) == "40"
     tab.click("Place bid")
-    expect bids_on(b.di, b.id) == ["Bo 40.00"]
+    expect bids_on(k.di, k.id) == ["Bo 40.00"]
   })
 }
 
 test "a price comes back, and is placed at the first press, if the meal hasn't changed" {
   play(() => {
-    b = full_bistro()
-    tab = Detour.all[each(0..Detour.all.size)].make(b.bo, type_tacos_for_40(b), () => {})
+    k = full_table()
+    tab = Detour.all[each(0..Detour.all.size)].make(k.bo, type_tacos_for_40(k), () => {})
     expect tab.value(price) == "40"
     tab.click("Place bid")
-    expect bids_on(b.di, b.id) == ["Bo 40.00"]
+    expect bids_on(k.di, k.id) == ["Bo 40.00"]
   })
 }
 
 test "a cook who stays on the screen is told of a change once, and keeps what they typed" {
   play(() => {
-    b = full_bistro()
-    tab = type_tacos_for_40(b)
+    k = full_table()
+    tab = type_tacos_for_40(k)
 
     // The page either hears of the change before the press, or doesn't.
     has_heard = each(true, false)
@@ -74,56 +76,56 @@ test "a cook who stays on the screen is told of a change once, and keeps what th
       tab.click("Place bid")
     }
 
-    resize(b, 30)
+    resize(k, 30)
     tab.set_network(:ok)
     wait(5s)
     if has_heard { tab.click("Place bid") }
-    expect bids_on(b.di, b.id).is_empty() and tab.value(price) == "40"
+    expect bids_on(k.di, k.id).is_empty() and tab.value(price) == "40"
     expect tab.texts(css(".form-error"))
       == ["The chef has changed this meal. Look it over, and bid again."]
     tab.click("Place bid")
-    expect bids_on(b.di, b.id) == ["Bo 40.00"]
+    expect bids_on(k.di, k.id) == ["Bo 40.00"]
   })
 }
 
 test "a double click doesn't count as pressing again" {
   play(() => {
-    b = full_bistro()
-    tab = type_tacos_for_40(b)
-    resize(b, 30)
+    k = full_table()
+    tab = type_tacos_for_40(k)
+    resize(k, 30)
     wait(5s)
     tab.double_click("Place bid")
     wait(5s)
-    expect bids_on(b.di, b.id).is_empty()
+    expect bids_on(k.di, k.id).is_empty()
     tab.click("Place bid")
-    expect bids_on(b.di, b.id) == ["Bo 40.00"]
+    expect bids_on(k.di, k.id) == ["Bo 40.00"]
   })
 }
 
 test "a price that was typed after a change comes back" {
   play(() => {
-    b = full_bistro()
-    first = b.bo.open_tab("/meals/{b.id}")
-    resize(b, 3)
+    k = full_table()
+    first = k.bo.open_tab("/meals/{k.id}")
+    resize(k, 3)
     wait(5s)
     first.type("What you'd cook", "tacos")
     first.type(price, "40")
-    each(Detour.back, Detour.reload).make(b.bo, first, () => {}).click("Place bid")
-    expect bids_on(b.di, b.id) == ["Bo 40.00"]
+    each(Detour.back, Detour.reload).make(k.bo, first, () => {}).click("Place bid")
+    expect bids_on(k.di, k.id) == ["Bo 40.00"]
   })
 }
 
 test "a price that was typed again for new terms doesn't come back for the first ones" {
   play(() => {
-    b = open_bistro()
-    resize(b, 30)
-    first = type_tacos_for_40(b)
-    resize(b, 2)
+    k = open_kitchen(seats: 2)
+    resize(k, 30)
+    first = type_tacos_for_40(k)
+    resize(k, 2)
     wait(5s)
     if each(false, true) { first.click("Place bid") }
     if each(false, true) { first.click("Undercut by $5.00") } else { first.type(price, "20") }
-    Detour.all[each(0..Detour.all.size)].make(b.bo, first, () => resize(b, 30)).click("Place bid")
-    expect bids_on(b.di, b.id).is_empty()
+    Detour.all[each(0..Detour.all.size)].make(k.bo, first, () => resize(k, 30)).click("Place bid")
+    expect bids_on(k.di, k.id).is_empty()
   })
 }
 
@@ -142,8 +144,8 @@ type Step =
 type Steps = List<Step> where it.size <= 4
 
 // Each term goes back and forth between two values, so that a change is often undone.
-fn change(b: Bistro, term: Term) {
-  was = detail(b.sam, b.id).terms
+fn change(k: Kitchen, term: Term) {
+  was = detail(k.sam, k.id).terms
   now = match term {
     :title => Terms { ..was, title: if was.title == "Lunch" { "Feast" } else { "Lunch" } }
     :day => Terms { ..was, day: march(3 - was.day.day) }
@@ -152,44 +154,44 @@ fn change(b: Bistro, term: Term) {
     :notes => Terms { ..was, brief: if was.brief.is_empty() { "No nuts" } else { "" } }
   }
 
-  _ = b.sam.send(Server.posting.change(b.id, Edit.of(was, now)))
+  _ = k.sam.send(Server.posting.change(k.id, Edit.of(was, now)))
 }
 
 test "a cook's first press only bids on the terms that they set their price for" (steps: Steps) {
   set_time_limit(5m)
   play(() => {
-    b = open_bistro()
-    var tab = type_tacos_for_40(b), priced_for = lunch_for_two()
+    k = open_kitchen(seats: 2)
+    var tab = type_tacos_for_40(k), priced_for = lunch_for_two()
     for step in steps {
       match step {
         :type_price | :undercut => {
           if step is :undercut { tab.click("Undercut by $5.00") } else { tab.type(price, "40") }
-          priced_for = detail(b.di, b.id).terms
+          priced_for = detail(k.di, k.id).terms
         }
         :type_dish => tab.type("What you'd cook", "fish tacos")
-        :change(term) => change(b, term)
+        :change(term) => change(k, term)
         :change_during_own_save(term) => {
           tab.set_network(:late_request(2s))
           tab.click(css(".seating button"))
-          change(b, term)
+          change(k, term)
           tab.set_network(:ok)
         }
-        :detour(way, term) => tab = way.make(b.bo, tab, () => if term is some(it) { change(b, it) })
+        :detour(way, term) => tab = way.make(k.bo, tab, () => if term is some(it) { change(k, it) })
       }
 
       wait(5s)
     }
 
     tab.click("Place bid")
-    if detail(b.di, b.id).terms != priced_for { expect bids_on(b.di, b.id).is_empty() }
+    if detail(k.di, k.id).terms != priced_for { expect bids_on(k.di, k.id).is_empty() }
 
     // Nor is the cook kept from bidding.
-    if bids_on(b.di, b.id).is_empty() {
+    if bids_on(k.di, k.id).is_empty() {
       tab.type("What you'd cook", "tacos")
       tab.type(price, "41")
       tab.click("Place bid")
-      if bids_on(b.di, b.id).is_empty() { tab.click("Place bid") }
-      expect bids_on(b.di, b.id) == ["Bo 41.00"]
+      if bids_on(k.di, k.id).is_empty() { tab.click("Place bid") }
+      expect bids_on(k.di, k.id) == ["Bo 41.00"]
     }
   })
 }

@@ -40,7 +40,7 @@ test "an overspent first meal leaves the bistro over budget, and two rivals leve
     bid(k.ann, k.id, 45)
     tab = k.di.open_tab("/standings")
     expect tab.is_visible("No meal had its verdict in this period.")
-    judge(k.chef, k.id, 64, [(copy k.di, true)])
+    judge(k.head_chef, k.id, 64, [(copy k.di, true)])
     tab.reload()
     expect rows(tab) == ["1 Bo 1.00 1 0 0", "1 Cy 1.00 1 0 0", "3 Ann 0.00 1 1 0"]
     expect tab.texts(css(".slate p")) == ["Level at the top", "Bo & Cy", "1 point"]
@@ -56,7 +56,7 @@ test "someone who is disabled or given another role keeps their bid, vote and po
     is_disabled = each(false, true)
     for cook in [copy k.ann, copy k.bo] {
       id = cook.send(Server.account.me()).id
-      k.chef.send(
+      k.head_chef.send(
         if is_disabled {
           Server.people.set_disabled(id, true)
         } else {
@@ -65,7 +65,7 @@ test "someone who is disabled or given another role keeps their bid, vote and po
       )
     }
 
-    close_vote(k.chef, k.id)
+    close_vote(k.head_chef, k.id)
     expect rows(k.di.open_tab("/standings")) == ["1 Ann 15.00 1 1 1"]
   })
 }

@@ -5,7 +5,7 @@ import server/scenarios { TestClient, move_clock, wait }
 import ./board
 import ./closing
 import ./kitchen {
-  Bistro, bid_call, call_off, close_bidding, detail, enter_cost, lowest_seen, lunch, open_bistro,
+  Kitchen, bid_call, call_off, close_bidding, detail, enter_cost, lowest_seen, lunch, open_kitchen,
   own_id, table_at,
 }
 import ./main { play }
@@ -101,51 +101,51 @@ fn Model.apply(edit self, step: Step) -> Bool {
 
 fn Model.terms(self) -> Terms { Terms { ..lunch(@day), head_count: @seats } }
 
-fn client(b: Bistro, person: Person) -> TestClient {
-  copy [b.ann, b.bo, b.di, b.ed, b.sam][Int(person)]
+fn client(k: Kitchen, person: Person) -> TestClient {
+  copy [k.ann, k.bo, k.di, k.ed, k.sam][Int(person)]
 }
 
-fn send(b: Bistro, was: Terms, step: Step) -> Int {
+fn send(k: Kitchen, was: Terms, step: Step) -> Int {
   match step {
-    :ask(guest) => client(b, guest).post_call(Server.seating.ask(b.id)).status()
-    :leave(guest) => client(b, guest).post_call(Server.seating.leave(b.id)).status()
+    :ask(guest) => client(k, guest).post_call(Server.seating.ask(k.id)).status()
+    :leave(guest) => client(k, guest).post_call(Server.seating.leave(k.id)).status()
     :add(chef, guest) =>
-      client(b, chef).post_call(Server.seating.add(b.id, own_id(client(b, guest)))).status()
+      client(k, chef).post_call(Server.seating.add(k.id, own_id(client(k, guest)))).status()
     :remove(chef, guest) =>
-      client(b, chef).post_call(Server.seating.remove(b.id, own_id(client(b, guest)))).status()
-    :resize(head_count) => change(b, was, Terms { ..was, head_count })
-    :move_day(head_count) => change(b, was, Terms { ..lunch(3 - was.day.day), head_count })
+      client(k, chef).post_call(Server.seating.remove(k.id, own_id(client(k, guest)))).status()
+    :resize(head_count) => change(k, was, Terms { ..was, head_count })
+    :move_day(head_count) => change(k, was, Terms { ..lunch(3 - was.day.day), head_count })
     :midnight => {
       move_clock(24h)
       200
     }
     :pass_on(chef) => {
       // With no bid to have seen, there's no request to send.
-      if detail(b.cy, b.id).bids.is_empty() { return 400 }
-      client(b, chef).post_call(Server.closing.pass_on(b.id, lowest_seen(b.cy, b.id))).status()
+      if detail(k.cy, k.id).bids.is_empty() { return 400 }
+      client(k, chef).post_call(Server.closing.pass_on(k.id, lowest_seen(k.cy, k.id))).status()
     }
-    :vote(voter) => client(b, voter).post_call(Server.voting.vote(b.id, true)).status()
+    :vote(voter) => client(k, voter).post_call(Server.voting.vote(k.id, true)).status()
   }
 }
 
-fn change(b: Bistro, was: Terms, now: Terms) -> Int {
-  b.sam.post_call(Server.posting.change(b.id, Edit.of(was, now))).status()
+fn change(k: Kitchen, was: Terms, now: Terms) -> Int {
+  k.sam.post_call(Server.posting.change(k.id, Edit.of(was, now))).status()
 }
 
-fn play_steps(b: Bistro, edit model: Model, steps: [Step]) {
+fn play_steps(k: Kitchen, edit model: Model, steps: [Step]) {
   for step in steps {
     // By the 3rd, both of the meal's possible days have passed.
     if step is :midnight and model.today == 3 { continue }
-    status = send(b, model.terms(), step)
+    status = send(k, model.terms(), step)
     expect status < 500 and (status == 200) == model.apply(step)
-    expect table_at(b.cy, b.id) == (names(model.seated) + ["|"] + names(model.waiting)).join(" ")
+    expect table_at(k.cy, k.id) == (names(model.seated) + ["|"] + names(model.waiting)).join(" ")
   }
 
-  shown = detail(b.cy, b.id)
+  shown = detail(k.cy, k.id)
   expect shown.table?.free_seats == model.seats - model.seated.size
   expect shown.yet_to_vote == names(model.seated.filter(it => not model.voted.has(it))).sorted()
   for person in Person.all {
-    for ticket in client(b, person).send(Server.board.get()).in_play {
+    for ticket in client(k, person).send(Server.board.get()).in_play {
       seats = ticket.seats else panic("it has a table")
       expect (seats.taken, seats.waiting) == (model.seated.size, model.waiting.size)
       expect (seats.own_place == some(:seated)) == model.seated.has(person)
@@ -167,33 +167,33 @@ test "the server agrees with a plain model of the table" (
 ) with scenarios {
   set_time_limit(5m)
   play(() => {
-    b = open_bistro()
+    k = open_kitchen(seats: 2)
     var model = Model {}
-    play_steps(b, edit model, first.map(it => Step.ask(it)) + rounds[0])
+    play_steps(k, edit model, first.map(it => Step.ask(it)) + rounds[0])
 
-    b.bo.send(bid_call(b.id, model.terms(), 50))
-    b.ann.send(bid_call(b.id, model.terms(), 45))
+    k.bo.send(bid_call(k.id, model.terms(), 50))
+    k.ann.send(bid_call(k.id, model.terms(), 45))
     model.phase = :bidding
-    play_steps(b, edit model, rounds[1])
+    play_steps(k, edit model, rounds[1])
 
-    close_bidding(b.sam, b.id)
+    close_bidding(k.sam, k.id)
     model.phase = :cooking
     model.take_off(:ann)
-    if is_passed_on { play_steps(b, edit model, [:pass_on(:sam)]) }
-    play_steps(b, edit model, rounds[2])
+    if is_passed_on { play_steps(k, edit model, [:pass_on(:sam)]) }
+    play_steps(k, edit model, rounds[2])
 
     wait(24h)
     if is_called_off {
-      call_off(b.sam, b.id, "No gas")
+      call_off(k.sam, k.id, "No gas")
       model.phase = :closed
     } else if model.seated.is_empty() {
-      expect enter_cost(b.sam, b.id, 40) fails e and e.message.starts_with("Nobody is seated.")
+      expect enter_cost(k.sam, k.id, 40) fails e and e.message.starts_with("Nobody is seated.")
     } else {
-      enter_cost(b.sam, b.id, 40)
+      enter_cost(k.sam, k.id, 40)
       model.phase = :closed
       model.is_voting = true
     }
 
-    play_steps(b, edit model, rounds[3])
+    play_steps(k, edit model, rounds[3])
   })
 }

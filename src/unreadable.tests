@@ -25,9 +25,9 @@ fn enter(k: Kitchen, entry: Entry, text: Str) -> Reply {
   match entry {
     :rename => k.ann.post_call(rename_call("Ann", text))
     :join => anonymous().post_call(Server.account.join(text, "new@example.com", "a-password", none))
-    :invite => k.chef.post_call(Server.people.invite(text, "new@example.com", :cook))
-    :post => k.chef.post_call(Server.posting.post(terms))
-    :change => k.chef.post_call(Server.posting.change(k.id, Edit.of(lunch(), terms)))
+    :invite => k.head_chef.post_call(Server.people.invite(text, "new@example.com", :cook))
+    :post => k.head_chef.post_call(Server.posting.post(terms))
+    :change => k.head_chef.post_call(Server.posting.change(k.id, Edit.of(lunch(), terms)))
     :bid => k.ann.post_call(bid_call(k.id, lunch(), 50, text))
   }
 }
@@ -55,7 +55,11 @@ test "accents, other scripts and emoji are welcome" {
 test "a meal's notes can have line breaks" {
   play(() => {
     k = open_kitchen()
-    id = k.chef.send(Server.posting.post(Terms { ..lunch(), brief: "No nuts.\nUse the leeks." }))
+    id = k.head_chef.send(Server.posting.post(Terms {
+      ..lunch(),
+      brief: "No nuts.\nUse the leeks.",
+    }))
+
     expect detail(k.di, id).terms.brief == "No nuts.\nUse the leeks."
   })
 }
@@ -67,9 +71,9 @@ test "each form shows the refusal at its field" with test_tabs {
     (tab, label, button) = match entry {
       :rename => (k.ann.open_tab("/account"), "Name", "Save name")
       :join => (open_tab("/"), "Name", "Join")
-      :invite => (k.chef.open_tab("/people"), "Their name", "Invite")
-      :post => (k.chef.open_tab("/"), "Meal", "Open the bidding")
-      :change => (k.chef.open_tab("/meals/{k.id}"), "Meal", "Save")
+      :invite => (k.head_chef.open_tab("/people"), "Their name", "Invite")
+      :post => (k.head_chef.open_tab("/"), "Meal", "Open the bidding")
+      :change => (k.head_chef.open_tab("/meals/{k.id}"), "Meal", "Save")
       :bid => (k.ann.open_tab("/meals/{k.id}"), "What you'd cook", "Place bid")
     }
 

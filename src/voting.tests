@@ -6,8 +6,8 @@ import server/two_worlds
 import ./account { joined }
 import ./board
 import ./kitchen {
-  bid, close_bidding, close_vote, detail, enter_cost, lunch, open_bistro, open_kitchen, points,
-  promote, serve, sit,
+  bid, close_bidding, close_vote, detail, enter_cost, lunch, open_kitchen, points, promote, serve,
+  sit,
 }
 import ./main { play }
 import ./meal { Tally }
@@ -54,7 +54,7 @@ test "nobody votes before the cost is in" {
     approving = Server.voting.vote(k.id, true)
     bid(k.ann, k.id, 50)
     expect k.di.send(approving) fails e and e.message == "The bidding is still open."
-    close_bidding(k.chef, k.id)
+    close_bidding(k.head_chef, k.id)
     expect k.di.send(approving) fails e and e.message == "The cost hasn't been entered yet."
   })
 }
@@ -68,13 +68,13 @@ test "while the vote is open, nobody else can tell how Di voted, not even the he
       serve(k, k.ann, k.id, 50, 45)
       _ = worlds.secretly_either(
         owner: k.di,
-        outsiders: [k.chef, k.ann, k.bo],
+        outsiders: [k.head_chef, k.ann, k.bo],
         () => k.di.post_call(Server.voting.vote(k.id, true)),
         () => k.di.post_call(Server.voting.vote(k.id, false)),
       )
 
       // The test can't make this call up. The chef's is accepted, and the others are refused.
-      for outsider in [copy k.ann, copy k.bo, copy k.chef] {
+      for outsider in [copy k.ann, copy k.bo, copy k.head_chef] {
         _ = outsider.post_call(Server.costing.correct(k.id, Edit.of(45, 46)))
       }
 
@@ -91,11 +91,11 @@ test "after the verdict, nobody else can tell which of two people voted no" {
     serve(k, k.ann, k.id, 50, 45)
     _ = worlds.secretly_either(
       owner: k.di,
-      outsiders: [k.chef, k.ann],
+      outsiders: [k.head_chef, k.ann],
       () => split_vote(k.di, k.bo, k.id),
       () => split_vote(k.bo, k.di, k.id),
     )
-    close_vote(k.chef, k.id)
+    close_vote(k.head_chef, k.id)
   })
 }
 
@@ -112,15 +112,15 @@ fn tally_of(viewer: TestClient, id: Str) -> Tally {
 test "the verdict counts this meal's last ballots, and later ones are refused" {
   play(() => {
     k = open_kitchen()
-    other_id = k.chef.send(Server.posting.post(lunch()))
+    other_id = k.head_chef.send(Server.posting.post(lunch()))
     for id in [k.id, other_id] { serve(k, k.ann, id, 50, 45) }
     k.bo.send(Server.voting.vote(other_id, false))
     for voter in [copy k.bo, copy k.cy, copy k.di] { voter.send(Server.voting.vote(k.id, true)) }
     k.cy.send(Server.voting.vote(k.id, false))
-    close_vote(k.chef, k.id)
-    expect k.chef.send(Server.voting.vote(k.id, true)) fails e
+    close_vote(k.head_chef, k.id)
+    expect k.head_chef.send(Server.voting.vote(k.id, true)) fails e
       and e.message == "The vote has closed."
-    expect k.chef.send(Server.costing.correct(k.id, Edit.of(45, 55))) fails e
+    expect k.head_chef.send(Server.costing.correct(k.id, Edit.of(45, 55))) fails e
       and e.message == "The vote has closed."
     expect tally_of(k.di, k.id) == Tally { yes: 2, no: 1 }
   })
@@ -132,7 +132,7 @@ test "of the votes that race the closing, just those that were accepted are coun
     serve(k, k.ann, k.id, 50, 45)
     var sent =
       [copy k.bo, copy k.cy, copy k.di].map(voter => voter.new_call(Server.voting.vote(k.id, true)))
-    sent.insert(1, k.chef.new_call(Server.voting.close(k.id, Seen.of(45))))
+    sent.insert(1, k.head_chef.new_call(Server.voting.close(k.id, Seen.of(45))))
     simulate(only: [], () => {
       replies = tasks.map_index(sent.size, i => sent[i].send())
       accepted = replies.count(reply => reply.status() == 200) - 1
@@ -146,10 +146,10 @@ test "the vote isn't closed by the cook, or on a cost that has since been correc
     k = open_kitchen()
     serve(k, k.ann, k.id, 50, 45)
     closing = Server.voting.close(k.id, Seen.of(45))
-    if each(false, true) { promote(k.chef, k.ann) }
+    if each(false, true) { promote(k.head_chef, k.ann) }
     expect k.ann.send(closing) fails e and e.kind is :forbidden
-    _ = k.chef.send(Server.costing.correct(k.id, Edit.of(45, 55)))
-    expect k.chef.send(closing) fails e and e.message.starts_with("Another chef has corrected")
+    _ = k.head_chef.send(Server.costing.correct(k.id, Edit.of(45, 55)))
+    expect k.head_chef.send(closing) fails e and e.message.starts_with("Another chef has corrected")
   })
 }
 
@@ -163,7 +163,7 @@ test "a change of mind stands, even if the first vote's request comes again late
     tab.set_network(:ok)
     tab.click("Not really")
     wait(1m)
-    close_vote(k.chef, k.id)
+    close_vote(k.head_chef, k.id)
     expect tally_of(k.di, k.id) == Tally { yes: 0, no: 1 }
   })
 }
@@ -172,63 +172,59 @@ test "a change of mind stands, even if the first vote's request comes again late
 
 test "rivals who weren't seated can't vote a meal down" with test_tabs {
   play(() => {
-    b = open_bistro()
-    sit([b.di, b.ed, b.bo, b.cy], b.id)
-    bid(b.bo, b.id, 55)
-    bid(b.cy, b.id, 50)
-    bid(b.ann, b.id, 45)
-    close_bidding(b.sam, b.id)
-    enter_cost(b.sam, b.id, 40)
-    for person in [copy b.ann, copy b.bo, copy b.cy, copy b.sam] {
-      expect person.send(Server.voting.vote(b.id, false)) fails e and e.kind is :forbidden
+    k = open_kitchen(seats: 2)
+    sit([k.di, k.ed, k.bo, k.cy], k.id)
+    bid(k.bo, k.id, 55)
+    bid(k.cy, k.id, 50)
+    bid(k.ann, k.id, 45)
+    close_bidding(k.sam, k.id)
+    enter_cost(k.sam, k.id, 40)
+    for person in [copy k.ann, copy k.bo, copy k.cy, copy k.sam] {
+      expect person.send(Server.voting.vote(k.id, false)) fails e and e.kind is :forbidden
       expect person.send(Server.board.get()).in_play[0].cue is not :vote
     }
 
-    expect b.ann.open_tab("/meals/{b.id}").has_text(css("main"), "You can't vote on your own meal.")
-    tab = b.bo.open_tab("/meals/{b.id}")
+    expect k.ann.open_tab("/meals/{k.id}").has_text(css("main"), "You can't vote on your own meal.")
+    tab = k.bo.open_tab("/meals/{k.id}")
     expect tab.has_text(
       css("main"),
       "You can't vote, since you weren't seated when the cost was entered.",
     )
     expect tab.is_visible("Di and Ed have yet to vote.") and not tab.is_visible("Not really")
-    b.di.send(Server.voting.vote(b.id, true))
+    k.di.send(Server.voting.vote(k.id, true))
     expect becomes_true(5s, () => tab.is_visible("Ed has yet to vote."))
-    b.ed.send(Server.voting.vote(b.id, true))
+    k.ed.send(Server.voting.vote(k.id, true))
     expect becomes_true(5s, () => tab.count(css(".yet-to-vote")) == 0)
-    close_vote(b.sam, b.id)
-    expect points(b.di) == ["Ann 20.00", "Bo 0.00", "Cy 0.00"]
+    close_vote(k.sam, k.id)
+    expect points(k.di) == ["Ann 20.00", "Bo 0.00", "Cy 0.00"]
   })
 }
 
 test "a rival who was seated votes, and so does whoever got the cook's seat" {
   play(() => {
-    b = open_bistro()
-    sit([b.ann, b.bo, b.di], b.id)
-    bid(b.bo, b.id, 50)
-    bid(b.ann, b.id, 45)
-    close_bidding(b.sam, b.id)
-    enter_cost(b.sam, b.id, 40)
-    _ = split_vote(b.di, b.bo, b.id)
-    close_vote(b.sam, b.id)
-    expect tally_of(b.di, b.id) == Tally { yes: 1, no: 1 }
-    expect points(b.di) == ["Bo 1.00", "Ann 0.00"]
+    k = open_kitchen(seats: 2)
+    sit([k.ann, k.bo, k.di], k.id)
+    bid(k.bo, k.id, 50)
+    serve(k, k.ann, k.id, 45, 40)
+    _ = split_vote(k.di, k.bo, k.id)
+    close_vote(k.sam, k.id)
+    expect tally_of(k.di, k.id) == Tally { yes: 1, no: 1 }
+    expect points(k.di) == ["Bo 1.00", "Ann 0.00"]
   })
 }
 
 test "a chef is told who has yet to vote, and they count for neither side" with test_tabs {
   play(() => {
-    b = open_bistro()
-    sit([b.di, b.flo], b.id)
-    bid(b.ann, b.id, 45)
-    close_bidding(b.sam, b.id)
-    enter_cost(b.sam, b.id, 40)
-    _ = b.sam.send(Server.costing.correct(b.id, Edit.of(40, 42)))
-    b.di.send(Server.voting.vote(b.id, true))
-    tab = b.sam.open_tab("/meals/{b.id}")
+    k = open_kitchen(seats: 2)
+    sit([k.di, k.flo], k.id)
+    serve(k, k.ann, k.id, 45, 40)
+    _ = k.sam.send(Server.costing.correct(k.id, Edit.of(40, 42)))
+    k.di.send(Server.voting.vote(k.id, true))
+    tab = k.sam.open_tab("/meals/{k.id}")
     tab.click("Close the vote")
     expect tab.has_text(css("dialog"), "Flo has yet to vote. It will be judged on 1 vote")
     tab.click("Give the verdict")
-    expect points(b.di) == ["Ann 18.00"]
+    expect points(k.di) == ["Ann 18.00"]
     expect tab.is_visible("Success") and tab.texts(css(".seated .name")) == ["Di", "Flo"]
   })
 }
