@@ -4,7 +4,7 @@ import server/request_search
 import server/scenarios { anonymous }
 import server/two_worlds
 import ./account { joined, rename_call, signed_in }
-import ./kitchen { bid, lowest_seen, lunch, own_id }
+import ./kitchen { bid, change_call, lowest_seen, lunch, march, own_id }
 import ./main { play }
 import ./people
 import ./people { invited }
@@ -89,7 +89,7 @@ fn set_up_users(name: Str) -> Customer {
   meal_id = admin.send(Server.posting.post(lunch()))
   open_id = admin.send(Server.posting.post(lunch()))
   doomed_id = admin.send(Server.posting.post(lunch()))
-  _ = admin.send(Server.posting.change(open_id, Edit.of(lunch(), lunch(2))))
+  _ = admin.send(change_call(open_id, lunch(), it => it.day = march(2)))
   sous.send(Server.seating.ask(meal_id))
   admin.send(Server.seating.add(open_id, diner_id))
   admin.send(Server.seating.remove(open_id, diner_id))

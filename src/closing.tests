@@ -1,10 +1,10 @@
-import calls { Edit }
 import tasks
 import test_tabs { css }
 import server/scenarios { becomes_true }
 import ./account { rename_call }
 import ./kitchen {
   bid, bid_call, bids_on, close_bidding, detail, lowest_seen, lunch, open_kitchen, promote,
+  strike_bid,
 }
 import ./main { play }
 
@@ -86,8 +86,7 @@ test "a struck bid stays on show, and the one before it is the best again" with 
     bid(k.bo, k.id, 48)
     expect bids_on(k.di, k.id) == ["Bo 48.00", "Ann 55.00"]
     close_bidding(k.head_chef, k.id)
-    expect k.head_chef.send(Server.closing.strike_bid(k.id, lowest_seen(k.head_chef, k.id))) fails e
-      and e.message == "The bidding has closed."
+    expect strike_bid(k.head_chef, k.id) fails e and e.message == "The bidding has closed."
   })
 }
 

@@ -3,8 +3,8 @@ import test_tabs { css }
 import server/scenarios { wait }
 import ./account { rename_call }
 import ./kitchen {
-  bid, call_off, close_bidding, cost_call, detail, enter_cost, lunch, open_kitchen, own_id, promote,
-  sit, table_at,
+  bid, call_off, close_bidding, cost_call, detail, enter_cost, lunch, open_kitchen, own_id,
+  press_after, promote, sit, table_at,
 }
 import ./main { play }
 import ./posting
@@ -132,19 +132,11 @@ test "a chef is told if who is seated has just changed, and has to press again" 
     tab = k.sam.open_tab("/meals/{k.id}")
     expect tab.has_text(css(".voters"), "Di and Ed")
     tab.type("Real cost", "40")
+    press_after(tab, "Enter the cost", () => {
+      k.ed.send(Server.seating.leave(k.id))
+      sit([k.flo], k.id)
+    })
 
-    // The page either hears of the change before the press, or doesn't.
-    has_heard = each(true, false)
-    if not has_heard {
-      tab.set_network(:late_request(2s))
-      tab.click("Enter the cost")
-    }
-
-    k.ed.send(Server.seating.leave(k.id))
-    sit([k.flo], k.id)
-    tab.set_network(:ok)
-    wait(5s)
-    if has_heard { tab.click("Enter the cost") }
     expect detail(k.di, k.id).stage is :cooking
     expect tab.texts(css(".form-error"))
       == ["Who is seated has just changed. Take a look, and try again."]

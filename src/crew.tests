@@ -1,4 +1,4 @@
-import calls { CallError, Edit }
+import calls { CallError }
 import tasks
 import test_tabs { css }
 import server/scenarios { TestClient, anonymous, checkpoint, consistently, start }

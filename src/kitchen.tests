@@ -1,12 +1,12 @@
 // Helpers that the scenes share.
-import calls { ExportCall, Seen }
+import calls { Edit, ExportCall, Seen }
 import test_tabs { BrowserTab, css }
 import time
 import server/scenarios { TestClient, wait }
 import ../share/money { Money }
 import ./account { signed_in }
 import ./bidding { Offer }
-import ./meal { HeadCount, Terms }
+import ./meal { Bid, HeadCount, Terms }
 import ./meal_detail { MealDetail, ShownBid }
 import ./people { invited }
 import ./posting
@@ -55,6 +55,24 @@ pub fn full_table() -> Kitchen {
   k
 }
 
+// At that table, Cy bids $55 for soup, Bo $50 for tacos and Ann $45 for dal. If Ann bids twice, she
+// also bids $52 for stew, between the other two.
+pub fn three_have_bid(ann_bids_twice: Bool = false) -> Kitchen {
+  k = full_table()
+  bid(k.cy, k.id, 55, "soup")
+  if ann_bids_twice { bid(k.ann, k.id, 52, "stew") }
+  bid(k.bo, k.id, 50, "tacos")
+  bid(k.ann, k.id, 45, "dal")
+  k
+}
+
+// The same, once Sam has closed the bidding.
+pub fn ann_is_cooking(ann_bids_twice: Bool = false) -> Kitchen {
+  k = three_have_bid(ann_bids_twice: ann_bids_twice)
+  close_bidding(k.sam, k.id)
+  k
+}
+
 // Has each of them ask for a seat, in this order.
 pub fn sit(guests: [TestClient], id: Str) {
   for guest in guests { guest.send(Server.seating.ask(id)) }
@@ -69,6 +87,22 @@ pub fn table_at(viewer: TestClient, id: Str) -> Text {
 }
 
 pub fn detail(viewer: TestClient, id: Str) -> MealDetail { viewer.send(Server.meal_detail.get(id)) }
+
+// The call that a chef's form makes, if it began from the terms `was`.
+pub fn change_call(id: Str, was: Terms, make_edit: fn(edit Terms)) -> ExportCall<Terms> {
+  var typed = copy was
+  make_edit(edit typed)
+  Server.posting.change(id, Edit.of(was, typed))
+}
+
+pub fn change_meal(chef: TestClient, id: Str, make_edit: fn(edit Terms)) {
+  _ = chef.send(change_call(id, detail(chef, id).terms, make_edit))
+}
+
+// A bid as it's saved, for tests that have no server.
+pub fn bid_of(cook_id: Str, amount: Money) -> Bid {
+  Bid { cook_id, amount, dish: "Soup", at: Moment.epoch() }
+}
 
 pub fn bid_call(id: Str, terms: Terms, amount: Money, dish: Str = "Soup") -> ExportCall<()> {
   Server.bidding.place(id, Seen.of(terms), Offer { amount, dish })
@@ -91,6 +125,10 @@ pub fn close_bidding(chef: TestClient, id: Str) {
   chef.send(Server.closing.close_bidding(id, lowest_seen(chef, id)))
 }
 
+pub fn strike_bid(chef: TestClient, id: Str) {
+  chef.send(Server.closing.strike_bid(id, lowest_seen(chef, id)))
+}
+
 pub fn pass_on(chef: TestClient, id: Str) {
   chef.send(Server.closing.pass_on(id, lowest_seen(chef, id)))
 }
@@ -101,7 +139,7 @@ pub fn call_off(chef: TestClient, id: Str, reason: Str) {
 }
 
 pub fn promote(head_chef: TestClient, cook: TestClient) {
-  head_chef.send(Server.people.set_role(cook.send(Server.account.me()).id, :sous_chef))
+  head_chef.send(Server.people.set_role(own_id(cook), :sous_chef))
 }
 
 pub fn cost_call(viewer: TestClient, id: Str, cost: Money) -> ExportCall<()> {
@@ -169,6 +207,21 @@ pub fn judge(chef: TestClient, id: Str, cost: Money, votes: [(TestClient, Bool)]
   enter_cost(chef, id, cost)
   for (voter, approves) in votes { voter.send(Server.voting.vote(id, approves)) }
   close_vote(chef, id)
+}
+
+// Presses the button so that the press arrives after someone else's `change`. The scene is played
+// twice, since the page either hears of the change before the press, or doesn't.
+pub fn press_after(tab: BrowserTab, button: Str, change: fn()) {
+  has_heard = each(true, false)
+  if not has_heard {
+    tab.set_network(:late_request(2s))
+    tab.click(button)
+  }
+
+  change()
+  tab.set_network(:ok)
+  wait(5s)
+  if has_heard { tab.click(button) }
 }
 
 // The ways to leave a screen and come back to it, after which the page may put back what was typed.

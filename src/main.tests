@@ -3,7 +3,7 @@ import calls { Edit }
 import test_tabs { css, open_tab }
 import server/scenarios
 import ./account { joined, rename_call }  // so that stet eval has it
-import ./kitchen { bid, close_bidding, judge, march, open_kitchen, serve, sit }
+import ./kitchen { bid, close_bidding, judge, march, open_kitchen, own_id, serve, sit }
 import ./meal { Terms }
 import ./posting
 
@@ -58,7 +58,7 @@ test "the longest names and the largest amounts fit on a phone" with scenarios, 
 
     tab = k.head_chef.open_tab("/")
     tab.resize(360, 800)
-    record: Text = "/standings/{k.ann.send(Server.account.me()).id}"
+    record: Text = "/standings/{own_id(k.ann)}"
     for path in (ids + [k.id, crowded]).map(id => "/meals/{id}")
         + ["/", "/standings", record, "/history", "/people"] {
       tab.visit(path)

@@ -3,31 +3,15 @@ import test_tabs { BrowserTab, css }
 import server/scenarios { wait }
 import ../share/money { Money }
 import ./account { rename_call }
-import ./closing
 import ./kitchen {
-  Detour, Kitchen, bid, close_bidding, close_vote, detail, full_table, lowest_seen, own_id, pass_on,
-  points, sit, table_at,
+  Detour, Kitchen, ann_is_cooking, bid, close_bidding, close_vote, detail, full_table, own_id,
+  pass_on, points, press_after, sit, strike_bid, table_at, three_have_bid,
 }
 import ./main { play }
 import ./seating
 import ./voting
 
 with scenarios, test_tabs
-
-// Ann's bid is the lowest, and then Bo's and Cy's.
-fn three_have_bid() -> Kitchen {
-  k = full_table()
-  bid(k.cy, k.id, 55)
-  bid(k.bo, k.id, 50)
-  bid(k.ann, k.id, 45)
-  k
-}
-
-fn ann_is_cooking() -> Kitchen {
-  k = three_have_bid()
-  close_bidding(k.sam, k.id)
-  k
-}
 
 fn begin_calling_off(tab: BrowserTab) {
   tab.click("Call off")
@@ -40,18 +24,7 @@ test "a meal that has just been passed on is only called off at a second press" 
     tab = k.sam.open_tab("/meals/{k.id}")
     tab.resize(375, 700)
     begin_calling_off(tab)
-
-    // The page either hears of it before the press, or doesn't.
-    has_heard = each(true, false)
-    if not has_heard {
-      tab.set_network(:late_request(2s))
-      tab.click("Call it off")
-    }
-
-    pass_on(k.head_chef, k.id)
-    tab.set_network(:ok)
-    wait(5s)
-    if has_heard { tab.click("Call it off") }
+    press_after(tab, "Call it off", () => pass_on(k.head_chef, k.id))
     expect detail(k.di, k.id).stage is :cooking
     expect tab.has_text(css("dialog"), "Bo is now the cook.") and tab.value("Why") == "Ann is sick"
 
@@ -128,7 +101,7 @@ test "a chef isn't stopped by a meal that they passed on themselves, or by a str
     }
 
     tab = k.sam.open_tab("/meals/{k.id}")
-    k.head_chef.send(Server.closing.strike_bid(k.id, lowest_seen(k.head_chef, k.id)))
+    strike_bid(k.head_chef, k.id)
     wait(5s)
     close_bidding(k.head_chef, k.id)
     wait(5s)
@@ -150,16 +123,7 @@ test "a chef is told of the cook and the table at once, if the new cook was seat
     sit([k.bo, k.flo], k.id)
     tab = k.sam.open_tab("/meals/{k.id}")
     tab.type("Real cost", "47")
-    has_heard = each(true, false)
-    if not has_heard {
-      tab.set_network(:late_request(2s))
-      tab.click("Enter the cost")
-    }
-
-    pass_on(k.head_chef, k.id)
-    tab.set_network(:ok)
-    wait(5s)
-    if has_heard { tab.click("Enter the cost") }
+    press_after(tab, "Enter the cost", () => pass_on(k.head_chef, k.id))
     expect tab.texts(css(".form-error"))
       == ["Bo is now the cook. Who is seated has just changed. Take a look, and try again."]
 

@@ -7,13 +7,11 @@
 // - a $60 meal for March 1, whose title has a U+202E. bo2 has bid $55, and bo has bid $50 with a
 //   dish that has a line break.
 // - a $60 meal for March 2, with no bids, whose title is just U+2800
-import calls { Edit }
 import test_tabs { css }
 import server/scenarios { TestClient, anonymous, checkpoint }
 import ./account { mailed_code, rename_call, signed_in }
 import ./board
-import ./closing
-import ./kitchen { bid, bids_on, detail, judge, lowest_seen, own_id }
+import ./kitchen { bid, bids_on, detail, judge, own_id, strike_bid }
 import ./main { play_with }
 import ./meal_detail { Guest }
 import ./people { id_of }
@@ -48,9 +46,7 @@ test "an old meal goes to its verdict, whatever its title, its dish and its cook
     bid(other_bo, id, 48)
     bid(bo, id, 46)
     expect bids_on(di, id) == ["Bo 46.00", "Bo 48.00", "Bo 50.00", "Bo 55.00"]
-    for _ in 0..2 {
-      chef.send(Server.closing.strike_bid(id, lowest_seen(chef, id)))
-    }
+    for _ in 0..2 { strike_bid(chef, id) }
 
     judge(chef, id, 40, [(copy di, true)])
 

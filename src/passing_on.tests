@@ -8,8 +8,9 @@ import ./board
 import ./closing
 import ./cooks
 import ./kitchen {
-  Kitchen, bid, bids_on, call_off, close_bidding, close_vote, cost_call, detail, enter_cost,
-  lowest_seen, lunch, lunch_for_two, open_kitchen, own_id, pass_on, points, promote, sit, table_at,
+  Kitchen, ann_is_cooking, bid, bids_on, call_off, close_bidding, close_vote, cost_call, detail,
+  enter_cost, lowest_seen, lunch, lunch_for_two, open_kitchen, own_id, pass_on, points, promote,
+  sit, strike_bid, table_at,
 }
 import ./main { play, play_with }
 import ./old_data { returning }
@@ -23,18 +24,6 @@ with scenarios
 const just_passed_on = "This meal has just been passed on. Take a look, and try again."
 const nobody_else = "Nobody else has a standing bid. Call the meal off instead."
 
-// Di and Ed are seated, and Ann is cooking. Bo is next, and then Cy.
-fn ann_is_cooking() -> Kitchen {
-  k = open_kitchen(seats: 2)
-  sit([k.di, k.ed], k.id)
-  bid(k.cy, k.id, 55, "soup")
-  bid(k.ann, k.id, 52, "stew")
-  bid(k.bo, k.id, 50, "tacos")
-  bid(k.ann, k.id, 45, "dal")
-  close_bidding(k.sam, k.id)
-  k
-}
-
 fn finish_with_approval(k: Kitchen, cost: Money) {
   enter_cost(k.sam, k.id, cost)
   for voter in [copy k.di, copy k.ed] { voter.send(Server.voting.vote(k.id, true)) }
@@ -47,7 +36,7 @@ fn struck_on(viewer: TestClient, id: Str) -> List<Text> {
 
 test "the cost is judged against the new cook's bid, and the one who dropped out is no rival" {
   play(() => {
-    k = ann_is_cooking()
+    k = ann_is_cooking(ann_bids_twice: true)
     pass_on(k.sam, k.id)
     finish_with_approval(k, 50.01)
     expect detail(k.di, k.id).outcome?.is_success == false
@@ -59,7 +48,7 @@ test "the cost is judged against the new cook's bid, and the one who dropped out
 
 test "a meal is passed on until nobody else has a standing bid, and a restart keeps that" {
   play(() => {
-    k = ann_is_cooking()
+    k = ann_is_cooking(ann_bids_twice: true)
     for _ in 0..2 { pass_on(k.sam, k.id) }
     expect pass_on(k.sam, k.id) fails e and e.message == nobody_else
     kill()
@@ -76,7 +65,7 @@ test "neither the cook's own earlier bid nor a struck one can take the meal over
     k = open_kitchen(seats: 2)
     bid(k.ann, k.id, 52)
     bid(k.bo, k.id, 5)
-    k.sam.send(Server.closing.strike_bid(k.id, lowest_seen(k.sam, k.id)))
+    strike_bid(k.sam, k.id)
     bid(k.ann, k.id, 45)
     close_bidding(k.sam, k.id)
     expect pass_on(k.sam, k.id) fails e and e.message == nobody_else
@@ -87,7 +76,7 @@ test "neither the cook's own earlier bid nor a struck one can take the meal over
 
 test "only a chef who has no bid passes a meal on, and the bidding doesn't reopen" {
   play(() => {
-    k = ann_is_cooking()
+    k = ann_is_cooking(ann_bids_twice: true)
     for person in [copy k.di, copy k.ann, copy k.cy] {
       expect pass_on(person, k.id) fails e and e.message == "Only a chef can do that."
     }
@@ -102,7 +91,7 @@ test "only a chef who has no bid passes a meal on, and the bidding doesn't reope
 
 test "a meal is only passed on while it's being cooked" {
   play(() => {
-    k = ann_is_cooking()
+    k = ann_is_cooking(ann_bids_twice: true)
     pass_on(k.sam, k.id)
     enter_cost(k.sam, k.id, 48)
     expect pass_on(k.sam, k.id) fails e and e.message == "The cost has already been entered."
@@ -134,7 +123,7 @@ test "a meal is passed on before its day, to someone who is no longer a cook" {
 
 test "a cook can't hold off being replaced by changing their name" {
   play(() => {
-    k = ann_is_cooking()
+    k = ann_is_cooking(ann_bids_twice: true)
     lowest = lowest_seen(k.sam, k.id)
     _ = k.ann.send(rename_call("Ann", "Annie"))
     k.sam.send(Server.closing.pass_on(k.id, lowest))
@@ -146,7 +135,8 @@ test "a cook can't hold off being replaced by changing their name" {
 
 test "the new cook gives up their place, and can't get it back or vote" {
   play(() => {
-    k = ann_is_cooking()
+    k = ann_is_cooking(ann_bids_twice: true)
+    k.flo.send(Server.seating.leave(k.id))
     sit([k.bo, k.flo, k.cy], k.id)
     is_seated = each(true, false)
     if is_seated { k.ed.send(Server.seating.leave(k.id)) }
@@ -163,8 +153,7 @@ test "the new cook gives up their place, and can't get it back or vote" {
 
 test "the one who dropped out may sit, vote or run the meal, like anyone who didn't bid" {
   play(() => {
-    k = ann_is_cooking()
-    sit([k.flo], k.id)
+    k = ann_is_cooking(ann_bids_twice: true)
     pass_on(k.sam, k.id)
     sit([k.ann], k.id)
     expect table_at(k.di, k.id) == "Di Ed | Flo Ann"
@@ -180,7 +169,7 @@ test "the one who dropped out may sit, vote or run the meal, like anyone who did
 
 test "a chef is asked first, and then everyone's open screens show the new cook" with test_tabs {
   play(() => {
-    k = ann_is_cooking()
+    k = ann_is_cooking(ann_bids_twice: true)
     (office, board, line) =
       (k.sam.open_tab("/meals/{k.id}"), k.bo.open_tab("/"), k.ann.open_tab("/meals/{k.id}"))
     office.click("Pass it on")
@@ -228,7 +217,7 @@ test "the question skips the cook's other bids, and the last try says to call th
 test "a chef whose question was open when another passed the meal on has to press again"
     with test_tabs {
   play(() => {
-    k = ann_is_cooking()
+    k = ann_is_cooking(ann_bids_twice: true)
     office = k.sam.open_tab("/meals/{k.id}")
     office.click("Pass it on")
     pass_on(k.head_chef, k.id)
@@ -247,7 +236,7 @@ test "a chef whose question was open when another passed the meal on has to pres
 
 test "an open question goes away with its button when another chef enters the cost" with test_tabs {
   play(() => {
-    k = ann_is_cooking()
+    k = ann_is_cooking(ann_bids_twice: true)
     office = k.sam.open_tab("/meals/{k.id}")
     office.click("Pass it on")
     enter_cost(k.head_chef, k.id, 40)
@@ -259,7 +248,7 @@ test "an open question goes away with its button when another chef enters the co
 
 test "a lost reply doesn't pass the meal on twice" with test_tabs {
   play(() => {
-    k = ann_is_cooking()
+    k = ann_is_cooking(ann_bids_twice: true)
     office = k.sam.open_tab("/meals/{k.id}")
     office.click("Pass it on")
     office.set_network(:lost_reply(1))
@@ -274,7 +263,7 @@ test "a lost reply doesn't pass the meal on twice" with test_tabs {
 test "the button is only offered to a chef who has no bid, while the meal is being cooked"
     with test_tabs {
   play(() => {
-    k = ann_is_cooking()
+    k = ann_is_cooking(ann_bids_twice: true)
     for person in [copy k.di, copy k.ann, copy k.cy] { expect not is_offered(person, k.id) }
     promote(k.head_chef, k.cy)
     expect not is_offered(k.cy, k.id) and is_offered(k.sam, k.id)
@@ -296,7 +285,7 @@ fn is_offered(person: TestClient, id: Str) -> Bool {
 
 test "of two chefs who pass a meal on at once, one is told that it has just been passed on" {
   play(() => {
-    k = ann_is_cooking()
+    k = ann_is_cooking(ann_bids_twice: true)
 
     // That comes first even when nobody else is left, so that the chef isn't told to call it off.
     is_last = each(false, true)
@@ -315,8 +304,8 @@ test "of two chefs who pass a meal on at once, one is told that it has just been
 
 test "a meal that's passed on as its cost is entered, or as its next cook sits, never seats its cook" {
   play(() => {
-    k = ann_is_cooking()
-    k.ed.send(Server.seating.leave(k.id))
+    k = ann_is_cooking(ann_bids_twice: true)
+    for guest in [copy k.ed, copy k.flo] { guest.send(Server.seating.leave(k.id)) }
     sent = [
       k.sam.new_call(Server.closing.pass_on(k.id, lowest_seen(k.sam, k.id))),
       k.bo.new_call(Server.seating.ask(k.id)),
@@ -336,8 +325,8 @@ test "a meal that's passed on as its cost is entered, or as its next cook sits, 
 
 // ## Old data
 
-// The build of commit bda4c45 saved this store. It has the meal of `ann_is_cooking`, for February
-// 27, and Bo has been disabled.
+// The build of commit bda4c45 saved this store. It has a meal for February 27, at which Di and Ed
+// are seated. Cy bid $55, Ann $52, Bo $50 and Ann $45, so Ann is cooking. Bo has been disabled.
 const store_head: [u8] = embed "old_data/before_passing_on/state.0"
 const store_log: [u8] = embed "old_data/before_passing_on/state.1"
 

@@ -3,8 +3,8 @@ import server/scenarios { kill, start, wait }
 import ./account { signed_in }
 import ./kitchen
 import ./kitchen {
-  bid, bid_call, close_bidding, detail, full_table, lunch, lunch_for_two, march, open_kitchen,
-  table_at,
+  bid, bid_call, change_call, change_meal, close_bidding, detail, full_table, lunch, lunch_for_two,
+  march, open_kitchen, press_after, table_at,
 }
 import ./main { play }
 import ./board
@@ -91,10 +91,10 @@ test "a chef changes a meal, and a bid on what it was is refused" with test_tabs
 test "a meal can't be changed under a bid, by a cook, or to a day that has passed" {
   play(() => {
     k = open_kitchen()
-    bigger = Server.posting.change(k.id, Edit.of(lunch(), Terms { ..lunch(), head_count: 30 }))
+    bigger = change_call(k.id, lunch(), it => it.head_count = 30)
     expect k.ann.send(bigger) fails e and e.message == "Only a chef can do that."
-    earlier = Terms { ..lunch(), day: time.Date { ..march(1), month: 2 } }
-    expect k.head_chef.send(Server.posting.change(k.id, Edit.of(lunch(), earlier))) fails e
+    earlier = time.Date { ..march(1), month: 2 }
+    expect change_meal(k.head_chef, k.id, it => it.day = earlier) fails e
       and e.message == "That day has already passed."
     bid(k.ann, k.id, 40)
     expect k.head_chef.send(bigger) fails e and e.message.starts_with("Someone has bid")
@@ -115,15 +115,13 @@ test "after midnight, a meal with no bids is changed, and everyone keeps their p
     for_two = Terms { ..lunch_for_two(), budget: 80, brief: "No nuts" }
     expect detail(k.di, k.id).terms == for_two and table_at(k.di, k.id) == "Di Ed | Flo"
 
-    for_three = Terms { ..for_two, head_count: 3 }
-    _ = k.sam.send(Server.posting.change(k.id, Edit.of(for_two, for_three)))
+    change_meal(k.sam, k.id, it => it.head_count = 3)
     expect table_at(k.di, k.id) == "Di Ed Flo |"
-    expect k.sam.send(Server.posting.change(k.id, Edit.of(for_three, for_two))) fails e
+    expect change_meal(k.sam, k.id, it => it.head_count = 2) fails e
       and e.message.starts_with("3 people are seated")
 
     bid(k.ann, k.id, 70)
-    cheaper = Terms { ..for_three, budget: 75 }
-    expect k.sam.send(Server.posting.change(k.id, Edit.of(for_three, cheaper))) fails e
+    expect change_meal(k.sam, k.id, it => it.budget = 75) fails e
       and e.message.starts_with("Someone has bid")
   })
 }
@@ -136,14 +134,11 @@ test "a meal whose day has passed only moves to today or the year ahead, which e
       (march(2), "That day has already passed."),
       (time.Date { ..march(3), year: 2028 }, "Choose a day within the next year."),
     ] {
-      moved = Terms { ..lunch_for_two(), day }
-      expect k.sam.send(Server.posting.change(k.id, Edit.of(lunch_for_two(), moved))) fails e
-        and e.message == refusal
+      expect change_meal(k.sam, k.id, it => it.day = day) fails e and e.message == refusal
       expect table_at(k.di, k.id) == "Di Ed | Flo"
     }
 
-    today = Terms { ..lunch_for_two(), day: march(3) }
-    _ = k.sam.send(Server.posting.change(k.id, Edit.of(lunch_for_two(), today)))
+    change_meal(k.sam, k.id, it => it.day = march(3))
     expect table_at(k.di, k.id) == "|"
     expect k.sam.send(Server.posting.post(lunch(2))) fails e
       and e.message == "That day has already passed."
@@ -172,18 +167,7 @@ test "a meal that another chef has just moved isn't called off unseen" with test
     tab = k.head_chef.open_tab("/meals/{k.id}")
     tab.click("Call off")
     tab.type("Why", "We're closed today")
-
-    // The page either hears of the move before the press, or doesn't.
-    has_heard = each(true, false)
-    if not has_heard {
-      tab.set_network(:late_request(2s))
-      tab.click("Call it off")
-    }
-
-    _ = k.sam.send(Server.posting.change(k.id, Edit.of(lunch(), lunch(4))))
-    tab.set_network(:ok)
-    wait(5s)
-    if has_heard { tab.click("Call it off") }
+    press_after(tab, "Call it off", () => change_meal(k.sam, k.id, it => it.day = march(4)))
     expect detail(k.di, k.id).stage is :bidding
 
     expect tab.has_text(css("dialog"), "changed") and tab.value("Why") == "We're closed today"

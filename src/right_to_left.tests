@@ -1,11 +1,11 @@
 // Names, titles, dishes and reasons in Arabic or Hebrew, among the page's English.
-import calls { Edit }
 import test_tabs { BrowserTab, css }
 import server/scenarios { wait }
 import ../share/money { Money }
 import ./account { rename_call }
 import ./kitchen {
-  bid, call_off, close_bidding, close_vote, full_table, judge, lunch_for_two, own_id, pass_on,
+  bid, call_off, change_meal, close_bidding, close_vote, full_table, judge, lunch_for_two, own_id,
+  pass_on,
 }
 import ./main { play }
 import ./meal { Terms }
@@ -88,7 +88,7 @@ test "every name, title, dish and reason is isolated, from a meal's posting to t
     }
 
     terms = Terms { ..lunch_for_two(), title }
-    _ = k.sam.send(Server.posting.change(k.id, Edit.of(lunch_for_two(), terms)))
+    change_meal(k.sam, k.id, it => it.title = title)
     call_off(k.sam, k.sam.send(Server.posting.post(terms)), reason)
     for i, cook in [copy k.cy, copy k.ann, copy k.bo, copy k.ann] {
       bid(cook, k.id, Money(55 - i), dish)

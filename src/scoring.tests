@@ -1,5 +1,5 @@
-import ./kitchen { lunch }
-import ./meal { Bid, Verdict }
+import ./kitchen { bid_of, lunch }
+import ./meal { Verdict }
 
 // The budget is $60. Bo bids twice, and so does Ann, who wins at $45. Cy's bid was struck.
 fn judged_meal(cost: Money, yes: Int, no: Int) -> Meal {
@@ -10,10 +10,6 @@ fn judged_meal(cost: Money, yes: Int, no: Int) -> Meal {
     bids: [bid_of("bo", 58), bid_of("ann", 55), bid_of("bo", 50), bid_of("ann", 45)],
     struck: [bid_of("cy", 4)],
   }
-}
-
-fn bid_of(cook_id: Str, amount: Money) -> Bid {
-  Bid { cook_id, amount, dish: "Soup", at: Moment.epoch() }
 }
 
 fn scores(judged: Meal) -> Text {

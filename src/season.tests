@@ -9,6 +9,7 @@ import ./cooks
 import ./history
 import ./kitchen {
   bid, bid_call, call_off, close_bidding, close_vote, detail, enter_cost, lowest_seen, lunch, sit,
+  strike_bid,
 }
 import ./main { play }
 import ./meal { Terms }
@@ -123,9 +124,7 @@ fn bid_on(plan: Plan) -> ModelMeal {
         expect (reply.status() == 200) == is_allowed
         if is_allowed { meal.bids.push((person, amount.cents)) }
       }
-      :strike => if meal.bids.pop() is not none {
-        chef.send(Server.closing.strike_bid(meal.id, lowest_seen(chef, meal.id)))
-      }
+      :strike => if meal.bids.pop() is not none { strike_bid(chef, meal.id) }
     }
   }
 

@@ -1,17 +1,14 @@
-import calls { Edit }
 import tasks
 import test_tabs { css }
 import server/scenarios { kill, start, wait }
 import ./account { joined }
 import ./closing
 import ./kitchen {
-  bid, call_off, close_bidding, detail, lowest_seen, lunch_for_two, open_kitchen, own_id, promote,
-  sit, table_at,
+  bid, call_off, change_call, close_bidding, detail, lowest_seen, lunch_for_two, open_kitchen,
+  own_id, promote, sit, table_at,
 }
 import ./main { play }
-import ./meal { Terms }
 import ./people { id_of, invited }
-import ./posting
 
 with scenarios
 
@@ -205,11 +202,8 @@ test "a lower head count that races a request for a seat unseats nobody" {
   play(() => {
     k = open_kitchen(seats: 2)
     sit([k.di], k.id)
-    lowered = Edit.of(lunch_for_two(), Terms { ..lunch_for_two(), head_count: 1 })
-    sent = [
-      k.sam.new_call(Server.posting.change(k.id, lowered)),
-      k.ed.new_call(Server.seating.ask(k.id)),
-    ]
+    lowered = change_call(k.id, lunch_for_two(), it => it.head_count = 1)
+    sent = [k.sam.new_call(lowered), k.ed.new_call(Server.seating.ask(k.id))]
     simulate(only: [], () => {
       is_lowered = tasks.map_index(2, i => sent[i].send())[0].status() == 200
       expect table_at(k.di, k.id) == if is_lowered { "Di | Ed" } else { "Di Ed |" }

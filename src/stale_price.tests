@@ -1,13 +1,12 @@
 // A cook types a price, and a chef changes the meal before it's sent.
-import calls { Edit }
 import test_tabs { BrowserTab, css }
 import server/scenarios { wait }
 import ./kitchen {
-  Detour, Kitchen, bids_on, detail, full_table, lunch_for_two, march, open_kitchen,
+  Detour, Kitchen, bids_on, change_meal, detail, full_table, lunch_for_two, march, open_kitchen,
+  press_after,
 }
 import ./main { play }
-import ./meal { HeadCount, Terms }
-import ./posting
+import ./meal { HeadCount }
 
 with scenarios, test_tabs
 
@@ -21,8 +20,7 @@ fn type_tacos_for_40(k: Kitchen) -> BrowserTab {
 }
 
 fn resize(k: Kitchen, head_count: HeadCount) {
-  was = detail(k.sam, k.id).terms
-  _ = k.sam.send(Server.posting.change(k.id, Edit.of(was, Terms { ..was, head_count })))
+  change_meal(k.sam, k.id, it => it.head_count = head_count)
 }
 
 test "a price that was typed for 2 doesn't come back as a bid to feed 30" {
@@ -68,18 +66,7 @@ test "a cook who stays on the screen is told of a change once, and keeps what th
   play(() => {
     k = full_table()
     tab = type_tacos_for_40(k)
-
-    // The page either hears of the change before the press, or doesn't.
-    has_heard = each(true, false)
-    if not has_heard {
-      tab.set_network(:late_request(2s))
-      tab.click("Place bid")
-    }
-
-    resize(k, 30)
-    tab.set_network(:ok)
-    wait(5s)
-    if has_heard { tab.click("Place bid") }
+    press_after(tab, "Place bid", () => resize(k, 30))
     expect bids_on(k.di, k.id).is_empty() and tab.value(price) == "40"
     expect tab.texts(css(".form-error"))
       == ["The chef has changed this meal. Look it over, and bid again."]
@@ -145,16 +132,13 @@ type Steps = List<Step> where it.size <= 4
 
 // Each term goes back and forth between two values, so that a change is often undone.
 fn change(k: Kitchen, term: Term) {
-  was = detail(k.sam, k.id).terms
-  now = match term {
-    :title => Terms { ..was, title: if was.title == "Lunch" { "Feast" } else { "Lunch" } }
-    :day => Terms { ..was, day: march(3 - was.day.day) }
-    :head_count => Terms { ..was, head_count: 32 - was.head_count }
-    :budget => Terms { ..was, budget: 140 - was.budget }
-    :notes => Terms { ..was, brief: if was.brief.is_empty() { "No nuts" } else { "" } }
-  }
-
-  _ = k.sam.send(Server.posting.change(k.id, Edit.of(was, now)))
+  change_meal(k.sam, k.id, it => match term {
+    :title => it.title = if it.title == "Lunch" { "Feast" } else { "Lunch" }
+    :day => it.day = march(3 - it.day.day)
+    :head_count => it.head_count = 32 - it.head_count
+    :budget => it.budget = 140 - it.budget
+    :notes => it.brief = if it.brief.is_empty() { "No nuts" } else { "" }
+  })
 }
 
 test "a cook's first press only bids on the terms that they set their price for" (steps: Steps) {

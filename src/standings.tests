@@ -1,7 +1,7 @@
 import test_tabs { BrowserTab, css }
 import server/scenarios
 import ./account { signed_in }
-import ./kitchen { bid, close_vote, judge, open_kitchen, play_a_month, serve }
+import ./kitchen { bid, close_vote, judge, open_kitchen, own_id, play_a_month, serve }
 import ./main { play }
 import ./voting
 import ./people
@@ -55,7 +55,7 @@ test "someone who is disabled or given another role keeps their bid, vote and po
     k.bo.send(Server.voting.vote(k.id, true))
     is_disabled = each(false, true)
     for cook in [copy k.ann, copy k.bo] {
-      id = cook.send(Server.account.me()).id
+      id = own_id(cook)
       k.head_chef.send(
         if is_disabled {
           Server.people.set_disabled(id, true)

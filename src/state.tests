@@ -2,12 +2,8 @@
 // would notice if a rule were weakened or removed.
 import system
 import ../share/money { Money }
-import ./kitchen { lunch, lunch_for_two }
+import ./kitchen { bid_of, lunch, lunch_for_two }
 import ./meal { Bid, Stage, Tally, Terms, Verdict }
-
-fn bid_of(cook_id: Str, amount: Money) -> Bid {
-  Bid { cook_id, amount, dish: "Soup", at: Moment.epoch() }
-}
 
 // Sam has posted a lunch for up to $60, and Ann has outbid Bo.
 fn contested() -> Meal {

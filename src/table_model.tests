@@ -1,16 +1,14 @@
 // Plays generated steps on one meal's table, and compares what people are shown with a plain model.
 // The model is written from NOTES.md. It keeps two lists, and hands each freed seat on.
-import calls { Edit }
 import server/scenarios { TestClient, move_clock, wait }
 import ./board
 import ./closing
 import ./kitchen {
-  Kitchen, bid_call, call_off, close_bidding, detail, enter_cost, lowest_seen, lunch, open_kitchen,
-  own_id, table_at,
+  Kitchen, bid_call, call_off, change_call, close_bidding, detail, enter_cost, lowest_seen, lunch,
+  march, open_kitchen, own_id, table_at,
 }
 import ./main { play }
 import ./meal { Terms }
-import ./posting
 import ./seating
 import ./voting
 
@@ -113,8 +111,15 @@ fn send(k: Kitchen, was: Terms, step: Step) -> Int {
       client(k, chef).post_call(Server.seating.add(k.id, own_id(client(k, guest)))).status()
     :remove(chef, guest) =>
       client(k, chef).post_call(Server.seating.remove(k.id, own_id(client(k, guest)))).status()
-    :resize(head_count) => change(k, was, Terms { ..was, head_count })
-    :move_day(head_count) => change(k, was, Terms { ..lunch(3 - was.day.day), head_count })
+    :resize(seats) => k.sam.post_call(change_call(k.id, was, it => it.head_count = seats)).status()
+    :move_day(seats) => {
+      moving = change_call(k.id, was, it => {
+        it.day = march(3 - was.day.day)
+        it.head_count = seats
+      })
+
+      k.sam.post_call(moving).status()
+    }
     :midnight => {
       move_clock(24h)
       200
@@ -126,10 +131,6 @@ fn send(k: Kitchen, was: Terms, step: Step) -> Int {
     }
     :vote(voter) => client(k, voter).post_call(Server.voting.vote(k.id, true)).status()
   }
-}
-
-fn change(k: Kitchen, was: Terms, now: Terms) -> Int {
-  k.sam.post_call(Server.posting.change(k.id, Edit.of(was, now))).status()
 }
 
 fn play_steps(k: Kitchen, edit model: Model, steps: [Step]) {

@@ -1,8 +1,7 @@
-import calls { Edit }
 import test_tabs { css, open_tab }
 import server/scenarios { Reply, anonymous }
 import ./account { rename_call }
-import ./kitchen { Kitchen, bid_call, detail, lunch, open_kitchen }
+import ./kitchen { Kitchen, bid_call, change_call, detail, lunch, open_kitchen }
 import ./main { play }
 import ./meal { Terms }
 import ./people
@@ -21,13 +20,12 @@ table Entry | field: Str {
 }
 
 fn enter(k: Kitchen, entry: Entry, text: Str) -> Reply {
-  terms = Terms { ..lunch(), title: text }
   match entry {
     :rename => k.ann.post_call(rename_call("Ann", text))
     :join => anonymous().post_call(Server.account.join(text, "new@example.com", "a-password", none))
     :invite => k.head_chef.post_call(Server.people.invite(text, "new@example.com", :cook))
-    :post => k.head_chef.post_call(Server.posting.post(terms))
-    :change => k.head_chef.post_call(Server.posting.change(k.id, Edit.of(lunch(), terms)))
+    :post => k.head_chef.post_call(Server.posting.post(Terms { ..lunch(), title: text }))
+    :change => k.head_chef.post_call(change_call(k.id, lunch(), it => it.title = text))
     :bid => k.ann.post_call(bid_call(k.id, lunch(), 50, text))
   }
 }
