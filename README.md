@@ -67,7 +67,7 @@ That proof doesn't cover the account routes, a route that's added later, or how 
 ### Only checked or tested
 That only a chef sets someone else's name is checked as each change is saved, and isn't proved. Which roles a chef may give is proved of the function that decides it, and the rest of managing people is only tested.
 
-Everything else is only tested: accounts, who sees email addresses, that a newcomer learns nothing of the crew's names, which old meals get a table, the limit on one person's saves, people acting at once, lost replies, crashes, that no request causes a panic, and all that the page shows. src/season.tests plays generated meals on the whole server, and compares the outcome with a plain model. src/table_model.tests does the same for the table and src/crew.tests for names. src/new_cook.tests and src/stale_price.tests draw what happens between someone's typing and their press. src/old_data.tests, src/before_tables.tests and the last scene in src/passing_on.tests start on stores that earlier releases saved.
+Everything else is only tested: accounts, who sees email addresses, that a newcomer learns nothing of the crew's names, which old meals get a table, the limit on one person's saves, people acting at once, lost replies, crashes, that no request causes a panic, and all that the page shows. src/season.tests plays generated meals on the whole server, and compares the outcome with a plain model. src/table_model.tests does the same for the table and src/crew.tests for names. src/new_cook.tests and src/stale_price.tests draw what happens between someone's typing and their press. The three files src/before_*.tests start on stores that earlier releases saved.
 
 ## Known limits
 ### Whom the contest trusts

@@ -1,6 +1,5 @@
-// Scenes that start on meals which were saved before there were tables. old_data/before_tables/ is
-// a store that was saved by the build of commit 083b0ee. Ann, Bo and Cy are cooks, Di, Ed and Flo
-// are diners, and Sam is a sous chef. It has three $60 meals for 2:
+// Scenes that start on meals which were saved before there were tables. The store has the usual
+// crew, and three $60 meals for 2:
 // - First has its verdict. Bo outbid Cy at $50, spent $47.50, and won the vote by 2 to 1.
 // - Second was cooked by Ann for $40, on a bid of $45. Its vote is open, and Di, Ed and Flo
 //   approve.
@@ -9,19 +8,11 @@ import test_tabs { css }
 import server/scenarios { TestClient, kill, start }
 import ./board
 import ./kitchen { close_vote, detail, enter_cost, points, sit, table_at }
-import ./main { play_with }
 import ./meal { Tally, Verdict }
-import ./old_data { returning }
+import ./old_data { play_on, returning }
 import ./voting
 
 with scenarios
-
-const store_head: [u8] = embed "old_data/before_tables/state.0"
-const store_log: [u8] = embed "old_data/before_tables/state.1"
-
-fn play_on_old_meals(scene: fn()) {
-  play_with([], files: [("data/state.0", store_head), ("data/state.1", store_log)], scene)
-}
 
 fn id_of_meal(viewer: TestClient, title: Str) -> Text {
   shown = viewer.send(Server.board.get())
@@ -31,7 +22,7 @@ fn id_of_meal(viewer: TestClient, title: Str) -> Text {
 }
 
 test "an old verdict and its points stay as they were" {
-  play_on_old_meals(() => {
+  play_on(:before_tables, () => {
     di = returning("di")
     first = detail(di, id_of_meal(di, "First"))
     expect first.stage == :settled(Verdict { cost: 47.5, tally: Tally { yes: 2, no: 1 } })
@@ -41,7 +32,7 @@ test "an old verdict and its points stay as they were" {
 }
 
 test "a vote that was already open finishes under the old rule" with test_tabs {
-  play_on_old_meals(() => {
+  play_on(:before_tables, () => {
     (sam, ann, bo) = (returning("sam"), returning("ann"), returning("bo"))
     id = id_of_meal(sam, "Second")
     expect table_at(bo, id) == "no table"
@@ -60,7 +51,7 @@ test "a vote that was already open finishes under the old rule" with test_tabs {
 }
 
 test "a meal that was being cooked starts with an empty table, and its cost waits for a guest" {
-  play_on_old_meals(() => {
+  play_on(:before_tables, () => {
     (sam, di) = (returning("sam"), returning("di"))
     id = id_of_meal(di, "Third")
     expect table_at(di, id) == "|"

@@ -4,7 +4,6 @@ import test_tabs { css }
 import server/scenarios { TestClient, becomes_true, kill, start, wait }
 import ../share/money { Money }
 import ./account { rename_call }
-import ./board
 import ./closing
 import ./cooks
 import ./kitchen {
@@ -12,8 +11,7 @@ import ./kitchen {
   enter_cost, lowest_seen, lunch, lunch_for_two, open_kitchen, own_id, pass_on, points, promote,
   sit, strike_bid, table_at,
 }
-import ./main { play, play_with }
-import ./old_data { returning }
+import ./main { play }
 import ./people
 import ./posting
 import ./seating
@@ -320,27 +318,5 @@ test "a meal that's passed on as its cost is entered, or as its next cook sits, 
       expect after.bids[0].cook == if statuses[0] == 200 { "Bo" } else { "Ann" }
       expect after.stage == if statuses[2] == 200 { :voting(48) } else { :cooking }
     })
-  })
-}
-
-// ## Old data
-
-// The build of commit bda4c45 saved this store. It has a meal for February 27, at which Di and Ed
-// are seated. Cy bid $55, Ann $52, Bo $50 and Ann $45, so Ann is cooking. Bo has been disabled.
-const store_head: [u8] = embed "old_data/before_passing_on/state.0"
-const store_log: [u8] = embed "old_data/before_passing_on/state.1"
-
-test "a meal that was already being cooked is passed on after its day, even to someone disabled" {
-  play_with([], files: [("data/state.0", store_head), ("data/state.1", store_log)], () => {
-    sam = returning("sam")
-    expect sam.send(Server.people.list()).filter(it => it.is_disabled).map(it => copy it.name)
-      == ["Bo"]
-    id = copy sam.send(Server.board.get()).in_play[0].id
-    before = detail(sam, id)
-    expect before.terms.day.plus_days(2) == before.today
-    pass_on(sam, id)
-    expect bids_on(sam, id) == ["Bo 50.00", "Cy 55.00"]
-    pass_on(sam, id)
-    expect bids_on(sam, id) == ["Cy 55.00"] and table_at(sam, id) == "Di Ed |"
   })
 }
