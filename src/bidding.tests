@@ -5,8 +5,8 @@ import server/scenarios { becomes_true, move_clock, wait }
 import ../share/money { Money }
 import ./account { signed_in }
 import ./kitchen {
-  bid, bid_call, bids_on, call_off, close_bidding, close_vote, detail, enter_cost, lunch,
-  open_kitchen, sit,
+  bid, bid_call, bids_on, call_off, close_bidding, close_vote, detail, enter_cost, full_table,
+  lunch, lunch_for_two, open_kitchen, sit,
 }
 import ./main { play }
 import ./people { invited }
@@ -173,6 +173,21 @@ test "a cook bids, sees that they've been outbid, and undercuts again" with test
   })
 }
 
+test "a cook is only told how many bids they have left once there are ten" with test_tabs {
+  set_time_limit(2m)
+  play(() => {
+    k = full_table()
+    for i in 0..189 {
+      k.bo.send(bid_call(k.id, lunch_for_two(), Money.units(6000 - i)))
+    }
+
+    tab = k.bo.open_tab("/meals/{k.id}")
+    expect tab.is_visible("Place bid") and not tab.has_text(css("main"), "left on this meal")
+    bid_by_form(tab, "Dal", "50")
+    expect tab.is_visible("You have 10 bids left on this meal.")
+  })
+}
+
 test "a cook is warned before their last bid, and told after it" with test_tabs {
   set_time_limit(2m)
   play(() => {
@@ -222,6 +237,28 @@ test "a bid that looks mistyped is only placed once the cook confirms it" with t
     tab.click("Place bid")
     tab.click("Bid $4.50")
     expect bids_on(k.di, k.id) == ["Ann 4.50"]
+  })
+}
+
+test "only a bid under a third of the price to beat is questioned, and no undercut reaches $0"
+    with test_tabs {
+  play(() => {
+    k = full_table()
+    tab = k.bo.open_tab("/meals/{k.id}")
+    bid_by_form(tab, "Dal", "20")
+    expect tab.count(css("dialog")) == 0 and bids_on(k.di, k.id) == ["Bo 20.00"]
+    bid_by_form(tab, "Dal", "6.66")
+    expect tab.is_visible("Bid just $6.66?")
+    tab.click("Cancel")
+    bid_by_form(tab, "Dal", "6.67")
+    expect tab.count(css("dialog")) == 0 and bids_on(k.di, k.id) == ["Bo 6.67", "Bo 20.00"]
+
+    undercuts = css("[aria-label^=Undercut]")
+    expect tab.texts(undercuts) == ["$0.25", "$1.00", "$5.00"]
+    bid(k.ann, k.id, 5)
+    expect becomes_true(5s, () => tab.texts(undercuts) == ["$0.25", "$1.00"])
+    bid(k.ann, k.id, 0.25)
+    expect becomes_true(5s, () => tab.count(undercuts) == 0) and tab.is_visible("Place bid")
   })
 }
 

@@ -1,6 +1,6 @@
 // A chef calls a meal off or enters its cost, while another chef passes it on.
 import test_tabs { BrowserTab, css }
-import server/scenarios { wait }
+import server/scenarios { becomes_true, wait }
 import ../share/money { Money }
 import ./account { rename_call }
 import ./kitchen {
@@ -129,6 +129,79 @@ test "a chef is told of the cook and the table at once, if the new cook was seat
 
     tab.click("Enter the cost")
     expect detail(k.di, k.id).stage == :voting(47) and table_at(k.di, k.id) == "Di Flo |"
+  })
+}
+
+test "a chef is stopped again if the meal is passed on again" {
+  play(() => {
+    k = ann_is_cooking()
+    tab = k.sam.open_tab("/meals/{k.id}")
+    begin_calling_off(tab)
+    for cook in ["Bo", "Cy"] {
+      pass_on(k.head_chef, k.id)
+      wait(5s)
+      tab.click("Call it off")
+      expect detail(k.di, k.id).stage is :cooking
+      expect tab.has_text(css(".form-error"), "{cook} is now the cook.")
+    }
+
+    tab.click("Call it off")
+    expect detail(k.di, k.id).stage == :called_off("Ann is sick")
+  })
+}
+
+test "a chef who passed the meal on themselves is stopped when another passes it on again" {
+  play(() => {
+    k = ann_is_cooking()
+    tab = k.sam.open_tab("/meals/{k.id}")
+    tab.click("Pass it on")
+    tab.click("Yes, pass it on")
+    tab.type("Real cost", "53")
+    press_after(tab, "Enter the cost", () => pass_on(k.head_chef, k.id))
+    expect detail(k.di, k.id).stage is :cooking
+    expect tab.has_text(css(".form-error"), "Cy is now the cook.")
+
+    tab.click("Enter the cost")
+    expect detail(k.di, k.id).stage == :voting(53)
+    k.di.send(Server.voting.vote(k.id, true))
+    close_vote(k.sam, k.id)
+    expect points(k.di) == ["Cy 7.00"]
+  })
+}
+
+test "a chef who was told of the new cook at the cost form isn't told again under Call off" {
+  play(() => {
+    k = ann_is_cooking()
+    tab = k.sam.open_tab("/meals/{k.id}")
+    tab.type("Real cost", "47")
+    press_after(tab, "Enter the cost", () => pass_on(k.head_chef, k.id))
+    expect tab.has_text(css(".form-error"), "Bo is now the cook.")
+
+    begin_calling_off(tab)
+    tab.click("Call it off")
+    expect detail(k.di, k.id).stage == :called_off("Ann is sick")
+  })
+}
+
+test "a struck bid and a closing that are heard of at once stop a chef, as a passing on does" {
+  play(() => {
+    k = full_table()
+    bid(k.bo, k.id, 50)
+    bid(k.ann, k.id, 5)
+    tab = k.sam.open_tab("/meals/{k.id}")
+    begin_calling_off(tab)
+    tab.set_network(:offline)
+    wait(5s)
+    strike_bid(k.head_chef, k.id)
+    close_bidding(k.head_chef, k.id)
+    tab.set_network(:ok)
+    expect becomes_true(1m, () => tab.has_text(css(".slate"), "Winning bid"))
+
+    tab.click("Call it off")
+    expect detail(k.di, k.id).stage is :cooking
+    expect tab.has_text(css(".form-error"), "Bo is now the cook.")
+    tab.click("Call it off")
+    expect detail(k.di, k.id).stage == :called_off("Ann is sick")
   })
 }
 

@@ -175,3 +175,25 @@ test "a meal that another chef has just moved isn't called off unseen" with test
     expect detail(k.di, k.id).stage == :called_off("We're closed today")
   })
 }
+
+test "a change from before a chef opened Call off stops them too, unless it was their own"
+    with test_tabs {
+  play(() => {
+    k = open_kitchen()
+    tab = k.sam.open_tab("/meals/{k.id}")
+    is_own = each(false, true)
+    if is_own {
+      tab.click("Change")
+      tab.type("Head count", "30")
+      tab.click("Save")
+    } else {
+      change_meal(k.head_chef, k.id, it => it.head_count = 30)
+    }
+
+    wait(5s)
+    tab.click("Call off")
+    tab.type("Why", "No gas")
+    tab.click("Call it off")
+    expect (detail(k.di, k.id).stage is :bidding) == not is_own
+  })
+}

@@ -36,6 +36,15 @@ test "a price that was typed for 2 doesn't come back as a bid to feed 30" {
   })
 }
 
+test "after Back to new terms, the dish is still there, and the price is only quoted" {
+  play(() => {
+    k = full_table()
+    tab = Detour.back.make(k.bo, type_tacos_for_40(k), () => resize(k, 30))
+    expect tab.value("What you'd cook") == "tacos" and tab.value(price) == ""
+    expect tab.has_text(css("body"), "You had typed: “40”")
+  })
+}
+
 test "a price isn't placed if the meal changed while the cook was taking a seat" {
   play(() => {
     k = open_kitchen(seats: 2)

@@ -6,8 +6,8 @@ import server/two_worlds
 import ./account { joined }
 import ./board
 import ./kitchen {
-  bid, close_bidding, close_vote, detail, enter_cost, lunch, open_kitchen, points, promote, serve,
-  sit,
+  ann_is_cooking, bid, close_bidding, close_vote, detail, enter_cost, lunch, open_kitchen, points,
+  promote, serve, sit,
 }
 import ./main { play }
 import ./meal { Tally }
@@ -54,6 +54,7 @@ test "nobody votes before the cost is in" {
     approving = Server.voting.vote(k.id, true)
     bid(k.ann, k.id, 50)
     expect k.di.send(approving) fails e and e.message == "The bidding is still open."
+    expect k.ann.send(approving) fails e and e.message == "You can't vote on your own meal."
     close_bidding(k.head_chef, k.id)
     expect k.di.send(approving) fails e and e.message == "The cost hasn't been entered yet."
   })
@@ -150,6 +151,27 @@ test "the vote isn't closed by the cook, or on a cost that has since been correc
     expect k.ann.send(closing) fails e and e.kind is :forbidden
     _ = k.head_chef.send(Server.costing.correct(k.id, Edit.of(45, 55)))
     expect k.head_chef.send(closing) fails e and e.message.starts_with("Another chef has corrected")
+  })
+}
+
+test "a cost that's corrected while a chef is being asked stops the verdict" with test_tabs {
+  play(() => {
+    k = ann_is_cooking()
+    enter_cost(k.sam, k.id, 40)
+    k.di.send(Server.voting.vote(k.id, true))
+    tab = k.sam.open_tab("/meals/{k.id}")
+    tab.click("Close the vote")
+    expect tab.has_text(css("dialog"), "a cost of $40.00.")
+    _ = k.head_chef.send(Server.costing.correct(k.id, Edit.of(40, 46)))
+    expect becomes_true(5s, () => tab.has_text(css(".terms"), "$46.00"))
+    tab.click("Give the verdict")
+    expect tab.has_text(css("body"), "wasn't saved") and detail(k.di, k.id).stage == :voting(46)
+
+    tab.click("Close the vote")
+    expect tab.has_text(css("dialog"), "a cost of $46.00.")
+    tab.click("Give the verdict")
+    expect tab.texts(css(".stamp")) == ["Failed"]
+    expect points(k.di) == ["Bo 1.00", "Cy 1.00", "Ann 0.00"]
   })
 }
 
