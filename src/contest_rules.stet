@@ -7,10 +7,26 @@ import server/private_rows { Private }
 import server/saved_state { Tx }
 import ../share/bid_limit { max_bids_per_cook }
 import ../share/readable { is_readable }
+import ./ballot_box
 import ./crew
 import ./meal { Ballot, Meal }
 import ./roles
 import ./state { State, UserName }
+
+// ## Names
+
+// A name that doesn't change isn't judged, since saved data may have two of the crew who share one.
+pub fn has_own_name(id: Str, was: UserName?, now: UserName?, db: State, tx: Tx) -> Bool {
+  name = now else return true
+  was == now or not crew.has(tx.members, id) or not crew.is_taken(db, tx.members, name, id)
+}
+
+pub fn has_readable_name(was: UserName?, now: UserName?) -> Bool {
+  name = now else return true
+  was == now or is_readable(name)
+}
+
+// ## Meals
 
 // What the code takes for granted of any saved meal. `State.invariants` has this one.
 pub fn is_sound(saved: Meal) -> Bool {
@@ -164,6 +180,8 @@ fn is_one_departure(before: Meal, next: [Text], tx: Tx) -> Bool {
     and (id == tx.user_id or is_impartial_chef(before, tx))
 }
 
+// ## Ballots
+
 pub fn is_fair_vote(voted_on: Meal?, voter_id: Str, now: Private<Ballot>?, tx: Tx) -> Bool {
   (some(served), some(ballot)) = (voted_on, now) else return false
   served.stage is :voting(_)
@@ -174,13 +192,8 @@ pub fn is_fair_vote(voted_on: Meal?, voter_id: Str, now: Private<Ballot>?, tx: T
     and (served.table is none or served.seated().has(tx.user_id))
 }
 
-// A name that doesn't change isn't judged, since saved data may have two of the crew who share one.
-pub fn has_own_name(id: Str, was: UserName?, now: UserName?, db: State, tx: Tx) -> Bool {
-  name = now else return true
-  was == now or not crew.has(tx.members, id) or not crew.is_taken(db, tx.members, name, id)
-}
-
-pub fn has_readable_name(was: UserName?, now: UserName?) -> Bool {
-  name = now else return true
-  was == now or is_readable(name)
+// This opens the ballots, so main.stet only lets `State.rules` call it.
+pub fn has_true_count(id: Str, was: Meal?, now: Meal?, ballots: ballot_box.Ballots) -> Bool {
+  :settled(verdict) = (now else return true).stage else return true
+  was == now or verdict.tally == ballot_box.count(ballots, id)
 }

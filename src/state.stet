@@ -4,8 +4,11 @@ import server/members
 import server/private_rows { Private }
 import server/saved_state
 import server/store
-import ./ballot_box
-import ./contest_rules
+import ./contest_rules {
+  has_fair_bids, has_fair_line, has_own_name, has_readable_dish, has_readable_name,
+  has_readable_title, has_true_count, is_fair_vote, is_posted_by_chef, is_run_by_impartial_chef,
+  keeps_terms_under_bids, keeps_to_bid_limit, moves_forward, stays_sound,
+}
 import ./meal { Ballot, Meal }
 import ./roles
 import ./roles { Role }
@@ -68,100 +71,111 @@ pub State is saved_state.Stored {
 
   // This runs after every change, whichever mutation, job or sign-up made it. If a rule is broken,
   // nothing is saved.
+  //
+  // `keeps_rule` checks a rule as each change is saved, and the line after it has `stet prove` show
+  // that no change can break it. A helper for the pair would make them all one claim, whose failure
+  // wouldn't say which rule was broken, so each is written out.
   fn rules(before: State, after: State, edit tx: saved_state.Tx) {
-    State { names, meals, ballots } = after
+    State { names, meals, ballots } = after  // A new table won't compile until it's listed here.
 
-    only_own_name = names.all_changes(before.names, (member_id, _, _) => member_id == tx.user_id)
+    // ## Names
+
+    // This is the one rule that's only checked, and not proved.
     tx.guard_rule(
       "only a chef can set someone else's name",
-      only_own_name or roles.is_chef(tx.role),
+      names.all_changes(before.names, (id, _, _) => id == tx.user_id) or roles.is_chef(tx.role),
     )
 
-    own_names = names.all_changes(
-      before.names,
-      (id, was, now) => contest_rules.has_own_name(id, was, now, after, tx),
+    var is_kept = tx.keeps_rule(
+      "none of the crew is given another's name",
+      names.all_changes(before.names, (id, was, now) => has_own_name(id, was, now, after, tx)),
     )
-    kept_own_names = tx.keeps_rule("none of the crew is given another's name", own_names)
-    proved require kept_own_names
+    proved require is_kept
 
-    readable_names =
-      names.all_changes(before.names, (_, was, now) => contest_rules.has_readable_name(was, now))
-    kept_readable_names = tx.keeps_rule("a new name can be read", readable_names)
-    proved require kept_readable_names
-
-    readable_meals = meals.all_changes(before.meals, (_, was, now) => {
-      contest_rules.has_readable_title(was, now) and contest_rules.has_readable_dish(was, now)
-    })
-
-    kept_readable_meals = tx.keeps_rule("a new title or dish can be read", readable_meals)
-    proved require kept_readable_meals
-
-    chefs_post = meals.all_changes(
-      before.meals,
-      (_, was, now) => contest_rules.is_posted_by_chef(was, now, tx),
+    is_kept = tx.keeps_rule(
+      "a new name can be read",
+      names.all_changes(before.names, (_, was, now) => has_readable_name(was, now)),
     )
-    kept_chefs_post = tx.keeps_rule("only a chef posts a meal", chefs_post)
-    proved require kept_chefs_post
+    proved require is_kept
 
-    fixed_terms = meals.all_changes(
-      before.meals,
-      (_, was, now) => contest_rules.keeps_terms_under_bids(was, now),
+    // ## Meals
+
+    is_kept = tx.keeps_rule(
+      "a new title or dish can be read",
+      meals.all_changes(
+        before.meals,
+        (_, was, now) => has_readable_title(was, now) and has_readable_dish(was, now),
+      ),
     )
-    kept_fixed_terms = tx.keeps_rule("a meal's terms don't change under a bid", fixed_terms)
-    proved require kept_fixed_terms
+    proved require is_kept
 
-    fair_bids =
-      meals.all_changes(before.meals, (_, was, now) => contest_rules.has_fair_bids(was, now, tx))
-    kept_fair_bids = tx.keeps_rule("a bid is a cook's own, and beats every other", fair_bids)
-    proved require kept_fair_bids
-
-    few_bids = meals.all_changes(
-      before.meals,
-      (_, was, now) => contest_rules.keeps_to_bid_limit(was, now, tx),
+    is_kept = tx.keeps_rule(
+      "only a chef posts a meal",
+      meals.all_changes(before.meals, (_, was, now) => is_posted_by_chef(was, now, tx)),
     )
-    kept_few_bids = tx.keeps_rule("a cook has only so many bids on a meal", few_bids)
-    proved require kept_few_bids
+    proved require is_kept
 
-    impartial = meals.all_changes(
-      before.meals,
-      (_, was, now) => contest_rules.is_run_by_impartial_chef(was, now, tx),
+    is_kept = tx.keeps_rule(
+      "a meal's terms don't change under a bid",
+      meals.all_changes(before.meals, (_, was, now) => keeps_terms_under_bids(was, now)),
     )
-    kept_impartial = tx.keeps_rule("a meal is run by a chef who has no bid on it", impartial)
-    proved require kept_impartial
+    proved require is_kept
 
-    in_order =
-      meals.all_changes(before.meals, (_, was, now) => contest_rules.moves_forward(was, now))
-    kept_in_order = tx.keeps_rule("a meal goes through its stages in order", in_order)
-    proved require kept_in_order
-
-    fair_line =
-      meals.all_changes(before.meals, (_, was, now) => contest_rules.has_fair_line(was, now, tx))
-    kept_fair_line = tx.keeps_rule("people get their seats in the order they asked", fair_line)
-    proved require kept_fair_line
-
-    fair_votes = ballots.all_changes(
-      before.ballots,
-      (key, _, now) => contest_rules.is_fair_vote(meals.get(key.0), key.1, now, tx),
+    is_kept = tx.keeps_rule(
+      "a bid is a cook's own, and beats every other",
+      meals.all_changes(before.meals, (_, was, now) => has_fair_bids(was, now, tx)),
     )
-    kept_fair_votes =
-      tx.keeps_rule("those who are seated cast their own votes, in time", fair_votes)
-    proved require kept_fair_votes
+    proved require is_kept
 
-    true_counts = meals.all_changes(before.meals, (id, was, now) => {
-      :settled(verdict) = (now else return true).stage else return true
-      was == now or verdict.tally == ballot_box.count(ballots, id)
-    })
+    is_kept = tx.keeps_rule(
+      "a cook has only so many bids on a meal",
+      meals.all_changes(before.meals, (_, was, now) => keeps_to_bid_limit(was, now, tx)),
+    )
+    proved require is_kept
 
-    kept_true_counts = tx.keeps_rule("a verdict counts every vote, once", true_counts)
-    proved require kept_true_counts
+    is_kept = tx.keeps_rule(
+      "a meal is run by a chef who has no bid on it",
+      meals.all_changes(before.meals, (_, was, now) => is_run_by_impartial_chef(was, now, tx)),
+    )
+    proved require is_kept
+
+    is_kept = tx.keeps_rule(
+      "a meal goes through its stages in order",
+      meals.all_changes(before.meals, (_, was, now) => moves_forward(was, now)),
+    )
+    proved require is_kept
+
+    is_kept = tx.keeps_rule(
+      "people get their seats in the order they asked",
+      meals.all_changes(before.meals, (_, was, now) => has_fair_line(was, now, tx)),
+    )
+    proved require is_kept
+
+    // ## Ballots
+
+    is_kept = tx.keeps_rule(
+      "those who are seated cast their own votes, in time",
+      ballots.all_changes(
+        before.ballots,
+        (key, _, now) => is_fair_vote(meals.get(key.0), key.1, now, tx),
+      ),
+    )
+    proved require is_kept
+
+    is_kept = tx.keeps_rule(
+      "a verdict counts every vote, once",
+      meals.all_changes(before.meals, (id, was, now) => has_true_count(id, was, now, ballots)),
+    )
+    proved require is_kept
   }
 
   // A start runs this too, with every row counted as new, if another build may have saved them. So
   // every meal is sound to begin with, and no change spoils one.
   fn invariants(before: State, after: State, edit checks: saved_state.Checks) {
-    sound =
-      after.meals.all_changes(before.meals, (_, was, now) => contest_rules.stays_sound(was, now))
-    kept_sound = checks.keeps_rule("a meal's bids fall from its budget, and it has a cook", sound)
-    proved require kept_sound
+    is_kept = checks.keeps_rule(
+      "a meal's bids fall from its budget, and it has a cook",
+      after.meals.all_changes(before.meals, (_, was, now) => stays_sound(was, now)),
+    )
+    proved require is_kept
   }
 }

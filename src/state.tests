@@ -373,13 +373,13 @@ test "a meal that's over never changes" {
 }
 
 test "a meal is sound if its bids fall from its budget, and it isn't cooked without one" {
-  expect contest_rules.stays_sound(none, contested())
+  expect stays_sound(none, contested())
   unsound = each(
     Meal { ..contested(), bids: [bid_of("bo", 50), bid_of("ann", 50)] },
     Meal { ..contested(), bids: [bid_of("bo", 55), bid_of("ann", 45), bid_of("cy", 50)] },
     Meal { ..contested(), bids: [bid_of("bo", 60.01)] },
     Meal { ..contested(), bids: [], stage: settled(45, 0, 0) },
   )
-  expect not contest_rules.stays_sound(none, unsound)
-  expect not contest_rules.stays_sound(contested(), unsound)
+  expect not stays_sound(none, unsound)
+  expect not stays_sound(contested(), unsound)
 }
