@@ -93,14 +93,14 @@ pub spec fn may(id: Str, rank: Int, act: Act, saved: Meal, today: time.Date) -> 
   match act {
     :sit => roles.is_let_in(rank)
       and is_table_open
-      and (stage is :bidding or saved.best_bid()?.cook_id != id)
+      and (stage is :bidding or saved.lowest_bid()?.cook_id != id)
     :seat_others => runs_it and is_table_open
     :bid => roles.is_cook(rank)
       and stage is :bidding
       and saved.bids.count(bid => bid.cook_id == id) < max_bids_per_cook
     :vote => roles.is_let_in(rank)
       and stage is :voting(_)
-      and saved.best_bid()?.cook_id != id
+      and saved.lowest_bid()?.cook_id != id
       and (saved.table is none or saved.seated().has(id))
     :change_terms => runs_it and stage is :bidding and not has_bids
     :strike_bid | :close_bidding => runs_it and stage is :bidding and has_bids
@@ -131,7 +131,7 @@ pub fn allowed_acts(viewer: Viewer, saved: Meal, today: time.Date) -> List<Act> 
   }
 
   // Whatever their role is by then, the cook can't sit at their meal, vote on it or run it.
-  claim if saved.best_bid()?.cook_id == viewer.id {
+  claim if saved.lowest_bid()?.cook_id == viewer.id {
     every act in result { act is :bid | :sit and saved.stage is :bidding }
   }
 
@@ -175,7 +175,7 @@ fn refusal(viewer: Viewer, saved: Meal, act: Act, today: time.Date) -> Str? {
 fn wrong_person(viewer: Viewer, saved: Meal, act: Act) -> Str? {
   match act {
     :bid if not roles.is_cook(viewer.rank) => "Only cooks can bid."
-    :vote if saved.best_bid()?.cook_id == viewer.id => "You can't vote on your own meal."
+    :vote if saved.is_lowest_bidder(viewer.id) => "You can't vote on your own meal."
     :sit if saved.is_cooked_by(viewer.id) => cook_takes_no_seat
     :sit | :bid | :vote => none
     _ if not roles.is_chef(viewer.rank) => "Only a chef can do that."
@@ -226,7 +226,7 @@ pub spec fn may_be_added(tx: Tx, saved: Meal, guest_id: Str) -> Bool {
     and roles.is_let_in(guest.role)
     and not guest.disabled
     and not guest.invited
-    and (saved.stage is :bidding | :called_off(_) or saved.best_bid()?.cook_id != guest_id)
+    and (saved.stage is :bidding | :called_off(_) or saved.lowest_bid()?.cook_id != guest_id)
 }
 
 // ## Votes

@@ -48,9 +48,9 @@ fn check_amount(saved: Meal, amount: Price) {
   claim succeeds
     == (amount <= saved.terms.budget and every bid in saved.bids { amount < bid.amount })
 
-  if saved.best_bid() is some(best) and amount >= best.amount {
+  if saved.lowest_bid() is some(lowest) and amount >= lowest.amount {
     fail calls.invalid(
-      "The best bid is now {dollars(best.amount)}. Yours has to be lower.",
+      "The best bid is now {dollars(lowest.amount)}. Yours has to be lower.",
       field: "amount",
     )
   }

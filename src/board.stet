@@ -31,7 +31,7 @@ pub data Ticket {
   key id: Text,
   terms: Terms,
   stage: Stage,
-  best: ShownBid?,
+  best: ShownBid?,  // the lowest bid
   bid_count: Int,
   seats: Seats?,  // none if the meal has no table
   cue: Cue,
@@ -72,7 +72,7 @@ fn ticket(db: State, viewer: Viewer, id: Str, saved: Meal, today: time.Date) -> 
     id,
     terms: saved.terms,
     stage: saved.stage,
-    best: saved.best_bid().map(best => show_bid(db, best)),
+    best: saved.lowest_bid().map(lowest => show_bid(db, lowest)),
     bid_count: saved.bids.size,
     seats: seats_at(viewer, saved),
     cue: cue_for(viewer, saved, today, has_voted),
@@ -95,12 +95,11 @@ fn seats_at(viewer: Viewer, saved: Meal) -> Seats? {
 
 fn cue_for(viewer: Viewer, saved: Meal, today: time.Date, has_voted: Bool) -> Cue {
   allowed = access.allowed_acts(viewer, saved, today)
-  is_lowest = saved.best_bid()?.cook_id == viewer.id
   match saved.stage {
-    :bidding if is_lowest => :leading
+    :bidding if saved.is_lowest_bidder(viewer.id) => :leading
     :bidding if allowed.has(:bid) => if saved.has_bid_by(viewer.id) { :outbid } else { :bid }
     :bidding if allowed.has(:close_bidding) => :close_bidding
-    :cooking if is_lowest => :cook
+    :cooking if saved.is_cooked_by(viewer.id) => :cook
     :cooking if allowed.has(:enter_cost) => :enter_cost
     :voting(_) if allowed.has(:vote) and not has_voted => :vote
     :voting(_) if allowed.has(:close_vote) => :close_vote

@@ -81,8 +81,8 @@ export mutation pass_on(
       and now.bids == was.bids.filter(bid => bid.cook_id != dropout_id)
       and now.struck == was.struck + was.bids.filter(bid => bid.cook_id == dropout_id)
       and (now.table is none) == (was.table is none)
-      and now.best_bid() is some(best)
-      and now.line() == was.line().filter(other => other != best.cook_id)
+      and now.lowest_bid() is some(next)
+      and now.line() == was.line().filter(other => other != next.cook_id)
       and db.has_just_saved(old db, id, Meal {
         ..was,
         bids: now.bids,
@@ -95,7 +95,7 @@ export mutation pass_on(
   check_still_lowest(db, saved, lowest, message: just_passed_on)
   saved.struck.append(saved.bids.filter(bid => bid.cook_id == lowest.value.cook_id))
   saved.bids.retain(bid => bid.cook_id != lowest.value.cook_id)
-  next = saved.best_bid()
+  next = saved.lowest_bid()
     else fail calls.invalid("Nobody else has a standing bid. Call the meal off instead.")
   saved.remove_from_line(next.cook_id)
   db.meals.put(id, saved)
@@ -117,7 +117,7 @@ pub spec fn knows_cook(saved: Meal, struck: Int) -> Bool {
 // Whether the chef was looking at the bid that's now the lowest. It goes by the saved bids alone,
 // so nothing but a change to those can hold a chef off.
 spec fn has_seen(db: State, id: Str, lowest: Seen<ShownBid>) -> Bool {
-  db.meals.row(id)?.best_bid() is some(best) and is_shown_as(best, lowest.value)
+  db.meals.row(id)?.lowest_bid() is some(bid) and is_shown_as(bid, lowest.value)
 }
 
 fn check_still_lowest(
@@ -126,8 +126,8 @@ fn check_still_lowest(
   lowest: Seen<ShownBid>,
   message: Str = "The lowest bid has just changed. Take a look, and try again.",
 ) {
-  best = saved.best_bid() else panic("a meal with no bids can't be closed, struck or cooked")
+  bid = saved.lowest_bid() else panic("a meal with no bids can't be closed, struck or cooked")
 
   // A cook can change their name at any time, and it's still the same bid.
-  lowest.check_unchanged(ShownBid { ..show_bid(db, best), cook: lowest.value.cook }, message)
+  lowest.check_unchanged(ShownBid { ..show_bid(db, bid), cook: lowest.value.cook }, message)
 }

@@ -2,7 +2,7 @@
 // before it's added, and after it's removed. `State.rules` holds every change to these.
 //
 // They don't call access.stet, so that a slip there can't also loosen the rule that would catch it.
-// The helpers that both use, for roles, names, seats and the best bid, have claims of their own.
+// The helpers that both use, for roles, names, seats and the lowest bid, have claims of their own.
 import server/private_rows { Private }
 import server/saved_state { Tx }
 import ../share/bid_limit { max_bids_per_cook }
@@ -92,7 +92,7 @@ fn is_one_strike(before: Meal, after: Meal, tx: Tx) -> Bool {
 }
 
 fn is_passed_on(before: Meal, after: Meal, tx: Tx) -> Bool {
-  lowest = before.best_bid() else return false
+  lowest = before.lowest_bid() else return false
   after.stage is :cooking
     and not after.bids.is_empty()
     and after.bids == before.bids.filter(bid => bid.cook_id != lowest.cook_id)
@@ -188,7 +188,7 @@ pub fn is_fair_vote(voted_on: Meal?, voter_id: Str, now: Private<Ballot>?, tx: T
     and roles.is_let_in(tx.role)
     and voter_id == tx.user_id
     and ballot.owner == tx.user_id
-    and served.best_bid()?.cook_id != tx.user_id
+    and served.lowest_bid()?.cook_id != tx.user_id
     and (served.table is none or served.seated().has(tx.user_id))
 }
 

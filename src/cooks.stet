@@ -37,7 +37,7 @@ export query record(user: User, db: State, cook_id: Text) -> Record {
     score: standings.score_of(cook_id, contested.map(((_, judged)) => copy judged)),
     entries: contested.map(((id, judged)) => Entry {
       meal: history.summarize(db, id, judged),
-      was_cook: judged.best_bid()?.cook_id == cook_id,
+      was_cook: judged.is_cooked_by(cook_id),
       points: scoring.points_for(judged, cook_id),
     }),
   }

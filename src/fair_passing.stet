@@ -12,10 +12,10 @@ spec fn is_after_closing(before: Meal, after: Meal, tx: Tx) -> Bool {
 
 // So no bidder can take the meal for themselves, or hand it on once its cost is known.
 pub proof fn only_an_impartial_chef_changes_the_cook(before: Meal, after: Meal, tx: Tx) {
-  require is_after_closing(before, after, tx), after.best_bid() != before.best_bid()
+  require is_after_closing(before, after, tx), after.lowest_bid() != before.lowest_bid()
   claim roles.is_chef(tx.role) and not before.has_bid_by(tx.user_id)
   claim before.stage is :cooking and after.stage is :cooking
-  claim after.best_bid() is some(best) and after.is_cooked_by(best.cook_id)
+  claim after.lowest_bid() is some(lowest) and after.is_cooked_by(lowest.cook_id)
 }
 
 pub proof fn nobody_else_loses_a_bid(before: Meal, after: Meal, tx: Tx, bid: Bid) {
@@ -39,7 +39,7 @@ pub proof fn every_bid_stays_on_show(before: Meal, after: Meal, tx: Tx, bid: Bid
 pub proof fn nobody_acts_unaware_of_a_new_cook(before: Meal, after: Meal, tx: Tx, known: Int) {
   require contest_rules.has_fair_bids(before, after, tx), known <= before.struck.size
   require known < before.struck.size
-    or (before.stage is :cooking and after.best_bid() != before.best_bid())
+    or (before.stage is :cooking and after.lowest_bid() != before.lowest_bid())
   claim known < after.struck.size
   claim if after.stage is :cooking { not closing.knows_cook(after, known) }
 }

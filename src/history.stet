@@ -52,10 +52,10 @@ pub fn summarize(db: State, id: Str, over: Meal) -> PastMeal {
 
   claim (result.ending is :success) == scoring.is_success(over)
   claim (result.ending is :called_off) == (over.stage is not :settled(_))
-  claim if over.stage is :settled(verdict) and over.best_bid() is some(best) {
-    result.cook == name_of(db, best.cook_id)
-      and result.dish == best.dish
-      and result.bid == best.amount
+  claim if over.stage is :settled(verdict) and over.lowest_bid() is some(lowest) {
+    result.cook == name_of(db, lowest.cook_id)
+      and result.dish == lowest.dish
+      and result.bid == lowest.amount
       and result.cost == verdict.cost
       and result.approvals == verdict.tally.yes
       and result.votes == verdict.tally.yes + verdict.tally.no
@@ -71,13 +71,13 @@ pub fn summarize(db: State, id: Str, over: Meal) -> PastMeal {
   }
 
   :settled(verdict) = over.stage else return past
-  best = over.best_bid() else panic("a meal can't be cooked without a bid")
+  lowest = over.lowest_bid() else panic("a meal can't be cooked without a bid")
   PastMeal {
     ..past,
     ending: if scoring.is_success(over) { :success } else { :failed },
-    cook: name_of(db, best.cook_id),
-    dish: best.dish,
-    bid: best.amount,
+    cook: name_of(db, lowest.cook_id),
+    dish: lowest.dish,
+    bid: lowest.amount,
     cost: verdict.cost,
     approvals: verdict.tally.yes,
     votes: verdict.tally.yes + verdict.tally.no,

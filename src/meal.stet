@@ -70,20 +70,22 @@ data MealV1 {
 
 pub MealV1 is store.Row
 
-pub fn Meal.best_bid(self) -> read Bid? {
+pub fn Meal.lowest_bid(self) -> read Bid? {
   claim (result is none) == @bids.is_empty()
-  claim if result is some(best) {
-    @bids.has(best) and every bid in @bids { best.amount <= bid.amount }
+  claim if result is some(lowest) {
+    @bids.has(lowest) and every bid in @bids { lowest.amount <= bid.amount }
   }
 
   @bids.min_by(bid => bid.amount)
 }
 
+pub fn Meal.is_lowest_bidder(self, id: Str) -> Bool { @lowest_bid()?.cook_id == id }
+
 // The lowest bidder only becomes the cook when the bidding closes.
 pub fn Meal.is_cooked_by(self, id: Str) -> Bool {
-  claim result == (@stage is not :bidding | :called_off(_) and @best_bid()?.cook_id == id)
+  claim result == (@stage is not :bidding | :called_off(_) and @lowest_bid()?.cook_id == id)
 
-  @stage is :cooking | :voting(_) | :settled(_) and @best_bid()?.cook_id == id
+  @stage is :cooking | :voting(_) | :settled(_) and @is_lowest_bidder(id)
 }
 
 pub fn Meal.has_bid_by(self, id: Str) -> Bool {

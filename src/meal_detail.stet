@@ -60,8 +60,8 @@ export query get(user: User, db: State, now: Now, zone: ServerZone, id: Text) ->
       and (every bid in saved.bids {
         any shown in result.bids { is_shown_as(bid, shown) }
       })
-      and if contest_rules.is_sound(saved) and saved.best_bid() is some(best) {
-        is_shown_as(best, result.bids[0])
+      and if contest_rules.is_sound(saved) and saved.lowest_bid() is some(lowest) {
+        is_shown_as(lowest, result.bids[0])
       }
   }
 
@@ -160,7 +160,7 @@ fn outcome_of(db: State, saved: Meal) -> Outcome? {
   }
 
   :settled(verdict) = saved.stage else return none
-  best = try saved.best_bid()
+  lowest = try saved.lowest_bid()
   awards = scoring.bidders(saved).map(cook_id => Award {
     cook_id,
     cook: name_of(db, cook_id),
@@ -169,7 +169,7 @@ fn outcome_of(db: State, saved: Meal) -> Outcome? {
 
   Outcome {
     is_success: scoring.is_success(saved),
-    is_within_bid: scoring.is_within_bid(verdict.cost, best.amount),
+    is_within_bid: scoring.is_within_bid(verdict.cost, lowest.amount),
     has_majority: scoring.has_majority(verdict.tally),
     awards: awards.filter(award => award.points > 0),
   }

@@ -15,12 +15,12 @@ pub fn is_success(judged: Meal) -> Bool {
       and 2 * verdict.tally.yes > verdict.tally.yes + verdict.tally.no)
 
   :settled(verdict) = judged.stage else return false
-  best = judged.best_bid() else return false
-  is_within_bid(verdict.cost, best.amount) and has_majority(verdict.tally)
+  lowest = judged.lowest_bid() else return false
+  is_within_bid(verdict.cost, lowest.amount) and has_majority(verdict.tally)
 }
 
 pub fn points_for(judged: Meal, person_id: Str) -> Points {
-  spec is_cook = judged.best_bid()?.cook_id == person_id
+  spec is_cook = judged.lowest_bid()?.cook_id == person_id
   spec has_bid = any bid in judged.bids { bid.cook_id == person_id }
   claim if judged.stage is :settled(verdict) {
     if is_success(judged) {
@@ -42,7 +42,7 @@ pub fn points_for(judged: Meal, person_id: Str) -> Points {
   claim if is_success(judged) { result.units <= judged.terms.budget.units }
 
   :settled(verdict) = judged.stage else return 0
-  cooked_it = judged.best_bid()?.cook_id == person_id
+  cooked_it = judged.is_cooked_by(person_id)
   if is_success(judged) {
     if cooked_it { Points.units(judged.terms.budget.units - verdict.cost.units) } else { 0 }
   } else {

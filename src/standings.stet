@@ -54,15 +54,20 @@ export query get(user: User, db: State, now: Now, zone: ServerZone, period: Peri
 pub spec fn is_score_of(score: Score, cook_id: Str, served: [Meal]) -> Bool {
   score.points.units == served.sum(it => scoring.points_for(it, cook_id).units)
     and score.entered == served.count(it => it.has_bid_by(cook_id))
-    and score.cooked == served.count(it => it.best_bid()?.cook_id == cook_id)
+    and score.cooked == served.count(it => it.lowest_bid()?.cook_id == cook_id)
     and score.successes
-      == served.count(it => it.best_bid()?.cook_id == cook_id and scoring.is_success(it))
+      == served.count(it => it.lowest_bid()?.cook_id == cook_id and scoring.is_success(it))
+}
+
+spec fn have_verdicts(served: [Meal]) -> Bool {
+  every it in served { it.stage is :settled(_) }
 }
 
 pub fn score_of(cook_id: Str, served: [Meal]) -> Score {
+  proved require have_verdicts(served)
   claim is_score_of(result, cook_id, served)
 
-  cooked = served.filter(judged => judged.best_bid()?.cook_id == cook_id)
+  cooked = served.filter(judged => judged.is_cooked_by(cook_id))
   Score {
     points: served.sum(judged => scoring.points_for(judged, cook_id)),
     entered: served.count(judged => judged.has_bid_by(cook_id)),
@@ -90,6 +95,7 @@ spec fn are_ranked(cooks: [Standing]) -> Bool {
 }
 
 fn rank(db: State, served: [Meal]) -> List<Standing> {
+  proved require have_verdicts(served)
   claim lists_each_bidder(result, served)
   claim are_ranked(result)
   claim every it in result {

@@ -8,12 +8,13 @@ import ../../share/readable { is_readable }
 import ../../src/bidding { Offer }
 import ../../src/meal { Price, Terms }
 import ../../src/meal_detail { MealDetail }
+import ./bids { is_lowest_bidder, lowest_bid }
 import ./layout { Field, MoneyField }
 
 const undercuts: List<Money> = [0.25, 1, 5]
 
 pub view BidForm(meal: MealDetail) {
-  live to_beat: Money = meal.bids.first()?.amount else meal.terms.budget
+  live to_beat: Money = lowest_bid(meal)?.amount else meal.terms.budget
   live last_dish = meal.bids.first_where(bid => bid.cook_id == meal.viewer_id)?.dish
   var draft = Draft<Offer>.blank()
     .preset((edit offer) => if @last_dish is some(dish) and is_readable(dish) {
@@ -112,11 +113,11 @@ fn confirm_steep_bid(amount: Money, to_beat: Money) -> Bool {
 }
 
 view Standing(meal: MealDetail) {
-  best = meal.bids.first() else return
+  lowest = lowest_bid(meal) else return
 
-  if best.cook_id == meal.viewer_id {
+  if is_lowest_bidder(meal, meal.viewer_id) {
     <p class="alert success">"You're the lowest bidder. If it stays that way, you cook."</p>
   } else if meal.bids.any(bid => bid.cook_id == meal.viewer_id) {
-    <p class="alert warning"><span><bdi>{best.cook}</bdi>" has outbid you."</span></p>
+    <p class="alert warning"><span><bdi>{lowest.cook}</bdi>" has outbid you."</span></p>
   }
 }

@@ -4,6 +4,7 @@ import widgets/dialog
 import ../../share/money { dollars }
 import ../../src/closing
 import ../../src/meal_detail { MealDetail, ShownBid }
+import ./bids { lowest_bid }
 import ./cost_forms { CorrectCostDialog }
 import ./direction { isolated }
 import ./known_cook { known_cook }
@@ -44,7 +45,7 @@ pub view ChefButtons(meal: MealDetail, cook: known_cook) {
 }
 
 pub view CloseBiddingCard(meal: MealDetail) {
-  lowest = meal.bids.first() else return
+  lowest = lowest_bid(meal) else return
 
   <div class="card stack">
     <h2>"Heard enough?"</h2>
@@ -80,7 +81,7 @@ fn strike_bid(id: Text, lowest: ShownBid) {
 }
 
 fn pass_on(meal: MealDetail, cook: known_cook) {
-  lowest = meal.bids.first() else panic("a meal that's being cooked has a bid")
+  lowest = lowest_bid(meal) else panic("a meal that's being cooked has a bid")
 
   // If nobody else has bid there's nothing to ask, and the server's refusal says what to do.
   if meal.bids.first_where(bid => bid.cook_id != lowest.cook_id) is some(next) {

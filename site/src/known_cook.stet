@@ -1,6 +1,7 @@
 // Keeps a chef from calling a meal off, or entering its cost, unaware that it has been passed on.
 import calls { CallError }
 import ../../src/meal_detail { MealDetail }
+import ./bids { is_cooked_by, lowest_bid }
 import ./direction { isolated }
 
 // Passing a meal on strikes bids, so those two presses send how many struck bids the chef knows of.
@@ -19,7 +20,7 @@ pub helper known_cook(meal: MealDetail) {
 
   // For when the chef has passed the meal on themselves, as it was when they were asked.
   pub fn passed_on(was: MealDetail) {
-    @struck = was.struck.size + was.bids.count(bid => bid.cook_id == was.bids[0].cook_id)
+    @struck = was.struck.size + was.bids.count(bid => is_cooked_by(was, bid.cook_id))
   }
 
   // Has a refusal name the new cook, if there is one, so that the next press can go through.
@@ -28,6 +29,7 @@ pub helper known_cook(meal: MealDetail) {
     has_new_cook = @latest.stage is :cooking and @latest.struck.size != @struck
     if not has_new_cook or refusal.kind is not :invalid { return refusal }
     @struck = @latest.struck.size
-    calls.invalid("{isolated(@latest.bids[0].cook)} is now the cook. {refusal.message}")
+    lowest = lowest_bid(@latest) else panic("a meal that's being cooked has a bid")
+    calls.invalid("{isolated(lowest.cook)} is now the cook. {refusal.message}")
   }
 }

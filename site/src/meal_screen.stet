@@ -6,6 +6,7 @@ import ../../src/meal { Stage }
 import ../../src/meal_detail { MealDetail }
 import ./bid_form { BidForm, bids_left }
 import ./bid_ladder { BidLadder }
+import ./bids { is_cooked_by, lowest_bid }
 import ./chef_controls { CloseBiddingCard, ChefButtons }
 import ./cost_forms { CostForm }
 import ./direction { isolated }
@@ -68,11 +69,11 @@ view NextMove(meal: MealDetail, cook: known_cook) {
 }
 
 fn what_comes_next(meal: MealDetail) -> Text {
-  if meal.stage is :cooking and meal.bids.first() is some(best) {
-    if best.cook_id == meal.viewer_id {
-      "You're cooking. Feed {meal.terms.head_count} for at most {dollars(best.amount)}, and give a chef your receipts."
+  if meal.stage is :cooking and lowest_bid(meal) is some(lowest) {
+    if is_cooked_by(meal, meal.viewer_id) {
+      "You're cooking. Feed {meal.terms.head_count} for at most {dollars(lowest.amount)}, and give a chef your receipts."
     } else {
-      "{isolated(best.cook)} is cooking. The vote opens when a chef enters the real cost, on the day."
+      "{isolated(lowest.cook)} is cooking. The vote opens when a chef enters the real cost, on the day."
     }
   } else if bids_left(meal) <= 0 {
     "You've used all your bids on this meal. The others can go on until a chef closes the bidding."
@@ -106,13 +107,13 @@ view Slate(meal: MealDetail) {
     if meal.stage is :called_off(reason) {
       <p class="eyebrow">"Called off"</p>
       <p class="dish"><bdi>{reason}</bdi></p>
-    } else if meal.bids.first() is some(best) {
+    } else if lowest_bid(meal) is some(lowest) {
       <p class="eyebrow">
         if meal.stage is :bidding { "Lowest bid" } else { "Winning bid" }
       </p>
-      <p class="figure">{dollars(best.amount)}</p>
-      <p class="dish"><bdi>{best.dish}</bdi></p>
-      <p>"by "<bdi>{best.cook}</bdi>" · {per_head(best.amount, meal.terms.head_count)}"</p>
+      <p class="figure">{dollars(lowest.amount)}</p>
+      <p class="dish"><bdi>{lowest.dish}</bdi></p>
+      <p>"by "<bdi>{lowest.cook}</bdi>" · {per_head(lowest.amount, meal.terms.head_count)}"</p>
     } else {
       <p class="eyebrow">"No bids yet"</p>
       <p class="figure">{dollars(meal.terms.budget)}</p>

@@ -3,19 +3,20 @@ import icons { Icon }
 import ../../share/money { dollars, in_points }
 import ../../src/meal { Verdict }
 import ../../src/meal_detail { MealDetail, Outcome }
+import ./bids { lowest_bid }
 
 pub view Receipt(meal: MealDetail, verdict: Verdict, outcome: Outcome) {
-  best = meal.bids.first() else return
+  lowest = lowest_bid(meal) else return
   tally = verdict.tally
 
   <div class="receipt stack">
     <p class="stamp" class.failed={not outcome.is_success}>
       if outcome.is_success { "Success" } else { "Failed" }
     </p>
-    <hgroup><h2><bdi>{best.dish}</bdi></h2><p>"cooked by "<bdi>{best.cook}</bdi></p></hgroup>
+    <hgroup><h2><bdi>{lowest.dish}</bdi></h2><p>"cooked by "<bdi>{lowest.cook}</bdi></p></hgroup>
     <ul class="checks">
       <Check is_met={outcome.is_within_bid} met="Within the bid" missed="Over the bid">
-        "{dollars(verdict.cost)} spent, {dollars(best.amount)} bid"
+        "{dollars(verdict.cost)} spent, {dollars(lowest.amount)} bid"
       </Check>
       <Check is_met={outcome.has_majority} met="The table approved" missed="No majority in favor">
         "{tally.yes} for, {tally.no} against"

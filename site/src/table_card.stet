@@ -8,6 +8,7 @@ import ../../share/readable { is_readable }
 import ../../src/meal_detail { Guest, MealDetail, ShownTable }
 import ../../src/people { Person }
 import ../../src/seating
+import ./bids { is_cooked_by }
 import ./direction { isolated }
 
 pub view TableCard(meal: MealDetail, shown: ShownTable) {
@@ -73,7 +74,7 @@ view OwnPlace(meal: MealDetail, shown: ShownTable) {
   <div class="row">
     <p class="muted own-place" role="status">
       if not meal.allowed.has(:sit) {
-        if is_cook(meal, meal.viewer_id) {
+        if is_cooked_by(meal, meal.viewer_id) {
           "You eat from the pot, so you take no seat."
         } else {
           "The table is closed."
@@ -98,10 +99,6 @@ view OwnPlace(meal: MealDetail, shown: ShownTable) {
       }
     }
   </div>
-}
-
-pub fn is_cook(meal: MealDetail, id: Str) -> Bool {
-  meal.stage is :cooking | :voting(_) | :settled(_) and meal.bids.first()?.cook_id == id
 }
 
 view AddGuestForm(meal: MealDetail, shown: ShownTable) {
@@ -143,7 +140,7 @@ fn options_for(people: [Person], meal: MealDetail, shown: ShownTable) -> List<co
 
   // Old data may have a name that's shared or can't be read, and then the address tells who it is.
   crew
-    .filter(it => not placed.has(it.id) and not is_cook(meal, it.id))
+    .filter(it => not placed.has(it.id) and not is_cooked_by(meal, it.id))
     .sorted_by(it => text_search.fold(it.name))
     .map(it => {
       is_clear = uses.get(text_search.fold(it.name)) == 1 and is_readable(it.name)

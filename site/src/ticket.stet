@@ -52,11 +52,11 @@ pub view TicketCard(ticket: Ticket, today: time.Date) {
         <p><span class="badge warning overdue">"Its day has passed"</span></p>
       }
       <div class="best">
-        if ticket.best is some(best) {
-          <p class="price">{dollars(best.amount)}</p>
-          <p class="dish"><bdi>{best.dish}</bdi></p>
+        if ticket.best is some(lowest) {
+          <p class="price">{dollars(lowest.amount)}</p>
+          <p class="dish"><bdi>{lowest.dish}</bdi></p>
           <p class="muted">
-            <bdi>{best.cook}</bdi>" · {ticket.bid_count.with_noun("bid", "bids")} in all"
+            <bdi>{lowest.cook}</bdi>" · {ticket.bid_count.with_noun("bid", "bids")} in all"
           </p>
         } else {
           <p class="dish muted">"No bids yet"</p>

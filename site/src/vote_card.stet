@@ -7,8 +7,8 @@ import ../../share/money { dollars }
 import ../../src/meal { Cost }
 import ../../src/meal_detail { MealDetail }
 import ../../src/voting
+import ./bids { is_cooked_by }
 import ./direction { isolated }
-import ./table_card { is_cook }
 
 pub view VoteCard(meal: MealDetail, cost: Cost) {
   <div class="card stack">
@@ -38,7 +38,7 @@ pub view VoteCard(meal: MealDetail, cost: Cost) {
     } else {
       <h2>"The table is voting"</h2>
       <p class="muted">
-        if is_cook(meal, meal.viewer_id) {
+        if is_cooked_by(meal, meal.viewer_id) {
           "You can't vote on your own meal. "
         } else {
           "You can't vote, since you weren't seated when the cost was entered. "
