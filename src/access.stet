@@ -3,13 +3,10 @@
 import calls
 import time
 import server/backend { ServerZone, Staff, Tx, User }
-import server/private_rows
-import server/private_rows { Private }
 import server/store
 import ../share/bid_limit { max_bids_per_cook }
 import ./calendar
-import ./lemmas
-import ./meal { Ballot, Meal, Stage }
+import ./meal { Meal, Stage }
 import ./roles
 import ./roles { Role }
 import ./state { State }
@@ -117,10 +114,15 @@ pub spec fn may_now(act: Act, db: State, tx: Tx, zone: ServerZone, id: Str) -> B
     and may(tx.user_id, tx.role, act, saved, calendar.today(tx.now, zone))
 }
 
-// Returns the meal if the viewer may do this to it now. Otherwise the page shows why they may not.
-pub fn meal_to(act: Act, db: State, viewer: Viewer, id: Str, today: time.Date) -> Meal {
-  saved = meal(db, viewer, id)
-  if refusal(viewer, saved, act, today) is some(reason) { fail calls.forbidden(reason) }
+// Returns the meal if whoever is making this change may do this to it now. Otherwise the page shows
+// why they may not.
+pub fn meal_to(act: Act, db: State, tx: Tx, zone: ServerZone, id: Str) -> Meal {
+  person = actor(tx)
+  saved = meal(db, person, id)
+  if refusal(person, saved, act, calendar.today(tx.now, zone)) is some(reason) {
+    fail calls.forbidden(reason)
+  }
+
   saved
 }
 
@@ -229,33 +231,15 @@ pub spec fn may_be_added(tx: Tx, saved: Meal, guest_id: Str) -> Bool {
     and (saved.stage is :bidding | :called_off(_) or saved.lowest_bid()?.cook_id != guest_id)
 }
 
-// ## Votes
-
-pub fn own_vote(db: State, viewer: Viewer, meal_id: Str) -> Bool? {
-  spec saved = db.ballots.row((meal_id, viewer.id))
-  claim (result is not none) == (saved?.owner == viewer.id)
-  claim if result is some(approves) { saved == Private(viewer.id, Ballot { approves }) }
-
-  sealed = try db.ballots.get((meal_id, viewer.id))
-  sealed.read(private_rows.read_as(viewer.id))?.approves
-}
-
-// Who has voted is no secret. The claim shows that this depends on the keys alone.
-pub fn voter_ids(db: State, _viewer: Viewer, meal_id: Str) -> List<Text> {
-  spec keys = db.ballots.entries().map(row => row.0)
-  spec picked = keys.filter(key => key.0 == meal_id)
-  claim identical(result, picked.map(key => key.1))
-  claim every id: Text {
-    result.has(id) == (db.ballots.row((meal_id, id)) is not none)
-  }
-
-  walked = db.ballots.all().under(meal_id).keys()
-  prove every key in walked { keys.has(key) and key.0 == meal_id }
-  proof lemmas.same_keys(walked, keys, meal_id)
-  walked.map(key => copy key.1)
-}
-
 // ## People
+
+pub fn may_see_people(user: User) -> Bool { roles.is_chef(user.role) }
+
+// Whether the page offers a chef this person's menu. Stet's `members` refuses the same changes.
+pub fn may_change(chef: Staff, member_id: Str, member_rank: Int) -> Bool {
+  member_rank < chef.role
+    or (member_rank == chef.role and chef.role >= Role.head_chef.rank() and member_id != chef.id)
+}
 
 pub fn roles_to_give(chef: Staff) -> List<Role> {
   if chef.role >= Role.head_chef.rank() {

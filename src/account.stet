@@ -4,6 +4,7 @@ import server/backend { Password, Session, Tx, User }
 import server/store
 import ../share/joining { anyone_may_join }
 import ../share/readable { check_readable }
+import ./access
 import ./account_mail
 import ./crew
 import ./roles
@@ -26,7 +27,7 @@ export query me(user: User, db: State) -> Me {
     id: user.id,
     name: db.names.get(user.id) else panic("every account is given a name"),
     role: roles.with_rank(user.role),
-    is_chef: roles.is_chef(user.role),
+    is_chef: access.may_see_people(user),
   }
 }
 

@@ -4,7 +4,6 @@ import server/backend { ServerZone, Tx }
 import ../share/money { dollars }
 import ../share/readable { check_readable, is_readable }
 import ./access
-import ./calendar
 import ./meal { Bid, Dish, Meal, Price, Terms }
 import ./state { State }
 
@@ -34,12 +33,11 @@ export mutation place(
       and db.has_just_saved(old db, id, Meal { ..was, bids: now.bids })
   }
 
-  cook = access.actor(tx)
-  var saved = access.meal_to(:bid, db, cook, id, calendar.today(tx.now, zone))
+  var saved = access.meal_to(:bid, db, tx, zone, id)
   terms.check_unchanged(saved.terms, "The chef has changed this meal. Look it over, and bid again.")
   check_readable(offer.dish, "dish")
   check_amount(saved, offer.amount)
-  saved.bids.push(Bid { cook_id: cook.id, amount: offer.amount, dish: offer.dish, at: tx.now })
+  saved.bids.push(Bid { cook_id: tx.user_id, amount: offer.amount, dish: offer.dish, at: tx.now })
   db.meals.put(id, saved)
 }
 

@@ -3,6 +3,7 @@ import time
 import server/backend { Now, ServerZone, User }
 import ./access
 import ./access { Viewer }
+import ./ballot_box
 import ./calendar
 import ./history
 import ./history { PastMeal }
@@ -67,7 +68,7 @@ fn first_few(db: State, take past: access.MealsByDay) -> List<PastMeal> {
 }
 
 fn ticket(db: State, viewer: Viewer, id: Str, saved: Meal, today: time.Date) -> Ticket {
-  has_voted = access.own_vote(db, viewer, id) is not none
+  has_voted = ballot_box.own_vote(db, viewer, id) is not none
   Ticket {
     id,
     terms: saved.terms,

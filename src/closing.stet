@@ -3,7 +3,6 @@
 import calls { Seen }
 import server/backend { ServerZone, Tx }
 import ./access
-import ./calendar
 import ./contest_rules
 import ./meal { Meal }
 import ./meal_detail { ShownBid, is_shown_as, show_bid }
@@ -28,7 +27,7 @@ export mutation close_bidding(
       and db.has_just_saved(old db, id, Meal { ..was, stage: :cooking, table: now.table })
   }
 
-  var saved = access.meal_to(:close_bidding, db, access.actor(tx), id, calendar.today(tx.now, zone))
+  var saved = access.meal_to(:close_bidding, db, tx, zone, id)
   check_still_lowest(db, saved, lowest)
   saved.stage = :cooking
   saved.remove_from_line(lowest.value.cook_id)
@@ -54,7 +53,7 @@ export mutation strike_bid(
       and if contest_rules.is_sound(was) { is_shown_as(struck, lowest.value) }
   }
 
-  var saved = access.meal_to(:strike_bid, db, access.actor(tx), id, calendar.today(tx.now, zone))
+  var saved = access.meal_to(:strike_bid, db, tx, zone, id)
   check_still_lowest(db, saved, lowest)
   saved.struck.push(saved.bids.pop() else panic("the lowest bid is the last"))
   db.meals.put(id, saved)
@@ -91,7 +90,7 @@ export mutation pass_on(
       })
   }
 
-  var saved = access.meal_to(:pass_on, db, access.actor(tx), id, calendar.today(tx.now, zone))
+  var saved = access.meal_to(:pass_on, db, tx, zone, id)
   check_still_lowest(db, saved, lowest, message: just_passed_on)
   saved.struck.append(saved.bids.filter(bid => bid.cook_id == lowest.value.cook_id))
   saved.bids.retain(bid => bid.cook_id != lowest.value.cook_id)

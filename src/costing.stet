@@ -3,7 +3,6 @@ import calls { Edit, Seen }
 import server/backend { ServerZone, Tx }
 import ../share/seats_changed { seats_changed }
 import ./access
-import ./calendar
 import ./closing
 import ./meal { Cost, Meal }
 import ./state { State }
@@ -31,7 +30,7 @@ export mutation enter(
     db.has_just_saved(old db, id, Meal { ..was, stage: :voting(cost) })
   }
 
-  var saved = access.meal_to(:enter_cost, db, access.actor(tx), id, calendar.today(tx.now, zone))
+  var saved = access.meal_to(:enter_cost, db, tx, zone, id)
   if saved.seated().is_empty() {
     fail calls.invalid("Nobody is seated. Seat those who ate, and then enter the cost.")
   }
@@ -60,7 +59,7 @@ export mutation correct(
       and db.has_just_saved(old db, id, Meal { ..was, stage: :voting(result) })
   }
 
-  var saved = access.meal_to(:correct_cost, db, access.actor(tx), id, calendar.today(tx.now, zone))
+  var saved = access.meal_to(:correct_cost, db, tx, zone, id)
   :voting(entered) = saved.stage else panic("access only allows this during the vote")
   corrected = cost.over(entered)
   saved.stage = :voting(corrected)

@@ -25,7 +25,7 @@ import ./state { database }
 import ./voting
 
 // A ballot is only opened for the person who cast it, or to be counted as the vote closes.
-claim never uses private_rows.read_as except [access.own_vote, ballot_box.count]
+claim never uses private_rows.read_as except [ballot_box.own_vote, ballot_box.count]
 claim never uses ballot_box.count except [voting.close, state.State.rules]
 
 // Nor can it be guessed, by comparing it with a new one. secrecy.stet proves the rest.

@@ -6,6 +6,7 @@ import ./access
 import ./access { Act }
 import ./account
 import ./account { name_of }
+import ./ballot_box
 import ./calendar
 import ./contest_rules
 import ./meal { Bid, Meal, Stage, Terms }
@@ -45,7 +46,7 @@ export query get(user: User, db: State, now: Now, zone: ServerZone, id: Text) ->
   claim if succeeds and db.meals.row(id) is some(saved) {
     result.terms == saved.terms
       and result.stage == saved.stage
-      and result.own_vote == access.own_vote(db, access.viewer(user), id)
+      and result.own_vote == ballot_box.own_vote(db, access.viewer(user), id)
       and result.outcome == outcome_of(db, saved)
       and result.table == table_of(db, saved)
       and every act: Act {
@@ -86,7 +87,7 @@ export query get(user: User, db: State, now: Now, zone: ServerZone, id: Text) ->
   viewer = access.viewer(user)
   saved = access.meal(db, viewer, id)
   today = calendar.today(now, zone)
-  voter_ids = access.voter_ids(db, viewer, id)
+  voter_ids = ballot_box.voter_ids(db, viewer, id)
   silent = saved.seated().filter(it => not voter_ids.has(it))
   prove identical(silent, saved.seated().filter(it => db.ballots.row((id, it)) is none))
   MealDetail {
@@ -102,7 +103,7 @@ export query get(user: User, db: State, now: Now, zone: ServerZone, id: Text) ->
     table: table_of(db, saved),
     voters: account.sorted_names(db.names, voter_ids),
     yet_to_vote: account.sorted_names(db.names, silent),
-    own_vote: access.own_vote(db, viewer, id),
+    own_vote: ballot_box.own_vote(db, viewer, id),
     outcome: outcome_of(db, saved),
   }
 }

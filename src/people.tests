@@ -123,6 +123,12 @@ test "a role is only given, or an account disabled, by a chef who outranks it" w
     manager: Role = each(:cook, :sous_chef, :head_chef)
     was: Role = each(:newcomer, :diner, :cook, :sous_chef, :head_chef)
     ((ann, _), cy_id) = (invited("ann", manager), add_cy(was, is_invited: false))
+    if manager is not :cook {
+      for it in ann.send(Server.people.list()) {
+        expect it.may_change == (it.name != "ann" and may_manage(manager, it.role))
+      }
+    }
+
     _ = ann.post_call(Server.people.set_disabled(cy_id, true))
     expect listed(cy_id)?.is_disabled == may_manage(manager, was)
     _ = ann.post_call(Server.people.set_disabled(cy_id, false))

@@ -64,12 +64,11 @@ export mutation change(
       and db.has_just_saved(old db, id, Meal { ..was, terms: result, table })
   }
 
-  today = calendar.today(tx.now, zone)
-  var saved = access.meal_to(:change_terms, db, access.actor(tx), id, today)
+  var saved = access.meal_to(:change_terms, db, tx, zone, id)
   changed = terms.over(saved.terms)
   if changed.title != saved.terms.title { check_readable(changed.title, "title") }
   if changed.day != saved.terms.day {
-    check_day(changed.day, today)
+    check_day(changed.day, calendar.today(tx.now, zone))
     saved.empty_line()
   }
 
@@ -100,7 +99,7 @@ export mutation call_off(
     db.has_just_saved(old db, id, Meal { ..was, stage: :called_off(reason) })
   }
 
-  var saved = access.meal_to(:call_off, db, access.actor(tx), id, calendar.today(tx.now, zone))
+  var saved = access.meal_to(:call_off, db, tx, zone, id)
   terms.check_unchanged(
     saved.terms,
     "Another chef has changed this meal. Take a look, and try again.",

@@ -1,7 +1,6 @@
 // People take their seats at a meal's table, or wait for one. A chef can add or remove them.
 import server/backend { ServerZone, Tx }
 import ./access
-import ./calendar
 import ./meal { Meal }
 import ./state { State }
 
@@ -9,9 +8,8 @@ export mutation ask(edit db: State, edit tx: Tx, zone: ServerZone, id: Text) {
   claim succeeds == access.may_now(:sit, old db, old tx, zone, id)
   claim if succeeds { has_just_added(db, old db, id, tx.user_id) }
 
-  guest = access.actor(tx)
-  var saved = access.meal_to(:sit, db, guest, id, calendar.today(tx.now, zone))
-  saved.add_to_line(guest.id)
+  var saved = access.meal_to(:sit, db, tx, zone, id)
+  saved.add_to_line(tx.user_id)
   db.meals.put(id, saved)
 }
 
@@ -19,9 +17,8 @@ export mutation leave(edit db: State, edit tx: Tx, zone: ServerZone, id: Text) {
   claim succeeds == access.may_now(:sit, old db, old tx, zone, id)
   claim if succeeds { has_just_removed(db, old db, id, tx.user_id) }
 
-  guest = access.actor(tx)
-  var saved = access.meal_to(:sit, db, guest, id, calendar.today(tx.now, zone))
-  saved.remove_from_line(guest.id)
+  var saved = access.meal_to(:sit, db, tx, zone, id)
+  saved.remove_from_line(tx.user_id)
   db.meals.put(id, saved)
 }
 
@@ -32,7 +29,7 @@ export mutation add(edit db: State, edit tx: Tx, zone: ServerZone, id: Text, gue
       and access.may_be_added(old tx, was, guest_id))
   claim if succeeds { has_just_added(db, old db, id, guest_id) }
 
-  var saved = access.meal_to(:seat_others, db, access.actor(tx), id, calendar.today(tx.now, zone))
+  var saved = access.meal_to(:seat_others, db, tx, zone, id)
   access.check_may_be_added(tx, saved, guest_id)
   saved.add_to_line(guest_id)
   db.meals.put(id, saved)
@@ -42,7 +39,7 @@ export mutation remove(edit db: State, edit tx: Tx, zone: ServerZone, id: Text, 
   claim succeeds == access.may_now(:seat_others, old db, old tx, zone, id)
   claim if succeeds { has_just_removed(db, old db, id, guest_id) }
 
-  var saved = access.meal_to(:seat_others, db, access.actor(tx), id, calendar.today(tx.now, zone))
+  var saved = access.meal_to(:seat_others, db, tx, zone, id)
   saved.remove_from_line(guest_id)
   db.meals.put(id, saved)
 }

@@ -4,7 +4,6 @@ import server/backend { ServerZone, Tx }
 import server/private_rows { Private }
 import ./access
 import ./ballot_box
-import ./calendar
 import ./meal { Ballot, Cost, Meal, Verdict }
 import ./state { State }
 
@@ -17,9 +16,8 @@ export mutation vote(edit db: State, edit tx: Tx, zone: ServerZone, id: Text, ap
       and identical(db, State { ..old db, ballots: db.ballots })
   }
 
-  voter = access.actor(tx)
-  _ = access.meal_to(:vote, db, voter, id, calendar.today(tx.now, zone))
-  db.ballots.put((id, voter.id), Private(voter.id, Ballot { approves }))
+  _ = access.meal_to(:vote, db, tx, zone, id)
+  db.ballots.put((id, tx.user_id), Private(tx.user_id, Ballot { approves }))
 }
 
 // A verdict is final, so it's only given on the cost that the chef saw.
@@ -42,7 +40,7 @@ export mutation close(
       and db.has_just_saved(old db, id, Meal { ..was, stage: :settled(verdict) })
   }
 
-  var saved = access.meal_to(:close_vote, db, access.actor(tx), id, calendar.today(tx.now, zone))
+  var saved = access.meal_to(:close_vote, db, tx, zone, id)
   :voting(cost) = saved.stage else panic("access only allows this during the vote")
   seen_cost.check_unchanged(
     cost,
