@@ -4,14 +4,16 @@ import server/request_search
 import server/scenarios { anonymous }
 import server/two_worlds
 import ./account { joined, rename_call, signed_in }
+import ./closing
+import ./costing
 import ./kitchen { bid, change_call, lowest_seen, lunch, march, own_id }
 import ./main { play }
+import ./passing_on
 import ./people
 import ./people { invited }
 import ./posting
-import ./closing
-import ./costing
 import ./seating
+import ./striking
 import ./voting
 
 // This finds each export by itself, and fails if one lets in someone that it shouldn't. The contest
@@ -102,9 +104,9 @@ fn set_up_users(name: Str) -> Customer {
   // Each of these only works once, so the test has the others try it first. It won't if the set-up
   // goes on to read a bid, so keep them last.
   admin.send(Server.posting.call_off(doomed_id, Seen.of(lunch()), 0, "No gas"))
-  admin.send(Server.closing.strike_bid(open_id, mistaken))
+  admin.send(Server.striking.strike(open_id, mistaken))
   admin.send(Server.closing.close_bidding(meal_id, winning))
-  admin.send(Server.closing.pass_on(meal_id, winning))
+  admin.send(Server.passing_on.pass(meal_id, winning))
   admin.send(entering)
   _ = admin.send(Server.costing.correct(meal_id, Edit.of(40, 45)))
   sous.send(Server.voting.vote(meal_id, true))
@@ -116,6 +118,8 @@ fn set_up_users(name: Str) -> Customer {
       "/_calls/people/*",
       "/_calls/posting/*",
       "/_calls/closing/*",
+      "/_calls/striking/*",
+      "/_calls/passing_on/*",
       "/_calls/costing/*",
       "/_calls/seating/add",
       "/_calls/seating/remove",

@@ -8,8 +8,8 @@ import ./calendar
 import ./history
 import ./history { PastMeal }
 import ./meal { Meal, Stage, Terms }
-import ./meal_detail { ShownBid, show_bid }
 import ./roles
+import ./shown_bid { ShownBid, show_bid }
 import ./state { State }
 
 // What a meal means for the person who is looking at it.

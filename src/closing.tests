@@ -2,11 +2,9 @@ import tasks
 import test_tabs { css }
 import server/scenarios { becomes_true }
 import ./account { rename_call }
-import ./kitchen {
-  bid, bid_call, bids_on, close_bidding, detail, lowest_seen, lunch, open_kitchen, promote,
-  strike_bid,
-}
+import ./kitchen { bid, bid_call, bids_on, detail, lowest_seen, lunch, open_kitchen, promote }
 import ./main { play }
+import ./striking
 
 with scenarios
 
@@ -50,7 +48,7 @@ test "a cook can't hold off the closing, or a strike, by changing their name" {
       k.head_chef.send(Server.closing.close_bidding(k.id, lowest))
       expect detail(k.di, k.id).stage is :cooking and bids_on(k.di, k.id) == ["Annie 55.00"]
     } else {
-      k.head_chef.send(Server.closing.strike_bid(k.id, lowest))
+      k.head_chef.send(Server.striking.strike(k.id, lowest))
       expect bids_on(k.di, k.id).is_empty()
     }
   })
@@ -74,28 +72,12 @@ test "of a bid and a closing that are sent at once, exactly one is saved" {
   })
 }
 
-test "a struck bid stays on show, and the one before it is the best again" with test_tabs {
-  play(() => {
-    k = open_kitchen()
-    bid(k.ann, k.id, 55)
-    bid(k.bo, k.id, 4.8)
-    office = k.head_chef.open_tab("/meals/{k.id}")
-    office.click("Strike the lowest bid")
-    office.click("Strike it")
-    expect office.texts(css(".struck li")) == ["Struck by a chef: Bo's bid of $4.80"]
-    bid(k.bo, k.id, 48)
-    expect bids_on(k.di, k.id) == ["Bo 48.00", "Ann 55.00"]
-    close_bidding(k.head_chef, k.id)
-    expect strike_bid(k.head_chef, k.id) fails e and e.message == "The bidding has closed."
-  })
-}
-
 test "the bidding can't close with no bids" {
   play(() => {
     k = open_kitchen()
     bid(k.ann, k.id, 55)
     lowest = lowest_seen(k.head_chef, k.id)
-    k.head_chef.send(Server.closing.strike_bid(k.id, lowest))
+    k.head_chef.send(Server.striking.strike(k.id, lowest))
     expect k.head_chef.send(Server.closing.close_bidding(k.id, lowest)) fails e
       and e.message == "Nobody has bid yet."
   })
@@ -106,7 +88,7 @@ test "a cook can't close the bidding or strike a bid, even after a promotion" {
     k = open_kitchen()
     bid(k.ann, k.id, 55)
     lowest = lowest_seen(k.ann, k.id)
-    call = each(Server.closing.close_bidding(k.id, lowest), Server.closing.strike_bid(k.id, lowest))
+    call = each(Server.closing.close_bidding(k.id, lowest), Server.striking.strike(k.id, lowest))
     expect k.ann.send(call) fails e and e.message == "Only a chef can do that."
     promote(k.head_chef, k.ann)
     expect k.ann.send(call) fails e and e.message.contains("another chef has to run it")

@@ -3,7 +3,7 @@ import calls { Edit, Seen }
 import server/backend { ServerZone, Tx }
 import ../share/seats_changed { seats_changed }
 import ./access
-import ./closing
+import ./guards
 import ./meal { Cost, Meal }
 import ./state { State }
 
@@ -24,7 +24,7 @@ export mutation enter(
       and (old db).meals.row(id) is some(was)
       and not was.seated().is_empty()
       and seated.value == was.seated().sorted()
-      and closing.knows_cook(was, struck))
+      and guards.knows_cook(was, struck))
 
   claim if succeeds and (old db).meals.row(id) is some(was) {
     db.has_just_saved(old db, id, Meal { ..was, stage: :voting(cost) })
@@ -36,7 +36,7 @@ export mutation enter(
   }
 
   seated.check_unchanged(saved.seated().sorted(), seats_changed)
-  closing.check_knows_cook(saved, struck)
+  guards.check_knows_cook(saved, struck)
   saved.stage = :voting(cost)
   db.meals.put(id, saved)
 }

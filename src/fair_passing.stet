@@ -1,8 +1,8 @@
 // Proves that the rules of every change keep the bidders from harm once the bidding has closed.
 // Nothing calls this code.
 import server/saved_state { Tx }
-import ./closing
 import ./contest_rules
+import ./guards
 import ./meal { Bid, Meal }
 import ./roles
 
@@ -41,5 +41,5 @@ pub proof fn nobody_acts_unaware_of_a_new_cook(before: Meal, after: Meal, tx: Tx
   require known < before.struck.size
     or (before.stage is :cooking and after.lowest_bid() != before.lowest_bid())
   claim known < after.struck.size
-  claim if after.stage is :cooking { not closing.knows_cook(after, known) }
+  claim if after.stage is :cooking { not guards.knows_cook(after, known) }
 }

@@ -6,14 +6,17 @@ import server/scenarios { TestClient, wait }
 import ../share/money { Money }
 import ./account { signed_in }
 import ./bidding { Offer }
-import ./meal { Bid, HeadCount, Terms }
-import ./meal_detail { MealDetail, ShownBid }
-import ./people { invited }
-import ./posting
 import ./closing
 import ./costing
+import ./meal { Bid, HeadCount, Terms }
+import ./meal_detail { MealDetail }
+import ./passing_on
+import ./people { invited }
+import ./posting
 import ./seating
+import ./shown_bid { ShownBid }
 import ./standings
+import ./striking
 import ./voting
 
 // Every scene starts on Monday, March 1, 2027.
@@ -126,11 +129,11 @@ pub fn close_bidding(chef: TestClient, id: Str) {
 }
 
 pub fn strike_bid(chef: TestClient, id: Str) {
-  chef.send(Server.closing.strike_bid(id, lowest_seen(chef, id)))
+  chef.send(Server.striking.strike(id, lowest_seen(chef, id)))
 }
 
 pub fn pass_on(chef: TestClient, id: Str) {
-  chef.send(Server.closing.pass_on(id, lowest_seen(chef, id)))
+  chef.send(Server.passing_on.pass(id, lowest_seen(chef, id)))
 }
 
 pub fn call_off(chef: TestClient, id: Str, reason: Str) {

@@ -1,7 +1,7 @@
 // All that one meal's screen shows.
 import time
 import server/backend { Now, ServerZone, User }
-import ../share/money { Money, Points }
+import ../share/money { Points }
 import ./access
 import ./access { Act }
 import ./account
@@ -9,12 +9,11 @@ import ./account { name_of }
 import ./ballot_box
 import ./calendar
 import ./contest_rules
-import ./meal { Bid, Meal, Stage, Terms }
+import ./meal { Meal, Stage, Terms }
 import ./roles
 import ./scoring
+import ./shown_bid { ShownBid, is_shown_as, show_bid }
 import ./state { State }
-
-pub data ShownBid { cook_id: Text, cook: Text, amount: Money, dish: Text, at: Moment }
 
 pub data Guest { key id: Text, name: Text }
 
@@ -106,15 +105,6 @@ export query get(user: User, db: State, now: Now, zone: ServerZone, id: Text) ->
     own_vote: ballot_box.own_vote(db, viewer, id),
     outcome: outcome_of(db, saved),
   }
-}
-
-pub spec fn is_shown_as(bid: Bid, shown: ShownBid) -> Bool {
-  (shown.cook_id, shown.amount, shown.dish, shown.at) == (bid.cook_id, bid.amount, bid.dish, bid.at)
-}
-
-pub fn show_bid(db: State, bid: Bid) -> ShownBid {
-  Bid { cook_id, amount, dish, at } = bid
-  ShownBid { cook_id, cook: name_of(db, cook_id), amount, dish, at }
 }
 
 fn table_of(db: State, saved: Meal) -> ShownTable? {

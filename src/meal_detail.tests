@@ -1,5 +1,6 @@
 import test_tabs { BrowserTab, css }
 import server/scenarios { kill, start }
+import ../share/money { Money }
 import ./kitchen { Kitchen, bid, close_bidding, open_kitchen, serve }
 import ./main { play }
 import ./voting

@@ -1,10 +1,8 @@
-// A chef passes a meal on when its cook drops out.
 import tasks
 import test_tabs { css }
 import server/scenarios { TestClient, becomes_true, kill, start, wait }
 import ../share/money { Money }
 import ./account { rename_call }
-import ./closing
 import ./cooks
 import ./kitchen {
   Kitchen, ann_is_cooking, bid, bids_on, call_off, close_bidding, close_vote, cost_call, detail,
@@ -124,7 +122,7 @@ test "a cook can't hold off being replaced by changing their name" {
     k = ann_is_cooking(ann_bids_twice: true)
     lowest = lowest_seen(k.sam, k.id)
     _ = k.ann.send(rename_call("Ann", "Annie"))
-    k.sam.send(Server.closing.pass_on(k.id, lowest))
+    k.sam.send(Server.passing_on.pass(k.id, lowest))
     expect struck_on(k.di, k.id) == ["Annie 52.00", "Annie 45.00"]
   })
 }
@@ -288,7 +286,7 @@ test "of two chefs who pass a meal on at once, one is told that it has just been
     // That comes first even when nobody else is left, so that the chef isn't told to call it off.
     is_last = each(false, true)
     if is_last { pass_on(k.sam, k.id) }
-    call = Server.closing.pass_on(k.id, lowest_seen(k.sam, k.id))
+    call = Server.passing_on.pass(k.id, lowest_seen(k.sam, k.id))
     sent = [k.sam.new_call(call), k.head_chef.new_call(call)]
     simulate(only: [], () => {
       replies = tasks.map_index(2, i => sent[i].send())
@@ -305,7 +303,7 @@ test "a meal that's passed on as its cost is entered, or as its next cook sits, 
     k = ann_is_cooking(ann_bids_twice: true)
     for guest in [copy k.ed, copy k.flo] { guest.send(Server.seating.leave(k.id)) }
     sent = [
-      k.sam.new_call(Server.closing.pass_on(k.id, lowest_seen(k.sam, k.id))),
+      k.sam.new_call(Server.passing_on.pass(k.id, lowest_seen(k.sam, k.id))),
       k.bo.new_call(Server.seating.ask(k.id)),
       k.head_chef.new_call(cost_call(k.sam, k.id, 48)),
     ]

@@ -5,7 +5,7 @@ import server/backend { ServerZone, Tx }
 import ../share/readable { check_readable, is_readable }
 import ./access
 import ./calendar
-import ./closing
+import ./guards
 import ./meal { Meal, Reason, Terms }
 import ./roles
 import ./state { State }
@@ -93,7 +93,7 @@ export mutation call_off(
     == (access.may_now(:call_off, old db, old tx, zone, id)
       and (old db).meals.row(id) is some(was)
       and terms.value == was.terms
-      and closing.knows_cook(was, struck))
+      and guards.knows_cook(was, struck))
 
   claim if succeeds and (old db).meals.row(id) is some(was) {
     db.has_just_saved(old db, id, Meal { ..was, stage: :called_off(reason) })
@@ -104,7 +104,7 @@ export mutation call_off(
     saved.terms,
     "Another chef has changed this meal. Take a look, and try again.",
   )
-  closing.check_knows_cook(saved, struck)
+  guards.check_knows_cook(saved, struck)
   saved.stage = :called_off(reason)
   db.meals.put(id, saved)
 }

@@ -10,12 +10,14 @@ import ./cooks
 import ./costing
 import ./history
 import ./meal_detail
+import ./passing_on
 import ./people
 import ./posting
 import ./reset
 import ./seating
 import ./standings
 import ./state { database }
+import ./striking
 import ./voting
 
 // To keep one user from filling the server, add `calls_per_tenant` (`stet doc OVERLOAD`).
@@ -35,11 +37,13 @@ pub fn add(edit router: backend.Router) {
   costing.add_routes(edit router)
   history.add_routes(edit router)
   meal_detail.add_routes(edit router)
+  passing_on.add_routes(edit router)
   people.add_routes(edit router)
   posting.add_routes(edit router)
   reset.add_routes(edit router)
   seating.add_routes(edit router)
   standings.add_routes(edit router)
+  striking.add_routes(edit router)
   voting.add_routes(edit router)
   backend.add_sign_out(edit router, database)
   router.background(() => account_mail.send_codes(database))

@@ -4,7 +4,6 @@ import time
 import server/scenarios { TestClient, kill, start, wait }
 import ../share/money { Money }
 import ./account { signed_in }
-import ./closing
 import ./cooks
 import ./history
 import ./kitchen {
@@ -13,6 +12,7 @@ import ./kitchen {
 }
 import ./main { play }
 import ./meal { Terms }
+import ./passing_on
 import ./people { invited }
 import ./periods { Period }
 import ./posting
@@ -171,7 +171,7 @@ fn try_passes(chef: TestClient, edit meal: ModelMeal) -> List<Person> {
   var cooks_so_far: List<Person> = [meal.bids[meal.bids.size - 1].0]
   for _ in 0..meal.plan.passes {
     rest = meal.bids.filter(it => not cooks_so_far.has(it.0))
-    reply = chef.post_call(Server.closing.pass_on(meal.id, lowest_seen(chef, meal.id)))
+    reply = chef.post_call(Server.passing_on.pass(meal.id, lowest_seen(chef, meal.id)))
     expect (reply.status() == 200) == not rest.is_empty()
     if rest.min_by(it => it.1) is some((next, _)) {
       cooks_so_far.push(next)

@@ -14,12 +14,15 @@ import ./costing
 import ./history
 import ./meal { Ballot, Cost, Reason, Terms }
 import ./meal_detail
-import ./meal_detail { ShownBid }
+import ./meal_detail
+import ./passing_on
 import ./periods { Period }
 import ./posting
 import ./seating
+import ./shown_bid { ShownBid }
 import ./standings
 import ./state { State }
+import ./striking
 import ./voting
 
 type Reply<T, E> = sent(T) | refused(E)
@@ -160,9 +163,9 @@ fn try_move(move: Move, was: State, author: Tx, zone: ServerZone, id: Text) -> R
     :add_guest(guest_id) => seating.add(edit db, edit tx, zone, id, guest_id)
     :remove_guest(guest_id) => seating.remove(edit db, edit tx, zone, id, guest_id)
     :bid(terms, offer) => bidding.place(edit db, edit tx, zone, id, terms, offer)
-    :strike_bid(lowest) => closing.strike_bid(edit db, edit tx, zone, id, lowest)
+    :strike_bid(lowest) => striking.strike(edit db, edit tx, zone, id, lowest)
     :close_bidding(lowest) => closing.close_bidding(edit db, edit tx, zone, id, lowest)
-    :pass_on(lowest) => closing.pass_on(edit db, edit tx, zone, id, lowest)
+    :pass_on(lowest) => passing_on.pass(edit db, edit tx, zone, id, lowest)
     :enter_cost(seated, struck, cost) =>
       costing.enter(edit db, edit tx, zone, id, seated, struck, cost)
     :correct_cost(cost) => return :cost(costing.correct(edit db, edit tx, zone, id, cost))

@@ -2,13 +2,13 @@
 // The model is written from NOTES.md. It keeps two lists, and hands each freed seat on.
 import server/scenarios { TestClient, move_clock, wait }
 import ./board
-import ./closing
 import ./kitchen {
   Kitchen, bid_call, call_off, change_call, close_bidding, detail, enter_cost, lowest_seen, lunch,
   march, open_kitchen, own_id, table_at,
 }
 import ./main { play }
 import ./meal { Terms }
+import ./passing_on
 import ./seating
 import ./voting
 
@@ -127,7 +127,7 @@ fn send(k: Kitchen, was: Terms, step: Step) -> Int {
     :pass_on(chef) => {
       // With no bid to have seen, there's no request to send.
       if detail(k.cy, k.id).bids.is_empty() { return 400 }
-      client(k, chef).post_call(Server.closing.pass_on(k.id, lowest_seen(k.cy, k.id))).status()
+      client(k, chef).post_call(Server.passing_on.pass(k.id, lowest_seen(k.cy, k.id))).status()
     }
     :vote(voter) => client(k, voter).post_call(Server.voting.vote(k.id, true)).status()
   }

@@ -2,7 +2,8 @@
 import avatar { Avatar }
 import widgets/relative_time { RelativeTime }
 import ../../share/money { Money, dollars }
-import ../../src/meal_detail { MealDetail, ShownBid }
+import ../../src/meal_detail { MealDetail }
+import ../../src/shown_bid { ShownBid }
 
 pub view BidLadder(meal: MealDetail) {
   <h2>"The bids"</h2>

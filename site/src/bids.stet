@@ -1,5 +1,6 @@
 // Who is lowest on a meal and who cooks it, under the same names as in src/meal.stet.
-import ../../src/meal_detail { MealDetail, ShownBid }
+import ../../src/meal_detail { MealDetail }
+import ../../src/shown_bid { ShownBid }
 
 // The server sends the bids from the lowest up.
 pub fn lowest_bid(meal: MealDetail) -> read ShownBid? { meal.bids.first() }

@@ -3,7 +3,10 @@ import calls { Seen }
 import widgets/dialog
 import ../../share/money { dollars }
 import ../../src/closing
-import ../../src/meal_detail { MealDetail, ShownBid }
+import ../../src/meal_detail { MealDetail }
+import ../../src/passing_on
+import ../../src/shown_bid { ShownBid }
+import ../../src/striking
 import ./bids { lowest_bid }
 import ./cost_forms { CorrectCostDialog }
 import ./direction { isolated }
@@ -76,7 +79,7 @@ fn strike_bid(id: Text, lowest: ShownBid) {
   detail = "This is for a bid that was a mistake. Everyone will see that it was struck."
   if await dialog.confirm(question, detail: detail, accept: "Strike it", is_destructive: true) {
     // allow(unchecked-edit): This is the bid that the question named, whatever has come in since.
-    await Server.closing.strike_bid(id, Seen.of(lowest))
+    await Server.striking.strike(id, Seen.of(lowest))
   }
 }
 
@@ -96,6 +99,6 @@ fn pass_on(meal: MealDetail, cook: known_cook) {
   }
 
   // allow(unchecked-edit): This is the cook whom the question named, whatever has happened since.
-  await Server.closing.pass_on(meal.id, Seen.of(lowest))
+  await Server.passing_on.pass(meal.id, Seen.of(lowest))
   cook.passed_on(meal)
 }
