@@ -97,7 +97,7 @@ Everything else is only tested: accounts, who sees email addresses, that a newco
 - src/access.stet says who may do what and when, and src/scoring.stet decides verdicts and points.
 - src/crew.stet keeps the crew's names apart, and share/readable.stet says what text can be read.
 - src/secrecy.stet, src/fair_table.stet, src/fair_passing.stet and src/lemmas.stet are only proofs. Each other claim is on the function that it's about.
-- The files that src/routes.stet lists export what the screens in site/src/ call. site/src/known_cook.stet keeps track of which cook a chef knows of.
+- The files that src/routes.stet lists export what the screens in site/src/ call. site/src/guards.stet and src/guards.stet stop a press that was made unawares.
 - Of Stet's parts, the page uses the look, data_table, combobox, dialog, menus, tabs, toasts, relative_time, avatar and icons. The crew, the bids, a meal's table and a cook's record are lists and not data tables, since each has one order and no columns to compare.
 
 ## Putting it online

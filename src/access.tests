@@ -6,6 +6,7 @@ import server/two_worlds
 import ./account { joined, rename_call, signed_in }
 import ./closing
 import ./costing
+import ./guards { KnownCook }
 import ./kitchen { bid, change_call, lowest_seen, lunch, march, own_id }
 import ./main { play }
 import ./passing_on
@@ -98,12 +99,13 @@ fn set_up_users(name: Str) -> Customer {
   bid(user, meal_id, 50)
   bid(dropout, meal_id, 48)
   bid(user, open_id, 5)
-  entering = Server.costing.enter(meal_id, Seen.of([own_id(sous)]), 1, 40)  // once it's passed on
+  (first_cook, next_cook) = (KnownCook { struck_count: 0 }, KnownCook { struck_count: 1 })
+  entering = Server.costing.enter(meal_id, Seen.of([own_id(sous)]), next_cook, 40)
   (winning, mistaken) = (lowest_seen(admin, meal_id), lowest_seen(admin, open_id))
 
   // Each of these only works once, so the test has the others try it first. It won't if the set-up
   // goes on to read a bid, so keep them last.
-  admin.send(Server.posting.call_off(doomed_id, Seen.of(lunch()), 0, "No gas"))
+  admin.send(Server.posting.call_off(doomed_id, Seen.of(lunch()), first_cook, "No gas"))
   admin.send(Server.striking.strike(open_id, mistaken))
   admin.send(Server.closing.close_bidding(meal_id, winning))
   admin.send(Server.passing_on.pass(meal_id, winning))

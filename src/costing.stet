@@ -4,19 +4,20 @@ import server/backend { ServerZone, Tx }
 import ../share/seats_changed { seats_changed }
 import ./access
 import ./guards
+import ./guards { KnownCook }
 import ./meal { Cost, Meal }
 import ./state { State }
 
 // This also closes the table and opens the vote, so it takes the ids of those whom the chef saw
 // seated. They're sorted, since it's the same table whoever sat down first. The cost is one cook's,
-// so it also takes how many `struck` bids the chef knows of.
+// so it also takes the `cook` whom the chef knows of.
 export mutation enter(
   edit db: State,
   edit tx: Tx,
   zone: ServerZone,
   id: Text,
   seated: Seen<List<Text>>,
-  struck: Int,
+  cook: KnownCook,
   cost: Cost,
 ) {
   claim succeeds
@@ -24,7 +25,7 @@ export mutation enter(
       and (old db).meals.row(id) is some(was)
       and not was.seated().is_empty()
       and seated.value == was.seated().sorted()
-      and guards.knows_cook(was, struck))
+      and guards.knows_cook(was, cook))
 
   claim if succeeds and (old db).meals.row(id) is some(was) {
     db.has_just_saved(old db, id, Meal { ..was, stage: :voting(cost) })
@@ -36,7 +37,7 @@ export mutation enter(
   }
 
   seated.check_unchanged(saved.seated().sorted(), seats_changed)
-  guards.check_knows_cook(saved, struck)
+  guards.check_knows_cook(saved, cook)
   saved.stage = :voting(cost)
   db.meals.put(id, saved)
 }

@@ -3,6 +3,7 @@
 import server/saved_state { Tx }
 import ./contest_rules
 import ./guards
+import ./guards { KnownCook }
 import ./meal { Bid, Meal }
 import ./roles
 
@@ -36,10 +37,13 @@ pub proof fn every_bid_stays_on_show(before: Meal, after: Meal, tx: Tx, bid: Bid
 }
 
 // Struck bids never get fewer, so once a chef's count of them is behind, it stays behind.
-pub proof fn nobody_acts_unaware_of_a_new_cook(before: Meal, after: Meal, tx: Tx, known: Int) {
+pub proof fn nobody_acts_unaware_of_a_new_cook(before: Meal, after: Meal, tx: Tx, cook: KnownCook) {
+  spec known = cook.struck_count
+
   require contest_rules.has_fair_bids(before, after, tx), known <= before.struck.size
   require known < before.struck.size
     or (before.stage is :cooking and after.lowest_bid() != before.lowest_bid())
+
   claim known < after.struck.size
-  claim if after.stage is :cooking { not guards.knows_cook(after, known) }
+  claim if after.stage is :cooking { not guards.knows_cook(after, cook) }
 }

@@ -8,6 +8,7 @@ import ./account { signed_in }
 import ./bidding { Offer }
 import ./closing
 import ./costing
+import ./guards { KnownCook }
 import ./meal { Bid, HeadCount, Terms }
 import ./meal_detail { MealDetail }
 import ./passing_on
@@ -136,9 +137,11 @@ pub fn pass_on(chef: TestClient, id: Str) {
   chef.send(Server.passing_on.pass(id, lowest_seen(chef, id)))
 }
 
+fn cook_in(seen: MealDetail) -> KnownCook { KnownCook { struck_count: seen.struck.size } }
+
 pub fn call_off(chef: TestClient, id: Str, reason: Str) {
   seen = detail(chef, id)
-  chef.send(Server.posting.call_off(id, Seen.of(seen.terms), seen.struck.size, reason))
+  chef.send(Server.posting.call_off(id, Seen.of(seen.terms), cook_in(seen), reason))
 }
 
 pub fn promote(head_chef: TestClient, cook: TestClient) {
@@ -148,7 +151,7 @@ pub fn promote(head_chef: TestClient, cook: TestClient) {
 pub fn cost_call(viewer: TestClient, id: Str, cost: Money) -> ExportCall<()> {
   seen = detail(viewer, id)
   seated = seen.table?.seated else []
-  Server.costing.enter(id, Seen.of(seated.map(it => copy it.id).sorted()), seen.struck.size, cost)
+  Server.costing.enter(id, Seen.of(seated.map(it => copy it.id).sorted()), cook_in(seen), cost)
 }
 
 pub fn enter_cost(chef: TestClient, id: Str, cost: Money) { chef.send(cost_call(chef, id, cost)) }

@@ -6,6 +6,7 @@ import ../share/readable { check_readable, is_readable }
 import ./access
 import ./calendar
 import ./guards
+import ./guards { KnownCook }
 import ./meal { Meal, Reason, Terms }
 import ./roles
 import ./state { State }
@@ -79,21 +80,21 @@ export mutation change(
 }
 
 // This can't be undone, so it's only done to the meal as the chef saw it, with these `terms` and
-// this many `struck` bids.
+// this `cook`.
 export mutation call_off(
   edit db: State,
   edit tx: Tx,
   zone: ServerZone,
   id: Text,
   terms: Seen<Terms>,
-  struck: Int,
+  cook: KnownCook,
   reason: Reason,
 ) {
   claim succeeds
     == (access.may_now(:call_off, old db, old tx, zone, id)
       and (old db).meals.row(id) is some(was)
       and terms.value == was.terms
-      and guards.knows_cook(was, struck))
+      and guards.knows_cook(was, cook))
 
   claim if succeeds and (old db).meals.row(id) is some(was) {
     db.has_just_saved(old db, id, Meal { ..was, stage: :called_off(reason) })
@@ -104,7 +105,7 @@ export mutation call_off(
     saved.terms,
     "Another chef has changed this meal. Take a look, and try again.",
   )
-  guards.check_knows_cook(saved, struck)
+  guards.check_knows_cook(saved, cook)
   saved.stage = :called_off(reason)
   db.meals.put(id, saved)
 }

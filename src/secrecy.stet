@@ -11,6 +11,7 @@ import ./board
 import ./closing
 import ./cooks
 import ./costing
+import ./guards { KnownCook }
 import ./history
 import ./meal { Ballot, Cost, Reason, Terms }
 import ./meal_detail
@@ -132,7 +133,7 @@ pub fn record_keeps(secret: Secret, edit db: State, user: User, cook_id: Text) -
 pub type Move =
   | post(Terms)
   | change(Edit<Terms>)
-  | call_off(Seen<Terms>, Int, Reason)
+  | call_off(Seen<Terms>, KnownCook, Reason)
   | ask_for_seat
   | leave_table
   | add_guest(Text)
@@ -141,7 +142,7 @@ pub type Move =
   | strike_bid(Seen<ShownBid>)
   | close_bidding(Seen<ShownBid>)
   | pass_on(Seen<ShownBid>)
-  | enter_cost(Seen<List<Text>>, Int, Cost)
+  | enter_cost(Seen<List<Text>>, KnownCook, Cost)
   | correct_cost(Edit<Cost>)
   | vote(Bool)
   | close_vote(Seen<Cost>)
@@ -156,8 +157,8 @@ fn try_move(move: Move, was: State, author: Tx, zone: ServerZone, id: Text) -> R
   match move {
     :post(terms) => return :id(posting.post(edit db, edit tx, zone, terms))
     :change(terms) => return :terms(posting.change(edit db, edit tx, zone, id, terms))
-    :call_off(terms, struck, reason) =>
-      posting.call_off(edit db, edit tx, zone, id, terms, struck, reason)
+    :call_off(terms, cook, reason) =>
+      posting.call_off(edit db, edit tx, zone, id, terms, cook, reason)
     :ask_for_seat => seating.ask(edit db, edit tx, zone, id)
     :leave_table => seating.leave(edit db, edit tx, zone, id)
     :add_guest(guest_id) => seating.add(edit db, edit tx, zone, id, guest_id)
@@ -166,8 +167,7 @@ fn try_move(move: Move, was: State, author: Tx, zone: ServerZone, id: Text) -> R
     :strike_bid(lowest) => striking.strike(edit db, edit tx, zone, id, lowest)
     :close_bidding(lowest) => closing.close_bidding(edit db, edit tx, zone, id, lowest)
     :pass_on(lowest) => passing_on.pass(edit db, edit tx, zone, id, lowest)
-    :enter_cost(seated, struck, cost) =>
-      costing.enter(edit db, edit tx, zone, id, seated, struck, cost)
+    :enter_cost(seated, cook, cost) => costing.enter(edit db, edit tx, zone, id, seated, cook, cost)
     :correct_cost(cost) => return :cost(costing.correct(edit db, edit tx, zone, id, cost))
     :vote(approves) => voting.vote(edit db, edit tx, zone, id, approves)
     :close_vote(cost) => voting.close(edit db, edit tx, zone, id, cost)

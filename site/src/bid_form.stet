@@ -1,14 +1,14 @@
 // Where a cook bids.
-import calls { Seen }
 import editing { Draft }
 import widgets/dialog
 import ../../share/bid_limit { max_bids_per_cook }
 import ../../share/money { Money, dollars, per_head }
 import ../../share/readable { is_readable }
 import ../../src/bidding { Offer }
-import ../../src/meal { Price, Terms }
+import ../../src/meal { Price }
 import ../../src/meal_detail { MealDetail }
 import ./bids { is_lowest_bidder, lowest_bid }
+import ./guards { price_guard, terms_guard }
 import ./layout { Field, MoneyField }
 
 const undercuts: List<Money> = [0.25, 1, 5]
@@ -21,27 +21,8 @@ pub view BidForm(meal: MealDetail) {
       offer.dish.set(dish)
     })
 
-  // After a change, the next press sends the terms from before it, and so is refused.
-  // `calls.deciding_on` won't do for that, since it takes a change that comes during one of the
-  // cook's own saves for theirs.
-  var last_terms = meal.terms
-  var before_change: Terms? = none
-
-  // The terms that the price was begun for. They're its field's key, so after Back or a reload the
-  // page only puts it back if they still hold, and otherwise quotes it (`stet doc WEB.typing`).
-  var begun_for = meal.terms
-
-  // If it's then typed over for other terms, it mustn't come back for the first ones. The page
-  // doesn't put back a field whose handler has changed a record, which is all that this is for.
-  var retyped_for = meal.terms
-
-  task notice_changes {
-    restart on meal.terms
-
-    if meal.terms != @last_terms { @before_change = @last_terms }
-    @last_terms = meal.terms
-    if @draft.amount.text().is_empty() { (@begun_for, @retyped_for) = (meal.terms, meal.terms) }
-  }
+  live guard = terms_guard(meal.terms)
+  live typing = price_guard(meal.terms, @draft.amount.text().is_empty())
 
   // A cook can't take a bid back, so ask about one that looks like a slip of the decimal point.
   fn place(offer: Offer) -> Bool {
@@ -49,12 +30,8 @@ pub view BidForm(meal: MealDetail) {
       return false
     }
 
-    // allow(unchecked-edit): These are the terms that the cook knows of.
-    await Server.bidding.place(meal.id, Seen.of(@before_change else meal.terms), offer) catch e {
-      if e.code != "changed_elsewhere" { fail e }
-      await next_draw()  // The meal has been fetched again with the refusal.
-      @before_change = none
-      fail calls.invalid(e.message)
+    await Server.bidding.place(meal.id, @guard.known_terms, offer) catch e {
+      fail await @guard.explain(e)
     }
 
     true
@@ -75,8 +52,8 @@ pub view BidForm(meal: MealDetail) {
     <MoneyField
       label="Your price for the table"
       value={edit @draft.amount}
-      key={@begun_for}
-      on.input={if meal.terms != @begun_for { @retyped_for = meal.terms }}
+      key={@typing.field_key}
+      on.input={@typing.note_typing()}
     />
     <div class="row">
       <span class="muted">"Undercut by"</span>

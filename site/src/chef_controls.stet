@@ -10,11 +10,10 @@ import ../../src/striking
 import ./bids { lowest_bid }
 import ./cost_forms { CorrectCostDialog }
 import ./direction { isolated }
-import ./known_cook { known_cook }
+import ./guards { chef_guard }
 import ./terms_forms { CallOffDialog, ChangeDialog }
 
-pub view ChefButtons(meal: MealDetail, cook: known_cook) {
-  live decision = calls.deciding_on(meal.terms)
+pub view ChefButtons(meal: MealDetail, guard: chef_guard) {
   var is_changing = false
   var is_calling_off = false
   var is_correcting = false
@@ -23,7 +22,7 @@ pub view ChefButtons(meal: MealDetail, cook: known_cook) {
     <button on.click={@is_changing = true}>"Change"</button>
   }
   if meal.allowed.has(:pass_on) {
-    <button on.click={await pass_on(meal, cook)}>"Pass it on"</button>
+    <button on.click={await pass_on(meal, guard)}>"Pass it on"</button>
   }
   if meal.allowed.has(:call_off) {
     <button on.click={@is_calling_off = true}>"Call off"</button>
@@ -38,12 +37,7 @@ pub view ChefButtons(meal: MealDetail, cook: known_cook) {
     <ChangeDialog id={meal.id} terms={meal.terms} on.close={@is_changing = false}/>
   }
   if @is_calling_off {
-    <CallOffDialog
-      id={meal.id}
-      terms={@decision.seen}
-      cook={cook}
-      on.close={@is_calling_off = false}
-    />
+    <CallOffDialog id={meal.id} guard={guard} on.close={@is_calling_off = false}/>
   }
 }
 
@@ -83,7 +77,7 @@ fn strike_bid(id: Text, lowest: ShownBid) {
   }
 }
 
-fn pass_on(meal: MealDetail, cook: known_cook) {
+fn pass_on(meal: MealDetail, guard: chef_guard) {
   lowest = lowest_bid(meal) else panic("a meal that's being cooked has a bid")
 
   // If nobody else has bid there's nothing to ask, and the server's refusal says what to do.
@@ -100,5 +94,5 @@ fn pass_on(meal: MealDetail, cook: known_cook) {
 
   // allow(unchecked-edit): This is the cook whom the question named, whatever has happened since.
   await Server.passing_on.pass(meal.id, Seen.of(lowest))
-  cook.passed_on(meal)
+  guard.note_passing_on(meal)
 }

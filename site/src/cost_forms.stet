@@ -1,25 +1,21 @@
 // Where a chef enters the real cost of the ingredients, or corrects it.
-import calls
 import editing { Draft }
 import locale
 import widgets/dialog
-import ../../share/seats_changed { seats_changed }
 import ../../src/costing
 import ../../src/meal { Cost }
 import ../../src/meal_detail { Guest }
 import ./direction { isolated }
-import ./known_cook { known_cook }
+import ./guards { chef_guard, seats_guard }
 import ./layout { MoneyField }
 
-pub view CostForm(id: Text, seated: List<Guest>, cook: known_cook) {
-  live decision = calls.deciding_on(seated.map(guest => copy guest.id).sorted())
+pub view CostForm(id: Text, seated: List<Guest>, guard: chef_guard) {
+  live seats = seats_guard(seated)
 
   <form
     class="card"
-    on.submit={await Server.costing.enter(id, @decision.seen, cook.struck, form) catch e {
-      fail await cook.with_news(
-        if e.code == "changed_elsewhere" { calls.invalid(seats_changed) } else { e }
-      )
+    on.submit={await Server.costing.enter(id, @seats.known_seats, guard.known_cook, form) catch e {
+      fail await guard.explain(@seats.explain(e))
     }}
   >
     <h2>"What did it cost?"</h2>

@@ -10,7 +10,7 @@ import ./bids { is_cooked_by, lowest_bid }
 import ./chef_controls { CloseBiddingCard, ChefButtons }
 import ./cost_forms { CostForm }
 import ./direction { isolated }
-import ./known_cook { known_cook }
+import ./guards { chef_guard }
 import ./layout { Shell }
 import ./receipt { Receipt }
 import ./table_card { TableCard }
@@ -18,7 +18,7 @@ import ./vote_card { VoteCard }
 
 view MealScreen(id: Text) at "/meals/{id}" in Shell {
   live meal = await Server.meal_detail.get(id)
-  live cook = known_cook(@meal)
+  live guard = chef_guard(@meal)
 
   <title>{@meal.terms.title}</title>
   <main class="flow">
@@ -27,7 +27,7 @@ view MealScreen(id: Text) at "/meals/{id}" in Shell {
         <h1><bdi>{@meal.terms.title}</bdi></h1>
         <p>"{locale.date(@meal.terms.day, :full)} · posted by "<bdi>{@meal.posted_by}</bdi></p>
       </hgroup>
-      <ChefButtons meal={@meal} cook={@cook}/>
+      <ChefButtons meal={@meal} guard={@guard}/>
     </header>
     <Steps stage={@meal.stage}/>
     <div class="meal-columns">
@@ -42,7 +42,7 @@ view MealScreen(id: Text) at "/meals/{id}" in Shell {
           <Receipt meal={@meal} verdict={verdict} outcome={outcome}/>
         } else {
           <Slate meal={@meal}/>
-          <NextMove meal={@meal} cook={@cook}/>
+          <NextMove meal={@meal} guard={@guard}/>
         }
       </div>
       <div class="stack">
@@ -53,14 +53,14 @@ view MealScreen(id: Text) at "/meals/{id}" in Shell {
   </main>
 }
 
-view NextMove(meal: MealDetail, cook: known_cook) {
+view NextMove(meal: MealDetail, guard: chef_guard) {
   match meal.stage {
     :bidding if meal.allowed.has(:bid) => <BidForm meal={meal}/>
     :bidding if meal.allowed.has(:close_bidding) => <CloseBiddingCard meal={meal}/>
     :cooking if meal.allowed.has(:enter_cost) => <CostForm
       id={meal.id}
       seated={meal.table?.seated else []}
-      cook={cook}
+      guard={guard}
     />
     :bidding | :cooking => <p class="alert next">{what_comes_next(meal)}</p>
     :voting(cost) => <VoteCard meal={meal} cost={cost}/>

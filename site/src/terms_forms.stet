@@ -1,12 +1,11 @@
 // The dialogs in which a chef posts a meal, changes it or calls it off.
-import calls { Seen }
 import editing { Draft }
 import router
 import time
 import widgets/dialog
 import ../../src/meal { Terms }
 import ../../src/posting
-import ./known_cook { known_cook }
+import ./guards { chef_guard }
 import ./layout { Field, MoneyField }
 
 pub view PostDialog(today: time.Date, on.close) {
@@ -59,13 +58,13 @@ pub view ChangeDialog(id: Text, terms: Terms, on.close) {
   </dialog.Dialog>
 }
 
-pub view CallOffDialog(id: Text, terms: Seen<Terms>, cook: known_cook, on.close) {
+pub view CallOffDialog(id: Text, guard: chef_guard, on.close) {
   <dialog.Dialog aria-label="Call off this meal?" on.close={on.close()}>
     <h2>"Call off this meal?"</h2>
     <form
       on.submit={
-        await Server.posting.call_off(id, terms, cook.struck, form) catch e {
-          fail await cook.with_news(e)
+        await Server.posting.call_off(id, guard.known_terms, guard.known_cook, form) catch e {
+          fail await guard.explain(e)
         }
         await on.close()
       }

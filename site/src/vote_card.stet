@@ -64,7 +64,7 @@ fn yet_to_vote(meal: MealDetail) -> Text? {
 }
 
 view CloseVoteButton(meal: MealDetail, cost: Cost) {
-  live decision = calls.deciding_on(cost)
+  live decision = calls.deciding_on(cost)  // A verdict is final, so a corrected cost stops it once.
   live warning = if meal.voters.is_empty() {
     "Nobody has voted, so the meal will fail."
   } else {
