@@ -2,16 +2,13 @@
 import calls { Edit }
 import server/backend { Password, Session, Tx, User }
 import server/store
-import ../share/joining { anyone_may_join }
 import ../share/readable { check_readable }
 import ./access
 import ./account_mail
 import ./crew
 import ./roles
 import ./roles { Role }
-import ./state { database, State }
-
-pub type UserName = state.UserName
+import ./state { database, State, UserName }
 
 pub fn name_of(db: State, user_id: Str) -> Text { db.names.get(user_id) else "" }
 
@@ -54,7 +51,6 @@ export mutation join(
 ) by anyone {
   safe to repeat
 
-  if not anyone_may_join { fail calls.forbidden("You need an invitation to join.") }
   check_readable(name, "name")
   account_mail.check_can_send()
   backend.sign_up_with_code(edit session, email, password, code, database, (draft, user) => {

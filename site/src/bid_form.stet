@@ -44,7 +44,7 @@ pub view BidForm(meal: MealDetail) {
     on.submit={if await place(form) { form.reset() }}
   >
     <h2>"Your bid"</h2>
-    <Standing meal={meal}/>
+    <LeadNotice meal={meal}/>
     if bids_left(meal) <= 10 {
       <p class="muted">"You have {bids_left(meal).with_noun("bid", "bids")} left on this meal."</p>
     }
@@ -89,7 +89,8 @@ fn confirm_steep_bid(amount: Money, to_beat: Money) -> Bool {
   )
 }
 
-view Standing(meal: MealDetail) {
+// Tells a cook who has bid whether they're still the lowest.
+view LeadNotice(meal: MealDetail) {
   lowest = lowest_bid(meal) else return
 
   if is_lowest_bidder(meal, meal.viewer_id) {

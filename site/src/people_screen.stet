@@ -47,10 +47,17 @@ view PeopleScreen() at "/people" in Shell {
   </main>
 }
 
-view NewcomerRow(person: Person) {
+// Shows who someone is, and then what a chef can do about them.
+view Row(person: Person, children: view()) {
   <li tabindex="-1">
     <Avatar name={person.name}/>
     <div><bdi>{person.name}</bdi><small>{person.email}</small></div>
+    children()
+  </li>
+}
+
+view NewcomerRow(person: Person) {
+  <Row person={person}>
     <div class="row">
       for role in [Role.cook, Role.diner] key role {
         <button
@@ -68,20 +75,18 @@ view NewcomerRow(person: Person) {
         "Turn away"
       </button>
     </div>
-  </li>
+  </Row>
 }
 
 view PersonRow(person: Person, roles: List<Role>) {
-  <li tabindex="-1">
-    <Avatar name={person.name}/>
-    <div><bdi>{person.name}</bdi><small>{person.email}</small></div>
+  <Row person={person}>
     <div class="row end">
       if person.is_invited { <span class="badge warning">"Invited"</span> }
       if person.is_disabled { <span class="badge danger">"Disabled"</span> }
       <span class="badge">{person.role.label}</span>
       if person.may_change { <PersonMenu person={person} roles={roles}/> }
     </div>
-  </li>
+  </Row>
 }
 
 view PersonMenu(person: Person, roles: List<Role>) {
