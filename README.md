@@ -1,20 +1,39 @@
 # Staff Meal Underbid
 
-A contest for a bistro's crew. A chef posts the staff meal with a head count and a top budget, the cooks underbid each other, and the lowest bidder cooks. If they drop out, a chef passes the meal on to the next lowest. People take the seats at its table or wait for one, and only those who are seated vote. Staying within the bid and winning more than half their votes earns the amount saved, as points. Failing gives a point to each outbid rival. NOTES.md has the rules.
+Staff Meal Underbid is a web app that turns a bistro's staff meal into a contest. A chef posts the meal with a head count and a top budget, the cooks underbid each other, and the lowest bidder cooks it. People take the seats at its table or wait for one, and those who are seated vote on whether it was good.
 
-    ADMIN_EMAIL=you@example.com ADMIN_PASSWORD=… stet run --watch
+A cook who stays within their bid and wins more than half the votes earns the amount saved, as points. If they fail, each rival whom they outbid gets a point. NOTES.md has all the rules.
 
-Open http://127.0.0.1:8081 and sign in with those, as the head chef. Invite the crew under People, or let them in as they join. `stet run` prints the mail that it would send. It needs Node 22.15 or later, and `stet test` needs Chromium too.
+## Running it
+You need Stet, and Node 22.15 or later. In this folder, run:
 
-## Names and text
-Two of the crew can't be given the same name. Names are the same if they differ only in capitals, in spaces at the ends or doubled spaces, in characters that show nothing, or in whether an accented letter was typed as one character or two.
+    ADMIN_EMAIL=you@example.com ADMIN_PASSWORD=change-this-soon stet run --watch
 
-A new name, title or dish needs one character that shows something, and can't have a control character, a line break, or a direction override, embedding or isolate. What shows nothing is spaces, controls, Unicode's default ignorable characters, U+2800, U+FFF9 to U+FFFC and U+1D159. Those can still stand beside something that shows, as the joiners in Persian and in emoji do, and so can the direction marks such as U+200E.
+Open http://127.0.0.1:8081, and sign in with that address and password. You are the head chef. The server saves everything in the folder data/, and it prints each email in the terminal in place of sending it.
 
-The page isolates each name, title, dish and reason, so one that reads from right to left doesn't move the text beside it.
+To check a change, run `stet prove --thorough` and then `stet test --thorough --scripts`. The tests need Chromium too.
+
+## Your first meal
+You need one cook besides yourself, so you'll play her in a second window.
+1. Open the same address in a private window, and press "Create an account". Join as Ann, with any email address and a long password. The code that the page then asks for is in the terminal.
+2. In your own window, open People and press "Let in as cook". You could also have invited her from there.
+3. On the board, press "Post a meal". Call it Lunch, give it a head count of 2 and a top budget of $60, and press "Open the bidding". Then press "Take a seat", since only those who are seated can vote.
+4. As Ann, open Lunch from the board. Offer to cook dal for $45, and press "Place bid". Any other cook could now underbid her.
+5. As the chef, press "Close the bidding" and confirm it. Ann is now the cook. If she dropped out, "Pass it on" would give the meal to the next lowest bidder.
+6. Once the meal has been served, type a real cost of $40 and press "Enter the cost". That opens the vote.
+7. Vote "Yes, it was", and then press "Close the vote" and "Give the verdict". Ann stayed within her bid and pleased the table, so the $20 that's left of the budget gives her 20 points under Standings.
 
 ## What's proved, and what's tested
-The proofs are about what the server saves and sends, and not about the page. They don't promise that a call gets an answer. They take Stet's word for its store, and for who is signed in and with what role. A person here means an account, so nothing is proved about someone who has two.
+A rule that's proved holds for every input, while a test only tries some. In short, these are proved of the server:
+- Only the right people can bid, run a meal, take a seat or vote, and only at the right stage.
+- A new bid is lower than every standing bid, and seats go to people in the order that they asked.
+- A verdict counts each vote once, and the points and the standings follow from the verdicts.
+- Nothing that the contest's screens are sent shows how someone else voted, apart from the final totals.
+
+All that the page does is only tested. So are signing in, most of managing people, and what happens in a crash or on a bad network. The rest of this section has the details.
+
+### What the proofs rest on
+The proofs are about what the server saves and sends. They don't promise that a call gets an answer. They take Stet's word for its store, and for who is signed in and with what role. A person here means an account, so nothing is proved about someone who has two.
 
 Several of the rules below rely on jobs that are only tested: working out which day it is at the bistro, looking up a person's name, and telling who is one of the crew, whether two names are the same and which characters can be read.
 
@@ -67,7 +86,9 @@ That proof doesn't cover the account routes, a route that's added later, or how 
 ### Only checked or tested
 That only a chef sets someone else's name is checked as each change is saved, and isn't proved. Which roles a chef may give is proved of the function that decides it, and the rest of managing people is only tested.
 
-Everything else is only tested: accounts, who sees email addresses, that a newcomer learns nothing of the crew's names, which old meals get a table, the limit on one person's saves, people acting at once, lost replies, crashes, that no request causes a panic, and all that the page shows. src/season.tests plays generated meals on the whole server, and compares the outcome with a plain model. src/table_model.tests does the same for the table and src/crew.tests for names. src/new_cook.tests and src/stale_price.tests draw what happens between someone's typing and their press. The three files src/before_*.tests start on stores that earlier releases saved.
+Everything else is only tested. That includes accounts, who sees email addresses, that a newcomer learns nothing of the crew's names, which old meals get a table, the limit on one person's saves, people acting at once, lost replies, crashes, that no request causes a panic, and all that the page shows.
+
+src/season.tests plays generated meals on the whole server, and compares the outcome with a plain model. src/table_model.tests does the same for the table and src/crew.tests for names. src/new_cook.tests and src/stale_price.tests draw what happens between someone's typing and their press. The three files src/before_*.tests start on stores that earlier releases saved, and src/first_meal.tests follows the seven steps above.
 
 ## Known limits
 ### Whom the contest trusts
@@ -93,11 +114,15 @@ Everything else is only tested: accounts, who sees email addresses, that a newco
 - An old name, title or dish that has an unmatched direction isolate can still move the text beside it.
 
 ## Finding your way
-- src/meal.stet has the saved types, where a table is one line of people whose first so many are seated. src/state.stet holds every change to the rules in src/contest_rules.stet.
-- src/access.stet says who may do what and when, and src/scoring.stet decides verdicts and points.
+The server is in src/, the page is in site/, and what both use is in share/.
+- src/meal.stet has the saved types, where a table is one line of people whose first so many are seated. It also says who is the lowest bidder and who is the cook, as site/src/bids.stet does for the page.
+- src/state.stet holds every change to the rules in src/contest_rules.stet.
+- src/access.stet says who may do what and when, src/ballot_box.stet reads the ballots, and src/scoring.stet decides verdicts and points.
+- The files that src/routes.stet lists export what the screens in site/src/ call.
+- site/src/guards.stet keeps track of what a person knew when they pressed, and src/guards.stet has the server's checks of the cook and the lowest bid.
 - src/crew.stet keeps the crew's names apart, and share/readable.stet says what text can be read.
 - src/secrecy.stet, src/fair_table.stet, src/fair_passing.stet and src/lemmas.stet are only proofs. Each other claim is on the function that it's about.
-- The files that src/routes.stet lists export what the screens in site/src/ call. site/src/guards.stet and src/guards.stet stop a press that was made unawares.
+- src/kitchen.tests has the cast and the steps that the tests share, and src/old_data.tests starts a test on an old store.
 - Of Stet's parts, the page uses the look, data_table, combobox, dialog, menus, tabs, toasts, relative_time, avatar and icons. The crew, the bids, a meal's table and a cook's record are lists and not data tables, since each has one order and no columns to compare.
 
 ## Putting it online
@@ -108,3 +133,10 @@ For a hosting service, run `stet release --verify --target x86_64-linux-gnu` and
 - ADMIN_EMAIL and ADMIN_PASSWORD add a head chef. The server starts without them, but nobody can be let in until there is one. Use an address that's yours, since its mail can reset the password. Head chefs can demote or disable each other, and if none can sign in, a new address adds another.
 - TZ is the bistro's time zone, such as Europe/Paris, which decides when a day ends. Without it, that's the machine's.
 - SMTP is the mail relay's HOST:PORT, and SMTP_LOGIN is user:password@HOST if it needs a login. MAIL_FROM is the sender's address, and SITE_URL is where a mail's links lead. Nobody can join or be invited without mail, so to try a built server with no relay, set SMTP=log, which prints it.
+
+## Names and text
+Two of the crew can't be given the same name. Names are the same if they differ only in capitals, in spaces at the ends or doubled spaces, in characters that show nothing, or in whether an accented letter was typed as one character or two.
+
+A new name, title or dish needs one character that shows something, and can't have a control character, a line break, or a direction override, embedding or isolate. What shows nothing is spaces, controls, Unicode's default ignorable characters, U+2800, U+FFF9 to U+FFFC and U+1D159. Those can still stand beside something that shows, as the joiners in Persian and in emoji do, and so can the direction marks such as U+200E.
+
+A name, a title, a dish or a reason in Arabic or Hebrew reads from right to left. The page isolates each one, so that it doesn't move the words and figures beside it.
