@@ -15,7 +15,7 @@ To check a change, run `stet prove --thorough` and then `stet test --thorough --
 
 ## Your first meal
 You need one cook besides yourself, so you'll play her in a second window.
-1. Open the same address in a private window, and press "Create an account". Join as Ann, with any email address and a long password. The code that the page then asks for is in the terminal.
+1. Open the same address in a private window, and press "Create an account". Join as Ann, with any email address and a password of at least 8 characters. The code that the page then asks for is in the terminal.
 2. In your own window, open People and press "Let in as cook". You could also have invited her from there.
 3. On the board, press "Post a meal". Call it Lunch, give it a head count of 2 and a top budget of $60, and press "Open the bidding". Then press "Take a seat", since only those who are seated can vote.
 4. As Ann, open Lunch from the board. Offer to cook dal for $45, and press "Place bid". Any other cook could now underbid her.
