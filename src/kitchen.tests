@@ -12,7 +12,7 @@ import ./guards { KnownCook }
 import ./meal { Bid, HeadCount, Terms }
 import ./meal_detail { MealDetail }
 import ./passing_on
-import ./people { invited }
+import ./people { invited_by }
 import ./posting
 import ./seating
 import ./shown_bid { ShownBid }
@@ -45,11 +45,16 @@ pub data Kitchen {
 
 // Unless the lunch is for fewer, there's a seat for everyone.
 pub fn open_kitchen(seats: HeadCount = 8) -> Kitchen {
-  (sam, _) = invited("Sam", :sous_chef)
-  (ann, bo, cy) = (invited("Ann", :cook).0, invited("Bo", :cook).0, invited("Cy", :cook).0)
-  (di, ed, flo) = (invited("Di").0, invited("Ed").0, invited("Flo").0)
+  head_chef = signed_in("admin")
+  sam = invited_by(head_chef, "Sam", :sous_chef)
+  ann = invited_by(head_chef, "Ann", :cook)
+  bo = invited_by(head_chef, "Bo", :cook)
+  cy = invited_by(head_chef, "Cy", :cook)
+  di = invited_by(head_chef, "Di", :diner)
+  ed = invited_by(head_chef, "Ed", :diner)
+  flo = invited_by(head_chef, "Flo", :diner)
   id = sam.send(Server.posting.post(Terms { ..lunch(), head_count: seats }))
-  Kitchen { head_chef: signed_in("admin"), sam, ann, bo, cy, di, ed, flo, id }
+  Kitchen { head_chef, sam, ann, bo, cy, di, ed, flo, id }
 }
 
 // The lunch is for two. Di and Ed are seated, and Flo is waiting.
