@@ -3,7 +3,7 @@ import tasks
 import test_tabs { css }
 import server/scenarios { Reply, TestClient, anonymous, becomes_true, wait }
 import server/two_worlds
-import ./account { joined }
+import ./account { joined, rename_call }
 import ./board
 import ./kitchen {
   ann_is_cooking, bid, close_bidding, close_vote, detail, enter_cost, lunch, open_kitchen, points,
@@ -79,6 +79,7 @@ test "while the vote is open, nobody else can tell how Di voted, not even the he
         _ = outsider.post_call(Server.costing.correct(k.id, Edit.of(45, 46)))
       }
 
+      save_names([k.ann, k.bo, k.head_chef])
       expect detail(k.bo, k.id).stage == :voting(46)
     },
     except: ["POST /_calls/voting/close"],
@@ -97,7 +98,16 @@ test "after the verdict, nobody else can tell which of two people voted no" {
       () => split_vote(k.bo, k.di, k.id),
     )
     close_vote(k.head_chef, k.id)
+    save_names([k.ann, k.head_chef])
   })
+}
+
+// The two tests above can't make this call up, and would otherwise leave its route out.
+fn save_names(outsiders: [TestClient]) {
+  for outsider in outsiders {
+    name = outsider.send(Server.account.me()).name
+    _ = outsider.send(rename_call(name, name))
+  }
 }
 
 fn split_vote(fan: TestClient, critic: TestClient, id: Str) -> Reply {
